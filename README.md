@@ -1,0 +1,3 @@
+# Authorized Ad Resellers
+
+An HTTP service that tracks whom publishers allow to sell their advertising space.

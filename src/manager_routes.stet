@@ -1,0 +1,22 @@
+// The routes by which staff say who speaks for each domain.
+import error
+import json { Json }
+import server/http { Request, Response, Staff }
+import server/verbs { Verbs }
+import ./names { Domain }
+import ./state { database, Manager }
+
+pub fn add_routes(edit router: http.Router<Text>) {
+  router.write("PUT /domains/:domain/manager", appoint)
+}
+
+// This takes an id and not a name, since a stranger could have signed up under the expected name.
+data Appointment is Json { member: Text }
+
+fn appoint(caller: Staff<Text>, request: Request, domain: Domain, new: Appointment) -> Response {
+  database.write(request, caller, (state, tx) => {
+    member = error.check_field("member", tx.members.get(new.member), "must be a member's id")
+    state.managers.put(domain, Manager { member: member.id })
+    http.empty(204)
+  })
+}

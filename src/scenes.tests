@@ -1,0 +1,26 @@
+// The steps that the tests of the running server share.
+import server/scenarios { TestClient, anonymous, as_user }
+
+pub const server_settings: List<Text> = ["ADMIN_NAME=admin", "ADMIN_PASSWORD=admin password"]
+
+pub data Person { id: Text, client: TestClient }
+
+fn enter(path: Str, name: Str) -> Person {
+  reply = anonymous().post(path, "name={name}&password={name}+password", :form)
+  Person { id: reply.text_at("id"), client: as_user(name).with_login(reply) }
+}
+
+pub fn sign_up(name: Str) -> Person { enter("/join", name) }
+
+pub fn log_in(name: Str) -> TestClient { enter("/login", name).client }
+
+pub fn appoint(staff: TestClient, domain: Str, member: Str) -> Int {
+  staff.put("/domains/{domain}/manager", "\{\"member\":\"{member}\"}").status()
+}
+
+// Signs up the manager of NAME.example.
+pub fn manager(staff: TestClient, name: Str) -> TestClient {
+  person = sign_up(name)
+  expect appoint(staff, "{name}.example", person.id) == 204
+  person.client
+}

@@ -1,0 +1,51 @@
+// The stored data, and the rules that every change to it has to pass.
+import server/saved_state { Tx }
+import server/store
+import ./names { Domain }
+
+// Operations staff have this role or a higher one. Publishers and sellers have role 0.
+pub const staff_role = 1
+
+// The member who speaks for a domain, as a publisher, as an advertising system or as both.
+pub data Manager { member: Text }
+
+pub data ManagerIndexes { member: store.Index<Text> }
+
+pub ManagerIndexes is store.Indexes<Domain, Manager> {
+  fn add_keys(edit self, _domain: Domain, manager: Manager) { @member.add(manager.member) }
+}
+
+pub type State {
+  pub managers: store.Table<Domain, Manager, store.InMemory, ManagerIndexes> = store.Table(),
+}
+
+pub State is store.Tables
+
+pub const database = saved_state.Database<State>.new()
+
+pub fn State.is_manager(self, member: Str, domain: Domain) -> Bool {
+  @managers.get(domain) is some(manager) and manager.member == member
+}
+
+// The library calls this as the member who was removed. What they published stays, since it's the
+// domain's and not theirs.
+pub fn State.remove_member(edit self, edit tx: Tx, _member_id: Str) {
+  for domain in @managers.all_with_key(it => it.member, tx.user_id).keys() {
+    @managers.remove(domain)
+  }
+}
+
+pub State is saved_state.Stored {
+  keeps_members = true
+
+  fn rules(before: State, after: State, edit tx: Tx) {
+    // A new table won't compile until it's listed here.
+    State { managers } = after
+
+    staff_appoint = managers.all_changes(before.managers, (domain, _, new) => {
+      tx.role >= staff_role or (new is none and before.is_manager(tx.user_id, domain))
+    })
+
+    tx.guard_rule("only staff appoint or dismiss another manager", staff_appoint)
+  }
+}

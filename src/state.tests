@@ -1,0 +1,32 @@
+// These tests break each rule in `State.rules` on purpose. The routes never do, so nothing else
+// would notice if a rule were weakened or removed.
+
+const site = Domain("news.example")
+
+// Returns whether the rules let this member make the edit, in a State where Ann manages the site.
+fn is_allowed(member: Str, role: Int, make_edit: fn(edit State)) -> Bool {
+  var before = State {}
+  before.managers.put(site, Manager { member: "ann" })
+  var after = copy before, tx = saved_state.fake_tx(member, Moment.epoch(), role)
+  make_edit(edit after)
+  saved_state.run_rules(before, after, edit tx)
+  tx.broken_rule is none
+}
+
+test "only staff appoint or dismiss another manager" {
+  expect is_allowed("ops", staff_role, state => state.managers.put(site, Manager { member: "bo" }))
+  expect not is_allowed(each("ann", "bo"), 0, state => state.managers.put(site, Manager {
+    member: "bo",
+  }))
+
+  expect is_allowed("ann", 0, state => state.managers.remove(site))
+  expect not is_allowed("bo", 0, state => state.managers.remove(site))
+}
+
+test "a removed member stops managing their domains, and nobody else does" {
+  var state = State {}, tx = saved_state.fake_tx("ann", Moment.epoch())
+  state.managers.put(site, Manager { member: "ann" })
+  state.managers.put(Domain("ssp.example"), Manager { member: "bo" })
+  state.remove_member(edit tx, "ann")
+  expect state.managers.all().values() == [Manager { member: "bo" }]
+}
