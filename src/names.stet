@@ -26,3 +26,60 @@ pub Domain is FromText {
 
   fn read(text: Str) -> Domain? { Domain.of(text.trim_suffix(".").lower_ascii()) }
 }
+
+// A seller's id within one advertising system. Case matters, since the system chose it.
+pub type AccountId = distinct Text where is_account_id(it)
+
+// Commas, semicolons and # separate the parts of a list's line, so no list could name such an id.
+const account_chars = ascii_set_where(c => c is '!'..='~' and c is not ',' | ';' | '#')
+
+fn is_account_id(text: Str) -> Bool {
+  1 <= text.size <= 128 and text.bytes.all(c => account_chars.has(c))
+}
+
+pub AccountId is Shown {
+  fn text(self) -> Text { Text(self) }
+}
+
+pub AccountId is FromText {
+  misfit = "must be 1 to 128 visible ASCII characters, with no comma, semicolon or #"
+
+  fn read(text: Str) -> AccountId? { AccountId.of(text) }
+}
+
+// An account at an advertising system, through which space is sold.
+pub data Seller { system: Domain, account: AccountId }
+pub Seller is Ordered
+
+// The country where an ad is shown, as the two letters of its code.
+pub data Region { letters: [u8; 2] }
+pub Region is Ordered
+
+// ISO 3166-1, and XK for Kosovo. A code such as UK or EU is reported, since it would match no sale.
+const country_codes = """
+  AD AE AF AG AI AL AM AO AQ AR AS AT AU AW AX AZ BA BB BD BE BF BG BH BI BJ BL BM BN BO BQ BR BS
+  BT BV BW BY BZ CA CC CD CF CG CH CI CK CL CM CN CO CR CU CV CW CX CY CZ DE DJ DK DM DO DZ EC EE
+  EG EH ER ES ET FI FJ FK FM FO FR GA GB GD GE GF GG GH GI GL GM GN GP GQ GR GS GT GU GW GY HK HM
+  HN HR HT HU ID IE IL IM IN IO IQ IR IS IT JE JM JO JP KE KG KH KI KM KN KP KR KW KY KZ LA LB LC
+  LI LK LR LS LT LU LV LY MA MC MD ME MF MG MH MK ML MM MN MO MP MQ MR MS MT MU MV MW MX MY MZ NA
+  NC NE NF NG NI NL NO NP NR NU NZ OM PA PE PF PG PH PK PL PM PN PR PS PT PW PY QA RE RO RS RU RW
+  SA SB SC SD SE SG SH SI SJ SK SL SM SN SO SR SS ST SV SX SY SZ TC TD TF TG TH TJ TK TL TM TN TO
+  TR TT TV TW TZ UA UG UM US UY UZ VA VC VE VG VI VN VU WF WS XK YE YT ZA ZM ZW
+  """
+
+const countries: Set<Text> = Set.of(country_codes.words().map(code => Text(code)))
+
+pub Region is Shown {
+  fn text(self) -> Text { @letters.utf8_lossy() }
+}
+
+pub Region is FromText {
+  misfit = "must be a country's two-letter code, such as US"
+
+  fn read(text: Str) -> Region? {
+    code = text.upper_ascii()
+    if countries.has(code) { Region { letters: [code[0], code[1]] } } else { none }
+  }
+}
+
+pub type Format = banner | video | audio | native

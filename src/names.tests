@@ -8,3 +8,8 @@ test "what isn't a domain is refused" {
     each("", "news", "a..example", "-a.example", "a b.example", "http://a.example", "é.example")
   expect Domain.read(text) is none
 }
+
+test "a region is a real country's code, in either case" {
+  expect Region.read(each("gb", "GB"))?.text() == "GB"
+  expect Region.read(each("", "G", "UK", "EU", "GBR")) is none
+}

@@ -1,0 +1,166 @@
+// Reads a publisher's list, which is an ads.txt file whose lines may end with limits:
+//
+//     ssp.example, 1234, DIRECT, f08c47fec0942fa0; regions=US,CA; formats=video; resale=1
+//
+// Each line is read by itself, so that their order can't matter. A line is unreadable if any part
+// of it is, because skipping a misspelled limit would grant more than the publisher meant.
+import unicode
+import ./names { AccountId, Domain, Format, Region, Seller }
+import ./terms { Grant, Relationship, Terms }
+
+pub type Flaw =
+  | missing_field
+  | extra_field
+  | bad_system
+  | bad_account
+  | bad_relationship
+  | bad_certificate
+  | unknown_limit
+  | repeated_limit
+  | bad_regions
+  | bad_formats
+  | bad_resale
+
+pub data UnreadableLine { line: Int, reason: Flaw }
+
+pub data Reading { grants: Set<Grant> = Set(), unreadable: List<UnreadableLine> = [] }
+
+// Bytes that aren't UTF-8 are harmless in a comment, and make any other line unreadable.
+pub fn split_lines(bytes: [u8]) -> List<Text> {
+  text = bytes.utf8_lossy().replace("\r\n", "\n").replace("\r", "\n")
+  text.lines().map(line => Text(line))
+}
+
+pub fn read_list(lines: [Text]) -> Reading {
+  // The grants are those of the readable lines, wherever and however often each one stands.
+  claim every grant: Grant {
+    result.grants.has(grant) == any line in lines { read_line(line) == :grant(grant) }
+  }
+
+  // Each unreadable line is reported by its number, and no other is.
+  claim every index, line in lines {
+    if read_line(line) is :unreadable(reason) {
+      any report in result.unreadable { report.line == index + 1 and report.reason == reason }
+    }
+  }
+
+  claim every report in result.unreadable {
+    1 <= report.line <= lines.size
+      and read_line(lines[report.line - 1]) == :unreadable(report.reason)
+  }
+
+  var reading = Reading {}
+  for index, line in lines {
+    match read_line(line) {
+      :grant(grant) => reading.grants.add(grant)
+      :unreadable(reason) => reading.unreadable.push(UnreadableLine { line: index + 1, reason })
+      :remark => {}
+    }
+  }
+
+  reading
+}
+
+pub proof fn order_and_repeats_are_ignored(first: [Text], second: [Text]) {
+  require every line in first { second.has(line) }
+  require every line in second { first.has(line) }
+
+  claim if read_list(first) returns one and read_list(second) returns other {
+    one.grants == other.grants
+  }
+}
+
+type Line = grant(Grant) | unreadable(Flaw) | remark
+
+fn read_line(line: Str) -> Line {
+  // Any line may have a byte order mark, as when files are joined or their lines are sorted.
+  content = unicode.trim(line.trim_prefix("\u{feff}").cut('#').0)
+  if content.is_empty() or is_variable(content) { return :remark }
+
+  :grant(read_grant(content) catch flaw { return :unreadable(flaw) })
+}
+
+// The variables of ads.txt, which grant nothing. Any other, such as a stray limit, is reported.
+const variables: List<Text> = [
+  "contact", "subdomain", "ownerdomain", "managerdomain", "inventorypartnerdomain",
+]
+
+fn is_variable(content: Str) -> Bool {
+  (name, value) = content.cut('=')
+  value is not none and variables.has(keyword(name))
+}
+
+fn keyword(text: Str) -> Text { unicode.trim(text).lower_ascii() }
+
+fn read_grant(content: Str) -> Grant {
+  (head, limits) = content.cut(';')
+  fields = head.split(',').map(field => unicode.trim(field))
+  if fields.size < 3 { fail Flaw.missing_field }
+
+  system = Domain.read(fields[0]) else fail Flaw.bad_system
+  account = AccountId.read(fields[1]) else fail Flaw.bad_account
+  relationship = Relationship.from_name(keyword(fields[2])) else fail Flaw.bad_relationship
+  if fields.get(3) is some(id) and not id.is_empty() and not is_certificate(id) {
+    fail Flaw.bad_certificate
+  }
+
+  if fields.size > 4 and fields[4..].any(field => not field.is_empty()) { fail Flaw.extra_field }
+
+  var terms = Terms { relationship }
+  for limit in (limits else "").split(';') {
+    if not unicode.trim(limit).is_empty() { add_limit(edit terms, limit) }
+  }
+
+  Grant { seller: Seller { system, account }, terms }
+}
+
+// The certifying authority's id isn't used. It's still checked, so that a limit which strays into
+// its place, as in "DIRECT, US", isn't dropped in silence.
+fn is_certificate(id: Str) -> Bool {
+  id.size >= 8 and id.bytes.all(c => c == '-' or c.to_digit(16) is not none)
+}
+
+fn add_limit(edit terms: Terms, limit: Str) {
+  (name, after_sign) = limit.cut('=')
+  value = keyword(after_sign else "")
+  match keyword(name) {
+    "regions" | "region" => {
+      if terms.regions is not none { fail Flaw.repeated_limit }
+      terms.regions = read_regions(value) else fail Flaw.bad_regions
+    }
+    "formats" | "format" => {
+      if terms.formats is not none { fail Flaw.repeated_limit }
+      terms.formats = read_formats(value) else fail Flaw.bad_formats
+    }
+    "resale" => {
+      if terms.resale is not none { fail Flaw.repeated_limit }
+      terms.resale = read_resale(value) else fail Flaw.bad_resale
+    }
+    else => fail Flaw.unknown_limit
+  }
+}
+
+const separators = ascii_set(",| \t")
+
+// Returns none if the value names nothing.
+fn items_in(value: Str) -> List<Str>? {
+  items = value.split_in(separators).filter(item => not item.is_empty())
+  if items.is_empty() { none } else { items }
+}
+
+fn read_regions(value: Str) -> List<Region>? {
+  var regions = List<Region>()
+  for code in try items_in(value) { regions.push_unique(try Region.read(code)) }
+  regions.sorted()
+}
+
+fn read_formats(value: Str) -> List<Format>? {
+  var formats = List<Format>()
+  for name in try items_in(value) { formats.push_unique(try Format.from_name(name)) }
+  formats.sorted_by(format => format.name)
+}
+
+fn read_resale(value: Str) -> Size? {
+  if value == "no" { return 0 }
+  Size.of(try value.to_int())
+}

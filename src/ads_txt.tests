@@ -1,0 +1,83 @@
+fn read_text(text: Str) -> Reading { read_list(split_lines(text.bytes)) }
+
+const seller = Seller { system: Domain("ssp.example"), account: AccountId("Pub-1") }
+
+test "untidy spellings of a line are one grant" {
+  line = each(
+    "ssp.example, Pub-1, DIRECT",
+    "SSP.Example.,Pub-1,direct,",
+    "\u{feff}\tssp.example\u{a0},  Pub-1 , Direct , f08c47fec0942fa0 ; # our main seller",
+  )
+  expect read_text(line)
+    == Reading { grants: Set.of([Grant { seller, terms: Terms { relationship: :direct } }]) }
+}
+
+test "limits mean the same in any order, case or spacing" {
+  limits = each(
+    "regions=CA,US; formats=banner,video; resale=0",
+    " Resale = NO;FORMAT=Video | banner video;; region=us ca,us;",
+  )
+  :grant(grant) = read_line("ssp.example, Pub-1, RESELLER;{limits}") else panic("it's unreadable")
+  expect grant.terms == Terms {
+    relationship: :reseller,
+    regions: [Region { letters: ['C', 'A'] }, Region { letters: ['U', 'S'] }],
+    formats: [:banner, :video],
+    resale: 0,
+  }
+}
+
+test "comments, blank lines and variables say nothing" {
+  expect read_text(
+    "# a.example, 1, DIRECT\n\n  \nCONTACT=ads@news.example\nsubdomain = a.news.example"
+  ) == Reading {}
+}
+
+const flawed_lines: List<(Text, Flaw)> = [
+  ("<html>", :missing_field),
+  ("regions=US", :missing_field),
+  ("ssp.example, 1", :missing_field),
+  ("https://ssp.example, 1, DIRECT", :bad_system),
+  ("ssp.example, , DIRECT", :bad_account),
+  ("ssp.example, 1 2, DIRECT", :bad_account),
+  ("ssp.example, 1, DIRCT", :bad_relationship),
+  ("ssp.example, 1, DIRECT regions=US", :bad_relationship),
+  ("ssp.example, 1, DIRECT, regions=US", :bad_certificate),
+  ("ssp.example, 1, DIRECT, DE", :bad_certificate),
+  ("ssp.example, 1, DIRECT, , video", :extra_field),
+  ("ssp.example, 1, DIRECT; regoins=US", :unknown_limit),
+  ("ssp.example, 1, DIRECT; regions=US; regions=CA", :repeated_limit),
+  ("ssp.example, 1, DIRECT; formats=video; format=audio", :repeated_limit),
+  ("ssp.example, 1, DIRECT; resale=0; resale=5", :repeated_limit),
+  ("ssp.example, 1, DIRECT; regions=", :bad_regions),
+  ("ssp.example, 1, DIRECT; regions=US,UK", :bad_regions),
+  ("ssp.example, 1, DIRECT; regions=US formats=video", :bad_regions),
+  ("ssp.example, 1, DIRECT; formats", :bad_formats),
+  ("ssp.example, 1, DIRECT; formats=video,popup", :bad_formats),
+  ("ssp.example, 1, DIRECT; resale=-1", :bad_resale),
+  ("ssp.example, 1, DIRECT; resale=99999999999999999999", :bad_resale),
+]
+
+test "a line with any flaw is reported, and grants nothing" {
+  (line, reason) = flawed_lines[each(0..flawed_lines.size)]
+  expect read_text("# first\n{line}")
+    == Reading { unreadable: [UnreadableLine { line: 2, reason }] }
+}
+
+test "lines are numbered from 1, whatever ends them" {
+  reading = read_text("x\r\n\r\nx\rssp.example, 1, DIRECT\n\nx\n")
+  expect reading.unreadable.map(it => it.line) == [1, 3, 6] and reading.grants.size == 1
+}
+
+test "bytes that aren't UTF-8 spoil only their own line, and not from a comment" {
+  bytes = concat(["a.example, 1, DIRECT # caf", [0xe9], "\nb.example, 1", [0xe9], ", DIRECT"])
+  reading = read_list(split_lines(bytes))
+  expect reading.grants.size == 1
+  expect reading.unreadable == [UnreadableLine { line: 2, reason: :bad_account }]
+}
+
+test "whatever follows a limit, the line never grants more" (tail: List<u8>) {
+  bytes = concat(["ssp.example, Pub-1, DIRECT; resale=0;", tail])
+  for grant in read_list(split_lines(bytes)[..1]).grants {
+    expect grant.seller == seller and grant.terms.resale == 0
+  }
+}
