@@ -1,0 +1,64 @@
+// What someone has said about one seller, and when. It holds a publisher's authorizations or an
+// advertising system's declarations.
+import server/store
+
+// An item held from `since` up to, but not at, `until`.
+pub data Ended<T> { item: T, since: Moment, until: Moment }
+
+// `standing` has the start date of each item that still holds.
+pub type History<T: Key + Copy + Owned> {
+  pub readonly standing: Map<T, Moment> = Map(),
+  pub readonly ended: List<Ended<T>> = [],
+}
+
+pub History<T: store.Row> is store.Row
+
+pub spec fn History.held(self, item: T, at: Moment) -> Bool {
+  (@standing.get(item) is some(since) and since <= at)
+    or any past in @ended { past.item == item and past.since <= at < past.until }
+}
+
+// Returns whether some item that held at that time passes the test.
+pub fn History.any_held(self, at: Moment, passes: fn(T) -> Bool) -> Bool {
+  @standing.any((item, since) => since <= at and passes(item))
+    or @ended.any(past => past.since <= at < past.until and passes(past.item))
+}
+
+pub fn History.size(self) -> Int { @standing.size + @ended.size }
+
+// Makes `listed` the items that hold from `now` on.
+pub fn History.revise(edit self, listed: Set<T>, now: Moment) {
+  // An item that's listed again keeps its start date, a new one starts now, and the rest end.
+  claim every item: T {
+    @standing.get(item)
+      == if listed.has(item) { some((old @standing).get(item) else now) } else { none }
+  }
+
+  // The past stays as it was.
+  claim every item: T, at: Moment {
+    if at < now { @held(item, at) == (old self).held(item, at) }
+  }
+
+  // What's no longer listed holds no longer, unless an earlier revision was dated after this one.
+  claim every item: T, at: Moment {
+    if at >= now and not listed.has(item) and every past in old @ended { past.until <= now } {
+      not @held(item, at)
+    }
+  }
+
+  var dropped = List<Ended<T>>(), standing = Map<T, Moment>()
+  for item, since in @standing {
+    invariant every past in dropped { @standing.get(past.item) == past.since and past.until == now }
+    invariant every other, start in @standing {
+      if not _rest.has(other) and not listed.has(other) {
+        any past in dropped { past.item == other and past.since == start }
+      }
+    }
+
+    if not listed.has(item) { dropped.push(Ended { item, since, until: now }) }
+  }
+
+  for item in listed { standing[item] = @standing.get(item) else now }
+  @standing = standing
+  @ended.append(dropped)
+}
