@@ -13,6 +13,8 @@ pub type History<T: Key + Copy + Owned> {
 
 pub History<T: store.Row> is store.Row
 
+pub fn History.new() -> History<T> { History {} }
+
 pub spec fn History.held(self, item: T, at: Moment) -> Bool {
   (@standing.get(item) is some(since) and since <= at)
     or any past in @ended { past.item == item and past.since <= at < past.until }
@@ -61,4 +63,20 @@ pub fn History.revise(edit self, listed: Set<T>, now: Moment) {
   for item in listed { standing[item] = @standing.get(item) else now }
   @standing = standing
   @ended.append(dropped)
+}
+
+pub fn History.lists_just(self, items: Set<T>) -> Bool {
+  @standing.all((item, _) => items.has(item)) and items.all(item => @standing.has(item))
+}
+
+// Returns whether one revision at `now` leads from the earlier history to the later one.
+pub fn is_revision<T: Key + Copy + Owned>(
+  earlier: History<T>?,
+  later: History<T>?,
+  now: Moment,
+) -> Bool {
+  found = later else return false
+  var expected = copy earlier else History<T>()
+  expected.revise(Set.of(found.standing.keys()), now)
+  expected == found
 }

@@ -1,4 +1,4 @@
-fn second(n: Int) -> Moment { Moment.epoch() + 1s * n }
+import ./samples { second }
 
 type Item = a | b | c
 

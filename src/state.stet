@@ -1,7 +1,9 @@
 // The stored data, and the rules that every change to it has to pass.
 import server/saved_state { Tx }
 import server/store
+import ./history
 import ./names { Domain }
+import ./register { Register }
 
 // Operations staff have this role or a higher one. Publishers and sellers have role 0.
 pub const staff_role = 1
@@ -17,6 +19,7 @@ pub ManagerIndexes is store.Indexes<Domain, Manager> {
 
 pub type State {
   pub managers: store.Table<Domain, Manager, store.InMemory, ManagerIndexes> = store.Table(),
+  pub register: Register = Register(),
 }
 
 pub State is store.Tables
@@ -40,12 +43,25 @@ pub State is saved_state.Stored {
 
   fn rules(before: State, after: State, edit tx: Tx) {
     // A new table won't compile until it's listed here.
-    State { managers } = after
+    State { managers, register } = after
 
     staff_appoint = managers.all_changes(before.managers, (domain, _, new) => {
       tx.role >= staff_role or (new is none and before.is_manager(tx.user_id, domain))
     })
 
     tx.guard_rule("only staff appoint or dismiss another manager", staff_appoint)
+
+    (was, now) = (before.register, register.settled)
+    lists_follow = register.authorizations.rows.all_changes(
+      was.authorizations.rows,
+      (_, earlier, later) => now > was.settled and history.is_revision(earlier, later, now),
+    )
+    tx.guard_rule("the past is never rewritten", now >= was.settled and lists_follow)
+
+    own_list = register.authorizations.rows.all_changes(
+      was.authorizations.rows,
+      ((publisher, _), _, _) => before.is_manager(tx.user_id, publisher),
+    )
+    tx.guard_rule("only a domain's manager publishes for it", own_list)
   }
 }

@@ -1,5 +1,6 @@
 // These tests break each rule in `State.rules` on purpose. The routes never do, so nothing else
 // would notice if a rule were weakened or removed.
+import ./samples
 
 const site = Domain("news.example")
 
@@ -7,6 +8,7 @@ const site = Domain("news.example")
 fn is_allowed(member: Str, role: Int, make_edit: fn(edit State)) -> Bool {
   var before = State {}
   before.managers.put(site, Manager { member: "ann" })
+  publish(edit before, "ssp.example, 1, DIRECT", 10)
   var after = copy before, tx = saved_state.fake_tx(member, Moment.epoch(), role)
   make_edit(edit after)
   saved_state.run_rules(before, after, edit tx)
@@ -29,4 +31,21 @@ test "a removed member stops managing their domains, and nobody else does" {
   state.managers.put(Domain("ssp.example"), Manager { member: "bo" })
   state.remove_member(edit tx, "ann")
   expect state.managers.all().values() == [Manager { member: "bo" }]
+}
+
+fn publish(edit state: State, list: Str, second: Int) {
+  samples.publish(edit state.register, "news.example", list, second)
+}
+
+test "only a domain's manager publishes for it" {
+  expect is_allowed("ann", 0, state => publish(edit state, "", 20))
+  expect not is_allowed("bo", each(0, staff_role), state => publish(edit state, "", 20))
+}
+
+test "the past is never rewritten" {
+  expect not is_allowed("ann", 0, state => state.register = Register())
+  expect not is_allowed("ann", 0, state => {
+    state.register = Register()
+    publish(edit state, "ssp.example, 1, DIRECT", each(5, 20))
+  })
 }

@@ -1,0 +1,123 @@
+// A book holds what each domain has published over time, with a history for each seller that it has
+// named. Authorizations and declarations each have one, so they're dated by the same code.
+import server/store
+import ./history { History }
+import ./names { Domain, Seller }
+
+pub type Book<T: Key + Copy + Owned> {
+  pub readonly rows: store.Table<(Domain, Seller), History<T>> = store.Table(),  // by author
+}
+
+pub Book<T: store.Row> is store.Tables
+
+pub fn Book.new() -> Book<T> { Book {} }
+
+// The start date of an item that still stands.
+pub spec fn Book.since(self, author: Domain, seller: Seller, item: T) -> Moment? {
+  (try @rows.row((author, seller))).standing.get(item)
+}
+
+pub spec fn Book.held(self, author: Domain, seller: Seller, item: T, at: Moment) -> Bool {
+  @rows.row((author, seller)) is some(history) and history.held(item, at)
+}
+
+// Makes `listed` all that the author says from `now` on.
+pub fn Book.republish(edit self, author: Domain, listed: Set<(Seller, T)>, now: Moment) {
+  claim every seller: Seller, item: T {
+    @since(author, seller, item)
+      == if listed.has((seller, item)) {
+        some((old self).since(author, seller, item) else now)
+      } else {
+        none
+      }
+  }
+
+  claim every domain: Domain, seller: Seller, item: T, at: Moment {
+    if at < now or domain != author {
+      @held(domain, seller, item, at) == (old self).held(domain, seller, item, at)
+    }
+  }
+
+  var wanted = by_seller(listed)
+  for (_, seller) in @rows.all().under(author).keys() {
+    invariant every other: Seller, item: T {
+      is_listed(wanted, other, item) == listed.has((other, item))
+    }
+
+    if not wanted.has(seller) { wanted[seller] = Set() }
+  }
+
+  prove every seller: Seller {
+    if @rows.row((author, seller)) is not none { wanted.has(seller) }
+  }
+
+  for seller, items in wanted {
+    invariant every other: Seller, item: T {
+      @since(author, other, item)
+        == if _rest.has(other) or not wanted.has(other) {
+          (old self).since(author, other, item)
+        } else if is_listed(wanted, other, item) {
+          some((old self).since(author, other, item) else now)
+        } else {
+          none
+        }
+    }
+
+    @revise(author, seller, items, now)
+  }
+}
+
+spec fn is_listed<T: Key + Copy + Owned>(
+  groups: Map<Seller, Set<T>>,
+  seller: Seller,
+  item: T,
+) -> Bool {
+  groups.get(seller) is some(items) and items.has(item)
+}
+
+fn by_seller<T: Key + Copy + Owned>(listed: Set<(Seller, T)>) -> Map<Seller, Set<T>> {
+  claim every seller: Seller, item: T {
+    is_listed(result, seller, item) == listed.has((seller, item))
+  }
+
+  var groups = Map<Seller, Set<T>>()
+  for (seller, item) in listed {
+    invariant every other: Seller, said: T {
+      is_listed(groups, other, said) == (listed.has((other, said)) and not _rest.has((other, said)))
+    }
+
+    groups.get_or_insert(seller, Set()).add(item)
+  }
+
+  groups
+}
+
+// A row that wouldn't change isn't saved again.
+fn Book.revise(edit self, author: Domain, seller: Seller, items: Set<T>, now: Moment) {
+  claim @rows.differs_only_at(old @rows, (author, seller))
+  claim every item: T {
+    @since(author, seller, item)
+      == if items.has(item) { some((old self).since(author, seller, item) else now) } else { none }
+  }
+
+  claim every item: T, at: Moment {
+    if at < now {
+      @held(author, seller, item, at) == (old self).held(author, seller, item, at)
+    }
+  }
+
+  var history = @rows.get((author, seller)) else History<T>()
+  if history.lists_just(items) { return }
+  history.revise(items, now)
+  @rows.put((author, seller), history)
+}
+
+// What the author says now.
+pub fn Book.standing(self, author: Domain) -> Set<(Seller, T)> {
+  var entries = Set<(Seller, T)>()
+  for row in @rows.all().under(author) {
+    for item, _ in row.value().standing { entries.add((row.key().1, item)) }
+  }
+
+  entries
+}

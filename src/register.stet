@@ -1,0 +1,70 @@
+// Whom each publisher has authorized, at every time up to now.
+import error
+import server/store
+import ./books { Book }
+import ./names { Domain, Seller }
+import ./terms { Grant, Terms }
+
+pub type Register {
+  pub readonly authorizations: Book<Terms> = Book(),
+
+  // Nothing at or before this time can change any more.
+  pub readonly settled: Moment = Moment.epoch(),
+}
+
+pub Register is store.Tables
+
+pub fn Register.new() -> Register { Register {} }
+
+// The present, which doesn't go back when the machine's clock does.
+pub fn Register.present(self, clock: Moment) -> Moment { max(clock, @settled) }
+
+// Dates a revision after everything that's settled, even within the same millisecond.
+fn Register.begin_revision(edit self, clock: Moment) -> Moment {
+  // Dating it far ahead would leave a withdrawn seller authorized until then, without a word.
+  if @settled > clock + 1m {
+    fail error.unavailable("the clock is behind the data", code: "clock_behind")
+  }
+
+  next = max(clock, @settled + 1ms)
+  if next == @settled { panic("the clock is at the end of time") }
+  @settled = next
+  @settled
+}
+
+pub fn Register.publish_list(edit self, publisher: Domain, grants: Set<Grant>, clock: Moment) {
+  claim if succeeds {
+    every grant: Grant {
+      @authorizations.since(publisher, grant.seller, grant.terms)
+        == if grants.has(grant) {
+          some((old @authorizations).since(publisher, grant.seller, grant.terms) else @settled)
+        } else {
+          none
+        }
+    }
+  }
+
+  // A list takes effect as it arrives, and changes nothing that's settled or is another
+  // publisher's.
+  claim succeeds == (old @settled <= clock + 1m)
+  claim if succeeds { clock <= @settled <= max(clock, old @settled + 1ms) }
+  claim every domain: Domain, seller: Seller, terms: Terms, at: Moment {
+    if at < clock or at <= old @settled or domain != publisher {
+      @authorizations.held(domain, seller, terms, at)
+        == (old @authorizations).held(domain, seller, terms, at)
+    }
+  }
+
+  now = @begin_revision(clock)
+  var listed = Set<(Seller, Terms)>()
+  for grant in grants {
+    invariant every seller: Seller, terms: Terms {
+      listed.has((seller, terms))
+        == (grants.has(Grant { seller, terms }) and not _rest.has(Grant { seller, terms }))
+    }
+
+    listed.add((grant.seller, grant.terms))
+  }
+
+  @authorizations.republish(publisher, listed, now)
+}

@@ -1,0 +1,47 @@
+import ./samples { publish, second, seller }
+
+fn start_dates(register: Register, publisher: Str, account: Str) -> List<Moment> {
+  history = register.authorizations.rows.get((Domain(publisher), seller(account))) else return []
+  history.standing.values()
+}
+
+test "a reordered, repeated or respelled line keeps its start date" {
+  var register = Register()
+  publish(
+    edit register,
+    "news.example",
+    "a.example, 1, DIRECT; regions=US,CA\nb.example, 2, RESELLER",
+    1,
+  )
+  list = "c.example, 3, DIRECT\nB.example,2,reseller\na.example, 1, DIRECT; regions=ca us\nb.example, 2, RESELLER"
+  publish(edit register, "news.example", list, 2)
+  expect ["a/1", "b/2", "c/3"].flat_map(it => start_dates(register, "news.example", it))
+    == [second(1), second(1), second(2)]
+}
+
+test "a line that's dropped or garbled ends, and starts afresh when it comes back" {
+  var register = Register()
+  publish(edit register, "news.example", "a.example, 1, DIRECT", 1)
+  publish(edit register, "blog.example", "a.example, 1, DIRECT", 2)
+  publish(edit register, "news.example", each("", "a.example, 1, DIRECT; region"), 3)
+  expect start_dates(register, "news.example", "a/1").is_empty()
+  publish(edit register, "news.example", "a.example, 1, DIRECT", 4)
+  expect start_dates(register, "news.example", "a/1") == [second(4)]
+  expect start_dates(register, "blog.example", "a/1") == [second(2)]
+}
+
+test "a revision is dated after the last, though the clock stands still or slips back" {
+  var register = Register()
+  publish(edit register, "news.example", "", 100)
+  publish(edit register, "news.example", "a.example, 1, DIRECT", each(100, 40))
+  expect start_dates(register, "news.example", "a/1") == [second(100) + 1ms]
+}
+
+test "a list is refused while the clock is far behind the data" {
+  var register = Register()
+  publish(edit register, "news.example", "", 100)
+  expect register.publish_list(Domain("news.example"), Set(), second(39)) fails error.Error {
+    status: 503,
+    ..,
+  }
+}
