@@ -4,6 +4,7 @@
 //
 // Each line is read by itself, so that their order can't matter. A line is unreadable if any part
 // of it is, because skipping a misspelled limit would grant more than the publisher meant.
+import json { Json }
 import unicode
 import ./names { AccountId, Domain, Format, Region, Seller }
 import ./terms { Grant, Relationship, Terms }
@@ -21,7 +22,7 @@ pub type Flaw =
   | bad_formats
   | bad_resale
 
-pub data UnreadableLine { line: Int, reason: Flaw }
+pub data UnreadableLine is Json { line: Int, reason: Flaw }
 
 pub data Reading { grants: Set<Grant> = Set(), unreadable: List<UnreadableLine> = [] }
 

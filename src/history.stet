@@ -26,6 +26,19 @@ pub fn History.any_held(self, at: Moment, passes: fn(T) -> Bool) -> Bool {
     or @ended.any(past => past.since <= at < past.until and passes(past.item))
 }
 
+pub data Span<T> { item: T, since: Moment, until: Moment? }
+
+// Returns the items that held at that time, or with no time all that ever did, oldest first.
+pub fn History.spans(self, at: Moment?) -> List<Span<T>> {
+  var spans = @ended.map(past => Span { item: past.item, since: past.since, until: past.until })
+  for item, since in @standing { spans.push(Span { item, since, until: none }) }
+  if at is some(time) {
+    spans.retain(span => span.since <= time and not (span.until is some(end) and end <= time))
+  }
+
+  spans.sorted_by(span => span.since)
+}
+
 pub fn History.size(self) -> Int { @standing.size + @ended.size }
 
 // Makes `listed` the items that hold from `now` on.

@@ -20,6 +20,7 @@ test "what held at any time is what the latest list had" (lists: List<List<Item>
   for index, list in lists {
     for at in [second(index), second(index + 1) - 1us] {
       expect history.any_held(at, item => item == wanted) == list.has(wanted)
+      expect Set.of(history.spans(at).map(span => span.item)) == Set.of(list)
     }
   }
 }

@@ -10,6 +10,7 @@ import server/http
 import server/members
 import server/saved_state
 import ./accounts
+import ./list_routes
 import ./manager_routes
 import ./state { database, staff_role }
 
@@ -19,6 +20,7 @@ const admin_role = staff_role + 1
 fn add_routes(edit router: http.Router<Text>) {
   accounts.add_routes(edit router)
   manager_routes.add_routes(edit router)
+  list_routes.add_routes(edit router)
   router.health("/healthz", () => true)
 }
 

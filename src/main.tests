@@ -1,6 +1,8 @@
 // These tests run the real server on a simulated network, disk and clock.
-import server/scenarios { anonymous, day, wait }
-import ./scenes { appoint, log_in, server_settings, sign_up }
+import server/access_test { Customer }
+import server/request_search
+import server/scenarios { anonymous, day, kill, start, wait }
+import ./scenes { appoint, log_in, manager, server_settings, sign_up, submit_list }
 
 fn with_server(scene: fn()) { scenarios.run(main, settings: server_settings, scene) }
 
@@ -22,4 +24,101 @@ test "an old session needs the password to delete the account" with scenarios {
     expect ann.delete("/me").status() == 403
     expect ann.call("DELETE", "/me", `{"password":"ann password"}`).status() == 204
   })
+}
+
+const news_history = "/publishers/news.example/authorizations"
+
+test "a list is dated, and a shuffled copy changes nothing, even after a crash" with scenarios {
+  with_server(() => {
+    news = manager(log_in("admin"), "news")
+    first = submit_list(
+      news,
+      "news",
+      "ssp.example, 1, DIRECT; regions=us\noops\nadx.example, 2, RESELLER",
+    )
+    expect first.int_at("started") == 2
+    expect first.json_at("unreadable") == `[{"line":2,"reason":"missing_field"}]`
+    before = news.get(news_history)
+    expect before.text_at("sellers.1.authorizations.0.since") == first.text_at("effective_at")
+    expect before.json_at("sellers.1.authorizations.0.regions") == `["US"]`
+
+    kill()
+    wait(day)
+    start([])
+    shuffled = "adx.example,2,reseller\nssp.example,1,direct;regions=US\nadx.example,2,reseller"
+    again = submit_list(news, "news", shuffled)
+    expect ["started", "ended", "unchanged"].map(name => again.int_at(name)) == [0, 0, 2]
+    expect news.get(news_history).body == before.body
+  })
+}
+
+test "a withdrawn authorization stays in the history" with scenarios {
+  with_server(() => {
+    news = manager(log_in("admin"), "news")
+    began = submit_list(news, "news", "a.example, 1, DIRECT\nb.example, 1, DIRECT")
+      .text_at("effective_at")
+    wait(1h)
+    ended = news.delete("/publishers/news.example/list").text_at("effective_at")
+    expect news.get("{news_history}?at={ended}").int_at("sellers.size") == 0
+
+    page = news.get("{news_history}?at={began}&limit=1")
+    expect page.text_at("sellers.0.authorizations.0.until") == ended
+    rest = news.get("{news_history}?at={began}&from={page.text_at("next")}")
+    expect rest.text_at("sellers.0.seller.system") == "b.example"
+  })
+}
+
+test "a list that's useless or too large is refused, and withdraws nothing" with scenarios {
+  with_server(() => {
+    news = manager(log_in("admin"), "news")
+    _ = submit_list(news, "news", "ssp.example, 1, DIRECT")
+    before = news.get(news_history).body
+
+    page = submit_list(news, "news", "<html>\n<h1>Not found</h1>")
+    expect page.status() == 422 and page.int_at("unreadable.1.line") == 2
+    expect submit_list(news, "news", "").status() == 422
+    expect submit_list(news, "news", "\n".repeat(20_000) + "a.example, 1, DIRECT").status() == 413
+    variants = List.filled_by(1_001, n => "a.example, 1, DIRECT; resale={n}").join("\n")
+    expect submit_list(news, "news", variants).text_at("error") == "history_full"
+    expect news.get(news_history).body == before
+  })
+}
+
+test "only its manager publishes for a domain, and staff may look" with scenarios {
+  with_server(() => {
+    staff = log_in("admin")
+    (news, blog) = (manager(staff, "news"), manager(staff, "blog"))
+    for client in [staff, blog] {
+      expect submit_list(client, "news", "ssp.example, 1, DIRECT").status() == 403
+      expect client.delete("/publishers/news.example/list").status() == 403
+    }
+
+    expect [staff, news, blog].map(client => client.get(news_history).status()) == [200, 200, 403]
+  })
+}
+
+// Creates the manager of one domain, and passes through each route. The next two tests find the
+// routes by themselves.
+fn set_up_customer(name: Str) -> Customer {
+  staff = log_in("admin")
+  (owner, spare) = (manager(staff, name), log_in(name))
+  _ = submit_list(owner, name, "{name}.example, {name}-1, DIRECT")
+  _ = owner.get("/publishers/{name}.example/authorizations")
+  Customer {
+    people: [owner],
+    staff: [staff],
+    leavers: [(spare, spare.new_request("POST", "/logout", ""))],
+  }
+}
+
+test "each route keeps domains apart" with scenarios {
+  set_time_limit(5m)
+
+  // Staff would hand the customer's domain to someone else, and leave nothing to test. The first
+  // scene above tests who may do that.
+  access_test.run(with_server, set_up_customer, [:untested("/domains/*")])
+}
+
+test "no sequence of requests breaks a rule" (seed: request_search.Seed) with scenarios {
+  request_search.run(with_server, seed, set_up_customer)
 }

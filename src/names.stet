@@ -1,5 +1,6 @@
 // The names that lists, declarations and sales share. Each has one spelling, so that comparing two
 // of them can't be fooled by case or by a trailing dot.
+import json { Json }
 
 // A website or an advertising system, in lower case. A subdomain is a different domain.
 pub type Domain = distinct Text where is_domain(it)
@@ -49,7 +50,7 @@ pub AccountId is FromText {
 
 // An account at an advertising system, through which space is sold.
 pub data Seller { system: Domain, account: AccountId }
-pub Seller is Ordered
+pub Seller is Ordered, Json
 
 // The country where an ad is shown, as the two letters of its code.
 pub data Region { letters: [u8; 2] }

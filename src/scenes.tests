@@ -1,5 +1,5 @@
 // The steps that the tests of the running server share.
-import server/scenarios { TestClient, anonymous, as_user }
+import server/scenarios { Reply, TestClient, anonymous, as_user }
 
 pub const server_settings: List<Text> = ["ADMIN_NAME=admin", "ADMIN_PASSWORD=admin password"]
 
@@ -23,4 +23,9 @@ pub fn manager(staff: TestClient, name: Str) -> TestClient {
   person = sign_up(name)
   expect appoint(staff, "{name}.example", person.id) == 204
   person.client
+}
+
+// Submits the list of NAME.example.
+pub fn submit_list(client: TestClient, name: Str, list: Str) -> Reply {
+  client.put("/publishers/{name}.example/list", list, :text)
 }

@@ -1,4 +1,5 @@
 // What a publisher allows a seller to do.
+import json { Json }
 import ./names { Format, Region, Seller }
 
 // A direct seller gets the space from the publisher, and a reseller gets it from another seller.
@@ -12,6 +13,8 @@ pub data Terms {
   formats: List<Format>? = none,
   resale: Size? = none,  // How many more sellers may follow this one in a chain.
 }
+
+pub Terms is Json
 
 // What one line of a publisher's list says.
 pub data Grant { seller: Seller, terms: Terms }

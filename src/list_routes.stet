@@ -1,0 +1,81 @@
+// The routes by which a publisher submits its list, and reads the authorizations that came of it.
+import format
+import json { Json }
+import server/http { Request, Response, SignedIn }
+import server/verbs { Verbs }
+import ./access
+import ./ads_txt { Reading }
+import ./names { AccountId, Domain, Format, Region, Seller }
+import ./publishing { HistoryQuery }
+import ./state { database }
+import ./terms { Relationship, Terms }
+
+pub fn add_routes(edit router: http.Router<Text>) {
+  router.with(publishing.upload, group => {
+    group.write("PUT /publishers/:domain/list", submit)
+    group.write("DELETE /publishers/:domain/list", withdraw_all)
+  })
+
+  router.read("GET /publishers/:domain/authorizations", authorizations)
+}
+
+pub fn read_upload(request: Request, body: http.Body) -> Reading {
+  request.compute(() => {
+    lines = ads_txt.split_lines(body.bytes)
+    publishing.check_entry_count(lines.size)
+    ads_txt.read_list(lines)
+  })
+}
+
+fn submit(caller: SignedIn<Text>, request: Request, domain: Domain, body: http.Body) -> Response {
+  // The change checks this too. Here it keeps a stranger's list from being parsed.
+  access.permit_publishing(database.state(), caller.id, domain)
+  reading = read_upload(request, body)
+  if reading.grants.is_empty() { return publishing.nothing_readable(reading.unreadable) }
+  save(caller, request, domain, reading)
+}
+
+fn withdraw_all(caller: SignedIn<Text>, request: Request, domain: Domain) -> Response {
+  save(caller, request, domain, Reading {})
+}
+
+fn save(caller: SignedIn<Text>, request: Request, domain: Domain, reading: Reading) -> Response {
+  database.write(request, caller, (state, tx) => {
+    access.permit_publishing(state, tx.user_id, domain)
+    before = state.register.authorizations.standing(domain)
+    state.register.publish_list(domain, reading.grants, tx.now)
+    publishing.check_quota(state.register.authorizations, domain)
+    after = state.register.authorizations.standing(domain)
+    http.json_of(200, publishing.receipt(before, after, state.register.settled, reading.unreadable))
+  })
+}
+
+data Authorization { terms: format.Flat<Terms>, since: Moment, until: Moment? }
+Authorization is Json { writes_null = true }
+
+data SellerHistory is Json { seller: Seller, authorizations: List<Authorization> }
+data HistoryPage { sellers: List<SellerHistory>, next: Text? }
+HistoryPage is Json { writes_null = true }
+
+fn authorizations(
+  caller: SignedIn<Text>,
+  request: Request,
+  domain: Domain,
+  query: HistoryQuery,
+) -> HistoryPage {
+  database.read(request, state => {
+    access.permit_viewing(state, caller, domain)
+    rows = state.register.authorizations.rows.all().under(domain)
+    page = rows.page(query.from, query.limit, ((_, seller), history) => {
+      found = history.spans(query.at).map(span => Authorization {
+        terms: format.Flat(span.item),
+        since: span.since,
+        until: span.until,
+      })
+
+      if found.is_empty() { none } else { SellerHistory { seller, authorizations: found } }
+    })
+
+    HistoryPage { sellers: page.items, next: page.next }
+  })
+}

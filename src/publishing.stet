@@ -1,0 +1,76 @@
+// What the routes for lists and for declarations share.
+import error
+import json { Json }
+import server/http
+import ./books { Book }
+import ./names { Domain, Seller }
+
+// These keep one domain's change from holding up everyone else's.
+pub const max_entries = 20_000        // in one list, or one set of declarations
+const max_history_per_seller = 1_000  // standing or ended
+const max_history_per_domain = 100_000
+
+pub const upload = http.Options { max_body: 4 << 20, cpu: 2s }
+
+// What a submission did. Each of `unreadable` says where the flaw is, and what.
+pub data Receipt<Flawed> {
+  effective_at: Moment,
+  started: Int,
+  ended: Int,
+  unchanged: Int,
+  unreadable: List<Flawed>,
+}
+
+pub Receipt<Flawed: Json> is Json
+
+pub fn receipt<T: Key + Copy + Owned, Flawed>(
+  before: Set<(Seller, T)>,
+  after: Set<(Seller, T)>,
+  effective_at: Moment,
+  take unreadable: List<Flawed>,
+) -> Receipt<Flawed> {
+  unchanged = after.count(entry => before.has(entry))
+  Receipt {
+    effective_at,
+    started: after.size - unchanged,
+    ended: before.size - unchanged,
+    unchanged,
+    unreadable,
+  }
+}
+
+data NothingReadable<Flawed> { error: Text, message: Text, unreadable: List<Flawed> }
+NothingReadable<Flawed: Json> is Json
+
+// An error page or an empty upload is far likelier than a wish to withdraw everything.
+pub fn nothing_readable<Flawed: Json + Copy>(unreadable: [Flawed]) -> http.Response {
+  message = "nothing in it could be used, so nothing changed; to withdraw everything, use DELETE"
+  body = NothingReadable { error: "nothing_readable", message, unreadable: copy unreadable }
+  http.json(422, json.encode(body))
+}
+
+pub fn check_entry_count(count: Int) {
+  if count > max_entries {
+    fail error.new(413, "it has more than {max_entries} lines or entries", code: "too_many_entries")
+  }
+}
+
+// Ending an entry adds nothing to a history, so this never refuses a plain withdrawal.
+pub fn check_quota<T: Key + Copy + Owned>(book: Book<T>, author: Domain) {
+  var total = 0
+  for row in book.rows.all().under(author) {
+    size = row.value().size()
+    total += size
+    if size > max_history_per_seller or total > max_history_per_domain {
+      fail error.conflict(
+        "the history of this domain, or of a seller in it, is full",
+        code: "history_full",
+      )
+    }
+  }
+}
+
+type PageSize = Int where 1 <= it <= 200
+
+// A page has `limit` sellers. With `at`, it has only what held at that time.
+pub data HistoryQuery is http.Query { at: Moment?, from: Text = "", limit: PageSize = 100 }
