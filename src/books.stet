@@ -1,7 +1,7 @@
 // A book holds what each domain has published over time, with a history for each seller that it has
 // named. Authorizations and declarations each have one, so they're dated by the same code.
 import server/store
-import ./history { History }
+import ./history { History, is_revision }
 import ./names { Domain, Seller }
 
 pub type Book<T: Key + Copy + Owned> {
@@ -120,4 +120,13 @@ pub fn Book.standing(self, author: Domain) -> Set<(Seller, T)> {
   }
 
   entries
+}
+
+// Returns whether each row that differs from the earlier book's was revised at `now`, and that's
+// after the time that was settled.
+pub fn Book.follows(self, earlier: Book<T>, settled: Moment, now: Moment) -> Bool {
+  @rows.all_changes(
+    earlier.rows,
+    (_, before, after) => now > settled and is_revision(before, after, now),
+  )
 }

@@ -10,6 +10,7 @@ import server/http
 import server/members
 import server/saved_state
 import ./accounts
+import ./declaration_routes
 import ./list_routes
 import ./manager_routes
 import ./state { database, staff_role }
@@ -21,6 +22,7 @@ fn add_routes(edit router: http.Router<Text>) {
   accounts.add_routes(edit router)
   manager_routes.add_routes(edit router)
   list_routes.add_routes(edit router)
+  declaration_routes.add_routes(edit router)
   router.health("/healthz", () => true)
 }
 

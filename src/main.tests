@@ -2,7 +2,7 @@
 import server/access_test { Customer }
 import server/request_search
 import server/scenarios { anonymous, day, kill, start, wait }
-import ./scenes { appoint, log_in, manager, server_settings, sign_up, submit_list }
+import ./scenes { appoint, declare, log_in, manager, server_settings, sign_up, submit_list }
 
 fn with_server(scene: fn()) { scenarios.run(main, settings: server_settings, scene) }
 
@@ -97,12 +97,38 @@ test "only its manager publishes for a domain, and staff may look" with scenario
   })
 }
 
+test "a system's declarations are dated, and only its manager changes them" with scenarios {
+  with_server(() => {
+    staff = log_in("admin")
+    (ssp, news) = (manager(staff, "ssp"), manager(staff, "news"))
+    path = "/systems/ssp.example/declarations"
+    first = declare(ssp, "ssp", "PUBLISHER", "news").text_at("effective_at")
+    expect declare(ssp, "ssp", "PUBLISHER", "news").int_at("unchanged") == 1
+    second = declare(ssp, "ssp", "BOTH", "blog").text_at("effective_at")
+
+    expect declare(ssp, "ssp", "AGENT", "news").status() == 422
+    for body in ["<html>", `{"sellers":7}`, `{"sellers":[{"domain":"a.b","domain":"c.d"}]}`] {
+      expect ssp.put(path, body).status() == 400
+    }
+
+    expect declare(news, "ssp", "PUBLISHER", "news").status() == 403
+    expect news.delete(path).status() == 403 and news.get(path).status() == 403
+
+    history = staff.get(path)
+    expect history.text_at("accounts.0.declarations.0.since") == first
+    expect history.text_at("accounts.0.declarations.0.until") == second
+    expect history.text_at("accounts.0.declarations.1.domain") == "blog.example"
+    expect ssp.delete(path).int_at("ended") == 1
+  })
+}
+
 // Creates the manager of one domain, and passes through each route. The next two tests find the
 // routes by themselves.
 fn set_up_customer(name: Str) -> Customer {
   staff = log_in("admin")
   (owner, spare) = (manager(staff, name), log_in(name))
-  _ = submit_list(owner, name, "{name}.example, {name}-1, DIRECT")
+  _ = submit_list(owner, name, "{name}.example, 1, DIRECT")
+  _ = declare(owner, name, "PUBLISHER", name)
   _ = owner.get("/publishers/{name}.example/authorizations")
   Customer {
     people: [owner],

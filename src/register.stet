@@ -1,12 +1,14 @@
-// Whom each publisher has authorized, at every time up to now.
+// Whom each publisher has authorized, and what each advertising system has declared, at every time
+// up to now.
 import error
 import server/store
 import ./books { Book }
 import ./names { Domain, Seller }
-import ./terms { Grant, Terms }
+import ./terms { Declaration, Grant, Holder, Terms }
 
 pub type Register {
   pub readonly authorizations: Book<Terms> = Book(),
+  pub readonly declarations: Book<Holder> = Book(),
 
   // Nothing at or before this time can change any more.
   pub readonly settled: Moment = Moment.epoch(),
@@ -55,6 +57,8 @@ pub fn Register.publish_list(edit self, publisher: Domain, grants: Set<Grant>, c
     }
   }
 
+  claim identical(@declarations, old @declarations)
+
   now = @begin_revision(clock)
   var listed = Set<(Seller, Terms)>()
   for grant in grants {
@@ -67,4 +71,24 @@ pub fn Register.publish_list(edit self, publisher: Domain, grants: Set<Grant>, c
   }
 
   @authorizations.republish(publisher, listed, now)
+}
+
+pub fn Register.publish_declarations(
+  edit self,
+  system: Domain,
+  declared: Set<Declaration>,
+  clock: Moment,
+) {
+  claim every domain: Domain, seller: Seller, holder: Holder, at: Moment {
+    if at < clock or at <= old @settled or domain != system {
+      @declarations.held(domain, seller, holder, at)
+        == (old @declarations).held(domain, seller, holder, at)
+    }
+  }
+
+  claim identical(@authorizations, old @authorizations)
+
+  now = @begin_revision(clock)
+  listed = Set.of(declared.map(it => (Seller { system, account: it.account }, it.holder)))
+  @declarations.republish(system, listed, now)
 }

@@ -2,6 +2,7 @@
 import ./ads_txt
 import ./names { AccountId, Domain, Seller }
 import ./register { Register }
+import ./terms { Declaration, Holder, SellerType }
 
 pub fn second(n: Int) -> Moment { Moment.epoch() + 1s * n }
 
@@ -14,4 +15,16 @@ pub fn seller(text: Str) -> Seller {
 pub fn publish(edit register: Register, publisher: Str, list: Str, at: Int) {
   reading = ads_txt.read_list(ads_txt.split_lines(list.bytes))
   register.publish_list(Domain(publisher), reading.grants, second(at)) catch e { panic("{e}") }
+}
+
+// Each entry is an account at SYSTEM.example, its type, and the NAME of its holder, NAME.example.
+pub fn declare(edit register: Register, system: Str, entries: [(Str, SellerType, Str)], at: Int) {
+  declared = entries.map(((account, seller_type, name)) => Declaration {
+    account: AccountId(account),
+    holder: Holder { domain: Domain("{name}.example"), seller_type },
+  })
+
+  register.publish_declarations(Domain("{system}.example"), Set.of(declared), second(at)) catch e {
+    panic("{e}")
+  }
 }

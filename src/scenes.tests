@@ -29,3 +29,9 @@ pub fn manager(staff: TestClient, name: Str) -> TestClient {
 pub fn submit_list(client: TestClient, name: Str, list: Str) -> Reply {
   client.put("/publishers/{name}.example/list", list, :text)
 }
+
+// Has SYSTEM.example declare that its account 1 belongs to HOLDER.example.
+pub fn declare(client: TestClient, system: Str, seller_type: Str, holder: Str) -> Reply {
+  entry = "\{\"seller_id\":1,\"seller_type\":\"{seller_type}\",\"domain\":\"{holder}.example\"}"
+  client.put("/systems/{system}.example/declarations", "\{\"sellers\":[{entry}]}")
+}

@@ -1,7 +1,6 @@
 // The stored data, and the rules that every change to it has to pass.
 import server/saved_state { Tx }
 import server/store
-import ./history
 import ./names { Domain }
 import ./register { Register }
 
@@ -52,16 +51,19 @@ pub State is saved_state.Stored {
     tx.guard_rule("only staff appoint or dismiss another manager", staff_appoint)
 
     (was, now) = (before.register, register.settled)
-    lists_follow = register.authorizations.rows.all_changes(
-      was.authorizations.rows,
-      (_, earlier, later) => now > was.settled and history.is_revision(earlier, later, now),
-    )
-    tx.guard_rule("the past is never rewritten", now >= was.settled and lists_follow)
+    past_is_kept = now >= was.settled
+      and register.authorizations.follows(was.authorizations, was.settled, now)
+      and register.declarations.follows(was.declarations, was.settled, now)
+    tx.guard_rule("the past is never rewritten", past_is_kept)
 
     own_list = register.authorizations.rows.all_changes(
       was.authorizations.rows,
       ((publisher, _), _, _) => before.is_manager(tx.user_id, publisher),
     )
-    tx.guard_rule("only a domain's manager publishes for it", own_list)
+    own_declarations = register.declarations.rows.all_changes(
+      was.declarations.rows,
+      ((system, _), _, _) => before.is_manager(tx.user_id, system),
+    )
+    tx.guard_rule("only a domain's manager publishes for it", own_list and own_declarations)
   }
 }

@@ -49,3 +49,17 @@ test "the past is never rewritten" {
     publish(edit state, "ssp.example, 1, DIRECT", each(5, 20))
   })
 }
+
+fn declare(edit state: State, second: Int) {
+  samples.declare(edit state.register, "news", [("1", :both, "blog")], second)
+}
+
+test "the same rules cover declarations" {
+  expect is_allowed("ann", 0, state => declare(edit state, 20))
+  expect not is_allowed("bo", 0, state => declare(edit state, 20))
+  expect not is_allowed("ann", 0, state => {
+    state.register = Register()
+    declare(edit state, 5)
+    publish(edit state, "ssp.example, 1, DIRECT", 10)
+  })
+}

@@ -1,6 +1,6 @@
-// What a publisher allows a seller to do.
+// What a publisher allows a seller to do, and what a seller's system declares about it.
 import json { Json }
-import ./names { Format, Region, Seller }
+import ./names { AccountId, Domain, Format, Region, Seller }
 
 // A direct seller gets the space from the publisher, and a reseller gets it from another seller.
 pub type Relationship = direct | reseller
@@ -18,3 +18,13 @@ pub Terms is Json
 
 // What one line of a publisher's list says.
 pub data Grant { seller: Seller, terms: Terms }
+
+pub type SellerType = publisher | intermediary | both
+
+// Whom an account sells for: a publisher for its own space, or another system for what it passes
+// on.
+pub data Holder { domain: Domain, seller_type: SellerType }
+pub Holder is Json
+
+// What one entry of a system's declarations says. An account may have several holders.
+pub data Declaration { account: AccountId, holder: Holder }
