@@ -21,6 +21,24 @@ pub spec fn Book.held(self, author: Domain, seller: Seller, item: T, at: Moment)
   @rows.row((author, seller)) is some(history) and history.held(item, at)
 }
 
+// Returns whether the author said something of the seller that held at that time, and passes the
+// test.
+pub fn Book.any_held(
+  self,
+  author: Domain,
+  seller: Seller,
+  at: Moment,
+  passes: pure fn(T) -> Bool,
+) -> Bool {
+  claim result == any item: T { @held(author, seller, item, at) and passes(item) }
+
+  @rows.read((author, seller), history => history.any_held(at, passes)) else false
+}
+
+pub fn Book.items_at(self, author: Domain, seller: Seller, at: Moment) -> List<T> {
+  @rows.read((author, seller), history => history.spans(at).map(span => span.item)) else []
+}
+
 // Makes `listed` all that the author says from `now` on.
 pub fn Book.republish(edit self, author: Domain, listed: Set<(Seller, T)>, now: Moment) {
   claim every seller: Seller, item: T {

@@ -13,6 +13,7 @@ import ./accounts
 import ./declaration_routes
 import ./list_routes
 import ./manager_routes
+import ./sale_routes
 import ./state { database, staff_role }
 
 // The first account, which comes from the settings, outranks the rest of the staff.
@@ -23,6 +24,7 @@ fn add_routes(edit router: http.Router<Text>) {
   manager_routes.add_routes(edit router)
   list_routes.add_routes(edit router)
   declaration_routes.add_routes(edit router)
+  sale_routes.add_routes(edit router)
   router.health("/healthz", () => true)
 }
 

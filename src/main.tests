@@ -2,7 +2,9 @@
 import server/access_test { Customer }
 import server/request_search
 import server/scenarios { anonymous, day, kill, start, wait }
-import ./scenes { appoint, declare, log_in, manager, server_settings, sign_up, submit_list }
+import ./scenes {
+  appoint, declare, log_in, manager, offer_json, open_market, server_settings, sign_up, submit_list,
+}
 
 fn with_server(scene: fn()) { scenarios.run(main, settings: server_settings, scene) }
 
@@ -122,6 +124,34 @@ test "a system's declarations are dated, and only its manager changes them" with
   })
 }
 
+test "a check names the first bad link, now or at an earlier time" with scenarios {
+  with_server(() => {
+    staff = log_in("admin")
+    news = open_market(staff)
+    earlier = Clock.now()
+    passed = `{"passed":true,"first_bad_link":null}`
+    expect staff.post("/checks", offer_json("news", "ssp adx")).body == passed
+
+    wait(1s)
+    _ = submit_list(news, "news", "ssp.example, 1, DIRECT")
+    expect news.post("/checks", offer_json("news", "ssp adx")).json_at("first_bad_link")
+      == `{"link":2,"seller":{"system":"adx.example","account":"1"},"reason":"not_listed"}`
+    expect staff.post("/checks", offer_json("news", "ssp adx", ",\"sold_at\":\"{earlier}\"")).body
+      == passed
+  })
+}
+
+test "a check is refused for the future, an empty chain or a stranger" with scenarios {
+  with_server(() => {
+    staff = log_in("admin")
+    future = offer_json("news", "ssp", `,"sold_at":"9999-01-01T00:00:00Z"`)
+    expect staff.post("/checks", future).text_at("error") == "future_sale"
+    expect staff.post("/checks", offer_json("news", "")).status() == 400
+    expect staff.post("/checks", offer_json("news", "ssp ".repeat(21))).status() == 400
+    expect manager(staff, "blog").post("/checks", offer_json("news", "ssp")).status() == 403
+  })
+}
+
 // Creates the manager of one domain, and passes through each route. The next two tests find the
 // routes by themselves.
 fn set_up_customer(name: Str) -> Customer {
@@ -129,6 +159,7 @@ fn set_up_customer(name: Str) -> Customer {
   (owner, spare) = (manager(staff, name), log_in(name))
   _ = submit_list(owner, name, "{name}.example, 1, DIRECT")
   _ = declare(owner, name, "PUBLISHER", name)
+  _ = owner.post("/checks", offer_json(name, name))
   _ = owner.get("/publishers/{name}.example/authorizations")
   Customer {
     people: [owner],

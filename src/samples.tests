@@ -1,6 +1,7 @@
 // Short ways for tests to write times, sellers and lists.
 import ./ads_txt
-import ./names { AccountId, Domain, Seller }
+import ./chains { Offer }
+import ./names { AccountId, Domain, Region, Seller }
 import ./register { Register }
 import ./terms { Declaration, Holder, SellerType }
 
@@ -10,6 +11,17 @@ pub fn second(n: Int) -> Moment { Moment.epoch() + 1s * n }
 pub fn seller(text: Str) -> Seller {
   (system, account) = text.cut('/')
   Seller { system: Domain("{system}.example"), account: AccountId(account else "") }
+}
+
+// A video ad on news.example, sold along a chain such as "ssp/1 adx/2".
+pub fn offer(chain: Str, country: Str = "US") -> Offer {
+  region = Region.read(country) else panic("that isn't a country")
+  Offer {
+    publisher: Domain("news.example"),
+    region,
+    format: :video,
+    chain: chain.words().map(seller),
+  }
 }
 
 pub fn publish(edit register: Register, publisher: Str, list: Str, at: Int) {

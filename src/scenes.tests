@@ -1,5 +1,5 @@
 // The steps that the tests of the running server share.
-import server/scenarios { Reply, TestClient, anonymous, as_user }
+import server/scenarios { Reply, TestClient, anonymous, as_user, wait }
 
 pub const server_settings: List<Text> = ["ADMIN_NAME=admin", "ADMIN_PASSWORD=admin password"]
 
@@ -34,4 +34,23 @@ pub fn submit_list(client: TestClient, name: Str, list: Str) -> Reply {
 pub fn declare(client: TestClient, system: Str, seller_type: Str, holder: Str) -> Reply {
   entry = "\{\"seller_id\":1,\"seller_type\":\"{seller_type}\",\"domain\":\"{holder}.example\"}"
   client.put("/systems/{system}.example/declarations", "\{\"sellers\":[{entry}]}")
+}
+
+pub const full_list = "ssp.example, 1, DIRECT\nadx.example, 1, RESELLER"
+
+// Sets up news.example to sell through ssp.example and then adx.example, and returns its manager.
+pub fn open_market(staff: TestClient) -> TestClient {
+  _ = declare(manager(staff, "ssp"), "ssp", "PUBLISHER", "news")
+  _ = declare(manager(staff, "adx"), "adx", "INTERMEDIARY", "ssp")
+  news = manager(staff, "news")
+  _ = submit_list(news, "news", full_list)
+  wait(1h)
+  news
+}
+
+// The JSON of a video ad in the US, sold through account 1 at each of the systems, as in "ssp adx".
+pub fn offer_json(publisher: Str, systems: Str, more_fields: Str = "") -> Text {
+  chain =
+    systems.words().map(name => "\{\"system\":\"{name}.example\",\"account\":\"1\"}").join(",")
+  "\{\"publisher\":\"{publisher}.example\",\"region\":\"US\",\"format\":\"video\",\"chain\":[{chain}]{more_fields}}"
 }

@@ -16,10 +16,22 @@ pub data Terms {
 
 pub Terms is Json
 
+pub fn Terms.covers_region(self, region: Region) -> Bool { @regions?.has(region) else true }
+
+pub fn Terms.covers_format(self, format: Format) -> Bool { @formats?.has(format) else true }
+
+pub fn Terms.allows_followers(self, count: Int) -> Bool { count <= (@resale else return true) }
+
 // What one line of a publisher's list says.
 pub data Grant { seller: Seller, terms: Terms }
 
 pub type SellerType = publisher | intermediary | both
+
+pub table SellerType.suits(self, relationship: Relationship) -> Bool {
+  :publisher or :both    | :direct   => true
+  :intermediary or :both | :reseller => true
+  _                      | _         => false
+}
 
 // Whom an account sells for: a publisher for its own space, or another system for what it passes
 // on.

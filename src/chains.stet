@@ -1,0 +1,176 @@
+// Judges a chain of sellers against what was authorized and declared at the time of sale.
+import json { Json }
+import ./names { Domain, Format, Region, Seller }
+import ./register { Register }
+import ./terms { Holder, Relationship, Terms }
+
+pub type Chain = List<Seller> where 1 <= it.size <= 20, "must have 1 to 20 sellers"
+
+// Some of a publisher's space, and the sellers that it passed through, starting at the publisher.
+pub data Offer { publisher: Domain, region: Region, format: Format, chain: Chain }
+pub Offer is Json
+
+// A link with several faults gets the first of them.
+pub type Fault =
+  | resale_not_allowed
+  | not_listed
+  | wrong_relationship
+  | region_not_allowed
+  | format_not_allowed
+  | undeclared
+  | wrong_holder
+  | wrong_seller_type
+
+pub data BadLink is Json { link: Int, seller: Seller, reason: Fault }  // The first link is 1.
+
+// The rule. A chain's first `size` links are sound if each seller in them is authorized, and
+// declared.
+pub spec fn is_sound(register: Register, offer: Offer, at: Moment, size: Int) -> Bool {
+  every index, _ in offer.chain {
+    if index < size {
+      is_authorized(register, offer, at, index, size - 1 - index)
+        and is_declared(register, offer, at, index)
+    }
+  }
+}
+
+// One line has to allow all of it: the seller's place, the region, the format and those who follow.
+spec fn is_authorized(
+  register: Register,
+  offer: Offer,
+  at: Moment,
+  index: Int,
+  followers: Int,
+) -> Bool {
+  offer.chain.get(index) is some(seller) and any terms: Terms {
+    register.authorizations.held(offer.publisher, seller, terms, at)
+      and (terms.relationship is :direct) == (index == 0)
+      and (if terms.regions is some(regions) { regions.has(offer.region) })
+      and (if terms.formats is some(formats) { formats.has(offer.format) })
+      and (if terms.resale is some(most) { followers <= most })
+  }
+}
+
+// The seller's system has to say that the account belongs to whoever handed the space to it.
+spec fn is_declared(register: Register, offer: Offer, at: Moment, index: Int) -> Bool {
+  offer.chain.get(index) is some(seller) and any holder: Holder {
+    register.declarations.held(seller.system, seller, holder, at)
+      and if offer.chain.get(index - 1) is some(earlier) {
+        holder.domain == earlier.system and holder.seller_type is :intermediary | :both
+      } else {
+        holder.domain == offer.publisher and holder.seller_type is :publisher | :both
+      }
+  }
+}
+
+// The harm that the rule is there to prevent: a sale passing through a seller whom the publisher
+// wasn't authorizing at all at the time.
+pub proof fn no_stranger_sells(register: Register, offer: Offer, at: Moment, stranger: Seller) {
+  require offer.chain.has(stranger)
+  require every terms: Terms {
+    not register.authorizations.held(offer.publisher, stranger, terms, at)
+  }
+
+  claim if first_bad_link(register, offer, at) returns verdict { verdict is not none }
+}
+
+// Returns none if the chain passes.
+pub fn first_bad_link(register: Register, offer: Offer, at: Moment) -> BadLink? {
+  claim (result is none) == is_sound(register, offer, at, offer.chain.size)
+  claim if result is some(bad) {
+    offer.chain.get(bad.link - 1) == bad.seller
+      and is_sound(register, offer, at, bad.link - 1)
+      and not is_sound(register, offer, at, bad.link)
+  }
+
+  // How many links the limits on resale so far leave room for.
+  var room = offer.chain.size
+  for index, seller in offer.chain {
+    invariant index <= room <= offer.chain.size
+    invariant every earlier in 0..index {
+      is_authorized(register, offer, at, earlier, room - 1 - earlier)
+        and is_declared(register, offer, at, earlier)
+    }
+
+    invariant room == offer.chain.size or any earlier in 0..index {
+      not is_authorized(register, offer, at, earlier, room - earlier)
+    }
+
+    link = index + 1
+    if link > room { return BadLink { link, seller, reason: :resale_not_allowed } }
+
+    while not may_sell(register, offer, at, index, room - link) {
+      invariant link <= room
+
+      if room == link {
+        return BadLink { link, seller, reason: listing_fault(register, offer, at, index) }
+      }
+
+      room -= 1
+    }
+
+    if declaration_fault(register, offer, at, index) is some(reason) {
+      return BadLink { link, seller, reason }
+    }
+  }
+
+  none
+}
+
+fn relationship_at(index: Int) -> Relationship {
+  if index == 0 { :direct } else { :reseller }
+}
+
+// Returns whether these terms let the seller at `index` sell the offer, and pass it on that far.
+pub fn allows(terms: Terms, offer: Offer, index: Int, followers: Int) -> Bool {
+  terms.relationship == relationship_at(index)
+    and terms.allows_followers(followers)
+    and terms.covers_format(offer.format)
+    and terms.covers_region(offer.region)
+}
+
+fn may_sell(register: Register, offer: Offer, at: Moment, index: Int, followers: Int) -> Bool {
+  require 0 <= index < offer.chain.size
+  claim result == is_authorized(register, offer, at, index, followers)
+
+  register.authorizations.any_held(
+    offer.publisher,
+    offer.chain[index],
+    at,
+    terms => allows(terms, offer, index, followers),
+  )
+}
+
+// Says why a seller may not sell the offer at all, going by the line that comes closest.
+fn listing_fault(register: Register, offer: Offer, at: Moment, index: Int) -> Fault {
+  listed = register.authorizations.items_at(offer.publisher, offer.chain[index], at)
+  if listed.is_empty() { return :not_listed }
+  in_place = listed.filter(terms => terms.relationship == relationship_at(index))
+  if in_place.is_empty() { return :wrong_relationship }
+  if in_place.any(terms => terms.covers_region(offer.region)) {
+    :format_not_allowed
+  } else {
+    :region_not_allowed
+  }
+}
+
+fn declaration_fault(register: Register, offer: Offer, at: Moment, index: Int) -> Fault? {
+  require 0 <= index < offer.chain.size
+  claim (result is none) == is_declared(register, offer, at, index)
+
+  seller = offer.chain[index]
+  supplier = if index == 0 { offer.publisher } else { offer.chain[index - 1].system }
+  book = register.declarations
+  if book.any_held(
+    seller.system,
+    seller,
+    at,
+    holder => holder.domain == supplier and holder.seller_type.suits(relationship_at(index)),
+  ) {
+    return none
+  }
+
+  holders = book.items_at(seller.system, seller, at)
+  if holders.is_empty() { return :undeclared }
+  if holders.any(holder => holder.domain == supplier) { :wrong_seller_type } else { :wrong_holder }
+}
