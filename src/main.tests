@@ -1,9 +1,11 @@
 // These tests run the real server on a simulated network, disk and clock.
+import tasks
 import server/access_test { Customer }
 import server/request_search
 import server/scenarios { anonymous, day, kill, start, wait }
 import ./scenes {
-  appoint, declare, log_in, manager, offer_json, open_market, server_settings, sign_up, submit_list,
+  appoint, declare, log_in, manager, offer_json, open_market, record, sale_json, server_settings,
+  sign_up, submit_list,
 }
 
 fn with_server(scene: fn()) { scenarios.run(main, settings: server_settings, scene) }
@@ -152,6 +154,53 @@ test "a check is refused for the future, an empty chain or a stranger" with scen
   })
 }
 
+test "a batch is judged sale by sale, and its verdicts outlast a withdrawal" with scenarios {
+  with_server(() => {
+    staff = log_in("admin")
+    news = open_market(staff)
+    now = Clock.now()
+    sales = [sale_json("news", "a/1", "ssp adx", 10, now), sale_json("news", "b", "adx", 5, now)]
+    expect record(news, sales).status() == 403
+    reply = record(staff, sales)
+    expect reply.json_at("results.0")
+      == `{"id":"a/1","passed":true,"first_bad_link":null,"is_repeat":false}`
+    expect reply.text_at("results.1.first_bad_link.reason") == "wrong_relationship"
+
+    _ = news.delete("/publishers/news.example/list")
+    expect record(staff, sales).body == reply.body.replace(`"is_repeat":false`, `"is_repeat":true`)
+    saved = news.get("/publishers/news.example/sales/a%2F1")
+    expect saved.json_at("passed") == "true" and saved.int_at("impressions") == 10
+  })
+}
+
+test "if one sale is refused, none of its batch is recorded" with scenarios {
+  with_server(() => {
+    staff = log_in("admin")
+    now = Clock.now()
+    good = sale_json("news", "a", "ssp", 10, now)
+    expect record(staff, [good, sale_json("news", "a", "ssp", 11, now)]).status() == 409
+    expect record(staff, [good, sale_json("news", "b", "ssp", 1, now + 1h)]).status() == 400
+    expect record(staff, [good, sale_json("news", "b", "ssp", 0, now)]).status() == 400
+    expect staff.get("/publishers/news.example/sales/a").status() == 404
+  })
+}
+
+test "a sale that races with a withdrawal gets the verdict that the history shows" with scenarios {
+  with_server(() => {
+    staff = log_in("admin")
+    news = open_market(staff)
+    now = Clock.now()
+    replies = simulate(only: [], () => tasks.map_index(3, i => {
+      if i == 0 { return news.delete("/publishers/news.example/list") }
+      record(staff, [sale_json("news", "a", "ssp adx", 10, now)])
+    }))
+
+    later = staff.post("/checks", offer_json("news", "ssp adx", ",\"sold_at\":\"{now}\""))
+    expect replies[1..].all(reply => reply.json_at("results.0.passed") == later.json_at("passed"))
+    expect replies[1..].count(reply => reply.json_at("results.0.is_repeat") == "false") == 1
+  })
+}
+
 // Creates the manager of one domain, and passes through each route. The next two tests find the
 // routes by themselves.
 fn set_up_customer(name: Str) -> Customer {
@@ -160,10 +209,13 @@ fn set_up_customer(name: Str) -> Customer {
   _ = submit_list(owner, name, "{name}.example, 1, DIRECT")
   _ = declare(owner, name, "PUBLISHER", name)
   _ = owner.post("/checks", offer_json(name, name))
+  _ = record(staff, [sale_json(name, "{name}-sale", name, 10, Clock.now())])
+  _ = owner.get("/publishers/{name}.example/sales/{name}-sale")
   _ = owner.get("/publishers/{name}.example/authorizations")
   Customer {
     people: [owner],
     staff: [staff],
+    staff_only: ["/sales"],
     leavers: [(spare, spare.new_request("POST", "/logout", ""))],
   }
 }

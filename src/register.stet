@@ -21,6 +21,9 @@ pub fn Register.new() -> Register { Register {} }
 // The present, which doesn't go back when the machine's clock does.
 pub fn Register.present(self, clock: Moment) -> Moment { max(clock, @settled) }
 
+// Keeps later revisions from being dated at or before this time.
+pub fn Register.settle(edit self, through: Moment) { @settled = max(@settled, through) }
+
 // Dates a revision after everything that's settled, even within the same millisecond.
 fn Register.begin_revision(edit self, clock: Moment) -> Moment {
   // Dating it far ahead would leave a withdrawn seller authorized until then, without a word.

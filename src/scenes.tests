@@ -54,3 +54,15 @@ pub fn offer_json(publisher: Str, systems: Str, more_fields: Str = "") -> Text {
     systems.words().map(name => "\{\"system\":\"{name}.example\",\"account\":\"1\"}").join(",")
   "\{\"publisher\":\"{publisher}.example\",\"region\":\"US\",\"format\":\"video\",\"chain\":[{chain}]{more_fields}}"
 }
+
+pub fn sale_json(publisher: Str, id: Str, systems: Str, impressions: Int, at: Moment) -> Text {
+  offer_json(
+    publisher,
+    systems,
+    ",\"id\":\"{id}\",\"impressions\":{impressions},\"sold_at\":\"{at}\"",
+  )
+}
+
+pub fn record(staff: TestClient, sales: [Text]) -> Reply {
+  staff.post("/sales", "\{\"sales\":[{sales.join(",")}]}")
+}

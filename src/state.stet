@@ -1,6 +1,7 @@
 // The stored data, and the rules that every change to it has to pass.
 import server/saved_state { Tx }
 import server/store
+import ./ledger { Ledger }
 import ./names { Domain }
 import ./register { Register }
 
@@ -19,6 +20,7 @@ pub ManagerIndexes is store.Indexes<Domain, Manager> {
 pub type State {
   pub managers: store.Table<Domain, Manager, store.InMemory, ManagerIndexes> = store.Table(),
   pub register: Register = Register(),
+  pub ledger: Ledger = Ledger(),
 }
 
 pub State is store.Tables
@@ -42,7 +44,7 @@ pub State is saved_state.Stored {
 
   fn rules(before: State, after: State, edit tx: Tx) {
     // A new table won't compile until it's listed here.
-    State { managers, register } = after
+    State { managers, register, ledger } = after
 
     staff_appoint = managers.all_changes(before.managers, (domain, _, new) => {
       tx.role >= staff_role or (new is none and before.is_manager(tx.user_id, domain))
@@ -65,5 +67,18 @@ pub State is saved_state.Stored {
       ((system, _), _, _) => before.is_manager(tx.user_id, system),
     )
     tx.guard_rule("only a domain's manager publishes for it", own_list and own_declarations)
+
+    sales_are_final = ledger.sales.all_changes(before.ledger.sales, (_, earlier, later) => {
+      earlier is none and tx.role >= staff_role and later is some(new) and new.sale.sold_at <= now
+    })
+
+    tx.guard_rule("only staff record a sale, which is then final", sales_are_final)
+
+    passed = ledger.sales.total_change(before.ledger.sales, row => {
+      if row.first_bad_link is none { row.sale.impressions } else { 0 }
+    })
+
+    counted = ledger.traffic.total_change(before.ledger.traffic, row => row.volume.impressions)
+    tx.guard_rule("volume grows by just the sales that passed", counted == passed)
   }
 }

@@ -1,5 +1,6 @@
 // These tests break each rule in `State.rules` on purpose. The routes never do, so nothing else
 // would notice if a rule were weakened or removed.
+import ./ledger
 import ./samples
 
 const site = Domain("news.example")
@@ -9,8 +10,13 @@ fn is_allowed(member: Str, role: Int, make_edit: fn(edit State)) -> Bool {
   var before = State {}
   before.managers.put(site, Manager { member: "ann" })
   publish(edit before, "ssp.example, 1, DIRECT", 10)
-  var after = copy before, tx = saved_state.fake_tx(member, Moment.epoch(), role)
+  var after = copy before
   make_edit(edit after)
+  keeps_rules(before, after, member, role)
+}
+
+fn keeps_rules(before: State, after: State, member: Str, role: Int) -> Bool {
+  var tx = saved_state.fake_tx(member, Moment.epoch(), role)
   saved_state.run_rules(before, after, edit tx)
   tx.broken_rule is none
 }
@@ -62,4 +68,19 @@ test "the same rules cover declarations" {
     declare(edit state, 5)
     publish(edit state, "ssp.example, 1, DIRECT", 10)
   })
+}
+
+test "only staff record a sale, which is then final" {
+  sale = ledger.Sale { offer: samples.offer("ssp/1"), sold_at: samples.second(20), impressions: 5 }
+  var before = State {}
+  var after = copy before
+  _ = after.ledger.record(edit after.register, "a", sale, samples.second(20))
+  expect keeps_rules(before, after, "ops", staff_role)
+  expect not keeps_rules(before, after, "ann", 0)
+
+  var erased = copy after, unsettled = copy after
+  erased.ledger = Ledger()
+  unsettled.register = Register()
+  expect not keeps_rules(after, erased, "ops", staff_role)
+  expect not keeps_rules(before, unsettled, "ops", staff_role)
 }

@@ -1,0 +1,101 @@
+// The sales that have been judged, and the daily volume of those that passed.
+import json { Json }
+import sha256
+import time { Date }
+import server/store
+import ./chains { BadLink, Offer }
+import ./names { Domain }
+import ./register { Register }
+
+pub type SaleId = Text where 1 <= it.size <= 128
+pub type Impressions = Int where 1 <= it <= 1_000_000_000
+
+pub data Sale { offer: Offer, sold_at: Moment, impressions: Impressions }
+pub data Judged { sale: Sale, first_bad_link: BadLink? }
+
+pub data Volume is Json { sales: Int = 0, impressions: Int = 0 }
+
+pub fn Volume.add(edit self, more: Volume) {
+  @sales += more.sales
+  @impressions += more.impressions
+}
+
+pub data Traffic { offer: Offer, volume: Volume }
+
+// Both tables grow for good, so they're on disk.
+pub type Ledger {
+  pub readonly sales: store.Table<(Domain, Text), Judged, store.OnDisk> = store.Table(),
+
+  // By publisher, day in UTC and a hash of the offer.
+  pub readonly traffic: store.Table<(Domain, Date, [u8; 32]), Traffic, store.OnDisk> =
+    store.Table(),
+}
+
+pub Ledger is store.Tables
+
+pub fn Ledger.new() -> Ledger { Ledger {} }
+
+pub type Refusal = future_sale | id_in_use
+
+pub data Outcome { first_bad_link: BadLink?, is_repeat: Bool }
+
+// Judges a sale and saves it, unless the publisher already has that sale under that id.
+pub fn Ledger.record(
+  edit self,
+  edit register: Register,
+  id: SaleId,
+  sale: Sale,
+  clock: Moment,
+) -> Outcome {
+  spec earlier = (old @sales).row((sale.offer.publisher, id))
+
+  // A sale that's sent again gets its first verdict, and isn't counted again.
+  claim if earlier is not none { identical(self, old self) }
+  claim if earlier is some(first) and first.sale == sale {
+    succeeds and result.first_bad_link == first.first_bad_link
+  }
+
+  // A new one is saved with its verdict, and its time is settled so that the verdict stays true.
+  claim if earlier is none {
+    succeeds == (sale.sold_at <= max(clock, old register.settled))
+  }
+
+  claim if succeeds and earlier is none {
+    (result.first_bad_link is none)
+        == chains.is_sound(old register, sale.offer, sale.sold_at, sale.offer.chain.size)
+      and @sales.row((sale.offer.publisher, id))
+        == Judged { sale, first_bad_link: result.first_bad_link }
+      and sale.sold_at <= register.settled
+  }
+
+  key = (sale.offer.publisher, Text(id))
+  if @sales.get(key) is some(known) {
+    if known.sale != sale { fail Refusal.id_in_use }
+    return Outcome { first_bad_link: known.first_bad_link, is_repeat: true }
+  }
+
+  if sale.sold_at > register.present(clock) { fail Refusal.future_sale }
+  first_bad_link = chains.first_bad_link(register, sale.offer, sale.sold_at)
+  register.settle(sale.sold_at)
+  @sales.insert(key, Judged { sale, first_bad_link })
+  if first_bad_link is none { @add_traffic(sale) }
+  Outcome { first_bad_link, is_repeat: false }
+}
+
+fn Ledger.add_traffic(edit self, sale: Sale) {
+  key = (sale.offer.publisher, time.date(sale.sold_at), sha256.sha256(json.encode(sale.offer)))
+  var row = @traffic.get(key) else Traffic { offer: sale.offer, volume: Volume {} }
+  row.volume.add(Volume { sales: 1, impressions: sale.impressions })
+  @traffic.put(key, row)
+}
+
+// The volume of each offer that passed on the days from `first` through `last`.
+pub fn Ledger.volumes(self, publisher: Domain, first: Date, last: Date) -> Map<Offer, Volume> {
+  var volumes = Map<Offer, Volume>()
+  for row in @traffic.all().from((publisher, first)).through((publisher, last)) {
+    Traffic { offer, volume } = row.value()
+    volumes.get_or_insert(offer, Volume {}).add(volume)
+  }
+
+  volumes
+}

@@ -1,0 +1,65 @@
+import server/saved_state
+import ./state { staff_role, State }
+import ./samples { declare, offer, publish, second }
+
+const news = Domain("news.example")
+const day = 86_400
+
+fn market() -> Register {
+  var register = Register()
+  declare(edit register, "ssp", [("1", :publisher, "news")], 1)
+  publish(edit register, "news.example", "ssp.example, 1, DIRECT", 2)
+  register
+}
+
+fn sale(at: Int, impressions: Impressions, chain: Str = "ssp/1") -> Sale {
+  Sale { offer: offer(chain), sold_at: second(at), impressions }
+}
+
+fn impressions_on(ledger: Ledger, first: Int, last: Int) -> List<Int> {
+  (from, through) = (time.date(second(first * day)), time.date(second(last * day)))
+  ledger.volumes(news, from, through).values().map(volume => volume.impressions)
+}
+
+test "volume counts each sale that passed once, on its day" {
+  var register = market(), ledger = Ledger()
+  sales = [
+    sale(day - 1, 1),
+    sale(day, 20),
+    sale(2 * day - 1, 300),
+    sale(2 * day, 4_000),
+    sale(day, 50_000, "ssp/9"),
+  ]
+  for _ in 0..2 {
+    for index, one in sales {
+      _ = ledger.record(edit register, "{index}", one, second(3 * day))
+    }
+  }
+
+  expect impressions_on(ledger, 1, 1) == [320] and impressions_on(ledger, 0, 2) == [4_321]
+  expect ledger.volumes(Domain("blog.example"), time.date(second(0)), time.date(second(day)))
+    .is_empty()
+}
+
+test "a sale is refused if its id is another's, or it hasn't happened" {
+  var register = market(), ledger = Ledger()
+  _ = ledger.record(edit register, "a", sale(5, 1), second(5))
+  expect ledger.record(edit register, "a", sale(5, 2), second(5)) fails :id_in_use
+  expect ledger.record(edit register, "b", sale(6, 1), second(5)) fails :future_sale
+}
+
+test "a withdrawal at the instant of a recorded sale, or by a slow clock, comes after it" {
+  var register = market(), ledger = Ledger()
+  expect ledger.record(edit register, "a", sale(50, 1), second(50)).first_bad_link is none
+  publish(edit register, "news.example", "", each(50, 40))
+  expect chains.first_bad_link(register, offer("ssp/1"), second(50)) is none
+  expect chains.first_bad_link(register, offer("ssp/1"), second(50) + 1ms) is not none
+}
+
+// This is here and not in state.tests, since only this module can reach the table.
+test "the store refuses volume that no sale accounts for" {
+  var after = State {}, tx = saved_state.fake_tx("ops", second(5), staff_role)
+  after.ledger.add_traffic(sale(5, 1))
+  saved_state.run_rules(State {}, after, edit tx)
+  expect tx.broken_rule?.text() == "volume grows by just the sales that passed"
+}
