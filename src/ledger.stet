@@ -90,12 +90,12 @@ fn Ledger.add_traffic(edit self, sale: Sale) {
 }
 
 // The volume of each offer that passed on the days from `first` through `last`.
-pub fn Ledger.volumes(self, publisher: Domain, first: Date, last: Date) -> Map<Offer, Volume> {
+pub fn Ledger.volumes(self, publisher: Domain, first: Date, last: Date) -> List<Traffic> {
   var volumes = Map<Offer, Volume>()
   for row in @traffic.all().from((publisher, first)).through((publisher, last)) {
     Traffic { offer, volume } = row.value()
     volumes.get_or_insert(offer, Volume {}).add(volume)
   }
 
-  volumes
+  volumes.map((offer, volume) => Traffic { offer, volume })
 }

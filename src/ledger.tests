@@ -18,7 +18,7 @@ fn sale(at: Int, impressions: Impressions, chain: Str = "ssp/1") -> Sale {
 
 fn impressions_on(ledger: Ledger, first: Int, last: Int) -> List<Int> {
   (from, through) = (time.date(second(first * day)), time.date(second(last * day)))
-  ledger.volumes(news, from, through).values().map(volume => volume.impressions)
+  ledger.volumes(news, from, through).map(row => row.volume.impressions)
 }
 
 test "volume counts each sale that passed once, on its day" {

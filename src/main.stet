@@ -12,6 +12,7 @@ import server/saved_state
 import server/saved_state_disk
 import ./accounts
 import ./declaration_routes
+import ./impact_routes
 import ./list_routes
 import ./manager_routes
 import ./sale_routes
@@ -26,6 +27,7 @@ fn add_routes(edit router: http.Router<Text>) {
   list_routes.add_routes(edit router)
   declaration_routes.add_routes(edit router)
   sale_routes.add_routes(edit router)
+  impact_routes.add_routes(edit router)
   router.health("/healthz", () => true)
 }
 

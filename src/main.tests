@@ -4,8 +4,8 @@ import server/access_test { Customer }
 import server/request_search
 import server/scenarios { anonymous, day, kill, start, wait }
 import ./scenes {
-  appoint, declare, log_in, manager, offer_json, open_market, record, sale_json, server_settings,
-  sign_up, submit_list,
+  appoint, declare, log_in, manager, offer_json, open_market, preview, record, sale_json,
+  server_settings, sign_up, submit_list,
 }
 
 fn with_server(scene: fn()) { scenarios.run(main, settings: server_settings, scene) }
@@ -201,6 +201,59 @@ test "a sale that races with a withdrawal gets the verdict that the history show
   })
 }
 
+test "a preview reports the volume at stake, and withdraws nothing" with scenarios {
+  with_server(() => {
+    staff = log_in("admin")
+    news = open_market(staff)
+    now = Clock.now()
+    _ = record(staff, [
+      sale_json("news", "a", "ssp", 1, now),
+      sale_json("news", "b", "ssp adx", 20, now),
+      sale_json("news", "c", "ssp adx", 300, now),
+      sale_json("news", "failed", "adx", 4_000, now),
+    ])
+    before = news.get(news_history).body
+
+    reply = preview(staff, "news", "adx")
+    expect reply.json_at("open") == `{"sales":3,"impressions":321}`
+    expect reply.json_at("affected") == `{"sales":2,"impressions":320}`
+    expect reply.int_at("offer_count") == 1
+      and reply.int_at("largest_offers.0.first_bad_link.link") == 2
+    expect reply.text_at("would_end.0.seller.system") == "adx.example"
+
+    as_list = news.post("/publishers/news.example/previews/list", "ssp.example, 1, DIRECT", :text)
+    expect as_list.body == reply.body
+    one_account = `{"withdraw":[{"system":"adx.example","account":"1"}]}`
+    path = "/publishers/news.example/previews/withdrawal"
+    expect news.post(path, one_account).body == reply.body
+    expect news.post(path, one_account.replace("1", "2")).text_at("error") == "not_listed"
+    expect news.get(news_history).body == before
+
+    blog = manager(staff, "blog")
+    expect preview(blog, "news", "adx").status() == 403
+    expect blog.post("/publishers/news.example/previews/list", "", :text).status() == 403
+  })
+}
+
+test "a preview counts the last 30 days, unless it's given others" with scenarios {
+  with_server(() => {
+    staff = log_in("admin")
+    news = open_market(staff)
+    _ = record(staff, [sale_json("news", "a", "ssp", 7, Clock.now())])
+    for (query, impressions) in [
+      ("", 7),
+      ("?last_day=2027-03-30", 7),
+      ("?last_day=2027-03-31", 0),
+      ("?first_day=2027-03-01&last_day=2027-12-31", 7),
+      ("?last_day=2027-02-28", 0),
+    ] {
+      expect preview(news, "news", "ssp", query).int_at("affected.impressions") == impressions
+    }
+
+    expect preview(news, "news", "ssp", "?first_day=2027-03-02").status() == 400
+  })
+}
+
 // Creates the manager of one domain, and passes through each route. The next two tests find the
 // routes by themselves.
 fn set_up_customer(name: Str) -> Customer {
@@ -211,6 +264,8 @@ fn set_up_customer(name: Str) -> Customer {
   _ = owner.post("/checks", offer_json(name, name))
   _ = record(staff, [sale_json(name, "{name}-sale", name, 10, Clock.now())])
   _ = owner.get("/publishers/{name}.example/sales/{name}-sale")
+  _ = preview(owner, name, name)
+  _ = owner.post("/publishers/{name}.example/previews/list", "a.example, 1, DIRECT", :text)
   _ = owner.get("/publishers/{name}.example/authorizations")
   Customer {
     people: [owner],

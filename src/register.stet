@@ -18,6 +18,11 @@ pub Register is store.Tables
 
 pub fn Register.new() -> Register { Register {} }
 
+// The publisher's list as it stands.
+pub fn Register.grants(self, publisher: Domain) -> Set<Grant> {
+  Set.of(@authorizations.standing(publisher).map(((seller, terms)) => Grant { seller, terms }))
+}
+
 // The present, which doesn't go back when the machine's clock does.
 pub fn Register.present(self, clock: Moment) -> Moment { max(clock, @settled) }
 

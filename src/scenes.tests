@@ -66,3 +66,9 @@ pub fn sale_json(publisher: Str, id: Str, systems: Str, impressions: Int, at: Mo
 pub fn record(staff: TestClient, sales: [Text]) -> Reply {
   staff.post("/sales", "\{\"sales\":[{sales.join(",")}]}")
 }
+
+// Previews the withdrawal of every account at SYSTEM.example.
+pub fn preview(client: TestClient, publisher: Str, system: Str, query: Str = "") -> Reply {
+  body = "\{\"withdraw\":[\{\"system\":\"{system}.example\"}]}"
+  client.post("/publishers/{publisher}.example/previews/withdrawal{query}", body)
+}

@@ -24,6 +24,7 @@ pub fn Terms.allows_followers(self, count: Int) -> Bool { count <= (@resale else
 
 // What one line of a publisher's list says.
 pub data Grant { seller: Seller, terms: Terms }
+pub Grant is Json
 
 pub type SellerType = publisher | intermediary | both
 

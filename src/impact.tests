@@ -1,0 +1,63 @@
+import ./ads_txt
+import ./samples { declare, offer, publish, second, seller }
+
+const news = Domain("news.example")
+
+fn market(list: Str) -> Register {
+  var register = Register()
+  declare(edit register, "ssp", [("1", :publisher, "news"), ("2", :publisher, "news")], 1)
+  declare(edit register, "adx", [("1", :intermediary, "ssp")], 2)
+  declare(edit register, "net", [("1", :intermediary, "adx")], 3)
+  publish(edit register, "news.example", list, 10)
+  register
+}
+
+// Each offer has a digit of its own, so a total shows which offers are in it.
+fn past_sales() -> List<Traffic> {
+  offers = [
+    offer("ssp/1"),
+    offer("ssp/1 adx/1"),
+    offer("ssp/1 adx/1 net/1"),
+    offer("ssp/2 adx/1"),
+    offer("ssp/1 adx/1", "CA"),
+  ]
+  List.filled_by(offers.size, i => Traffic {
+    offer: offers[i],
+    volume: Volume { sales: 1, impressions: 10.pow(i) },
+  })
+}
+
+fn grants_in(list: Str) -> Set<Grant> { ads_txt.read_list(ads_txt.split_lines(list.bytes)).grants }
+
+fn preview(list: Str, proposed: Str) -> Impact {
+  of_list(market(list), news, grants_in(proposed), second(20), past_sales()) catch e {
+    panic("{e}")
+  }
+}
+
+const full =
+  "ssp.example,1,DIRECT\nssp.example,2,DIRECT\nadx.example,1,RESELLER\nnet.example,1,RESELLER"
+
+test "withdrawing a seller cuts off everyone after it" {
+  impact = preview(full, full.replace("adx.example,1,RESELLER", ""))
+  expect impact.open == Volume { sales: 5, impressions: 11_111 }
+  expect impact.affected == Volume { sales: 4, impressions: 11_110 }
+  expect impact.losses().map(loss => (loss.seller, loss.volume.impressions))
+    == [(seller("adx/1"), 11_110), (seller("net/1"), 100)]
+}
+
+test "a narrower limit cuts off only what's outside it" {
+  expect preview(full, full.replace("1,DIRECT", "1,DIRECT;regions=US")).affected.impressions
+    == 10_000
+  expect preview(full, full.replace("1,DIRECT", "1,DIRECT;resale=1")).affected.impressions == 100
+  expect preview(full, full.replace("1,DIRECT", "1,DIRECT;formats=video")).affected == Volume {}
+}
+
+test "a chain that loses two links is counted once" {
+  expect preview(full, "").affected.impressions == 11_111
+}
+
+test "what's already cut off isn't counted again" {
+  impact = preview(full.replace("net.example,1,RESELLER", ""), "")
+  expect impact.open.impressions == 11_011 and impact.affected.impressions == 11_011
+}
