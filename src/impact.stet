@@ -71,3 +71,31 @@ pub fn Impact.losses(self) -> List<SellerLoss> {
     .map((seller, volume) => SellerLoss { seller, volume })
     .sorted_by(loss => (-loss.volume.impressions, loss.seller))
 }
+
+// Returns the volume that each grant would cut off if it alone were withdrawn at that time. Those
+// that would cut off nothing are left out.
+pub fn stakes(register: Register, at: Moment, traffic: [Traffic]) -> Map<Grant, Volume> {
+  var volumes = Map<Grant, Volume>()
+  for Traffic { offer, volume } in traffic {
+    if chains.first_bad_link(register, offer, at) is not none { continue }
+    for grant in essential_grants(register, offer, at) {
+      volumes.get_or_insert(grant, Volume {}).add(volume)
+    }
+  }
+
+  volumes
+}
+
+// A grant is essential to an offer if no other allows one of its links.
+fn essential_grants(register: Register, offer: Offer, at: Moment) -> Set<Grant> {
+  var essential = Set<Grant>()
+  for index, seller in offer.chain {
+    followers = offer.chain.size - 1 - index
+    listed = register.authorizations.items_at(offer.publisher, seller, at)
+    if listed.filter(terms => chains.allows(terms, offer, index, followers)) is [terms] {
+      essential.add(Grant { seller, terms })
+    }
+  }
+
+  essential
+}

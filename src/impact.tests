@@ -61,3 +61,38 @@ test "what's already cut off isn't counted again" {
   impact = preview(full.replace("net.example,1,RESELLER", ""), "")
   expect impact.open.impressions == 11_011 and impact.affected.impressions == 11_011
 }
+
+test "a grant that another line backs up has nothing at stake" {
+  register = market(full + "\nadx.example,1,RESELLER;regions=US")
+  found =
+    stakes(register, second(20), past_sales()).filter((grant, _) => grant.seller == seller("adx/1"))
+  expect found.values() == [Volume { sales: 1, impressions: 10_000 }]
+}
+
+const spare_lines: List<Text> = [
+  "ssp.example,1,DIRECT",
+  "ssp.example,1,DIRECT;resale=1",
+  "ssp.example,1,DIRECT;regions=US",
+  "ssp.example,2,DIRECT",
+  "adx.example,1,RESELLER;regions=US",
+  "adx.example,1,RESELLER;resale=0",
+  "adx.example,1,DIRECT",
+  "net.example,1,RESELLER",
+]
+
+test "in every list, a grant's stake is what a preview of withdrawing it reports" {
+  for choice in 0..1 << spare_lines.size {
+    var lines = List<Text>()
+    for index, line in spare_lines {
+      if (choice >> index) % 2 == 1 { lines.push(line) }
+    }
+
+    register = market(lines.join("\n"))
+    found = stakes(register, second(20), past_sales())
+    for grant in register.grants(news) {
+      rest = register.grants(news).filter(other => other != grant)
+      expect (found.get(grant) else Volume {})
+        == of_list(register, news, rest, second(20), past_sales()).affected
+    }
+  }
+}

@@ -1,5 +1,6 @@
 // The routes that show what a withdrawal would cut off. None of them changes anything.
 import error
+import format { Flat }
 import json { Json }
 import time { Date }
 import server/http { Request, SignedIn }
@@ -18,6 +19,7 @@ pub fn add_routes(edit router: http.Router<Text>) {
   router.with(publishing.upload, group => {
     group.read("POST /publishers/:domain/previews/list", preview_list)
     group.read("POST /publishers/:domain/previews/withdrawal", preview_withdrawal)
+    group.read("GET /publishers/:domain/stakes", stakes)
   })
 }
 
@@ -122,5 +124,26 @@ fn preview_withdrawal(
     access.permit_viewing(state, caller, domain)
     grants = remaining(state.register.grants(domain), withdrawal.withdraw)
     preview(state, domain, Reading { grants }, query, clock)
+  })
+}
+
+data Stake is Json { grant: Flat<Grant>, affected: Volume }
+data Stakes is Json { first_day: Date, last_day: Date, authorizations: List<Stake> }
+
+// Lists each standing authorization with what withdrawing it would cut off, largest first.
+fn stakes(caller: SignedIn<Text>, request: Request, domain: Domain, query: DaysQuery) -> Stakes {
+  clock = Clock.now()
+  database.read(request, state => {
+    access.permit_viewing(state, caller, domain)
+    (first_day, last_day) = query.days(clock)
+    traffic = state.ledger.volumes(domain, first_day, last_day)
+    volumes = impact.stakes(state.register, state.register.present(clock), traffic)
+    found = state.register.grants(domain)
+      .map(grant => Stake { grant: Flat(grant), affected: volumes.get(grant) else Volume {} })
+    Stakes {
+      first_day,
+      last_day,
+      authorizations: found.sorted_by(stake => -stake.affected.impressions),
+    }
   })
 }

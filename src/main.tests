@@ -229,6 +229,10 @@ test "a preview reports the volume at stake, and withdraws nothing" with scenari
     expect news.post(path, one_account.replace("1", "2")).text_at("error") == "not_listed"
     expect news.get(news_history).body == before
 
+    stakes = news.get("/publishers/news.example/stakes")
+    expect stakes.int_at("authorizations.0.affected.impressions") == 321
+    expect stakes.json_at("authorizations.1.affected") == reply.json_at("affected")
+
     blog = manager(staff, "blog")
     expect preview(blog, "news", "adx").status() == 403
     expect blog.post("/publishers/news.example/previews/list", "", :text).status() == 403
