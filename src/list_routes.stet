@@ -5,6 +5,7 @@ import server/http { Request, Response, SignedIn }
 import server/verbs { Verbs }
 import ./access
 import ./ads_txt { Reading }
+import ./discrepancies { Discrepancy }
 import ./names { AccountId, Domain, Format, Region, Seller }
 import ./publishing { HistoryQuery }
 import ./state { database }
@@ -17,6 +18,7 @@ pub fn add_routes(edit router: http.Router<Text>) {
   })
 
   router.read("GET /publishers/:domain/authorizations", authorizations)
+  router.read("GET /publishers/:domain/discrepancies", compare)
 }
 
 pub fn read_upload(request: Request, body: http.Body) -> Reading {
@@ -77,5 +79,29 @@ fn authorizations(
     })
 
     HistoryPage { sellers: page.items, next: page.next }
+  })
+}
+
+data SellerDiscrepancies is Json { seller: Seller, discrepancies: List<Discrepancy> }
+data DiscrepancyPage { sellers: List<SellerDiscrepancies>, next: Text? }
+DiscrepancyPage is Json { writes_null = true }
+
+fn compare(
+  caller: SignedIn<Text>,
+  request: Request,
+  domain: Domain,
+  query: HistoryQuery,
+) -> DiscrepancyPage {
+  clock = Clock.now()
+  database.read(request, state => {
+    access.permit_viewing(state, caller, domain)
+    at = query.at else state.register.present(clock)
+    rows = state.register.authorizations.rows.all().under(domain)
+    page = rows.page(query.from, query.limit, ((_, seller), _) => {
+      found = discrepancies.find(state.register, domain, seller, at)
+      if found.is_empty() { none } else { SellerDiscrepancies { seller, discrepancies: found } }
+    })
+
+    DiscrepancyPage { sellers: page.items, next: page.next }
   })
 }

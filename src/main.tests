@@ -126,6 +126,20 @@ test "a system's declarations are dated, and only its manager changes them" with
   })
 }
 
+test "a list is compared with the sellers' declarations" with scenarios {
+  with_server(() => {
+    news = open_market(log_in("admin"))
+    (path, earlier) = ("/publishers/news.example/discrepancies", Clock.now())
+    wait(1s)
+    _ = submit_list(news, "news", "ssp.example, 1, DIRECT\nadx.example, 1, DIRECT")
+    reply = news.get(path)
+    expect reply.int_at("sellers.size") == 1
+    expect reply.text_at("sellers.0.discrepancies.0.reason") == "wrong_holder"
+    expect reply.text_at("sellers.0.discrepancies.0.declared.0.domain") == "ssp.example"
+    expect news.get("{path}?at={earlier}").int_at("sellers.size") == 0
+  })
+}
+
 test "a check names the first bad link, now or at an earlier time" with scenarios {
   with_server(() => {
     staff = log_in("admin")
@@ -263,7 +277,7 @@ test "a preview counts the last 30 days, unless it's given others" with scenario
 fn set_up_customer(name: Str) -> Customer {
   staff = log_in("admin")
   (owner, spare) = (manager(staff, name), log_in(name))
-  _ = submit_list(owner, name, "{name}.example, 1, DIRECT")
+  _ = submit_list(owner, name, "{name}.example, 1, DIRECT\n{name}.example, 2, RESELLER")
   _ = declare(owner, name, "PUBLISHER", name)
   _ = owner.post("/checks", offer_json(name, name))
   _ = record(staff, [sale_json(name, "{name}-sale", name, 10, Clock.now())])
