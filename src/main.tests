@@ -4,7 +4,7 @@ import server/access_test { Customer }
 import server/request_search
 import server/scenarios { anonymous, day, kill, start, wait }
 import ./scenes {
-  appoint, declare, log_in, manager, offer_json, open_market, preview, record, sale_json,
+  appoint, declare, full_list, log_in, manager, offer_json, open_market, preview, record, sale_json,
   server_settings, sign_up, submit_list,
 }
 
@@ -18,6 +18,40 @@ test "only staff appoint a manager, who has to be a member" with scenarios {
     expect appoint(staff, "news.example", "nobody") == 400
     expect appoint(staff, "news", ann.id) == 404
     expect appoint(staff, "news.example", ann.id) == 204
+  })
+}
+
+test "the admin takes on staff, and lets them go" with scenarios {
+  with_server(() => {
+    (admin, ops) = (log_in("admin"), sign_up("ops"))
+    path = "/members/{ops.id}/staff"
+    expect ops.client.put(path, `{"is_staff":true}`).status() == 403
+    expect admin.put(path, `{"is_staff":true}`).status() == 204
+    expect appoint(ops.client, "news.example", ops.id) == 204
+    expect admin.put(path, `{"is_staff":false}`).status() == 204
+    expect appoint(ops.client, "blog.example", ops.id) == 403
+  })
+}
+
+test "a manager who is dismissed or replaced is shut out, and the list stays" with scenarios {
+  with_server(() => {
+    staff = log_in("admin")
+    (news, path) = (open_market(staff), "/domains/news.example/manager")
+    expect news.get(path).status() == 403 and news.delete(path).status() == 403
+    if each(true, false) {
+      expect staff.delete(path).status() == 204 and staff.get(path).status() == 404
+    } else {
+      successor = sign_up("bo").id
+      expect appoint(staff, "news.example", successor) == 204
+      expect staff.get(path).text_at("member") == successor
+    }
+
+    expect submit_list(news, "news", full_list).status() == 403
+    for page in ["authorizations", "discrepancies", "stakes", "sales/a"] {
+      expect news.get("/publishers/news.example/{page}").status() == 403
+    }
+
+    expect staff.post("/checks", offer_json("news", "ssp adx")).json_at("passed") == "true"
   })
 }
 
@@ -277,7 +311,7 @@ test "a preview counts the last 30 days, unless it's given others" with scenario
 fn set_up_customer(name: Str) -> Customer {
   staff = log_in("admin")
   (owner, spare) = (manager(staff, name), log_in(name))
-  _ = submit_list(owner, name, "{name}.example, 1, DIRECT\n{name}.example, 2, RESELLER")
+  _ = submit_list(owner, name, "{name}.example, 1, DIRECT\nssp.example, {name}-2, RESELLER")
   _ = declare(owner, name, "PUBLISHER", name)
   _ = owner.post("/checks", offer_json(name, name))
   _ = record(staff, [sale_json(name, "{name}-sale", name, 10, Clock.now())])
@@ -288,7 +322,7 @@ fn set_up_customer(name: Str) -> Customer {
   Customer {
     people: [owner],
     staff: [staff],
-    staff_only: ["/sales"],
+    staff_only: ["/sales", "/members/*"],
     leavers: [(spare, spare.new_request("POST", "/logout", ""))],
   }
 }
@@ -297,7 +331,7 @@ test "each route keeps domains apart" with scenarios {
   set_time_limit(5m)
 
   // Staff would hand the customer's domain to someone else, and leave nothing to test. The first
-  // scene above tests who may do that.
+  // scenes above test who may do that.
   access_test.run(with_server, set_up_customer, [:untested("/domains/*")])
 }
 
