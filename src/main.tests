@@ -306,6 +306,38 @@ test "a preview counts the last 30 days, unless it's given others" with scenario
   })
 }
 
+// This runs many times, with a crash, a power loss or a failing disk at each write in turn.
+test "whatever fails, an acknowledged sale is kept and a retry isn't counted twice" with scenarios {
+  with_server(() => {
+    staff = log_in("admin")
+    news = open_market(staff)
+    now = Clock.now()
+    sales = List.filled_by(2, i => sale_json("news", "{i}", "ssp adx", 10.pow(i), now))
+    replies = simulate(() => tasks.map_index(2, i => record(staff, [sales[i]])))
+
+    retry = record(staff, sales)
+    for i, reply in replies {
+      if reply.end is :status(200) { expect retry.json_at("results.{i}.is_repeat") == "true" }
+    }
+
+    expect preview(news, "news", "adx").json_at("affected") == `{"sales":2,"impressions":11}`
+  })
+}
+
+test "whatever fails, a list is saved whole or not at all" with scenarios {
+  with_server(() => {
+    news = open_market(log_in("admin"))
+    list = "ssp.example, 1, DIRECT\nnet.example, 1, RESELLER"
+    kept = news.get(news_history).json_at("sellers.1")
+    reply = simulate(() => submit_list(news, "news", list))
+
+    retry = submit_list(news, "news", list)
+    changes = (retry.int_at("started"), retry.int_at("ended"))
+    expect changes == (0, 0) or (changes == (1, 1) and reply.end is not :status(200))
+    expect news.get(news_history).json_at("sellers.2") == kept
+  })
+}
+
 // Creates the manager of one domain, and passes through each route. The next two tests find the
 // routes by themselves.
 fn set_up_customer(name: Str) -> Customer {
