@@ -7,7 +7,7 @@
 import json { Json }
 import unicode
 import ./names { AccountId, Domain, Format, Region, Seller }
-import ./terms { Grant, Relationship, Terms }
+import ./terms { Grant, Regions, Relationship, Terms }
 
 pub type Flaw =
   | missing_field
@@ -149,7 +149,7 @@ fn items_in(value: Str) -> List<Str>? {
   if items.is_empty() { none } else { items }
 }
 
-fn read_regions(value: Str) -> List<Region>? {
+fn read_regions(value: Str) -> Regions? {
   var regions = List<Region>()
   for code in try items_in(value) { regions.push_unique(try Region.read(code)) }
   regions.sorted()

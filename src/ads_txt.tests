@@ -20,7 +20,7 @@ test "limits mean the same in any order, case or spacing" {
   :grant(grant) = read_line("ssp.example, Pub-1, RESELLER;{limits}") else panic("it's unreadable")
   expect grant.terms == Terms {
     relationship: :reseller,
-    regions: [Region { letters: ['C', 'A'] }, Region { letters: ['U', 'S'] }],
+    regions: ["CA", "US"].filter_map(code => Region.read(code)),
     formats: [:banner, :video],
     resale: 0,
   }

@@ -16,7 +16,9 @@ import ./state { database, State }
 import ./terms { Grant }
 
 pub fn add_routes(edit router: http.Router<Text>) {
-  router.with(publishing.upload, group => {
+  // A report holds each distinct offer of its days in memory, at about 1 KB apiece.
+  options = http.Options { ..publishing.upload, memory: 1 << 30, slow: :finish }
+  router.with(options, group => {
     group.read("POST /publishers/:domain/previews/list", preview_list)
     group.read("POST /publishers/:domain/previews/withdrawal", preview_withdrawal)
     group.read("GET /publishers/:domain/stakes", stakes)

@@ -52,9 +52,9 @@ pub AccountId is FromText {
 pub data Seller { system: Domain, account: AccountId }
 pub Seller is Ordered, Json
 
-// The country where an ad is shown, as the two letters of its code.
-pub data Region { letters: [u8; 2] }
-pub Region is Ordered
+// The country where an ad is shown, as the two letters of its code, with the first in the high
+// byte.
+pub type Region = distinct u16
 
 // ISO 3166-1, and XK for Kosovo. A code such as UK or EU is reported, since it would match no sale.
 const country_codes = """
@@ -71,7 +71,7 @@ const country_codes = """
 const countries: Set<Text> = Set.of(country_codes.words().map(code => Text(code)))
 
 pub Region is Shown {
-  fn text(self) -> Text { @letters.utf8_lossy() }
+  fn text(self) -> Text { u16(self).be_bytes().utf8_lossy() }
 }
 
 pub Region is FromText {
@@ -79,7 +79,7 @@ pub Region is FromText {
 
   fn read(text: Str) -> Region? {
     code = text.upper_ascii()
-    if countries.has(code) { Region { letters: [code[0], code[1]] } } else { none }
+    if countries.has(code) { Region(try code.bytes.be16(0)) } else { none }
   }
 }
 

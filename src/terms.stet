@@ -5,18 +5,27 @@ import ./names { AccountId, Domain, Format, Region, Seller }
 // A direct seller gets the space from the publisher, and a reseller gets it from another seller.
 pub type Relationship = direct | reseller
 
+pub type Regions = List<Region> where it.is_sorted()
+
 // A limit that is none doesn't restrict anything. The lists are sorted and have no repeats, so two
 // lines that mean the same have equal terms.
 pub data Terms {
   relationship: Relationship,
-  regions: List<Region>? = none,
+  regions: Regions? = none,
   formats: List<Format>? = none,
   resale: Size? = none,  // How many more sellers may follow this one in a chain.
 }
 
 pub Terms is Json
 
-pub fn Terms.covers_region(self, region: Region) -> Bool { @regions?.has(region) else true }
+// This searches by halves, since one batch of sales can ask it millions of times while it holds the
+// store.
+pub fn Terms.covers_region(self, region: Region) -> Bool {
+  claim result == (@regions?.has(region) else true)
+
+  regions = @regions else return true
+  regions.get(regions.partition_point(other => other < region)) == region
+}
 
 pub fn Terms.covers_format(self, format: Format) -> Bool { @formats?.has(format) else true }
 
