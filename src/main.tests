@@ -233,6 +233,17 @@ test "if one sale is refused, none of its batch is recorded" with scenarios {
   })
 }
 
+test "a sale from the distant past fails, and can be read back" with scenarios {
+  with_server(() => {
+    staff = log_in("admin")
+    _ = open_market(staff)
+    sold_at = each("0000-01-01T00:00:00Z", "1969-12-31T23:59:59.9999+01:00")
+    sale = offer_json("news", "ssp", ",\"id\":\"a\",\"impressions\":1,\"sold_at\":\"{sold_at}\"")
+    expect record(staff, [sale]).text_at("results.0.first_bad_link.reason") == "not_listed"
+    expect staff.get("/publishers/news.example/sales/a").json_at("passed") == "false"
+  })
+}
+
 test "a sale that races with a withdrawal gets the verdict that the history shows" with scenarios {
   with_server(() => {
     staff = log_in("admin")

@@ -1,0 +1,117 @@
+// Sends the built server the largest list, declarations and batch of sales that it takes, kills it,
+// and checks its reports afterward.
+import exec
+import json
+import settings
+import web
+
+const entries = 20_000
+const batch_size = 500
+const chain_size = 20
+const impressions = 1_000_000_000
+const password = "a long password"
+
+// Starts the server, and waits until it says that it's ready.
+fn start() -> exec.Child {
+  program = settings.program("PROGRAM") else panic("PROGRAM isn't set")
+  options = exec.Start {
+    env: [
+      exec.Variable { name: "ADMIN_NAME", value: "admin" },
+      exec.Variable { name: "ADMIN_PASSWORD", value: password },
+    ],
+    output: :pipe,
+    error: :inherit,
+    overrides: exec.any_environment(),
+  }
+
+  :started(server) = exec.start(program, options) else panic("the server didn't start")
+  if Exec.stream(server, :output)?.next() is none { panic("the server didn't start") }
+  server
+}
+
+fn send(api: web.Client, method: Str, path: Url, body: Str) -> web.Response {
+  api.request(path, web.Request { method, body: :bytes("application/json", body.bytes) })
+}
+
+fn check(what: Literal, found: Int, wanted: Int) {
+  if found != wanted { panic("{what}: {found}, and not {wanted}") }
+}
+
+// Sale n goes through the accounts from 20n on, of which the first is the publisher's own.
+fn account(n: Int) -> Text { n.zero_pad(100) }
+
+fn is_direct(n: Int) -> Bool { n % chain_size == 0 }
+
+fn list_line(n: Int) -> Text {
+  relationship = if is_direct(n) { "DIRECT" } else { "RESELLER" }
+  "ssp.example, {account(n)}, {relationship}, f08c47fec0942fa0; regions=US,CA,DE; formats=video; resale=19"
+}
+
+fn declaration(n: Int) -> Text {
+  holder = if is_direct(n) { "news.example" } else { "ssp.example" }
+  json.object()
+    .put("seller_id", account(n))
+    .put("seller_type", "BOTH")
+    .put("domain", holder)
+    .finish()
+}
+
+fn sale(n: Int, sold_at: Str) -> Text {
+  chain = List.filled_by(chain_size, i => {
+    json.object().put("system", "ssp.example").put("account", account(n * chain_size + i)).finish()
+  })
+
+  offer = `"publisher":"news.example","region":"US","format":"video"`
+  "\{\"id\":\"{n}\",{offer},\"chain\":[{chain.join(",")}],\"sold_at\":\"{sold_at}\",\"impressions\":{impressions}}"
+}
+
+fn main() {
+  url = settings.url("URL") else panic("URL isn't set")
+  var api = web.Client { site: web.site(url) }, server = start()
+  login = json.object().put("name", "admin").put("password", password).finish()
+  admin = send(api, "POST", "/login", login).json()
+  api.auth = web.bearer_from_secret(admin.at("token").text(), url)
+  for domain in ["news.example", "ssp.example"] {
+    _ = send(
+      api,
+      "PUT",
+      "/domains/{domain}/manager",
+      json.object().put("member", admin.at("id").text()).finish(),
+    )
+  }
+
+  lines = List.filled_by(entries, list_line)
+  listed = send(api, "PUT", "/publishers/news.example/list", lines.join("\n")).json()
+  check("authorizations", listed.at("started").int(), entries)
+
+  sellers = "\{\"sellers\":[{List.filled_by(entries, declaration).join(",")}]}"
+  declared = send(api, "PUT", "/systems/ssp.example/declarations", sellers).json()
+  check("declarations", declared.at("started").int(), entries)
+
+  sales = List.filled_by(batch_size, n => sale(n, declared.at("effective_at").text()))
+  _ = send(api, "POST", "/sales", "\{\"sales\":[{sales.join(",")}]}")
+
+  _ = exec.stop(server, :kill, 0s)
+  server = start()
+
+  again = send(api, "PUT", "/publishers/news.example/list", lines.reversed().join("\n")).json()
+  check("unchanged by reversing the list", again.at("unchanged").int(), entries)
+
+  everything = `{"withdraw":[{"system":"ssp.example"}]}`
+  preview = send(api, "POST", "/publishers/news.example/previews/withdrawal", everything).json()
+  check("affected in all", preview.at("affected").at("impressions").int(), batch_size * impressions)
+
+  preview_of_list =
+    send(api, "POST", "/publishers/news.example/previews/list", lines[1..].join("\n")).json()
+  check("affected by one line", preview_of_list.at("affected").at("impressions").int(), impressions)
+
+  stakes = api.get("/publishers/news.example/stakes").json()
+  at_stake =
+    stakes.at("authorizations").items().filter(it => it.at("affected").at("sales").int() == 1)
+  check("authorizations at stake", at_stake.size, batch_size * chain_size)
+
+  mismatches = api.get("/publishers/news.example/discrepancies").json()
+  check("discrepancies", mismatches.at("sellers").items().count(), 0)
+
+  if exec.stop(server, :term, 10s) is not :exited(0) { panic("the server didn't stop cleanly") }
+}
