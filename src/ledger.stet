@@ -68,6 +68,8 @@ pub fn Ledger.record(
       and sale.sold_at <= register.settled
   }
 
+  claim register.settled >= old register.settled
+
   key = (sale.offer.publisher, Text(id))
   if @sales.get(key) is some(known) {
     if known.sale != sale { fail Refusal.id_in_use }

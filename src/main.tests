@@ -122,6 +122,16 @@ test "a list that's useless or too large is refused, and withdraws nothing" with
   })
 }
 
+test "a full history refuses a new line, but not a withdrawal" with scenarios {
+  with_server(() => {
+    news = manager(log_in("admin"), "news")
+    variants = List.filled_by(1_001, n => "a.example, 1, DIRECT; resale={n}")
+    expect submit_list(news, "news", variants[..1_000].join("\n")).int_at("started") == 1_000
+    expect submit_list(news, "news", variants[0]).int_at("ended") == 999
+    expect submit_list(news, "news", variants[1_000]).status() == 409
+  })
+}
+
 test "only its manager publishes for a domain, and staff may look" with scenarios {
   with_server(() => {
     staff = log_in("admin")

@@ -65,7 +65,7 @@ pub fn Register.publish_list(edit self, publisher: Domain, grants: Set<Grant>, c
     }
   }
 
-  claim identical(@declarations, old @declarations)
+  claim identical(@declarations, old @declarations) and @settled >= old @settled
 
   now = @begin_revision(clock)
   var listed = Set<(Seller, Terms)>()
@@ -94,7 +94,7 @@ pub fn Register.publish_declarations(
     }
   }
 
-  claim identical(@authorizations, old @authorizations)
+  claim identical(@authorizations, old @authorizations) and @settled >= old @settled
 
   now = @begin_revision(clock)
   listed = Set.of(declared.map(it => (Seller { system, account: it.account }, it.holder)))
