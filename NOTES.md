@@ -13,3 +13,20 @@
 4. The past is never rewritten: no later list or declaration changes the verdict on a recorded sale.
 5. No sale is counted twice, and a preview reports just the volume that the withdrawal would cut off, without withdrawing anything.
 6. Only a domain's manager changes its list or declarations, and only that manager and staff see its sales.
+
+## Other rules
+- A list or a set of declarations with nothing readable in it, even an empty one, gets 422 and changes nothing. It's likelier to be an error page than a wish to withdraw everything, which is what DELETE is for.
+- A line with an unknown, repeated or empty limit is unreadable as a whole. So is one whose certificate id isn't 8 or more hexadecimal digits and dashes, since that may be a misplaced limit. The id is otherwise ignored.
+- Lines for the same seller are alternatives. A narrow one doesn't restrict a wide one.
+- A subdomain is a separate publisher. `SUBDOMAIN=` and `OWNERDOMAIN=` grant nothing, but a system may declare one account for several domains.
+- A declaration with no domain, such as a confidential one, is reported as unreadable and confirms nothing.
+- A publisher's discrepancies show what's declared for any account that it lists, since sellers.json files are public.
+- An authorization holds from its `since` up to, but not at, its `until`. Nothing can be backdated, so a sale from before the publisher's first list fails.
+- Times are kept in whole milliseconds, and a sale in the future gets 400.
+- A submission is dated at least 1 ms after every earlier one and every recorded sale. If the machine's clock is over a minute behind those, submissions and previews get 503 until it catches up.
+- A sale's id is unique within its publisher, and a different sale under the same id gets 409. If one sale is refused, none of its batch is recorded. A sale whose chain fails is recorded, but isn't volume.
+- A preview of a withdrawal that names a seller who isn't listed gets 400, so that a typo doesn't look harmless.
+- A domain's list, declarations and sales stay when its manager is dismissed or leaves.
+- Sizes: a submission or a batch may have 4 MiB, a submission 20,000 lines or entries, a batch 500 sales, a chain 20 sellers, and a sale 1 to 1,000,000,000 impressions.
+- A domain may have 100,000 authorizations over its lifetime, 1,000 of them for one seller, and as many declarations. Past that, a submission that adds any gets 409, but one that only withdraws still works.
+- A report gets 507 if its days have more distinct offers than fit in 1 GiB, which is roughly a million. Ask for fewer days.
