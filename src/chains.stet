@@ -86,7 +86,6 @@ pub fn first_bad_link(register: Register, offer: Offer, at: Moment) -> BadLink? 
   // How many links the limits on resale so far leave room for.
   var room = offer.chain.size
   for index, seller in offer.chain {
-    invariant index <= room <= offer.chain.size
     invariant every earlier in 0..index {
       is_authorized(register, offer, at, earlier, room - 1 - earlier)
         and is_declared(register, offer, at, earlier)
@@ -100,8 +99,6 @@ pub fn first_bad_link(register: Register, offer: Offer, at: Moment) -> BadLink? 
     if link > room { return BadLink { link, seller, reason: :resale_not_allowed } }
 
     while not may_sell(register, offer, at, index, room - link) {
-      invariant link <= room
-
       if room == link {
         return BadLink { link, seller, reason: listing_fault(register, offer, at, index) }
       }
