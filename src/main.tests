@@ -329,6 +329,7 @@ test "a preview counts the last 30 days, unless it's given others" with scenario
 
 // This runs many times, with a crash, a power loss or a failing disk at each write in turn.
 test "whatever fails, an acknowledged sale is kept and a retry isn't counted twice" with scenarios {
+  set_time_limit(120s)
   with_server(() => {
     staff = log_in("admin")
     news = open_market(staff)
@@ -336,7 +337,10 @@ test "whatever fails, an acknowledged sale is kept and a retry isn't counted twi
     sales = List.filled_by(2, i => sale_json("news", "{i}", "ssp adx", 10.pow(i), now))
     replies = simulate(() => tasks.map_index(2, i => record(staff, [sales[i]])))
 
+    // If the clock was set back, the sales are refused as future ones until it catches up.
+    wait(day)
     retry = record(staff, sales)
+    expect retry.status() == 200
     for i, reply in replies {
       if reply.end is :status(200) { expect retry.json_at("results.{i}.is_repeat") == "true" }
     }
@@ -346,6 +350,7 @@ test "whatever fails, an acknowledged sale is kept and a retry isn't counted twi
 }
 
 test "whatever fails, a list is saved whole or not at all" with scenarios {
+  set_time_limit(120s)
   with_server(() => {
     news = open_market(log_in("admin"))
     list = "ssp.example, 1, DIRECT\nnet.example, 1, RESELLER"
