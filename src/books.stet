@@ -21,6 +21,23 @@ pub spec fn Book.held(self, author: Domain, seller: Seller, item: T, at: Moment)
   @rows.row((author, seller)) is some(history) and history.held(item, at)
 }
 
+pub spec fn Book.is_dated_by(self, time: Moment) -> Bool {
+  every author: Domain, seller: Seller {
+    if @rows.row((author, seller)) is some(history) { history.is_dated_by(time) }
+  }
+}
+
+// From a book's last date on, an item holds exactly if it's standing.
+pub proof fn standing_holds<T: Key + Copy + Owned>(book: Book<T>, time: Moment) {
+  require book.is_dated_by(time)
+
+  claim every author: Domain, seller: Seller, item: T, at: Moment {
+    if at >= time {
+      book.held(author, seller, item, at) == (book.since(author, seller, item) is not none)
+    }
+  }
+}
+
 // Returns whether the author said something of the seller that held at that time, and passes the
 // test.
 pub fn Book.any_held(
@@ -56,6 +73,17 @@ pub fn Book.republish(edit self, author: Domain, listed: Set<(Seller, T)>, now: 
     }
   }
 
+  claim if (old self).is_dated_by(now) { @is_dated_by(now) }
+  claim if (old self).is_dated_by(now) {
+    every seller: Seller, item: T, at: Moment {
+      if at >= now {
+        @held(author, seller, item, at) == listed.has((seller, item))
+      }
+    }
+  } by {
+    standing_holds(self, now)
+  }
+
   var wanted = by_seller(listed)
   for (_, seller) in @rows.all().under(author).keys() {
     invariant every other: Seller, item: T {
@@ -80,6 +108,8 @@ pub fn Book.republish(edit self, author: Domain, listed: Set<(Seller, T)>, now: 
           none
         }
     }
+
+    invariant if (old self).is_dated_by(now) { @is_dated_by(now) }
 
     @revise(author, seller, items, now)
   }
@@ -123,6 +153,8 @@ fn Book.revise(edit self, author: Domain, seller: Seller, items: Set<T>, now: Mo
       @held(author, seller, item, at) == (old self).held(author, seller, item, at)
     }
   }
+
+  claim if (old self).is_dated_by(now) { @is_dated_by(now) }
 
   var history = @rows.get((author, seller)) else History<T>()
   if history.lists_just(items) { return }

@@ -2,7 +2,7 @@
 import json { Json }
 import ./names { Domain, Format, Region, Seller }
 import ./register { Register }
-import ./terms { Holder, Relationship, Terms }
+import ./terms { Declaration, Grant, Holder, Relationship, Terms }
 
 pub type Chain = List<Seller> where 1 <= it.size <= 20, "must have 1 to 20 sellers"
 
@@ -72,6 +72,41 @@ pub proof fn no_stranger_sells(register: Register, offer: Offer, at: Moment, str
   }
 
   claim if first_bad_link(register, offer, at) returns verdict { verdict is not none }
+}
+
+// Once a list that leaves a seller out takes effect, no chain through that seller passes. Nothing
+// calls this or the next function, which are only here to be proved.
+pub fn withdrawn_seller_fails(
+  edit register: Register,
+  grants: Set<Grant>,
+  clock: Moment,
+  offer: Offer,
+  withdrawn: Seller,
+  at: Moment,
+) -> Bool {
+  proved require register.is_valid() and offer.chain.has(withdrawn)
+  proved require every grant in grants { grant.seller != withdrawn }
+  claim result
+
+  register.publish_list(offer.publisher, grants, clock) catch _ { return true }
+  at < register.settled or first_bad_link(register, offer, at) is not none
+}
+
+// The same goes for an account that its system stops declaring.
+pub fn disowned_seller_fails(
+  edit register: Register,
+  declared: Set<Declaration>,
+  clock: Moment,
+  offer: Offer,
+  disowned: Seller,
+  at: Moment,
+) -> Bool {
+  proved require register.is_valid() and offer.chain.has(disowned)
+  proved require every declaration in declared { declaration.account != disowned.account }
+  claim result
+
+  register.publish_declarations(disowned.system, declared, clock) catch _ { return true }
+  at < register.settled or first_bad_link(register, offer, at) is not none
 }
 
 // Returns none if the chain passes.

@@ -20,6 +20,11 @@ pub spec fn History.held(self, item: T, at: Moment) -> Bool {
     or any past in @ended { past.item == item and past.since <= at < past.until }
 }
 
+// No date in it is after this time, so from then on just the standing items hold.
+pub spec fn History.is_dated_by(self, time: Moment) -> Bool {
+  (every _, since in @standing { since <= time }) and every past in @ended { past.until <= time }
+}
+
 // Returns whether some item that held at that time passes the test.
 pub fn History.any_held(self, at: Moment, passes: fn(T) -> Bool) -> Bool {
   @standing.any((item, since) => since <= at and passes(item))
@@ -60,6 +65,8 @@ pub fn History.revise(edit self, listed: Set<T>, now: Moment) {
       not @held(item, at)
     }
   }
+
+  claim if (old self).is_dated_by(now) { @is_dated_by(now) }
 
   var dropped = List<Ended<T>>(), standing = Map<T, Moment>()
   for item, since in @standing {

@@ -1,5 +1,6 @@
 // These tests run the real server on a simulated network, disk and clock.
 import tasks
+import time
 import server/access_test { Customer }
 import server/request_search
 import server/scenarios { anonymous, day, kill, start, wait }
@@ -198,6 +199,26 @@ test "a check names the first bad link, now or at an earlier time" with scenario
       == `{"link":2,"seller":{"system":"adx.example","account":"1"},"reason":"not_listed"}`
     expect staff.post("/checks", offer_json("news", "ssp adx", ",\"sold_at\":\"{earlier}\"")).body
       == passed
+  })
+}
+
+test "a withdrawal takes effect at its reply's effective_at, and not before" with scenarios {
+  with_server(() => {
+    staff = log_in("admin")
+    news = open_market(staff)
+    (reply, reason) = if each(true, false) {
+      (submit_list(news, "news", "ssp.example, 1, DIRECT"), "not_listed")
+    } else {
+      (log_in("adx").delete("/systems/adx.example/declarations"), "undeclared")
+    }
+
+    effective_at = time.parse(reply.text_at("effective_at")) else panic("that isn't a time")
+    verdicts = [effective_at - 1us, effective_at].map(at => {
+      staff.post("/checks", offer_json("news", "ssp adx", ",\"sold_at\":\"{at}\""))
+    })
+
+    expect verdicts[0].json_at("passed") == "true"
+    expect verdicts[1].text_at("first_bad_link.reason") == reason
   })
 }
 

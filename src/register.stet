@@ -18,6 +18,11 @@ pub Register is store.Tables
 
 pub fn Register.new() -> Register { Register {} }
 
+// Nothing is dated after `settled`. `State.rules` proves that every change keeps this true.
+pub spec fn Register.is_valid(self) -> Bool {
+  @authorizations.is_dated_by(@settled) and @declarations.is_dated_by(@settled)
+}
+
 // The publisher's list as it stands.
 pub fn Register.grants(self, publisher: Domain) -> Set<Grant> {
   Set.of(@authorizations.standing(publisher).map(((seller, terms)) => Grant { seller, terms }))
@@ -54,6 +59,15 @@ pub fn Register.publish_list(edit self, publisher: Domain, grants: Set<Grant>, c
     }
   }
 
+  // From the list's date on, what holds is exactly what it grants.
+  claim if succeeds and (old self).is_valid() {
+    every seller: Seller, terms: Terms, at: Moment {
+      if at >= @settled {
+        @authorizations.held(publisher, seller, terms, at) == grants.has(Grant { seller, terms })
+      }
+    }
+  }
+
   // A list takes effect as it arrives, and changes nothing that's settled or is another
   // publisher's.
   claim succeeds == (old @settled <= clock + 1m)
@@ -66,6 +80,7 @@ pub fn Register.publish_list(edit self, publisher: Domain, grants: Set<Grant>, c
   }
 
   claim identical(@declarations, old @declarations) and @settled >= old @settled
+  claim if (old self).is_valid() { @is_valid() }
 
   now = @begin_revision(clock)
   var listed = Set<(Seller, Terms)>()
@@ -81,12 +96,44 @@ pub fn Register.publish_list(edit self, publisher: Domain, grants: Set<Grant>, c
   @authorizations.republish(publisher, listed, now)
 }
 
+// A system speaks only for its own accounts.
+spec fn declares(
+  system: Domain,
+  declared: Set<Declaration>,
+  seller: Seller,
+  holder: Holder,
+) -> Bool {
+  seller.system == system and declared.has(Declaration { account: seller.account, holder })
+}
+
 pub fn Register.publish_declarations(
   edit self,
   system: Domain,
   declared: Set<Declaration>,
   clock: Moment,
 ) {
+  claim if succeeds {
+    every seller: Seller, holder: Holder {
+      @declarations.since(system, seller, holder)
+        == if declares(system, declared, seller, holder) {
+          some((old @declarations).since(system, seller, holder) else @settled)
+        } else {
+          none
+        }
+    }
+  }
+
+  // From their date on, what holds is exactly what they declare.
+  claim if succeeds and (old self).is_valid() {
+    every seller: Seller, holder: Holder, at: Moment {
+      if at >= @settled {
+        @declarations.held(system, seller, holder, at) == declares(system, declared, seller, holder)
+      }
+    }
+  }
+
+  claim succeeds == (old @settled <= clock + 1m)
+  claim if succeeds { clock <= @settled <= max(clock, old @settled + 1ms) }
   claim every domain: Domain, seller: Seller, holder: Holder, at: Moment {
     if at < clock or at <= old @settled or domain != system {
       @declarations.held(domain, seller, holder, at)
@@ -95,6 +142,7 @@ pub fn Register.publish_declarations(
   }
 
   claim identical(@authorizations, old @authorizations) and @settled >= old @settled
+  claim if (old self).is_valid() { @is_valid() }
 
   now = @begin_revision(clock)
   listed = Set.of(declared.map(it => (Seller { system, account: it.account }, it.holder)))

@@ -39,6 +39,11 @@ pub fn State.remove_member(edit self, edit tx: Tx, _member_id: Str) {
   }
 }
 
+// What's true of all of the data, and not just of the rows that a change touches.
+pub spec fn State.is_valid(self) -> Bool { @register.is_valid() }
+
+pub proof fn new_state_is_valid() { claim State {}.is_valid() }
+
 pub State is saved_state.Stored {
   keeps_members = true
 
@@ -80,5 +85,9 @@ pub State is saved_state.Stored {
 
     counted = ledger.traffic.total_change(before.ledger.traffic, row => row.volume.impressions)
     tx.guard_rule("volume grows by just the sales that passed", counted == passed)
+
+    if not tx.skips_proof {
+      proved require if before.is_valid() { after.is_valid() }
+    }
   }
 }
