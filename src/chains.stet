@@ -63,6 +63,16 @@ spec fn is_declared(register: Register, offer: Offer, at: Moment, index: Int) ->
   }
 }
 
+// A chain passes if it's sound. Otherwise its verdict names the link at which it stops being so.
+pub spec fn is_verdict(register: Register, offer: Offer, at: Moment, verdict: BadLink?) -> Bool {
+  (verdict is none) == is_sound(register, offer, at, offer.chain.size)
+    and if verdict is some(bad) {
+      offer.chain.get(bad.link - 1) == bad.seller
+        and is_sound(register, offer, at, bad.link - 1)
+        and not is_sound(register, offer, at, bad.link)
+    }
+}
+
 // The harm that the rule is there to prevent: a sale passing through a seller whom the publisher
 // wasn't authorizing at all at the time.
 pub proof fn no_stranger_sells(register: Register, offer: Offer, at: Moment, stranger: Seller) {
@@ -111,12 +121,7 @@ pub fn disowned_seller_fails(
 
 // Returns none if the chain passes.
 pub fn first_bad_link(register: Register, offer: Offer, at: Moment) -> BadLink? {
-  claim (result is none) == is_sound(register, offer, at, offer.chain.size)
-  claim if result is some(bad) {
-    offer.chain.get(bad.link - 1) == bad.seller
-      and is_sound(register, offer, at, bad.link - 1)
-      and not is_sound(register, offer, at, bad.link)
-  }
+  claim is_verdict(register, offer, at, result)
 
   // How many links the limits on resale so far leave room for.
   var room = offer.chain.size

@@ -35,6 +35,16 @@ pub Ledger is store.Tables
 
 pub fn Ledger.new() -> Ledger { Ledger {} }
 
+// Each sale's time is settled, and its saved verdict is the one that the register gives.
+pub spec fn Ledger.is_judged_by(self, register: Register) -> Bool {
+  every key: (Domain, Text) {
+    if @sales.row(key) is some(Judged { sale, first_bad_link }) {
+      sale.sold_at <= register.settled
+        and chains.is_verdict(register, sale.offer, sale.sold_at, first_bad_link)
+    }
+  }
+}
+
 pub type Refusal = future_sale | id_in_use
 
 pub data Outcome { first_bad_link: BadLink?, is_repeat: Bool }
@@ -55,20 +65,23 @@ pub fn Ledger.record(
     succeeds and result.first_bad_link == first.first_bad_link
   }
 
+  claim if earlier is some(first) and first.sale != sale { fails :id_in_use }
+  claim if succeeds { result.is_repeat == (earlier is not none) }
+
   // A new one is saved with its verdict, and its time is settled so that the verdict stays true.
   claim if earlier is none {
     succeeds == (sale.sold_at <= max(clock, old register.settled))
   }
 
   claim if succeeds and earlier is none {
-    (result.first_bad_link is none)
-        == chains.is_sound(old register, sale.offer, sale.sold_at, sale.offer.chain.size)
+    chains.is_verdict(old register, sale.offer, sale.sold_at, result.first_bad_link)
       and @sales.row((sale.offer.publisher, id))
         == Judged { sale, first_bad_link: result.first_bad_link }
       and sale.sold_at <= register.settled
   }
 
   claim register.settled >= old register.settled
+  claim if (old self).is_judged_by(old register) { @is_judged_by(register) }
 
   key = (sale.offer.publisher, Text(id))
   if @sales.get(key) is some(known) {

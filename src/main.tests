@@ -249,6 +249,8 @@ test "a batch is judged sale by sale, and its verdicts outlast a withdrawal" wit
     expect record(staff, sales).body == reply.body.replace(`"is_repeat":false`, `"is_repeat":true`)
     saved = news.get("/publishers/news.example/sales/a%2F1")
     expect saved.json_at("passed") == "true" and saved.int_at("impressions") == 10
+    expect news.get("/publishers/news.example/sales/b").json_at("first_bad_link")
+      == reply.json_at("results.1.first_bad_link")
   })
 }
 
