@@ -20,6 +20,15 @@ pub fn Volume.add(edit self, more: Volume) {
   @impressions += more.impressions
 }
 
+// A sale whose chain failed isn't volume.
+fn Judged.volume(self) -> Volume {
+  if @first_bad_link is none {
+    Volume { sales: 1, impressions: @sale.impressions }
+  } else {
+    Volume {}
+  }
+}
+
 pub data Traffic { offer: Offer, volume: Volume }
 
 // Both tables grow for good, so they're on disk.
@@ -97,11 +106,37 @@ pub fn Ledger.record(
   Outcome { first_bad_link, is_repeat: false }
 }
 
+fn traffic_key(offer: Offer, day: Date) -> (Domain, Date, [u8; 32]) {
+  (offer.publisher, day, sha256.sha256(json.encode(offer)))
+}
+
 fn Ledger.add_traffic(edit self, sale: Sale) {
-  key = (sale.offer.publisher, time.date(sale.sold_at), sha256.sha256(json.encode(sale.offer)))
+  key = traffic_key(sale.offer, time.date(sale.sold_at))
   var row = @traffic.get(key) else Traffic { offer: sale.offer, volume: Volume {} }
+  if row.offer != sale.offer { panic("two offers have the same hash") }
   row.volume.add(Volume { sales: 1, impressions: sale.impressions })
   @traffic.put(key, row)
+}
+
+// Returns whether, since the earlier ledger, the volume under each publisher, day and offer has
+// grown by just those of its own sales that passed.
+pub fn Ledger.volume_follows(self, earlier: Ledger) -> Bool {
+  @adds_up(earlier, volume => volume.sales)
+    and @adds_up(earlier, volume => volume.impressions)
+    and @traffic.all_changes(earlier.traffic, (key, _, after) => {
+      after is some(row) and key == traffic_key(row.offer, key.1) and row.volume.sales > 0
+    })
+}
+
+fn Ledger.adds_up(self, earlier: Ledger, amount: pure fn(Volume) -> Int) -> Bool {
+  @sales.totals_match(
+    earlier.sales,
+    key: judged => traffic_key(judged.sale.offer, time.date(judged.sale.sold_at)),
+    amount: judged => amount(judged.volume()),
+    totals: @traffic,
+    totals_before: earlier.traffic,
+    total: row => amount(row.volume),
+  )
 }
 
 // The volume of each offer that passed on the days from `first` through `last`.

@@ -56,10 +56,41 @@ test "a withdrawal at the instant of a recorded sale, or by a slow clock, comes 
   expect chains.first_bad_link(register, offer("ssp/1"), second(50) + 1ms) is not none
 }
 
-// This is here and not in state.tests, since only this module can reach the table.
+// These two are here and not in state.tests, since only this module can reach the table.
 test "the store refuses volume that no sale accounts for" {
   var after = State {}, tx = saved_state.fake_tx("ops", second(5), staff_role)
   after.ledger.add_traffic(sale(5, 1))
   saved_state.run_rules(State {}, after, edit tx)
   expect tx.broken_rule?.text() == "volume grows by just the sales that passed"
+}
+
+type Slip = no_slip | publisher | day | offer | offer_in_row | count | impressions | empty_row
+
+test "the store refuses volume under the wrong publisher, day or offer" {
+  before = State { register: market() }
+  var after = copy before, tx = saved_state.fake_tx("ops", second(5), staff_role)
+  _ = after.ledger.record(edit after.register, "a", sale(5, 10), second(5))
+
+  saved = after.ledger.traffic.all().to_list()[0]
+  var key = copy saved.0, row = copy saved.1
+  after.ledger.traffic.remove(key)
+  (slip, other) = (each(Slip.all), offer("ssp/1", "CA"))
+  match slip {
+    :no_slip => {}
+    :publisher => key.0 = Domain("blog.example")
+    :day => key.1 = time.date(second(day))
+    :offer => (key, row.offer) = (traffic_key(other, key.1), other)
+    :offer_in_row => row.offer = other
+    :count => row.volume.sales += 1
+    :impressions => row.volume.impressions -= 1
+    :empty_row => after.ledger.traffic.put(traffic_key(other, key.1), Traffic {
+      offer: other,
+      volume: Volume {},
+    })
+  }
+
+  after.ledger.traffic.put(key, row)
+  saved_state.run_rules(before, after, edit tx)
+  expect tx.broken_rule?.text()
+    == if slip is :no_slip { none } else { some("volume grows by just the sales that passed") }
 }

@@ -81,12 +81,8 @@ pub State is saved_state.Stored {
 
     tx.guard_rule("only staff record a sale, which is then final", sales_are_final)
 
-    passed = ledger.sales.total_change(before.ledger.sales, row => {
-      if row.first_bad_link is none { row.sale.impressions } else { 0 }
-    })
-
-    counted = ledger.traffic.total_change(before.ledger.traffic, row => row.volume.impressions)
-    tx.guard_rule("volume grows by just the sales that passed", counted == passed)
+    adds_up = ledger.volume_follows(before.ledger)
+    tx.guard_rule("volume grows by just the sales that passed", adds_up)
 
     if not tx.skips_proof {
       proved require if before.is_valid() { after.is_valid() }
