@@ -8,7 +8,7 @@ import server/verbs { Verbs }
 import ./access
 import ./ads_txt { Reading, UnreadableLine }
 import ./impact { CutOff, SellerLoss }
-import ./ledger { Volume }
+import ./ledger { Period, Volume }
 import ./list_routes
 import ./names { AccountId, Domain, Seller }
 import ./publishing
@@ -59,7 +59,7 @@ fn preview(
 ) -> Preview {
   (first_day, last_day) = query.days(clock)
   current = state.register.grants(domain)
-  traffic = state.ledger.volumes(domain, first_day, last_day)
+  traffic = state.ledger.volumes(Period { publisher: domain, first: first_day, last: last_day })
   found = impact.of_list(state.register, domain, proposed.grants, clock, traffic)
   Preview {
     first_day,
@@ -138,7 +138,7 @@ fn stakes(caller: SignedIn<Text>, request: Request, domain: Domain, query: DaysQ
   database.read(request, state => {
     access.permit_viewing(state, caller, domain)
     (first_day, last_day) = query.days(clock)
-    traffic = state.ledger.volumes(domain, first_day, last_day)
+    traffic = state.ledger.volumes(Period { publisher: domain, first: first_day, last: last_day })
     volumes = impact.stakes(state.register, state.register.present(clock), traffic)
     found = state.register.grants(domain)
       .map(grant => Stake { grant: Flat(grant), affected: volumes.get(grant) else Volume {} })

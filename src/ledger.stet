@@ -1,4 +1,6 @@
 // The sales that have been judged, and the daily volume of those that passed.
+part proofs/ledger
+
 import json { Json }
 import sha256
 import time { Date }
@@ -15,6 +17,16 @@ pub data Judged { sale: Sale, first_bad_link: BadLink? }
 
 pub data Volume is Json { sales: Int = 0, impressions: Int = 0 }
 
+// So that one claim can cover both of a volume's numbers.
+pub type Measure = sales | impressions
+
+pub fn Volume.amount(self, measure: Measure) -> Int {
+  match measure {
+    :sales => @sales
+    :impressions => @impressions
+  }
+}
+
 pub fn Volume.add(edit self, more: Volume) {
   @sales += more.sales
   @impressions += more.impressions
@@ -30,6 +42,11 @@ fn Judged.volume(self) -> Volume {
 }
 
 pub data Traffic { offer: Offer, volume: Volume }
+
+// The total of the rows whose offers count.
+pub spec fn total(traffic: [Traffic], measure: Measure, counts: fn(Offer) -> Bool) -> Int {
+  traffic.sum(row => if counts(row.offer) { row.volume.amount(measure) } else { 0 })
+}
 
 // Both tables grow for good, so they're on disk.
 pub type Ledger {
@@ -51,6 +68,43 @@ pub spec fn Ledger.is_judged_by(self, register: Register) -> Bool {
       sale.sold_at <= register.settled
         and chains.is_verdict(register, sale.offer, sale.sold_at, first_bad_link)
     }
+  }
+}
+
+// One publisher's days in UTC, from `first` through `last`.
+pub data Period { publisher: Domain, first: Date, last: Date }
+
+spec fn Period.has(self, publisher: Domain, day: Date) -> Bool {
+  publisher == @publisher and @first <= day <= @last
+}
+
+// What a recorded sale adds to a period's volume.
+spec fn share(judged: Judged, period: Period, measure: Measure) -> Int {
+  Judged { sale, first_bad_link } = judged
+  if first_bad_link is not none or not period.has(sale.offer.publisher, time.date(sale.sold_at)) {
+    return 0
+  }
+
+  if measure is :sales { 1 } else { sale.impressions }
+}
+
+// The volume of the offers that count, going by the recorded sales themselves.
+pub spec fn Ledger.sold(self, period: Period, measure: Measure, counts: fn(Offer) -> Bool) -> Int {
+  @sales.entries().sum(((_, judged)) => {
+    if counts(judged.sale.offer) { share(judged, period, measure) } else { 0 }
+  })
+}
+
+// The volume of one offer, going by the daily totals.
+spec fn Ledger.tallied(self, period: Period, measure: Measure, offer: Offer) -> Int {
+  @traffic.entries().sum(((key, row)) => {
+    if period.has(key.0, key.1) and row.offer == offer { row.volume.amount(measure) } else { 0 }
+  })
+}
+
+pub spec fn Ledger.is_tallied(self) -> Bool {
+  every period: Period, measure: Measure, offer: Offer {
+    @tallied(period, measure, offer) == @sold(period, measure, other => other == offer)
   }
 }
 
@@ -91,6 +145,7 @@ pub fn Ledger.record(
 
   claim register.settled >= old register.settled
   claim if (old self).is_judged_by(old register) { @is_judged_by(register) }
+  claim if (old self).is_tallied() { @is_tallied() }
 
   key = (sale.offer.publisher, Text(id))
   if @sales.get(key) is some(known) {
@@ -106,11 +161,24 @@ pub fn Ledger.record(
   Outcome { first_bad_link, is_repeat: false }
 }
 
-fn traffic_key(offer: Offer, day: Date) -> (Domain, Date, [u8; 32]) {
+type TrafficKey = (Domain, Date, [u8; 32])
+
+fn traffic_key(offer: Offer, day: Date) -> TrafficKey {
   (offer.publisher, day, sha256.sha256(json.encode(offer)))
 }
 
 fn Ledger.add_traffic(edit self, sale: Sale) {
+  claim identical(@sales, old @sales)
+  claim every period: Period, measure: Measure, offer: Offer {
+    @tallied(period, measure, offer)
+      == (old self).tallied(period, measure, offer)
+        + if offer == sale.offer {
+          share(Judged { sale, first_bad_link: none }, period, measure)
+        } else {
+          0
+        }
+  }
+
   key = traffic_key(sale.offer, time.date(sale.sold_at))
   var row = @traffic.get(key) else Traffic { offer: sale.offer, volume: Volume {} }
   if row.offer != sale.offer { panic("two offers have the same hash") }
@@ -121,30 +189,87 @@ fn Ledger.add_traffic(edit self, sale: Sale) {
 // Returns whether, since the earlier ledger, the volume under each publisher, day and offer has
 // grown by just those of its own sales that passed.
 pub fn Ledger.volume_follows(self, earlier: Ledger) -> Bool {
-  @adds_up(earlier, volume => volume.sales)
-    and @adds_up(earlier, volume => volume.impressions)
+  Measure.all.all(measure => @adds_up(earlier, measure))
     and @traffic.all_changes(earlier.traffic, (key, _, after) => {
       after is some(row) and key == traffic_key(row.offer, key.1) and row.volume.sales > 0
     })
 }
 
-fn Ledger.adds_up(self, earlier: Ledger, amount: pure fn(Volume) -> Int) -> Bool {
+fn Ledger.adds_up(self, earlier: Ledger, measure: Measure) -> Bool {
   @sales.totals_match(
     earlier.sales,
     key: judged => traffic_key(judged.sale.offer, time.date(judged.sale.sold_at)),
-    amount: judged => amount(judged.volume()),
+    amount: judged => judged.volume().amount(measure),
     totals: @traffic,
     totals_before: earlier.traffic,
-    total: row => amount(row.volume),
+    total: row => row.volume.amount(measure),
   )
 }
 
-// The volume of each offer that passed on the days from `first` through `last`.
-pub fn Ledger.volumes(self, publisher: Domain, first: Date, last: Date) -> List<Traffic> {
+// The store's `from` and `through` pick out just the period's keys. The prover doesn't know how the
+// store orders keys of three parts, so the claims about reports have this as a condition, and it's
+// tested.
+pub spec fn Period.is_walked_exactly(self) -> Bool {
+  every key: TrafficKey {
+    is_between((@publisher, @first), (@publisher, @last), key) == @has(key.0, key.1)
+  }
+}
+
+spec fn is_between(
+  low: store.Prefix<TrafficKey>,
+  high: store.Prefix<TrafficKey>,
+  key: TrafficKey,
+) -> Bool {
+  not low.follows(key) and (high.follows(key) or high.covers(key))
+}
+
+// Each offer has as much volume in `traffic` as in the period's recorded sales.
+pub spec fn Ledger.has_summary(self, traffic: [Traffic], period: Period) -> Bool {
+  every measure: Measure, offer: Offer {
+    total(traffic, measure, other => other == offer)
+      == @sold(period, measure, other => other == offer)
+  }
+}
+
+// The volume of each offer that passed in the period.
+pub fn Ledger.volumes(self, period: Period) -> List<Traffic> {
+  claim if @is_tallied() and period.is_walked_exactly() { @has_summary(result, period) }
+
+  Period { publisher, first, last } = period
   var volumes = Map<Offer, Volume>()
-  for row in @traffic.all().from((publisher, first)).through((publisher, last)) {
+  rows = @traffic.all().from((publisher, first)).through((publisher, last))
+  spec wanted = rows.rows_left()
+  spec var done = SpecSet<TrafficKey>()
+  for row in rows {
+    invariant every key: TrafficKey {
+      done.has(key) == (wanted.has(key) and not _rest.rows_left().has(key))
+    }
+
+    invariant every measure: Measure, offer: Offer {
+      kept_total(volumes, measure, offer) == done_total(@traffic.entries(), done, measure, offer)
+    }
+
     Traffic { offer, volume } = row.value()
+    prove every measure: Measure, other: Offer {
+      done_total(@traffic.entries(), done.with_key(row.key()), measure, other)
+        == done_total(@traffic.entries(), done, measure, other)
+          + if offer == other { volume.amount(measure) } else { 0 }
+    } by {
+      one_more_row(@traffic.entries(), done, row.key(), row.value(), measure, other)
+    }
+
     volumes.get_or_insert(offer, Volume {}).add(volume)
+    spec done = done.with_key(row.key())
+  }
+
+  prove if period.is_walked_exactly() {
+    every (key, _) in @traffic.entries() { done.has(key) == period.has(key.0, key.1) }
+  }
+
+  prove if period.is_walked_exactly() {
+    every measure: Measure, offer: Offer {
+      done_total(@traffic.entries(), done, measure, offer) == @tallied(period, measure, offer)
+    }
   }
 
   volumes.map((offer, volume) => Traffic { offer, volume })

@@ -18,7 +18,8 @@ fn sale(at: Int, impressions: Impressions, chain: Str = "ssp/1") -> Sale {
 
 fn impressions_on(ledger: Ledger, first: Int, last: Int) -> List<Int> {
   (from, through) = (time.date(second(first * day)), time.date(second(last * day)))
-  ledger.volumes(news, from, through).map(row => row.volume.impressions)
+  ledger.volumes(Period { publisher: news, first: from, last: through })
+    .map(row => row.volume.impressions)
 }
 
 test "volume counts each sale that passed once, on its day" {
@@ -37,8 +38,11 @@ test "volume counts each sale that passed once, on its day" {
   }
 
   expect impressions_on(ledger, 1, 1) == [320] and impressions_on(ledger, 0, 2) == [4_321]
-  expect ledger.volumes(Domain("blog.example"), time.date(second(0)), time.date(second(day)))
-    .is_empty()
+  expect ledger.volumes(Period {
+    publisher: Domain("blog.example"),
+    first: time.date(second(0)),
+    last: time.date(second(day)),
+  }).is_empty()
 }
 
 test "a sale is refused if its id is another's, or it hasn't happened" {
@@ -93,4 +97,22 @@ test "the store refuses volume under the wrong publisher, day or offer" {
   saved_state.run_rules(before, after, edit tx)
   expect tx.broken_rule?.text()
     == if slip is :no_slip { none } else { some("volume grows by just the sales that passed") }
+}
+
+// The proofs about reports take this for granted, as `is_walked_exactly`.
+test "a period's walk takes its own publisher and days, and no others" {
+  publishers =
+    ["news.exampl", "news.example", "news.example.a", "news.examples"].map(name => Domain(name))
+  days = [
+    "0000-01-01", "1969-12-31", "1970-01-01", "2027-02-28", "2027-03-01", "9999-12-31",
+  ].filter_map(text => Date.parse(text))
+  key = (publishers[each(0..publishers.size)], days[each(0..days.size)], [u8(each(0, 255)); 32])
+  var ledger = Ledger()
+  ledger.traffic.put(key, Traffic { offer: offer("ssp/1"), volume: Volume {} })
+  for first in days {
+    for last in days {
+      is_walked = not ledger.volumes(Period { publisher: news, first, last }).is_empty()
+      expect is_walked == (key.0 == news and first <= key.1 <= last)
+    }
+  }
 }

@@ -41,7 +41,7 @@ pub fn State.remove_member(edit self, edit tx: Tx, _member_id: Str) {
 
 // What's true of all of the data, and not just of the rows that a change touches.
 pub spec fn State.is_valid(self) -> Bool {
-  @register.is_valid() and @ledger.is_judged_by(@register)
+  @register.is_valid() and @ledger.is_judged_by(@register) and @ledger.is_tallied()
 }
 
 pub proof fn new_state_is_valid() { claim State {}.is_valid() }

@@ -1,0 +1,83 @@
+// Lemmas about adding up volume.
+part of ledger
+
+spec fn kept_total(volumes: Map<Offer, Volume>, measure: Measure, offer: Offer) -> Int {
+  volumes.entry_list()
+    .sum(entry => if entry.key == offer { entry.value.amount(measure) } else { 0 })
+}
+
+spec fn done_total(
+  rows: [(TrafficKey, Traffic)],
+  done: SpecSet<TrafficKey>,
+  measure: Measure,
+  offer: Offer,
+) -> Int {
+  rows.sum(((key, row)) => if done.has(key) and row.offer == offer {
+    row.volume.amount(measure)
+  } else {
+    0
+  })
+}
+
+proof fn one_more_row(
+  rows: [(TrafficKey, Traffic)],
+  done: SpecSet<TrafficKey>,
+  key: TrafficKey,
+  row: Traffic,
+  measure: Measure,
+  offer: Offer,
+) {
+  require rows.all_distinct(entry => entry.0), rows.has((key, row)), not done.has(key)
+
+  claim done_total(rows, done.with_key(key), measure, offer)
+    == done_total(rows, done, measure, offer)
+      + if row.offer == offer { row.volume.amount(measure) } else { 0 }
+}
+
+// A summary has the right total for each offer, and so for any choice of offers.
+pub proof fn summary_adds_up(
+  ledger: Ledger,
+  traffic: [Traffic],
+  period: Period,
+  measure: Measure,
+  counts: fn(Offer) -> Bool,
+) {
+  require ledger.has_summary(traffic, period)
+
+  claim total(traffic, measure, counts) == ledger.sold(period, measure, counts)
+
+  known = traffic.map(row => row.offer) + ledger.sales.entries().map(entry => entry.1.sale.offer)
+  offers = known.filter(counts)
+  listed_offers_add_up(ledger, traffic, period, measure, offers)
+  prove every row in traffic { offers.has(row.offer) == counts(row.offer) }
+  prove every (_, judged) in ledger.sales.entries() {
+    offers.has(judged.sale.offer) == counts(judged.sale.offer)
+  }
+}
+
+proof fn listed_offers_add_up(
+  ledger: Ledger,
+  traffic: [Traffic],
+  period: Period,
+  measure: Measure,
+  offers: [Offer],
+) {
+  require ledger.has_summary(traffic, period)
+
+  claim total(traffic, measure, offer => offers.has(offer))
+    == ledger.sold(period, measure, offer => offers.has(offer))
+
+  if offers.first() is some(first) {
+    rest = offers[1..]
+    listed_offers_add_up(ledger, traffic, period, measure, rest)
+    prove every offer: Offer { offers.has(offer) == (offer == first or rest.has(offer)) }
+    if not rest.has(first) {
+      prove total(traffic, measure, offer => offers.has(offer))
+        == total(traffic, measure, offer => offer == first)
+          + total(traffic, measure, offer => rest.has(offer))
+      prove ledger.sold(period, measure, offer => offers.has(offer))
+        == ledger.sold(period, measure, offer => offer == first)
+          + ledger.sold(period, measure, offer => rest.has(offer))
+    }
+  }
+}
