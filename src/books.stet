@@ -164,9 +164,29 @@ fn Book.revise(edit self, author: Domain, seller: Seller, items: Set<T>, now: Mo
 
 // What the author says now.
 pub fn Book.standing(self, author: Domain) -> Set<(Seller, T)> {
+  claim every seller: Seller, item: T {
+    result.has((seller, item)) == (@since(author, seller, item) is not none)
+  }
+
   var entries = Set<(Seller, T)>()
   for row in @rows.all().under(author) {
-    for item, _ in row.value().standing { entries.add((row.key().1, item)) }
+    invariant every seller: Seller, item: T {
+      entries.has((seller, item))
+        == (@since(author, seller, item) is not none
+          and not _rest.rows_left().has((author, seller)))
+    }
+
+    spec earlier = entries
+    history = row.value()
+    for item, _ in history.standing {
+      invariant every seller: Seller, other: T {
+        entries.has((seller, other))
+          == (earlier.has((seller, other))
+            or (seller == row.key().1 and history.standing.has(other) and not _rest.has(other)))
+      }
+
+      entries.add((row.key().1, item))
+    }
   }
 
   entries

@@ -44,11 +44,15 @@ spec fn is_authorized(
 ) -> Bool {
   offer.chain.get(index) is some(seller) and any terms: Terms {
     register.authorizations.held(offer.publisher, seller, terms, at)
-      and (terms.relationship is :direct) == (index == 0)
-      and (if terms.regions is some(regions) { regions.has(offer.region) })
-      and (if terms.formats is some(formats) { formats.has(offer.format) })
-      and (if terms.resale is some(most) { followers <= most })
+      and permits(terms, offer, index, followers)
   }
+}
+
+pub spec fn permits(terms: Terms, offer: Offer, index: Int, followers: Int) -> Bool {
+  (terms.relationship is :direct) == (index == 0)
+    and (if terms.regions is some(regions) { regions.has(offer.region) })
+    and (if terms.formats is some(formats) { formats.has(offer.format) })
+    and (if terms.resale is some(most) { followers <= most })
 }
 
 // The seller's system has to say that the account belongs to whoever handed the space to it.

@@ -1,11 +1,13 @@
 // Works out what a change to a publisher's list would cut off, by trying the offers that it has
 // sold before against the list as it is and as it would be.
+part proofs/impact
+
 import json { Json }
 import ./chains { BadLink, Offer }
-import ./ledger { Traffic, Volume }
+import ./ledger { Measure, total, Traffic, Volume }
 import ./names { Domain, Seller }
 import ./register { Register }
-import ./terms { Grant }
+import ./terms { Grant, Terms }
 
 pub data CutOff is Json { offer: Offer, volume: Volume, first_bad_link: BadLink }
 
@@ -16,6 +18,20 @@ pub data Impact {
   cut_off: List<CutOff> = [],
 }
 
+pub spec fn passes(register: Register, offer: Offer, at: Moment) -> Bool {
+  chains.is_sound(register, offer, at, offer.chain.size)
+}
+
+// Each link is allowed by one of the grants.
+pub spec fn is_granted(grants: Set<Grant>, offer: Offer) -> Bool {
+  every index, seller in offer.chain {
+    any terms: Terms {
+      grants.has(Grant { seller, terms })
+        and chains.permits(terms, offer, index, offer.chain.size - 1 - index)
+    }
+  }
+}
+
 // Returns what would happen if `grants` became the publisher's list now.
 pub fn of_list(
   register: Register,
@@ -24,25 +40,70 @@ pub fn of_list(
   clock: Moment,
   traffic: [Traffic],
 ) -> Impact {
+  spec now = max(clock, register.settled)
+
+  claim succeeds == (register.settled <= clock + 1m)
+  claim if succeeds and register.is_valid() {
+    every measure: Measure {
+      result.open.amount(measure) == total(traffic, measure, offer => passes(register, offer, now))
+    }
+  }
+
+  claim if succeeds and register.is_valid() {
+    every measure: Measure {
+      result.affected.amount(measure) == total(traffic, measure, offer => {
+        passes(register, offer, now)
+          and offer.publisher == publisher
+          and not is_granted(grants, offer)
+      })
+    }
+  }
+
   // A copy gets the list in just the way that the real one would.
   var proposed = copy register
 
   // allow(lost-edit): a preview withdraws nothing
   proposed.publish_list(publisher, grants, clock)
+  prove if register.is_valid() {
+    every offer: Offer {
+      passes(register, offer, proposed.settled) == passes(register, offer, now)
+    }
+  }
+
+  prove every offer: Offer {
+    if register.is_valid() and passes(register, offer, proposed.settled) {
+      passes(proposed, offer, proposed.settled)
+        == (offer.publisher != publisher or is_granted(grants, offer))
+    }
+  } by {
+    new_list_decides(register, proposed, publisher, grants, offer, proposed.settled)
+  }
+
   compare(register, proposed, proposed.settled, traffic)
 }
 
 spec fn is_cut_off(current: Register, proposed: Register, at: Moment, offer: Offer) -> Bool {
-  chains.is_sound(current, offer, at, offer.chain.size)
-    and not chains.is_sound(proposed, offer, at, offer.chain.size)
+  passes(current, offer, at) and not passes(proposed, offer, at)
 }
 
 fn compare(current: Register, proposed: Register, at: Moment, traffic: [Traffic]) -> Impact {
-  claim result.affected.impressions == traffic.sum(row => {
-    if is_cut_off(current, proposed, at, row.offer) { row.volume.impressions } else { 0 }
-  })
+  claim every measure: Measure {
+    result.open.amount(measure) == total(traffic, measure, offer => passes(current, offer, at))
+  }
 
-  claim result.affected.impressions == result.cut_off.sum(row => row.volume.impressions)
+  claim every measure: Measure {
+    result.affected.amount(measure)
+      == total(traffic, measure, offer => is_cut_off(current, proposed, at, offer))
+  }
+
+  claim every measure: Measure {
+    result.affected.amount(measure) == result.cut_off.sum(row => row.volume.amount(measure))
+  }
+
+  claim every row in result.cut_off {
+    passes(current, row.offer, at)
+      and chains.is_verdict(proposed, row.offer, at, row.first_bad_link)
+  }
 
   var impact = Impact {}
   for Traffic { offer, volume } in traffic {

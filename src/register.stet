@@ -23,8 +23,14 @@ pub spec fn Register.is_valid(self) -> Bool {
   @authorizations.is_dated_by(@settled) and @declarations.is_dated_by(@settled)
 }
 
+pub spec fn Register.lists(self, publisher: Domain, grant: Grant) -> Bool {
+  @authorizations.since(publisher, grant.seller, grant.terms) is not none
+}
+
 // The publisher's list as it stands.
 pub fn Register.grants(self, publisher: Domain) -> Set<Grant> {
+  claim every grant: Grant { result.has(grant) == @lists(publisher, grant) }
+
   Set.of(@authorizations.standing(publisher).map(((seller, terms)) => Grant { seller, terms }))
 }
 
