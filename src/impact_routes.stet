@@ -84,9 +84,13 @@ fn preview_list(
   query: DaysQuery,
   body: http.Body,
 ) -> Preview {
+  // The read checks this too. Here it keeps a stranger's list from being parsed.
   access.permit_viewing(database.state(), caller, domain)
   (proposed, clock) = (list_routes.read_upload(request, body), Clock.now())
-  database.read(request, state => preview(state, domain, proposed, query, clock))
+  database.read(request, state => {
+    access.permit_viewing(state, caller, domain)
+    preview(state, domain, proposed, query, clock)
+  })
 }
 
 // One account at a system, or with no account all of them.

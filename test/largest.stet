@@ -3,6 +3,7 @@
 import exec
 import json
 import settings
+import tasks
 import web
 
 const entries = 20_000
@@ -65,6 +66,39 @@ fn sale(n: Int, sold_at: Str) -> Text {
   "\{\"id\":\"{n}\",{offer},\"chain\":[{chain.join(",")}],\"sold_at\":\"{sold_at}\",\"impressions\":{impressions}}"
 }
 
+// Dismisses a manager while their proposed list is being parsed, and then records a sale, which
+// they mustn't be shown. This isn't a scene, since parsing takes no time in those.
+fn dismiss_during_preview(staff: web.Client, url: Url, list: Str, late_sale: Str) {
+  login = json.object().put("name", "ann").put("password", password).finish()
+  joined = send(web.Client { site: web.site(url) }, "POST", "/join", login).json()
+  ann = web.Client {
+    site: web.site(url),
+    auth: web.bearer_from_secret(joined.at("token").text(), url),
+  }
+
+  appointment = json.object().put("member", joined.at("id").text()).finish()
+  _ = send(staff, "PUT", "/domains/news.example/manager", appointment)
+
+  request = web.Request { method: "POST", body: :bytes("text/plain", list.bytes) }
+  (sent, _) = tasks.all(
+    () => ann.send("/publishers/news.example/previews/list", request),
+    () => {
+      _ = tasks.sleep(20ms)
+      _ = send(staff, "DELETE", "/domains/news.example/manager", "")
+      _ = send(staff, "POST", "/sales", "\{\"sales\":[{late_sale}]}")
+    },
+  )
+
+  :response(reply) = sent else panic("the preview got no reply")
+  if reply.status != 403 {
+    check(
+      "sales shown to a dismissed manager",
+      reply.json().at("open").at("sales").int(),
+      batch_size,
+    )
+  }
+}
+
 fn main() {
   url = settings.url("URL") else panic("URL isn't set")
   var api = web.Client { site: web.site(url) }, server = start()
@@ -112,6 +146,9 @@ fn main() {
 
   mismatches = api.get("/publishers/news.example/discrepancies").json()
   check("discrepancies", mismatches.at("sellers").items().count(), 0)
+
+  late_sale = sale(batch_size, declared.at("effective_at").text())
+  dismiss_during_preview(api, url, lines.join("\n"), late_sale)
 
   if exec.stop(server, :term, 10s) is not :exited(0) { panic("the server didn't stop cleanly") }
 }
