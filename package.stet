@@ -8,3 +8,6 @@ limits src/main.stet
   may edit ($DATA or data) including $MORE_DATA
   // So that the proofs in `State.rules` cover every change.
   nobody may use saved_state.Tx.skip_proof
+  // Sales are only read through an access.Viewer. The first line covers any new way to read them.
+  only src/access may use src/ledger.stet except src/ledger.Volume.add, src/ledger.Ledger.new, src/ledger.Ledger.record, src/ledger.Ledger.only_adds, src/ledger.Ledger.volume_follows
+  only src/state may use src/ledger.Ledger.only_adds, src/ledger.Ledger.volume_follows

@@ -1,6 +1,8 @@
 // Who may do what for a domain. Routes that are only for staff say so by their caller's type.
 import error
+import time { Date }
 import server/http
+import ./ledger { Judged, Period, Traffic }
 import ./names { Domain }
 import ./state { staff_role, State }
 
@@ -18,4 +20,23 @@ pub fn permit_viewing(state: State, caller: http.SignedIn<Text>, domain: Domain)
   claim succeeds == (caller.role >= staff_role or state.managers.row(domain)?.member == caller.id)
 
   if caller.role < staff_role { permit_publishing(state, caller.id, domain) }
+}
+
+// Permission to see one publisher's sales, in the state that it was checked against. package.stet
+// lets no other module read the ledger, so a route can't forget the check, or make it on an older
+// state.
+pub check Viewer { pub state: read State, pub domain: Domain }
+
+pub fn viewer_for(state: State, caller: http.SignedIn<Text>, domain: Domain) -> Viewer {
+  claim succeeds == (caller.role >= staff_role or state.managers.row(domain)?.member == caller.id)
+  claim if succeeds { identical(result.state, state) and result.domain == domain }
+
+  permit_viewing(state, caller, domain)
+  Viewer { state, domain }
+}
+
+pub fn Viewer.sale(self, id: Str) -> Judged? { @state.ledger.sale(@domain, id) }
+
+pub fn Viewer.volumes(self, first: Date, last: Date) -> List<Traffic> {
+  @state.ledger.volumes(Period { publisher: @domain, first, last })
 }

@@ -48,13 +48,13 @@ pub spec fn total(traffic: [Traffic], measure: Measure, counts: fn(Offer) -> Boo
   traffic.sum(row => if counts(row.offer) { row.volume.amount(measure) } else { 0 })
 }
 
-// Both tables grow for good, so they're on disk.
+// Both tables grow for good, so they're on disk. They're private so that sales can only be read
+// through the methods that package.stet limits.
 pub type Ledger {
-  pub readonly sales: store.Table<(Domain, Text), Judged, store.OnDisk> = store.Table(),
+  sales: store.Table<(Domain, Text), Judged, store.OnDisk> = store.Table(),
 
   // By publisher, day in UTC and a hash of the offer.
-  pub readonly traffic: store.Table<(Domain, Date, [u8; 32]), Traffic, store.OnDisk> =
-    store.Table(),
+  traffic: store.Table<(Domain, Date, [u8; 32]), Traffic, store.OnDisk> = store.Table(),
 }
 
 pub Ledger is store.Tables
@@ -184,6 +184,15 @@ fn Ledger.add_traffic(edit self, sale: Sale) {
   if row.offer != sale.offer { panic("two offers have the same hash") }
   row.volume.add(Volume { sales: 1, impressions: sale.impressions })
   @traffic.put(key, row)
+}
+
+pub fn Ledger.sale(self, publisher: Domain, id: Str) -> Judged? { @sales.get((publisher, id)) }
+
+// Returns whether the earlier ledger's sales are as they were, and each new one passes the test.
+pub fn Ledger.only_adds(self, earlier: Ledger, is_allowed: pure fn(Sale) -> Bool) -> Bool {
+  @sales.all_changes(earlier.sales, (_, before, after) => {
+    before is none and after is some(new) and is_allowed(new.sale)
+  })
 }
 
 // Returns whether, since the earlier ledger, the volume under each publisher, day and offer has

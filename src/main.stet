@@ -13,10 +13,14 @@ import server/saved_state_disk
 import ./accounts
 import ./declaration_routes
 import ./impact_routes
+import ./ledger
 import ./list_routes
 import ./manager_routes
 import ./sale_routes
 import ./state { database, staff_role }
+
+// Recording a sale shows whether its id is in use, so only this route, which is for staff, does it.
+claim never uses ledger.Ledger.record except [sale_routes.record_sales]
 
 // The first account, which comes from the settings, outranks the rest of the staff.
 const admin_role = staff_role + 1

@@ -97,8 +97,7 @@ fn show_sale(
 ) -> RecordedSale {
   sale_id = error.found(SaleId.of(id.text))
   database.read(request, state => {
-    access.permit_viewing(state, caller, domain)
-    judged = error.found(state.ledger.sales.get((domain, sale_id)))
+    judged = error.found(access.viewer_for(state, caller, domain).sale(sale_id))
     Sale { offer, sold_at, impressions } = judged.sale
     sale = SaleJson { id: sale_id, offer: Flat(offer), sold_at, impressions }
     RecordedSale { sale: Flat(sale), verdict: Flat(Verdict.of(judged.first_bad_link)) }

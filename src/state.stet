@@ -75,10 +75,8 @@ pub State is saved_state.Stored {
     )
     tx.guard_rule("only a domain's manager publishes for it", own_list and own_declarations)
 
-    sales_are_final = ledger.sales.all_changes(before.ledger.sales, (_, earlier, later) => {
-      earlier is none and tx.role >= staff_role and later is some(new) and new.sale.sold_at <= now
-    })
-
+    sales_are_final =
+      ledger.only_adds(before.ledger, sale => tx.role >= staff_role and sale.sold_at <= now)
     tx.guard_rule("only staff record a sale, which is then final", sales_are_final)
 
     adds_up = ledger.volume_follows(before.ledger)
