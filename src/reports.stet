@@ -1,4 +1,6 @@
 // The replies that show what a withdrawal would cut off, as functions of the stored data.
+part proofs/reports
+
 import error
 import format { Flat }
 import json { Json }
@@ -6,15 +8,21 @@ import time { Date }
 import server/http
 import ./access { Viewer }
 import ./ads_txt { Reading, UnreadableLine }
+import ./chains { Offer }
 import ./impact { CutOff, SellerLoss }
-import ./ledger { Volume }
+import ./ledger { Measure, Period, Volume }
 import ./names { AccountId, Domain, Seller }
+import ./register { Register }
 import ./terms { Grant }
 
 // The days, in UTC, whose sales are counted. By default they're the 30 that end with today.
 pub data DaysQuery is http.Query { first_day: Date?, last_day: Date? }
 
 fn DaysQuery.days(self, clock: Moment) -> (Date, Date) {
+  claim if @first_day is some(first) and @last_day is some(last) {
+    succeeds == (first <= last) and if succeeds { result == (first, last) }
+  }
+
   last = @last_day else time.date(clock)
   first = error.check_field("last_day", @first_day else last.plus_days(-29), "is too early")
   error.check(first <= last, "first_day is after last_day")
@@ -36,12 +44,88 @@ pub data Preview is Json {
   largest_offers: List<CutOff>,
 }
 
+spec fn Preview.period(self, viewer: Viewer) -> Period {
+  Period { publisher: viewer.domain, first: @first_day, last: @last_day }
+}
+
+// Of the publisher's recorded sales that passed on its days, a preview's `open` is those whose
+// chains still pass, and `affected` is those of them that are cut off.
+spec fn Preview.is_exact(
+  self,
+  viewer: Viewer,
+  clock: Moment,
+  is_cut_off: fn(Offer) -> Bool,
+) -> Bool {
+  (state, period) = (viewer.state, @period(viewer))
+  now = max(clock, state.register.settled)
+  if state.is_valid() and period.is_walked_exactly() {
+    every measure: Measure {
+      @open.amount(measure)
+          == state.ledger.sold(period, measure, offer => impact.passes(state.register, offer, now))
+        and @affected.amount(measure) == state.ledger.sold(
+          period,
+          measure,
+          offer => impact.passes(state.register, offer, now) and is_cut_off(offer),
+        )
+    }
+  }
+}
+
 pub fn preview_list(viewer: Viewer, proposed: Reading, query: DaysQuery, clock: Moment) -> Preview {
+  claim succeeds == ((query.days(clock) succeeds) and viewer.state.register.settled <= clock + 1m)
+  claim if succeeds { (result.first_day, result.last_day) == query.days(clock) }
+  claim if succeeds {
+    result.is_exact(viewer, clock, offer => not impact.is_granted(proposed.grants, offer))
+  }
+
+  claim if succeeds {
+    every grant: Grant {
+      result.would_end.has(grant)
+          == (viewer.state.register.lists(viewer.domain, grant) and not proposed.grants.has(grant))
+        and result.would_start.has(grant)
+          == (proposed.grants.has(grant) and not viewer.state.register.lists(viewer.domain, grant))
+    }
+  }
+
   register = viewer.state.register
   (first_day, last_day) = query.days(clock)
   current = register.grants(viewer.domain)
   traffic = viewer.volumes(first_day, last_day)
   found = impact.of_list(register, viewer.domain, proposed.grants, clock, traffic)
+
+  spec period = Period { publisher: viewer.domain, first: first_day, last: last_day }
+  spec now = max(clock, register.settled)
+  spec sales = viewer.state.ledger
+  prove every measure: Measure {
+    if register.is_valid() and sales.has_summary(traffic, period) {
+      found.open.amount(measure)
+          == sales.sold(period, measure, offer => impact.passes(register, offer, now))
+        and found.affected.amount(measure) == sales.sold(
+          period,
+          measure,
+          offer => impact.passes(register, offer, now)
+            and not impact.is_granted(proposed.grants, offer),
+        )
+    }
+  } by {
+    ledger.summary_adds_up(
+      sales,
+      traffic,
+      period,
+      measure,
+      offer => impact.passes(register, offer, now),
+    )
+    ledger.summary_adds_up(
+      sales,
+      traffic,
+      period,
+      measure,
+      offer => impact.passes(register, offer, now)
+        and offer.publisher == period.publisher
+        and not impact.is_granted(proposed.grants, offer),
+    )
+  }
+
   Preview {
     first_day,
     last_day,
@@ -61,6 +145,18 @@ pub fn preview_list(viewer: Viewer, proposed: Reading, query: DaysQuery, clock: 
 // One account at a system, or with no account all of them.
 pub data Target is Json { system: Domain, account: AccountId? }
 
+spec fn Target.names(self, seller: Seller) -> Bool {
+  @system == seller.system and if @account is some(account) { account == seller.account }
+}
+
+spec fn is_withdrawn(seller: Seller, targets: [Target]) -> Bool {
+  any target in targets { target.names(seller) }
+}
+
+spec fn goes_through(offer: Offer, targets: [Target]) -> Bool {
+  any seller in offer.chain { is_withdrawn(seller, targets) }
+}
+
 fn targets_for(seller: Seller) -> [Target; 2] {
   [
     Target { system: seller.system, account: seller.account },
@@ -69,6 +165,16 @@ fn targets_for(seller: Seller) -> [Target; 2] {
 }
 
 fn remaining(grants: Set<Grant>, targets: [Target]) -> Set<Grant> {
+  claim succeeds == every target in targets {
+    any grant in grants { target.names(grant.seller) }
+  }
+
+  claim if succeeds {
+    every grant: Grant {
+      result.has(grant) == (grants.has(grant) and not is_withdrawn(grant.seller, targets))
+    }
+  }
+
   // A misspelled target would otherwise look like a withdrawal that costs nothing.
   known = Set.of(grants.keys().flat_map(grant => targets_for(grant.seller)))
   if targets.find_where(target => not known.has(target)) is some(index) {
@@ -88,7 +194,34 @@ pub fn preview_withdrawal(
   query: DaysQuery,
   clock: Moment,
 ) -> Preview {
-  grants = remaining(viewer.state.register.grants(viewer.domain), targets)
+  // A withdrawal cuts off just the chains that go through a seller whom it names.
+  claim if succeeds {
+    result.is_exact(viewer, clock, offer => goes_through(offer, targets))
+  }
+
+  claim if succeeds { (result.first_day, result.last_day) == query.days(clock) }
+  claim succeeds
+    == ((query.days(clock) succeeds)
+      and viewer.state.register.settled <= clock + 1m
+      and every target in targets {
+        any grant: Grant {
+          viewer.state.register.lists(viewer.domain, grant) and target.names(grant.seller)
+        }
+      })
+
+  register = viewer.state.register
+  grants = remaining(register.grants(viewer.domain), targets)
+  spec now = max(clock, register.settled)
+  prove every offer: Offer {
+    if register.is_valid()
+        and offer.publisher == viewer.domain
+        and impact.passes(register, offer, now) {
+      impact.is_granted(grants, offer) != goes_through(offer, targets)
+    }
+  } by {
+    withdrawal_cuts_its_chains(register, targets, grants, offer, now)
+  }
+
   preview_list(viewer, Reading { grants }, query, clock)
 }
 

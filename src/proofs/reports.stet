@@ -1,0 +1,18 @@
+// Lemmas about what a withdrawal does to a chain.
+part of reports
+
+proof fn withdrawal_cuts_its_chains(
+  register: Register,
+  targets: [Target],
+  rest: Set<Grant>,
+  offer: Offer,
+  now: Moment,
+) {
+  require register.is_valid(), now >= register.settled, impact.passes(register, offer, now)
+  require every grant: Grant {
+    rest.has(grant)
+      == (register.lists(offer.publisher, grant) and not is_withdrawn(grant.seller, targets))
+  }
+
+  claim impact.is_granted(rest, offer) != goes_through(offer, targets)
+}
