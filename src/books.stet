@@ -53,6 +53,9 @@ pub fn Book.any_held(
 }
 
 pub fn Book.items_at(self, author: Domain, seller: Seller, at: Moment) -> List<T> {
+  claim every item: T { result.has(item) == @held(author, seller, item, at) }
+  claim if @is_dated_by(at) { result.all_distinct(item => item) }
+
   @rows.read((author, seller), history => history.spans(at).map(span => span.item)) else []
 }
 

@@ -164,6 +164,8 @@ fn relationship_at(index: Int) -> Relationship {
 
 // Returns whether these terms let the seller at `index` sell the offer, and pass it on that far.
 pub fn allows(terms: Terms, offer: Offer, index: Int, followers: Int) -> Bool {
+  claim result == permits(terms, offer, index, followers)
+
   terms.relationship == relationship_at(index)
     and terms.allows_followers(followers)
     and terms.covers_format(offer.format)

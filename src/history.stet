@@ -35,6 +35,12 @@ pub data Span<T> { item: T, since: Moment, until: Moment? }
 
 // Returns the items that held at that time, or with no time all that ever did, oldest first.
 pub fn History.spans(self, at: Moment?) -> List<Span<T>> {
+  claim if at is some(time) {
+    every item: T { result.any(span => span.item == item) == @held(item, time) }
+  }
+
+  claim if at is some(time) and @is_dated_by(time) { result.all_distinct(span => span.item) }
+
   var spans = @ended.map(past => Span { item: past.item, since: past.since, until: past.until })
   for item, since in @standing { spans.push(Span { item, since, until: none }) }
   if at is some(time) {

@@ -133,13 +133,68 @@ pub fn Impact.losses(self) -> List<SellerLoss> {
     .sorted_by(loss => (-loss.volume.impressions, loss.seller))
 }
 
+// The grant is the only one that allows this link.
+spec fn is_sole_grant(
+  register: Register,
+  offer: Offer,
+  at: Moment,
+  index: Int,
+  grant: Grant,
+) -> Bool {
+  offer.chain.get(index) == grant.seller
+    and allows_link(register, offer, at, index, grant.terms)
+    and every terms: Terms {
+      if allows_link(register, offer, at, index, terms) { terms == grant.terms }
+    }
+}
+
+spec fn allows_link(
+  register: Register,
+  offer: Offer,
+  at: Moment,
+  index: Int,
+  terms: Terms,
+) -> Bool {
+  offer.chain.get(index) is some(seller)
+    and register.authorizations.held(offer.publisher, seller, terms, at)
+    and chains.permits(terms, offer, index, offer.chain.size - 1 - index)
+}
+
+// The chain passes, and wouldn't without the grant.
+pub spec fn depends_on(register: Register, offer: Offer, at: Moment, grant: Grant) -> Bool {
+  passes(register, offer, at)
+    and any index in 0..offer.chain.size { is_sole_grant(register, offer, at, index, grant) }
+}
+
 // Returns the volume that each grant would cut off if it alone were withdrawn at that time. Those
 // that would cut off nothing are left out.
 pub fn stakes(register: Register, at: Moment, traffic: [Traffic]) -> Map<Grant, Volume> {
+  claim if register.is_valid() and at >= register.settled {
+    every grant: Grant, measure: Measure {
+      (result.get(grant)?.amount(measure) else 0)
+        == total(traffic, measure, offer => depends_on(register, offer, at, grant))
+    }
+  }
+
   var volumes = Map<Grant, Volume>()
-  for Traffic { offer, volume } in traffic {
+  for done, Traffic { offer, volume } in traffic {
+    invariant if register.is_valid() and at >= register.settled {
+      every grant: Grant, measure: Measure {
+        (volumes.get(grant)?.amount(measure) else 0)
+          == total(traffic[..done], measure, other => depends_on(register, other, at, grant))
+      }
+    }
+
     if chains.first_bad_link(register, offer, at) is not none { continue }
-    for grant in essential_grants(register, offer, at) {
+    essential = essential_grants(register, offer, at)
+    spec earlier = volumes
+    for grant in essential {
+      invariant every other: Grant, measure: Measure {
+        (volumes.get(other)?.amount(measure) else 0)
+          == (earlier.get(other)?.amount(measure) else 0)
+            + if essential.has(other) and not _rest.has(other) { volume.amount(measure) } else { 0 }
+      }
+
       volumes.get_or_insert(grant, Volume {}).add(volume)
     }
   }
@@ -149,14 +204,46 @@ pub fn stakes(register: Register, at: Moment, traffic: [Traffic]) -> Map<Grant, 
 
 // A grant is essential to an offer if no other allows one of its links.
 fn essential_grants(register: Register, offer: Offer, at: Moment) -> Set<Grant> {
-  var essential = Set<Grant>()
-  for index, seller in offer.chain {
-    followers = offer.chain.size - 1 - index
-    listed = register.authorizations.items_at(offer.publisher, seller, at)
-    if listed.filter(terms => chains.allows(terms, offer, index, followers)) is [terms] {
-      essential.add(Grant { seller, terms })
+  claim if register.authorizations.is_dated_by(at) {
+    every grant: Grant {
+      result.has(grant)
+        == any index in 0..offer.chain.size { is_sole_grant(register, offer, at, index, grant) }
     }
   }
 
+  var essential = Set<Grant>()
+  for index in 0..offer.chain.size {
+    invariant if register.authorizations.is_dated_by(at) {
+      every grant: Grant {
+        essential.has(grant)
+          == any earlier in 0..index { is_sole_grant(register, offer, at, earlier, grant) }
+      }
+    }
+
+    if sole_grant(register, offer, at, index) is some(grant) { essential.add(grant) }
+  }
+
   essential
+}
+
+fn sole_grant(register: Register, offer: Offer, at: Moment, index: Int) -> Grant? {
+  require 0 <= index < offer.chain.size
+  claim if register.authorizations.is_dated_by(at) {
+    every grant: Grant {
+      (result == grant) == is_sole_grant(register, offer, at, index, grant)
+    }
+  }
+
+  (seller, followers) = (offer.chain[index], offer.chain.size - 1 - index)
+  listed = register.authorizations.items_at(offer.publisher, seller, at)
+  allowing = listed.filter(terms => chains.allows(terms, offer, index, followers))
+  prove every terms: Terms {
+    allowing.has(terms) == allows_link(register, offer, at, index, terms)
+  }
+
+  prove if register.authorizations.is_dated_by(at) and allowing.size > 1 {
+    allowing[0] != allowing[1] and allowing.has(allowing[0]) and allowing.has(allowing[1])
+  }
+
+  if allowing is [terms] { Grant { seller, terms } } else { none }
 }

@@ -228,11 +228,55 @@ pub fn preview_withdrawal(
 pub data Stake is Json { grant: Flat<Grant>, affected: Volume }
 pub data Stakes is Json { first_day: Date, last_day: Date, authorizations: List<Stake> }
 
+// Each stake is the volume of the recorded sales whose chains depend on its grant.
+spec fn Stakes.are_exact(self, viewer: Viewer, now: Moment) -> Bool {
+  state = viewer.state
+  period = Period { publisher: viewer.domain, first: @first_day, last: @last_day }
+  if state.is_valid() and period.is_walked_exactly() {
+    every stake in @authorizations {
+      every measure: Measure {
+        stake.affected.amount(measure) == state.ledger.sold(
+          period,
+          measure,
+          offer => impact.depends_on(state.register, offer, now, stake.grant.value),
+        )
+      }
+    }
+  }
+}
+
 // Lists each standing authorization with what withdrawing it would cut off, largest first.
 pub fn stakes(viewer: Viewer, query: DaysQuery, clock: Moment) -> Stakes {
+  spec now = max(clock, viewer.state.register.settled)
+
+  claim succeeds == (query.days(clock) succeeds)
+  claim if succeeds { (result.first_day, result.last_day) == query.days(clock) }
+  claim if succeeds { result.are_exact(viewer, now) }
+
   register = viewer.state.register
   (first_day, last_day) = query.days(clock)
-  volumes = impact.stakes(register, register.present(clock), viewer.volumes(first_day, last_day))
+  traffic = viewer.volumes(first_day, last_day)
+  volumes = impact.stakes(register, register.present(clock), traffic)
+
+  spec period = Period { publisher: viewer.domain, first: first_day, last: last_day }
+  prove every grant: Grant, measure: Measure {
+    if register.is_valid() and viewer.state.ledger.has_summary(traffic, period) {
+      (volumes.get(grant)?.amount(measure) else 0) == viewer.state.ledger.sold(
+        period,
+        measure,
+        offer => impact.depends_on(register, offer, now, grant),
+      )
+    }
+  } by {
+    ledger.summary_adds_up(
+      viewer.state.ledger,
+      traffic,
+      period,
+      measure,
+      offer => impact.depends_on(register, offer, now, grant),
+    )
+  }
+
   found = register.grants(viewer.domain)
     .map(grant => Stake { grant: Flat(grant), affected: volumes.get(grant) else Volume {} })
   Stakes {
