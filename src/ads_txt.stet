@@ -4,6 +4,8 @@
 //
 // Each line is read by itself, so that their order can't matter. A line is unreadable if any part
 // of it is, because skipping a misspelled limit would grant more than the publisher meant.
+part list_grammar
+
 import json { Json }
 import unicode
 import ./names { AccountId, Domain, Format, Region, Seller }
@@ -26,10 +28,25 @@ pub data UnreadableLine is Json { line: Int, reason: Flaw }
 
 pub data Reading { grants: Set<Grant> = Set(), unreadable: List<UnreadableLine> = [] }
 
+const line_breaks = ascii_set("\r\n")
+
 // Bytes that aren't UTF-8 are harmless in a comment, and make any other line unreadable.
 pub fn split_lines(bytes: [u8]) -> List<Text> {
-  text = bytes.utf8_lossy().replace("\r\n", "\n").replace("\r", "\n")
-  text.lines().map(line => Text(line))
+  spec expected = lines_of(bytes.utf8_lossy().trim_prefix("\u{feff}"))
+
+  claim result.map(line => line.bytes) == expected
+
+  text = bytes.utf8_lossy()
+  var lines = List<Text>(), rest = text.trim_prefix("\u{feff}")
+  while not rest.is_empty() {
+    invariant lines.map(line => line.bytes) + lines_of(rest) == expected
+
+    end = rest.bytes.find_in_or_end(line_breaks)
+    lines.push(rest[..end])
+    rest = rest[end..].trim_prefix("\r").trim_prefix("\n")
+  }
+
+  lines
 }
 
 pub fn read_list(lines: [Text]) -> Reading {
@@ -74,6 +91,10 @@ pub proof fn order_and_repeats_are_ignored(first: [Text], second: [Text]) {
 type Line = grant(Grant) | unreadable(Flaw) | remark
 
 fn read_line(line: Str) -> Line {
+  claim (result is :remark) == is_remark(content_of(line))
+  claim (result is :grant(_)) == (not is_remark(content_of(line)) and is_readable(content_of(line)))
+  claim if result is :grant(grant) { says(content_of(line), grant) }
+
   // Any line may have a byte order mark, as when files are joined or their lines are sorted.
   content = unicode.trim(line.trim_prefix("\u{feff}").cut('#').0)
   if content.is_empty() or is_variable(content) { return :remark }
@@ -94,6 +115,9 @@ fn is_variable(content: Str) -> Bool {
 fn keyword(text: Str) -> Text { unicode.trim(text).lower_ascii() }
 
 fn read_grant(content: Str) -> Grant {
+  claim succeeds == is_readable(content)
+  claim if succeeds { says(content, result) }
+
   (head, limits) = content.cut(';')
   fields = head.split(',').map(field => unicode.trim(field))
   if fields.size < 3 { fail Flaw.missing_field }
@@ -107,12 +131,26 @@ fn read_grant(content: Str) -> Grant {
 
   if fields.size > 4 and fields[4..].any(field => not field.is_empty()) { fail Flaw.extra_field }
 
-  var terms = Terms { relationship }
-  for limit in (limits else "").split(';') {
-    if not unicode.trim(limit).is_empty() { add_limit(edit terms, limit) }
+  Grant { seller: Seller { system, account }, terms: read_terms(relationship, limits else "") }
+}
+
+fn read_terms(relationship: Relationship, limits: Str) -> Terms {
+  claim succeeds == are_readable_limits(limits_in(limits))
+  claim if succeeds {
+    result.relationship == relationship and has_just(result, limits_in(limits))
   }
 
-  Grant { seller: Seller { system, account }, terms }
+  var terms = Terms { relationship }
+  stated = limits.split(';').filter(limit => not unicode.trim(limit).is_empty())
+  prove stated == limits_in(limits)
+  for done, limit in stated {
+    invariant terms.relationship == relationship
+    invariant are_readable_limits(stated[..done]) and has_just(terms, stated[..done])
+
+    add_limit(edit terms, limit)
+  }
+
+  terms
 }
 
 // The certifying authority's id isn't used. It's still checked, so that a limit which strays into
@@ -122,6 +160,16 @@ fn is_certificate(id: Str) -> Bool {
 }
 
 fn add_limit(edit terms: Terms, limit: Str) {
+  claim succeeds
+    == (is_readable_limit(limit)
+      and kind_of(limit) is some(kind)
+      and not is_limited(old terms, kind))
+  claim if succeeds { has_limit(terms, limit) }
+  claim terms.relationship == old terms.relationship
+  claim kind_of(limit) == :regions or terms.regions == old terms.regions
+  claim kind_of(limit) == :formats or terms.formats == old terms.formats
+  claim kind_of(limit) == :resale or terms.resale == old terms.resale
+
   (name, after_sign) = limit.cut('=')
   value = keyword(after_sign else "")
   match keyword(name) {
@@ -150,14 +198,38 @@ fn items_in(value: Str) -> List<Str>? {
 }
 
 fn read_regions(value: Str) -> Regions? {
+  claim (result is not none) == is_list_of(value, item => Region.read(item) is not none)
+  claim if result is some(found) { names_regions(value, found) }
+
   var regions = List<Region>()
-  for code in try items_in(value) { regions.push_unique(try Region.read(code)) }
+  codes = try items_in(value)
+  for done, code in codes {
+    invariant every region: Region {
+      regions.has(region) == any earlier in codes[..done] { Region.read(earlier) == region }
+    }
+
+    regions.push_unique(try Region.read(code))
+  }
+
+  prove names_regions(value, regions)
   regions.sorted()
 }
 
 fn read_formats(value: Str) -> List<Format>? {
+  claim (result is not none) == is_list_of(value, item => Format.from_name(item) is not none)
+  claim if result is some(found) { names_formats(value, found) }
+
   var formats = List<Format>()
-  for name in try items_in(value) { formats.push_unique(try Format.from_name(name)) }
+  items = try items_in(value)
+  for done, name in items {
+    invariant every format: Format {
+      formats.has(format) == any earlier in items[..done] { Format.from_name(earlier) == format }
+    }
+
+    formats.push_unique(try Format.from_name(name))
+  }
+
+  prove names_formats(value, formats)
   formats.sorted_by(format => format.name)
 }
 

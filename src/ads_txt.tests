@@ -81,3 +81,52 @@ test "whatever follows a limit, the line never grants more" (tail: List<u8>) {
     expect grant.seller == seller and grant.terms.resale == 0
   }
 }
+
+type Country = us | ca | de
+type Ending = lf | cr_lf | cr
+
+// An empty list of countries or formats is written as no limit.
+data Written {
+  relationship: Relationship,
+  countries: List<Country>,
+  formats: List<Format>,
+  resale: u8?,
+  is_garbled: Bool,
+  ending: Ending,
+}
+
+fn Written.line(self, account: Int) -> Text {
+  var line = "ssp.example, {account}, {@relationship.name}"
+  if @resale is some(most) { line += "; resale={most}" }
+  if not @countries.is_empty() {
+    line += "; regions={@countries.map(it => it.name).join(",")}"
+  }
+
+  if not @formats.is_empty() { line += "; formats={@formats.map(it => it.name).join(" ")}" }
+  if @is_garbled { line += "; until=March" }
+  line + ["\n", "\r\n", "\r"][Int(@ending)]
+}
+
+test "each line allows just what was written on it, or is reported" (lines: List<Written>) {
+  reading = read_text(List.filled_by(lines.size, index => lines[index].line(index)).join(""))
+  expect reading.grants.size + reading.unreadable.size == lines.size
+  for index, written in lines {
+    found = reading.grants.keys().first_where(grant => grant.seller.account == AccountId("{index}"))
+    expect (found is none) == written.is_garbled
+    expect reading.unreadable.any(report => report.line == index + 1) == written.is_garbled
+
+    terms = found?.terms else continue
+    expect terms.relationship == written.relationship
+      and terms.resale == written.resale.map(most => Size(most))
+    for country in Country.all {
+      region = Region.read(country.name) else panic("that isn't a country")
+      expect terms.covers_region(region)
+        == (written.countries.is_empty() or written.countries.has(country))
+    }
+
+    for format in Format.all {
+      expect terms.covers_format(format)
+        == (written.formats.is_empty() or written.formats.has(format))
+    }
+  }
+}

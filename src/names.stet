@@ -25,7 +25,13 @@ pub Domain is Shown {
 pub Domain is FromText {
   misfit = "must be a domain, such as news.example"
 
-  fn read(text: Str) -> Domain? { Domain.of(text.trim_suffix(".").lower_ascii()) }
+  fn read(text: Str) -> Domain? {
+    claim if result is some(domain) {
+      text.lower_ascii() == Text(domain) or text.lower_ascii() == Text(domain) + "."
+    }
+
+    Domain.of(text.trim_suffix(".").lower_ascii())
+  }
 }
 
 // A seller's id within one advertising system. Case matters, since the system chose it.
@@ -45,7 +51,11 @@ pub AccountId is Shown {
 pub AccountId is FromText {
   misfit = "must be 1 to 128 visible ASCII characters, with no comma, semicolon or #"
 
-  fn read(text: Str) -> AccountId? { AccountId.of(text) }
+  fn read(text: Str) -> AccountId? {
+    claim if result is some(account) { Text(account) == text }
+
+    AccountId.of(text)
+  }
 }
 
 // An account at an advertising system, through which space is sold.
@@ -78,6 +88,10 @@ pub Region is FromText {
   misfit = "must be a country's two-letter code, such as US"
 
   fn read(text: Str) -> Region? {
+    claim if result is some(region) {
+      text.size == 2 and u16(region) == 256 * Int(text[0].upper_ascii()) + text[1].upper_ascii()
+    }
+
     code = text.upper_ascii()
     if countries.has(code) { Region(try code.bytes.be16(0)) } else { none }
   }
