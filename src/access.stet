@@ -35,7 +35,11 @@ pub fn viewer_for(state: State, caller: http.SignedIn<Text>, domain: Domain) -> 
   Viewer { state, domain }
 }
 
-pub fn Viewer.sale(self, id: Str) -> Judged? { @state.ledger.sale(@domain, id) }
+pub fn Viewer.sale(self, id: Str) -> Judged? {
+  claim if @state.is_valid() and result is some(judged) { judged.sale.offer.publisher == @domain }
+
+  @state.ledger.sale(@domain, id)
+}
 
 pub fn Viewer.volumes(self, first: Date, last: Date) -> List<Traffic> {
   @state.ledger.volumes(Period { publisher: @domain, first, last })

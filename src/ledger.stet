@@ -61,11 +61,13 @@ pub Ledger is store.Tables
 
 pub fn Ledger.new() -> Ledger { Ledger {} }
 
-// Each sale's time is settled, and its saved verdict is the one that the register gives.
+// Each sale is under its own publisher, its time is settled, and its saved verdict is the one that
+// the register gives.
 pub spec fn Ledger.is_judged_by(self, register: Register) -> Bool {
   every key: (Domain, Text) {
     if @sales.row(key) is some(Judged { sale, first_bad_link }) {
-      sale.sold_at <= register.settled
+      key.0 == sale.offer.publisher
+        and sale.sold_at <= register.settled
         and chains.is_verdict(register, sale.offer, sale.sold_at, first_bad_link)
     }
   }

@@ -16,6 +16,7 @@ import ./impact_routes
 import ./ledger
 import ./list_routes
 import ./manager_routes
+import ./privacy
 import ./sale_routes
 import ./state { database, staff_role }
 

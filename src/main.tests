@@ -4,6 +4,7 @@ import time
 import server/access_test { Customer }
 import server/request_search
 import server/scenarios { anonymous, day, kill, start, wait }
+import server/two_worlds
 import ./scenes {
   appoint, declare, full_list, log_in, manager, offer_json, open_market, preview, record, sale_json,
   server_settings, sign_up, submit_list,
@@ -387,6 +388,39 @@ test "whatever fails, a list is saved whole or not at all" with scenarios {
   })
 }
 
+test "a rival publisher and the seller can't tell that a sale was recorded" with scenarios {
+  set_time_limit(5m)
+  two_worlds.run(with_server, worlds => {
+    staff = log_in("admin")
+    (news, blog, ssp) = (open_market(staff), manager(staff, "blog"), log_in("ssp"))
+    _ = declare(blog, "blog", "PUBLISHER", "blog")
+    _ = submit_list(blog, "blog", "blog.example, 1, DIRECT\n{full_list}")
+    wait(1s)
+    _ = record(staff, [sale_json("blog", "own", "blog", 5, Clock.now())])
+    wait(1s)
+
+    secret = sale_json("news", "secret", "ssp adx", 700, Clock.now())
+    _ = worlds.secretly(owner: news, outsiders: [blog, ssp, anonymous()], () => record(staff, [
+      secret,
+    ]))
+
+    for client in [blog, ssp] {
+      for name in ["news", "blog"] {
+        _ = preview(client, name, "ssp")
+        _ = preview(client, name, "unlisted")
+        _ = client.post("/publishers/{name}.example/previews/list", full_list, :text)
+        _ = client.post("/checks", offer_json(name, "ssp adx"))
+        _ = record(client, [sale_json(name, "secret", "ssp", 1, Clock.now())])
+      }
+    }
+
+    worlds.also_get(["news", "blog"].flat_map(name => [
+      "/publishers/{name}.example/stakes",
+      "/publishers/{name}.example/sales/secret",
+    ]))
+  })
+}
+
 // Creates the manager of one domain, and passes through each route. The next two tests find the
 // routes by themselves.
 fn set_up_customer(name: Str) -> Customer {
@@ -397,7 +431,7 @@ fn set_up_customer(name: Str) -> Customer {
   _ = owner.post("/checks", offer_json(name, name))
   _ = record(staff, [sale_json(name, "{name}-sale", name, 10, Clock.now())])
   _ = owner.get("/publishers/{name}.example/sales/{name}-sale")
-  _ = preview(owner, name, name)
+  _ = preview(owner, name, "ssp")
   _ = owner.post("/publishers/{name}.example/previews/list", "a.example, 1, DIRECT", :text)
   _ = owner.get("/publishers/{name}.example/authorizations")
   Customer {
