@@ -3,11 +3,12 @@ import tasks
 import time
 import server/access_test { Customer }
 import server/request_search
-import server/scenarios { anonymous, day, kill, start, wait }
+import server/scenarios { anonymous, day, kill, move_clock, start, TestClient, wait }
 import server/two_worlds
+import ./model { Deal, Line, Model, Site, Sold, volume_json }
 import ./scenes {
-  appoint, declare, full_list, log_in, manager, offer_json, open_market, preview, record, sale_json,
-  server_settings, sign_up, submit_list,
+  appoint, declare, full_list, log_in, manage_everything, manager, offer_json, open_market, preview,
+  record, sale_json, server_settings, sign_up, submit_list,
 }
 
 fn with_server(scene: fn()) { scenarios.run(main, settings: server_settings, scene) }
@@ -351,6 +352,134 @@ test "a preview counts the last 30 days, unless it's given others" with scenario
   })
 }
 
+type Lateness = prompt | days_late
+
+type Action =
+  | list_all_but(Site, List<Line>)
+  | adx_declares(Bool)
+  | sell(Lateness)
+  | next_day
+  | crash
+
+type Actions = List<Action> where it.size <= 8
+
+fn act(edit expected: Model, admin: TestClient, action: Action) {
+  match action {
+    :list_all_but(site, dropped) => {
+      lines = Line.all.filter(line => not dropped.has(line))
+      list = "net.example, 1, DIRECT\n" + lines.map(line => line.text).join("\n")
+      expect submit_list(admin, site.name, list).status() == 200
+      expected.lists.push((Clock.now(), site, lines))
+    }
+    :adx_declares(does) => {
+      expect declare(admin, "adx", "INTERMEDIARY", if does { "ssp" } else { "net" }).status() == 200
+      expected.adx_declares.push((Clock.now(), does))
+    }
+    :sell(lateness) => sell_every_deal(
+      edit expected,
+      admin,
+      Clock.now() - if lateness is :prompt { 0s } else { 36h },
+    )
+    :next_day => wait(day)
+    :crash => {
+      kill()
+      start([])
+    }
+  }
+
+  wait(1s)
+}
+
+// The batch is sent twice, as by a client that lost the first reply.
+fn sell_every_deal(edit expected: Model, admin: TestClient, at: Moment) {
+  first = expected.sales.size
+  var batch = List<Text>()
+  for n in first..first + 8 {
+    deal = Deal { site: Site.all[n % 2], is_in_us: n % 4 < 2, is_resold: n % 8 < 4 }
+    bad_link = expected.bad_link(deal, expected.list_at(deal.site, at), at)
+    expected.sales.push(Sold { deal, at, impressions: 1 + n * n, bad_link })
+    sale = sale_json(
+      deal.site.name,
+      "{n / 2}",
+      if deal.is_resold { "ssp adx" } else { "ssp" },
+      1 + n * n,
+      at,
+    )
+    batch.push(if deal.is_in_us { sale } else { sale.replace("US", "CA") })
+  }
+
+  for reply in [record(admin, batch), record(admin, batch)] {
+    for index, sold in expected.sales[first..] {
+      expect reply.json_at("results.{index}.passed") == "{sold.bad_link is none}"
+      if sold.bad_link is some(link) {
+        expect reply.int_at("results.{index}.first_bad_link.link") == link
+      }
+    }
+  }
+}
+
+fn compare_previews(
+  expected: Model,
+  admin: TestClient,
+  site: Site,
+  first_day: time.Date,
+  proposed: [Line],
+) {
+  (now, query) = (Clock.now(), "?first_day={first_day}")
+  open = expected.open_sales(site, first_day, now)
+  expect preview(admin, site.name, "net", query).json_at("open") == volume_json(open)
+  if expected.list_at(site, now).any(line => line is :adx | :adx_in_us) {
+    expect preview(admin, site.name, "adx", query).json_at("affected")
+      == volume_json(open.filter(sold => sold.deal.is_resold))
+  }
+
+  list = proposed.map(line => line.text).join("\n")
+  reply = admin.post("/publishers/{site.name}.example/previews/list{query}", list, :text)
+  cut_off = open.filter(sold => expected.bad_link(sold.deal, proposed, now) is not none)
+  expect reply.json_at("affected") == volume_json(cut_off)
+
+  offers = cut_off.group_by(sold => sold.deal).values()
+  expect reply.int_at("offer_count") == offers.size
+  lost_by_ssp = cut_off.filter(sold => expected.bad_link(sold.deal, proposed, now) == 1)
+  lost_by_adx = cut_off.filter(sold => sold.deal.is_resold)
+  sellers = [lost_by_adx, lost_by_ssp].filter(sales => not sales.is_empty())
+  for (field, groups) in [("largest_offers", offers), ("sellers", sellers)] {
+    found =
+      List.filled_by(reply.int_at("{field}.size"), index => reply.json_at("{field}.{index}.volume"))
+    expect found == groups
+      .sorted_by(sales => -sales.sum(sold => sold.impressions))
+      .map(sales => volume_json(sales))
+  }
+}
+
+test "verdicts and previews agree with a plain model" (actions: Actions, proposed: List<Line>)
+    with scenarios {
+  set_time_limit(120s)
+  with_server(() => {
+    admin = manage_everything(["news", "blog", "ssp", "adx"])
+    entry = `{"seller_id":1,"seller_type":"PUBLISHER","domain":"news.example"}`
+    _ = admin.put(
+      "/systems/ssp.example/declarations",
+      "\{\"sellers\":[{entry},{entry.replace("news", "blog")}]}",
+    )
+
+    var expected = Model {}
+    opening: List<Action> = [
+      :adx_declares(true),
+      :list_all_but(:news, []),
+      :list_all_but(:blog, []),
+      :sell(:prompt),
+      :next_day,
+    ]
+    for action in opening + actions { act(edit expected, admin, action) }
+    for site in Site.all {
+      for days_back in [0, 1, 29] {
+        compare_previews(expected, admin, site, time.date(Clock.now() - day * days_back), proposed)
+      }
+    }
+  })
+}
+
 // This runs many times, with a crash, a power loss or a failing disk at each write in turn.
 test "whatever fails, an acknowledged sale is kept and a retry isn't counted twice" with scenarios {
   set_time_limit(120s)
@@ -418,6 +547,17 @@ test "a rival publisher and the seller can't tell that a sale was recorded" with
       "/publishers/{name}.example/stakes",
       "/publishers/{name}.example/sales/secret",
     ]))
+  })
+}
+
+// Rule 4 wins over rule 6 here. See the open questions in NOTES.md.
+test "if the clock is set back, any domain's list is dated after the latest sale" with scenarios {
+  with_server(() => {
+    staff = log_in("admin")
+    (blog, sold_at) = (manager(staff, "blog"), Clock.now().round_down(1ms))
+    expect record(staff, [sale_json("news", "a", "ssp", 1, sold_at)]).status() == 200
+    move_clock(-30s)
+    expect time.parse(submit_list(blog, "blog", full_list).text_at("effective_at")) == sold_at + 1ms
   })
 }
 

@@ -25,6 +25,16 @@ pub fn manager(staff: TestClient, name: Str) -> TestClient {
   person.client
 }
 
+// Has the admin appoint themselves the manager of each NAME.example, and returns their client.
+pub fn manage_everything(names: [Str]) -> TestClient {
+  admin = enter("/login", "admin")
+  for name in names {
+    expect appoint(admin.client, "{name}.example", admin.id) == 204
+  }
+
+  admin.client
+}
+
 // Submits the list of NAME.example.
 pub fn submit_list(client: TestClient, name: Str, list: Str) -> Reply {
   client.put("/publishers/{name}.example/list", list, :text)

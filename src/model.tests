@@ -1,0 +1,53 @@
+// A plain model of a small exchange, written from README.md, which main.tests compares with the
+// server. It mustn't call the server's code. Both publishers sell through account 1 at ssp.example,
+// which may resell through account 1 at adx.example.
+import time { Date }
+
+pub type Site = news | blog
+
+pub table Line  | text: Str {
+  ssp           | "ssp.example, 1, DIRECT"
+  ssp_in_us     | "ssp.example, 1, DIRECT; regions=US"
+  ssp_no_resale | "ssp.example, 1, DIRECT; resale=no"
+  adx           | "adx.example, 1, RESELLER"
+  adx_in_us     | "adx.example, 1, RESELLER; regions=US"
+  garbled       | "adx.example, 1, RESELLER; regoins=US"
+}
+
+pub data Deal { site: Site, is_in_us: Bool, is_resold: Bool }
+pub data Sold { deal: Deal, at: Moment, impressions: Int, bad_link: Int? }
+
+pub data Model {
+  lists: List<(Moment, Site, List<Line>)> = [],
+  adx_declares: List<(Moment, Bool)> = [],
+  sales: List<Sold> = [],
+}
+
+pub fn Model.list_at(self, site: Site, at: Moment) -> List<Line> {
+  @lists.last_where(entry => entry.0 <= at and entry.1 == site)?.2 else []
+}
+
+// The deal's first bad link at that time, if its publisher's list were these lines.
+pub fn Model.bad_link(self, deal: Deal, lines: [Line], at: Moment) -> Int? {
+  may_resell = lines.has(:ssp) or (lines.has(:ssp_in_us) and deal.is_in_us)
+  if not may_resell and not lines.has(:ssp_no_resale) { return 1 }
+  if not deal.is_resold { return none }
+
+  is_listed = lines.has(:adx) or (lines.has(:adx_in_us) and deal.is_in_us)
+  is_declared = @adx_declares.last_where(entry => entry.0 <= at)?.1 else false
+  if may_resell and is_listed and is_declared { none } else { 2 }
+}
+
+// The sales from that day on that passed, and whose chains still would.
+pub fn Model.open_sales(self, site: Site, first_day: Date, now: Moment) -> List<Sold> {
+  @sales.filter(sold => {
+    sold.deal.site == site
+      and time.date(sold.at) >= first_day
+      and sold.bad_link is none
+      and @bad_link(sold.deal, @list_at(site, now), now) is none
+  })
+}
+
+pub fn volume_json(sales: [Sold]) -> Text {
+  "\{\"sales\":{sales.size},\"impressions\":{sales.sum(sold => sold.impressions)}}"
+}
