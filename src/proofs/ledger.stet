@@ -49,7 +49,6 @@ pub proof fn summary_adds_up(
   known = traffic.map(row => row.offer) + ledger.sales.entries().map(entry => entry.1.sale.offer)
   offers = known.filter(counts)
   listed_offers_add_up(ledger, traffic, period, measure, offers)
-  prove every row in traffic { offers.has(row.offer) == counts(row.offer) }
   prove every (_, judged) in ledger.sales.entries() {
     offers.has(judged.sale.offer) == counts(judged.sale.offer)
   }
@@ -70,11 +69,12 @@ proof fn listed_offers_add_up(
   if offers.first() is some(first) {
     rest = offers[1..]
     listed_offers_add_up(ledger, traffic, period, measure, rest)
-    prove every offer: Offer { offers.has(offer) == (offer == first or rest.has(offer)) }
     if not rest.has(first) {
       prove total(traffic, measure, offer => offers.has(offer))
         == total(traffic, measure, offer => offer == first)
           + total(traffic, measure, offer => rest.has(offer))
+
+      // The sales split in the same way, into the first offer's and the rest.
       prove ledger.sold(period, measure, offer => offers.has(offer))
         == ledger.sold(period, measure, offer => offer == first)
           + ledger.sold(period, measure, offer => rest.has(offer))
