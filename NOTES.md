@@ -5,6 +5,7 @@
 2. **Does a garbled line keep the grant that it used to make?** Here it doesn't. A list replaces the one before, so that authorization ends, and the mended line starts a new one. Guessing could keep a grant that the publisher meant to narrow.
 3. **Is a line with changed limits the same authorization?** Here it's a new one, which starts at the instant when the old one ends.
 4. **Who speaks for a domain?** The service fetches nothing, so staff check that for themselves and appoint one account as the domain's manager.
+5. **May the time of the latest sale show?** Every submission is dated after every recorded sale, to keep rule 4. So while the machine's clock isn't past the exchange's latest sale, as after it's set back, any domain's manager can work out that sale's time, from an `effective_at` or from which requests are refused. They learn nothing else of it, not even whose it is. Here that's accepted.
 
 ## What must always hold
 1. A chain passes only if every handoff was authorized at the time of sale, and a chain that fails names its first bad link.

@@ -91,15 +91,36 @@ Send the token from `/join` or `/login` as a bearer token. An error is `{"error"
 
 ## What's proved
 
-The proofs are of the functions that the routes call, and take the library's store on trust.
+The proofs are of the functions that the routes call, and stop before a reply is written as JSON. They take the library's store and sign-in on trust.
 
-- A chain passes exactly when it meets the two conditions above, by the dated records, and otherwise the link that's named is the first bad one.
-- A list's grants are exactly those of its readable lines, however they're ordered or repeated. Every unreadable line is reported by its number, and no other is.
-- When a list is published, a grant that was already standing keeps its start date, a new one starts then, and the rest no longer stand.
-- Publishing a list or declarations changes nothing at an earlier time, at or before the time of a recorded sale, or for another domain.
-- A sale that's sent again gets its first verdict, and adds no volume.
-- Given the volume of each offer, and the records as they are and as proposed, a preview's affected impressions are exactly those of the offers that pass now and would then fail.
+**Lists**
+- Lines end at LF, CR LF or CR. Every unreadable line is reported by its number, and no other is.
+- A line that isn't blank, a comment or a variable is a grant exactly if all of its fields and limits are readable, as src/list_grammar.stet defines that. The grant has each limit that the line states, with just the values that it names, and no other limit. Which texts count as a domain, an account or a country is only tested.
+- A list's grants are exactly those of its readable lines, however they're ordered or repeated.
 
-**Checked on every change,** which is refused otherwise: history only grows at its end, only a domain's manager publishes for it, only staff appoint managers and record sales, a recorded sale never changes, and total impressions grow by just the sales that passed.
+**Dates and chains**
+- When a list or declarations are published, what was already standing keeps its start date, and what's new starts then. From that date until the next submission, exactly what they say holds, so a chain fails if it goes through a seller that they leave out.
+- Publishing changes nothing at an earlier time, at or before the time of a recorded sale, or for another domain.
+- A chain passes exactly when it meets the two conditions above, and otherwise the link that's named is the first bad one.
 
-**Only tested:** splitting text into lines and what one line or entry means; that a withdrawal takes effect at the reply's `effective_at`; how declarations get their dates; the reason given for a bad link; discrepancies; adding up volume by day and offer; turning a withdrawal into proposed records; stakes and the other figures in a preview; that each route checks its caller; and races, crashes and disk faults. test/largest.stet runs the largest inputs through the built server.
+**Sales and reports**
+- A new sale is recorded with its verdict unless it's in the future. One that's sent again gets its first verdict, and adds no volume.
+- A preview's `open` counts exactly the publisher's recorded sales that passed on its days and whose chains still pass. Of those, `affected` counts the ones that go through a withdrawn seller, or have a link that the proposed list doesn't allow. A stake counts the ones with a link that only its authorization allows. Both the sales and the impressions are exact.
+- Those figures rest on one fact that's only tested: that the store's walk from one day to another takes just that publisher's rows for those days.
+- Apart from access and the limits on size, a preview is refused only for bad days, a clock that's behind, or a withdrawal of a seller who isn't listed.
+- Whoever is neither staff nor the publisher's manager is refused its sales, previews and stakes, in the same way whatever has been sold. The compiler rejects a route that reads sales without that check, except for `POST /sales`, which is for staff.
+
+**For every change, by any route:** nothing is dated later than the next submission can be, each saved verdict is still the one that the dated records give (whether the chain passed, and its first bad link), and the daily volumes add up to the sales that passed, by publisher, day and offer. The proofs of what holds after a submission, and of reports, rely on these. They start from an empty store, and nothing rechecks data that an earlier release saved. That two offers don't share a hash is checked as each sale is counted.
+
+**Checked on every change,** which is refused otherwise: history only grows at its end, only a domain's manager publishes for it, only staff appoint managers and record sales, a recorded sale never changes, and each publisher's volume for a day and an offer grows by just its own sales that passed.
+
+**Only tested:**
+- that each route passes on the right caller, inputs and time, and replies with the result, including `effective_at`. A plain model in src/model.tests is compared with the server's verdicts and previews
+- that the routes which don't read sales check their caller
+- that what a manager is shown about their own domain doesn't depend on another publisher's sales. NOTES.md has the one exception
+- what an entry of a sellers.json file means, and that limits mean the same in any order
+- the reason given for an unreadable line or a bad link, discrepancies, and the pages of history
+- a report's default days, which authorizations the stakes list, and a preview's fields other than `open` and `affected`
+- races, crashes and disk faults
+
+test/largest.stet runs the largest inputs through the built server, and dismisses a manager in the middle of a preview.
