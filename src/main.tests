@@ -224,6 +224,27 @@ test "a withdrawal takes effect at its reply's effective_at, and not before" wit
   })
 }
 
+test "a burst of one domain's submissions doesn't delay another's withdrawal" with scenarios {
+  with_server(() => {
+    staff = log_in("admin")
+    (news, blog) = (open_market(staff), manager(staff, "blog"))
+    burst = tasks.map_index(50, i => {
+      blog.delete(
+        if i % 2 == 0 {
+          "/publishers/blog.example/list"
+        } else {
+          "/systems/blog.example/declarations"
+        }
+      )
+    })
+
+    expect burst.all(reply => reply.status() == 200)
+    expect news.delete("/publishers/news.example/list").status() == 200
+    reply = record(staff, [sale_json("news", "a", "ssp", 1, Clock.now())])
+    expect reply.json_at("results.0.passed") == "false"
+  })
+}
+
 test "a check is refused for the future, an empty chain or a stranger" with scenarios {
   with_server(() => {
     staff = log_in("admin")
