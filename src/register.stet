@@ -40,14 +40,23 @@ pub fn Register.present(self, clock: Moment) -> Moment { max(clock, @settled) }
 // Keeps later revisions from being dated at or before this time.
 pub fn Register.settle(edit self, through: Moment) { @settled = max(@settled, through) }
 
-// Dates a revision after everything that's settled, even within the same millisecond.
+// The date that a revision would get, which is after everything that's settled.
+pub fn Register.next_date(self, clock: Moment) -> Moment { max(clock, @settled + 1ms) }
+
+// Whatever arrives from this time on gets the date that it would have got in the earlier register.
+spec fn Register.delays_nobody(self, earlier: Register, clock: Moment) -> Bool {
+  every later: Moment {
+    if later >= clock { @next_date(later) == earlier.next_date(later) }
+  }
+}
+
 fn Register.begin_revision(edit self, clock: Moment) -> Moment {
   // Dating it far ahead would leave a withdrawn seller authorized until then, without a word.
   if @settled > clock + 1m {
     fail error.unavailable("the clock is behind the data", code: "clock_behind")
   }
 
-  next = max(clock, @settled + 1ms)
+  next = @next_date(clock)
   if next == @settled { panic("the clock is at the end of time") }
   @settled = next
   @settled
@@ -78,6 +87,7 @@ pub fn Register.publish_list(edit self, publisher: Domain, grants: Set<Grant>, c
   // publisher's.
   claim succeeds == (old @settled <= clock + 1m)
   claim if succeeds { clock <= @settled <= max(clock, old @settled + 1ms) }
+  claim @delays_nobody(old self, clock)
   claim every domain: Domain, seller: Seller, terms: Terms, at: Moment {
     if at < clock or at <= old @settled or domain != publisher {
       @authorizations.held(domain, seller, terms, at)
@@ -140,6 +150,7 @@ pub fn Register.publish_declarations(
 
   claim succeeds == (old @settled <= clock + 1m)
   claim if succeeds { clock <= @settled <= max(clock, old @settled + 1ms) }
+  claim @delays_nobody(old self, clock)
   claim every domain: Domain, seller: Seller, holder: Holder, at: Moment {
     if at < clock or at <= old @settled or domain != system {
       @declarations.held(domain, seller, holder, at)
