@@ -24,7 +24,8 @@
 - A publisher's discrepancies show what's declared for any account that it lists, since sellers.json files are public.
 - An authorization holds from its `since` up to, but not at, its `until`. Nothing can be backdated, so a sale from before the publisher's first list fails.
 - Times are kept in whole milliseconds, and a sale in the future gets 400.
-- A submission is dated at least 1 ms after every earlier one and every recorded sale. If the machine's clock is over a minute behind those, submissions and previews get 503 until it catches up.
+- A submission is dated by the machine's clock, but never before an earlier one, and at least 1 ms after every recorded sale. If that's over a minute ahead of the clock, submissions and previews get 503 until it catches up.
+- Submissions may share a date, and then a domain's last one holds. What only an earlier one said shows in the history with `since` equal to `until`.
 - A sale's id is unique within its publisher, and a different sale under the same id gets 409. If one sale is refused, none of its batch is recorded. A sale whose chain fails is recorded, but isn't volume.
 - A preview of a withdrawal that names a seller who isn't listed gets 400, so that a typo doesn't look harmless.
 - A domain's list, declarations and sales stay when its manager is dismissed or leaves.

@@ -103,7 +103,7 @@ pub fn withdrawn_seller_fails(
   claim result
 
   register.publish_list(offer.publisher, grants, clock) catch _ { return true }
-  at < register.settled or first_bad_link(register, offer, at) is not none
+  at < register.revised or first_bad_link(register, offer, at) is not none
 }
 
 // The same goes for an account that its system stops declaring.
@@ -120,7 +120,7 @@ pub fn disowned_seller_fails(
   claim result
 
   register.publish_declarations(disowned.system, declared, clock) catch _ { return true }
-  at < register.settled or first_bad_link(register, offer, at) is not none
+  at < register.revised or first_bad_link(register, offer, at) is not none
 }
 
 // Returns none if the chain passes.

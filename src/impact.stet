@@ -40,9 +40,9 @@ pub fn of_list(
   clock: Moment,
   traffic: [Traffic],
 ) -> Impact {
-  spec now = max(clock, register.settled)
+  spec now = max(clock, register.latest())
 
-  claim succeeds == (register.settled <= clock + 1m)
+  claim succeeds == (register.next_date(clock) <= clock + 1m)
   claim if succeeds and register.is_valid() {
     every measure: Measure {
       result.open.amount(measure) == total(traffic, measure, offer => passes(register, offer, now))
@@ -66,20 +66,20 @@ pub fn of_list(
   proposed.publish_list(publisher, grants, clock)
   prove if register.is_valid() {
     every offer: Offer {
-      passes(register, offer, proposed.settled) == passes(register, offer, now)
+      passes(register, offer, proposed.revised) == passes(register, offer, now)
     }
   }
 
   prove every offer: Offer {
-    if register.is_valid() and passes(register, offer, proposed.settled) {
-      passes(proposed, offer, proposed.settled)
+    if register.is_valid() and passes(register, offer, proposed.revised) {
+      passes(proposed, offer, proposed.revised)
         == (offer.publisher != publisher or is_granted(grants, offer))
     }
   } by {
-    new_list_decides(register, proposed, publisher, grants, offer, proposed.settled)
+    new_list_decides(register, proposed, publisher, grants, offer, proposed.revised)
   }
 
-  compare(register, proposed, proposed.settled, traffic)
+  compare(register, proposed, proposed.revised, traffic)
 }
 
 spec fn is_cut_off(current: Register, proposed: Register, at: Moment, offer: Offer) -> Bool {
@@ -169,7 +169,7 @@ pub spec fn depends_on(register: Register, offer: Offer, at: Moment, grant: Gran
 // Returns the volume that each grant would cut off if it alone were withdrawn at that time. Those
 // that would cut off nothing are left out.
 pub fn stakes(register: Register, at: Moment, traffic: [Traffic]) -> Map<Grant, Volume> {
-  claim if register.is_valid() and at >= register.settled {
+  claim if register.is_valid() and at >= register.latest() {
     every grant: Grant, measure: Measure {
       (result.get(grant)?.amount(measure) else 0)
         == total(traffic, measure, offer => depends_on(register, offer, at, grant))
@@ -178,7 +178,7 @@ pub fn stakes(register: Register, at: Moment, traffic: [Traffic]) -> Map<Grant, 
 
   var volumes = Map<Grant, Volume>()
   for done, Traffic { offer, volume } in traffic {
-    invariant if register.is_valid() and at >= register.settled {
+    invariant if register.is_valid() and at >= register.latest() {
       every grant: Grant, measure: Measure {
         (volumes.get(grant)?.amount(measure) else 0)
           == total(traffic[..done], measure, other => depends_on(register, other, at, grant))

@@ -135,7 +135,7 @@ pub fn Ledger.record(
 
   // A new one is saved with its verdict, and its time is settled so that the verdict stays true.
   claim if earlier is none {
-    succeeds == (sale.sold_at <= max(clock, old register.settled))
+    succeeds == (sale.sold_at <= max(clock, (old register).latest()))
   }
 
   claim if succeeds and earlier is none {
@@ -145,7 +145,8 @@ pub fn Ledger.record(
       and sale.sold_at <= register.settled
   }
 
-  claim register.settled >= old register.settled
+  claim old register.settled <= register.settled <= max(old register.settled, sale.sold_at)
+  claim register.revised == old register.revised
   claim if (old self).is_judged_by(old register) { @is_judged_by(register) }
   claim if (old self).is_tallied() { @is_tallied() }
 

@@ -48,7 +48,7 @@ fn save(caller: SignedIn<Text>, request: Request, domain: Domain, reading: Readi
     state.register.publish_list(domain, reading.grants, tx.now)
     publishing.check_quota(state.register.authorizations, domain)
     after = state.register.authorizations.standing(domain)
-    http.json_of(200, publishing.receipt(before, after, state.register.settled, reading.unreadable))
+    http.json_of(200, publishing.receipt(before, after, state.register.revised, reading.unreadable))
   })
 }
 

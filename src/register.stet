@@ -12,15 +12,20 @@ pub type Register {
 
   // Nothing at or before this time can change any more.
   pub readonly settled: Moment = Moment.epoch(),
+
+  // The date of the last list or declarations. Nothing before it can change either.
+  pub readonly revised: Moment = Moment.epoch(),
 }
 
 pub Register is store.Tables
 
 pub fn Register.new() -> Register { Register {} }
 
-// Nothing is dated after `settled`. `State.rules` proves that every change keeps this true.
+pub fn Register.latest(self) -> Moment { max(@settled, @revised) }
+
+// Nothing is dated after `latest`. `State.rules` proves that every change keeps this true.
 pub spec fn Register.is_valid(self) -> Bool {
-  @authorizations.is_dated_by(@settled) and @declarations.is_dated_by(@settled)
+  @authorizations.is_dated_by(@latest()) and @declarations.is_dated_by(@latest())
 }
 
 pub spec fn Register.lists(self, publisher: Domain, grant: Grant) -> Bool {
@@ -35,13 +40,14 @@ pub fn Register.grants(self, publisher: Domain) -> Set<Grant> {
 }
 
 // The present, which doesn't go back when the machine's clock does.
-pub fn Register.present(self, clock: Moment) -> Moment { max(clock, @settled) }
+pub fn Register.present(self, clock: Moment) -> Moment { max(clock, @latest()) }
 
 // Keeps later revisions from being dated at or before this time.
 pub fn Register.settle(edit self, through: Moment) { @settled = max(@settled, through) }
 
-// The date that a revision would get, which is after everything that's settled.
-pub fn Register.next_date(self, clock: Moment) -> Moment { max(clock, @settled + 1ms) }
+// The date that a revision would get, which is after everything that's settled. Revisions may share
+// a date, since giving each its own would let a burst of them run ahead of the clock.
+pub fn Register.next_date(self, clock: Moment) -> Moment { max(@present(clock), @settled + 1ms) }
 
 // Whatever arrives from this time on gets the date that it would have got in the earlier register.
 spec fn Register.delays_nobody(self, earlier: Register, clock: Moment) -> Bool {
@@ -51,15 +57,16 @@ spec fn Register.delays_nobody(self, earlier: Register, clock: Moment) -> Bool {
 }
 
 fn Register.begin_revision(edit self, clock: Moment) -> Moment {
+  next = @next_date(clock)
+
   // Dating it far ahead would leave a withdrawn seller authorized until then, without a word.
-  if @settled > clock + 1m {
+  if next > clock + 1m {
     fail error.unavailable("the clock is behind the data", code: "clock_behind")
   }
 
-  next = @next_date(clock)
   if next == @settled { panic("the clock is at the end of time") }
-  @settled = next
-  @settled
+  @revised = next
+  next
 }
 
 pub fn Register.publish_list(edit self, publisher: Domain, grants: Set<Grant>, clock: Moment) {
@@ -67,7 +74,7 @@ pub fn Register.publish_list(edit self, publisher: Domain, grants: Set<Grant>, c
     every grant: Grant {
       @authorizations.since(publisher, grant.seller, grant.terms)
         == if grants.has(grant) {
-          some((old @authorizations).since(publisher, grant.seller, grant.terms) else @settled)
+          some((old @authorizations).since(publisher, grant.seller, grant.terms) else @revised)
         } else {
           none
         }
@@ -77,7 +84,7 @@ pub fn Register.publish_list(edit self, publisher: Domain, grants: Set<Grant>, c
   // From the list's date on, what holds is exactly what it grants.
   claim if succeeds and (old self).is_valid() {
     every seller: Seller, terms: Terms, at: Moment {
-      if at >= @settled {
+      if at >= @revised {
         @authorizations.held(publisher, seller, terms, at) == grants.has(Grant { seller, terms })
       }
     }
@@ -85,17 +92,20 @@ pub fn Register.publish_list(edit self, publisher: Domain, grants: Set<Grant>, c
 
   // A list takes effect as it arrives, and changes nothing that's settled or is another
   // publisher's.
-  claim succeeds == (old @settled <= clock + 1m)
-  claim if succeeds { clock <= @settled <= max(clock, old @settled + 1ms) }
+  claim succeeds == ((old self).next_date(clock) <= clock + 1m)
+  claim if succeeds {
+    @revised == max(max(clock, old @revised), @settled + 1ms) and @revised > @settled
+  }
+
   claim @delays_nobody(old self, clock)
   claim every domain: Domain, seller: Seller, terms: Terms, at: Moment {
-    if at < clock or at <= old @settled or domain != publisher {
+    if at < (old self).present(clock) or at <= old @settled or domain != publisher {
       @authorizations.held(domain, seller, terms, at)
         == (old @authorizations).held(domain, seller, terms, at)
     }
   }
 
-  claim identical(@declarations, old @declarations) and @settled >= old @settled
+  claim identical(@declarations, old @declarations) and @settled == old @settled
   claim if (old self).is_valid() { @is_valid() }
 
   now = @begin_revision(clock)
@@ -132,7 +142,7 @@ pub fn Register.publish_declarations(
     every seller: Seller, holder: Holder {
       @declarations.since(system, seller, holder)
         == if declares(system, declared, seller, holder) {
-          some((old @declarations).since(system, seller, holder) else @settled)
+          some((old @declarations).since(system, seller, holder) else @revised)
         } else {
           none
         }
@@ -142,23 +152,26 @@ pub fn Register.publish_declarations(
   // From their date on, what holds is exactly what they declare.
   claim if succeeds and (old self).is_valid() {
     every seller: Seller, holder: Holder, at: Moment {
-      if at >= @settled {
+      if at >= @revised {
         @declarations.held(system, seller, holder, at) == declares(system, declared, seller, holder)
       }
     }
   }
 
-  claim succeeds == (old @settled <= clock + 1m)
-  claim if succeeds { clock <= @settled <= max(clock, old @settled + 1ms) }
+  claim succeeds == ((old self).next_date(clock) <= clock + 1m)
+  claim if succeeds {
+    @revised == max(max(clock, old @revised), @settled + 1ms) and @revised > @settled
+  }
+
   claim @delays_nobody(old self, clock)
   claim every domain: Domain, seller: Seller, holder: Holder, at: Moment {
-    if at < clock or at <= old @settled or domain != system {
+    if at < (old self).present(clock) or at <= old @settled or domain != system {
       @declarations.held(domain, seller, holder, at)
         == (old @declarations).held(domain, seller, holder, at)
     }
   }
 
-  claim identical(@authorizations, old @authorizations) and @settled >= old @settled
+  claim identical(@authorizations, old @authorizations) and @settled == old @settled
   claim if (old self).is_valid() { @is_valid() }
 
   now = @begin_revision(clock)

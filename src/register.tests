@@ -30,11 +30,22 @@ test "a line that's dropped or garbled ends, and starts afresh when it comes bac
   expect start_dates(register, "blog.example", "a/1") == [second(2)]
 }
 
-test "a revision is dated after the last, though the clock stands still or slips back" {
+test "a revision is dated no earlier than the last, though the clock stands still or slips back" {
   var register = Register()
   publish(edit register, "news.example", "", 100)
   publish(edit register, "news.example", "a.example, 1, DIRECT", each(100, 40))
-  expect start_dates(register, "news.example", "a/1") == [second(100) + 1ms]
+  expect start_dates(register, "news.example", "a/1") == [second(100)]
+}
+
+test "of two lists with the same date, the later one holds" {
+  var register = Register()
+  publish(edit register, "news.example", "a.example, 1, DIRECT\nb.example, 1, DIRECT", 100)
+  publish(edit register, "news.example", "b.example, 1, DIRECT", 100)
+  held = ["a/1", "b/1"].map(account => {
+    register.authorizations.items_at(Domain("news.example"), seller(account), second(100)).size
+  })
+
+  expect held == [0, 1]
 }
 
 test "a list is refused while the clock is far behind the data" {

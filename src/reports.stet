@@ -57,7 +57,7 @@ spec fn Preview.is_exact(
   is_cut_off: fn(Offer) -> Bool,
 ) -> Bool {
   (state, period) = (viewer.state, @period(viewer))
-  now = max(clock, state.register.settled)
+  now = max(clock, state.register.latest())
   if state.is_valid() and period.is_walked_exactly() {
     every measure: Measure {
       @open.amount(measure)
@@ -72,7 +72,8 @@ spec fn Preview.is_exact(
 }
 
 pub fn preview_list(viewer: Viewer, proposed: Reading, query: DaysQuery, clock: Moment) -> Preview {
-  claim succeeds == ((query.days(clock) succeeds) and viewer.state.register.settled <= clock + 1m)
+  claim succeeds
+    == ((query.days(clock) succeeds) and viewer.state.register.next_date(clock) <= clock + 1m)
   claim if succeeds { (result.first_day, result.last_day) == query.days(clock) }
   claim if succeeds {
     result.is_exact(viewer, clock, offer => not impact.is_granted(proposed.grants, offer))
@@ -94,7 +95,7 @@ pub fn preview_list(viewer: Viewer, proposed: Reading, query: DaysQuery, clock: 
   found = impact.of_list(register, viewer.domain, proposed.grants, clock, traffic)
 
   spec period = Period { publisher: viewer.domain, first: first_day, last: last_day }
-  spec now = max(clock, register.settled)
+  spec now = max(clock, register.latest())
   spec sales = viewer.state.ledger
   prove every measure: Measure {
     if register.is_valid() and sales.has_summary(traffic, period) {
@@ -202,7 +203,7 @@ pub fn preview_withdrawal(
   claim if succeeds { (result.first_day, result.last_day) == query.days(clock) }
   claim succeeds
     == ((query.days(clock) succeeds)
-      and viewer.state.register.settled <= clock + 1m
+      and viewer.state.register.next_date(clock) <= clock + 1m
       and every target in targets {
         any grant: Grant {
           viewer.state.register.lists(viewer.domain, grant) and target.names(grant.seller)
@@ -211,7 +212,7 @@ pub fn preview_withdrawal(
 
   register = viewer.state.register
   grants = remaining(register.grants(viewer.domain), targets)
-  spec now = max(clock, register.settled)
+  spec now = max(clock, register.latest())
   prove every offer: Offer {
     if register.is_valid()
         and offer.publisher == viewer.domain
@@ -247,7 +248,7 @@ spec fn Stakes.are_exact(self, viewer: Viewer, now: Moment) -> Bool {
 
 // Lists each standing authorization with what withdrawing it would cut off, largest first.
 pub fn stakes(viewer: Viewer, query: DaysQuery, clock: Moment) -> Stakes {
-  spec now = max(clock, viewer.state.register.settled)
+  spec now = max(clock, viewer.state.register.latest())
 
   claim succeeds == (query.days(clock) succeeds)
   claim if succeeds { (result.first_day, result.last_day) == query.days(clock) }

@@ -59,8 +59,9 @@ pub State is saved_state.Stored {
 
     tx.guard_rule("only staff appoint or dismiss another manager", staff_appoint)
 
-    (was, now) = (before.register, register.settled)
-    past_is_kept = now >= was.settled
+    (was, now) = (before.register, register.revised)
+    past_is_kept = register.settled >= was.settled
+      and now >= was.revised
       and register.authorizations.follows(was.authorizations, was.settled, now)
       and register.declarations.follows(was.declarations, was.settled, now)
     tx.guard_rule("the past is never rewritten", past_is_kept)
@@ -75,8 +76,10 @@ pub State is saved_state.Stored {
     )
     tx.guard_rule("only a domain's manager publishes for it", own_list and own_declarations)
 
-    sales_are_final =
-      ledger.only_adds(before.ledger, sale => tx.role >= staff_role and sale.sold_at <= now)
+    sales_are_final = ledger.only_adds(
+      before.ledger,
+      sale => tx.role >= staff_role and sale.sold_at <= register.settled,
+    )
     tx.guard_rule("only staff record a sale, which is then final", sales_are_final)
 
     adds_up = ledger.volume_follows(before.ledger)

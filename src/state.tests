@@ -56,6 +56,23 @@ test "the past is never rewritten" {
   })
 }
 
+test "a list can't be dated at a settled time, or before the last submission" {
+  var before = State {}, after = State {}
+  before.managers.put(site, Manager { member: "ann" })
+  after.managers.put(site, Manager { member: "ann" })
+  publish(edit after, "ssp.example, 1, DIRECT", 10)
+  expect keeps_rules(before, after, "ann", 0)
+
+  if each(true, false) {
+    before.register.settle(samples.second(10))
+    after.register.settle(samples.second(10))
+  } else {
+    publish(edit before, "", 11)
+  }
+
+  expect not keeps_rules(before, after, "ann", 0)
+}
+
 fn declare(edit state: State, second: Int) {
   samples.declare(edit state.register, "news", [("1", :both, "blog")], second)
 }
