@@ -66,36 +66,50 @@ fn sale(n: Int, sold_at: Str) -> Text {
   "\{\"id\":\"{n}\",{offer},\"chain\":[{chain.join(",")}],\"sold_at\":\"{sold_at}\",\"impressions\":{impressions}}"
 }
 
-// Dismisses a manager while their proposed list is being parsed, and then records a sale, which
-// they mustn't be shown. This isn't a scene, since parsing takes no time in those.
-fn dismiss_during_preview(staff: web.Client, url: Url, list: Str, late_sale: Str) {
-  login = json.object().put("name", "ann").put("password", password).finish()
+type Standing = manager | staff
+
+// Takes away a member's access while their proposed list is being parsed, and then records one more
+// sale, which they mustn't be shown. This isn't a scene, since parsing takes no time in those.
+fn dismiss_during_preview(
+  admin: web.Client,
+  url: Url,
+  standing: Standing,
+  list: Str,
+  sales_so_far: Int,
+  sold_at: Str,
+) {
+  login = json.object().put("name", "ex-{standing.name}").put("password", password).finish()
   joined = send(web.Client { site: web.site(url) }, "POST", "/join", login).json()
-  ann = web.Client {
+  member = web.Client {
     site: web.site(url),
     auth: web.bearer_from_secret(joined.at("token").text(), url),
   }
 
-  appointment = json.object().put("member", joined.at("id").text()).finish()
-  _ = send(staff, "PUT", "/domains/news.example/manager", appointment)
+  id = joined.at("id").text()
+  _ = match standing {
+    :manager =>
+      send(admin, "PUT", "/domains/news.example/manager", json.object().put("member", id).finish())
+    :staff => send(admin, "PUT", "/members/{id}/staff", `{"is_staff":true}`)
+  }
 
   request = web.Request { method: "POST", body: :bytes("text/plain", list.bytes) }
   (sent, _) = tasks.all(
-    () => ann.send("/publishers/news.example/previews/list", request),
+    () => member.send("/publishers/news.example/previews/list", request),
     () => {
       _ = tasks.sleep(20ms)
-      _ = send(staff, "DELETE", "/domains/news.example/manager", "")
-      _ = send(staff, "POST", "/sales", "\{\"sales\":[{late_sale}]}")
+      _ = match standing {
+        :manager => send(admin, "DELETE", "/domains/news.example/manager", "")
+        :staff => send(admin, "PUT", "/members/{id}/staff", `{"is_staff":false}`)
+      }
+
+      _ = send(admin, "POST", "/sales", "\{\"sales\":[{sale(sales_so_far, sold_at)}]}")
     },
   )
 
   :response(reply) = sent else panic("the preview got no reply")
   if reply.status != 403 {
-    check(
-      "sales shown to a dismissed manager",
-      reply.json().at("open").at("sales").int(),
-      batch_size,
-    )
+    shown = reply.json().at("open").at("sales").int()
+    check("sales shown to someone who was dismissed", shown, sales_so_far)
   }
 }
 
@@ -147,8 +161,9 @@ fn main() {
   mismatches = api.get("/publishers/news.example/discrepancies").json()
   check("discrepancies", mismatches.at("sellers").items().count(), 0)
 
-  late_sale = sale(batch_size, declared.at("effective_at").text())
-  dismiss_during_preview(api, url, lines.join("\n"), late_sale)
+  sold_at = declared.at("effective_at").text()
+  dismiss_during_preview(api, url, :manager, lines.join("\n"), batch_size, sold_at)
+  dismiss_during_preview(api, url, :staff, lines.join("\n"), batch_size + 1, sold_at)
 
   if exec.stop(server, :term, 10s) is not :exited(0) { panic("the server didn't stop cleanly") }
 }
