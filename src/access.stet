@@ -2,9 +2,12 @@
 import error
 import time { Date }
 import server/http
+import server/marks
+import server/members { Members }
+import server/saved_state { Database }
 import ./ledger { Judged, Period, Traffic }
 import ./names { Domain }
-import ./state { staff_role, State }
+import ./state { database, staff_role, State }
 
 // Only the manager speaks for a domain. Even staff don't.
 pub fn permit_publishing(state: State, member: Str, domain: Domain) {
@@ -22,7 +25,7 @@ pub fn permit_viewing(state: State, caller: http.SignedIn<Text>, domain: Domain)
   if caller.role < staff_role { permit_publishing(state, caller.id, domain) }
 }
 
-// Permission to see one publisher's sales, in the state that it was checked against. package.stet
+// Permission to see one domain's data, in the state that it was checked against. package.stet
 // lets no other module read the ledger, so a route can't forget the check, or make it on an older
 // state.
 pub check Viewer { pub state: read State, pub domain: Domain }
@@ -34,6 +37,27 @@ pub fn viewer_for(state: State, caller: http.SignedIn<Text>, domain: Domain) -> 
   permit_viewing(state, caller, domain)
   Viewer { state, domain }
 }
+
+// Every route reads a domain's data through this, as package.stet requires.
+pub fn read_domain<T: Copy + Owned>(
+  request: http.Request,
+  caller: http.SignedIn<Text>,
+  domain: Domain,
+  look: pure fn(Viewer) -> T fails error.Error allowing marks.Rows,
+) -> T {
+  // The caller's role dates from when the request signed in. So whatever was read is only shown to
+  // someone who may still see it afterward.
+  claim if succeeds {
+    after Database.read returned _ {
+      (last Database.members returned found and is_staff(found, caller.id))
+        or permit_publishing(member: caller.id, domain) returned _
+    }
+  }
+
+  database.read(request, state => look(viewer_for(state, caller, domain)))
+}
+
+fn is_staff(found: Members, id: Str) -> Bool { (found.get(id)?.role else 0) >= staff_role }
 
 pub fn Viewer.sale(self, id: Str) -> Judged? {
   claim if @state.is_valid() and result is some(judged) { judged.sale.offer.publisher == @domain }

@@ -65,9 +65,8 @@ fn declarations(
   domain: Domain,
   query: HistoryQuery,
 ) -> HistoryPage {
-  database.read(request, state => {
-    access.permit_viewing(state, caller, domain)
-    rows = state.register.declarations.rows.all().under(domain)
+  access.read_domain(request, caller, domain, viewer => {
+    rows = viewer.state.register.declarations.rows.all().under(domain)
     page = rows.page(query.from, query.limit, ((_, seller), history) => {
       found = history.spans(query.at).map(span => DatedHolder {
         domain: span.item.domain,

@@ -2,7 +2,7 @@
 import json { Json }
 import server/http { Request, SignedIn }
 import server/verbs { Verbs }
-import ./access { viewer_for }
+import ./access
 import ./list_routes
 import ./names { Domain }
 import ./publishing
@@ -29,8 +29,8 @@ fn preview_list(
   // The read checks this too. Here it keeps a stranger's list from being parsed.
   access.permit_viewing(database.state(), caller, domain)
   (proposed, clock) = (list_routes.read_upload(request, body), Clock.now())
-  database.read(request, state => {
-    reports.preview_list(viewer_for(state, caller, domain), proposed, query, clock)
+  access.read_domain(request, caller, domain, viewer => {
+    reports.preview_list(viewer, proposed, query, clock)
   })
 }
 
@@ -44,12 +44,12 @@ fn preview_withdrawal(
   withdrawal: Withdrawal,
 ) -> Preview {
   clock = Clock.now()
-  database.read(request, state => {
-    reports.preview_withdrawal(viewer_for(state, caller, domain), withdrawal.withdraw, query, clock)
+  access.read_domain(request, caller, domain, viewer => {
+    reports.preview_withdrawal(viewer, withdrawal.withdraw, query, clock)
   })
 }
 
 fn stakes(caller: SignedIn<Text>, request: Request, domain: Domain, query: DaysQuery) -> Stakes {
   clock = Clock.now()
-  database.read(request, state => reports.stakes(viewer_for(state, caller, domain), query, clock))
+  access.read_domain(request, caller, domain, viewer => reports.stakes(viewer, query, clock))
 }

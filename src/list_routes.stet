@@ -65,9 +65,8 @@ fn authorizations(
   domain: Domain,
   query: HistoryQuery,
 ) -> HistoryPage {
-  database.read(request, state => {
-    access.permit_viewing(state, caller, domain)
-    rows = state.register.authorizations.rows.all().under(domain)
+  access.read_domain(request, caller, domain, viewer => {
+    rows = viewer.state.register.authorizations.rows.all().under(domain)
     page = rows.page(query.from, query.limit, ((_, seller), history) => {
       found = history.spans(query.at).map(span => Authorization {
         terms: format.Flat(span.item),
@@ -93,12 +92,11 @@ fn compare(
   query: HistoryQuery,
 ) -> DiscrepancyPage {
   clock = Clock.now()
-  database.read(request, state => {
-    access.permit_viewing(state, caller, domain)
-    at = query.at else state.register.present(clock)
-    rows = state.register.authorizations.rows.all().under(domain)
+  access.read_domain(request, caller, domain, viewer => {
+    at = query.at else viewer.state.register.present(clock)
+    rows = viewer.state.register.authorizations.rows.all().under(domain)
     page = rows.page(query.from, query.limit, ((_, seller), _) => {
-      found = discrepancies.find(state.register, domain, seller, at)
+      found = discrepancies.find(viewer.state.register, domain, seller, at)
       if found.is_empty() { none } else { SellerDiscrepancies { seller, discrepancies: found } }
     })
 

@@ -36,15 +36,14 @@ fn Verdict.of(take first_bad_link: BadLink?) -> Verdict {
 // Judges a chain without recording it, at the present unless it has a time.
 fn check_chain(caller: SignedIn<Text>, request: Request, question: Question) -> Verdict {
   (offer, clock) = (question.offer.value, Clock.now())
-  database.read(request, state => {
-    access.permit_viewing(state, caller, offer.publisher)
-    present = state.register.present(clock)
+  access.read_domain(request, caller, offer.publisher, viewer => {
+    present = viewer.state.register.present(clock)
     sold_at = whole_ms(question.sold_at else present)
     if sold_at > present {
       fail error.bad_request("sold_at is in the future", code: "future_sale")
     }
 
-    Verdict.of(chains.first_bad_link(state.register, offer, sold_at))
+    Verdict.of(chains.first_bad_link(viewer.state.register, offer, sold_at))
   })
 }
 
@@ -96,8 +95,8 @@ fn show_sale(
   id: http.WithSlashes,
 ) -> RecordedSale {
   sale_id = error.found(SaleId.of(id.text))
-  database.read(request, state => {
-    judged = error.found(access.viewer_for(state, caller, domain).sale(sale_id))
+  access.read_domain(request, caller, domain, viewer => {
+    judged = error.found(viewer.sale(sale_id))
     Sale { offer, sold_at, impressions } = judged.sale
     sale = SaleJson { id: sale_id, offer: Flat(offer), sold_at, impressions }
     RecordedSale { sale: Flat(sale), verdict: Flat(Verdict.of(judged.first_bad_link)) }
