@@ -3,7 +3,6 @@ import error
 import time { Date }
 import server/http
 import server/marks
-import server/members { Members }
 import server/saved_state { Database }
 import ./ledger { Judged, Period, Traffic }
 import ./names { Domain }
@@ -49,15 +48,24 @@ pub fn read_domain<T: Copy + Owned>(
   // someone who may still see it afterward.
   claim if succeeds {
     after Database.read returned _ {
-      (last Database.members returned found and is_staff(found, caller.id))
+      (last Database.members returned found and (found.get(caller.id)?.role else 0) >= staff_role)
         or permit_publishing(member: caller.id, domain) returned _
     }
   }
 
-  database.read(request, state => look(viewer_for(state, caller, domain)))
+  seen = database.read(request, state => look(viewer_for(state, caller, domain))) catch refusal {
+    permit_viewing_now(caller.id, domain)  // Even a 404 says something about the data.
+    fail refusal
+  }
+
+  permit_viewing_now(caller.id, domain)
+  seen
 }
 
-fn is_staff(found: Members, id: Str) -> Bool { (found.get(id)?.role else 0) >= staff_role }
+fn permit_viewing_now(member: Str, domain: Domain) {
+  role = database.members().get(member)?.role else 0  // They may have left.
+  if role < staff_role { permit_publishing(database.state(), member, domain) }
+}
 
 pub fn Viewer.sale(self, id: Str) -> Judged? {
   claim if @state.is_valid() and result is some(judged) { judged.sale.offer.publisher == @domain }
