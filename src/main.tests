@@ -289,6 +289,13 @@ test "if one sale is refused, none of its batch is recorded" with scenarios {
   })
 }
 
+test "a sale is refused if no path could name its id" with scenarios {
+  with_server(() => {
+    id = each("..", "a/./b", `order-7\n`)
+    expect record(log_in("admin"), [sale_json("news", id, "ssp", 1, Clock.now())]).status() == 400
+  })
+}
+
 test "a sale from the distant past fails, and can be read back" with scenarios {
   with_server(() => {
     staff = log_in("admin")
