@@ -1,4 +1,5 @@
 // These tests run the real server on a simulated network, disk and clock.
+import json
 import tasks
 import time
 import server/access_test { Customer }
@@ -293,6 +294,36 @@ test "a sale is refused if no path could name its id" with scenarios {
   with_server(() => {
     id = each("..", "a/./b", `order-7\n`)
     expect record(log_in("admin"), [sale_json("news", id, "ssp", 1, Clock.now())]).status() == 400
+  })
+}
+
+table IdPiece | text: Str {
+  dot         | "."
+  dots        | ".."
+  slash       | "/"
+  backslash   | `\`
+  semicolon   | ";"
+  escape      | "%2e"
+  space       | " "
+  newline     | "\n"
+  delete      | "\u{7f}"
+  letter      | "é"
+}
+
+type IdPieces = List<IdPiece> where 1 <= it.size <= 4
+type SomeIds = List<IdPieces> where it.size <= 20
+
+test "a sale is recorded exactly if it can then be read back" (ids: SomeIds, any_char: Char)
+    with scenarios {
+  with_server(() => {
+    (staff, now) = (log_in("admin"), Clock.now())
+    for id in ids.map(pieces => pieces.map(piece => piece.text).join("")) + ["{any_char}"] {
+      sale = sale_json("news", "?", "ssp", 1, now).replace(`"?"`, json.quote(id))
+      recorded = record(staff, [sale])
+      found = staff.get("/publishers/news.example/sales/{id.percent_encode()}")
+      expect (recorded.status(), found.status()) is (200, 200) | (400, 400)
+      if found.status() == 200 { expect found.text_at("id") == id }
+    }
   })
 }
 
