@@ -27,6 +27,7 @@
 - A submission is dated by the machine's clock, but never before an earlier one, and at least 1 ms after every recorded sale. If that's over a minute ahead of the clock, submissions and previews get 503 until it catches up.
 - Submissions may share a date, and then a domain's last one holds. What only an earlier one said shows in the history with `since` equal to `until`.
 - A sale's id is unique within its publisher, and a different sale under the same id gets 409. If one sale is refused, none of its batch is recorded. A sale whose chain fails is recorded, but isn't volume.
+- A sale's id has 1 to 128 bytes. It gets 400 if no path could name it, because it has a control character, has just `.` or `..` as a part when it's split at `/`, `\` and `;`, or is a lone U+FFFD.
 - A preview of a withdrawal that names a seller who isn't listed gets 400, so that a typo doesn't look harmless.
 - A domain's list, declarations and sales stay when its manager is dismissed or leaves.
 - Sizes: a submission or a batch may have 4 MiB, a submission 20,000 lines or entries, a batch 500 sales, a chain 20 sellers, and a sale 1 to 1,000,000,000 impressions.

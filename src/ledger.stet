@@ -9,7 +9,21 @@ import ./chains { BadLink, Offer }
 import ./names { Domain }
 import ./register { Register }
 
-pub type SaleId = Text where 1 <= it.size <= 128
+pub type SaleId = Text
+  where is_sale_id(it),
+    "must be 1 to 128 bytes, with no control character, and no part that's just . or .."
+
+const part_ends = ascii_set(`/\;`)
+
+// A sale is looked up by a path that ends with its id, so this leaves out the ids that the server
+// won't take from a path, however they're escaped.
+fn is_sale_id(text: Str) -> Bool {
+  1 <= text.size <= 128
+    and text.bytes.all(c => c >= ' ' and c != 0x7f)
+    and text.split_in(part_ends).all(part => part is not "." | "..")
+    and text != "\u{fffd}"
+}
+
 pub type Impressions = Int where 1 <= it <= 1_000_000_000
 
 pub data Sale { offer: Offer, sold_at: Moment, impressions: Impressions }

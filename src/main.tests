@@ -292,7 +292,7 @@ test "if one sale is refused, none of its batch is recorded" with scenarios {
 
 test "a sale is refused if no path could name its id" with scenarios {
   with_server(() => {
-    id = each("..", "a/./b", `order-7\n`)
+    id = each("..", "a/./b", "a;.", `order-7\n`, "\u{fffd}")
     expect record(log_in("admin"), [sale_json("news", id, "ssp", 1, Clock.now())]).status() == 400
   })
 }
@@ -321,7 +321,10 @@ test "a sale is recorded exactly if it can then be read back" (ids: SomeIds, any
       sale = sale_json("news", "?", "ssp", 1, now).replace(`"?"`, json.quote(id))
       recorded = record(staff, [sale])
       found = staff.get("/publishers/news.example/sales/{id.percent_encode()}")
-      expect (recorded.status(), found.status()) is (200, 200) | (400, 400)
+
+      // The library takes a lone U+FFFD in a path for damaged text, and responds with 404.
+      unnamed = if id == "\u{fffd}" { 404 } else { 400 }
+      expect [(200, 200), (400, unnamed)].has((recorded.status(), found.status()))
       if found.status() == 200 { expect found.text_at("id") == id }
     }
   })
