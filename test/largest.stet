@@ -1,10 +1,11 @@
 // Sends the built server the largest list, declarations and batch of sales that it takes, kills it,
-// and checks its reports afterward.
+// and checks its reports afterward. Then it withdraws a list that has the largest history.
 import exec
 import json
 import settings
 import tasks
 import web
+import /src/names { Region }
 
 const entries = 20_000
 const batch_size = 500
@@ -113,13 +114,37 @@ fn dismiss_during_preview(
   }
 }
 
+fn every_region() -> Text {
+  letters = "ABCDEFGHIJKLMNOPQRSTUVWXYZ".char_list()
+  codes = letters.flat_map(first => letters.map(second => "{first}{second}"))
+  codes.filter(code => Region.read(code) is not none).join(",")
+}
+
+// Gives each of 100 sellers 1,000 authorizations that name every region, and leaves at least one of
+// each seller's standing. So withdrawing the list saves all of that history again.
+fn fill_history(api: web.Client, path: Url) {
+  regions = every_region()
+  for round in 0..20 {
+    var lines = List<Text>()
+    for seller in 0..5 * (round + 1) {
+      variants = if seller < 5 * round { 1 } else { 1_000 }
+      for resale in 0..variants {
+        lines.push("ssp.example, {seller}, DIRECT; resale={resale}; regions={regions}")
+      }
+    }
+
+    receipt = send(api, "PUT", path, lines.join("\n")).json()
+    check("added to the history", receipt.at("started").int(), 5_000)
+  }
+}
+
 fn main() {
   url = settings.url("URL") else panic("URL isn't set")
   var api = web.Client { site: web.site(url) }, server = start()
   login = json.object().put("name", "admin").put("password", password).finish()
   admin = send(api, "POST", "/login", login).json()
   api.auth = web.bearer_from_secret(admin.at("token").text(), url)
-  for domain in ["news.example", "ssp.example"] {
+  for domain in ["news.example", "ssp.example", "full.example"] {
     _ = send(
       api,
       "PUT",
@@ -164,6 +189,15 @@ fn main() {
   sold_at = declared.at("effective_at").text()
   dismiss_during_preview(api, url, :manager, lines.join("\n"), batch_size, sold_at)
   dismiss_during_preview(api, url, :staff, lines.join("\n"), batch_size + 1, sold_at)
+
+  fill_history(api, "/publishers/full.example/list")
+  withdrawn = send(api, "DELETE", "/publishers/full.example/list", "").json()
+  check("withdrawn from a full history", withdrawn.at("ended").int(), 95 + 5_000)
+
+  _ = exec.stop(server, :kill, 0s)
+  server = start()
+  left = api.get("/publishers/full.example/stakes").json()
+  check("standing after a restart", left.at("authorizations").items().count(), 0)
 
   if exec.stop(server, :term, 10s) is not :exited(0) { panic("the server didn't stop cleanly") }
 }
