@@ -17,6 +17,7 @@ import ./ledger
 import ./list_routes
 import ./manager_routes
 import ./privacy
+import ./publishing
 import ./sale_routes
 import ./state { database, staff_role }
 
@@ -50,7 +51,8 @@ fn main() {
 
   // Check the settings first, since opening the data may upgrade it, and that can't be undone.
   http_config.validate(host)
-  with saved_state.Store = saved_state_disk.open(database) {
+  store_options = saved_state.Options { max_change_bytes: publishing.max_change_bytes }
+  with saved_state.Store = saved_state_disk.open(database, store_options) {
     members.add_admin_from_env("ADMIN_NAME", "ADMIN_PASSWORD", database, admin_role)
     cores.each(config.core_count(port), _ => {
       http.serve(

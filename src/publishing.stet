@@ -10,6 +10,8 @@ pub const max_entries = 20_000        // in one list, or one set of declarations
 const max_history_per_seller = 1_000  // standing or ended
 const max_history_per_domain = 100_000
 
+pub const max_change_bytes = 64 << 20
+
 pub const upload = http.Options { max_body: 4 << 20, cpu: 2s }
 
 // What a submission did. Each of `unreadable` says where the flaw is, and what.
