@@ -11,7 +11,13 @@ import ./state { database }
 
 pub fn add_routes(edit router: http.Router<Text>) {
   // A report holds each distinct offer of its days in memory, at about 1 KB apiece.
-  options = http.Options { ..publishing.upload, memory: 1 << 30, slow: :finish }
+  options = http.Options {
+    max_body: publishing.upload.max_body,
+    cpu: 2s,
+    memory: 1 << 30,
+    slow: :finish,
+  }
+
   router.with(options, group => {
     group.read("POST /publishers/:domain/previews/list", preview_list)
     group.read("POST /publishers/:domain/previews/withdrawal", preview_withdrawal)

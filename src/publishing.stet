@@ -10,9 +10,10 @@ pub const max_entries = 20_000        // in one list, or one set of declarations
 const max_history_per_seller = 1_000  // standing or ended
 const max_history_per_domain = 100_000
 
-pub const max_change_bytes = 64 << 20
-
-pub const upload = http.Options { max_body: 4 << 20, cpu: 2s }
+// A submission saves the whole history of each seller that it changes. These leave room for the
+// largest one, which takes a few seconds, since a withdrawal must never be refused for its size.
+pub const max_change_bytes = 192 << 20
+pub const upload = http.Options { max_body: 4 << 20, cpu: 20s, memory: 1 << 30 }
 
 // What a submission did. Each of `unreadable` says where the flaw is, and what.
 pub data Receipt<Flawed> {
