@@ -1,3 +1,4 @@
+import tasks
 import ./ads_txt
 import ./samples { declare, offer, publish, second, seller }
 
@@ -95,4 +96,21 @@ test "in every list, a grant's stake is what a preview of withdrawing it reports
         == of_list(register, news, rest, second(20), past_sales()).affected
     }
   }
+}
+
+// Reports ask about each link of each offer, so a copy of a seller's history each time adds up to
+// minutes. The limit on memory catches that on any machine, as one on time wouldn't.
+test "asking about an offer doesn't copy the authorizations that have ended" {
+  var register = market(List.filled_by(999, n => "ssp.example,1,DIRECT;resale={n}").join("\n"))
+  publish(edit register, "news.example", "ssp.example,1,DIRECT;regions=US", 11)
+  (at_stake, bad_link) = tasks.isolated(
+    limits: tasks.Limits { memory: 32 << 10 },
+    () => (
+      stakes(register, second(20), past_sales()).values(),
+      chains.first_bad_link(register, offer("ssp/1", "CA"), second(20)),
+    ),
+  )
+
+  expect at_stake == [Volume { sales: 1, impressions: 1 }]
+  expect bad_link?.reason == :region_not_allowed
 }
