@@ -41,10 +41,37 @@ pub fn History.spans(self, at: Moment?) -> List<Span<T>> {
 
   claim if at is some(time) and @is_dated_by(time) { result.all_distinct(span => span.item) }
 
-  var spans = @ended.map(past => Span { item: past.item, since: past.since, until: past.until })
-  for item, since in @standing { spans.push(Span { item, since, until: none }) }
-  if at is some(time) {
-    spans.retain(span => span.since <= time and not (span.until is some(end) and end <= time))
+  // Reports call this for each link of each offer, so it mustn't copy all that has ended.
+  var spans = List<Span<T>>()
+  for done, past in @ended {
+    invariant if at is some(time) {
+      every item: T {
+        spans.any(span => span.item == item) == any earlier in @ended[..done] {
+          earlier.item == item and earlier.since <= time < earlier.until
+        }
+      }
+    }
+
+    invariant if at is some(time) and @is_dated_by(time) { spans.is_empty() }
+
+    if at is some(time) and not (past.since <= time < past.until) { continue }
+    spans.push(Span { item: past.item, since: past.since, until: past.until })
+  }
+
+  spec earlier_spans = spans
+  for item, since in @standing {
+    invariant if at is some(time) {
+      every other: T {
+        spans.any(span => span.item == other)
+          == (earlier_spans.any(span => span.item == other)
+            or (not _rest.has(other) and @standing.get(other) is some(start) and start <= time))
+      }
+    }
+
+    invariant if at is some(time) and @is_dated_by(time) { spans.all_distinct(span => span.item) }
+
+    if at is some(time) and time < since { continue }
+    spans.push(Span { item, since, until: none })
   }
 
   spans.sorted_by(span => span.since)
