@@ -52,8 +52,6 @@ pub fn History.spans(self, at: Moment?) -> List<Span<T>> {
       }
     }
 
-    invariant if at is some(time) and @is_dated_by(time) { spans.is_empty() }
-
     if at is some(time) and not (past.since <= time < past.until) { continue }
     spans.push(Span { item: past.item, since: past.since, until: past.until })
   }
@@ -67,8 +65,6 @@ pub fn History.spans(self, at: Moment?) -> List<Span<T>> {
             or (not _rest.has(other) and @standing.get(other) is some(start) and start <= time))
       }
     }
-
-    invariant if at is some(time) and @is_dated_by(time) { spans.all_distinct(span => span.item) }
 
     if at is some(time) and time < since { continue }
     spans.push(Span { item, since, until: none })

@@ -70,11 +70,12 @@ proof fn listed_offers_add_up(
     rest = offers[1..]
     listed_offers_add_up(ledger, traffic, period, measure, rest)
     if not rest.has(first) {
+      // The traffic splits into the first offer's and the rest.
       prove total(traffic, measure, offer => offers.has(offer))
         == total(traffic, measure, offer => offer == first)
           + total(traffic, measure, offer => rest.has(offer))
 
-      // The sales split in the same way, into the first offer's and the rest.
+      // The sales split in the same way.
       prove ledger.sold(period, measure, offer => offers.has(offer))
         == ledger.sold(period, measure, offer => offer == first)
           + ledger.sold(period, measure, offer => rest.has(offer))
