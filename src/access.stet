@@ -53,8 +53,11 @@ pub fn read_domain<T: Copy + Owned>(
     }
   }
 
+  // Even a 404 says something about the data.
+  claim after Database.read failed _ { permit_viewing_now(caller.id, domain) called }
+
   seen = database.read(request, state => look(viewer_for(state, caller, domain))) catch refusal {
-    permit_viewing_now(caller.id, domain)  // Even a 404 says something about the data.
+    permit_viewing_now(caller.id, domain)
     fail refusal
   }
 
