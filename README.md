@@ -101,6 +101,7 @@ The proofs are of the functions that the routes call, and stop before a reply is
 **Dates and chains**
 - When a list or declarations are published, what was already standing keeps its start date, and what's new starts then. From that date until the next submission, exactly what they say holds, so a chain fails if it goes through a seller that they leave out.
 - Publishing changes nothing at an earlier time, at or before the time of a recorded sale, or for another domain.
+- A submission takes effect as it arrives, unless the clock isn't yet past a recorded sale or is behind an earlier submission. While the clock doesn't go back, no number of submissions can delay a later one.
 - A chain passes exactly when it meets the two conditions above, and otherwise the link that's named is the first bad one.
 
 **Sales and reports**
@@ -109,6 +110,7 @@ The proofs are of the functions that the routes call, and stop before a reply is
 - Those figures rest on one fact that's only tested: that the store's walk from one day to another takes just that publisher's rows for those days.
 - Apart from access and the limits on size, a preview is refused only for bad days, a clock that's behind, or a withdrawal of a seller who isn't listed.
 - Whoever is neither staff nor the publisher's manager is refused its sales, previews and stakes, in the same way whatever has been sold. The compiler rejects a route that reads sales without that check, except for `POST /sales`, which is for staff.
+- What's read about a domain is only sent to someone who is still staff, or its manager, once the read has finished. A read that ends in a refusal, such as a 404, is followed by the same check.
 
 **For every change, by any route:** nothing is dated later than the next submission can be, each saved verdict is still the one that the dated records give (whether the chain passed, and its first bad link), and the daily volumes add up to the sales that passed, by publisher, day and offer. The proofs of what holds after a submission, and of reports, rely on these. They start from an empty store, and nothing rechecks data that an earlier release saved. That two offers don't share a hash is checked as each sale is counted.
 
@@ -116,11 +118,11 @@ The proofs are of the functions that the routes call, and stop before a reply is
 
 **Only tested:**
 - that each route passes on the right caller, inputs and time, and replies with the result, including `effective_at`. A plain model in src/model.tests is compared with the server's verdicts and previews
-- that the routes which don't read sales check their caller
+- that the routes which don't read sales check their caller, and that a recorded sale can be looked up by its id
 - that what a manager is shown about their own domain doesn't depend on another publisher's sales. NOTES.md has the one exception
 - what an entry of a sellers.json file means, and that limits mean the same in any order
 - the reason given for an unreadable line or a bad link, discrepancies, and the pages of history
 - a report's default days, which authorizations the stakes list, and a preview's fields other than `open` and `affected`
 - races, crashes and disk faults
 
-test/largest.stet runs the largest inputs through the built server, and dismisses a manager in the middle of a preview.
+test/largest.stet runs the largest inputs through the built server, dismisses a manager and a member of staff in the middle of a preview, and withdraws a list that has the largest history.
