@@ -63,6 +63,26 @@ test "a line with any flaw is reported, and grants nothing" {
     == Reading { unreadable: [UnreadableLine { line: 2, reason }] }
 }
 
+test "a certificate id that may be a misplaced limit is reported, and grants nothing" {
+  id = each(
+    "US",
+    "1",
+    "abc12",
+    "banner",
+    "resale0",
+    "No-Resale-1",
+    "resale=0",
+    "REGION-1",
+    "1formats",
+    "deadbee",
+    "abc 123",
+    "abc_123",
+    "abc123é",
+  )
+  expect read_text("# first\nssp.example, 1, DIRECT, {id}")
+    == Reading { unreadable: [UnreadableLine { line: 2, reason: :bad_certificate }] }
+}
+
 test "lines are numbered from 1, whatever ends them" {
   reading = read_text("x\r\n\r\nx\rssp.example, 1, DIRECT\n\nx\n")
   expect reading.unreadable.map(it => it.line) == [1, 3, 6] and reading.grants.size == 1

@@ -94,6 +94,21 @@ test "a list is dated, and a shuffled copy changes nothing, even after a crash" 
   })
 }
 
+test "adding a certificate id to a line leaves its authorization as it was" with scenarios {
+  with_server(() => {
+    news = manager(log_in("admin"), "news")
+    _ = submit_list(news, "news", "ssp.example, 1, DIRECT")
+    before = news.get(news_history).body
+    for id in ["f496211", "abc123", "deadbeef", "f08c47fec0942faO"] {
+      wait(1s)
+      reply = submit_list(news, "news", "ssp.example, 1, DIRECT, {id}")
+      expect reply.json_at("unreadable") == "[]"
+      expect ["started", "ended", "unchanged"].map(name => reply.int_at(name)) == [0, 0, 1]
+      expect news.get(news_history).body == before
+    }
+  })
+}
+
 test "a withdrawn authorization stays in the history" with scenarios {
   with_server(() => {
     news = manager(log_in("admin"), "news")
