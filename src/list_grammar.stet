@@ -39,11 +39,22 @@ spec fn is_readable_field(index: Int, field: Str) -> Bool {
     0 => Domain.read(field) is not none
     1 => AccountId.read(field) is not none
     2 => word(field) == "direct" or word(field) == "reseller"
-    3 => field.size == 0
-      or (field.size >= 8
-        and every c in field.bytes { c is '0'..='9' | 'a'..='f' | 'A'..='F' | '-' })
+    3 => field.size == 0 or is_hexadecimal_id(field) or is_other_id(field)
     else => field.size == 0
   }
+}
+
+spec fn is_hexadecimal_id(id: Str) -> Bool {
+  id.size >= 8 and every c in id.bytes { c is '0'..='9' | 'a'..='f' | 'A'..='F' | '-' }
+}
+
+spec fn is_other_id(id: Str) -> Bool {
+  id.size >= 6
+    and (every c in id.bytes { c is '0'..='9' | 'a'..='z' | 'A'..='Z' | '-' })
+    and (any c in id.bytes { c is '0'..='9' })
+    and not id.lower_ascii().contains("region")
+    and not id.lower_ascii().contains("format")
+    and not id.lower_ascii().contains("resale")
 }
 
 // The grant is for the line's seller and relationship, and has its limits and no others.
