@@ -8,8 +8,7 @@
 5. **May the time of the latest sale show?** Every submission is dated after every recorded sale, to keep rule 4. So while the machine's clock isn't past the exchange's latest sale, as after it's set back, any domain's manager can work out that sale's time, from an `effective_at` or from which requests are refused. They learn nothing else of it, not even whose it is. Here that's accepted.
 6. **What if the clock was too fast, and is put right?** Here one submission or sale from that time leaves every submission refused until the clock catches up, which may take days. Nobody can withdraw meanwhile, and sales go on passing. The alternative is a way for staff to move those dates back, against rule 4.
 7. **Should a preview refuse a list that couldn't be submitted?** Here it doesn't. One with nothing readable is previewed as withdrawing everything, though submitting it gets 422 and changes nothing. Nor does a preview say that the history would be full.
-8. **Is the rule for certificate ids too strict?** A line whose id is short or isn't hexadecimal, such as `f496211`, is unreadable, so its seller is withdrawn, although the id is never used. The alternative is to ignore any id, and risk overlooking a limit in its place.
-9. **Does a limit that has wrapped onto the next line belong to the line above?** Here it doesn't, even after a trailing `;`. It's reported as unreadable, and the line above is granted without it.
+8. **Does a limit that has wrapped onto the next line belong to the line above?** Here it doesn't, even after a trailing `;`. It's reported as unreadable, and the line above is granted without it.
 
 ## What must always hold
 1. A chain passes only if every handoff was authorized at the time of sale, and a chain that fails names its first bad link.
@@ -21,7 +20,8 @@
 
 ## Other rules
 - A list or a set of declarations with nothing readable in it, even an empty one, gets 422 and changes nothing. It's likelier to be an error page than a wish to withdraw everything, which is what DELETE is for.
-- A line with an unknown, repeated or empty limit is unreadable as a whole. So is one whose certificate id isn't 8 or more hexadecimal digits and dashes, since that may be a misplaced limit. The id is otherwise ignored.
+- A line with an unknown, repeated or empty limit is unreadable as a whole.
+- A list is read once, when it's submitted. A line that an earlier release couldn't read grants nothing until it's submitted again.
 - Lines for the same seller are alternatives. A narrow one doesn't restrict a wide one.
 - A subdomain is a separate publisher. `SUBDOMAIN=` and `OWNERDOMAIN=` grant nothing, but a system may declare one account for several domains.
 - A declaration with no domain, such as a confidential one, is reported as unreadable and confirms nothing.

@@ -51,6 +51,13 @@ A list is an ads.txt file, whose lines may end with limits:
 | `formats=banner,video` | Only these of `banner`, `video`, `audio` and `native` |
 | `resale=1` | At most this many more sellers after this one. `no` is 0 |
 
+A certificate id is no part of an authorization, so adding or changing one keeps the start date. It's readable if it's either of these:
+
+- Eight or more hexadecimal digits and dashes.
+- Six or more ASCII letters, digits and dashes, with at least one digit, and without `region`, `format` or `resale` in any case.
+
+Any other id may be a misplaced limit, so its line is reported as `bad_certificate`, and grants nothing.
+
 Spacing, `#` comments, line endings and the standard variables such as `CONTACT=` don't matter, and nor does case, except in an account. Declarations are a sellers.json file, of which `seller_id`, `seller_type` and `domain` are read. Each submission replaces the domain's last one, from the `effective_at` in its reply.
 
 ## When a chain passes

@@ -156,7 +156,15 @@ fn read_terms(relationship: Relationship, limits: Str) -> Terms {
 // The certifying authority's id isn't used. It's still checked, so that a limit which strays into
 // its place, as in "DIRECT, US", isn't dropped in silence.
 fn is_certificate(id: Str) -> Bool {
-  id.size >= 8 and id.bytes.all(c => c == '-' or c.to_digit(16) is not none)
+  if id.size >= 8 and id.bytes.all(c => c == '-' or c.to_digit(16) is not none) { return true }
+  id.size >= 6
+    and id.bytes.all(c => c == '-' or c.is_letter() or c.is_digit())
+    and id.bytes.any(c => c.is_digit())
+    and not mentions_limit(id.lower_ascii())
+}
+
+fn mentions_limit(text: Str) -> Bool {
+  text.contains("region") or text.contains("format") or text.contains("resale")
 }
 
 fn add_limit(edit terms: Terms, limit: Str) {
