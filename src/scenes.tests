@@ -1,4 +1,5 @@
 // The steps that the tests of the running server share.
+import json
 import server/scenarios { Reply, TestClient, anonymous, as_user, wait }
 
 pub const server_settings: List<Text> = ["ADMIN_NAME=admin", "ADMIN_PASSWORD=admin password"]
@@ -58,11 +59,16 @@ pub fn open_market(staff: TestClient) -> TestClient {
   news
 }
 
-// The JSON of a video ad in the US, sold through account 1 at each of the systems, as in "ssp adx".
+// The JSON of a video ad in the US, sold through each of the systems, as in "ssp adx/7". The account
+// is 1 unless it follows a slash.
 pub fn offer_json(publisher: Str, systems: Str, more_fields: Str = "") -> Text {
-  chain =
-    systems.words().map(name => "\{\"system\":\"{name}.example\",\"account\":\"1\"}").join(",")
+  chain = systems.words().map(seller_json).join(",")
   "\{\"publisher\":\"{publisher}.example\",\"region\":\"US\",\"format\":\"video\",\"chain\":[{chain}]{more_fields}}"
+}
+
+fn seller_json(seller: Str) -> Text {
+  (name, account) = seller.cut('/')
+  json.object().put("system", "{name}.example").put("account", account else "1").finish()
 }
 
 pub fn sale_json(publisher: Str, id: Str, systems: Str, impressions: Int, at: Moment) -> Text {

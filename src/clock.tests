@@ -1,0 +1,103 @@
+// What the running server does when its clock has been wrong.
+import time
+import server/scenarios { day, kill, move_clock, Reply, start, TestClient, wait }
+import ./main
+import ./scenes {
+  manage_everything, offer_json, preview, record, sale_json, server_settings, submit_list,
+}
+
+// Runs a scene as the admin, who manages every domain. news.example and blog.example sell through
+// accounts 1 and 2 at ssp.example.
+fn with_market(scene: fn(TestClient)) {
+  scenarios.run(main.main, settings: server_settings, () => {
+    admin = manage_everything(["news", "blog", "ssp", "adx"])
+    entry = `{"seller_id":1,"seller_type":"PUBLISHER","domain":"news.example"}`
+    sellers = "\{\"sellers\":[{entry},{entry.replace("1", "2").replace("news", "blog")}]}"
+    expect admin.put("/systems/ssp.example/declarations", sellers).status() == 200
+    expect submit_list(admin, "news", "ssp.example, 1, DIRECT").status() == 200
+    expect submit_list(admin, "blog", "ssp.example, 2, DIRECT").status() == 200
+    move_clock(1h)
+    scene(admin)
+  })
+}
+
+fn clock() -> Moment { Clock.now().round_down(1ms) }
+
+fn effective_at(reply: Reply) -> Moment {
+  time.parse(reply.text_at("effective_at")) else panic("that isn't a time")
+}
+
+fn is_dated_by_clock(submit: fn() -> Reply) -> Bool {
+  sent = clock()
+  reply = submit()
+  reply.status() == 200 and sent <= effective_at(reply) <= clock()
+}
+
+fn has_to_wait(reply: Reply) -> Bool {
+  reply.status() == 503 and reply.text_at("error") == "clock_behind"
+}
+
+const any_list = "net.example, 1, DIRECT"
+
+test "a list from when the clock was fast holds up only its own domain" with scenarios {
+  with_market(admin => {
+    move_clock(day * 3)
+    expect submit_list(admin, "blog", "ssp.example, 2, DIRECT").status() == 200
+    move_clock(day * -3)
+
+    expect is_dated_by_clock(() => admin.delete("/publishers/news.example/list"))
+    wait(1s)
+    sold = record(admin, [sale_json("news", "a", "ssp", 1, clock())])
+    expect sold.int_at("results.0.first_bad_link.link") == 1
+    expect sold.text_at("results.0.first_bad_link.reason") == "not_listed"
+
+    if each(false, true) {
+      kill()
+      start([])
+    }
+
+    expect has_to_wait(admin.delete("/publishers/blog.example/list"))
+    expect has_to_wait(preview(admin, "blog", "ssp"))
+    expect has_to_wait(admin.post("/publishers/blog.example/previews/list", any_list, :text))
+    expect is_dated_by_clock(() => submit_list(admin, "news", any_list))
+  })
+}
+
+test "a sale from when the clock was fast holds up only the domains that it names" with scenarios {
+  with_market(admin => {
+    move_clock(day * 3)
+    sold = record(admin, [sale_json("news", "a", "ssp adx/7", 1, clock())])
+    expect sold.int_at("results.0.first_bad_link.link") == 2
+    move_clock(day * -3)
+
+    for name in ["news", "ssp", "adx"] {
+      expect has_to_wait(submit_list(admin, name, any_list))
+      expect has_to_wait(admin.delete("/systems/{name}.example/declarations"))
+    }
+
+    expect is_dated_by_clock(() => submit_list(admin, "blog", any_list))
+    expect record(admin, [sale_json("blog", "b", "ssp/2", 1, clock() + day)]).status() == 400
+  })
+}
+
+test "a sale keeps its verdict though its system withdraws by a slow clock" with scenarios {
+  with_market(admin => {
+    sold_at = clock()
+    sold = record(admin, [sale_json("news", "a", "ssp", 1, sold_at)])
+    expect sold.json_at("results.0.passed") == "true"
+    move_clock(-30s)
+
+    expect effective_at(admin.delete("/systems/ssp.example/declarations")) == sold_at + 1ms
+    expect is_dated_by_clock(() => submit_list(admin, "blog", any_list)) and clock() < sold_at
+    expect admin.get("/publishers/news.example/sales/a").json_at("passed") == "true"
+    for when in [",\"sold_at\":\"{sold_at}\"", ""] {
+      expect admin.post("/checks", offer_json("news", "ssp", when)).json_at("passed") == "true"
+    }
+
+    // It's still the time of the sale for news.example, though a list would be dated 1 ms later.
+    expect preview(admin, "news", "ssp").int_at("affected.sales") == 1
+    stakes = admin.get("/publishers/news.example/stakes")
+    expect stakes.int_at("authorizations.0.affected.sales") == 1
+    expect admin.get("/publishers/news.example/discrepancies").int_at("sellers.size") == 0
+  })
+}
