@@ -1,9 +1,10 @@
 // What the running server does when its clock has been wrong.
 import time
 import server/scenarios { day, kill, move_clock, Reply, start, TestClient, wait }
+import ./date_model { DateModel, Party }
 import ./main
 import ./scenes {
-  manage_everything, offer_json, preview, record, sale_json, server_settings, submit_list,
+  declare, manage_everything, offer_json, preview, record, sale_json, server_settings, submit_list,
 }
 
 // Runs a scene as the admin, who manages every domain. news.example and blog.example sell through
@@ -99,5 +100,89 @@ test "a sale keeps its verdict though its system withdraws by a slow clock" with
     stakes = admin.get("/publishers/news.example/stakes")
     expect stakes.int_at("authorizations.0.affected.sales") == 1
     expect admin.get("/publishers/news.example/discrepancies").int_at("sellers.size") == 0
+  })
+}
+
+table Setting | error: Duration {
+  right       | 0s
+  a_bit_slow  | -25s
+  a_bit_fast  | 25s
+  fast        | 50s
+  days_fast   | 72h
+}
+
+type Submission = list | no_list | declarations | no_declarations
+type Systems = List<Party> where 1 <= it.size <= 3
+
+// A sale is made at what `timed_by` takes for now.
+data Deal { publisher: Party, systems: Systems, timed_by: Party }
+
+type Action = submit(Party, Submission) | sell(Deal)
+type Steps = [(Setting, Action); 12]
+
+fn submit(edit model: DateModel, admin: TestClient, party: Party, submission: Submission) {
+  sent = clock()
+  reply = match submission {
+    :list => submit_list(admin, party.name, "ssp.example, 1, DIRECT\nadx.example, 1, DIRECT")
+    :no_list => admin.delete("/publishers/{party.name}.example/list")
+    :declarations => declare(admin, party.name, "BOTH", "news")
+    :no_declarations => admin.delete("/systems/{party.name}.example/declarations")
+  }
+
+  if model.submission_date(party, sent) is some(date) {
+    expect reply.status() == 200 and date <= effective_at(reply) <= max(date, clock())
+    model.submissions.push((effective_at(reply), party))
+  } else {
+    expect has_to_wait(reply)
+  }
+}
+
+// A check of a recorded sale's chain at its time, and the verdict that the sale got.
+data Judgment { question: Text, first_bad_link: Text }
+
+fn sell(edit model: DateModel, admin: TestClient, deal: Deal) -> Judgment? {
+  (name, chain) = (deal.publisher.name, deal.systems.map(system => system.name).join(" "))
+  sent = clock()
+  sold_at = model.now(deal.timed_by, sent)
+  question = offer_json(name, chain, ",\"sold_at\":\"{sold_at}\"")
+  checked = admin.post("/checks", question)
+  reply = record(admin, [sale_json(name, "{model.sales.size}", chain, 1, sold_at)])
+  if sold_at > model.now(deal.publisher, sent) {
+    expect checked.text_at("error") == "future_sale" and reply.text_at("error") == "future_sale"
+    return none
+  }
+
+  model.sales.push((sold_at, deal.systems + [deal.publisher]))
+  expect reply.json_at("results.0.first_bad_link") == checked.json_at("first_bad_link")
+  Judgment { question, first_bad_link: checked.json_at("first_bad_link") }
+}
+
+test "whatever the clock does, a domain goes by its own dates, and verdicts stand" (steps: Steps)
+    with scenarios {
+  set_time_limit(120s)
+  with_market(admin => {
+    var model = DateModel {}, judgments = List<Judgment>()
+    for party in Party.all { submit(edit model, admin, party, :list) }
+    for (setting, action) in steps {
+      wait(10ms)
+      move_clock(setting.error)
+      match action {
+        :submit(party, submission) => submit(edit model, admin, party, submission)
+        :sell(deal) => if sell(edit model, admin, deal) is some(new) { judgments.push(new) }
+      }
+
+      move_clock(-setting.error)
+    }
+
+    kill()
+    start([])
+    for party in Party.all {
+      submit(edit model, admin, party, :no_list)
+      submit(edit model, admin, party, :no_declarations)
+    }
+
+    for Judgment { question, first_bad_link } in judgments {
+      expect admin.post("/checks", question).json_at("first_bad_link") == first_bad_link
+    }
   })
 }
