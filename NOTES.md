@@ -5,18 +5,17 @@
 2. **Does a garbled line keep the grant that it used to make?** Here it doesn't. A list replaces the one before, so that authorization ends, and the mended line starts a new one. Guessing could keep a grant that the publisher meant to narrow.
 3. **Is a line with changed limits the same authorization?** Here it's a new one, which starts at the instant when the old one ends.
 4. **Who speaks for a domain?** The service fetches nothing, so staff check that for themselves and appoint one account as the domain's manager.
-5. **May the time of the latest sale show?** Every submission is dated after every recorded sale, to keep rule 4. So while the machine's clock isn't past the exchange's latest sale, as after it's set back, any domain's manager can work out that sale's time, from an `effective_at` or from which requests are refused. They learn nothing else of it, not even whose it is. Here that's accepted.
-6. **What if the clock was too fast, and is put right?** Here one submission or sale from that time leaves every submission refused until the clock catches up, which may take days. Nobody can withdraw meanwhile, and sales go on passing. The alternative is a way for staff to move those dates back, against rule 4.
-7. **Should a preview refuse a list that couldn't be submitted?** Here it doesn't. One with nothing readable is previewed as withdrawing everything, though submitting it gets 422 and changes nothing. Nor does a preview say that the history would be full.
-8. **Does a limit that has wrapped onto the next line belong to the line above?** Here it doesn't, even after a trailing `;`. It's reported as unreadable, and the line above is granted without it.
+5. **Should a preview refuse a list that couldn't be submitted?** Here it doesn't. One with nothing readable is previewed as withdrawing everything, though submitting it gets 422 and changes nothing. Nor does a preview say that the history would be full.
+6. **Does a limit that has wrapped onto the next line belong to the line above?** Here it doesn't, even after a trailing `;`. It's reported as unreadable, and the line above is granted without it.
 
 ## What must always hold
 1. A chain passes only if every handoff was authorized at the time of sale, and a chain that fails names its first bad link.
 2. Reordering or repeating lines never changes an authorization's start date.
 3. An unreadable line is reported by number and never treated as a new grant.
-4. The past is never rewritten: no later list or declaration changes the verdict on a recorded sale.
+4. The past is never rewritten: no later list or declaration changes the verdict on a recorded sale, whatever the clock does, and nobody moves a date back.
 5. No sale is counted twice, and a preview reports just the volume that the withdrawal would cut off, without withdrawing anything.
 6. Only a domain's manager changes its list or declarations, and only that manager and staff see its sales.
+7. A domain's submission is never delayed or refused because of another domain's submission, or a sale that doesn't name it.
 
 ## Other rules
 - A list or a set of declarations with nothing readable in it, even an empty one, gets 422 and changes nothing. It's likelier to be an error page than a wish to withdraw everything, which is what DELETE is for.
@@ -28,7 +27,8 @@
 - A publisher's discrepancies show what's declared for any account that it lists, since sellers.json files are public.
 - An authorization holds from its `since` up to, but not at, its `until`. Nothing can be backdated, so a sale from before the publisher's first list fails.
 - Times are kept in whole milliseconds, and a sale in the future gets 400.
-- A submission is dated by the machine's clock, but never before an earlier one, and at least 1 ms after every recorded sale. If that's over a minute ahead of the clock, submissions and previews get 503 until it catches up.
+- Releases before domains had their own dates kept one for all. The latest date in data that they saved counts as every domain's own.
+- While the clock is behind, a system's manager can work out the time of the latest sale that names that system, from an `effective_at` or a refusal. They learn nothing else of it, not even whose it is.
 - Submissions may share a date, and then a domain's last one holds. What only an earlier one said shows in the history with `since` equal to `until`.
 - A sale's id is unique within its publisher, and a different sale under the same id gets 409. If one sale is refused, none of its batch is recorded. A sale whose chain fails is recorded, but isn't volume.
 - A sale's id has 1 to 128 bytes. It gets 400 if no path could name it, because it has a control character, has just `.` or `..` as a part when it's split at `/`, `\` and `;`, or is a lone U+FFFD.

@@ -60,6 +60,15 @@ Any other id may be a misplaced limit, so its line is reported as `bad_certifica
 
 Spacing, `#` comments, line endings and the standard variables such as `CONTACT=` don't matter, and nor does case, except in an account. Declarations are a sellers.json file, of which `seller_id`, `seller_type` and `domain` are read. Each submission replaces the domain's last one, from the `effective_at` in its reply.
 
+## Dates
+
+A domain's own dates are those of its submissions, of either kind, and the times of the recorded sales, passed or failed, that name it as the publisher or as a system anywhere in the chain.
+
+- A submission, including a DELETE, is dated by the machine's clock, but never before its domain's last submission, and at least 1 ms after each of those sales. No other date counts.
+- "Now", for a check, a report, discrepancies and the refusal of a future sale, is the later of the clock and the publisher's own latest date.
+
+**A domain with a date ahead of the clock has to wait,** as after a fast clock is put right, since nobody may move a date back. While its submission would be dated over a minute ahead, its submissions and previews get 503 `clock_behind`, so it can't withdraw a seller. Other domains aren't held up.
+
 ## When a chain passes
 
 A chain starts with the seller that got the space from the publisher. At the time of sale, for each seller:
@@ -107,24 +116,24 @@ The proofs are of the functions that the routes call, and stop before a reply is
 
 **Dates and chains**
 - When a list or declarations are published, what was already standing keeps its start date, and what's new starts then. From that date until the next submission, exactly what they say holds, so a chain fails if it goes through a seller that they leave out.
-- Publishing changes nothing at an earlier time, at or before the time of a recorded sale, or for another domain.
-- A submission takes effect as it arrives, unless the clock isn't yet past a recorded sale or is behind an earlier submission. While the clock doesn't go back, no number of submissions can delay a later one.
+- Publishing changes nothing at an earlier time, at or before the time of a recorded sale that names the domain, or for another domain. So whatever the clock does, it changes no recorded sale's verdict.
+- A submission is dated by the clock and its domain's own dates, as above, and has to wait exactly if that's over a minute ahead. It moves no other domain's dates, and a sale moves only those of the domains that it names. While the clock doesn't go back, no number of a domain's own submissions can delay its next one.
 - A chain passes exactly when it meets the two conditions above, and otherwise the link that's named is the first bad one.
 
 **Sales and reports**
-- A new sale is recorded with its verdict unless it's in the future. One that's sent again gets its first verdict, and adds no volume.
+- A new sale is recorded with its verdict unless it's in its publisher's future. One that's sent again gets its first verdict, and adds no volume.
 - A preview's `open` counts exactly the publisher's recorded sales that passed on its days and whose chains still pass. Of those, `affected` counts the ones that go through a withdrawn seller, or have a link that the proposed list doesn't allow. A stake counts the ones with a link that only its authorization allows. Both the sales and the impressions are exact.
 - Those figures rest on one fact that's only tested: that the store's walk from one day to another takes just that publisher's rows for those days.
 - Apart from access and the limits on size, a preview is refused only for bad days, a clock that's behind, or a withdrawal of a seller who isn't listed.
 - Whoever is neither staff nor the publisher's manager is refused its sales, previews and stakes, in the same way whatever has been sold. The compiler rejects a route that reads sales without that check, except for `POST /sales`, which is for staff.
 - What's read about a domain is only sent to someone who is still staff, or its manager, once the read has finished. A read that ends in a refusal, such as a 404, is followed by the same check.
 
-**For every change, by any route:** nothing is dated later than the next submission can be, each saved verdict is still the one that the dated records give (whether the chain passed, and its first bad link), and the daily volumes add up to the sales that passed, by publisher, day and offer. The proofs of what holds after a submission, and of reports, rely on these. They start from an empty store, and nothing rechecks data that an earlier release saved. That two offers don't share a hash is checked as each sale is counted.
+**For every change, by any route:** nothing is dated later than its domain's next submission can be, each saved verdict is still the one that the dated records give (whether the chain passed, and its first bad link), and the daily volumes add up to the sales that passed, by publisher, day and offer. The proofs of what holds after a submission, and of reports, rely on these. They start from an empty store, and nothing rechecks data that an earlier release saved. That two offers don't share a hash is checked as each sale is counted.
 
-**Checked on every change,** which is refused otherwise: history only grows at its end, only a domain's manager publishes for it, only staff appoint managers and record sales, a recorded sale never changes, and each publisher's volume for a day and an offer grows by just its own sales that passed.
+**Checked on every change,** which is refused otherwise: no date moves back, history only grows at its end, only a domain's manager publishes for it, only staff appoint managers and record sales, a recorded sale never changes, and each publisher's volume for a day and an offer grows by just its own sales that passed.
 
 **Only tested:**
-- that each route passes on the right caller, inputs and time, and replies with the result, including `effective_at`. A plain model in src/model.tests is compared with the server's verdicts and previews
+- that each route passes on the right caller, inputs and time, and replies with the result, including `effective_at`. A plain model in src/model.tests is compared with the server's verdicts and previews, and one in src/date_model.tests with its dates under a wrong clock
 - that the routes which don't read sales check their caller, and that a recorded sale can be looked up by its id
 - that what a manager is shown about their own domain doesn't depend on another publisher's sales. NOTES.md has the one exception
 - what an entry of a sellers.json file means, and that limits mean the same in any order

@@ -70,6 +70,10 @@ fn permit_viewing_now(member: Str, domain: Domain) {
   if role < staff_role { permit_publishing(database.state(), member, domain) }
 }
 
+pub fn Viewer.present(self, clock: Moment) -> Moment {
+  @state.register.dates(@domain).present(clock)
+}
+
 pub fn Viewer.sale(self, id: Str) -> Judged? {
   claim if @state.is_valid() and result is some(judged) { judged.sale.offer.publisher == @domain }
 

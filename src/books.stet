@@ -21,17 +21,17 @@ pub spec fn Book.held(self, author: Domain, seller: Seller, item: T, at: Moment)
   @rows.row((author, seller)) is some(history) and history.held(item, at)
 }
 
-pub spec fn Book.is_dated_by(self, time: Moment) -> Bool {
-  every author: Domain, seller: Seller {
+pub spec fn Book.is_dated_by(self, author: Domain, time: Moment) -> Bool {
+  every seller: Seller {
     if @rows.row((author, seller)) is some(history) { history.is_dated_by(time) }
   }
 }
 
-// From a book's last date on, an item holds exactly if it's standing.
-pub proof fn standing_holds<T: Key + Copy + Owned>(book: Book<T>, time: Moment) {
-  require book.is_dated_by(time)
+// From an author's last date on, an item holds exactly if it's standing.
+pub proof fn standing_holds<T: Key + Copy + Owned>(book: Book<T>, author: Domain, time: Moment) {
+  require book.is_dated_by(author, time)
 
-  claim every author: Domain, seller: Seller, item: T, at: Moment {
+  claim every seller: Seller, item: T, at: Moment {
     if at >= time {
       book.held(author, seller, item, at) == (book.since(author, seller, item) is not none)
     }
@@ -54,7 +54,7 @@ pub fn Book.any_held(
 
 pub fn Book.items_at(self, author: Domain, seller: Seller, at: Moment) -> List<T> {
   claim every item: T { result.has(item) == @held(author, seller, item, at) }
-  claim if @is_dated_by(at) { result.all_distinct(item => item) }
+  claim if @is_dated_by(author, at) { result.all_distinct(item => item) }
 
   @rows.read((author, seller), history => history.spans(at).map(span => span.item)) else []
 }
@@ -76,15 +76,19 @@ pub fn Book.republish(edit self, author: Domain, listed: Set<(Seller, T)>, now: 
     }
   }
 
-  claim if (old self).is_dated_by(now) { @is_dated_by(now) }
-  claim if (old self).is_dated_by(now) {
+  claim every domain: Domain, time: Moment {
+    if domain != author and (old self).is_dated_by(domain, time) { @is_dated_by(domain, time) }
+  }
+
+  claim if (old self).is_dated_by(author, now) { @is_dated_by(author, now) }
+  claim if (old self).is_dated_by(author, now) {
     every seller: Seller, item: T, at: Moment {
       if at >= now {
         @held(author, seller, item, at) == listed.has((seller, item))
       }
     }
   } by {
-    standing_holds(self, now)
+    standing_holds(self, author, now)
   }
 
   var wanted = by_seller(listed)
@@ -112,7 +116,7 @@ pub fn Book.republish(edit self, author: Domain, listed: Set<(Seller, T)>, now: 
         }
     }
 
-    invariant if (old self).is_dated_by(now) { @is_dated_by(now) }
+    invariant if (old self).is_dated_by(author, now) { @is_dated_by(author, now) }
 
     @revise(author, seller, items, now)
   }
@@ -157,7 +161,7 @@ fn Book.revise(edit self, author: Domain, seller: Seller, items: Set<T>, now: Mo
     }
   }
 
-  claim if (old self).is_dated_by(now) { @is_dated_by(now) }
+  claim if (old self).is_dated_by(author, now) { @is_dated_by(author, now) }
 
   var history = @rows.get((author, seller)) else History<T>()
   if history.lists_just(items) { return }
@@ -195,11 +199,10 @@ pub fn Book.standing(self, author: Domain) -> Set<(Seller, T)> {
   entries
 }
 
-// Returns whether each row that differs from the earlier book's was revised at `now`, and that's
-// after the time that was settled.
-pub fn Book.follows(self, earlier: Book<T>, settled: Moment, now: Moment) -> Bool {
-  @rows.all_changes(
-    earlier.rows,
-    (_, before, after) => now > settled and is_revision(before, after, now),
-  )
+// Returns whether each row that differs from the earlier book's was revised at its author's date.
+// An author who has none may revise nothing.
+pub fn Book.follows(self, earlier: Book<T>, date_of: pure fn(Domain) -> Moment?) -> Bool {
+  @rows.all_changes(earlier.rows, ((author, _), before, after) => {
+    date_of(author) is some(now) and is_revision(before, after, now)
+  })
 }

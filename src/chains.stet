@@ -10,6 +10,11 @@ pub type Chain = List<Seller> where 1 <= it.size <= 20, "must have 1 to 20 selle
 pub data Offer { publisher: Domain, region: Region, format: Format, chain: Chain }
 pub Offer is Json
 
+// The domains that an offer names are the only ones whose word counts toward its verdict.
+pub spec fn Offer.names(self, domain: Domain) -> Bool {
+  domain == @publisher or any seller in @chain { seller.system == domain }
+}
+
 // A link with several faults gets the first of them.
 pub type Fault =
   | resale_not_allowed
@@ -77,6 +82,20 @@ pub spec fn is_verdict(register: Register, offer: Offer, at: Moment, verdict: Ba
     }
 }
 
+// Returns whether no later list or declaration can change the offer's verdict at that time.
+pub fn is_settled(register: Register, offer: Offer, at: Moment) -> Bool {
+  at <= register.dates(offer.publisher).settled
+    and offer.chain.all(seller => at <= register.dates(seller.system).settled)
+}
+
+pub spec fn settled_verdicts_stand(earlier: Register, later: Register) -> Bool {
+  every offer: Offer, at: Moment, size: Int {
+    if is_settled(earlier, offer, at) {
+      is_sound(later, offer, at, size) == is_sound(earlier, offer, at, size)
+    }
+  }
+}
+
 // The harm that the rule is there to prevent: a sale passing through a seller whom the publisher
 // wasn't authorizing at all at the time.
 pub proof fn no_stranger_sells(register: Register, offer: Offer, at: Moment, stranger: Seller) {
@@ -103,7 +122,7 @@ pub fn withdrawn_seller_fails(
   claim result
 
   register.publish_list(offer.publisher, grants, clock) catch _ { return true }
-  at < register.revised or first_bad_link(register, offer, at) is not none
+  at < register.dates(offer.publisher).revised or first_bad_link(register, offer, at) is not none
 }
 
 // The same goes for an account that its system stops declaring.
@@ -120,7 +139,7 @@ pub fn disowned_seller_fails(
   claim result
 
   register.publish_declarations(disowned.system, declared, clock) catch _ { return true }
-  at < register.revised or first_bad_link(register, offer, at) is not none
+  at < register.dates(disowned.system).revised or first_bad_link(register, offer, at) is not none
 }
 
 // Returns none if the chain passes.

@@ -4,6 +4,7 @@ import json { Json }
 import server/http { Request, Response, SignedIn }
 import server/verbs { Verbs }
 import ./access
+import ./dates
 import ./names { AccountId, Domain }
 import ./publishing { HistoryQuery }
 import ./sellers_json { Reading }
@@ -45,10 +46,11 @@ fn save(caller: SignedIn<Text>, request: Request, domain: Domain, reading: Readi
   database.write(request, caller, (state, tx) => {
     access.permit_publishing(state, tx.user_id, domain)
     before = state.register.declarations.standing(domain)
-    state.register.publish_declarations(domain, reading.declarations, tx.now)
+    state.register.publish_declarations(domain, reading.declarations, dates.read_clock())
     publishing.check_quota(state.register.declarations, domain)
     after = state.register.declarations.standing(domain)
-    http.json_of(200, publishing.receipt(before, after, state.register.revised, reading.unreadable))
+    effective_at = state.register.dates(domain).revised
+    http.json_of(200, publishing.receipt(before, after, effective_at, reading.unreadable))
   })
 }
 

@@ -40,9 +40,9 @@ pub fn of_list(
   clock: Moment,
   traffic: [Traffic],
 ) -> Impact {
-  spec now = max(clock, register.latest())
+  spec now = max(clock, register.dates(publisher).latest())
 
-  claim succeeds == (register.next_date(clock) <= clock + 1m)
+  claim succeeds == (register.dates(publisher).next_date(clock) <= clock + 1m)
   claim if succeeds and register.is_valid() {
     every measure: Measure {
       result.open.amount(measure) == total(traffic, measure, offer => passes(register, offer, now))
@@ -59,27 +59,22 @@ pub fn of_list(
     }
   }
 
-  // A copy gets the list in just the way that the real one would.
-  var proposed = copy register
+  dates = register.dates(publisher)
+  dates.check_clock(clock)
 
-  // allow(lost-edit): a preview withdraws nothing
-  proposed.publish_list(publisher, grants, clock)
-  prove if register.is_valid() {
-    every offer: Offer {
-      passes(register, offer, proposed.revised) == passes(register, offer, now)
-    }
-  }
-
+  // The real list may be dated 1 ms later, when a system's declarations may be different.
+  present = dates.present(clock)
+  proposed = register.supposing(publisher, grants, present)
   prove every offer: Offer {
-    if register.is_valid() and passes(register, offer, proposed.revised) {
-      passes(proposed, offer, proposed.revised)
+    if register.is_valid() and passes(register, offer, present) {
+      passes(proposed, offer, present)
         == (offer.publisher != publisher or is_granted(grants, offer))
     }
   } by {
-    new_list_decides(register, proposed, publisher, grants, offer, proposed.revised)
+    new_list_decides(register, proposed, publisher, grants, offer, present)
   }
 
-  compare(register, proposed, proposed.revised, traffic)
+  compare(register, proposed, present, traffic)
 }
 
 spec fn is_cut_off(current: Register, proposed: Register, at: Moment, offer: Offer) -> Bool {
@@ -169,7 +164,7 @@ pub spec fn depends_on(register: Register, offer: Offer, at: Moment, grant: Gran
 // Returns the volume that each grant would cut off if it alone were withdrawn at that time. Those
 // that would cut off nothing are left out.
 pub fn stakes(register: Register, at: Moment, traffic: [Traffic]) -> Map<Grant, Volume> {
-  claim if register.is_valid() and at >= register.latest() {
+  claim if every row in traffic { register.authorizations.is_dated_by(row.offer.publisher, at) } {
     every grant: Grant, measure: Measure {
       (result.get(grant)?.amount(measure) else 0)
         == total(traffic, measure, offer => depends_on(register, offer, at, grant))
@@ -178,7 +173,9 @@ pub fn stakes(register: Register, at: Moment, traffic: [Traffic]) -> Map<Grant, 
 
   var volumes = Map<Grant, Volume>()
   for done, Traffic { offer, volume } in traffic {
-    invariant if register.is_valid() and at >= register.latest() {
+    invariant if every row in traffic {
+      register.authorizations.is_dated_by(row.offer.publisher, at)
+    } {
       every grant: Grant, measure: Measure {
         (volumes.get(grant)?.amount(measure) else 0)
           == total(traffic[..done], measure, other => depends_on(register, other, at, grant))
@@ -204,7 +201,7 @@ pub fn stakes(register: Register, at: Moment, traffic: [Traffic]) -> Map<Grant, 
 
 // A grant is essential to an offer if no other allows one of its links.
 fn essential_grants(register: Register, offer: Offer, at: Moment) -> Set<Grant> {
-  claim if register.authorizations.is_dated_by(at) {
+  claim if register.authorizations.is_dated_by(offer.publisher, at) {
     every grant: Grant {
       result.has(grant)
         == any index in 0..offer.chain.size { is_sole_grant(register, offer, at, index, grant) }
@@ -213,7 +210,7 @@ fn essential_grants(register: Register, offer: Offer, at: Moment) -> Set<Grant> 
 
   var essential = Set<Grant>()
   for index in 0..offer.chain.size {
-    invariant if register.authorizations.is_dated_by(at) {
+    invariant if register.authorizations.is_dated_by(offer.publisher, at) {
       every grant: Grant {
         essential.has(grant)
           == any earlier in 0..index { is_sole_grant(register, offer, at, earlier, grant) }
@@ -228,7 +225,7 @@ fn essential_grants(register: Register, offer: Offer, at: Moment) -> Set<Grant> 
 
 fn sole_grant(register: Register, offer: Offer, at: Moment, index: Int) -> Grant? {
   require 0 <= index < offer.chain.size
-  claim if register.authorizations.is_dated_by(at) {
+  claim if register.authorizations.is_dated_by(offer.publisher, at) {
     every grant: Grant {
       (result == grant) == is_sole_grant(register, offer, at, index, grant)
     }
@@ -241,7 +238,7 @@ fn sole_grant(register: Register, offer: Offer, at: Moment, index: Int) -> Grant
     allowing.has(terms) == allows_link(register, offer, at, index, terms)
   }
 
-  prove if register.authorizations.is_dated_by(at) and allowing.size > 1 {
+  prove if register.authorizations.is_dated_by(offer.publisher, at) and allowing.size > 1 {
     allowing[0] != allowing[1] and allowing.has(allowing[0]) and allowing.has(allowing[1])
   }
 

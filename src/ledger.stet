@@ -6,6 +6,7 @@ import sha256
 import time { Date }
 import server/store
 import ./chains { BadLink, Offer }
+import ./dates { Dates }
 import ./names { Domain }
 import ./register { Register }
 
@@ -28,6 +29,27 @@ pub type Impressions = Int where 1 <= it <= 1_000_000_000
 
 pub data Sale { offer: Offer, sold_at: Moment, impressions: Impressions }
 pub data Judged { sale: Sale, first_bad_link: BadLink? }
+
+// A sale settles its time for the domains that it names, and for no other.
+spec fn dates_after(sale: Sale, register: Register, domain: Domain) -> Dates {
+  dates = register.dates(domain)
+  if sale.offer.names(domain) {
+    Dates { ..dates, settled: max(dates.settled, sale.sold_at) }
+  } else {
+    dates
+  }
+}
+
+fn settle(edit register: Register, sale: Sale) {
+  claim identical(register.authorizations, old register.authorizations)
+  claim identical(register.declarations, old register.declarations)
+  claim every domain: Domain {
+    register.dates(domain) == dates_after(sale, old register, domain)
+  }
+
+  register.settle(sale.offer.publisher, sale.sold_at)
+  for seller in sale.offer.chain { register.settle(seller.system, sale.sold_at) }
+}
 
 pub data Volume is Json { sales: Int = 0, impressions: Int = 0 }
 
@@ -81,7 +103,7 @@ pub spec fn Ledger.is_judged_by(self, register: Register) -> Bool {
   every key: (Domain, Text) {
     if @sales.row(key) is some(Judged { sale, first_bad_link }) {
       key.0 == sale.offer.publisher
-        and sale.sold_at <= register.settled
+        and chains.is_settled(register, sale.offer, sale.sold_at)
         and chains.is_verdict(register, sale.offer, sale.sold_at, first_bad_link)
     }
   }
@@ -124,6 +146,12 @@ pub spec fn Ledger.is_tallied(self) -> Bool {
   }
 }
 
+pub spec fn Ledger.is_filed_by_publisher(self) -> Bool {
+  every key: TrafficKey {
+    if @traffic.row(key) is some(row) { row.offer.publisher == key.0 }
+  }
+}
+
 pub type Refusal = future_sale | id_in_use
 
 pub data Outcome { first_bad_link: BadLink?, is_repeat: Bool }
@@ -149,20 +177,29 @@ pub fn Ledger.record(
 
   // A new one is saved with its verdict, and its time is settled so that the verdict stays true.
   claim if earlier is none {
-    succeeds == (sale.sold_at <= max(clock, (old register).latest()))
+    succeeds == (sale.sold_at <= max(clock, (old register).dates(sale.offer.publisher).latest()))
   }
 
   claim if succeeds and earlier is none {
     chains.is_verdict(old register, sale.offer, sale.sold_at, result.first_bad_link)
       and @sales.row((sale.offer.publisher, id))
         == Judged { sale, first_bad_link: result.first_bad_link }
-      and sale.sold_at <= register.settled
+      and chains.is_settled(register, sale.offer, sale.sold_at)
   }
 
-  claim old register.settled <= register.settled <= max(old register.settled, sale.sold_at)
-  claim register.revised == old register.revised
+  claim every domain: Domain {
+    register.dates(domain)
+      == if succeeds and earlier is none {
+        dates_after(sale, old register, domain)
+      } else {
+        (old register).dates(domain)
+      }
+  }
+
+  claim if (old register).is_valid() { register.is_valid() }
   claim if (old self).is_judged_by(old register) { @is_judged_by(register) }
   claim if (old self).is_tallied() { @is_tallied() }
+  claim if (old self).is_filed_by_publisher() { @is_filed_by_publisher() }
 
   key = (sale.offer.publisher, Text(id))
   if @sales.get(key) is some(known) {
@@ -170,9 +207,9 @@ pub fn Ledger.record(
     return Outcome { first_bad_link: known.first_bad_link, is_repeat: true }
   }
 
-  if sale.sold_at > register.present(clock) { fail Refusal.future_sale }
+  if sale.sold_at > register.dates(sale.offer.publisher).present(clock) { fail Refusal.future_sale }
   first_bad_link = chains.first_bad_link(register, sale.offer, sale.sold_at)
-  register.settle(sale.sold_at)
+  settle(edit register, sale)
   @sales.insert(key, Judged { sale, first_bad_link })
   if first_bad_link is none { @add_traffic(sale) }
   Outcome { first_bad_link, is_repeat: false }
@@ -186,6 +223,7 @@ fn traffic_key(offer: Offer, day: Date) -> TrafficKey {
 
 fn Ledger.add_traffic(edit self, sale: Sale) {
   claim identical(@sales, old @sales)
+  claim if (old self).is_filed_by_publisher() { @is_filed_by_publisher() }
   claim every period: Period, measure: Measure, offer: Offer {
     @tallied(period, measure, offer)
       == (old self).tallied(period, measure, offer)
@@ -260,6 +298,9 @@ pub spec fn Ledger.has_summary(self, traffic: [Traffic], period: Period) -> Bool
 // The volume of each offer that passed in the period.
 pub fn Ledger.volumes(self, period: Period) -> List<Traffic> {
   claim if @is_tallied() and period.is_walked_exactly() { @has_summary(result, period) }
+  claim if @is_filed_by_publisher() and period.is_walked_exactly() {
+    every row in result { row.offer.publisher == period.publisher }
+  }
 
   Period { publisher, first, last } = period
   var volumes = Map<Offer, Volume>()
@@ -273,6 +314,10 @@ pub fn Ledger.volumes(self, period: Period) -> List<Traffic> {
 
     invariant every measure: Measure, offer: Offer {
       kept_total(volumes, measure, offer) == done_total(@traffic.entries(), done, measure, offer)
+    }
+
+    invariant if @is_filed_by_publisher() and period.is_walked_exactly() {
+      every offer, _ in volumes { offer.publisher == publisher }
     }
 
     Traffic { offer, volume } = row.value()

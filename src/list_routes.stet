@@ -5,6 +5,7 @@ import server/http { Request, Response, SignedIn }
 import server/verbs { Verbs }
 import ./access
 import ./ads_txt { Reading }
+import ./dates
 import ./discrepancies { Discrepancy }
 import ./names { AccountId, Domain, Format, Region, Seller }
 import ./publishing { HistoryQuery }
@@ -45,10 +46,11 @@ fn save(caller: SignedIn<Text>, request: Request, domain: Domain, reading: Readi
   database.write(request, caller, (state, tx) => {
     access.permit_publishing(state, tx.user_id, domain)
     before = state.register.authorizations.standing(domain)
-    state.register.publish_list(domain, reading.grants, tx.now)
+    state.register.publish_list(domain, reading.grants, dates.read_clock())
     publishing.check_quota(state.register.authorizations, domain)
     after = state.register.authorizations.standing(domain)
-    http.json_of(200, publishing.receipt(before, after, state.register.revised, reading.unreadable))
+    effective_at = state.register.dates(domain).revised
+    http.json_of(200, publishing.receipt(before, after, effective_at, reading.unreadable))
   })
 }
 
@@ -93,7 +95,7 @@ fn compare(
 ) -> DiscrepancyPage {
   clock = Clock.now()
   access.read_domain(request, caller, domain, viewer => {
-    at = query.at else viewer.state.register.present(clock)
+    at = query.at else viewer.present(clock)
     rows = viewer.state.register.authorizations.rows.all().under(domain)
     page = rows.page(query.from, query.limit, ((_, seller), _) => {
       found = discrepancies.find(viewer.state.register, domain, seller, at)

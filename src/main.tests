@@ -627,17 +627,6 @@ test "a rival publisher and the seller can't tell that a sale was recorded" with
   })
 }
 
-// Rule 4 wins over rule 6 here. See the open questions in NOTES.md.
-test "if the clock is set back, any domain's list is dated after the latest sale" with scenarios {
-  with_server(() => {
-    staff = log_in("admin")
-    (blog, sold_at) = (manager(staff, "blog"), Clock.now().round_down(1ms))
-    expect record(staff, [sale_json("news", "a", "ssp", 1, sold_at)]).status() == 200
-    move_clock(-30s)
-    expect time.parse(submit_list(blog, "blog", full_list).text_at("effective_at")) == sold_at + 1ms
-  })
-}
-
 // Creates the manager of one domain, and passes through each route. The next two tests find the
 // routes by themselves.
 fn set_up_customer(name: Str) -> Customer {

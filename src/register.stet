@@ -1,31 +1,60 @@
 // Whom each publisher has authorized, and what each advertising system has declared, at every time
 // up to now.
-import error
 import server/store
 import ./books { Book }
+import ./chains
+import ./dates { Dates }
 import ./names { Domain, Seller }
 import ./terms { Declaration, Grant, Holder, Terms }
 
 pub type Register {
   pub readonly authorizations: Book<Terms> = Book(),
   pub readonly declarations: Book<Holder> = Book(),
+  pub readonly own_dates: store.Table<Domain, Dates> = store.Table(),
 
-  // Nothing at or before this time can change any more.
-  pub readonly settled: Moment = Moment.epoch(),
-
-  // The date of the last list or declarations. Nothing before it can change either.
-  pub readonly revised: Moment = Moment.epoch(),
+  // Earlier releases kept one pair of dates for all domains. It's where each domain's own start
+  // from.
+  first_settled: Moment = Moment.epoch(),
+  first_revised: Moment = Moment.epoch(),
 }
 
-pub Register is store.Tables
+pub Register is store.Tables {
+  first_settled as "settled"
+  first_revised as "revised"
+}
 
 pub fn Register.new() -> Register { Register {} }
 
-pub fn Register.latest(self) -> Moment { max(@settled, @revised) }
+fn Register.first_dates(self) -> Dates {
+  Dates { settled: @first_settled, revised: @first_revised }
+}
 
-// Nothing is dated after `latest`. `State.rules` proves that every change keeps this true.
+pub fn Register.dates(self, domain: Domain) -> Dates { @own_dates.get(domain) else @first_dates() }
+
+// Nothing that a domain has said is dated after its own latest date. `State.rules` proves that
+// every change keeps this true.
 pub spec fn Register.is_valid(self) -> Bool {
-  @authorizations.is_dated_by(@latest()) and @declarations.is_dated_by(@latest())
+  every domain: Domain {
+    @authorizations.is_dated_by(domain, @dates(domain).latest())
+      and @declarations.is_dated_by(domain, @dates(domain).latest())
+  }
+}
+
+// Returns whether no date has gone back since the earlier register, and each history has only grown
+// at its end.
+pub fn Register.follows(self, earlier: Register) -> Bool {
+  @first_dates() == earlier.first_dates()
+    and @own_dates.all_changes(earlier.own_dates, (domain, _, _) => {
+      @dates(domain).follows(earlier.dates(domain))
+    })
+    and @authorizations.follows(earlier.authorizations, domain => @revision_since(earlier, domain))
+    and @declarations.follows(earlier.declarations, domain => @revision_since(earlier, domain))
+}
+
+// The date of the domain's last revision, unless that time was settled in the earlier register.
+fn Register.revision_since(self, earlier: Register, domain: Domain) -> Moment? {
+  date = @dates(domain).revised
+  if date > earlier.dates(domain).settled { date } else { none }
 }
 
 pub spec fn Register.lists(self, publisher: Domain, grant: Grant) -> Bool {
@@ -39,42 +68,41 @@ pub fn Register.grants(self, publisher: Domain) -> Set<Grant> {
   Set.of(@authorizations.standing(publisher).map(((seller, terms)) => Grant { seller, terms }))
 }
 
-// The present, which doesn't go back when the machine's clock does.
-pub fn Register.present(self, clock: Moment) -> Moment { max(clock, @latest()) }
-
-// Keeps later revisions from being dated at or before this time.
-pub fn Register.settle(edit self, through: Moment) { @settled = max(@settled, through) }
-
-// The date that a revision would get, which is after everything that's settled. Revisions may share
-// a date, since giving each its own would let a burst of them run ahead of the clock.
-pub fn Register.next_date(self, clock: Moment) -> Moment { max(@present(clock), @settled + 1ms) }
-
-// Whatever arrives from this time on gets the date that it would have got in the earlier register.
-spec fn Register.delays_nobody(self, earlier: Register, clock: Moment) -> Bool {
-  every later: Moment {
-    if later >= clock { @next_date(later) == earlier.next_date(later) }
-  }
+// Keeps the domain's later revisions from being dated at or before this time.
+pub fn Register.settle(edit self, domain: Domain, through: Moment) {
+  dates = @dates(domain)
+  if through > dates.settled { @own_dates.put(domain, Dates { ..dates, settled: through }) }
 }
 
-fn Register.begin_revision(edit self, clock: Moment) -> Moment {
-  next = @next_date(clock)
+// Other domains' dates are as they were. And whatever the author submits from this time on gets the
+// date that it would have got in the earlier register.
+spec fn Register.delays_nobody(self, earlier: Register, author: Domain, clock: Moment) -> Bool {
+  (every other: Domain { other == author or @dates(other) == earlier.dates(other) })
+    and @dates(author).settled == earlier.dates(author).settled
+    and every later: Moment {
+      if later >= clock {
+        @dates(author).next_date(later) == earlier.dates(author).next_date(later)
+      }
+    }
+}
 
-  // Dating it far ahead would leave a withdrawn seller authorized until then, without a word.
-  if next > clock + 1m {
-    fail error.unavailable("the clock is behind the data", code: "clock_behind")
-  }
-
-  if next == @settled { panic("the clock is at the end of time") }
-  @revised = next
+fn Register.begin_revision(edit self, author: Domain, clock: Moment) -> Moment {
+  dates = @dates(author)
+  dates.check_clock(clock)
+  next = dates.next_date(clock)
+  if next == dates.settled { panic("the clock is at the end of time") }
+  @own_dates.put(author, Dates { ..dates, revised: next })
   next
 }
 
 pub fn Register.publish_list(edit self, publisher: Domain, grants: Set<Grant>, clock: Moment) {
+  spec date = (old self).dates(publisher).next_date(clock)
+
   claim if succeeds {
     every grant: Grant {
       @authorizations.since(publisher, grant.seller, grant.terms)
         == if grants.has(grant) {
-          some((old @authorizations).since(publisher, grant.seller, grant.terms) else @revised)
+          some((old @authorizations).since(publisher, grant.seller, grant.terms) else date)
         } else {
           none
         }
@@ -84,7 +112,7 @@ pub fn Register.publish_list(edit self, publisher: Domain, grants: Set<Grant>, c
   // From the list's date on, what holds is exactly what it grants.
   claim if succeeds and (old self).is_valid() {
     every seller: Seller, terms: Terms, at: Moment {
-      if at >= @revised {
+      if at >= date {
         @authorizations.held(publisher, seller, terms, at) == grants.has(Grant { seller, terms })
       }
     }
@@ -92,23 +120,52 @@ pub fn Register.publish_list(edit self, publisher: Domain, grants: Set<Grant>, c
 
   // A list takes effect as it arrives, and changes nothing that's settled or is another
   // publisher's.
-  claim succeeds == ((old self).next_date(clock) <= clock + 1m)
+  claim succeeds == (date <= clock + 1m)
   claim if succeeds {
-    @revised == max(max(clock, old @revised), @settled + 1ms) and @revised > @settled
+    @dates(publisher).revised == date and date > @dates(publisher).settled
   }
 
-  claim @delays_nobody(old self, clock)
+  claim @delays_nobody(old self, publisher, clock)
   claim every domain: Domain, seller: Seller, terms: Terms, at: Moment {
-    if at < (old self).present(clock) or at <= old @settled or domain != publisher {
+    if fails or at < date or domain != publisher {
       @authorizations.held(domain, seller, terms, at)
         == (old @authorizations).held(domain, seller, terms, at)
     }
   }
 
-  claim identical(@declarations, old @declarations) and @settled == old @settled
+  claim chains.settled_verdicts_stand(old self, self)
+  claim identical(@declarations, old @declarations)
   claim if (old self).is_valid() { @is_valid() }
 
-  now = @begin_revision(clock)
+  now = @begin_revision(publisher, clock)
+  @authorizations.republish(publisher, entries_of(grants), now)
+}
+
+// A copy in which the publisher's list is `grants` at that time, even if it's settled. It's for
+// previews, and is never saved.
+pub fn Register.supposing(self, publisher: Domain, grants: Set<Grant>, at: Moment) -> Register {
+  claim identical(result.declarations, @declarations)
+  claim if @authorizations.is_dated_by(publisher, at) {
+    every domain: Domain, seller: Seller, terms: Terms {
+      result.authorizations.held(domain, seller, terms, at)
+        == if domain == publisher {
+          grants.has(Grant { seller, terms })
+        } else {
+          @authorizations.held(domain, seller, terms, at)
+        }
+    }
+  }
+
+  var supposed = copy self
+  supposed.authorizations.republish(publisher, entries_of(grants), at)
+  supposed
+}
+
+fn entries_of(grants: Set<Grant>) -> Set<(Seller, Terms)> {
+  claim every seller: Seller, terms: Terms {
+    result.has((seller, terms)) == grants.has(Grant { seller, terms })
+  }
+
   var listed = Set<(Seller, Terms)>()
   for grant in grants {
     invariant every seller: Seller, terms: Terms {
@@ -119,7 +176,7 @@ pub fn Register.publish_list(edit self, publisher: Domain, grants: Set<Grant>, c
     listed.add((grant.seller, grant.terms))
   }
 
-  @authorizations.republish(publisher, listed, now)
+  listed
 }
 
 // A system speaks only for its own accounts.
@@ -138,11 +195,13 @@ pub fn Register.publish_declarations(
   declared: Set<Declaration>,
   clock: Moment,
 ) {
+  spec date = (old self).dates(system).next_date(clock)
+
   claim if succeeds {
     every seller: Seller, holder: Holder {
       @declarations.since(system, seller, holder)
         == if declares(system, declared, seller, holder) {
-          some((old @declarations).since(system, seller, holder) else @revised)
+          some((old @declarations).since(system, seller, holder) else date)
         } else {
           none
         }
@@ -152,29 +211,30 @@ pub fn Register.publish_declarations(
   // From their date on, what holds is exactly what they declare.
   claim if succeeds and (old self).is_valid() {
     every seller: Seller, holder: Holder, at: Moment {
-      if at >= @revised {
+      if at >= date {
         @declarations.held(system, seller, holder, at) == declares(system, declared, seller, holder)
       }
     }
   }
 
-  claim succeeds == ((old self).next_date(clock) <= clock + 1m)
+  claim succeeds == (date <= clock + 1m)
   claim if succeeds {
-    @revised == max(max(clock, old @revised), @settled + 1ms) and @revised > @settled
+    @dates(system).revised == date and date > @dates(system).settled
   }
 
-  claim @delays_nobody(old self, clock)
+  claim @delays_nobody(old self, system, clock)
   claim every domain: Domain, seller: Seller, holder: Holder, at: Moment {
-    if at < (old self).present(clock) or at <= old @settled or domain != system {
+    if fails or at < date or domain != system {
       @declarations.held(domain, seller, holder, at)
         == (old @declarations).held(domain, seller, holder, at)
     }
   }
 
-  claim identical(@authorizations, old @authorizations) and @settled == old @settled
+  claim chains.settled_verdicts_stand(old self, self)
+  claim identical(@authorizations, old @authorizations)
   claim if (old self).is_valid() { @is_valid() }
 
-  now = @begin_revision(clock)
+  now = @begin_revision(system, clock)
   listed = Set.of(declared.map(it => (Seller { system, account: it.account }, it.holder)))
   @declarations.republish(system, listed, now)
 }

@@ -1,3 +1,4 @@
+import error
 import ./samples { publish, second, seller }
 
 fn start_dates(register: Register, publisher: Str, account: Str) -> List<Moment> {
@@ -55,4 +56,13 @@ test "a list is refused while the clock is far behind the data" {
     status: 503,
     ..,
   }
+}
+
+test "the dates that an earlier release saved count as every domain's own" {
+  var register = Register { first_settled: second(100), first_revised: second(90) }
+  register.settle(Domain("news.example"), second(50))
+  publish(edit register, "news.example", "a.example, 1, DIRECT", 70)
+  expect start_dates(register, "news.example", "a/1") == [second(100) + 1ms]
+  expect register.dates(Domain("blog.example"))
+    == Dates { settled: second(100), revised: second(90) }
 }

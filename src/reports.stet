@@ -57,7 +57,7 @@ spec fn Preview.is_exact(
   is_cut_off: fn(Offer) -> Bool,
 ) -> Bool {
   (state, period) = (viewer.state, @period(viewer))
-  now = max(clock, state.register.latest())
+  now = max(clock, state.register.dates(viewer.domain).latest())
   if state.is_valid() and period.is_walked_exactly() {
     every measure: Measure {
       @open.amount(measure)
@@ -73,7 +73,8 @@ spec fn Preview.is_exact(
 
 pub fn preview_list(viewer: Viewer, proposed: Reading, query: DaysQuery, clock: Moment) -> Preview {
   claim succeeds
-    == ((query.days(clock) succeeds) and viewer.state.register.next_date(clock) <= clock + 1m)
+    == ((query.days(clock) succeeds)
+      and viewer.state.register.dates(viewer.domain).next_date(clock) <= clock + 1m)
   claim if succeeds { (result.first_day, result.last_day) == query.days(clock) }
   claim if succeeds {
     result.is_exact(viewer, clock, offer => not impact.is_granted(proposed.grants, offer))
@@ -95,7 +96,7 @@ pub fn preview_list(viewer: Viewer, proposed: Reading, query: DaysQuery, clock: 
   found = impact.of_list(register, viewer.domain, proposed.grants, clock, traffic)
 
   spec period = Period { publisher: viewer.domain, first: first_day, last: last_day }
-  spec now = max(clock, register.latest())
+  spec now = max(clock, register.dates(viewer.domain).latest())
   spec sales = viewer.state.ledger
   prove every measure: Measure {
     if register.is_valid() and sales.has_summary(traffic, period) {
@@ -203,7 +204,7 @@ pub fn preview_withdrawal(
   claim if succeeds { (result.first_day, result.last_day) == query.days(clock) }
   claim succeeds
     == ((query.days(clock) succeeds)
-      and viewer.state.register.next_date(clock) <= clock + 1m
+      and viewer.state.register.dates(viewer.domain).next_date(clock) <= clock + 1m
       and every target in targets {
         any grant: Grant {
           viewer.state.register.lists(viewer.domain, grant) and target.names(grant.seller)
@@ -212,7 +213,7 @@ pub fn preview_withdrawal(
 
   register = viewer.state.register
   grants = remaining(register.grants(viewer.domain), targets)
-  spec now = max(clock, register.latest())
+  spec now = max(clock, register.dates(viewer.domain).latest())
   prove every offer: Offer {
     if register.is_valid()
         and offer.publisher == viewer.domain
@@ -248,7 +249,7 @@ spec fn Stakes.are_exact(self, viewer: Viewer, now: Moment) -> Bool {
 
 // Lists each standing authorization with what withdrawing it would cut off, largest first.
 pub fn stakes(viewer: Viewer, query: DaysQuery, clock: Moment) -> Stakes {
-  spec now = max(clock, viewer.state.register.latest())
+  spec now = max(clock, viewer.state.register.dates(viewer.domain).latest())
 
   claim succeeds == (query.days(clock) succeeds)
   claim if succeeds { (result.first_day, result.last_day) == query.days(clock) }
@@ -257,11 +258,11 @@ pub fn stakes(viewer: Viewer, query: DaysQuery, clock: Moment) -> Stakes {
   register = viewer.state.register
   (first_day, last_day) = query.days(clock)
   traffic = viewer.volumes(first_day, last_day)
-  volumes = impact.stakes(register, register.present(clock), traffic)
+  volumes = impact.stakes(register, viewer.present(clock), traffic)
 
   spec period = Period { publisher: viewer.domain, first: first_day, last: last_day }
   prove every grant: Grant, measure: Measure {
-    if register.is_valid() and viewer.state.ledger.has_summary(traffic, period) {
+    if viewer.state.is_valid() and period.is_walked_exactly() {
       (volumes.get(grant)?.amount(measure) else 0) == viewer.state.ledger.sold(
         period,
         measure,

@@ -6,6 +6,7 @@ import server/http { Request, Response, SignedIn, Staff }
 import server/verbs { Verbs }
 import ./access
 import ./chains { BadLink, Offer }
+import ./dates
 import ./ledger { Impressions, Refusal, Sale, SaleId }
 import ./names { Domain }
 import ./state { database }
@@ -37,7 +38,7 @@ fn Verdict.of(take first_bad_link: BadLink?) -> Verdict {
 fn check_chain(caller: SignedIn<Text>, request: Request, question: Question) -> Verdict {
   (offer, clock) = (question.offer.value, Clock.now())
   access.read_domain(request, caller, offer.publisher, viewer => {
-    present = viewer.state.register.present(clock)
+    present = viewer.present(clock)
     sold_at = whole_ms(question.sold_at else present)
     if sold_at > present {
       fail error.bad_request("sold_at is in the future", code: "future_sale")
@@ -57,7 +58,8 @@ data BatchResult is Json { results: List<SaleResult> }
 
 // A sale whose chain fails is recorded too. But if any sale is refused, none is recorded.
 fn record_sales(caller: Staff<Text>, request: Request, batch: Batch) -> Response {
-  database.write(request, caller, (state, tx) => {
+  database.write(request, caller, (state, _) => {
+    clock = dates.read_clock()
     var results = List<SaleResult>()
     for index, sent in batch.sales {
       sale = Sale {
@@ -66,7 +68,7 @@ fn record_sales(caller: Staff<Text>, request: Request, batch: Batch) -> Response
         impressions: sent.impressions,
       }
 
-      outcome = state.ledger.record(edit state.register, sent.id, sale, tx.now) catch refusal {
+      outcome = state.ledger.record(edit state.register, sent.id, sale, clock) catch refusal {
         fail refusal_error(refusal, index)
       }
 

@@ -59,8 +59,8 @@ pub fn open_market(staff: TestClient) -> TestClient {
   news
 }
 
-// The JSON of a video ad in the US, sold through each of the systems, as in "ssp adx/7". The account
-// is 1 unless it follows a slash.
+// The JSON of a video ad in the US, sold through each of the systems, as in "ssp adx/7". The
+// account is 1 unless it follows a slash.
 pub fn offer_json(publisher: Str, systems: Str, more_fields: Str = "") -> Text {
   chain = systems.words().map(seller_json).join(",")
   "\{\"publisher\":\"{publisher}.example\",\"region\":\"US\",\"format\":\"video\",\"chain\":[{chain}]{more_fields}}"

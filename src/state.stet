@@ -1,6 +1,7 @@
 // The stored data, and the rules that every change to it has to pass.
 import server/saved_state { Tx }
 import server/store
+import ./chains
 import ./ledger { Ledger }
 import ./names { Domain }
 import ./register { Register }
@@ -41,7 +42,10 @@ pub fn State.remove_member(edit self, edit tx: Tx, _member_id: Str) {
 
 // What's true of all of the data, and not just of the rows that a change touches.
 pub spec fn State.is_valid(self) -> Bool {
-  @register.is_valid() and @ledger.is_judged_by(@register) and @ledger.is_tallied()
+  @register.is_valid()
+    and @ledger.is_judged_by(@register)
+    and @ledger.is_tallied()
+    and @ledger.is_filed_by_publisher()
 }
 
 pub proof fn new_state_is_valid() { claim State {}.is_valid() }
@@ -59,12 +63,8 @@ pub State is saved_state.Stored {
 
     tx.guard_rule("only staff appoint or dismiss another manager", staff_appoint)
 
-    (was, now) = (before.register, register.revised)
-    past_is_kept = register.settled >= was.settled
-      and now >= was.revised
-      and register.authorizations.follows(was.authorizations, was.settled, now)
-      and register.declarations.follows(was.declarations, was.settled, now)
-    tx.guard_rule("the past is never rewritten", past_is_kept)
+    was = before.register
+    tx.guard_rule("the past is never rewritten", register.follows(was))
 
     own_list = register.authorizations.rows.all_changes(
       was.authorizations.rows,
@@ -74,11 +74,19 @@ pub State is saved_state.Stored {
       was.declarations.rows,
       ((system, _), _, _) => before.is_manager(tx.user_id, system),
     )
-    tx.guard_rule("only a domain's manager publishes for it", own_list and own_declarations)
+    own_date = register.own_dates.all_changes(was.own_dates, (domain, _, _) => {
+      register.dates(domain).revised == was.dates(domain).revised
+        or before.is_manager(tx.user_id, domain)
+    })
+
+    tx.guard_rule(
+      "only a domain's manager publishes for it",
+      own_list and own_declarations and own_date,
+    )
 
     sales_are_final = ledger.only_adds(
       before.ledger,
-      sale => tx.role >= staff_role and sale.sold_at <= register.settled,
+      sale => tx.role >= staff_role and chains.is_settled(register, sale.offer, sale.sold_at),
     )
     tx.guard_rule("only staff record a sale, which is then final", sales_are_final)
 

@@ -46,6 +46,9 @@ fn publish(edit state: State, list: Str, second: Int) {
 test "only a domain's manager publishes for it" {
   expect is_allowed("ann", 0, state => publish(edit state, "", 20))
   expect not is_allowed("bo", each(0, staff_role), state => publish(edit state, "", 20))
+
+  // A list that changes nothing still moves the domain's date.
+  expect not is_allowed("bo", 0, state => publish(edit state, "ssp.example, 1, DIRECT", 20))
 }
 
 test "the past is never rewritten" {
@@ -64,13 +67,30 @@ test "a list can't be dated at a settled time, or before the last submission" {
   expect keeps_rules(before, after, "ann", 0)
 
   if each(true, false) {
-    before.register.settle(samples.second(10))
-    after.register.settle(samples.second(10))
+    before.register.settle(site, samples.second(10))
+    after.register.settle(site, samples.second(10))
   } else {
     publish(edit before, "", 11)
   }
 
   expect not keeps_rules(before, after, "ann", 0)
+}
+
+test "nobody moves a date back, or forgets it" {
+  var before = State {}, after = State {}
+  before.managers.put(site, Manager { member: "ann" })
+  after.managers.put(site, Manager { member: "ann" })
+  is_forgotten = each(true, false)
+  if each(true, false) {
+    before.register.settle(site, samples.second(10))
+    if not is_forgotten { after.register.settle(site, samples.second(9)) }
+  } else {
+    publish(edit before, "", 10)
+    if not is_forgotten { publish(edit after, "", 9) }
+  }
+
+  expect keeps_rules(after, before, "ann", staff_role)
+  expect not keeps_rules(before, after, "ann", staff_role)
 }
 
 fn declare(edit state: State, second: Int) {
@@ -98,6 +118,10 @@ test "only staff record a sale, which is then final" {
   var erased = copy after, unsettled = copy after
   erased.ledger = Ledger()
   unsettled.register = Register()
+  unsettled.register.settle(
+    Domain(each("blog.example", "news.example", "ssp.example")),
+    sale.sold_at,
+  )
   expect not keeps_rules(after, erased, "ops", staff_role)
   expect not keeps_rules(before, unsettled, "ops", staff_role)
 }

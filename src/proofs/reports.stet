@@ -8,7 +8,9 @@ proof fn withdrawal_cuts_its_chains(
   offer: Offer,
   now: Moment,
 ) {
-  require register.is_valid(), now >= register.latest(), impact.passes(register, offer, now)
+  require register.is_valid(),
+    now >= register.dates(offer.publisher).latest(),
+    impact.passes(register, offer, now)
   require every grant: Grant {
     rest.has(grant)
       == (register.lists(offer.publisher, grant) and not is_withdrawn(grant.seller, targets))
