@@ -67,7 +67,7 @@ A domain's own dates are those of its submissions, of either kind, and the times
 - A submission, including a DELETE, is dated by the machine's clock, but never before its domain's last submission, and at least 1 ms after each of those sales. No other date counts.
 - "Now", for a check, a report, discrepancies and the refusal of a future sale, is the later of the clock and the publisher's own latest date.
 
-**A domain with a date ahead of the clock has to wait,** as after a fast clock is put right, since nobody may move a date back. While its submission would be dated over a minute ahead, its submissions and previews get 503 `clock_behind`, so it can't withdraw a seller. Other domains aren't held up.
+**A domain with a date ahead of the clock has to wait,** as after a fast clock is put right, since nobody may move a date back. While its submission would be dated over a minute ahead, its submissions and previews get 503 `clock_behind`, so it can't withdraw a seller. The message says when to try again. Other domains aren't held up.
 
 ## When a chain passes
 

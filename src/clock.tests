@@ -103,6 +103,25 @@ test "a sale keeps its verdict though its system withdraws by a slow clock" with
   })
 }
 
+test "a domain that has to wait is told when to try again" with scenarios {
+  with_market(admin => {
+    path = "/publishers/blog.example/list"
+    move_clock(day * 3)
+    ahead = effective_at(submit_list(admin, "blog", any_list))
+    move_clock(day * -3)
+
+    refusal = admin.delete(path)
+    expect refusal.text_at("message")
+      == "the clock is behind this domain's dates; try again at {ahead - 1m}"
+    expect preview(admin, "blog", "net").body == refusal.body
+
+    move_clock(ahead - 61s - clock())
+    expect admin.delete(path).body == refusal.body
+    wait(1s)
+    expect effective_at(admin.delete(path)) == ahead
+  })
+}
+
 table Setting | error: Duration {
   right       | 0s
   a_bit_slow  | -25s

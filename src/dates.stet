@@ -29,8 +29,14 @@ pub fn Dates.next_date(self, clock: Moment) -> Moment {
 
 // Dating a revision far ahead would leave a withdrawn seller authorized until then, without a word.
 pub fn Dates.check_clock(self, clock: Moment) {
-  if @next_date(clock) > clock + 1m {
-    fail error.unavailable("the clock is behind the data", code: "clock_behind")
+  next = @next_date(clock)
+  if next > clock + 1m {
+    fail error.with_public_reason(
+      error.unavailable(
+        "the clock is behind this domain's dates; try again at {next - 1m}",
+        code: "clock_behind",
+      )
+    )
   }
 }
 
