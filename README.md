@@ -103,7 +103,7 @@ Send the token from `/join` or `/login` as a bearer token. An error is `{"error"
 
 ¹ `?at=` picks a time. A page has `limit` sellers (100 by default, 200 at most), and its `next` goes in `?from=`.
 
-² These count the recorded sales that passed from `?first_day=` through `?last_day=`, in UTC, which by default are the last 30 days. In a preview, `open` is the volume whose chains would still pass today, and `affected` is the part that would then fail. `sellers` has each seller's loss, and `largest_offers` the 100 largest of the `offer_count` combinations of chain, region and format that are cut off.
+² These count the recorded sales that passed from `?first_day=` through `?last_day=`, in UTC, which by default are the 30 days up to the publisher's "now". In a preview, `open` is the volume whose chains would still pass today, and `affected` is the part that would then fail. `sellers` has each seller's loss, and `largest_offers` the 100 largest of the `offer_count` combinations of chain, region and format that are cut off.
 
 ## What's proved
 

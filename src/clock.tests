@@ -122,6 +122,33 @@ test "a domain that has to wait is told when to try again" with scenarios {
   })
 }
 
+test "a report's default days end with its own publisher's now" with scenarios {
+  with_market(admin => {
+    move_clock(day * 3)
+    expect record(admin, [sale_json("news", "a", "ssp", 1, clock())]).status() == 200
+    move_clock(day * -3)
+
+    stakes = admin.get("/publishers/news.example/stakes")
+    expect stakes.int_at("authorizations.0.affected.sales") == 1
+    for (name, today) in [("news", "2027-03-04"), ("blog", "2027-03-01")] {
+      expect admin.get("/publishers/{name}.example/stakes").text_at("last_day") == today
+    }
+  })
+}
+
+test "a system's date ahead doesn't move its publishers' now" with scenarios {
+  with_market(admin => {
+    expect record(admin, [sale_json("news", "a", "ssp", 1, clock())]).status() == 200
+    move_clock(day * 3)
+    expect admin.delete("/systems/ssp.example/declarations").status() == 200
+    move_clock(day * -3)
+
+    expect admin.post("/checks", offer_json("news", "ssp")).json_at("passed") == "true"
+    expect admin.get("/publishers/news.example/discrepancies").int_at("sellers.size") == 0
+    expect preview(admin, "news", "ssp").int_at("affected.sales") == 1
+  })
+}
+
 table Setting | error: Duration {
   right       | 0s
   a_bit_slow  | -25s

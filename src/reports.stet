@@ -18,12 +18,12 @@ import ./terms { Grant }
 // The days, in UTC, whose sales are counted. By default they're the 30 that end with today.
 pub data DaysQuery is http.Query { first_day: Date?, last_day: Date? }
 
-fn DaysQuery.days(self, clock: Moment) -> (Date, Date) {
+fn DaysQuery.days(self, now: Moment) -> (Date, Date) {
   claim if @first_day is some(first) and @last_day is some(last) {
     succeeds == (first <= last) and if succeeds { result == (first, last) }
   }
 
-  last = @last_day else time.date(clock)
+  last = @last_day else time.date(now)
   first = error.check_field("last_day", @first_day else last.plus_days(-29), "is too early")
   error.check(first <= last, "first_day is after last_day")
   (first, last)
@@ -73,9 +73,12 @@ spec fn Preview.is_exact(
 
 pub fn preview_list(viewer: Viewer, proposed: Reading, query: DaysQuery, clock: Moment) -> Preview {
   claim succeeds
-    == ((query.days(clock) succeeds)
+    == ((query.days(viewer.present(clock)) succeeds)
       and viewer.state.register.dates(viewer.domain).next_date(clock) <= clock + 1m)
-  claim if succeeds { (result.first_day, result.last_day) == query.days(clock) }
+  claim if succeeds {
+    (result.first_day, result.last_day) == query.days(viewer.present(clock))
+  }
+
   claim if succeeds {
     result.is_exact(viewer, clock, offer => not impact.is_granted(proposed.grants, offer))
   }
@@ -90,7 +93,7 @@ pub fn preview_list(viewer: Viewer, proposed: Reading, query: DaysQuery, clock: 
   }
 
   register = viewer.state.register
-  (first_day, last_day) = query.days(clock)
+  (first_day, last_day) = query.days(viewer.present(clock))
   current = register.grants(viewer.domain)
   traffic = viewer.volumes(first_day, last_day)
   found = impact.of_list(register, viewer.domain, proposed.grants, clock, traffic)
@@ -201,9 +204,12 @@ pub fn preview_withdrawal(
     result.is_exact(viewer, clock, offer => goes_through(offer, targets))
   }
 
-  claim if succeeds { (result.first_day, result.last_day) == query.days(clock) }
+  claim if succeeds {
+    (result.first_day, result.last_day) == query.days(viewer.present(clock))
+  }
+
   claim succeeds
-    == ((query.days(clock) succeeds)
+    == ((query.days(viewer.present(clock)) succeeds)
       and viewer.state.register.dates(viewer.domain).next_date(clock) <= clock + 1m
       and every target in targets {
         any grant: Grant {
@@ -251,12 +257,15 @@ spec fn Stakes.are_exact(self, viewer: Viewer, now: Moment) -> Bool {
 pub fn stakes(viewer: Viewer, query: DaysQuery, clock: Moment) -> Stakes {
   spec now = max(clock, viewer.state.register.dates(viewer.domain).latest())
 
-  claim succeeds == (query.days(clock) succeeds)
-  claim if succeeds { (result.first_day, result.last_day) == query.days(clock) }
+  claim succeeds == (query.days(viewer.present(clock)) succeeds)
+  claim if succeeds {
+    (result.first_day, result.last_day) == query.days(viewer.present(clock))
+  }
+
   claim if succeeds { result.are_exact(viewer, now) }
 
   register = viewer.state.register
-  (first_day, last_day) = query.days(clock)
+  (first_day, last_day) = query.days(viewer.present(clock))
   traffic = viewer.volumes(first_day, last_day)
   volumes = impact.stakes(register, viewer.present(clock), traffic)
 
