@@ -1,5 +1,6 @@
 // A list's preview is refused just as submitting it would be.
-import server/scenarios { Reply, TestClient }
+import server/scenarios { move_clock, Reply, StoredRow, TestClient }
+import server/scenarios_disk { disk_store_rows }
 import ./main
 import ./scenes { log_in, manager, server_settings, submit_list }
 
@@ -54,6 +55,56 @@ test "a preview of a list that would overfill the history is refused" with scena
       expect reply.status() == 409 and reply.text_at("error") == "history_full"
       expect reply.body == submit_list(news, "news", lines.join("\n")).body
       expect preview_list(client, lines[..999].join("\n")).status() == 200
+    }
+  })
+}
+
+type Part = comment | garbled | listed | new_seller | one_variant | most_variants | too_many_lines
+
+fn Part.text(self) -> Text {
+  match self {
+    :comment => "# hi"
+    :garbled => "<html>"
+    :listed => "ssp.example, 1, DIRECT"
+    :new_seller => "adx.example, 1, RESELLER"
+    :one_variant => regional_line(1_000)
+    :most_variants => List.filled_by(999, n => regional_line(n + 1)).join("\n")
+    :too_many_lines => "\n".repeat(20_001)
+  }
+}
+
+table Jump   | size: Duration {
+  no_jump    | 0s
+  a_bit_back | -25s
+  far_back   | -2m
+  far_ahead  | 5m
+}
+
+type Parts = List<Part> where it.size <= 3
+
+fn saved_register() -> List<List<StoredRow>> {
+  ["register.authorizations.rows", "register.own_dates"].map(name => disk_store_rows(name))
+}
+
+test "a preview is refused exactly as its list then is, and changes nothing" (
+  steps: [(Jump, Parts); 6],
+) with scenarios {
+  set_time_limit(120s)
+  with_publisher(news => {
+    for (jump, parts) in steps {
+      move_clock(jump.size)
+      (list, before) = (parts.map(part => part.text()).join("\n"), saved_register())
+      previewed = preview_list(news, list)
+      expect saved_register() == before and before.all(rows => not rows.is_empty())
+
+      submitted = submit_list(news, "news", list)
+      expect previewed.status() == submitted.status()
+      if submitted.status() == 200 {
+        expect previewed.int_at("would_start.size") == submitted.int_at("started")
+        expect previewed.int_at("would_end.size") == submitted.int_at("ended")
+      } else {
+        expect previewed.body == submitted.body
+      }
     }
   })
 }
