@@ -5,8 +5,7 @@
 2. **Does a garbled line keep the grant that it used to make?** Here it doesn't. A list replaces the one before, so that authorization ends, and the mended line starts a new one. Guessing could keep a grant that the publisher meant to narrow.
 3. **Is a line with changed limits the same authorization?** Here it's a new one, which starts at the instant when the old one ends.
 4. **Who speaks for a domain?** The service fetches nothing, so staff check that for themselves and appoint one account as the domain's manager.
-5. **Should a preview refuse a list that couldn't be submitted?** Here it doesn't. One with nothing readable is previewed as withdrawing everything, though submitting it gets 422 and changes nothing. Nor does a preview say that the history would be full.
-6. **Does a limit that has wrapped onto the next line belong to the line above?** Here it doesn't, even after a trailing `;`. It's reported as unreadable, and the line above is granted without it.
+5. **Does a limit that has wrapped onto the next line belong to the line above?** Here it doesn't, even after a trailing `;`. It's reported as unreadable, and the line above is granted without it.
 
 ## What must always hold
 1. A chain passes only if every handoff was authorized at the time of sale, and a chain that fails names its first bad link.
@@ -16,6 +15,7 @@
 5. No sale is counted twice, and a preview reports just the volume that the withdrawal would cut off, without withdrawing anything.
 6. Only a domain's manager changes its list or declarations, and only that manager and staff see its sales.
 7. A domain's submission is never delayed or refused because of another domain's submission, or a sale that doesn't name it.
+8. A manager's preview of a list, over good days, is refused exactly when submitting it would be, and changes nothing.
 
 ## Other rules
 - A list or a set of declarations with nothing readable in it, even an empty one, gets 422 and changes nothing. It's likelier to be an error page than a wish to withdraw everything, which is what DELETE is for.

@@ -105,6 +105,8 @@ Send the token from `/join` or `/login` as a bearer token. An error is `{"error"
 
 ² These count the recorded sales that passed from `?first_day=` through `?last_day=`, in UTC, which by default are the 30 days up to the publisher's "now". In a preview, `open` is the volume whose chains would still pass today, and `affected` is the part that would then fail. `sellers` has each seller's loss, and `largest_offers` the 100 largest of the `offer_count` combinations of chain, region and format that are cut off.
 
+A list's preview is refused wherever submitting it then would be, with the same status and body: 422 `nothing_readable`, even for an empty list, 409 `history_full`, 413 or 503 `clock_behind`. But staff may preview without being the manager.
+
 ## What's proved
 
 The proofs are of the functions that the routes call, and stop before a reply is written as JSON. They take the library's store and sign-in on trust.
@@ -124,7 +126,7 @@ The proofs are of the functions that the routes call, and stop before a reply is
 - A new sale is recorded with its verdict unless it's in its publisher's future. One that's sent again gets its first verdict, and adds no volume.
 - A preview's `open` counts exactly the publisher's recorded sales that passed on its days and whose chains still pass. Of those, `affected` counts the ones that go through a withdrawn seller, or have a link that the proposed list doesn't allow. A stake counts the ones with a link that only its authorization allows. Both the sales and the impressions are exact.
 - Those figures rest on one fact that's only tested: that the store's walk from one day to another takes just that publisher's rows for those days.
-- Apart from access and the limits on size, a preview is refused only for bad days, a clock that's behind, or a withdrawal of a seller who isn't listed.
+- Apart from access and the limits on size, a withdrawal's preview is refused only for bad days, a clock that's behind, or a seller who isn't listed. Once a list has been read and has a grant, its preview is refused exactly if the days are bad or the function that submits it would refuse it, for the clock or the quota on history.
 - Whoever is neither staff nor the publisher's manager is refused its sales, previews and stakes, in the same way whatever has been sold. The compiler rejects a route that reads sales without that check, except for `POST /sales`, which is for staff.
 - What's read about a domain is only sent to someone who is still staff, or its manager, once the read has finished. A read that ends in a refusal, such as a 404, is followed by the same check.
 
@@ -136,6 +138,7 @@ The proofs are of the functions that the routes call, and stop before a reply is
 - that each route passes on the right caller, inputs and time, and replies with the result, including `effective_at`. A plain model in src/model.tests is compared with the server's verdicts and previews, and one in src/date_model.tests with its dates under a wrong clock
 - that the routes which don't read sales check their caller, and that a recorded sale can be looked up by its id
 - that what a manager is shown about their own domain doesn't depend on another publisher's sales. NOTES.md has the one exception
+- when a history is full, and that a list's preview and its submission get the same refusal, including the 422
 - what an entry of a sellers.json file means, and that limits mean the same in any order
 - the reason given for an unreadable line or a bad link, discrepancies, and the pages of history
 - a report's default days, which authorizations the stakes list, and a preview's fields other than `open` and `affected`

@@ -1,6 +1,6 @@
 // The routes that show what a withdrawal would cut off. None of them changes anything.
 import json { Json }
-import server/http { Request, SignedIn }
+import server/http { Request, Response, SignedIn }
 import server/verbs { Verbs }
 import ./access
 import ./list_routes
@@ -31,12 +31,16 @@ fn preview_list(
   domain: Domain,
   query: DaysQuery,
   body: http.Body,
-) -> Preview {
+) -> Response {
   // The read checks this too. Here it keeps a stranger's list from being parsed.
   access.permit_viewing(database.state(), caller, domain)
-  (proposed, clock) = (list_routes.read_upload(request, body), Clock.now())
-  access.read_domain(request, caller, domain, viewer => {
-    reports.preview_list(viewer, proposed, query, clock)
+  list_routes.with_upload(request, body, proposed => {
+    clock = Clock.now()
+    preview = access.read_domain(request, caller, domain, viewer => {
+      reports.preview_list(viewer, proposed, query, clock)
+    })
+
+    http.json_of(200, preview)
   })
 }
 

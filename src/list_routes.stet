@@ -1,4 +1,5 @@
 // The routes by which a publisher submits its list, and reads the authorizations that came of it.
+import error
 import format
 import json { Json }
 import server/http { Request, Response, SignedIn }
@@ -22,20 +23,26 @@ pub fn add_routes(edit router: http.Router<Text>) {
   router.read("GET /publishers/:domain/discrepancies", compare)
 }
 
-pub fn read_upload(request: Request, body: http.Body) -> Reading {
-  request.compute(() => {
+// Lets `respond` answer for the list in the body, unless it's too long or has nothing readable.
+pub fn with_upload(
+  request: Request,
+  body: http.Body,
+  respond: fn(Reading) -> Response fails error.Error,
+) -> Response {
+  reading = request.compute(() => {
     lines = ads_txt.split_lines(body.bytes)
     publishing.check_entry_count(lines.size)
     ads_txt.read_list(lines)
   })
+
+  if reading.grants.is_empty() { return publishing.nothing_readable(reading.unreadable) }
+  respond(reading)
 }
 
 fn submit(caller: SignedIn<Text>, request: Request, domain: Domain, body: http.Body) -> Response {
   // The change checks this too. Here it keeps a stranger's list from being parsed.
   access.permit_publishing(database.state(), caller.id, domain)
-  reading = read_upload(request, body)
-  if reading.grants.is_empty() { return publishing.nothing_readable(reading.unreadable) }
-  save(caller, request, domain, reading)
+  with_upload(request, body, reading => save(caller, request, domain, reading))
 }
 
 fn withdraw_all(caller: SignedIn<Text>, request: Request, domain: Domain) -> Response {
@@ -46,8 +53,7 @@ fn save(caller: SignedIn<Text>, request: Request, domain: Domain, reading: Readi
   database.write(request, caller, (state, tx) => {
     access.permit_publishing(state, tx.user_id, domain)
     before = state.register.authorizations.standing(domain)
-    state.register.publish_list(domain, reading.grants, dates.read_clock())
-    publishing.check_quota(state.register.authorizations, domain)
+    publishing.submit_list(edit state.register, domain, reading.grants, dates.read_clock())
     after = state.register.authorizations.standing(domain)
     effective_at = state.register.dates(domain).revised
     http.json_of(200, publishing.receipt(before, after, effective_at, reading.unreadable))

@@ -510,8 +510,14 @@ fn compare_previews(
       == volume_json(open.filter(sold => sold.deal.is_resold))
   }
 
-  list = proposed.map(line => line.text).join("\n")
-  reply = admin.post("/publishers/{site.name}.example/previews/list{query}", list, :text)
+  path = "/publishers/{site.name}.example/previews/list{query}"
+  var list = proposed.map(line => line.text).join("\n")
+  if proposed.all(line => line is :garbled) {
+    expect admin.post(path, list, :text).status() == 422
+    list += "\nnet.example, 1, DIRECT"  // No deal goes through it.
+  }
+
+  reply = admin.post(path, list, :text)
   cut_off = open.filter(sold => expected.bad_link(sold.deal, proposed, now) is not none)
   expect reply.json_at("affected") == volume_json(cut_off)
 

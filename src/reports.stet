@@ -14,6 +14,7 @@ import ./ledger { Measure, Period, Volume }
 import ./names { AccountId, Domain, Seller }
 import ./register { Register }
 import ./terms { Grant }
+import ./publishing
 
 // The days, in UTC, whose sales are counted. By default they're the 30 that end with today.
 pub data DaysQuery is http.Query { first_day: Date?, last_day: Date? }
@@ -72,6 +73,24 @@ spec fn Preview.is_exact(
 }
 
 pub fn preview_list(viewer: Viewer, proposed: Reading, query: DaysQuery, clock: Moment) -> Preview {
+  claim succeeds
+    == ((query.days(viewer.present(clock)) succeeds)
+      and (publishing.try_list(
+        viewer.state.register, viewer.domain, proposed.grants, clock,
+      ) succeeds))
+  claim if succeeds {
+    (result.first_day, result.last_day) == query.days(viewer.present(clock))
+  }
+
+  claim if succeeds {
+    result.is_exact(viewer, clock, offer => not impact.is_granted(proposed.grants, offer))
+  }
+
+  publishing.try_list(viewer.state.register, viewer.domain, proposed.grants, clock)
+  preview(viewer, proposed, query, clock)
+}
+
+fn preview(viewer: Viewer, proposed: Reading, query: DaysQuery, clock: Moment) -> Preview {
   claim succeeds
     == ((query.days(viewer.present(clock)) succeeds)
       and viewer.state.register.dates(viewer.domain).next_date(clock) <= clock + 1m)
@@ -230,7 +249,7 @@ pub fn preview_withdrawal(
     withdrawal_cuts_its_chains(register, targets, grants, offer, now)
   }
 
-  preview_list(viewer, Reading { grants }, query, clock)
+  preview(viewer, Reading { grants }, query, clock)
 }
 
 pub data Stake is Json { grant: Flat<Grant>, affected: Volume }
