@@ -144,4 +144,4 @@ The proofs are of the functions that the routes call, and stop before a reply is
 - a report's default days, which authorizations the stakes list, and a preview's fields other than `open` and `affected`
 - races, crashes and disk faults
 
-test/largest.stet runs the largest inputs through the built server, dismisses a manager and a member of staff in the middle of a preview, and withdraws a list that has the largest history.
+test/largest.stet runs the largest inputs through the built server, dismisses a manager and a member of staff in the middle of a preview, and previews and withdraws a list that has the largest history.

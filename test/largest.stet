@@ -1,5 +1,6 @@
 // Sends the built server the largest list, declarations and batch of sales that it takes, kills it,
-// and checks its reports afterward. Then it withdraws a list that has the largest history.
+// and checks its reports afterward. Then it previews and withdraws a list that has the largest
+// history.
 import exec
 import json
 import settings
@@ -138,6 +139,15 @@ fn fill_history(api: web.Client, path: Url) {
   }
 }
 
+fn check_full_previews(api: web.Client, path: Url) {
+  standing = "ssp.example, 0, DIRECT; resale=0; regions={every_region()}"
+  for (list, status) in [(standing, 200), (Text("adx.example, 1, DIRECT"), 409)] {
+    request = web.Request { method: "POST", body: :bytes("text/plain", list.bytes) }
+    :response(reply) = api.send(path, request) else panic("the preview got no reply")
+    check("the status of a preview on a full history", reply.status, status)
+  }
+}
+
 fn main() {
   url = settings.url("URL") else panic("URL isn't set")
   var api = web.Client { site: web.site(url) }, server = start()
@@ -191,6 +201,7 @@ fn main() {
   dismiss_during_preview(api, url, :staff, lines.join("\n"), batch_size + 1, sold_at)
 
   fill_history(api, "/publishers/full.example/list")
+  check_full_previews(api, "/publishers/full.example/previews/list")
   withdrawn = send(api, "DELETE", "/publishers/full.example/list", "").json()
   check("withdrawn from a full history", withdrawn.at("ended").int(), 95 + 5_000)
 
