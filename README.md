@@ -9,6 +9,8 @@ An HTTP service for an ad exchange. It turns publishers' lists into dated author
 
 It listens on 127.0.0.1:8080 and keeps its data in data/. `HOST`, `PORT` and `DATA` change those, and `HOSTS` lists the names that it answers to.
 
+If the admin's account is deleted, restart the server with a new `ADMIN_NAME`, and an `ADMIN_PASSWORD`. The name can't be a member's, or one that `ADMIN_NAME` has had before, since each is used only once. The data stays, but any domain that the old admin managed needs a new manager.
+
 In this tour the admin manages both domains. Usually each partner joins with an account of their own.
 
 ```sh

@@ -37,6 +37,23 @@ test "the admin takes on staff, and lets them go" with scenarios {
   })
 }
 
+test "only a new ADMIN_NAME brings back an admin whose account was deleted" with scenarios {
+  with_server(() => {
+    (admin, ops) = (log_in("admin"), sign_up("ops"))
+    path = "/members/{ops.id}/staff"
+    expect admin.put(path, `{"is_staff":true}`).status() == 204
+    expect admin.delete("/me").status() == 204
+
+    kill()
+    start([])
+    expect anonymous().post("/login", "name=admin&password=admin+password", :form).status() == 401
+
+    kill()
+    start(["ADMIN_NAME=chief", "ADMIN_PASSWORD=chief password"])
+    expect log_in("chief").put(path, `{"is_staff":false}`).status() == 204
+  })
+}
+
 test "a manager who is dismissed or replaced is shut out, and the list stays" with scenarios {
   with_server(() => {
     staff = log_in("admin")
