@@ -1,11 +1,7 @@
 # Notes
 
 ## Open questions about the spec
-1. **Does a seller's declaration decide a chain?** The spec only says that lists are compared with declarations. Here a link also fails unless its system declared that the account belongs to the party before it. Nothing else ties one link to the next, so otherwise any two listed sellers could be joined.
-2. **Does a garbled line keep the grant that it used to make?** Here it doesn't. A list replaces the one before, so that authorization ends, and the mended line starts a new one. Guessing could keep a grant that the publisher meant to narrow.
-3. **Is a line with changed limits the same authorization?** Here it's a new one, which starts at the instant when the old one ends.
-4. **Who speaks for a domain?** The service fetches nothing, so staff check that for themselves and appoint one account as the domain's manager.
-5. **Does a limit that has wrapped onto the next line belong to the line above?** Here it doesn't, even after a trailing `;`. It's reported as unreadable, and the line above is granted without it.
+None.
 
 ## What must always hold
 1. A chain passes only if every handoff was authorized at the time of sale, and a chain that fails names its first bad link.
@@ -18,6 +14,11 @@
 8. A manager's preview of a list, over good days, is refused exactly when submitting it would be, and changes nothing.
 
 ## Other rules
+- Declarations help decide a chain: a link fails unless its system declared that the account belongs to the party before it.
+- A garbled line ends the grant that it used to make, and the mended line starts a new one.
+- A line with changed limits is a new authorization, which starts at the instant when the old one ends.
+- Each line stands alone, even after a trailing `;`.
+- Staff appoint each domain's manager. The service fetches nothing, so they check who speaks for a domain themselves.
 - A list or a set of declarations with nothing readable in it, even an empty one, gets 422 and changes nothing. It's likelier to be an error page than a wish to withdraw everything, which is what DELETE is for.
 - A line with an unknown, repeated or empty limit is unreadable as a whole.
 - A list is read once, when it's submitted. A line that an earlier release couldn't read grants nothing until it's submitted again.

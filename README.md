@@ -53,6 +53,8 @@ A list is an ads.txt file, whose lines may end with limits:
 | `formats=banner,video` | Only these of `banner`, `video`, `audio` and `native` |
 | `resale=1` | At most this many more sellers after this one. `no` is 0 |
 
+**Keep a line's limits on that line.** One that wraps onto the next is reported as unreadable, and the line above is granted without it, even after a trailing `;`.
+
 A certificate id is no part of an authorization, so adding or changing one keeps the start date. It's readable if it's either of these:
 
 - Eight or more hexadecimal digits and dashes.

@@ -83,6 +83,13 @@ test "a certificate id that may be a misplaced limit is reported, and grants not
     == Reading { unreadable: [UnreadableLine { line: 2, reason: :bad_certificate }] }
 }
 
+test "a limit that wraps is reported, and the line above is granted without it" {
+  expect read_text("ssp.example, Pub-1, DIRECT;\nregions=US") == Reading {
+    grants: Set.of([Grant { seller, terms: Terms { relationship: :direct } }]),
+    unreadable: [UnreadableLine { line: 2, reason: :missing_field }],
+  }
+}
+
 test "lines are numbered from 1, whatever ends them" {
   reading = read_text("x\r\n\r\nx\rssp.example, 1, DIRECT\n\nx\n")
   expect reading.unreadable.map(it => it.line) == [1, 3, 6] and reading.grants.size == 1
