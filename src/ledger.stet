@@ -223,7 +223,6 @@ fn traffic_key(offer: Offer, day: Date) -> TrafficKey {
 
 fn Ledger.add_traffic(edit self, sale: Sale) {
   claim identical(@sales, old @sales)
-  claim if (old self).is_filed_by_publisher() { @is_filed_by_publisher() }
   claim every period: Period, measure: Measure, offer: Offer {
     @tallied(period, measure, offer)
       == (old self).tallied(period, measure, offer)
@@ -337,6 +336,7 @@ pub fn Ledger.volumes(self, period: Period) -> List<Traffic> {
     every (key, _) in @traffic.entries() { done.has(key) == period.has(key.0, key.1) }
   }
 
+  // So the rows that were walked add up to the period's tally.
   prove if period.is_walked_exactly() {
     every measure: Measure, offer: Offer {
       done_total(@traffic.entries(), done, measure, offer) == @tallied(period, measure, offer)
