@@ -86,6 +86,15 @@ pub fn preview_list(viewer: Viewer, proposed: Reading, query: DaysQuery, clock: 
     result.is_exact(viewer, clock, offer => not impact.is_granted(proposed.grants, offer))
   }
 
+  claim if succeeds {
+    every grant: Grant {
+      result.would_end.has(grant)
+          == (viewer.state.register.lists(viewer.domain, grant) and not proposed.grants.has(grant))
+        and result.would_start.has(grant)
+          == (proposed.grants.has(grant) and not viewer.state.register.lists(viewer.domain, grant))
+    }
+  }
+
   publishing.try_list(viewer.state.register, viewer.domain, proposed.grants, clock)
   preview(viewer, proposed, query, clock)
 }
@@ -100,15 +109,6 @@ fn preview(viewer: Viewer, proposed: Reading, query: DaysQuery, clock: Moment) -
 
   claim if succeeds {
     result.is_exact(viewer, clock, offer => not impact.is_granted(proposed.grants, offer))
-  }
-
-  claim if succeeds {
-    every grant: Grant {
-      result.would_end.has(grant)
-          == (viewer.state.register.lists(viewer.domain, grant) and not proposed.grants.has(grant))
-        and result.would_start.has(grant)
-          == (proposed.grants.has(grant) and not viewer.state.register.lists(viewer.domain, grant))
-    }
   }
 
   register = viewer.state.register
