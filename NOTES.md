@@ -37,4 +37,4 @@ None.
 - A domain's list, declarations and sales stay when its manager is dismissed or leaves.
 - Sizes: a submission or a batch may have 4 MiB, a submission 20,000 lines or entries, a batch 500 sales, a chain 20 sellers, and a sale 1 to 1,000,000,000 impressions.
 - A domain may have 100,000 authorizations over its lifetime, 1,000 of them for one seller, and as many declarations. Past that, a submission that adds any gets 409, but one that only withdraws still works.
-- A report gets 507 if its days have more distinct offers than fit in 1 GiB, which is roughly a million. Ask for fewer days.
+- A report gets 507 if its days have more distinct offers than fit in 1 GiB, which is roughly a million. That goes even for a preview of a list that could be submitted. Ask for fewer days.
