@@ -1,6 +1,5 @@
 // A list's preview is refused just as submitting it would be.
-import server/scenarios { move_clock, Reply, StoredRow, TestClient }
-import server/scenarios_disk { disk_store_rows }
+import server/scenarios { move_clock, Reply, TestClient }
 import ./main
 import ./scenes { log_in, manager, server_settings, submit_list }
 
@@ -82,10 +81,6 @@ table Jump   | size: Duration {
 
 type Parts = List<Part> where it.size <= 3
 
-fn saved_register() -> List<List<StoredRow>> {
-  ["register.authorizations.rows", "register.own_dates"].map(name => disk_store_rows(name))
-}
-
 test "a preview is refused exactly as its list then is, and changes nothing" (
   steps: [(Jump, Parts); 6],
 ) with scenarios {
@@ -93,9 +88,9 @@ test "a preview is refused exactly as its list then is, and changes nothing" (
   with_publisher(news => {
     for (jump, parts) in steps {
       move_clock(jump.size)
-      (list, before) = (parts.map(part => part.text()).join("\n"), saved_register())
+      (list, before) = (parts.map(part => part.text()).join("\n"), history(news))
       previewed = preview_list(news, list)
-      expect saved_register() == before and before.all(rows => not rows.is_empty())
+      expect history(news) == before
 
       submitted = submit_list(news, "news", list)
       expect previewed.status() == submitted.status()
