@@ -5,25 +5,28 @@ None.
 
 ## What must always hold
 1. A chain passes only if every handoff was authorized at the time of sale, and a chain that fails names its first bad link.
-2. Reordering or repeating lines never changes an authorization's start date.
-3. An unreadable line is reported by number and never treated as a new grant.
-4. The past is never rewritten: no later list or declaration changes the verdict on a recorded sale, whatever the clock does, and nobody moves a date back.
-5. No sale is counted twice, and a preview reports just the volume that the withdrawal would cut off, without withdrawing anything.
+2. Reordering or repeating lines never changes an authorization's start date, or an affiliation or its start date.
+3. An unreadable line is reported by number and never treated as a new grant or affiliation.
+4. The past is never rewritten: no later list, affiliation or declaration changes the verdict on a recorded sale, whatever the clock does, and nobody moves a date back.
+5. No sale is counted twice, and a preview or a stake reports exactly the open volume that would fail after its change, without changing anything.
 6. Only a domain's manager changes its list or declarations, and only that manager and staff see its sales.
 7. A domain's submission is never delayed or refused because of another domain's submission, or a sale that doesn't name it.
 8. A manager's preview of a list, over good days, is refused exactly when submitting it would be, and changes nothing.
+9. An affiliation never lets through a seller whom the list leaves out, or a sale beyond its line's regions, formats or resale.
+10. Being named as an affiliate gives a domain no access, and moves none of its dates.
 
 ## Other rules
-- Declarations help decide a chain: a link fails unless its system declared that the account belongs to the party before it.
-- A garbled line ends the grant that it used to make, and the mended line starts a new one.
+- Declarations help decide a chain: a link fails unless its system declared that the account belongs to the party before it. For the first link, the publisher's owner or a sales house for the sale's region will do too.
+- A garbled line ends the grant or affiliation that it used to make, and the mended line starts a new one.
 - A line with changed limits is a new authorization, which starts at the instant when the old one ends.
-- Each line stands alone, even after a trailing `;`.
+- Each line stands alone, even after a trailing `;`, except that lines which name different owners are all unreadable. An affiliation takes no `;` at all.
 - Staff appoint each domain's manager. The service fetches nothing, so they check who speaks for a domain themselves.
 - A list or a set of declarations with nothing readable in it, even an empty one, gets 422 and changes nothing. It's likelier to be an error page than a wish to withdraw everything, which is what DELETE is for.
 - A line with an unknown, repeated or empty limit is unreadable as a whole.
-- A list is read once, when it's submitted. A line that an earlier release couldn't read grants nothing until it's submitted again.
+- A list is read once, when it's submitted. A line that an earlier release couldn't read, or ignored as it did `OWNERDOMAIN=` and `MANAGERDOMAIN=`, counts for nothing until it's submitted again.
 - Lines for the same seller are alternatives. A narrow one doesn't restrict a wide one.
-- A subdomain is a separate publisher. `SUBDOMAIN=` and `OWNERDOMAIN=` grant nothing, but a system may declare one account for several domains.
+- A subdomain is a separate publisher. `SUBDOMAIN=` grants nothing, but a system may declare one account for several domains.
+- One domain may be both the owner and a sales house, and a publisher may name itself as either. Each is an affiliation of its own, as is each country of a sales house.
 - A declaration with no domain, such as a confidential one, is reported as unreadable and confirms nothing.
 - A publisher's discrepancies show what's declared for any account that it lists, since sellers.json files are public.
 - An authorization holds from its `since` up to, but not at, its `until`. Nothing can be backdated, so a sale from before the publisher's first list fails.
@@ -33,8 +36,8 @@ None.
 - Submissions may share a date, and then a domain's last one holds. What only an earlier one said shows in the history with `since` equal to `until`.
 - A sale's id is unique within its publisher, and a different sale under the same id gets 409. If one sale is refused, none of its batch is recorded. A sale whose chain fails is recorded, but isn't volume.
 - A sale's id has 1 to 128 bytes. It gets 400 if no path could name it, because it has a control character, has just `.` or `..` as a part when it's split at `/`, `\` and `;`, or is a lone U+FFFD.
-- A preview of a withdrawal that names a seller who isn't listed gets 400, so that a typo doesn't look harmless.
+- A preview of a withdrawal that names a seller who isn't listed, or an affiliate with no standing affiliation, gets 400 `not_listed`, so that a typo doesn't look harmless. A null in an entry counts as left out.
 - A domain's list, declarations and sales stay when its manager is dismissed or leaves.
 - Sizes: a submission or a batch may have 4 MiB, a submission 20,000 lines or entries, a batch 500 sales, a chain 20 sellers, and a sale 1 to 1,000,000,000 impressions.
-- A domain may have 100,000 authorizations over its lifetime, 1,000 of them for one seller, and as many declarations. Past that, a submission that adds any gets 409, but one that only withdraws still works.
+- A domain may have 100,000 authorizations over its lifetime, 1,000 of them for one seller, and as many declarations. It may have 1,000 affiliations besides. Past that, a submission that adds any gets 409, but one that only withdraws still works.
 - A report gets 507 if its days have more distinct offers than fit in 1 GiB, which is roughly a million. That goes even for a preview of a list that could be submitted. Ask for fewer days.
