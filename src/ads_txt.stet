@@ -2,14 +2,15 @@
 //
 //     ssp.example, 1234, DIRECT, f08c47fec0942fa0; regions=US,CA; formats=video; resale=1
 //
-// Each line is read by itself, so that their order can't matter. A line is unreadable if any part
-// of it is, because skipping a misspelled limit would grant more than the publisher meant.
+// Each line is read by itself, and owners that conflict are all dropped, so that the order of lines
+// can't matter. A line is unreadable if any part of it is, because skipping a misspelled limit
+// would grant more than the publisher meant.
 part list_grammar
 
 import json { Json }
 import unicode
 import ./names { AccountId, Domain, Format, Region, Seller }
-import ./terms { Grant, Regions, Relationship, Terms }
+import ./terms { Affiliation, Grant, Listing, Regions, Relationship, Role, Terms }
 
 pub type Flaw =
   | missing_field
@@ -23,10 +24,12 @@ pub type Flaw =
   | bad_regions
   | bad_formats
   | bad_resale
+  | bad_affiliation
+  | conflicting_owner
 
 pub data UnreadableLine is Json { line: Int, reason: Flaw }
 
-pub data Reading { grants: Set<Grant> = Set(), unreadable: List<UnreadableLine> = [] }
+pub data Reading { listing: Listing = Listing {}, unreadable: List<UnreadableLine> = [] }
 
 const line_breaks = ascii_set("\r\n")
 
@@ -52,25 +55,43 @@ pub fn split_lines(bytes: [u8]) -> List<Text> {
 pub fn read_list(lines: [Text]) -> Reading {
   // The grants are those of the readable lines, wherever and however often each one stands.
   claim every grant: Grant {
-    result.grants.has(grant) == any line in lines { read_line(line) == :grant(grant) }
+    result.listing.grants.has(grant) == any line in lines { read_line(line) == :grant(grant) }
+  }
+
+  // So are the affiliations.
+  claim every named: Affiliation {
+    result.listing.affiliations.has(named)
+      == (is_named_in(lines, named) and not is_disputed(lines, named))
+  }
+
+  // A site never gets two owners.
+  claim every one in result.listing.affiliations {
+    every other in result.listing.affiliations {
+      if one.role is :owner and other.role is :owner { one == other }
+    }
   }
 
   // Each unreadable line is reported by its number, and no other is.
   claim every index, line in lines {
-    if read_line(line) is :unreadable(reason) {
+    if read_line(line).flaw_among(lines) is some(reason) {
       any report in result.unreadable { report.line == index + 1 and report.reason == reason }
     }
   }
 
   claim every report in result.unreadable {
     1 <= report.line <= lines.size
-      and read_line(lines[report.line - 1]) == :unreadable(report.reason)
+      and read_line(lines[report.line - 1]).flaw_among(lines) == report.reason
   }
 
+  parsed = lines.map(line => read_line(line))
+  has_rival_owners = owners_differ(parsed)
   var reading = Reading {}
-  for index, line in lines {
-    match read_line(line) {
-      :grant(grant) => reading.grants.add(grant)
+  for index, line in parsed {
+    match line {
+      :grant(grant) => reading.listing.grants.add(grant)
+      :affiliation(named) if named.role is :owner and has_rival_owners =>
+        reading.unreadable.push(UnreadableLine { line: index + 1, reason: :conflicting_owner })
+      :affiliation(named) => reading.listing.affiliations.add(named)
       :unreadable(reason) => reading.unreadable.push(UnreadableLine { line: index + 1, reason })
       :remark => {}
     }
@@ -84,32 +105,69 @@ pub proof fn order_and_repeats_are_ignored(first: [Text], second: [Text]) {
   require every line in second { first.has(line) }
 
   claim if read_list(first) returns one and read_list(second) returns other {
-    one.grants == other.grants
+    one.listing == other.listing
   }
 }
 
-type Line = grant(Grant) | unreadable(Flaw) | remark
+type Line = grant(Grant) | affiliation(Affiliation) | unreadable(Flaw) | remark
+
+spec fn Line.flaw_among(self, lines: [Text]) -> Flaw? {
+  match self {
+    :unreadable(flaw) => flaw
+    :affiliation(named) if is_disputed(lines, named) => :conflicting_owner
+    else => none
+  }
+}
+
+fn Line.owner(self) -> Domain? {
+  if self is :affiliation(named) and named.role is :owner { named.domain } else { none }
+}
+
+fn owners_differ(lines: [Line]) -> Bool {
+  owners = lines.filter_map(line => line.owner())
+  owners.any(owner => owner != owners[0])
+}
 
 fn read_line(line: Str) -> Line {
   claim (result is :remark) == is_remark(content_of(line))
-  claim (result is :grant(_)) == (not is_remark(content_of(line)) and is_readable(content_of(line)))
+  claim (result is :grant(_)) == (is_for_seller(content_of(line)) and is_readable(content_of(line)))
   claim if result is :grant(grant) { says(content_of(line), grant) }
+  claim every named: Affiliation {
+    (result == :affiliation(named)) == affiliates(content_of(line), named)
+  }
 
   // Any line may have a byte order mark, as when files are joined or their lines are sorted.
   content = unicode.trim(line.trim_prefix("\u{feff}").cut('#').0)
-  if content.is_empty() or is_variable(content) { return :remark }
+  if content.is_empty() or is_ignored_variable(content) { return :remark }
+
+  (name, after_sign) = content.cut('=')
+  if after_sign is some(value) and role_set_by(keyword(name)) is some(role) {
+    return :affiliation(read_affiliation(role, value) else return :unreadable(:bad_affiliation))
+  }
 
   :grant(read_grant(content) catch flaw { return :unreadable(flaw) })
 }
 
-// The variables of ads.txt, which grant nothing. Any other, such as a stray limit, is reported.
-const variables: List<Text> = [
-  "contact", "subdomain", "ownerdomain", "managerdomain", "inventorypartnerdomain",
-]
+table role_set_by(variable: Str) -> Role? {
+  "ownerdomain"   => :owner
+  "managerdomain" => :sales_house
+  else            => none
+}
 
-fn is_variable(content: Str) -> Bool {
+fn read_affiliation(role: Role, value: Str) -> Affiliation? {
+  (name, after_comma) = value.cut(',')
+  domain = try Domain.read(unicode.trim(name))
+  country = after_comma else return Affiliation { role, domain }
+  if role is :owner { return none }
+  Affiliation { role, domain, region: try Region.read(unicode.trim(country)) }
+}
+
+// The rest of the variables of ads.txt do nothing. Any other, such as a stray limit, is reported.
+const ignored_variables: List<Text> = ["contact", "subdomain", "inventorypartnerdomain"]
+
+fn is_ignored_variable(content: Str) -> Bool {
   (name, value) = content.cut('=')
-  value is not none and variables.has(keyword(name))
+  value is not none and ignored_variables.has(keyword(name))
 }
 
 fn keyword(text: Str) -> Text { unicode.trim(text).lower_ascii() }

@@ -1,6 +1,12 @@
+import ./samples { owner, sales_house }
+
 fn read_text(text: Str) -> Reading { read_list(split_lines(text.bytes)) }
 
 const seller = Seller { system: Domain("ssp.example"), account: AccountId("Pub-1") }
+
+const just_direct = Listing {
+  grants: Set.of([Grant { seller, terms: Terms { relationship: :direct } }]),
+}
 
 test "untidy spellings of a line are one grant" {
   line = each(
@@ -8,8 +14,7 @@ test "untidy spellings of a line are one grant" {
     "SSP.Example.,Pub-1,direct,",
     "\u{feff}\tssp.example\u{a0},  Pub-1 , Direct , f08c47fec0942fa0 ; # our main seller",
   )
-  expect read_text(line)
-    == Reading { grants: Set.of([Grant { seller, terms: Terms { relationship: :direct } }]) }
+  expect read_text(line) == Reading { listing: just_direct }
 }
 
 test "limits mean the same in any order, case or spacing" {
@@ -85,26 +90,26 @@ test "a certificate id that may be a misplaced limit is reported, and grants not
 
 test "a limit that wraps is reported, and the line above is granted without it" {
   expect read_text("ssp.example, Pub-1, DIRECT;\nregions=US") == Reading {
-    grants: Set.of([Grant { seller, terms: Terms { relationship: :direct } }]),
+    listing: just_direct,
     unreadable: [UnreadableLine { line: 2, reason: :missing_field }],
   }
 }
 
 test "lines are numbered from 1, whatever ends them" {
   reading = read_text("x\r\n\r\nx\rssp.example, 1, DIRECT\n\nx\n")
-  expect reading.unreadable.map(it => it.line) == [1, 3, 6] and reading.grants.size == 1
+  expect reading.unreadable.map(it => it.line) == [1, 3, 6] and reading.listing.grants.size == 1
 }
 
 test "bytes that aren't UTF-8 spoil only their own line, and not from a comment" {
   bytes = concat(["a.example, 1, DIRECT # caf", [0xe9], "\nb.example, 1", [0xe9], ", DIRECT"])
   reading = read_list(split_lines(bytes))
-  expect reading.grants.size == 1
+  expect reading.listing.grants.size == 1
   expect reading.unreadable == [UnreadableLine { line: 2, reason: :bad_account }]
 }
 
 test "whatever follows a limit, the line never grants more" (tail: List<u8>) {
   bytes = concat(["ssp.example, Pub-1, DIRECT; resale=0;", tail])
-  for grant in read_list(split_lines(bytes)[..1]).grants {
+  for grant in read_list(split_lines(bytes)[..1]).listing.grants {
     expect grant.seller == seller and grant.terms.resale == 0
   }
 }
@@ -136,9 +141,10 @@ fn Written.line(self, account: Int) -> Text {
 
 test "each line allows just what was written on it, or is reported" (lines: List<Written>) {
   reading = read_text(List.filled_by(lines.size, index => lines[index].line(index)).join(""))
-  expect reading.grants.size + reading.unreadable.size == lines.size
+  expect reading.listing.grants.size + reading.unreadable.size == lines.size
   for index, written in lines {
-    found = reading.grants.keys().first_where(grant => grant.seller.account == AccountId("{index}"))
+    found = reading.listing.grants.keys()
+      .first_where(grant => grant.seller.account == AccountId("{index}"))
     expect (found is none) == written.is_garbled
     expect reading.unreadable.any(report => report.line == index + 1) == written.is_garbled
 
@@ -156,4 +162,54 @@ test "each line allows just what was written on it, or is reported" (lines: List
         == (written.formats.is_empty() or written.formats.has(format))
     }
   }
+}
+
+test "untidy spellings of an affiliation are one, and an owner doesn't conflict with itself" {
+  lines = [
+    "OWNERDOMAIN=group.example",
+    "\u{feff} ownerdomain\u{a0}=\tGroup.Example. # ours, since=2020",
+    "MANAGERDOMAIN=house.example,FR",
+    "ManagerDomain = HOUSE.example.\u{a0}, fr #,DE",
+    "MANAGERDOMAIN=house.example",
+    "MANAGERDOMAIN=group.example",
+  ]
+  named = [owner("group"), sales_house("house", "FR"), sales_house("house"), sales_house("group")]
+  expect read_text(lines.join("\n")) == Reading { listing: Listing { affiliations: Set.of(named) } }
+}
+
+test "any other value is reported, and doesn't dispute the owner" {
+  line = each(
+    "OWNERDOMAIN=",
+    "OWNERDOMAIN= # rival.example",
+    "OWNERDOMAIN=rival",
+    "OWNERDOMAIN=rival.example,",
+    "OWNERDOMAIN=rival.example;",
+    "OWNERDOMAIN==rival.example",
+    "OWNERDOMAIN=https://rival.example",
+    "OWNERDOMAIN=ssp.example, 1, DIRECT",
+    "MANAGERDOMAIN=,FR",
+    "MANAGERDOMAIN=house.example FR",
+    "MANAGERDOMAIN=house.example,UK",
+    "MANAGERDOMAIN=house.example,FR,",
+    "MANAGERDOMAIN=house.example,FR DE",
+  )
+  expect read_text("OWNERDOMAIN=group.example\n{line}") == Reading {
+    listing: Listing { affiliations: Set.of([owner("group")]) },
+    unreadable: [UnreadableLine { line: 2, reason: :bad_affiliation }],
+  }
+}
+
+test "if owners differ, each of their lines is reported in its place" {
+  lines = [
+    "OWNERDOMAIN=group.example",
+    "OWNERDOMAIN",
+    "OWNERDOMAIN=group.example",
+    "MANAGERDOMAIN=group.example",
+    "OWNERDOMAIN=",
+    "OWNERDOMAIN=rival.example",
+  ]
+  reading = read_text(lines.join("\n"))
+  expect reading.listing == Listing { affiliations: Set.of([sales_house("group")]) }
+  expect reading.unreadable.map(it => "{it.line} {it.reason.name}").join(", ")
+    == "1 conflicting_owner, 2 missing_field, 3 conflicting_owner, 5 bad_affiliation, 6 conflicting_owner"
 }

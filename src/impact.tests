@@ -28,7 +28,9 @@ fn past_sales() -> List<Traffic> {
   })
 }
 
-fn grants_in(list: Str) -> Set<Grant> { ads_txt.read_list(ads_txt.split_lines(list.bytes)).grants }
+fn grants_in(list: Str) -> Set<Grant> {
+  ads_txt.read_list(ads_txt.split_lines(list.bytes)).listing.grants
+}
 
 fn preview(list: Str, proposed: Str) -> Impact {
   of_list(market(list), news, grants_in(proposed), second(20), past_sales()) catch e {

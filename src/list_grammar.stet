@@ -19,14 +19,40 @@ fn content_of(line: Str) -> Str { unicode.trim(line.trim_prefix("\u{feff}").cut(
 spec fn is_remark(content: Str) -> Bool {
   name = word(content.cut('=').0)
   content.size == 0
-    or (content.has('=')
-      and name is "contact" | "subdomain" | "ownerdomain" | "managerdomain"
-        | "inventorypartnerdomain")
+    or (content.has('=') and name is "contact" | "subdomain" | "inventorypartnerdomain")
 }
+
+spec fn role_in(content: Str) -> Role? {
+  if not content.has('=') { return none }
+  name = word(content.cut('=').0)
+  if name == "ownerdomain" { return :owner }
+  if name == "managerdomain" { :sales_house } else { none }
+}
+
+// The value is the affiliate's domain, and after a comma its country, which no owner has.
+spec fn affiliates(content: Str, named: Affiliation) -> Bool {
+  (domain, country) = (content.cut('=').1 else "").cut(',')
+  role_in(content) == named.role
+    and Domain.read(unicode.trim(domain)) == named.domain
+    and (country is none) == (named.region is none)
+    and if country is some(code) { Region.read(unicode.trim(code)) == named.region }
+}
+
+spec fn is_named_in(lines: [Text], named: Affiliation) -> Bool {
+  any line in lines { affiliates(content_of(line), named) }
+}
+
+spec fn is_disputed(lines: [Text], named: Affiliation) -> Bool {
+  named.role is :owner and any rival: Affiliation {
+    is_named_in(lines, rival) and rival.role is :owner and rival.domain != named.domain
+  }
+}
+
+spec fn is_for_seller(content: Str) -> Bool { not is_remark(content) and role_in(content) is none }
 
 fn fields_in(head: Str) -> List<Str> { head.split(',').map(field => unicode.trim(field)) }
 
-// A line is readable if every field and every limit is.
+// A seller's line is readable if every field and every limit is.
 spec fn is_readable(content: Str) -> Bool {
   (head, limits) = content.cut(';')
   fields_in(head).size >= 3

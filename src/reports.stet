@@ -13,7 +13,7 @@ import ./impact { CutOff, SellerLoss }
 import ./ledger { Measure, Period, Volume }
 import ./names { AccountId, Domain, Seller }
 import ./register { Register }
-import ./terms { Grant }
+import ./terms { Grant, Listing }
 import ./publishing
 
 // The days, in UTC, whose sales are counted. By default they're the 30 that end with today.
@@ -76,26 +76,28 @@ pub fn preview_list(viewer: Viewer, proposed: Reading, query: DaysQuery, clock: 
   claim succeeds
     == ((query.days(viewer.present(clock)) succeeds)
       and (publishing.try_list(
-        viewer.state.register, viewer.domain, proposed.grants, clock,
+        viewer.state.register, viewer.domain, proposed.listing.grants, clock,
       ) succeeds))
   claim if succeeds {
     (result.first_day, result.last_day) == query.days(viewer.present(clock))
   }
 
   claim if succeeds {
-    result.is_exact(viewer, clock, offer => not impact.is_granted(proposed.grants, offer))
+    result.is_exact(viewer, clock, offer => not impact.is_granted(proposed.listing.grants, offer))
   }
 
   claim if succeeds {
     every grant: Grant {
       result.would_end.has(grant)
-          == (viewer.state.register.lists(viewer.domain, grant) and not proposed.grants.has(grant))
+          == (viewer.state.register.lists(viewer.domain, grant)
+            and not proposed.listing.grants.has(grant))
         and result.would_start.has(grant)
-          == (proposed.grants.has(grant) and not viewer.state.register.lists(viewer.domain, grant))
+          == (proposed.listing.grants.has(grant)
+            and not viewer.state.register.lists(viewer.domain, grant))
     }
   }
 
-  publishing.try_list(viewer.state.register, viewer.domain, proposed.grants, clock)
+  publishing.try_list(viewer.state.register, viewer.domain, proposed.listing.grants, clock)
   preview(viewer, proposed, query, clock)
 }
 
@@ -108,14 +110,14 @@ fn preview(viewer: Viewer, proposed: Reading, query: DaysQuery, clock: Moment) -
   }
 
   claim if succeeds {
-    result.is_exact(viewer, clock, offer => not impact.is_granted(proposed.grants, offer))
+    result.is_exact(viewer, clock, offer => not impact.is_granted(proposed.listing.grants, offer))
   }
 
   register = viewer.state.register
   (first_day, last_day) = query.days(viewer.present(clock))
   current = register.grants(viewer.domain)
   traffic = viewer.volumes(first_day, last_day)
-  found = impact.of_list(register, viewer.domain, proposed.grants, clock, traffic)
+  found = impact.of_list(register, viewer.domain, proposed.listing.grants, clock, traffic)
 
   spec period = Period { publisher: viewer.domain, first: first_day, last: last_day }
   spec now = max(clock, register.dates(viewer.domain).latest())
@@ -128,7 +130,7 @@ fn preview(viewer: Viewer, proposed: Reading, query: DaysQuery, clock: Moment) -
           period,
           measure,
           offer => impact.passes(register, offer, now)
-            and not impact.is_granted(proposed.grants, offer),
+            and not impact.is_granted(proposed.listing.grants, offer),
         )
     }
   } by {
@@ -146,15 +148,15 @@ fn preview(viewer: Viewer, proposed: Reading, query: DaysQuery, clock: Moment) -
       measure,
       offer => impact.passes(register, offer, now)
         and offer.publisher == period.publisher
-        and not impact.is_granted(proposed.grants, offer),
+        and not impact.is_granted(proposed.listing.grants, offer),
     )
   }
 
   Preview {
     first_day,
     last_day,
-    would_end: current.difference(proposed.grants).keys(),
-    would_start: proposed.grants.difference(current).keys(),
+    would_end: current.difference(proposed.listing.grants).keys(),
+    would_start: proposed.listing.grants.difference(current).keys(),
     unreadable: proposed.unreadable,
     open: found.open,
     affected: found.affected,
@@ -249,7 +251,7 @@ pub fn preview_withdrawal(
     withdrawal_cuts_its_chains(register, targets, grants, offer, now)
   }
 
-  preview(viewer, Reading { grants }, query, clock)
+  preview(viewer, Reading { listing: Listing { grants } }, query, clock)
 }
 
 pub data Stake is Json { grant: Flat<Grant>, affected: Volume }

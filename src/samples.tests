@@ -3,7 +3,7 @@ import ./ads_txt
 import ./chains { Offer }
 import ./names { AccountId, Domain, Region, Seller }
 import ./register { Register }
-import ./terms { Declaration, Holder, SellerType }
+import ./terms { Affiliation, Declaration, Holder, SellerType }
 
 pub fn second(n: Int) -> Moment { Moment.epoch() + 1s * n }
 
@@ -11,6 +11,14 @@ pub fn second(n: Int) -> Moment { Moment.epoch() + 1s * n }
 pub fn seller(text: Str) -> Seller {
   (system, account) = text.cut('/')
   Seller { system: Domain("{system}.example"), account: AccountId(account else "") }
+}
+
+pub fn owner(name: Str) -> Affiliation {
+  Affiliation { role: :owner, domain: Domain("{name}.example") }
+}
+
+pub fn sales_house(name: Str, country: Str = "") -> Affiliation {
+  Affiliation { role: :sales_house, domain: Domain("{name}.example"), region: Region.read(country) }
 }
 
 // A video ad on news.example, sold along a chain such as "ssp/1 adx/2".
@@ -26,7 +34,9 @@ pub fn offer(chain: Str, country: Str = "US") -> Offer {
 
 pub fn publish(edit register: Register, publisher: Str, list: Str, at: Int) {
   reading = ads_txt.read_list(ads_txt.split_lines(list.bytes))
-  register.publish_list(Domain(publisher), reading.grants, second(at)) catch e { panic("{e}") }
+  register.publish_list(Domain(publisher), reading.listing.grants, second(at)) catch e {
+    panic("{e}")
+  }
 }
 
 // Each entry is an account at SYSTEM.example, its type, and the NAME of its holder, NAME.example.

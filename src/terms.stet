@@ -31,9 +31,18 @@ pub fn Terms.covers_format(self, format: Format) -> Bool { @formats?.has(format)
 
 pub fn Terms.allows_followers(self, count: Int) -> Bool { count <= (@resale else return true) }
 
-// What one line of a publisher's list says.
+// What a seller's line in a publisher's list says.
 pub data Grant { seller: Seller, terms: Terms }
 pub Grant is Json
+
+pub type Role = owner | sales_house
+
+// A company whose accounts may sell a publisher's space first. With no region, that's everywhere.
+pub data Affiliation { role: Role, domain: Domain, region: Region? = none }
+  where role is :sales_house or region is none
+
+// All that a publisher's list says.
+pub data Listing { grants: Set<Grant> = Set(), affiliations: Set<Affiliation> = Set() }
 
 pub type SellerType = publisher | intermediary | both
 
