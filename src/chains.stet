@@ -2,7 +2,7 @@
 import json { Json }
 import ./names { Domain, Format, Region, Seller }
 import ./register { Register }
-import ./terms { Declaration, Grant, Holder, Relationship, Terms }
+import ./terms { Declaration, Holder, Listing, Relationship, Terms }
 
 pub type Chain = List<Seller> where 1 <= it.size <= 20, "must have 1 to 20 sellers"
 
@@ -111,17 +111,17 @@ pub proof fn no_stranger_sells(register: Register, offer: Offer, at: Moment, str
 // calls this or the next function, which are only here to be proved.
 pub fn withdrawn_seller_fails(
   edit register: Register,
-  grants: Set<Grant>,
+  listing: Listing,
   clock: Moment,
   offer: Offer,
   withdrawn: Seller,
   at: Moment,
 ) -> Bool {
   proved require register.is_valid() and offer.chain.has(withdrawn)
-  proved require every grant in grants { grant.seller != withdrawn }
+  proved require every grant in listing.grants { grant.seller != withdrawn }
   claim result
 
-  register.publish_list(offer.publisher, grants, clock) catch _ { return true }
+  register.publish_list(offer.publisher, listing, clock) catch _ { return true }
   at < register.dates(offer.publisher).revised or first_bad_link(register, offer, at) is not none
 }
 

@@ -42,6 +42,7 @@ spec fn dates_after(sale: Sale, register: Register, domain: Domain) -> Dates {
 
 fn settle(edit register: Register, sale: Sale) {
   claim identical(register.authorizations, old register.authorizations)
+  claim identical(register.affiliations, old register.affiliations)
   claim identical(register.declarations, old register.declarations)
   claim every domain: Domain {
     register.dates(domain) == dates_after(sale, old register, domain)

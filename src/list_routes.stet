@@ -53,7 +53,7 @@ fn save(caller: SignedIn<Text>, request: Request, domain: Domain, reading: Readi
   database.write(request, caller, (state, tx) => {
     access.permit_publishing(state, tx.user_id, domain)
     before = state.register.authorizations.standing(domain)
-    publishing.submit_list(edit state.register, domain, reading.listing.grants, dates.read_clock())
+    publishing.submit_list(edit state.register, domain, reading.listing, dates.read_clock())
     after = state.register.authorizations.standing(domain)
     effective_at = state.register.dates(domain).revised
     http.json_of(200, publishing.receipt(before, after, effective_at, reading.unreadable))

@@ -5,7 +5,7 @@ import server/http
 import ./books { Book }
 import ./names { Domain, Seller }
 import ./register { Register }
-import ./terms { Grant }
+import ./terms { Listing }
 
 // These keep one domain's change from holding up everyone else's.
 pub const max_entries = 20_000        // in one list, or one set of declarations
@@ -76,21 +76,21 @@ pub fn check_quota<T: Key + Copy + Owned>(book: Book<T>, author: Domain) {
 }
 
 // A preview calls this too, on a copy. So any new reason to refuse a list belongs here.
-pub fn submit_list(edit register: Register, publisher: Domain, grants: Set<Grant>, clock: Moment) {
+pub fn submit_list(edit register: Register, publisher: Domain, listing: Listing, clock: Moment) {
   claim succeeds
     == ((old register).dates(publisher).next_date(clock) <= clock + 1m
       and (check_quota(register.authorizations, publisher) succeeds))
 
-  register.publish_list(publisher, grants, clock)
+  register.publish_list(publisher, listing, clock)
   check_quota(register.authorizations, publisher)
 }
 
 // Fails just as submitting the list would.
-pub fn try_list(register: Register, publisher: Domain, grants: Set<Grant>, clock: Moment) {
+pub fn try_list(register: Register, publisher: Domain, listing: Listing, clock: Moment) {
   var trial = copy register
 
   // allow(lost-edit): a preview changes nothing
-  submit_list(edit trial, publisher, grants, clock)
+  submit_list(edit trial, publisher, listing, clock)
 }
 
 type PageSize = Int where 1 <= it <= 200

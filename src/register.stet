@@ -1,14 +1,16 @@
-// Whom each publisher has authorized, and what each advertising system has declared, at every time
-// up to now.
+// Whom each publisher has authorized or named as an affiliate, and what each advertising system has
+// declared, at every time up to now.
 import server/store
+import ./affiliations { Affiliations }
 import ./books { Book }
 import ./chains
 import ./dates { Dates }
 import ./names { Domain, Seller }
-import ./terms { Declaration, Grant, Holder, Terms }
+import ./terms { Affiliation, Declaration, Grant, Holder, Listing, Terms }
 
 pub type Register {
   pub readonly authorizations: Book<Terms> = Book(),
+  pub readonly affiliations: Affiliations = Affiliations(),
   pub readonly declarations: Book<Holder> = Book(),
   pub readonly own_dates: store.Table<Domain, Dates> = store.Table(),
 
@@ -36,6 +38,7 @@ pub fn Register.dates(self, domain: Domain) -> Dates { @own_dates.get(domain) el
 pub spec fn Register.is_valid(self) -> Bool {
   every domain: Domain {
     @authorizations.is_dated_by(domain, @dates(domain).latest())
+      and @affiliations.is_dated_by(domain, @dates(domain).latest())
       and @declarations.is_dated_by(domain, @dates(domain).latest())
   }
 }
@@ -48,6 +51,7 @@ pub fn Register.follows(self, earlier: Register) -> Bool {
       @dates(domain).follows(earlier.dates(domain))
     })
     and @authorizations.follows(earlier.authorizations, domain => @revision_since(earlier, domain))
+    and @affiliations.follows(earlier.affiliations, domain => @revision_since(earlier, domain))
     and @declarations.follows(earlier.declarations, domain => @revision_since(earlier, domain))
 }
 
@@ -61,7 +65,7 @@ pub spec fn Register.lists(self, publisher: Domain, grant: Grant) -> Bool {
   @authorizations.since(publisher, grant.seller, grant.terms) is not none
 }
 
-// The publisher's list as it stands.
+// The publisher's authorizations as they stand.
 pub fn Register.grants(self, publisher: Domain) -> Set<Grant> {
   claim every grant: Grant { result.has(grant) == @lists(publisher, grant) }
 
@@ -95,13 +99,13 @@ fn Register.begin_revision(edit self, author: Domain, clock: Moment) -> Moment {
   next
 }
 
-pub fn Register.publish_list(edit self, publisher: Domain, grants: Set<Grant>, clock: Moment) {
+pub fn Register.publish_list(edit self, publisher: Domain, listing: Listing, clock: Moment) {
   spec date = (old self).dates(publisher).next_date(clock)
 
   claim if succeeds {
     every grant: Grant {
       @authorizations.since(publisher, grant.seller, grant.terms)
-        == if grants.has(grant) {
+        == if listing.grants.has(grant) {
           some((old @authorizations).since(publisher, grant.seller, grant.terms) else date)
         } else {
           none
@@ -109,11 +113,31 @@ pub fn Register.publish_list(edit self, publisher: Domain, grants: Set<Grant>, c
     }
   }
 
-  // From the list's date on, what holds is exactly what it grants.
+  claim if succeeds {
+    every affiliation: Affiliation {
+      @affiliations.since(publisher, affiliation)
+        == if listing.affiliations.has(affiliation) {
+          some((old @affiliations).since(publisher, affiliation) else date)
+        } else {
+          none
+        }
+    }
+  }
+
+  // From the list's date on, what holds is exactly what it says.
+  claim if succeeds and (old self).is_valid() {
+    every affiliation: Affiliation, at: Moment {
+      if at >= date {
+        @affiliations.held(publisher, affiliation, at) == listing.affiliations.has(affiliation)
+      }
+    }
+  }
+
   claim if succeeds and (old self).is_valid() {
     every seller: Seller, terms: Terms, at: Moment {
       if at >= date {
-        @authorizations.held(publisher, seller, terms, at) == grants.has(Grant { seller, terms })
+        @authorizations.held(publisher, seller, terms, at)
+          == listing.grants.has(Grant { seller, terms })
       }
     }
   }
@@ -133,12 +157,20 @@ pub fn Register.publish_list(edit self, publisher: Domain, grants: Set<Grant>, c
     }
   }
 
+  claim every domain: Domain, affiliation: Affiliation, at: Moment {
+    if fails or at < date or domain != publisher {
+      @affiliations.held(domain, affiliation, at)
+        == (old @affiliations).held(domain, affiliation, at)
+    }
+  }
+
   claim chains.settled_verdicts_stand(old self, self)
   claim identical(@declarations, old @declarations)
   claim if (old self).is_valid() { @is_valid() }
 
   now = @begin_revision(publisher, clock)
-  @authorizations.republish(publisher, entries_of(grants), now)
+  @authorizations.republish(publisher, entries_of(listing.grants), now)
+  @affiliations.republish(publisher, listing.affiliations, now)
 }
 
 // A copy in which the publisher's list is `grants` at that time, even if it's settled. It's for
@@ -232,6 +264,7 @@ pub fn Register.publish_declarations(
 
   claim chains.settled_verdicts_stand(old self, self)
   claim identical(@authorizations, old @authorizations)
+  claim identical(@affiliations, old @affiliations)
   claim if (old self).is_valid() { @is_valid() }
 
   now = @begin_revision(system, clock)

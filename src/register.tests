@@ -52,7 +52,7 @@ test "of two lists with the same date, the later one holds" {
 test "a list is refused while the clock is far behind the data" {
   var register = Register()
   publish(edit register, "news.example", "", 100)
-  expect register.publish_list(Domain("news.example"), Set(), second(39)) fails error.Error {
+  expect register.publish_list(Domain("news.example"), Listing {}, second(39)) fails error.Error {
     status: 503,
     ..,
   }

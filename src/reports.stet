@@ -76,7 +76,7 @@ pub fn preview_list(viewer: Viewer, proposed: Reading, query: DaysQuery, clock: 
   claim succeeds
     == ((query.days(viewer.present(clock)) succeeds)
       and (publishing.try_list(
-        viewer.state.register, viewer.domain, proposed.listing.grants, clock,
+        viewer.state.register, viewer.domain, proposed.listing, clock,
       ) succeeds))
   claim if succeeds {
     (result.first_day, result.last_day) == query.days(viewer.present(clock))
@@ -97,7 +97,7 @@ pub fn preview_list(viewer: Viewer, proposed: Reading, query: DaysQuery, clock: 
     }
   }
 
-  publishing.try_list(viewer.state.register, viewer.domain, proposed.listing.grants, clock)
+  publishing.try_list(viewer.state.register, viewer.domain, proposed.listing, clock)
   preview(viewer, proposed, query, clock)
 }
 

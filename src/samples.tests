@@ -34,9 +34,7 @@ pub fn offer(chain: Str, country: Str = "US") -> Offer {
 
 pub fn publish(edit register: Register, publisher: Str, list: Str, at: Int) {
   reading = ads_txt.read_list(ads_txt.split_lines(list.bytes))
-  register.publish_list(Domain(publisher), reading.listing.grants, second(at)) catch e {
-    panic("{e}")
-  }
+  register.publish_list(Domain(publisher), reading.listing, second(at)) catch e { panic("{e}") }
 }
 
 // Each entry is an account at SYSTEM.example, its type, and the NAME of its holder, NAME.example.

@@ -70,6 +70,10 @@ pub State is saved_state.Stored {
       was.authorizations.rows,
       ((publisher, _), _, _) => before.is_manager(tx.user_id, publisher),
     )
+    own_affiliations = register.affiliations.rows.all_changes(
+      was.affiliations.rows,
+      (publisher, _, _) => before.is_manager(tx.user_id, publisher),
+    )
     own_declarations = register.declarations.rows.all_changes(
       was.declarations.rows,
       ((system, _), _, _) => before.is_manager(tx.user_id, system),
@@ -81,7 +85,7 @@ pub State is saved_state.Stored {
 
     tx.guard_rule(
       "only a domain's manager publishes for it",
-      own_list and own_declarations and own_date,
+      own_list and own_affiliations and own_declarations and own_date,
     )
 
     sales_are_final = ledger.only_adds(

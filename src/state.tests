@@ -107,6 +107,17 @@ test "the same rules cover declarations" {
   })
 }
 
+test "the same rules cover affiliations, even if the domain's date doesn't move" {
+  list = "ssp.example, 1, DIRECT\nOWNERDOMAIN=group.example"
+  expect is_allowed("ann", 0, state => publish(edit state, list, 10))
+  expect not is_allowed("bo", each(0, staff_role), state => publish(edit state, list, 10))
+  expect not is_allowed("ann", 0, state => {
+    state.register = Register()
+    publish(edit state, "OWNERDOMAIN=group.example", 5)
+    publish(edit state, list, 10)
+  })
+}
+
 test "only staff record a sale, which is then final" {
   sale = ledger.Sale { offer: samples.offer("ssp/1"), sold_at: samples.second(20), impressions: 5 }
   var before = State {}
