@@ -38,6 +38,10 @@ pub fn Affiliations.standing(self, publisher: Domain) -> Set<Affiliation> {
   @rows.read(publisher, history => Set.of(history.standing.keys())) else Set()
 }
 
+pub fn Affiliations.history_size(self, publisher: Domain) -> Int {
+  @rows.read(publisher, history => history.size()) else 0
+}
+
 // Returns those that held at that time, or with no time all that ever did.
 pub fn Affiliations.spans(self, publisher: Domain, at: Moment?) -> List<Span<Affiliation>> {
   spans = @rows.read(publisher, history => history.spans(at)) else []

@@ -1,17 +1,17 @@
-// The routes by which a publisher submits its list, and reads the authorizations that came of it.
+// The routes by which a publisher submits its list, and reads what came of it.
 import error
 import format
 import json { Json }
 import server/http { Request, Response, SignedIn }
 import server/verbs { Verbs }
 import ./access
-import ./ads_txt { Reading }
+import ./ads_txt { Reading, UnreadableLine }
 import ./dates
 import ./discrepancies { Discrepancy }
 import ./names { AccountId, Domain, Format, Region, Seller }
-import ./publishing { HistoryQuery }
+import ./publishing { Changes, HistoryQuery, Receipt }
 import ./state { database }
-import ./terms { Relationship, Terms }
+import ./terms { Affiliation, Relationship, Terms }
 
 pub fn add_routes(edit router: http.Router<Text>) {
   router.with(publishing.upload, group => {
@@ -20,6 +20,7 @@ pub fn add_routes(edit router: http.Router<Text>) {
   })
 
   router.read("GET /publishers/:domain/authorizations", authorizations)
+  router.read("GET /publishers/:domain/affiliations", affiliations)
   router.read("GET /publishers/:domain/discrepancies", compare)
 }
 
@@ -49,14 +50,20 @@ fn withdraw_all(caller: SignedIn<Text>, request: Request, domain: Domain) -> Res
   save(caller, request, domain, Reading {})
 }
 
+data ListReceipt is Json { receipt: format.Flat<Receipt<UnreadableLine>>, affiliations: Changes }
+
 fn save(caller: SignedIn<Text>, request: Request, domain: Domain, reading: Reading) -> Response {
   database.write(request, caller, (state, tx) => {
     access.permit_publishing(state, tx.user_id, domain)
     before = state.register.authorizations.standing(domain)
+    affiliated = state.register.affiliations.standing(domain)
     publishing.submit_list(edit state.register, domain, reading.listing, dates.read_clock())
     after = state.register.authorizations.standing(domain)
     effective_at = state.register.dates(domain).revised
-    http.json_of(200, publishing.receipt(before, after, effective_at, reading.unreadable))
+    http.json_of(200, ListReceipt {
+      receipt: format.Flat(publishing.receipt(before, after, effective_at, reading.unreadable)),
+      affiliations: publishing.changes(affiliated, state.register.affiliations.standing(domain)),
+    })
   })
 }
 
@@ -86,6 +93,30 @@ fn authorizations(
     })
 
     HistoryPage { sellers: page.items, next: page.next }
+  })
+}
+
+data DatedAffiliation { affiliation: format.Flat<Affiliation>, since: Moment, until: Moment? }
+DatedAffiliation is Json { writes_null = true }
+
+data AffiliationHistory is Json { affiliations: List<DatedAffiliation> }
+data TimeQuery is http.Query { at: Moment? }
+
+fn affiliations(
+  caller: SignedIn<Text>,
+  request: Request,
+  domain: Domain,
+  query: TimeQuery,
+) -> AffiliationHistory {
+  access.read_domain(request, caller, domain, viewer => {
+    found = viewer.state.register.affiliations.spans(domain, query.at)
+      .map(span => DatedAffiliation {
+        affiliation: format.Flat(span.item),
+        since: span.since,
+        until: span.until,
+      })
+
+    AffiliationHistory { affiliations: found }
   })
 }
 

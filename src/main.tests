@@ -606,13 +606,14 @@ test "whatever fails, a list is saved whole or not at all" with scenarios {
   set_time_limit(120s)
   with_server(() => {
     news = open_market(log_in("admin"))
-    list = "ssp.example, 1, DIRECT\nnet.example, 1, RESELLER"
+    list = "ssp.example, 1, DIRECT\nnet.example, 1, RESELLER\nOWNERDOMAIN=group.example"
     kept = news.get(news_history).json_at("sellers.1")
     reply = simulate(() => submit_list(news, "news", list))
 
     retry = submit_list(news, "news", list)
     changes = (retry.int_at("started"), retry.int_at("ended"))
     expect changes == (0, 0) or (changes == (1, 1) and reply.end is not :status(200))
+    expect retry.int_at("affiliations.started") == changes.0
     expect news.get(news_history).json_at("sellers.2") == kept
   })
 }
@@ -655,7 +656,8 @@ test "a rival publisher and the seller can't tell that a sale was recorded" with
 fn set_up_customer(name: Str) -> Customer {
   staff = log_in("admin")
   (owner, spare) = (manager(staff, name), log_in(name))
-  _ = submit_list(owner, name, "{name}.example, 1, DIRECT\nssp.example, {name}-2, RESELLER")
+  sellers = "{name}.example, 1, DIRECT\nssp.example, {name}-2, RESELLER"
+  _ = submit_list(owner, name, "{sellers}\nOWNERDOMAIN={name}-group.example")
   _ = declare(owner, name, "PUBLISHER", name)
   _ = owner.post("/checks", offer_json(name, name))
   _ = record(staff, [sale_json(name, "{name}-sale", name, 10, Clock.now())])
@@ -663,6 +665,7 @@ fn set_up_customer(name: Str) -> Customer {
   _ = preview(owner, name, "ssp")
   _ = owner.post("/publishers/{name}.example/previews/list", "a.example, 1, DIRECT", :text)
   _ = owner.get("/publishers/{name}.example/authorizations")
+  _ = owner.get("/publishers/{name}.example/affiliations")
   Customer {
     people: [owner],
     staff: [staff],

@@ -1,5 +1,6 @@
 // What the routes for lists and for declarations share.
 import error
+import format { Flat }
 import json { Json }
 import server/http
 import ./books { Book }
@@ -11,21 +12,22 @@ import ./terms { Listing }
 pub const max_entries = 20_000        // in one list, or one set of declarations
 const max_history_per_seller = 1_000  // standing or ended
 const max_history_per_domain = 100_000
+const max_affiliations = 1_000  // of one publisher, standing or ended
 
 // A submission saves the whole history of each seller that it changes. These leave room for the
 // largest one, which takes a few seconds, since a withdrawal must never be refused for its size.
 pub const max_change_bytes = 192 << 20
 pub const upload = http.Options { max_body: 4 << 20, cpu: 20s, memory: 1 << 30 }
 
-// What a submission did. Each of `unreadable` says where the flaw is, and what.
-pub data Receipt<Flawed> {
-  effective_at: Moment,
-  started: Int,
-  ended: Int,
-  unchanged: Int,
-  unreadable: List<Flawed>,
+pub data Changes is Json { started: Int, ended: Int, unchanged: Int }
+
+pub fn changes<T: Key + Copy + Owned>(before: Set<T>, after: Set<T>) -> Changes {
+  unchanged = after.count(entry => before.has(entry))
+  Changes { started: after.size - unchanged, ended: before.size - unchanged, unchanged }
 }
 
+// What a submission did. Each of `unreadable` says where the flaw is, and what.
+pub data Receipt<Flawed> { effective_at: Moment, changes: Flat<Changes>, unreadable: List<Flawed> }
 pub Receipt<Flawed: Json> is Json
 
 pub fn receipt<T: Key + Copy + Owned, Flawed>(
@@ -34,14 +36,7 @@ pub fn receipt<T: Key + Copy + Owned, Flawed>(
   effective_at: Moment,
   take unreadable: List<Flawed>,
 ) -> Receipt<Flawed> {
-  unchanged = after.count(entry => before.has(entry))
-  Receipt {
-    effective_at,
-    started: after.size - unchanged,
-    ended: before.size - unchanged,
-    unchanged,
-    unreadable,
-  }
+  Receipt { effective_at, changes: Flat(changes(before, after)), unreadable }
 }
 
 data NothingReadable<Flawed> { error: Text, message: Text, unreadable: List<Flawed> }
@@ -79,10 +74,14 @@ pub fn check_quota<T: Key + Copy + Owned>(book: Book<T>, author: Domain) {
 pub fn submit_list(edit register: Register, publisher: Domain, listing: Listing, clock: Moment) {
   claim succeeds
     == ((old register).dates(publisher).next_date(clock) <= clock + 1m
-      and (check_quota(register.authorizations, publisher) succeeds))
+      and (check_quota(register.authorizations, publisher) succeeds)
+      and register.affiliations.history_size(publisher) <= 1_000)
 
   register.publish_list(publisher, listing, clock)
   check_quota(register.authorizations, publisher)
+  if register.affiliations.history_size(publisher) > max_affiliations {
+    fail error.conflict("the history of this domain's affiliations is full", code: "history_full")
+  }
 }
 
 // Fails just as submitting the list would.

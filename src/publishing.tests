@@ -1,5 +1,5 @@
 import ./names { AccountId, Format, Region }
-import ./terms { Holder, Terms }
+import ./terms { Affiliation, Holder, Terms }
 
 // One submission may touch every row that a domain has, and each is then saved whole. This measures
 // them as JSON, which is longer than the store's format.
@@ -15,5 +15,7 @@ test "the largest history of a domain fits in one change" {
 
   // A submission touches only the sellers that it names, and those that the last one did.
   keys = 2 * max_entries * json.encode(key).size
-  expect max_history_per_domain * entry + keys <= max_change_bytes
+  house = Affiliation { role: :sales_house, domain, region: regions[0] }
+  affiliations = domain.text().size + max_affiliations * json.encode((house, dates)).size
+  expect max_history_per_domain * entry + keys + affiliations <= max_change_bytes
 }

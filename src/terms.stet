@@ -41,6 +41,8 @@ pub type Role = owner | sales_house
 pub data Affiliation { role: Role, domain: Domain, region: Region? = none }
   where role is :sales_house or region is none
 
+pub Affiliation is Json { writes_null = true }
+
 // Replies show owners first, and then go by domain and by region, with none first.
 pub fn Affiliation.sort_key(self) -> (Int, Domain, Text) {
   (Int(@role), @domain, @region?.text() else "")
