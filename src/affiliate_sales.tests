@@ -1,8 +1,10 @@
 // A site that sells through its owner and a sales house, on the running server.
 import json
-import server/scenarios { Reply, TestClient, wait }
+import tasks
+import time
+import server/scenarios { kill, move_clock, Reply, start, TestClient, wait }
 import ./main
-import ./scenes { log_in, manager, server_settings, submit_list }
+import ./scenes { log_in, manager, offer_json, record, sale_json, server_settings, submit_list }
 
 const six_lines: List<Text> = [
   "OWNERDOMAIN=group.example",
@@ -58,6 +60,23 @@ fn Market.history(self, query: Str = "") -> Reply { @news.get("{site}/affiliatio
 
 fn Market.preview(self, lines: [Text]) -> Reply {
   @news.post("{site}/previews/list", lines.join("\n"), :text)
+}
+
+fn in_france(offer: Str) -> Text { offer.replace(`"US"`, `"FR"`) }
+
+fn video(chain: Str) -> Text { in_france(offer_json("news", chain)) }
+
+// Returns "passes", or the bad link's number and reason.
+fn Market.judge(self, offer: Str) -> Text {
+  reply = @staff.post("/checks", offer)
+  if reply.json_at("passed") == "true" { return "passes" }
+  "{reply.int_at("first_bad_link.link")} {reply.text_at("first_bad_link.reason")}"
+}
+
+// Records a sale, whose id is its number of impressions.
+fn Market.sell(self, chain: Str, impressions: Int) {
+  sale = sale_json("news", "{impressions}", chain, impressions, Clock.now())
+  expect record(@staff, [in_france(sale)]).json_at("results.0.passed") == "true"
 }
 
 // How many affiliations started, ended and were unchanged.
@@ -132,5 +151,104 @@ test "a publisher may have 1,000 affiliations over its lifetime" with scenarios 
 
     expect market.submit(six_lines[1..]).status() == 409
     expect market.submit(six_lines[2..]).status() == 200
+  })
+}
+
+test "a chain may start at the owner or a sales house, within its line's limits" with scenarios {
+  with_market(market => {
+    for chain in ["ssp/1", "ssp/1 adx/7", "ssp/2"] { expect market.judge(video(chain)) == "passes" }
+    expect market.judge(video("ssp/4")) == "1 not_listed"
+    expect market.judge(offer_json("news", "ssp/2")) == "1 wrong_relationship"
+    expect market.judge(video("ssp/2").replace("video", "banner")) == "1 format_not_allowed"
+    expect market.judge(video("ssp/2 adx/7")) == "2 resale_not_allowed"
+    expect market.judge(video("ssp/3")) == "1 wrong_seller_type"
+    expect market.judge(offer_json("news", "ssp/3")) == "1 wrong_holder"
+  })
+}
+
+test "a rival owner ends the affiliation, and leaves a recorded verdict as it was" with scenarios {
+  with_market(market => {
+    back_then = in_france(offer_json("news", "ssp/1", ",\"sold_at\":\"{Clock.now()}\""))
+    market.sell("ssp/1", 10)
+    reply = market.submit(six_lines + ["OWNERDOMAIN=rival.example"])
+    expect reply.json_at("unreadable")
+      == `[{"line":1,"reason":"conflicting_owner"},{"line":7,"reason":"conflicting_owner"}]`
+    expect changes(reply) == [0, 1, 1]
+    for _ in 0..2 {
+      expect market.judge(video("ssp/1")) == "1 wrong_holder"
+      expect market.news.get("{site}/sales/10").json_at("passed") == "true"
+      expect market.judge(back_then) == "passes"
+      kill()
+      start([])
+    }
+
+    (first, ended) = (market.receipt.json_at("effective_at"), reply.json_at("effective_at"))
+    again = market.submit(six_lines).json_at("effective_at")
+    history = market.history()
+    found = List.filled_by(history.int_at("affiliations.size"), index => {
+      ["domain", "since", "until"]
+        .map(field => history.json_at("affiliations.{index}.{field}"))
+        .join(" ")
+    })
+
+    expect found == [
+      "\"group.example\" {first} {ended}",
+      "\"group.example\" {again} null",
+      "\"house.example\" {first} null",
+    ]
+  })
+}
+
+test "a sale that races with a change of owner gets the verdict that the history shows"
+    with scenarios {
+  with_market(market => {
+    (owned, unowned) = (six_lines[..], six_lines[1..])
+    (before, after) = if each(true, false) { (owned, unowned) } else { (unowned, owned) }
+    _ = market.submit(before)
+    wait(1s)
+    now = Clock.now()
+    (_, sold) = simulate(
+      only: [],
+      () => tasks.all(
+        () => submit_list(market.news, "news", after.join("\n")),
+        () => record(market.staff, [sale_json("news", "a", "ssp/1", 10, now)]),
+      ),
+    )
+
+    later = market.staff.post("/checks", offer_json("news", "ssp/1", ",\"sold_at\":\"{now}\""))
+    expect sold.json_at("results.0.first_bad_link") == later.json_at("first_bad_link")
+  })
+}
+
+test "an affiliate gets no access, and its own list counts for nothing" with scenarios {
+  with_market(market => {
+    market.sell("ssp/1", 10)
+    group = manager(market.staff, "group")
+    for page in ["affiliations", "stakes", "sales/10"] {
+      expect group.get("{site}/{page}").status() == 403
+    }
+
+    _ = submit_list(group, "group", "OWNERDOMAIN=top.example\nssp.example, 1, DIRECT")
+    declare(market.ssp, "ssp", [(1, "PUBLISHER", "top")])
+    wait(1s)
+    expect market.judge(in_france(offer_json("group", "ssp/1"))) == "passes"
+    expect market.judge(video("ssp/1")) == "1 wrong_holder"
+  })
+}
+
+test "neither a list nor a sale moves an affiliate's dates" with scenarios {
+  with_market(market => {
+    affiliates = ["group", "house"].map(name => (name, manager(market.staff, name)))
+    move_clock(10m)
+    sold_at =
+      time.parse(market.submit(six_lines).text_at("effective_at")) else panic("that isn't a time")
+    sales = ["ssp/1", "ssp/2"].map(chain => in_france(sale_json("news", chain, chain, 1, sold_at)))
+    expect record(market.staff, sales).status() == 200
+
+    move_clock(-10m)
+    expect market.submit(six_lines).status() == 503
+    for (name, client) in affiliates {
+      expect submit_list(client, name, "ssp.example, 1, DIRECT").status() == 200
+    }
   })
 }

@@ -38,6 +38,31 @@ pub fn Affiliations.standing(self, publisher: Domain) -> Set<Affiliation> {
   @rows.read(publisher, history => Set.of(history.standing.keys())) else Set()
 }
 
+pub fn Affiliations.any_held(
+  self,
+  publisher: Domain,
+  at: Moment,
+  passes: pure fn(Affiliation) -> Bool,
+) -> Bool {
+  claim result
+    == any affiliation: Affiliation { @held(publisher, affiliation, at) and passes(affiliation) }
+
+  @rows.read(publisher, history => history.any_held(at, passes)) else false
+}
+
+pub fn Affiliations.held_where(
+  self,
+  publisher: Domain,
+  at: Moment,
+  passes: pure fn(Affiliation) -> Bool,
+) -> Set<Affiliation> {
+  claim every affiliation: Affiliation {
+    result.has(affiliation) == (@held(publisher, affiliation, at) and passes(affiliation))
+  }
+
+  @rows.read(publisher, history => history.held_where(at, passes)) else Set()
+}
+
 pub fn Affiliations.history_size(self, publisher: Domain) -> Int {
   @rows.read(publisher, history => history.size()) else 0
 }

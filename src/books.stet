@@ -52,6 +52,20 @@ pub fn Book.any_held(
   @rows.read((author, seller), history => history.any_held(at, passes)) else false
 }
 
+pub fn Book.held_where(
+  self,
+  author: Domain,
+  seller: Seller,
+  at: Moment,
+  passes: pure fn(T) -> Bool,
+) -> Set<T> {
+  claim every item: T {
+    result.has(item) == (@held(author, seller, item, at) and passes(item))
+  }
+
+  @rows.read((author, seller), history => history.held_where(at, passes)) else Set()
+}
+
 pub fn Book.items_at(self, author: Domain, seller: Seller, at: Moment) -> List<T> {
   claim every item: T { result.has(item) == @held(author, seller, item, at) }
   claim if @is_dated_by(author, at) { result.all_distinct(item => item) }

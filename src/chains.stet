@@ -2,7 +2,7 @@
 import json { Json }
 import ./names { Domain, Format, Region, Seller }
 import ./register { Register }
-import ./terms { Declaration, Holder, Listing, Relationship, Terms }
+import ./terms { Affiliation, Declaration, Holder, Listing, Relationship, Role, Terms }
 
 pub type Chain = List<Seller> where 1 <= it.size <= 20, "must have 1 to 20 sellers"
 
@@ -49,19 +49,37 @@ spec fn is_authorized(
 ) -> Bool {
   offer.chain.get(index) is some(seller) and any terms: Terms {
     register.authorizations.held(offer.publisher, seller, terms, at)
-      and permits(terms, offer, index, followers)
+      and permits(terms, offer, index, followers, has_sales_house(register, offer, at))
   }
 }
 
-pub spec fn permits(terms: Terms, offer: Offer, index: Int, followers: Int) -> Bool {
-  (terms.relationship is :direct) == (index == 0)
+// A RESELLER line allows first place only if the chain starts at a sales house's account.
+pub spec fn permits(
+  terms: Terms,
+  offer: Offer,
+  index: Int,
+  followers: Int,
+  by_house: Bool,
+) -> Bool {
+  (if terms.relationship is :direct { index == 0 } else { index != 0 or by_house })
     and (if terms.regions is some(regions) { regions.has(offer.region) })
     and (if terms.formats is some(formats) { formats.has(offer.format) })
     and (if terms.resale is some(most) { followers <= most })
 }
 
-// The seller's system has to say that the account belongs to whoever handed the space to it.
+// The seller's system has to say that the account belongs to whoever handed the space to it. For
+// the first seller, an affiliate of the publisher will do too.
 spec fn is_declared(register: Register, offer: Offer, at: Moment, index: Int) -> Bool {
+  is_declared_for_supplier(register, offer, at, index)
+    or (index == 0 and any affiliation: Affiliation { backs(register, offer, at, affiliation) })
+}
+
+pub spec fn is_declared_for_supplier(
+  register: Register,
+  offer: Offer,
+  at: Moment,
+  index: Int,
+) -> Bool {
   offer.chain.get(index) is some(seller) and any holder: Holder {
     register.declarations.held(seller.system, seller, holder, at)
       and if offer.chain.get(index - 1) is some(earlier) {
@@ -69,6 +87,36 @@ spec fn is_declared(register: Register, offer: Offer, at: Moment, index: Int) ->
       } else {
         holder.domain == offer.publisher and holder.seller_type is :publisher | :both
       }
+  }
+}
+
+// The first seller's account is declared for the affiliate, whose country, if any, is the sale's.
+pub spec fn is_declared_for(
+  register: Register,
+  offer: Offer,
+  at: Moment,
+  affiliation: Affiliation,
+) -> Bool {
+  seller = offer.chain[0]
+  (if affiliation.region is some(region) { region == offer.region }) and any holder: Holder {
+    register.declarations.held(seller.system, seller, holder, at)
+      and holder.domain == affiliation.domain
+      and match affiliation.role {
+        :owner => holder.seller_type is :publisher | :both
+        :sales_house => holder.seller_type is :intermediary | :both
+      }
+  }
+}
+
+// Only the publisher's own affiliations count, and not those of its affiliates.
+pub spec fn backs(register: Register, offer: Offer, at: Moment, affiliation: Affiliation) -> Bool {
+  register.affiliations.held(offer.publisher, affiliation, at)
+    and is_declared_for(register, offer, at, affiliation)
+}
+
+pub spec fn has_sales_house(register: Register, offer: Offer, at: Moment) -> Bool {
+  any house: Affiliation {
+    house.role is :sales_house and backs(register, offer, at, house)
   }
 }
 
@@ -102,6 +150,20 @@ pub proof fn no_stranger_sells(register: Register, offer: Offer, at: Moment, str
   require offer.chain.has(stranger)
   require every terms: Terms {
     not register.authorizations.held(offer.publisher, stranger, terms, at)
+  }
+
+  claim if first_bad_link(register, offer, at) returns verdict { verdict is not none }
+}
+
+// Nor does any affiliation let a sale through a seller if each of its lines has a limit against it.
+pub proof fn no_limit_is_lifted(register: Register, offer: Offer, at: Moment, index: Int) {
+  require 0 <= index < offer.chain.size
+  require every terms: Terms {
+    if register.authorizations.held(offer.publisher, offer.chain[index], terms, at) {
+      (terms.regions is some(regions) and not regions.has(offer.region))
+        or (terms.formats is some(formats) and not formats.has(offer.format))
+        or (terms.resale is some(most) and index + most < offer.chain.size - 1)
+    }
   }
 
   claim if first_bad_link(register, offer, at) returns verdict { verdict is not none }
@@ -146,6 +208,8 @@ pub fn disowned_seller_fails(
 pub fn first_bad_link(register: Register, offer: Offer, at: Moment) -> BadLink? {
   claim is_verdict(register, offer, at, result)
 
+  by_house = is_by_sales_house(register, offer, at)
+
   // How many links the limits on resale so far leave room for.
   var room = offer.chain.size
   for index, seller in offer.chain {
@@ -161,9 +225,10 @@ pub fn first_bad_link(register: Register, offer: Offer, at: Moment) -> BadLink? 
     link = index + 1
     if link > room { return BadLink { link, seller, reason: :resale_not_allowed } }
 
-    while not may_sell(register, offer, at, index, room - link) {
+    while not may_sell(register, offer, at, index, room - link, by_house) {
       if room == link {
-        return BadLink { link, seller, reason: listing_fault(register, offer, at, index) }
+        reason = listing_fault(register, offer, at, index, by_house)
+        return BadLink { link, seller, reason }
       }
 
       room -= 1
@@ -177,37 +242,91 @@ pub fn first_bad_link(register: Register, offer: Offer, at: Moment) -> BadLink? 
   none
 }
 
+// Returns the publisher's affiliations in that role for which the first account is declared. There
+// can be 1,000 affiliations and as many holders, so this mustn't try each pair.
+pub fn backers(register: Register, offer: Offer, at: Moment, role: Role) -> Set<Affiliation> {
+  claim every affiliation: Affiliation {
+    result.has(affiliation)
+      == (affiliation.role == role and backs(register, offer, at, affiliation))
+  }
+
+  affiliations = register.affiliations
+  if not affiliations.any_held(
+    offer.publisher,
+    at,
+    it => it.role == role and it.covers(offer.region),
+  ) {
+    return Set()
+  }
+
+  seller = offer.chain[0]
+  holders = register.declarations.held_where(
+    seller.system,
+    seller,
+    at,
+    holder => holder.seller_type.suits(role.declared_as),
+  )
+  domains = Set.of(holders.map(holder => holder.domain))
+  affiliations.held_where(offer.publisher, at, it => {
+    it.role == role and it.covers(offer.region) and domains.has(it.domain)
+  })
+}
+
+pub fn is_by_sales_house(register: Register, offer: Offer, at: Moment) -> Bool {
+  claim result == has_sales_house(register, offer, at)
+
+  not backers(register, offer, at, :sales_house).is_empty()
+}
+
 fn relationship_at(index: Int) -> Relationship {
   if index == 0 { :direct } else { :reseller }
 }
 
-// Returns whether these terms let the seller at `index` sell the offer, and pass it on that far.
-pub fn allows(terms: Terms, offer: Offer, index: Int, followers: Int) -> Bool {
-  claim result == permits(terms, offer, index, followers)
+fn allows_place(terms: Terms, index: Int, by_house: Bool) -> Bool {
+  terms.relationship == relationship_at(index) or (index == 0 and by_house)
+}
 
-  terms.relationship == relationship_at(index)
+// Returns whether these terms let the seller at `index` sell the offer, and pass it on that far.
+pub fn allows(terms: Terms, offer: Offer, index: Int, followers: Int, by_house: Bool) -> Bool {
+  claim result == permits(terms, offer, index, followers, by_house)
+
+  allows_place(terms, index, by_house)
     and terms.allows_followers(followers)
     and terms.covers_format(offer.format)
     and terms.covers_region(offer.region)
 }
 
-fn may_sell(register: Register, offer: Offer, at: Moment, index: Int, followers: Int) -> Bool {
+fn may_sell(
+  register: Register,
+  offer: Offer,
+  at: Moment,
+  index: Int,
+  followers: Int,
+  by_house: Bool,
+) -> Bool {
   require 0 <= index < offer.chain.size
+  proved require by_house == has_sales_house(register, offer, at)
   claim result == is_authorized(register, offer, at, index, followers)
 
   register.authorizations.any_held(
     offer.publisher,
     offer.chain[index],
     at,
-    terms => allows(terms, offer, index, followers),
+    terms => allows(terms, offer, index, followers, by_house),
   )
 }
 
 // Says why a seller may not sell the offer at all, going by the line that comes closest.
-fn listing_fault(register: Register, offer: Offer, at: Moment, index: Int) -> Fault {
+fn listing_fault(
+  register: Register,
+  offer: Offer,
+  at: Moment,
+  index: Int,
+  by_house: Bool,
+) -> Fault {
   listed = register.authorizations.items_at(offer.publisher, offer.chain[index], at)
   if listed.is_empty() { return :not_listed }
-  in_place = listed.filter(terms => terms.relationship == relationship_at(index))
+  in_place = listed.filter(terms => allows_place(terms, index, by_house))
   if in_place.is_empty() { return :wrong_relationship }
   if in_place.any(terms => terms.covers_region(offer.region)) {
     :format_not_allowed
@@ -216,23 +335,42 @@ fn listing_fault(register: Register, offer: Offer, at: Moment, index: Int) -> Fa
   }
 }
 
-fn declaration_fault(register: Register, offer: Offer, at: Moment, index: Int) -> Fault? {
+fn Offer.supplier(self, index: Int) -> read Domain {
+  if index == 0 { @publisher } else { @chain[index - 1].system }
+}
+
+pub fn belongs_to_supplier(register: Register, offer: Offer, at: Moment, index: Int) -> Bool {
   require 0 <= index < offer.chain.size
-  claim (result is none) == is_declared(register, offer, at, index)
+  claim result == is_declared_for_supplier(register, offer, at, index)
 
   seller = offer.chain[index]
-  supplier = if index == 0 { offer.publisher } else { offer.chain[index - 1].system }
-  book = register.declarations
-  if book.any_held(
+  supplier = offer.supplier(index)
+  register.declarations.any_held(
     seller.system,
     seller,
     at,
     holder => holder.domain == supplier and holder.seller_type.suits(relationship_at(index)),
-  ) {
+  )
+}
+
+fn declaration_fault(register: Register, offer: Offer, at: Moment, index: Int) -> Fault? {
+  require 0 <= index < offer.chain.size
+  claim (result is none) == is_declared(register, offer, at, index)
+
+  if belongs_to_supplier(register, offer, at, index) { return none }
+  if index == 0 and Role.all.any(role => not backers(register, offer, at, role).is_empty()) {
     return none
   }
 
-  holders = book.items_at(seller.system, seller, at)
+  seller = offer.chain[index]
+  holders = register.declarations.items_at(seller.system, seller, at)
   if holders.is_empty() { return :undeclared }
-  if holders.any(holder => holder.domain == supplier) { :wrong_seller_type } else { :wrong_holder }
+
+  domains = Set.of(holders.map(holder => holder.domain))
+  has_right_holder = domains.has(offer.supplier(index))
+    or (index == 0 and register.affiliations.any_held(offer.publisher, at, it => {
+      it.covers(offer.region) and domains.has(it.domain)
+    }))
+
+  if has_right_holder { :wrong_seller_type } else { :wrong_holder }
 }

@@ -1,4 +1,5 @@
 import ./samples { declare, offer, publish, second, seller }
+import ./terms { SellerType }
 
 // From second 10, ssp/1 is the publisher's, adx/2 is ssp's and net/3 is adx's.
 fn market(list: Str) -> Register {
@@ -81,4 +82,52 @@ test "changing a line's limits leaves no gap" {
   var register = market(list_with("regions=US"))
   publish(edit register, "news.example", list_with("regions=US,CA"), 20)
   expect judge(register, at: each(second(20) - 1us, second(20))) is none
+}
+
+// Judges a chain whose first seller has these lines, and is declared as group.example's.
+fn judge_affiliated(
+  variables: Str,
+  seller_type: SellerType,
+  lines: [Str],
+  chain: Str = "ssp/1",
+) -> (Int, Fault)? {
+  first = lines.map(line => "ssp.example, 1, {line}").join("\n")
+  var register = market("{variables}\n{first}\nadx.example, 2, RESELLER")
+  declare(edit register, "ssp", [("1", seller_type, "group")], 11)
+  judge(register, chain)
+}
+
+const as_owner = "OWNERDOMAIN=group.example"
+const as_house = "MANAGERDOMAIN=group.example"
+
+test "an owner's account needs a DIRECT line, and a publisher's type" {
+  seller_type = each(SellerType.all)
+  expect judge_affiliated(as_owner, seller_type, ["RESELLER"]) == (1, :wrong_relationship)
+  expect judge_affiliated(as_owner, seller_type, ["DIRECT; regions=CA"]) == (1, :region_not_allowed)
+  expect judge_affiliated(as_owner, seller_type, ["DIRECT"])
+    == if seller_type is :intermediary { some((1, Fault.wrong_seller_type)) } else { none }
+}
+
+test "a sales house's account may have either line, and a narrow house doesn't restrict a wide one" {
+  houses = each("{as_house},US", "{as_house},CA\n{as_house}", "{as_owner}\n{as_house}")
+  seller_type = each(SellerType.intermediary, SellerType.both)
+  expect judge_affiliated(houses, seller_type, [each("DIRECT", "RESELLER")], "ssp/1 adx/2") is none
+  expect judge_affiliated(houses, :publisher, ["RESELLER"]) == (1, :wrong_relationship)
+}
+
+test "only a sales house lets a RESELLER line make up for a narrow DIRECT one" {
+  lines = ["DIRECT; resale=0", "RESELLER"]
+  expect judge_affiliated(as_house, :both, lines, "ssp/1 adx/2") is none
+  expect judge_affiliated("{as_owner}\n{as_house},CA", :both, lines, "ssp/1 adx/2")
+    == (2, :resale_not_allowed)
+
+  narrow = ["DIRECT; regions=CA", "RESELLER; formats=audio"]
+  expect judge_affiliated(as_house, :both, narrow) == (1, :format_not_allowed)
+  expect judge_affiliated(as_owner, :both, narrow) == (1, :region_not_allowed)
+}
+
+test "an affiliation does nothing for a later seller" {
+  (both, chain) = ("{as_owner}\n{as_house}", "ssp/1 adx/2 ssp/1")
+  expect judge_affiliated(both, :both, ["DIRECT"], chain) == (3, :wrong_relationship)
+  expect judge_affiliated(both, :both, ["RESELLER"], chain) == (3, :wrong_holder)
 }

@@ -1,5 +1,5 @@
-// What someone has said about one seller, and when. It holds a publisher's authorizations or an
-// advertising system's declarations.
+// What someone has said, and when. It holds one seller's authorizations or declarations, or one
+// publisher's affiliations.
 import server/store
 
 // An item held from `since` up to, but not at, `until`.
@@ -29,6 +29,22 @@ pub spec fn History.is_dated_by(self, time: Moment) -> Bool {
 pub fn History.any_held(self, at: Moment, passes: fn(T) -> Bool) -> Bool {
   @standing.any((item, since) => since <= at and passes(item))
     or @ended.any(past => past.since <= at < past.until and passes(past.item))
+}
+
+// Returns the items that held at that time and pass the test, and copies no other.
+pub fn History.held_where(self, at: Moment, passes: pure fn(T) -> Bool) -> Set<T> {
+  claim every item: T { result.has(item) == (@held(item, at) and passes(item)) }
+
+  var found = Set<T>()
+  for item, since in @standing {
+    if since <= at and passes(item) { found.add(item) }
+  }
+
+  for past in @ended {
+    if past.since <= at < past.until and passes(past.item) { found.add(past.item) }
+  }
+
+  found
 }
 
 pub data Span<T> { item: T, since: Moment, until: Moment? }

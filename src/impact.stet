@@ -23,11 +23,12 @@ pub spec fn passes(register: Register, offer: Offer, at: Moment) -> Bool {
 }
 
 // Each link is allowed by one of the grants.
-pub spec fn is_granted(grants: Set<Grant>, offer: Offer) -> Bool {
+pub spec fn is_granted(register: Register, grants: Set<Grant>, offer: Offer, at: Moment) -> Bool {
+  by_house = chains.has_sales_house(register, offer, at)
   every index, seller in offer.chain {
     any terms: Terms {
       grants.has(Grant { seller, terms })
-        and chains.permits(terms, offer, index, offer.chain.size - 1 - index)
+        and chains.permits(terms, offer, index, offer.chain.size - 1 - index, by_house)
     }
   }
 }
@@ -54,7 +55,7 @@ pub fn of_list(
       result.affected.amount(measure) == total(traffic, measure, offer => {
         passes(register, offer, now)
           and offer.publisher == publisher
-          and not is_granted(grants, offer)
+          and not is_granted(register, grants, offer, now)
       })
     }
   }
@@ -68,7 +69,7 @@ pub fn of_list(
   prove every offer: Offer {
     if register.is_valid() and passes(register, offer, present) {
       passes(proposed, offer, present)
-        == (offer.publisher != publisher or is_granted(grants, offer))
+        == (offer.publisher != publisher or is_granted(register, grants, offer, present))
     }
   } by {
     new_list_decides(register, proposed, publisher, grants, offer, present)
@@ -150,9 +151,10 @@ spec fn allows_link(
   index: Int,
   terms: Terms,
 ) -> Bool {
+  by_house = chains.has_sales_house(register, offer, at)
   offer.chain.get(index) is some(seller)
     and register.authorizations.held(offer.publisher, seller, terms, at)
-    and chains.permits(terms, offer, index, offer.chain.size - 1 - index)
+    and chains.permits(terms, offer, index, offer.chain.size - 1 - index, by_house)
 }
 
 // The chain passes, and wouldn't without the grant.
@@ -233,7 +235,8 @@ fn sole_grant(register: Register, offer: Offer, at: Moment, index: Int) -> Grant
 
   (seller, followers) = (offer.chain[index], offer.chain.size - 1 - index)
   listed = register.authorizations.items_at(offer.publisher, seller, at)
-  allowing = listed.filter(terms => chains.allows(terms, offer, index, followers))
+  by_house = index == 0 and chains.is_by_sales_house(register, offer, at)
+  allowing = listed.filter(terms => chains.allows(terms, offer, index, followers, by_house))
   prove every terms: Terms {
     allowing.has(terms) == allows_link(register, offer, at, index, terms)
   }

@@ -83,7 +83,16 @@ pub fn preview_list(viewer: Viewer, proposed: Reading, query: DaysQuery, clock: 
   }
 
   claim if succeeds {
-    result.is_exact(viewer, clock, offer => not impact.is_granted(proposed.listing.grants, offer))
+    result.is_exact(
+      viewer,
+      clock,
+      offer => not impact.is_granted(
+        viewer.state.register,
+        proposed.listing.grants,
+        offer,
+        viewer.present(clock),
+      ),
+    )
   }
 
   claim if succeeds {
@@ -110,7 +119,16 @@ fn preview(viewer: Viewer, proposed: Reading, query: DaysQuery, clock: Moment) -
   }
 
   claim if succeeds {
-    result.is_exact(viewer, clock, offer => not impact.is_granted(proposed.listing.grants, offer))
+    result.is_exact(
+      viewer,
+      clock,
+      offer => not impact.is_granted(
+        viewer.state.register,
+        proposed.listing.grants,
+        offer,
+        viewer.present(clock),
+      ),
+    )
   }
 
   register = viewer.state.register
@@ -130,7 +148,7 @@ fn preview(viewer: Viewer, proposed: Reading, query: DaysQuery, clock: Moment) -
           period,
           measure,
           offer => impact.passes(register, offer, now)
-            and not impact.is_granted(proposed.listing.grants, offer),
+            and not impact.is_granted(register, proposed.listing.grants, offer, now),
         )
     }
   } by {
@@ -148,7 +166,7 @@ fn preview(viewer: Viewer, proposed: Reading, query: DaysQuery, clock: Moment) -
       measure,
       offer => impact.passes(register, offer, now)
         and offer.publisher == period.publisher
-        and not impact.is_granted(proposed.listing.grants, offer),
+        and not impact.is_granted(register, proposed.listing.grants, offer, now),
     )
   }
 
@@ -245,7 +263,7 @@ pub fn preview_withdrawal(
     if register.is_valid()
         and offer.publisher == viewer.domain
         and impact.passes(register, offer, now) {
-      impact.is_granted(grants, offer) != goes_through(offer, targets)
+      impact.is_granted(register, grants, offer, now) != goes_through(offer, targets)
     }
   } by {
     withdrawal_cuts_its_chains(register, targets, grants, offer, now)

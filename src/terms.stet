@@ -35,13 +35,19 @@ pub fn Terms.allows_followers(self, count: Int) -> Bool { count <= (@resale else
 pub data Grant { seller: Seller, terms: Terms }
 pub Grant is Json
 
-pub type Role = owner | sales_house
+// An affiliate's account is declared with the same seller type as one in this relationship.
+pub table Role | declared_as: Relationship {
+  owner        | :direct
+  sales_house  | :reseller
+}
 
 // A company whose accounts may sell a publisher's space first. With no region, that's everywhere.
 pub data Affiliation { role: Role, domain: Domain, region: Region? = none }
   where role is :sales_house or region is none
 
 pub Affiliation is Json { writes_null = true }
+
+pub fn Affiliation.covers(self, region: Region) -> Bool { @region is none or @region == region }
 
 // Replies show owners first, and then go by domain and by region, with none first.
 pub fn Affiliation.sort_key(self) -> (Int, Domain, Text) {

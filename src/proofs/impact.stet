@@ -20,5 +20,6 @@ proof fn new_list_decides(
       }
   }
 
-  claim passes(proposed, offer, at) == (offer.publisher != publisher or is_granted(grants, offer))
+  claim passes(proposed, offer, at)
+    == (offer.publisher != publisher or is_granted(current, grants, offer, at))
 }

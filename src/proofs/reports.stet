@@ -16,5 +16,5 @@ proof fn withdrawal_cuts_its_chains(
       == (register.lists(offer.publisher, grant) and not is_withdrawn(grant.seller, targets))
   }
 
-  claim impact.is_granted(rest, offer) != goes_through(offer, targets)
+  claim impact.is_granted(register, rest, offer, now) != goes_through(offer, targets)
 }
