@@ -252,3 +252,15 @@ test "neither a list nor a sale moves an affiliate's dates" with scenarios {
     }
   })
 }
+
+test "discrepancies go by the affiliations of their time" with scenarios {
+  with_market(market => {
+    (found, earlier) = (market.news.get("{site}/discrepancies"), Clock.now())
+    expect found.int_at("sellers.size") == 1 and found.text_at("sellers.0.seller.account") == "3"
+    expect found.text_at("sellers.0.discrepancies.0.reason") == "wrong_seller_type"
+
+    _ = market.submit(six_lines[2..])
+    expect market.news.get("{site}/discrepancies").body.count("wrong_holder") == 2
+    expect market.news.get("{site}/discrepancies?at={earlier}").body == found.body
+  })
+}

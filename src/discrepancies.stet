@@ -2,7 +2,7 @@
 import json { Json }
 import ./names { Domain, Seller }
 import ./register { Register }
-import ./terms { Holder, Relationship }
+import ./terms { Affiliation, Holder, Relationship }
 
 pub type Mismatch = undeclared | wrong_holder | wrong_seller_type
 
@@ -24,16 +24,41 @@ pub fn find(
   declared = register.declarations.items_at(seller.system, seller, at)
   Relationship.all.filter_map(relationship => {
     if not listed.any(terms => terms.relationship == relationship) { return none }
-    Discrepancy { relationship, reason: try mismatch(publisher, relationship, declared), declared }
+    reason = try match relationship {
+      _ if declared.is_empty() => some(Mismatch.undeclared)
+      :direct => direct_mismatch(register, publisher, declared, at)
+      :reseller => reseller_mismatch(declared)
+    }
+
+    Discrepancy { relationship, reason, declared }
   })
 }
 
+// The account may be the publisher's, its owner's, or that of a sales house for any country.
+fn direct_mismatch(
+  register: Register,
+  publisher: Domain,
+  declared: [Holder],
+  at: Moment,
+) -> Mismatch? {
+  if declared.any(it => it.domain == publisher and it.seller_type.suits(:direct)) { return none }
+
+  holders = declared.group_by(holder => holder.domain)
+  affiliations = register.affiliations.held_where(publisher, at, it => holders.has(it.domain))
+  for Affiliation { role, domain, .. } in affiliations {
+    if holders[domain].any(holder => holder.seller_type.suits(role.declared_as)) { return none }
+  }
+
+  if holders.has(publisher) or not affiliations.is_empty() {
+    :wrong_seller_type
+  } else {
+    :wrong_holder
+  }
+}
+
 // A list doesn't say who supplies a reseller, so any holder will do until there's a chain to judge.
-fn mismatch(publisher: Domain, relationship: Relationship, declared: [Holder]) -> Mismatch? {
-  if declared.is_empty() { return :undeclared }
-  holders = declared.filter(holder => relationship is :reseller or holder.domain == publisher)
-  if holders.is_empty() { return :wrong_holder }
-  if holders.any(holder => holder.seller_type.suits(relationship)) {
+fn reseller_mismatch(declared: [Holder]) -> Mismatch? {
+  if declared.any(holder => holder.seller_type.suits(:reseller)) {
     none
   } else {
     :wrong_seller_type
