@@ -16,6 +16,10 @@ const six_lines: List<Text> = [
 ]
 
 const site = "/publishers/news.example"
+const owner_json = `{"role":"owner","domain":"group.example","region":null}`
+const house_json = `{"role":"sales_house","domain":"house.example","region":"FR"}`
+
+fn with_fields(object: Str, fields: Str) -> Text { "{object.trim_suffix("}")},{fields}}" }
 
 // `receipt` is the reply to the six lines.
 data Market { staff: TestClient, news: TestClient, ssp: TestClient, receipt: Reply }
@@ -90,9 +94,8 @@ test "a list's reply counts its affiliations apart, and the history dates them" 
     expect receipt.int_at("started") == 4 and changes(receipt) == [2, 0, 0]
     expect receipt.json_at("unreadable") == "[]"
 
-    dates = "\"since\":{receipt.json_at("effective_at")},\"until\":null}"
-    owner = `{"role":"owner","domain":"group.example","region":null,` + dates
-    house = `{"role":"sales_house","domain":"house.example","region":"FR",` + dates
+    dates = "\"since\":{receipt.json_at("effective_at")},\"until\":null"
+    (owner, house) = (with_fields(owner_json, dates), with_fields(house_json, dates))
     expect market.history().body == "\{\"affiliations\":[{owner},{house}]}"
     expect market.staff.get("{site}/affiliations").body == market.history().body
     expect market.history("?at=2020-01-01T00:00:00Z").body == `{"affiliations":[]}`
@@ -262,5 +265,34 @@ test "discrepancies go by the affiliations of their time" with scenarios {
     _ = market.submit(six_lines[2..])
     expect market.news.get("{site}/discrepancies").body.count("wrong_holder") == 2
     expect market.news.get("{site}/discrepancies?at={earlier}").body == found.body
+  })
+}
+
+fn with_sales(scene: fn(Market)) {
+  with_market(market => {
+    market.sell("ssp/1", 5_000)
+    market.sell("ssp/2", 300)
+    scene(market)
+  })
+}
+
+test "a list's preview counts the sales that a lost affiliation would cut off" with scenarios {
+  with_sales(market => {
+    before = market.history().body
+    reply = market.preview(six_lines[1..])
+    expect reply.int_at("open.impressions") == 5_300
+      and reply.int_at("affected.impressions") == 5_000
+    expect reply.json_at("would_end") == "[]"
+    expect reply.json_at("affiliations") == "\{\"would_end\":[{owner_json}],\"would_start\":[]}"
+    expect reply.json_at("sellers.0.volume") == reply.json_at("affected")
+    expect reply.text_at("largest_offers.0.first_bad_link.reason") == "wrong_holder"
+
+    widened =
+      market.preview(six_lines.map(line => line.replace(",FR", "")) + ["MANAGERDOMAIN=a.example"])
+    expect widened.int_at("affected.impressions") == 0
+    expect widened.json_at("affiliations.would_end") == "[{house_json}]"
+    expect [0, 1].map(index => widened.text_at("affiliations.would_start.{index}.domain"))
+      == ["a.example", "house.example"]
+    expect market.history().body == before
   })
 }

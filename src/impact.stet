@@ -7,7 +7,7 @@ import ./chains { BadLink, Offer }
 import ./ledger { Measure, total, Traffic, Volume }
 import ./names { Domain, Seller }
 import ./register { Register }
-import ./terms { Grant, Terms }
+import ./terms { Affiliation, Grant, Listing, Terms }
 
 pub data CutOff is Json { offer: Offer, volume: Volume, first_bad_link: BadLink }
 
@@ -22,22 +22,34 @@ pub spec fn passes(register: Register, offer: Offer, at: Moment) -> Bool {
   chains.is_sound(register, offer, at, offer.chain.size)
 }
 
-// Each link is allowed by one of the grants.
-pub spec fn is_granted(register: Register, grants: Set<Grant>, offer: Offer, at: Moment) -> Bool {
-  by_house = chains.has_sales_house(register, offer, at)
-  every index, seller in offer.chain {
-    any terms: Terms {
-      grants.has(Grant { seller, terms })
-        and chains.permits(terms, offer, index, offer.chain.size - 1 - index, by_house)
-    }
+// With just this list, the first account is declared for the publisher or an affiliate, and each
+// link is allowed by one of the grants.
+pub spec fn is_granted(register: Register, listing: Listing, offer: Offer, at: Moment) -> Bool {
+  by_house = any house: Affiliation {
+    listing.affiliations.has(house)
+      and house.role is :sales_house
+      and chains.is_declared_for(register, offer, at, house)
   }
+
+  by_affiliate = any affiliation: Affiliation {
+    listing.affiliations.has(affiliation)
+      and chains.is_declared_for(register, offer, at, affiliation)
+  }
+
+  (by_affiliate or chains.is_declared_for_supplier(register, offer, at, 0))
+    and every index, seller in offer.chain {
+      any terms: Terms {
+        listing.grants.has(Grant { seller, terms })
+          and chains.permits(terms, offer, index, offer.chain.size - 1 - index, by_house)
+      }
+    }
 }
 
-// Returns what would happen if `grants` became the publisher's list now.
+// Returns what would happen if `listing` became the publisher's list now.
 pub fn of_list(
   register: Register,
   publisher: Domain,
-  grants: Set<Grant>,
+  listing: Listing,
   clock: Moment,
   traffic: [Traffic],
 ) -> Impact {
@@ -55,7 +67,7 @@ pub fn of_list(
       result.affected.amount(measure) == total(traffic, measure, offer => {
         passes(register, offer, now)
           and offer.publisher == publisher
-          and not is_granted(register, grants, offer, now)
+          and not is_granted(register, listing, offer, now)
       })
     }
   }
@@ -65,14 +77,14 @@ pub fn of_list(
 
   // The real list may be dated 1 ms later, when a system's declarations may be different.
   present = dates.present(clock)
-  proposed = register.supposing(publisher, grants, present)
+  proposed = register.supposing(publisher, listing, present)
   prove every offer: Offer {
     if register.is_valid() and passes(register, offer, present) {
       passes(proposed, offer, present)
-        == (offer.publisher != publisher or is_granted(register, grants, offer, present))
+        == (offer.publisher != publisher or is_granted(register, listing, offer, present))
     }
   } by {
-    new_list_decides(register, proposed, publisher, grants, offer, present)
+    new_list_decides(register, proposed, publisher, listing, offer, present)
   }
 
   compare(register, proposed, present, traffic)

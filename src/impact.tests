@@ -28,12 +28,10 @@ fn past_sales() -> List<Traffic> {
   })
 }
 
-fn grants_in(list: Str) -> Set<Grant> {
-  ads_txt.read_list(ads_txt.split_lines(list.bytes)).listing.grants
-}
+fn listing_of(list: Str) -> Listing { ads_txt.read_list(ads_txt.split_lines(list.bytes)).listing }
 
 fn preview(list: Str, proposed: Str) -> Impact {
-  of_list(market(list), news, grants_in(proposed), second(20), past_sales()) catch e {
+  of_list(market(list), news, listing_of(proposed), second(20), past_sales()) catch e {
     panic("{e}")
   }
 }
@@ -92,8 +90,9 @@ test "in every list, a grant's stake is what a preview of withdrawing it reports
 
     register = market(lines.join("\n"))
     found = stakes(register, second(20), past_sales())
-    for grant in register.grants(news) {
-      rest = register.grants(news).filter(other => other != grant)
+    listing = register.listing(news)
+    for grant in listing.grants {
+      rest = Listing { ..listing, grants: listing.grants.filter(other => other != grant) }
       expect (found.get(grant) else Volume {})
         == of_list(register, news, rest, second(20), past_sales()).affected
     }

@@ -16,7 +16,11 @@ fn preview_list(client: TestClient, list: Str) -> Reply {
   client.post("/publishers/news.example/previews/list", list, :text)
 }
 
-fn history(news: TestClient) -> Text { news.get("/publishers/news.example/authorizations").body }
+fn history(news: TestClient) -> Text {
+  ["authorizations", "affiliations"]
+    .map(page => news.get("/publishers/news.example/{page}").body)
+    .join("\n")
+}
 
 test "a preview of a list with nothing readable is refused" with scenarios {
   with_publisher(news => {
@@ -58,7 +62,17 @@ test "a preview of a list that would overfill the history is refused" with scena
   })
 }
 
-type Part = comment | garbled | listed | new_seller | one_variant | most_variants | too_many_lines
+type Part =
+  | comment
+  | garbled
+  | listed
+  | new_seller
+  | one_variant
+  | most_variants
+  | too_many_lines
+  | owner
+  | rival_owner
+  | most_houses
 
 fn Part.text(self) -> Text {
   match self {
@@ -68,6 +82,9 @@ fn Part.text(self) -> Text {
     :new_seller => "adx.example, 1, RESELLER"
     :one_variant => regional_line(1_000)
     :most_variants => List.filled_by(999, n => regional_line(n + 1)).join("\n")
+    :owner => "OWNERDOMAIN=group.example"
+    :rival_owner => "OWNERDOMAIN=rival.example\nssp.example, 1, DIRECT"
+    :most_houses => List.filled_by(1_000, n => "MANAGERDOMAIN={n}.example").join("\n")
     :too_many_lines => "\n".repeat(20_001)
   }
 }
@@ -97,6 +114,10 @@ test "a preview is refused exactly as its list then is, and changes nothing" (
       if submitted.status() == 200 {
         expect previewed.int_at("would_start.size") == submitted.int_at("started")
         expect previewed.int_at("would_end.size") == submitted.int_at("ended")
+        expect previewed.int_at("affiliations.would_start.size")
+          == submitted.int_at("affiliations.started")
+        expect previewed.int_at("affiliations.would_end.size")
+          == submitted.int_at("affiliations.ended")
       } else {
         expect previewed.body == submitted.body
       }

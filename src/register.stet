@@ -65,11 +65,19 @@ pub spec fn Register.lists(self, publisher: Domain, grant: Grant) -> Bool {
   @authorizations.since(publisher, grant.seller, grant.terms) is not none
 }
 
-// The publisher's authorizations as they stand.
-pub fn Register.grants(self, publisher: Domain) -> Set<Grant> {
-  claim every grant: Grant { result.has(grant) == @lists(publisher, grant) }
+pub spec fn Register.is_affiliated(self, publisher: Domain, affiliation: Affiliation) -> Bool {
+  @affiliations.since(publisher, affiliation) is not none
+}
 
-  Set.of(@authorizations.standing(publisher).map(((seller, terms)) => Grant { seller, terms }))
+// The publisher's list as it stands.
+pub fn Register.listing(self, publisher: Domain) -> Listing {
+  claim every grant: Grant { result.grants.has(grant) == @lists(publisher, grant) }
+  claim every affiliation: Affiliation {
+    result.affiliations.has(affiliation) == @is_affiliated(publisher, affiliation)
+  }
+
+  grants = @authorizations.standing(publisher).map(((seller, terms)) => Grant { seller, terms })
+  Listing { grants: Set.of(grants), affiliations: @affiliations.standing(publisher) }
 }
 
 // Keeps the domain's later revisions from being dated at or before this time.
@@ -173,23 +181,35 @@ pub fn Register.publish_list(edit self, publisher: Domain, listing: Listing, clo
   @affiliations.republish(publisher, listing.affiliations, now)
 }
 
-// A copy in which the publisher's list is `grants` at that time, even if it's settled. It's for
+// A copy in which the publisher's list is `listing` at that time, even if it's settled. It's for
 // previews, and is never saved.
-pub fn Register.supposing(self, publisher: Domain, grants: Set<Grant>, at: Moment) -> Register {
+pub fn Register.supposing(self, publisher: Domain, listing: Listing, at: Moment) -> Register {
   claim identical(result.declarations, @declarations)
   claim if @authorizations.is_dated_by(publisher, at) {
     every domain: Domain, seller: Seller, terms: Terms {
       result.authorizations.held(domain, seller, terms, at)
         == if domain == publisher {
-          grants.has(Grant { seller, terms })
+          listing.grants.has(Grant { seller, terms })
         } else {
           @authorizations.held(domain, seller, terms, at)
         }
     }
   }
 
+  claim if @affiliations.is_dated_by(publisher, at) {
+    every domain: Domain, affiliation: Affiliation {
+      result.affiliations.held(domain, affiliation, at)
+        == if domain == publisher {
+          listing.affiliations.has(affiliation)
+        } else {
+          @affiliations.held(domain, affiliation, at)
+        }
+    }
+  }
+
   var supposed = copy self
-  supposed.authorizations.republish(publisher, entries_of(grants), at)
+  supposed.authorizations.republish(publisher, entries_of(listing.grants), at)
+  supposed.affiliations.republish(publisher, listing.affiliations, at)
   supposed
 }
 

@@ -13,7 +13,7 @@ import ./impact { CutOff, SellerLoss }
 import ./ledger { Measure, Period, Volume }
 import ./names { AccountId, Domain, Seller }
 import ./register { Register }
-import ./terms { Grant, Listing }
+import ./terms { Affiliation, Grant, Listing }
 import ./publishing
 
 // The days, in UTC, whose sales are counted. By default they're the 30 that end with today.
@@ -32,11 +32,28 @@ fn DaysQuery.days(self, now: Moment) -> (Date, Date) {
 
 const max_offers_shown = 100
 
+pub data AffiliationChanges is Json { would_end: List<Affiliation>, would_start: List<Affiliation> }
+
+fn AffiliationChanges.between(
+  current: Set<Affiliation>,
+  proposed: Set<Affiliation>,
+) -> AffiliationChanges {
+  AffiliationChanges {
+    would_end: in_order(current.difference(proposed)),
+    would_start: in_order(proposed.difference(current)),
+  }
+}
+
+fn in_order(affiliations: Set<Affiliation>) -> List<Affiliation> {
+  affiliations.keys().sorted_by(affiliation => affiliation.sort_key())
+}
+
 pub data Preview is Json {
   first_day: Date,
   last_day: Date,
   would_end: List<Grant>,
   would_start: List<Grant>,
+  affiliations: AffiliationChanges,
   unreadable: List<UnreadableLine>,
   open: Volume,
   affected: Volume,
@@ -55,7 +72,7 @@ spec fn Preview.is_exact(
   self,
   viewer: Viewer,
   clock: Moment,
-  is_cut_off: fn(Offer) -> Bool,
+  is_cut_off: fn(Offer, Moment) -> Bool,
 ) -> Bool {
   (state, period) = (viewer.state, @period(viewer))
   now = max(clock, state.register.dates(viewer.domain).latest())
@@ -66,7 +83,7 @@ spec fn Preview.is_exact(
         and @affected.amount(measure) == state.ledger.sold(
           period,
           measure,
-          offer => impact.passes(state.register, offer, now) and is_cut_off(offer),
+          offer => impact.passes(state.register, offer, now) and is_cut_off(offer, now),
         )
     }
   }
@@ -83,16 +100,9 @@ pub fn preview_list(viewer: Viewer, proposed: Reading, query: DaysQuery, clock: 
   }
 
   claim if succeeds {
-    result.is_exact(
-      viewer,
-      clock,
-      offer => not impact.is_granted(
-        viewer.state.register,
-        proposed.listing.grants,
-        offer,
-        viewer.present(clock),
-      ),
-    )
+    result.is_exact(viewer, clock, (offer, now) => {
+      not impact.is_granted(viewer.state.register, proposed.listing, offer, now)
+    })
   }
 
   claim if succeeds {
@@ -119,23 +129,16 @@ fn preview(viewer: Viewer, proposed: Reading, query: DaysQuery, clock: Moment) -
   }
 
   claim if succeeds {
-    result.is_exact(
-      viewer,
-      clock,
-      offer => not impact.is_granted(
-        viewer.state.register,
-        proposed.listing.grants,
-        offer,
-        viewer.present(clock),
-      ),
-    )
+    result.is_exact(viewer, clock, (offer, now) => {
+      not impact.is_granted(viewer.state.register, proposed.listing, offer, now)
+    })
   }
 
   register = viewer.state.register
   (first_day, last_day) = query.days(viewer.present(clock))
-  current = register.grants(viewer.domain)
+  current = register.listing(viewer.domain)
   traffic = viewer.volumes(first_day, last_day)
-  found = impact.of_list(register, viewer.domain, proposed.listing.grants, clock, traffic)
+  found = impact.of_list(register, viewer.domain, proposed.listing, clock, traffic)
 
   spec period = Period { publisher: viewer.domain, first: first_day, last: last_day }
   spec now = max(clock, register.dates(viewer.domain).latest())
@@ -148,7 +151,7 @@ fn preview(viewer: Viewer, proposed: Reading, query: DaysQuery, clock: Moment) -
           period,
           measure,
           offer => impact.passes(register, offer, now)
-            and not impact.is_granted(register, proposed.listing.grants, offer, now),
+            and not impact.is_granted(register, proposed.listing, offer, now),
         )
     }
   } by {
@@ -166,15 +169,16 @@ fn preview(viewer: Viewer, proposed: Reading, query: DaysQuery, clock: Moment) -
       measure,
       offer => impact.passes(register, offer, now)
         and offer.publisher == period.publisher
-        and not impact.is_granted(register, proposed.listing.grants, offer, now),
+        and not impact.is_granted(register, proposed.listing, offer, now),
     )
   }
 
   Preview {
     first_day,
     last_day,
-    would_end: current.difference(proposed.listing.grants).keys(),
-    would_start: proposed.listing.grants.difference(current).keys(),
+    would_end: current.grants.difference(proposed.listing.grants).keys(),
+    would_start: proposed.listing.grants.difference(current.grants).keys(),
+    affiliations: AffiliationChanges.between(current.affiliations, proposed.listing.affiliations),
     unreadable: proposed.unreadable,
     open: found.open,
     affected: found.affected,
@@ -240,7 +244,7 @@ pub fn preview_withdrawal(
 ) -> Preview {
   // A withdrawal cuts off just the chains that go through a seller whom it names.
   claim if succeeds {
-    result.is_exact(viewer, clock, offer => goes_through(offer, targets))
+    result.is_exact(viewer, clock, (offer, _) => goes_through(offer, targets))
   }
 
   claim if succeeds {
@@ -257,19 +261,20 @@ pub fn preview_withdrawal(
       })
 
   register = viewer.state.register
-  grants = remaining(register.grants(viewer.domain), targets)
+  current = register.listing(viewer.domain)
+  listing = Listing { ..current, grants: remaining(current.grants, targets) }
   spec now = max(clock, register.dates(viewer.domain).latest())
   prove every offer: Offer {
     if register.is_valid()
         and offer.publisher == viewer.domain
         and impact.passes(register, offer, now) {
-      impact.is_granted(register, grants, offer, now) != goes_through(offer, targets)
+      impact.is_granted(register, listing, offer, now) != goes_through(offer, targets)
     }
   } by {
-    withdrawal_cuts_its_chains(register, targets, grants, offer, now)
+    withdrawal_cuts_its_chains(register, targets, listing, offer, now)
   }
 
-  preview(viewer, Reading { listing: Listing { grants } }, query, clock)
+  preview(viewer, Reading { listing }, query, clock)
 }
 
 pub data Stake is Json { grant: Flat<Grant>, affected: Volume }
@@ -327,7 +332,7 @@ pub fn stakes(viewer: Viewer, query: DaysQuery, clock: Moment) -> Stakes {
     )
   }
 
-  found = register.grants(viewer.domain)
+  found = register.listing(viewer.domain).grants
     .map(grant => Stake { grant: Flat(grant), affected: volumes.get(grant) else Volume {} })
   Stakes {
     first_day,

@@ -6,7 +6,7 @@ proof fn new_list_decides(
   current: Register,
   proposed: Register,
   publisher: Domain,
-  grants: Set<Grant>,
+  listing: Listing,
   offer: Offer,
   at: Moment,
 ) {
@@ -14,12 +14,21 @@ proof fn new_list_decides(
   require every seller: Seller, terms: Terms {
     proposed.authorizations.held(offer.publisher, seller, terms, at)
       == if offer.publisher == publisher {
-        grants.has(Grant { seller, terms })
+        listing.grants.has(Grant { seller, terms })
       } else {
         current.authorizations.held(offer.publisher, seller, terms, at)
       }
   }
 
+  require every affiliation: Affiliation {
+    proposed.affiliations.held(offer.publisher, affiliation, at)
+      == if offer.publisher == publisher {
+        listing.affiliations.has(affiliation)
+      } else {
+        current.affiliations.held(offer.publisher, affiliation, at)
+      }
+  }
+
   claim passes(proposed, offer, at)
-    == (offer.publisher != publisher or is_granted(current, grants, offer, at))
+    == (offer.publisher != publisher or is_granted(current, listing, offer, at))
 }

@@ -4,7 +4,7 @@ part of reports
 proof fn withdrawal_cuts_its_chains(
   register: Register,
   targets: [Target],
-  rest: Set<Grant>,
+  rest: Listing,
   offer: Offer,
   now: Moment,
 ) {
@@ -12,8 +12,12 @@ proof fn withdrawal_cuts_its_chains(
     now >= register.dates(offer.publisher).latest(),
     impact.passes(register, offer, now)
   require every grant: Grant {
-    rest.has(grant)
+    rest.grants.has(grant)
       == (register.lists(offer.publisher, grant) and not is_withdrawn(grant.seller, targets))
+  }
+
+  require every affiliation: Affiliation {
+    rest.affiliations.has(affiliation) == register.is_affiliated(offer.publisher, affiliation)
   }
 
   claim impact.is_granted(register, rest, offer, now) != goes_through(offer, targets)
