@@ -296,3 +296,46 @@ test "a list's preview counts the sales that a lost affiliation would cut off" w
     expect market.history().body == before
   })
 }
+
+fn Market.withdraw(self, entries: Str) -> Reply {
+  @news.post("{site}/previews/withdrawal", "\{\"withdraw\":[{entries}]}")
+}
+
+test "withdrawing an affiliate ends all of its affiliations, and a seller none" with scenarios {
+  with_sales(market => {
+    house = `{"affiliate":"house.example"}`
+    reply = market.withdraw(house)
+    expect reply.int_at("affected.impressions") == 300 and reply.json_at("would_end") == "[]"
+    expect reply.json_at("affiliations.would_end") == "[{house_json}]"
+
+    seller = `{"system":"ssp.example","account":"1"}`
+    expect market.withdraw(seller).int_at("affected.impressions") == 5_000
+    expect market.withdraw(seller).json_at("affiliations") == `{"would_end":[],"would_start":[]}`
+    expect market.withdraw("{house},{seller},{house}").int_at("affected.impressions") == 5_300
+
+    _ = market.submit(six_lines[1..] + ["OWNERDOMAIN=house.example", "MANAGERDOMAIN=house.example"])
+    all_three = market.withdraw(`{"affiliate":"House.Example."}`)
+    expect all_three.int_at("affiliations.would_end.size") == 3
+    expect all_three.int_at("affected.impressions") == 300
+
+    // The old owner's affiliation has ended.
+    expect market.withdraw(`{"affiliate":"group.example"}`).text_at("error") == "not_listed"
+  })
+}
+
+test "an entry has to name either a listed seller or a standing affiliate" with scenarios {
+  with_market(market => {
+    for entry in [
+      `{"affiliate":"other.example"}`,
+      `{"affiliate":"ssp.example"}`,
+      `{"system":"house.example"}`,
+      `{"affiliate":"house.example","system":"ssp.example"}`,
+      `{"affiliate":"house.example","account":"2"}`,
+      `{"account":"2"}`,
+      `{"affiliate":null}`,
+      `{}`,
+    ] {
+      expect market.withdraw(entry).status() == 400
+    }
+  })
+}

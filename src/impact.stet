@@ -45,6 +45,28 @@ pub spec fn is_granted(register: Register, listing: Listing, offer: Offer, at: M
     }
 }
 
+// The first seller could still sell the offer, and pass it down its chain, if those affiliations
+// ended.
+pub spec fn starts_without(
+  register: Register,
+  offer: Offer,
+  at: Moment,
+  is_ended: fn(Affiliation) -> Bool,
+) -> Bool {
+  by_house = any house: Affiliation {
+    not is_ended(house) and house.role is :sales_house and chains.backs(register, offer, at, house)
+  }
+
+  by_affiliate = any affiliation: Affiliation {
+    not is_ended(affiliation) and chains.backs(register, offer, at, affiliation)
+  }
+
+  (by_affiliate or chains.is_declared_for_supplier(register, offer, at, 0)) and any terms: Terms {
+    register.authorizations.held(offer.publisher, offer.chain[0], terms, at)
+      and chains.permits(terms, offer, 0, offer.chain.size - 1, by_house)
+  }
+}
+
 // Returns what would happen if `listing` became the publisher's list now.
 pub fn of_list(
   register: Register,

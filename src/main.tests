@@ -663,6 +663,14 @@ fn set_up_customer(name: Str) -> Customer {
   _ = record(staff, [sale_json(name, "{name}-sale", name, 10, Clock.now())])
   _ = owner.get("/publishers/{name}.example/sales/{name}-sale")
   _ = preview(owner, name, "ssp")
+  targets = [
+    json.object().put("system", "{name}.example").put("account", "1").finish(),
+    json.object().put("affiliate", "{name}-group.example").finish(),
+  ]
+  _ = owner.post(
+    "/publishers/{name}.example/previews/withdrawal?first_day=2027-03-01&last_day=2027-03-02",
+    "\{\"withdraw\":[{targets.join(",")}]}",
+  )
   _ = owner.post("/publishers/{name}.example/previews/list", "a.example, 1, DIRECT", :text)
   _ = owner.get("/publishers/{name}.example/authorizations")
   _ = owner.get("/publishers/{name}.example/affiliations")

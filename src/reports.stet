@@ -190,8 +190,12 @@ fn preview(viewer: Viewer, proposed: Reading, query: DaysQuery, clock: Moment) -
   }
 }
 
-// One account at a system, or with no account all of them.
-pub data Target is Json { system: Domain, account: AccountId? }
+// One account at a system, or with no account all of them. Or else every affiliation with a domain.
+pub data Target { system: Domain? = none, account: AccountId? = none, affiliate: Domain? = none }
+  where if affiliate is none { system is not none } else { system is none and account is none },
+    "must have either a system, with or without an account, or just an affiliate"
+
+pub Target is Json
 
 spec fn Target.names(self, seller: Seller) -> Bool {
   @system == seller.system and if @account is some(account) { account == seller.account }
@@ -201,39 +205,55 @@ spec fn is_withdrawn(seller: Seller, targets: [Target]) -> Bool {
   any target in targets { target.names(seller) }
 }
 
-spec fn goes_through(offer: Offer, targets: [Target]) -> Bool {
-  any seller in offer.chain { is_withdrawn(seller, targets) }
+spec fn is_ended(affiliation: Affiliation, targets: [Target]) -> Bool {
+  any target in targets { target.affiliate == affiliation.domain }
+}
+
+// The chain goes through a withdrawn seller, or can't start without the withdrawn affiliates.
+spec fn is_cut_by(targets: [Target], register: Register, offer: Offer, at: Moment) -> Bool {
+  (any seller in offer.chain { is_withdrawn(seller, targets) })
+    or not impact.starts_without(register, offer, at, affiliation => is_ended(affiliation, targets))
 }
 
 fn targets_for(seller: Seller) -> [Target; 2] {
-  [
-    Target { system: seller.system, account: seller.account },
-    Target { system: seller.system, account: none },
-  ]
+  [Target { system: seller.system, account: seller.account }, Target { system: seller.system }]
 }
 
-fn remaining(grants: Set<Grant>, targets: [Target]) -> Set<Grant> {
+fn remaining(listing: Listing, targets: [Target]) -> Listing {
   claim succeeds == every target in targets {
-    any grant in grants { target.names(grant.seller) }
+    (any grant in listing.grants { target.names(grant.seller) })
+      or any affiliation in listing.affiliations { target.affiliate == affiliation.domain }
   }
 
   claim if succeeds {
     every grant: Grant {
-      result.has(grant) == (grants.has(grant) and not is_withdrawn(grant.seller, targets))
+      result.grants.has(grant)
+        == (listing.grants.has(grant) and not is_withdrawn(grant.seller, targets))
     }
   }
 
+  claim if succeeds {
+    every affiliation: Affiliation {
+      result.affiliations.has(affiliation)
+        == (listing.affiliations.has(affiliation) and not is_ended(affiliation, targets))
+    }
+  }
+
+  Listing { grants, affiliations } = listing
+
   // A misspelled target would otherwise look like a withdrawal that costs nothing.
-  known = Set.of(grants.keys().flat_map(grant => targets_for(grant.seller)))
-  if targets.find_where(target => not known.has(target)) is some(index) {
-    fail error.bad_request(
-      "withdraw[{index}] matches no standing authorization",
-      code: "not_listed",
-    )
+  sellers = Set.of(grants.keys().flat_map(grant => targets_for(grant.seller)))
+  affiliates = Set.of(affiliations.map(it => Target { affiliate: it.domain }))
+  if targets.find_where(it => not sellers.has(it) and not affiliates.has(it)) is some(index) {
+    kind: Literal = if targets[index].affiliate is none { "authorization" } else { "affiliation" }
+    fail error.bad_request("withdraw[{index}] matches no standing {kind}", code: "not_listed")
   }
 
   withdrawn = Set.of(targets)
-  grants.filter(grant => not targets_for(grant.seller).any(target => withdrawn.has(target)))
+  Listing {
+    grants: grants.filter(grant => not targets_for(grant.seller).any(it => withdrawn.has(it))),
+    affiliations: affiliations.filter(it => not withdrawn.has(Target { affiliate: it.domain })),
+  }
 }
 
 pub fn preview_withdrawal(
@@ -242,9 +262,11 @@ pub fn preview_withdrawal(
   query: DaysQuery,
   clock: Moment,
 ) -> Preview {
-  // A withdrawal cuts off just the chains that go through a seller whom it names.
+  // A withdrawal cuts off just the chains that need a seller or an affiliate whom it names.
   claim if succeeds {
-    result.is_exact(viewer, clock, (offer, _) => goes_through(offer, targets))
+    result.is_exact(viewer, clock, (offer, now) => {
+      is_cut_by(targets, viewer.state.register, offer, now)
+    })
   }
 
   claim if succeeds {
@@ -255,20 +277,23 @@ pub fn preview_withdrawal(
     == ((query.days(viewer.present(clock)) succeeds)
       and viewer.state.register.dates(viewer.domain).next_date(clock) <= clock + 1m
       and every target in targets {
-        any grant: Grant {
+        (any grant: Grant {
           viewer.state.register.lists(viewer.domain, grant) and target.names(grant.seller)
-        }
+        })
+          or any affiliation: Affiliation {
+            viewer.state.register.is_affiliated(viewer.domain, affiliation)
+              and target.affiliate == affiliation.domain
+          }
       })
 
   register = viewer.state.register
-  current = register.listing(viewer.domain)
-  listing = Listing { ..current, grants: remaining(current.grants, targets) }
+  listing = remaining(register.listing(viewer.domain), targets)
   spec now = max(clock, register.dates(viewer.domain).latest())
   prove every offer: Offer {
     if register.is_valid()
         and offer.publisher == viewer.domain
         and impact.passes(register, offer, now) {
-      impact.is_granted(register, listing, offer, now) != goes_through(offer, targets)
+      impact.is_granted(register, listing, offer, now) != is_cut_by(targets, register, offer, now)
     }
   } by {
     withdrawal_cuts_its_chains(register, targets, listing, offer, now)

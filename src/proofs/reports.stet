@@ -17,8 +17,10 @@ proof fn withdrawal_cuts_its_chains(
   }
 
   require every affiliation: Affiliation {
-    rest.affiliations.has(affiliation) == register.is_affiliated(offer.publisher, affiliation)
+    rest.affiliations.has(affiliation)
+      == (register.is_affiliated(offer.publisher, affiliation)
+        and not is_ended(affiliation, targets))
   }
 
-  claim impact.is_granted(register, rest, offer, now) != goes_through(offer, targets)
+  claim impact.is_granted(register, rest, offer, now) != is_cut_by(targets, register, offer, now)
 }
