@@ -339,3 +339,23 @@ test "an entry has to name either a listed seller or a standing affiliate" with 
     }
   })
 }
+
+fn stake_json(affiliation: Str, sales: Int, impressions: Int) -> Text {
+  with_fields(affiliation, "\"affected\":\{\"sales\":{sales},\"impressions\":{impressions}}")
+}
+
+test "the stakes have each standing affiliation, with the most impressions first" with scenarios {
+  with_sales(market => {
+    stakes = market.news.get("{site}/stakes")
+    expect stakes.json_at("affiliations")
+      == "[{stake_json(owner_json, 1, 5_000)},{stake_json(house_json, 1, 300)}]"
+    expect stakes.text_at("authorizations.1.seller.account") == "2"
+    expect stakes.int_at("authorizations.1.affected.impressions") == 300
+
+    market.sell("ssp/2", 9_000)
+    _ = market.submit(six_lines + ["MANAGERDOMAIN=z.example", "MANAGERDOMAIN=a.example"])
+    later = market.news.get("{site}/stakes")
+    expect List.filled_by(4, index => later.text_at("affiliations.{index}.domain")).join(" ")
+      == "house.example group.example a.example z.example"
+  })
+}

@@ -281,3 +281,57 @@ fn sole_grant(register: Register, offer: Offer, at: Moment, index: Int) -> Grant
 
   if allowing is [terms] { Grant { seller, terms } } else { none }
 }
+
+// The chain passes, and wouldn't without the affiliation.
+pub spec fn relies_on(
+  register: Register,
+  offer: Offer,
+  at: Moment,
+  affiliation: Affiliation,
+) -> Bool {
+  passes(register, offer, at) and not starts_without(register, offer, at, it => it == affiliation)
+}
+
+// Returns the volume that each affiliation would cut off if it alone ended at that time. Those that
+// would cut off nothing are left out.
+pub fn affiliation_stakes(
+  register: Register,
+  at: Moment,
+  traffic: [Traffic],
+) -> Map<Affiliation, Volume> {
+  claim every affiliation: Affiliation, measure: Measure {
+    (result.get(affiliation)?.amount(measure) else 0)
+      == total(traffic, measure, offer => relies_on(register, offer, at, affiliation))
+  }
+
+  var volumes = Map<Affiliation, Volume>()
+  for done, Traffic { offer, volume } in traffic {
+    invariant every affiliation: Affiliation, measure: Measure {
+      (volumes.get(affiliation)?.amount(measure) else 0)
+        == total(traffic[..done], measure, other => relies_on(register, other, at, affiliation))
+    }
+
+    essential = essential_affiliation(register, offer, at) else continue
+    volumes.get_or_insert(essential, Volume {}).add(volume)
+  }
+
+  volumes
+}
+
+fn essential_affiliation(register: Register, offer: Offer, at: Moment) -> Affiliation? {
+  claim every affiliation: Affiliation {
+    (result == affiliation) == relies_on(register, offer, at, affiliation)
+  }
+
+  has_direct_line = register.authorizations.any_held(offer.publisher, offer.chain[0], at, terms => {
+    chains.allows(terms, offer, 0, offer.chain.size - 1, by_house: false)
+  })
+
+  if has_direct_line and chains.belongs_to_supplier(register, offer, at, 0) { return none }
+
+  // An owner can only stand in for a sales house on a DIRECT line.
+  var backers = chains.backers(register, offer, at, :sales_house)
+  if has_direct_line { backers.add_all(chains.backers(register, offer, at, :owner)) }
+  [only] = backers.keys() else return none
+  if chains.first_bad_link(register, offer, at) is none { only } else { none }
+}

@@ -1,6 +1,7 @@
 import tasks
 import ./ads_txt
 import ./samples { declare, offer, publish, second, seller }
+import ./terms { SellerType }
 
 const news = Domain("news.example")
 
@@ -81,21 +82,51 @@ const spare_lines: List<Text> = [
   "net.example,1,RESELLER",
 ]
 
-test "in every list, a grant's stake is what a preview of withdrawing it reports" {
-  for choice in 0..1 << spare_lines.size {
-    var lines = List<Text>()
-    for index, line in spare_lines {
-      if (choice >> index) % 2 == 1 { lines.push(line) }
-    }
+fn every_list_of(lines: [Text]) -> List<Text> {
+  var lists: List<Text> = [""]
+  for line in lines { lists += lists.map(list => "{list}\n{line}") }
 
-    register = market(lines.join("\n"))
-    found = stakes(register, second(20), past_sales())
-    listing = register.listing(news)
-    for grant in listing.grants {
-      rest = Listing { ..listing, grants: listing.grants.filter(other => other != grant) }
-      expect (found.get(grant) else Volume {})
-        == of_list(register, news, rest, second(20), past_sales()).affected
-    }
+  lists
+}
+
+fn compare_stakes_with_previews(register: Register) {
+  (listing, now, sales) = (register.listing(news), second(20), past_sales())
+  by_grant = stakes(register, now, sales)
+  for grant in listing.grants {
+    rest = Listing { ..listing, grants: listing.grants.filter(other => other != grant) }
+    expect (by_grant.get(grant) else Volume {})
+      == of_list(register, news, rest, now, sales).affected
+  }
+
+  by_affiliation = affiliation_stakes(register, now, sales)
+  for ended in listing.affiliations {
+    rest = Listing { ..listing, affiliations: listing.affiliations.filter(other => other != ended) }
+    expect (by_affiliation.get(ended) else Volume {})
+      == of_list(register, news, rest, now, sales).affected
+  }
+}
+
+test "in every list, a grant's stake is what a preview of withdrawing it reports" {
+  for list in every_list_of(spare_lines) { compare_stakes_with_previews(market(list)) }
+}
+
+const overlapping_lines: List<Text> = [
+  "OWNERDOMAIN=group.example",
+  "MANAGERDOMAIN=group.example",
+  "MANAGERDOMAIN=group.example,US",
+  "MANAGERDOMAIN=house.example,CA",
+  "ssp.example,1,DIRECT;resale=0",
+  "ssp.example,1,RESELLER",
+  "adx.example,1,RESELLER",
+]
+
+test "stakes match previews when affiliations and lines back each other up" {
+  seller_type = each(SellerType.all)
+  other_holder = each("news", "house", "blog")
+  for list in every_list_of(overlapping_lines) {
+    var register = market(list)
+    declare(edit register, "ssp", [("1", seller_type, "group"), ("1", :both, other_holder)], 11)
+    compare_stakes_with_previews(register)
   }
 }
 

@@ -303,14 +303,21 @@ pub fn preview_withdrawal(
 }
 
 pub data Stake is Json { grant: Flat<Grant>, affected: Volume }
-pub data Stakes is Json { first_day: Date, last_day: Date, authorizations: List<Stake> }
+pub data AffiliationStake is Json { affiliation: Flat<Affiliation>, affected: Volume }
 
-// Each stake is the volume of the recorded sales whose chains depend on its grant.
+pub data Stakes is Json {
+  first_day: Date,
+  last_day: Date,
+  authorizations: List<Stake>,
+  affiliations: List<AffiliationStake>,
+}
+
+// Each stake is the volume of the recorded sales whose chains depend on its grant or affiliation.
 spec fn Stakes.are_exact(self, viewer: Viewer, now: Moment) -> Bool {
   state = viewer.state
   period = Period { publisher: viewer.domain, first: @first_day, last: @last_day }
   if state.is_valid() and period.is_walked_exactly() {
-    every stake in @authorizations {
+    (every stake in @authorizations {
       every measure: Measure {
         stake.affected.amount(measure) == state.ledger.sold(
           period,
@@ -318,11 +325,21 @@ spec fn Stakes.are_exact(self, viewer: Viewer, now: Moment) -> Bool {
           offer => impact.depends_on(state.register, offer, now, stake.grant.value),
         )
       }
-    }
+    })
+      and every stake in @affiliations {
+        every measure: Measure {
+          stake.affected.amount(measure) == state.ledger.sold(
+            period,
+            measure,
+            offer => impact.relies_on(state.register, offer, now, stake.affiliation.value),
+          )
+        }
+      }
   }
 }
 
-// Lists each standing authorization with what withdrawing it would cut off, largest first.
+// Lists each standing authorization and affiliation with what ending it would cut off, largest
+// first.
 pub fn stakes(viewer: Viewer, query: DaysQuery, clock: Moment) -> Stakes {
   spec now = max(clock, viewer.state.register.dates(viewer.domain).latest())
 
@@ -337,6 +354,7 @@ pub fn stakes(viewer: Viewer, query: DaysQuery, clock: Moment) -> Stakes {
   (first_day, last_day) = query.days(viewer.present(clock))
   traffic = viewer.volumes(first_day, last_day)
   volumes = impact.stakes(register, viewer.present(clock), traffic)
+  affiliated = impact.affiliation_stakes(register, viewer.present(clock), traffic)
 
   spec period = Period { publisher: viewer.domain, first: first_day, last: last_day }
   prove every grant: Grant, measure: Measure {
@@ -357,11 +375,39 @@ pub fn stakes(viewer: Viewer, query: DaysQuery, clock: Moment) -> Stakes {
     )
   }
 
-  found = register.listing(viewer.domain).grants
-    .map(grant => Stake { grant: Flat(grant), affected: volumes.get(grant) else Volume {} })
+  prove every affiliation: Affiliation, measure: Measure {
+    if viewer.state.is_valid() and period.is_walked_exactly() {
+      (affiliated.get(affiliation)?.amount(measure) else 0) == viewer.state.ledger.sold(
+        period,
+        measure,
+        offer => impact.relies_on(register, offer, now, affiliation),
+      )
+    }
+  } by {
+    ledger.summary_adds_up(
+      viewer.state.ledger,
+      traffic,
+      period,
+      measure,
+      offer => impact.relies_on(register, offer, now, affiliation),
+    )
+  }
+
+  listing = register.listing(viewer.domain)
+  authorizations = listing.grants.map(grant => Stake {
+    grant: Flat(grant),
+    affected: volumes.get(grant) else Volume {},
+  })
+
+  affiliations = in_order(listing.affiliations).map(affiliation => AffiliationStake {
+    affiliation: Flat(affiliation),
+    affected: affiliated.get(affiliation) else Volume {},
+  })
+
   Stakes {
     first_day,
     last_day,
-    authorizations: found.sorted_by(stake => -stake.affected.impressions),
+    authorizations: authorizations.sorted_by(stake => -stake.affected.impressions),
+    affiliations: affiliations.sorted_by(stake => -stake.affected.impressions),
   }
 }
