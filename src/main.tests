@@ -6,7 +6,7 @@ import server/access_test { Customer }
 import server/request_search
 import server/scenarios { anonymous, day, kill, move_clock, start, TestClient, wait }
 import server/two_worlds
-import ./model { Deal, Line, Model, Site, Sold, volume_json }
+import ./model { Account, Deal, Line, Model, Site, Sold, volume_json }
 import ./scenes {
   appoint, declare, full_list, log_in, manage_everything, manager, offer_json, open_market, preview,
   record, sale_json, server_settings, sign_up, submit_list,
@@ -450,6 +450,7 @@ type Lateness = prompt | days_late
 
 type Action =
   | list_all_but(Site, List<Line>)
+  | ssp_declares(Account)
   | adx_declares(Bool)
   | sell(Lateness)
   | next_day
@@ -464,6 +465,20 @@ fn act(edit expected: Model, admin: TestClient, action: Action) {
       list = "net.example, 1, DIRECT\n" + lines.map(line => line.text).join("\n")
       expect submit_list(admin, site.name, list).status() == 200
       expected.lists.push((Clock.now(), site, lines))
+    }
+    :ssp_declares(account) => {
+      holders = if account is :publishers_own { "news blog" } else { "group" }
+      entries = holders.words().map(name => {
+        json.object()
+          .put("seller_id", 1)
+          .put("seller_type", account.seller_type)
+          .put("domain", "{name}.example")
+          .finish()
+      })
+
+      body = "\{\"sellers\":[{entries.join(",")}]}"
+      expect admin.put("/systems/ssp.example/declarations", body).status() == 200
+      expected.ssp_declares.push((Clock.now(), account))
     }
     :adx_declares(does) => {
       expect declare(admin, "adx", "INTERMEDIARY", if does { "ssp" } else { "net" }).status() == 200
@@ -529,7 +544,7 @@ fn compare_previews(
 
   path = "/publishers/{site.name}.example/previews/list{query}"
   var list = proposed.map(line => line.text).join("\n")
-  if proposed.all(line => line is :garbled) {
+  if proposed.all(line => line is :garbled | :owner | :house_in_us) {
     expect admin.post(path, list, :text).status() == 422
     list += "\nnet.example, 1, DIRECT"  // No deal goes through it.
   }
@@ -552,19 +567,17 @@ fn compare_previews(
   }
 }
 
-test "verdicts and previews agree with a plain model" (actions: Actions, proposed: List<Line>)
-    with scenarios {
+test "verdicts and previews agree with a plain model" (
+  account: Account,
+  actions: Actions,
+  proposed: List<Line>,
+) with scenarios {
   set_time_limit(120s)
   with_server(() => {
     admin = manage_everything(["news", "blog", "ssp", "adx"])
-    entry = `{"seller_id":1,"seller_type":"PUBLISHER","domain":"news.example"}`
-    _ = admin.put(
-      "/systems/ssp.example/declarations",
-      "\{\"sellers\":[{entry},{entry.replace("news", "blog")}]}",
-    )
-
     var expected = Model {}
     opening: List<Action> = [
+      :ssp_declares(account),
       :adx_declares(true),
       :list_all_but(:news, []),
       :list_all_but(:blog, []),
@@ -662,16 +675,15 @@ fn set_up_customer(name: Str) -> Customer {
   _ = owner.post("/checks", offer_json(name, name))
   _ = record(staff, [sale_json(name, "{name}-sale", name, 10, Clock.now())])
   _ = owner.get("/publishers/{name}.example/sales/{name}-sale")
-  _ = preview(owner, name, "ssp")
+  (previews, days) =
+    ("/publishers/{name}.example/previews", "?first_day=2027-03-01&last_day=2027-03-01")
   targets = [
     json.object().put("system", "{name}.example").put("account", "1").finish(),
+    json.object().put("system", "ssp.example").finish(),
     json.object().put("affiliate", "{name}-group.example").finish(),
   ]
-  _ = owner.post(
-    "/publishers/{name}.example/previews/withdrawal?first_day=2027-03-01&last_day=2027-03-02",
-    "\{\"withdraw\":[{targets.join(",")}]}",
-  )
-  _ = owner.post("/publishers/{name}.example/previews/list", "a.example, 1, DIRECT", :text)
+  _ = owner.post("{previews}/withdrawal{days}", "\{\"withdraw\":[{targets.join(",")}]}")
+  _ = owner.post("{previews}/list{days}", "a.example, 1, DIRECT", :text)
   _ = owner.get("/publishers/{name}.example/authorizations")
   _ = owner.get("/publishers/{name}.example/affiliations")
   Customer {
