@@ -234,7 +234,7 @@ pub fn first_bad_link(register: Register, offer: Offer, at: Moment) -> BadLink? 
       room -= 1
     }
 
-    if declaration_fault(register, offer, at, index) is some(reason) {
+    if declaration_fault(register, offer, at, index, by_house) is some(reason) {
       return BadLink { link, seller, reason }
     }
   }
@@ -353,12 +353,19 @@ pub fn belongs_to_supplier(register: Register, offer: Offer, at: Moment, index: 
   )
 }
 
-fn declaration_fault(register: Register, offer: Offer, at: Moment, index: Int) -> Fault? {
+fn declaration_fault(
+  register: Register,
+  offer: Offer,
+  at: Moment,
+  index: Int,
+  by_house: Bool,
+) -> Fault? {
   require 0 <= index < offer.chain.size
+  proved require by_house == has_sales_house(register, offer, at)
   claim (result is none) == is_declared(register, offer, at, index)
 
   if belongs_to_supplier(register, offer, at, index) { return none }
-  if index == 0 and Role.all.any(role => not backers(register, offer, at, role).is_empty()) {
+  if index == 0 and (by_house or not backers(register, offer, at, :owner).is_empty()) {
     return none
   }
 

@@ -323,6 +323,8 @@ fn essential_affiliation(register: Register, offer: Offer, at: Moment) -> Affili
     (result == affiliation) == relies_on(register, offer, at, affiliation)
   }
 
+  if not register.affiliations.any_held(offer.publisher, at, _ => true) { return none }
+
   has_direct_line = register.authorizations.any_held(offer.publisher, offer.chain[0], at, terms => {
     chains.allows(terms, offer, 0, offer.chain.size - 1, by_house: false)
   })

@@ -1,6 +1,6 @@
 // Sends the built server the largest list, declarations and batch of sales that it takes, kills it,
 // and checks its reports afterward. Then it previews and withdraws a list that has the largest
-// history.
+// history, and sells through the most affiliates that a publisher can have.
 import exec
 import json
 import settings
@@ -51,20 +51,21 @@ fn list_line(n: Int) -> Text {
 }
 
 fn declaration(n: Int) -> Text {
-  holder = if is_direct(n) { "news.example" } else { "ssp.example" }
-  json.object()
-    .put("seller_id", account(n))
-    .put("seller_type", "BOTH")
-    .put("domain", holder)
-    .finish()
+  held_by(account(n), if is_direct(n) { "news.example" } else { "ssp.example" })
+}
+
+fn held_by(id: Str, holder: Str) -> Text {
+  json.object().put("seller_id", id).put("seller_type", "BOTH").put("domain", holder).finish()
 }
 
 fn sale(n: Int, sold_at: Str) -> Text {
-  chain = List.filled_by(chain_size, i => {
-    json.object().put("system", "ssp.example").put("account", account(n * chain_size + i)).finish()
-  })
+  accounts = List.filled_by(chain_size, i => account(n * chain_size + i))
+  sale_through("news.example", "ssp.example", accounts, n, sold_at)
+}
 
-  offer = `"publisher":"news.example","region":"US","format":"video"`
+fn sale_through(publisher: Str, system: Str, accounts: [Text], n: Int, sold_at: Str) -> Text {
+  chain = accounts.map(id => json.object().put("system", system).put("account", id).finish())
+  offer = "\"publisher\":\"{publisher}\"," + `"region":"US","format":"video"`
   "\{\"id\":\"{n}\",{offer},\"chain\":[{chain.join(",")}],\"sold_at\":\"{sold_at}\",\"impressions\":{impressions}}"
 }
 
@@ -148,13 +149,44 @@ fn check_full_previews(api: web.Client, path: Url) {
   }
 }
 
+// These are as long as a domain can be, and differ only at their ends.
+fn affiliate(n: Int) -> Text { "{"a".repeat(63)}.".repeat(3) + n.zero_pad(61) }
+
+// Every chain starts at one account, which has 1,000 holders. The publisher has 1,000 sales houses,
+// and only the last of each are the same.
+fn sell_through_affiliates(api: web.Client) {
+  houses = List.filled_by(1_000, n => "MANAGERDOMAIN={affiliate(n)}")
+  sellers = List.filled_by(batch_size + 1, n => "adx.example, {n}, RESELLER")
+  listed = send(api, "PUT", "/publishers/blog.example/list", (houses + sellers).join("\n")).json()
+  check("affiliations", listed.at("affiliations").at("started").int(), 1_000)
+
+  holders = List.filled_by(1_000, n => held_by("0", affiliate(1_998 - n)))
+    + List.filled_by(batch_size, n => held_by("{n + 1}", "adx.example"))
+  declared =
+    send(api, "PUT", "/systems/adx.example/declarations", "\{\"sellers\":[{holders.join(",")}]}")
+  sold_at = declared.json().at("effective_at").text()
+  sales = List.filled_by(batch_size, n => {
+    sale_through("blog.example", "adx.example", ["0", "{n + 1}"], n, sold_at)
+  })
+
+  _ = send(api, "POST", "/sales", "\{\"sales\":[{sales.join(",")}]}")
+
+  stakes = api.get("/publishers/blog.example/stakes").json()
+  at_stake = stakes.at("affiliations").item(0).at("affected").at("sales").int()
+  check("at stake with one sales house", at_stake, batch_size)
+
+  withdrawal = "\{\"withdraw\":[{json.object().put("affiliate", affiliate(999)).finish()}]}"
+  preview = send(api, "POST", "/publishers/blog.example/previews/withdrawal", withdrawal).json()
+  check("affected by one sales house", preview.at("affected").at("sales").int(), batch_size)
+}
+
 fn main() {
   url = settings.url("URL") else panic("URL isn't set")
   var api = web.Client { site: web.site(url) }, server = start()
   login = json.object().put("name", "admin").put("password", password).finish()
   admin = send(api, "POST", "/login", login).json()
   api.auth = web.bearer_from_secret(admin.at("token").text(), url)
-  for domain in ["news.example", "ssp.example", "full.example"] {
+  for domain in ["news.example", "ssp.example", "full.example", "blog.example", "adx.example"] {
     _ = send(
       api,
       "PUT",
@@ -209,6 +241,8 @@ fn main() {
   server = start()
   left = api.get("/publishers/full.example/stakes").json()
   check("standing after a restart", left.at("authorizations").items().count(), 0)
+
+  sell_through_affiliates(api)
 
   if exec.stop(server, :term, 10s) is not :exited(0) { panic("the server didn't stop cleanly") }
 }
