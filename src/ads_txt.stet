@@ -85,8 +85,31 @@ pub fn read_list(lines: [Text]) -> Reading {
 
   parsed = lines.map(line => read_line(line))
   has_rival_owners = owners_differ(parsed)
+  prove every named: Affiliation { is_named_in(lines, named) == parsed.has(:affiliation(named)) }
+  prove every line in parsed {
+    if line is :affiliation(named) {
+      is_disputed(lines, named) == (named.role is :owner and has_rival_owners)
+    }
+  }
+
   var reading = Reading {}
   for index, line in parsed {
+    invariant every named: Affiliation {
+      reading.listing.affiliations.has(named)
+        == (parsed[..index].has(:affiliation(named))
+          and not (named.role is :owner and has_rival_owners))
+    }
+
+    invariant every earlier in 0..index {
+      if parsed[earlier].flaw_among(lines) is some(reason) {
+        any report in reading.unreadable { report.line == earlier + 1 and report.reason == reason }
+      }
+    }
+
+    invariant every report in reading.unreadable {
+      1 <= report.line <= index and parsed[report.line - 1].flaw_among(lines) == report.reason
+    }
+
     match line {
       :grant(grant) => reading.listing.grants.add(grant)
       :affiliation(named) if named.role is :owner and has_rival_owners =>
@@ -124,6 +147,12 @@ fn Line.owner(self) -> Domain? {
 }
 
 fn owners_differ(lines: [Line]) -> Bool {
+  claim every line in lines {
+    if line.owner() is some(owner) {
+      result == any other in lines { other.owner() is some(rival) and rival != owner }
+    }
+  }
+
   owners = lines.filter_map(line => line.owner())
   owners.any(owner => owner != owners[0])
 }
@@ -142,9 +171,11 @@ fn read_line(line: Str) -> Line {
 
   (name, after_sign) = content.cut('=')
   if after_sign is some(value) and role_set_by(keyword(name)) is some(role) {
+    prove role_in(content) == role
     return :affiliation(read_affiliation(role, value) else return :unreadable(:bad_affiliation))
   }
 
+  prove is_for_seller(content)
   :grant(read_grant(content) catch flaw { return :unreadable(flaw) })
 }
 

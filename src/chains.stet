@@ -49,7 +49,7 @@ spec fn is_authorized(
 ) -> Bool {
   offer.chain.get(index) is some(seller) and any terms: Terms {
     register.authorizations.held(offer.publisher, seller, terms, at)
-      and permits(terms, offer, index, followers, has_sales_house(register, offer, at))
+      and permits(terms, offer, index, followers, has_backer(register, offer, at, :sales_house))
   }
 }
 
@@ -114,10 +114,8 @@ pub spec fn backs(register: Register, offer: Offer, at: Moment, affiliation: Aff
     and is_declared_for(register, offer, at, affiliation)
 }
 
-pub spec fn has_sales_house(register: Register, offer: Offer, at: Moment) -> Bool {
-  any house: Affiliation {
-    house.role is :sales_house and backs(register, offer, at, house)
-  }
+pub spec fn has_backer(register: Register, offer: Offer, at: Moment, role: Role) -> Bool {
+  any backer: Affiliation { backer.role == role and backs(register, offer, at, backer) }
 }
 
 // A chain passes if it's sound. Otherwise its verdict names the link at which it stops being so.
@@ -208,7 +206,7 @@ pub fn disowned_seller_fails(
 pub fn first_bad_link(register: Register, offer: Offer, at: Moment) -> BadLink? {
   claim is_verdict(register, offer, at, result)
 
-  by_house = is_by_sales_house(register, offer, at)
+  by_house = is_sold_by(register, offer, at, :sales_house)
 
   // How many links the limits on resale so far leave room for.
   var room = offer.chain.size
@@ -272,10 +270,10 @@ pub fn backers(register: Register, offer: Offer, at: Moment, role: Role) -> Set<
   })
 }
 
-pub fn is_by_sales_house(register: Register, offer: Offer, at: Moment) -> Bool {
-  claim result == has_sales_house(register, offer, at)
+pub fn is_sold_by(register: Register, offer: Offer, at: Moment, role: Role) -> Bool {
+  claim result == has_backer(register, offer, at, role)
 
-  not backers(register, offer, at, :sales_house).is_empty()
+  not backers(register, offer, at, role).is_empty()
 }
 
 fn relationship_at(index: Int) -> Relationship {
@@ -305,7 +303,7 @@ fn may_sell(
   by_house: Bool,
 ) -> Bool {
   require 0 <= index < offer.chain.size
-  proved require by_house == has_sales_house(register, offer, at)
+  proved require by_house == has_backer(register, offer, at, :sales_house)
   claim result == is_authorized(register, offer, at, index, followers)
 
   register.authorizations.any_held(
@@ -361,13 +359,11 @@ fn declaration_fault(
   by_house: Bool,
 ) -> Fault? {
   require 0 <= index < offer.chain.size
-  proved require by_house == has_sales_house(register, offer, at)
+  proved require by_house == has_backer(register, offer, at, :sales_house)
   claim (result is none) == is_declared(register, offer, at, index)
 
   if belongs_to_supplier(register, offer, at, index) { return none }
-  if index == 0 and (by_house or not backers(register, offer, at, :owner).is_empty()) {
-    return none
-  }
+  if index == 0 and (by_house or is_sold_by(register, offer, at, :owner)) { return none }
 
   seller = offer.chain[index]
   holders = register.declarations.items_at(seller.system, seller, at)

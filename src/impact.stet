@@ -185,7 +185,7 @@ spec fn allows_link(
   index: Int,
   terms: Terms,
 ) -> Bool {
-  by_house = chains.has_sales_house(register, offer, at)
+  by_house = chains.has_backer(register, offer, at, :sales_house)
   offer.chain.get(index) is some(seller)
     and register.authorizations.held(offer.publisher, seller, terms, at)
     and chains.permits(terms, offer, index, offer.chain.size - 1 - index, by_house)
@@ -269,7 +269,7 @@ fn sole_grant(register: Register, offer: Offer, at: Moment, index: Int) -> Grant
 
   (seller, followers) = (offer.chain[index], offer.chain.size - 1 - index)
   listed = register.authorizations.items_at(offer.publisher, seller, at)
-  by_house = index == 0 and chains.is_by_sales_house(register, offer, at)
+  by_house = index == 0 and chains.is_sold_by(register, offer, at, :sales_house)
   allowing = listed.filter(terms => chains.allows(terms, offer, index, followers, by_house))
   prove every terms: Terms {
     allowing.has(terms) == allows_link(register, offer, at, index, terms)
@@ -334,6 +334,26 @@ fn essential_affiliation(register: Register, offer: Offer, at: Moment) -> Affili
   // An owner can only stand in for a sales house on a DIRECT line.
   var backers = chains.backers(register, offer, at, :sales_house)
   if has_direct_line { backers.add_all(chains.backers(register, offer, at, :owner)) }
-  [only] = backers.keys() else return none
+  prove every affiliation: Affiliation {
+    if passes(register, offer, at) {
+      starts_without(register, offer, at, it => it == affiliation)
+        == any other in backers { other != affiliation }
+    }
+  }
+
+  prove if passes(register, offer, at) {
+    any backer: Affiliation { backers.has(backer) }
+  }
+
+  only = try only_one(backers)
   if chains.first_bad_link(register, offer, at) is none { only } else { none }
+}
+
+fn only_one(affiliations: Set<Affiliation>) -> Affiliation? {
+  claim every one: Affiliation {
+    (result == one) == (affiliations.has(one) and every other in affiliations { other == one })
+  }
+
+  first = try affiliations.keys().first()
+  if affiliations.all(other => other == first) { first } else { none }
 }

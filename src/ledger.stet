@@ -224,6 +224,7 @@ fn traffic_key(offer: Offer, day: Date) -> TrafficKey {
 
 fn Ledger.add_traffic(edit self, sale: Sale) {
   claim identical(@sales, old @sales)
+  claim if (old self).is_filed_by_publisher() { @is_filed_by_publisher() }
   claim every period: Period, measure: Measure, offer: Offer {
     @tallied(period, measure, offer)
       == (old self).tallied(period, measure, offer)
