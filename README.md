@@ -1,6 +1,6 @@
 # Authorized Ad Resellers
 
-An HTTP service for an ad exchange. It turns publishers' lists into dated authorizations, compares them with sellers' own declarations, judges sales chains, and shows what a withdrawal would cut off.
+An HTTP service for an ad exchange. It turns publishers' lists into dated authorizations and affiliations, compares them with sellers' own declarations, judges sales chains, and shows what a withdrawal would cut off.
 
 ## Running it
 
@@ -62,7 +62,30 @@ A certificate id is no part of an authorization, so adding or changing one keeps
 
 Any other id may be a misplaced limit, so its line is reported as `bad_certificate`, and grants nothing.
 
-Spacing, `#` comments, line endings and the standard variables such as `CONTACT=` don't matter, and nor does case, except in an account. Declarations are a sellers.json file, of which `seller_id`, `seller_type` and `domain` are read. Each submission replaces the domain's last one, from the `effective_at` in its reply.
+Spacing, `#` comments, line endings and the variables `CONTACT=`, `SUBDOMAIN=` and `INVENTORYPARTNERDOMAIN=` don't matter, and nor does case, except in an account. Declarations are a sellers.json file, of which `seller_id`, `seller_type` and `domain` are read. Each submission replaces the domain's last one, from the `effective_at` in its reply.
+
+## Owners and sales houses
+
+A list may name the companies whose accounts sell the site's space:
+
+| Line | Names |
+|-|-|
+| `OWNERDOMAIN=group.example` | The owner |
+| `MANAGERDOMAIN=house.example` | A sales house for every country |
+| `MANAGERDOMAIN=house.example,FR` | A sales house for one country |
+
+- Any other value, even an empty one, is reported as `bad_affiliation`.
+- A site has one owner. If otherwise readable lines name different ones, all of them are reported as `conflicting_owner`, and the site is left with none.
+- Sales house lines are alternatives. A narrow one doesn't restrict a wide one.
+- A list still needs a readable seller, or it gets 422.
+
+Each readable line makes an *affiliation*, which has a `role` (`owner` or `sales_house`), a `domain` and a `region` (null if none). It starts, keeps its start date and ends as an authorization does. Replies list owners first, and then go by domain, region (null first) and `since`.
+
+The reply to a list's PUT or DELETE counts authorizations in `started`, `ended` and `unchanged`, and has the same three counts under `affiliations`. A publisher may have 1,000 affiliations over its lifetime, and a list that would add more gets 409 `history_full`.
+
+An affiliate needs no manager. Being named gives it no access, and moves none of its dates.
+
+**A list that was submitted before these lines were read has no affiliations** until it's submitted again.
 
 ## Dates
 
@@ -80,7 +103,14 @@ A chain starts with the seller that got the space from the publisher. At the tim
 - One line of the publisher's list has to allow its place (`DIRECT` if it's first, otherwise `RESELLER`), the region, the format and the number of sellers after it.
 - Its system has to declare the account as the publisher's if it's first (`PUBLISHER` or `BOTH`), and otherwise as the previous system's (`INTERMEDIARY` or `BOTH`).
 
-The first bad link is the earliest at which the chain so far fails, counting from 1. Its reason is the first that applies of `resale_not_allowed`, `not_listed`, `wrong_relationship`, `region_not_allowed`, `format_not_allowed`, `undeclared`, `wrong_holder` and `wrong_seller_type`.
+By the publisher's affiliations at that time, the first seller's account may also be declared:
+
+- For the owner, as `PUBLISHER` or `BOTH`. It still needs a `DIRECT` line.
+- For a sales house that covers the sale's region, as `INTERMEDIARY` or `BOTH`. Then, and only then, its `RESELLER` lines allow first place too, within their limits.
+
+An affiliate's own list counts for nothing here. Discrepancies accept the same declarations for a `DIRECT` line, whatever country the sales house covers.
+
+The first bad link is the earliest at which the chain so far fails, counting from 1. Its reason is the first that applies of `resale_not_allowed`, `not_listed`, `wrong_relationship`, `region_not_allowed`, `format_not_allowed`, `undeclared`, `wrong_holder` and `wrong_seller_type`. At link 1, `wrong_holder` means that the account is declared for none of the publisher, its owner and a sales house that covers the region.
 
 ## Routes
 
@@ -96,18 +126,23 @@ Send the token from `/join` or `/login` as a bearer token. An error is `{"error"
 | `PUT`, `DELETE /systems/:domain/declarations` | Manager | The same for declarations |
 | `GET /publishers/:domain/authorizations` ¹ | Manager, staff | Every authorization there has been, with `since` and `until` |
 | `GET /systems/:domain/declarations` ¹ | Manager, staff | The same for declarations |
+| `GET /publishers/:domain/affiliations` | Manager, staff | The same for `affiliations`, with `?at=` but no pages |
 | `GET /publishers/:domain/discrepancies` ¹ | Manager, staff | Listed sellers whose declarations don't bear the list out |
 | `POST /checks` | Manager, staff | Judges a chain, now or at `sold_at`, and records nothing |
 | `POST /sales` | Staff | Judges and records a batch of `sales` |
 | `GET /publishers/:domain/sales/:id` | Manager, staff | A recorded sale and its verdict |
-| `POST /publishers/:domain/previews/withdrawal` ² | Manager, staff | What `withdraw`, a list of `system` and optional `account`, would cut off |
+| `POST /publishers/:domain/previews/withdrawal` ² | Manager, staff | What ending the entries of `withdraw` would cut off |
 | `POST /publishers/:domain/previews/list` ² | Manager, staff | What a proposed list would start, end and cut off |
-| `GET /publishers/:domain/stakes` ² | Manager, staff | What withdrawing each authorization alone would cut off |
+| `GET /publishers/:domain/stakes` ² | Manager, staff | What ending each of the standing `authorizations` and `affiliations` alone would cut off, with the most impressions first |
 | `GET /healthz` | Anyone | Whether the server is ready |
 
 ¹ `?at=` picks a time. A page has `limit` sellers (100 by default, 200 at most), and its `next` goes in `?from=`.
 
 ² These count the recorded sales that passed from `?first_day=` through `?last_day=`, in UTC, which by default are the 30 days up to the publisher's "now". In a preview, `open` is the volume whose chains would still pass today, and `affected` is the part that would then fail. `sellers` has each seller's loss, and `largest_offers` the 100 largest of the `offer_count` combinations of chain, region and format that are cut off.
+
+A preview's `would_start` and `would_end` are authorizations, and its `affiliations` has its own two. Its losses include the sales that would fail for a lost affiliation.
+
+An entry of `withdraw` is either a `system` with an optional `account`, which ends no affiliation, or just an `affiliate`, as in `{"affiliate":"house.example"}`, which ends all of the publisher's affiliations with that domain. One that mixes the two, or matches nothing that stands, gets 400.
 
 A list's preview is refused wherever submitting it then would be, with the same status and body: 422 `nothing_readable`, even for an empty list, 409 `history_full`, 413 or 503 `clock_behind`. But staff may preview without being the manager.
 
@@ -118,19 +153,21 @@ The proofs are of the functions that the routes call, and stop before a reply is
 **Lists**
 - Lines end at LF, CR LF or CR. Every unreadable line is reported by its number, and no other is.
 - A line that isn't blank, a comment or a variable is a grant exactly if all of its fields and limits are readable, as src/list_grammar.stet defines that. The grant has each limit that the line states, with just the values that it names, and no other limit. Which texts count as a domain, an account or a country is only tested.
-- A list's grants are exactly those of its readable lines, however they're ordered or repeated.
+- A line names an owner or a sales house exactly if it has one of the three forms above, and then with just its domain and country. If lines name different owners, none counts and each is reported, so no list has two.
+- A list's grants and affiliations are exactly those of its readable lines, however they're ordered or repeated.
 
 **Dates and chains**
-- When a list or declarations are published, what was already standing keeps its start date, and what's new starts then. From that date until the next submission, exactly what they say holds, so a chain fails if it goes through a seller that they leave out.
+- When a list or declarations are published, each authorization, affiliation or declaration that was already standing keeps its start date, and what's new starts then. From that date until the next submission, exactly what they say holds, so a chain fails if it goes through a seller that they leave out.
 - Publishing changes nothing at an earlier time, at or before the time of a recorded sale that names the domain, or for another domain. So whatever the clock does, it changes no recorded sale's verdict.
 - A submission is dated by the clock and its domain's own dates, as above, and has to wait exactly if that's over a minute ahead. It moves no other domain's dates, and a sale moves only those of the domains that it names. While the clock doesn't go back, no number of a domain's own submissions can delay its next one.
-- A chain passes exactly when it meets the two conditions above, and otherwise the link that's named is the first bad one.
+- A chain passes exactly when it meets the conditions above, and otherwise the link that's named is the first bad one.
+- Whatever the affiliations, a chain fails if one of its sellers has no line, or only lines whose regions, formats or resale rule the sale out.
 
 **Sales and reports**
 - A new sale is recorded with its verdict unless it's in its publisher's future. One that's sent again gets its first verdict, and adds no volume.
-- A preview's `open` counts exactly the publisher's recorded sales that passed on its days and whose chains still pass. Of those, `affected` counts the ones that go through a withdrawn seller, or have a link that the proposed list doesn't allow. A stake counts the ones with a link that only its authorization allows. Both the sales and the impressions are exact.
+- A preview's `open` counts exactly the publisher's recorded sales that passed on its days and whose chains still pass. Of those, `affected` counts the ones that go through a withdrawn seller, can't start without the withdrawn affiliates, or have a link that the proposed list and its affiliations don't allow. A stake counts the ones with a link that only its authorization allows, or that can't start without its affiliation. Both the sales and the impressions are exact.
 - Those figures rest on one fact that's only tested: that the store's walk from one day to another takes just that publisher's rows for those days.
-- Apart from access and the limits on size, a withdrawal's preview is refused only for bad days, a clock that's behind, or a seller who isn't listed. Once a list has been read and has a grant, its preview is refused exactly if the days are bad or the function that submits it would refuse it, for the clock or the quota on history.
+- Apart from access and the limits on size, a withdrawal's preview is refused only for bad days, a clock that's behind, or a seller or an affiliate who isn't listed. Once a list has been read and has a grant, its preview is refused exactly if the days are bad or the function that submits it would refuse it, for the clock or a quota on history.
 - Whoever is neither staff nor the publisher's manager is refused its sales, previews and stakes, in the same way whatever has been sold. The compiler rejects a route that reads sales without that check, except for `POST /sales`, which is for staff.
 - What's read about a domain is only sent to someone who is still staff, or its manager, once the read has finished. A read that ends in a refusal, such as a 404, is followed by the same check.
 
@@ -144,8 +181,8 @@ The proofs are of the functions that the routes call, and stop before a reply is
 - that what a manager is shown about their own domain doesn't depend on another publisher's sales. NOTES.md has the one exception
 - when a history is full, and that a list's preview and its submission get the same refusal, including the 422
 - what an entry of a sellers.json file means, and that limits mean the same in any order
-- the reason given for an unreadable line or a bad link, discrepancies, and the pages of history
-- a report's default days, which authorizations the stakes list, and a preview's fields other than `open` and `affected`
+- the reason given for an unreadable line or a bad link, discrepancies, the pages of history, and the history and order of affiliations in a reply
+- a report's default days, which authorizations and affiliations the stakes list and in what order, and a preview's fields other than `open` and `affected`
 - races, crashes and disk faults
 
-test/largest.stet runs the largest inputs through the built server, dismisses a manager and a member of staff in the middle of a preview, and previews and withdraws a list that has the largest history.
+test/largest.stet runs the largest inputs through the built server, dismisses a manager and a member of staff in the middle of a preview, previews and withdraws a list that has the largest history, and sells through an account with 1,000 holders for a publisher with 1,000 sales houses.
