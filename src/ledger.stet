@@ -236,9 +236,20 @@ fn Ledger.add_traffic(edit self, sale: Sale) {
   }
 
   key = traffic_key(sale.offer, time.date(sale.sold_at))
-  var row = @traffic.get(key) else Traffic { offer: sale.offer, volume: Volume {} }
-  if row.offer != sale.offer { panic("two offers have the same hash") }
-  row.volume.add(Volume { sales: 1, impressions: sale.impressions })
+  @add_to_row(key, sale.offer, Volume { sales: 1, impressions: sale.impressions })
+}
+
+fn Ledger.add_to_row(edit self, key: TrafficKey, offer: Offer, volume: Volume) {
+  claim identical(@sales, old @sales)
+  claim every period: Period, measure: Measure, other: Offer {
+    @tallied(period, measure, other)
+      == (old self).tallied(period, measure, other)
+        + if other == offer and period.has(key.0, key.1) { volume.amount(measure) } else { 0 }
+  }
+
+  var row = @traffic.get(key) else Traffic { offer, volume: Volume {} }
+  if row.offer != offer { panic("two offers have the same hash") }
+  row.volume.add(volume)
   @traffic.put(key, row)
 }
 

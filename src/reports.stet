@@ -216,15 +216,28 @@ spec fn is_cut_by(targets: [Target], register: Register, offer: Offer, at: Momen
 }
 
 fn targets_for(seller: Seller) -> [Target; 2] {
+  claim every target: Target { result.has(target) == target.names(seller) }
+
   [Target { system: seller.system, account: seller.account }, Target { system: seller.system }]
 }
 
-fn remaining(listing: Listing, targets: [Target]) -> Listing {
-  claim succeeds == every target in targets {
-    (any grant in listing.grants { target.names(grant.seller) })
-      or any affiliation in listing.affiliations { target.affiliate == affiliation.domain }
-  }
+spec fn Target.is_in(self, listing: Listing) -> Bool {
+  (any grant in listing.grants { @names(grant.seller) })
+    or any affiliation in listing.affiliations { @affiliate == affiliation.domain }
+}
 
+fn known_targets(listing: Listing) -> Set<Target> {
+  claim every target: Target { result.has(target) == target.is_in(listing) }
+
+  var known = Set<Target>()
+  for grant in listing.grants { known.extend(targets_for(grant.seller)) }
+  for affiliation in listing.affiliations { known.add(Target { affiliate: affiliation.domain }) }
+
+  known
+}
+
+fn remaining(listing: Listing, targets: [Target]) -> Listing {
+  claim succeeds == every target in targets { target.is_in(listing) }
   claim if succeeds {
     every grant: Grant {
       result.grants.has(grant)
@@ -242,9 +255,8 @@ fn remaining(listing: Listing, targets: [Target]) -> Listing {
   Listing { grants, affiliations } = listing
 
   // A misspelled target would otherwise look like a withdrawal that costs nothing.
-  sellers = Set.of(grants.keys().flat_map(grant => targets_for(grant.seller)))
-  affiliates = Set.of(affiliations.map(it => Target { affiliate: it.domain }))
-  if targets.find_where(it => not sellers.has(it) and not affiliates.has(it)) is some(index) {
+  known = known_targets(listing)
+  if targets.find_where(target => not known.has(target)) is some(index) {
     kind: Literal = if targets[index].affiliate is none { "authorization" } else { "affiliation" }
     fail error.bad_request("withdraw[{index}] matches no standing {kind}", code: "not_listed")
   }
