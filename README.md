@@ -167,7 +167,7 @@ The proofs are of the functions that the routes call, and stop before a reply is
 - A new sale is recorded with its verdict unless it's in its publisher's future. One that's sent again gets its first verdict, and adds no volume.
 - A preview's `open` counts exactly the publisher's recorded sales that passed on its days and whose chains still pass. Of those, `affected` counts the ones that go through a withdrawn seller, can't start without the withdrawn affiliates, or have a link that the proposed list and its affiliations don't allow. A stake counts the ones with a link that only its authorization allows, or that can't start without its affiliation. Both the sales and the impressions are exact.
 - Those figures rest on one fact that's only tested: that the store's walk from one day to another takes just that publisher's rows for those days.
-- Apart from access and the limits on size, a withdrawal's preview is refused only for bad days, a clock that's behind, or a seller or an affiliate who isn't listed. Once a list has been read and has a grant, its preview is refused exactly if the days are bad or the function that submits it would refuse it, for the clock or a quota on history.
+- Apart from access, a malformed entry and the limits on size, a withdrawal's preview is refused only for bad days, a clock that's behind, or a seller or an affiliate who isn't listed. Once a list has been read and has a grant, its preview is refused exactly if the days are bad or the function that submits it would refuse it, for the clock or a quota on history.
 - Whoever is neither staff nor the publisher's manager is refused its sales, previews and stakes, in the same way whatever has been sold. The compiler rejects a route that reads sales without that check, except for `POST /sales`, which is for staff.
 - What's read about a domain is only sent to someone who is still staff, or its manager, once the read has finished. A read that ends in a refusal, such as a 404, is followed by the same check.
 
