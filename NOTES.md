@@ -1,7 +1,7 @@
 # Notes
 
 ## Open questions about the spec
-None.
+- A sale is sent for `www.news.example` and recorded as `news.example`'s. The `www.` name then submits its first list, and the same sale is sent again. Whose is it? As a separate publisher's it would get a second verdict and could be counted twice, against rules 4 and 5. So for now it's a repeat of the bare name's sale. Any other sale, even under that id, is the `www.` name's.
 
 ## What must always hold
 1. A chain passes only if every handoff was authorized at the time of sale, and a chain that fails names its first bad link.
@@ -14,6 +14,8 @@ None.
 8. A manager's preview of a list, over good days, is refused exactly when submitting it would be, and changes nothing.
 9. An affiliation never lets through a seller whom the list leaves out, or a sale beyond its line's regions, formats or resale.
 10. Being named as an affiliate gives a domain no access, and moves none of its dates.
+11. A `www.` name that has never had a list gets exactly the answer to a check that its bare name gets.
+12. No other subdomain ever sells by its parent's list.
 
 ## Other rules
 - Declarations help decide a chain: a link fails unless its system declared that the account belongs to the party before it. For the first link, the publisher's owner or a sales house for the sale's region will do too.
@@ -25,7 +27,11 @@ None.
 - A line with an unknown, repeated or empty limit is unreadable as a whole.
 - A list is read once, when it's submitted. A line that an earlier release couldn't read, or ignored as it did `OWNERDOMAIN=` and `MANAGERDOMAIN=`, counts for nothing until it's submitted again.
 - Lines for the same seller are alternatives. A narrow one doesn't restrict a wide one.
-- A subdomain is a separate publisher. `SUBDOMAIN=` grants nothing, but a system may declare one account for several domains.
+- A subdomain is a separate publisher, except that in a check or a sale, a `www.` name that has never had a list stands for its bare name. `SUBDOMAIN=` grants nothing, but a system may declare one account for several domains.
+- Until a `www.` name has a list, its own manager gets 403 for a check of it, unless they may check the bare name. A list that was refused or only previewed isn't one, and nor is a DELETE.
+- Once a `www.` name has had a list, it's separate whatever the `sold_at`, so a check or a new sale from before that list fails. The sales that went to the bare name stay there.
+- A sale that an earlier release recorded under a `www.` name stays there, with its verdict. If that name has never had a list, the sale failed, and sending it again records it for the bare name.
+- A `publisher` has to be a domain as it's sent, so its `www.` counts toward the 253 bytes.
 - One domain may be both the owner and a sales house, and a publisher may name itself as either. Each is an affiliation of its own, as is each country of a sales house.
 - A declaration with no domain, such as a confidential one, is reported as unreadable and confirms nothing.
 - A publisher's discrepancies show what's declared for any account that it lists, since sellers.json files are public.
