@@ -38,6 +38,9 @@ pub proof fn standing_holds<T: Key + Copy + Owned>(book: Book<T>, author: Domain
   }
 }
 
+// Returns whether the author has ever said anything, even if none of it still stands.
+pub fn Book.has_author(self, author: Domain) -> Bool { @rows.count_under(author) > 0 }
+
 // Returns whether the author said something of the seller that held at that time, and passes the
 // test.
 pub fn Book.any_held(

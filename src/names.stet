@@ -34,6 +34,12 @@ pub Domain is FromText {
   }
 }
 
+// Returns news.example for www.news.example, and none for www.example or www.www.news.example.
+pub fn bare_name(name: Domain) -> Domain? {
+  rest = try Text(name).strip_prefix("www.")
+  if rest.starts_with("www.") { none } else { Domain.of(rest) }
+}
+
 // A seller's id within one advertising system. Case matters, since the system chose it.
 pub type AccountId = distinct Text where is_account_id(it)
 

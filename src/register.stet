@@ -80,6 +80,13 @@ pub fn Register.listing(self, publisher: Domain) -> Listing {
   Listing { grants: Set.of(grants), affiliations: @affiliations.standing(publisher) }
 }
 
+// The site that a check or a sale is for, if it gives this name as its publisher. Every list has a
+// grant, which stays in the history for good, so that shows whether a name has ever had one.
+pub fn Register.site_for(self, name: Domain) -> Domain {
+  bare = names.bare_name(name) else return name
+  if @authorizations.has_author(name) { name } else { bare }
+}
+
 // Keeps the domain's later revisions from being dated at or before this time.
 pub fn Register.settle(edit self, domain: Domain, through: Moment) {
   dates = @dates(domain)

@@ -36,14 +36,16 @@ fn Verdict.of(take first_bad_link: BadLink?) -> Verdict {
 
 // Judges a chain without recording it, at the present unless it has a time.
 fn check_chain(caller: SignedIn<Text>, request: Request, question: Question) -> Verdict {
-  (offer, clock) = (question.offer.value, Clock.now())
-  access.read_domain(request, caller, offer.publisher, viewer => {
+  (sent, clock) = (question.offer.value, Clock.now())
+  site = database.state().register.site_for(sent.publisher)
+  access.read_domain(request, caller, site, viewer => {
     present = viewer.present(clock)
     sold_at = whole_ms(question.sold_at else present)
     if sold_at > present {
       fail error.bad_request("sold_at is in the future", code: "future_sale")
     }
 
+    offer = Offer { ..sent, publisher: viewer.domain }
     Verdict.of(chains.first_bad_link(viewer.state.register, offer, sold_at))
   })
 }

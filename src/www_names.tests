@@ -1,0 +1,144 @@
+// Checks and sales that give a site by its www name, on the running server.
+import json
+import server/scenarios { Reply, TestClient, wait }
+import ./main
+import ./scenes { declare, log_in, manager, offer_json, server_settings, sign_up, submit_list }
+
+const two_lines = "ssp.example, 1, DIRECT\nssp.example, 2, DIRECT"
+const own_list = "ssp.example, 2, DIRECT"
+const www_site = "/publishers/www.news.example"
+
+data Market { staff: TestClient, news: TestClient, ssp: TestClient }
+
+// Each entry is an account at ssp.example, and the NAME of its holder, NAME.example.
+fn declare_holders(ssp: TestClient, entries: [(Int, Str)]) {
+  sellers = entries.map(((account, name)) => {
+    json.object()
+      .put("seller_id", account)
+      .put("seller_type", "PUBLISHER")
+      .put("domain", "{name}.example")
+      .finish()
+  })
+
+  body = "\{\"sellers\":[{sellers.join(",")}]}"
+  expect ssp.put("/systems/ssp.example/declarations", body).status() == 200
+}
+
+fn with_market(scene: fn(Market)) {
+  scenarios.run(main.main, settings: server_settings, () => {
+    staff = log_in("admin")
+    (news, ssp) = (manager(staff, "news"), manager(staff, "ssp"))
+    declare_holders(ssp, [(1, "news"), (2, "www.news")])
+    expect submit_list(news, "news", two_lines).status() == 200
+    wait(1s)
+    scene(Market { staff, news, ssp })
+  })
+}
+
+// Returns "passes", or the bad link's number and reason.
+fn verdict(reply: Reply, prefix: Str = "") -> Text {
+  if reply.json_at("{prefix}passed") == "true" { return "passes" }
+  "{reply.int_at("{prefix}first_bad_link.link")} {reply.text_at("{prefix}first_bad_link.reason")}"
+}
+
+fn Market.judge(self, name: Str, chain: Str) -> Text {
+  verdict(@staff.post("/checks", offer_json(name, chain)))
+}
+
+test "a www name is checked by its bare name's list and declarations" with scenarios {
+  with_market(market => {
+    expect market.judge("www.news", "ssp/1") == "passes"
+    respelled = offer_json("www.news", "ssp/1").replace("www.news.example", "WWW.News.Example.")
+    expect verdict(market.staff.post("/checks", respelled)) == "passes"
+    expect market.judge("www.news", "ssp/2") == "1 wrong_holder"
+    expect market.judge("www.news", "ssp/3") == "1 not_listed"
+  })
+}
+
+test "any other subdomain is taken as written, and so is a seller's www name" with scenarios {
+  with_market(market => {
+    for name in ["m.news", "www2.news", "wwwnews", "www.www.news", "www"] {
+      expect market.judge(name, "ssp/1") == "1 not_listed"
+    }
+
+    expect market.judge("news", "www.ssp/1") == "1 not_listed"
+  })
+}
+
+test "a www name's own list doesn't cover a second www" with scenarios {
+  with_market(market => {
+    expect submit_list(manager(market.staff, "www.news"), "www.news", own_list).status() == 200
+    expect market.judge("www.www.news", "ssp/2") == "1 not_listed"
+  })
+}
+
+test "a www name is separate from its first list on, even after a DELETE" with scenarios {
+  with_market(market => {
+    www = manager(market.staff, "www.news")
+    expect market.judge("www.news", "ssp/1") == "passes"
+
+    expect submit_list(www, "www.news", own_list).status() == 200
+    expect market.judge("www.news", "ssp/2") == "passes"
+    expect market.judge("www.news", "ssp/1") == "1 not_listed"
+
+    expect www.delete("{www_site}/list").status() == 200
+    expect market.judge("www.news", each("ssp/1", "ssp/2")) == "1 not_listed"
+    expect market.judge("news", "ssp/1") == "passes"
+  })
+}
+
+test "nothing short of a list makes a www name separate" with scenarios {
+  with_market(market => {
+    www = manager(market.staff, "www.news")
+    expect declare(www, "www.news", "PUBLISHER", "news").status() == 200
+    expect www.delete("{www_site}/list").status() == 200
+    expect www.post("{www_site}/previews/list", own_list, :text).status() == 200
+    expect submit_list(www, "www.news", "OWNERDOMAIN=group.example").status() == 422
+    variants = List.filled_by(1_001, n => "{own_list}; resale={n}")
+    expect submit_list(www, "www.news", variants.join("\n")).status() == 409
+
+    // This name's rows are next to where the www name's would be.
+    neighbor = "www.news.example.a"
+    expect submit_list(manager(market.staff, neighbor), neighbor, own_list).status() == 200
+    expect market.judge("www.news", "ssp/1") == "passes"
+  })
+}
+
+test "a www name is checked by the manager of the site that it stands for" with scenarios {
+  with_market(market => {
+    (www, offer) = (manager(market.staff, "www.news"), offer_json("www.news", "ssp/1"))
+    clients = [market.news, www, sign_up("ann").client]
+    expect verdict(market.news.post("/checks", offer)) == "passes"
+    expect clients.map(client => client.post("/checks", offer).status()) == [200, 403, 403]
+    expect market.news.get("{www_site}/authorizations").status() == 403
+
+    _ = submit_list(www, "www.news", own_list)
+    expect clients.map(client => client.post("/checks", offer).status()) == [403, 200, 403]
+  })
+}
+
+test "a www name gets the same reply as its bare name, whoever asks and for whenever"
+    with scenarios {
+  with_market(market => {
+    for client in [market.staff, market.news, market.ssp, manager(market.staff, "www.news")] {
+      for chain in ["ssp/1", "ssp/2", "ssp/1 adx/1"] {
+        for at in [Clock.now() - 1h, Clock.now(), Clock.now() + 1h] {
+          replies = ["www.news", "news"].map(name => {
+            reply = client.post("/checks", offer_json(name, chain, ",\"sold_at\":\"{at}\""))
+            (reply.status(), reply.body)
+          })
+
+          expect replies[0] == replies[1]
+        }
+      }
+    }
+  })
+}
+
+test "a www name sells through its bare name's owner" with scenarios {
+  with_market(market => {
+    _ = submit_list(market.news, "news", "{two_lines}\nOWNERDOMAIN=group.example")
+    declare_holders(market.ssp, [(1, "news"), (2, "group")])
+    expect market.judge("www.news", "ssp/2") == "passes"
+  })
+}
