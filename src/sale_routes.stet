@@ -64,8 +64,9 @@ fn record_sales(caller: Staff<Text>, request: Request, batch: Batch) -> Response
     clock = dates.read_clock()
     var results = List<SaleResult>()
     for index, sent in batch.sales {
+      offer = sent.offer.value
       sale = Sale {
-        offer: sent.offer.value,
+        offer: Offer { ..offer, publisher: state.register.site_for(offer.publisher) },
         sold_at: whole_ms(sent.sold_at),
         impressions: sent.impressions,
       }

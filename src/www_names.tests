@@ -1,11 +1,14 @@
 // Checks and sales that give a site by its www name, on the running server.
 import json
-import server/scenarios { Reply, TestClient, wait }
+import server/scenarios { day, kill, move_clock, Reply, start, TestClient, wait }
 import ./main
-import ./scenes { declare, log_in, manager, offer_json, server_settings, sign_up, submit_list }
+import ./scenes {
+  declare, log_in, manager, offer_json, record, sale_json, server_settings, sign_up, submit_list,
+}
 
 const two_lines = "ssp.example, 1, DIRECT\nssp.example, 2, DIRECT"
 const own_list = "ssp.example, 2, DIRECT"
+const site = "/publishers/news.example"
 const www_site = "/publishers/www.news.example"
 
 data Market { staff: TestClient, news: TestClient, ssp: TestClient }
@@ -140,5 +143,98 @@ test "a www name sells through its bare name's owner" with scenarios {
     _ = submit_list(market.news, "news", "{two_lines}\nOWNERDOMAIN=group.example")
     declare_holders(market.ssp, [(1, "news"), (2, "group")])
     expect market.judge("www.news", "ssp/2") == "passes"
+  })
+}
+
+// Returns each sale's verdict, which is followed by "again" for a repeat.
+fn Market.sell(self, sales: [Text]) -> List<Text> {
+  reply = record(@staff, sales)
+  List.filled_by(reply.int_at("results.size"), index => {
+    is_repeat = reply.json_at("results.{index}.is_repeat") == "true"
+    verdict(reply, "results.{index}.") + if is_repeat { " again" } else { "" }
+  })
+}
+
+// The account with the most at stake for NAME.example, and its impressions.
+fn Market.top_stake(self, name: Str) -> (Text, Int) {
+  reply = @staff.get("/publishers/{name}.example/stakes")
+  (
+    reply.text_at("authorizations.0.seller.account"),
+    reply.int_at("authorizations.0.affected.impressions"),
+  )
+}
+
+test "a www name's sale is its bare name's, in lookups, previews and stakes" with scenarios {
+  with_market(market => {
+    now = Clock.now()
+    sales = [
+      sale_json("www.news", "s1", "ssp/1", 5_000, now),
+      sale_json("news", "s2", "ssp/1", 300, now),
+    ]
+    expect market.sell(sales) == ["passes", "passes"]
+    if each(false, true) {
+      kill()
+      start([])
+    }
+
+    expect market.news.get("{site}/sales/s1").text_at("publisher") == "news.example"
+    expect market.staff.get("{www_site}/sales/s1").status() == 404
+
+    withdrawal = `{"withdraw":[{"system":"ssp.example","account":"1"}]}`
+    preview = market.news.post("{site}/previews/withdrawal", withdrawal)
+    expect preview.json_at("open") == `{"sales":2,"impressions":5300}`
+    expect preview.json_at("affected") == preview.json_at("open")
+    expect preview.int_at("offer_count") == 1
+    expect market.top_stake("news") == ("1", 5_300)
+  })
+}
+
+test "a site's two names share its ids" with scenarios {
+  with_market(market => {
+    now = Clock.now()
+    sales = ["www.news", "news"].map(name => sale_json(name, "s1", "ssp/1", 5_000, now))
+    expect market.sell(sales) == ["passes", "passes again"]
+    expect market.top_stake("news") == ("1", 5_000)
+
+    refusal = record(market.staff, [sale_json("www.news", "s1", "ssp/1", 6_000, now)])
+    expect refusal.status() == 409 and refusal.text_at("error") == "id_in_use"
+  })
+}
+
+test "no other subdomain's sale is its parent's" with scenarios {
+  with_market(market => {
+    for name in ["m.news", "www2.news", "wwwnews", "www.www.news", "www"] {
+      expect market.sell([sale_json(name, "s1", "ssp/1", 5, Clock.now())]) == ["1 not_listed"]
+      expect market.staff.get("/publishers/{name}.example/sales/s1").status() == 200
+    }
+
+    expect market.news.get("{site}/sales/s1").status() == 404
+  })
+}
+
+test "a www name that has had a list keeps its own sales" with scenarios {
+  with_market(market => {
+    www = manager(market.staff, "www.news")
+    _ = submit_list(www, "www.news", own_list)
+    expect market.sell([sale_json("www.news", "s1", "ssp/2", 700, Clock.now())]) == ["passes"]
+    expect market.top_stake("www.news") == ("2", 700) and market.top_stake("news").1 == 0
+    expect market.news.get("{site}/sales/s1").status() == 404
+
+    _ = www.delete("{www_site}/list")
+    wait(1s)
+    sale = sale_json("www.news", "s2", each("ssp/1", "ssp/2"), 5, Clock.now())
+    expect market.sell([sale]) == ["1 not_listed"]
+    expect www.get("{www_site}/sales/s2").text_at("publisher") == "www.news.example"
+  })
+}
+
+test "a www name's sale moves its bare name's dates, and not its own" with scenarios {
+  with_market(market => {
+    www = manager(market.staff, "www.news")
+    move_clock(day)
+    expect market.sell([sale_json("www.news", "s1", "ssp/1", 5, Clock.now())]) == ["passes"]
+    move_clock(-day)
+    expect market.news.delete("{site}/list").text_at("error") == "clock_behind"
+    expect submit_list(www, "www.news", own_list).status() == 200
   })
 }
