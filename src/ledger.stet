@@ -30,6 +30,10 @@ pub type Impressions = Int where 1 <= it <= 1_000_000_000
 pub data Sale { offer: Offer, sold_at: Moment, impressions: Impressions }
 pub data Judged { sale: Sale, first_bad_link: BadLink? }
 
+fn Sale.for_site(self, site: Domain) -> Sale {
+  Sale { ..self, offer: Offer { ..@offer, publisher: site } }
+}
+
 // A sale settles its time for the domains that it names, and for no other.
 spec fn dates_after(sale: Sale, register: Register, domain: Domain) -> Dates {
   dates = register.dates(domain)
@@ -85,13 +89,16 @@ pub spec fn total(traffic: [Traffic], measure: Measure, counts: fn(Offer) -> Boo
   traffic.sum(row => if counts(row.offer) { row.volume.amount(measure) } else { 0 })
 }
 
-// Both tables grow for good, so they're on disk. They're private so that sales can only be read
+// These tables grow for good, so they're on disk. They're private so that sales can only be read
 // through the methods that package.stet limits.
 pub type Ledger {
   sales: store.Table<(Domain, Text), Judged, store.OnDisk> = store.Table(),
 
   // By publisher, day in UTC and a hash of the offer.
   traffic: store.Table<(Domain, Date, [u8; 32]), Traffic, store.OnDisk> = store.Table(),
+
+  // The keys of the sales that have been sent under their publisher's www name.
+  sent_as_www: store.Table<(Domain, Text), (), store.OnDisk> = store.Table(),
 }
 
 pub Ledger is store.Tables
@@ -156,6 +163,28 @@ pub spec fn Ledger.is_filed_by_publisher(self) -> Bool {
 pub type Refusal = future_sale | id_in_use
 
 pub data Outcome { first_bad_link: BadLink?, is_repeat: Bool }
+
+// Records a sale for the site that its publisher's name stands for.
+pub fn Ledger.receive(
+  edit self,
+  edit register: Register,
+  id: SaleId,
+  sent: Sale,
+  clock: Moment,
+) -> Outcome {
+  site = @earlier_site(id, sent) else register.site_for(sent.offer.publisher)
+  outcome = @record(edit register, id, sent.for_site(site), clock)
+  if site != sent.offer.publisher { @sent_as_www.put((site, Text(id)), ()) }
+  outcome
+}
+
+// Returns the bare name if this very sale has gone to it before. The www name may have had its
+// first list since, but a retry mustn't be judged or counted again.
+fn Ledger.earlier_site(self, id: Str, sent: Sale) -> Domain? {
+  bare = try names.bare_name(sent.offer.publisher)
+  is_resent = @sent_as_www.has((bare, id)) and @sale(bare, id)?.sale == sent.for_site(bare)
+  if is_resent { bare } else { none }
+}
 
 // Judges a sale and saves it, unless the publisher already has that sale under that id.
 pub fn Ledger.record(
@@ -255,11 +284,15 @@ fn Ledger.add_to_row(edit self, key: TrafficKey, offer: Offer, volume: Volume) {
 
 pub fn Ledger.sale(self, publisher: Domain, id: Str) -> Judged? { @sales.get((publisher, id)) }
 
-// Returns whether the earlier ledger's sales are as they were, and each new one passes the test.
+// Returns whether the earlier ledger's sales are as they were, and each one that's new, or newly
+// sent under a www name, passes the test.
 pub fn Ledger.only_adds(self, earlier: Ledger, is_allowed: pure fn(Sale) -> Bool) -> Bool {
   @sales.all_changes(earlier.sales, (_, before, after) => {
     before is none and after is some(new) and is_allowed(new.sale)
   })
+    and @sent_as_www.all_changes(earlier.sent_as_www, (key, _, after) => {
+      after is not none and @sales.get(key) is some(known) and is_allowed(known.sale)
+    })
 }
 
 // Returns whether, since the earlier ledger, the volume under each publisher, day and offer has

@@ -60,7 +60,23 @@ test "a withdrawal at the instant of a recorded sale, or by a slow clock, comes 
   expect chains.first_bad_link(register, offer("ssp/1"), second(50) + 1ms) is not none
 }
 
-// These two are here and not in state.tests, since only this module can reach the table.
+fn keeps_rules(before: State, after: State, role: Int) -> Bool {
+  var tx = saved_state.fake_tx("ops", second(5), role)
+  saved_state.run_rules(before, after, edit tx)
+  tx.broken_rule is none
+}
+
+// These three are here and not in state.tests, since only this module can reach the tables.
+test "only staff note that a recorded sale came under a www name, and the note stays" {
+  var before = State { register: market() }
+  _ = before.ledger.record(edit before.register, "a", sale(5, 10), second(5))
+  var noted = copy before, stray = copy before
+  noted.ledger.sent_as_www.put((news, "a"), ())
+  stray.ledger.sent_as_www.put((news, "b"), ())
+  expect keeps_rules(before, noted, staff_role) and not keeps_rules(before, noted, 0)
+  expect not keeps_rules(noted, before, staff_role) and not keeps_rules(before, stray, staff_role)
+}
+
 test "the store refuses volume that no sale accounts for" {
   var after = State {}, tx = saved_state.fake_tx("ops", second(5), staff_role)
   after.ledger.add_traffic(sale(5, 1))

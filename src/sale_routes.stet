@@ -64,14 +64,13 @@ fn record_sales(caller: Staff<Text>, request: Request, batch: Batch) -> Response
     clock = dates.read_clock()
     var results = List<SaleResult>()
     for index, sent in batch.sales {
-      offer = sent.offer.value
       sale = Sale {
-        offer: Offer { ..offer, publisher: state.register.site_for(offer.publisher) },
+        offer: sent.offer.value,
         sold_at: whole_ms(sent.sold_at),
         impressions: sent.impressions,
       }
 
-      outcome = state.ledger.record(edit state.register, sent.id, sale, clock) catch refusal {
+      outcome = state.ledger.receive(edit state.register, sent.id, sale, clock) catch refusal {
         fail refusal_error(refusal, index)
       }
 

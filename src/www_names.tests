@@ -1,5 +1,6 @@
 // Checks and sales that give a site by its www name, on the running server.
 import json
+import tasks
 import server/scenarios { day, kill, move_clock, Reply, start, TestClient, wait }
 import ./main
 import ./scenes {
@@ -236,5 +237,66 @@ test "a www name's sale moves its bare name's dates, and not its own" with scena
     move_clock(-day)
     expect market.news.delete("{site}/list").text_at("error") == "clock_behind"
     expect submit_list(www, "www.news", own_list).status() == 200
+  })
+}
+
+test "a sale that's sent again after its www name's first list is still a repeat" with scenarios {
+  with_market(market => {
+    www = manager(market.staff, "www.news")
+    declare_holders(market.ssp, [(1, "news"), (1, "www.news")])
+    wait(1m)
+    sold_at = Clock.now()
+    sale = sale_json("www.news", "s1", "ssp/1", 5_000, sold_at)
+    expect market.sell([sale_json(each("www.news", "news"), "s1", "ssp/1", 5_000, sold_at)])
+      == ["passes"]
+    expect market.sell([sale]) == ["passes again"]
+
+    // As a new sale it would fail, or by the slow clock it would pass and be counted twice.
+    move_clock(each(10s, -10s))
+    expect submit_list(www, "www.news", two_lines).status() == 200
+    kill()
+    wait(1m)
+    start([])
+    expect market.sell([sale]) == ["passes again"]
+    expect market.top_stake("news") == ("1", 5_000) and market.top_stake("www.news").1 == 0
+    expect www.get("{www_site}/sales/s1").status() == 404
+  })
+}
+
+test "a separate www name may use any id that its bare name has" with scenarios {
+  with_market(market => {
+    earlier = Clock.now()
+    sales = [
+      sale_json("www.news", "s1", "ssp/1", 5_000, earlier),
+      sale_json("news", "s2", "ssp/1", 300, earlier),
+    ]
+    expect market.sell(sales) == ["passes", "passes"]
+    _ = submit_list(manager(market.staff, "www.news"), "www.news", own_list)
+
+    // The first is a different sale, and the second has never been sent under this name.
+    own_sales = [
+      sale_json("www.news", "s1", "ssp/2", 700, Clock.now()),
+      sale_json("www.news", "s2", "ssp/1", 300, earlier),
+    ]
+    expect market.sell(own_sales) == ["passes", "1 not_listed"]
+    expect market.sell(sales[..] + own_sales)
+      == ["passes again", "passes again", "passes again", "1 not_listed again"]
+    expect market.top_stake("news") == ("1", 5_300) and market.top_stake("www.news") == ("2", 700)
+  })
+}
+
+test "a sale that races with its www name's first list is recorded once" with scenarios {
+  with_market(market => {
+    www = manager(market.staff, "www.news")
+    sale = sale_json("www.news", "s1", "ssp/1", 5_000, Clock.now())
+    replies = simulate(only: [], () => tasks.map_index(3, i => {
+      if i == 1 { submit_list(www, "www.news", own_list) } else { record(market.staff, [sale]) }
+    }))
+
+    results = [0, 2].map(i => replies[i].json_at("results.0.is_repeat"))
+    expect replies[1].status() == 200 and results.sorted() == ["false", "true"]
+    expect verdict(replies[0], "results.0.") == verdict(replies[2], "results.0.")
+    found = [site, www_site].map(path => market.staff.get("{path}/sales/s1").status())
+    expect found.sorted() == [200, 404]
   })
 }
