@@ -160,8 +160,9 @@ table Setting | error: Duration {
 type Submission = list | no_list | declarations | no_declarations
 type Systems = List<Party> where 1 <= it.size <= 3
 
-// A sale is made at what `timed_by` takes for now.
-data Deal { publisher: Party, systems: Systems, timed_by: Party }
+// A sale is made at what `timed_by` takes for now. No www name has a list, so it makes no
+// difference to the model whether the sale is sent under one.
+data Deal { publisher: Party, is_sent_as_www: Bool, systems: Systems, timed_by: Party }
 
 type Action = submit(Party, Submission) | sell(Deal)
 type Steps = [(Setting, Action); 12]
@@ -187,7 +188,8 @@ fn submit(edit model: DateModel, admin: TestClient, party: Party, submission: Su
 data Judgment { question: Text, first_bad_link: Text }
 
 fn sell(edit model: DateModel, admin: TestClient, deal: Deal) -> Judgment? {
-  (name, chain) = (deal.publisher.name, deal.systems.map(system => system.name).join(" "))
+  name = if deal.is_sent_as_www { "www.{deal.publisher.name}" } else { Text(deal.publisher.name) }
+  chain = deal.systems.map(system => system.name).join(" ")
   sent = clock()
   sold_at = model.now(deal.timed_by, sent)
   question = offer_json(name, chain, ",\"sold_at\":\"{sold_at}\"")

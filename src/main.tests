@@ -463,11 +463,11 @@ fn act(edit expected: Model, admin: TestClient, action: Action) {
     :list_all_but(site, dropped) => {
       lines = Line.all.filter(line => not dropped.has(line))
       list = "net.example, 1, DIRECT\n" + lines.map(line => line.text).join("\n")
-      expect submit_list(admin, site.name, list).status() == 200
+      expect submit_list(admin, site.label, list).status() == 200
       expected.lists.push((Clock.now(), site, lines))
     }
     :ssp_declares(account) => {
-      holders = if account is :publishers_own { "news blog" } else { "group" }
+      holders = if account is :publishers_own { "news blog www.news" } else { "group" }
       entries = holders.words().map(name => {
         json.object()
           .put("seller_id", 1)
@@ -502,27 +502,32 @@ fn act(edit expected: Model, admin: TestClient, action: Action) {
 // The batch is sent twice, as by a client that lost the first reply.
 fn sell_every_deal(edit expected: Model, admin: TestClient, at: Moment) {
   first = expected.sales.size
-  var batch = List<Text>()
-  for n in first..first + 8 {
-    deal = Deal { site: Site.all[n % 2], is_in_us: n % 4 < 2, is_resold: n % 8 < 4 }
+  for n in first..first + 12 {
+    sent_as = Site.all[n % 3]
+    deal = Deal { site: expected.site_for(sent_as), is_in_us: n % 6 < 3, is_resold: n % 12 < 6 }
     bad_link = expected.bad_link(deal, expected.list_at(deal.site, at), at)
-    expected.sales.push(Sold { deal, at, impressions: 1 + n * n, bad_link })
-    sale = sale_json(
-      deal.site.name,
-      "{n / 2}",
-      if deal.is_resold { "ssp adx" } else { "ssp" },
-      1 + n * n,
-      at,
-    )
+    expected.sales.push(Sold { sent_as, deal, at, impressions: 1 + n * n, bad_link })
+  }
+
+  for _ in 0..2 { send_sales(expected, admin, first) }
+}
+
+// Sends the model's sales from `first` on, and compares their verdicts.
+fn send_sales(expected: Model, admin: TestClient, first: Int) {
+  var batch = List<Text>()
+  for n in first..expected.sales.size {
+    Sold { sent_as, deal, at, impressions, .. } = expected.sales[n]
+    id = if sent_as is :www_news { "w{n / 3}" } else { "{n / 3}" }
+    sale =
+      sale_json(sent_as.label, id, if deal.is_resold { "ssp adx" } else { "ssp" }, impressions, at)
     batch.push(if deal.is_in_us { sale } else { sale.replace("US", "CA") })
   }
 
-  for reply in [record(admin, batch), record(admin, batch)] {
-    for index, sold in expected.sales[first..] {
-      expect reply.json_at("results.{index}.passed") == "{sold.bad_link is none}"
-      if sold.bad_link is some(link) {
-        expect reply.int_at("results.{index}.first_bad_link.link") == link
-      }
+  reply = record(admin, batch)
+  for index, sold in expected.sales[first..] {
+    expect reply.json_at("results.{index}.passed") == "{sold.bad_link is none}"
+    if sold.bad_link is some(link) {
+      expect reply.int_at("results.{index}.first_bad_link.link") == link
     }
   }
 }
@@ -536,13 +541,13 @@ fn compare_previews(
 ) {
   (now, query) = (Clock.now(), "?first_day={first_day}")
   open = expected.open_sales(site, first_day, now)
-  expect preview(admin, site.name, "net", query).json_at("open") == volume_json(open)
+  expect preview(admin, site.label, "net", query).json_at("open") == volume_json(open)
   if expected.list_at(site, now).any(line => line is :adx | :adx_in_us) {
-    expect preview(admin, site.name, "adx", query).json_at("affected")
+    expect preview(admin, site.label, "adx", query).json_at("affected")
       == volume_json(open.filter(sold => sold.deal.is_resold))
   }
 
-  path = "/publishers/{site.name}.example/previews/list{query}"
+  path = "/publishers/{site.label}.example/previews/list{query}"
   var list = proposed.map(line => line.text).join("\n")
   if proposed.all(line => line is :garbled | :owner | :house_in_us) {
     expect admin.post(path, list, :text).status() == 422
@@ -574,7 +579,7 @@ test "verdicts and previews agree with a plain model" (
 ) with scenarios {
   set_time_limit(120s)
   with_server(() => {
-    admin = manage_everything(["news", "blog", "ssp", "adx"])
+    admin = manage_everything(["news", "www.news", "blog", "ssp", "adx"])
     var expected = Model {}
     opening: List<Action> = [
       :ssp_declares(account),
@@ -585,7 +590,8 @@ test "verdicts and previews agree with a plain model" (
       :next_day,
     ]
     for action in opening + actions { act(edit expected, admin, action) }
-    for site in Site.all {
+    send_sales(expected, admin, 0)
+    for site in Site.all.filter(site => expected.site_for(site) == site) {
       for days_back in [0, 1, 29] {
         compare_previews(expected, admin, site, time.date(Clock.now() - day * days_back), proposed)
       }

@@ -1,10 +1,15 @@
 // A plain model of a small exchange, written from README.md, which main.tests compares with the
-// server. It mustn't call the server's code. Both publishers sell through account 1 at ssp.example,
-// which may resell through account 1 at adx.example. Their lists may name group.example as their
-// owner and as a sales house.
+// server. It mustn't call the server's code. All the publishers sell through account 1 at
+// ssp.example, which may resell through account 1 at adx.example. Their lists may name
+// group.example as their owner and as a sales house.
 import time { Date }
 
-pub type Site = news | blog
+// Its domain is LABEL.example.
+pub table Site | label: Str {
+  news         | "news"
+  blog         | "blog"
+  www_news     | "www.news"
+}
 
 pub table Line  | text: Str {
   ssp           | "ssp.example, 1, DIRECT"
@@ -27,7 +32,7 @@ pub table Account   | seller_type: Str {
 }
 
 pub data Deal { site: Site, is_in_us: Bool, is_resold: Bool }
-pub data Sold { deal: Deal, at: Moment, impressions: Int, bad_link: Int? }
+pub data Sold { sent_as: Site, deal: Deal, at: Moment, impressions: Int, bad_link: Int? }
 
 pub data Model {
   lists: List<(Moment, Site, List<Line>)> = [],
@@ -38,6 +43,11 @@ pub data Model {
 
 pub fn Model.list_at(self, site: Site, at: Moment) -> List<Line> {
   @lists.last_where(entry => entry.0 <= at and entry.1 == site)?.2 else []
+}
+
+// A www name stands for its bare name, unless it has ever had a list.
+pub fn Model.site_for(self, sent_as: Site) -> Site {
+  if sent_as is :www_news and @lists.all(entry => entry.1 != sent_as) { :news } else { sent_as }
 }
 
 // The deal's first bad link at that time, if its publisher's list were these lines.
