@@ -21,6 +21,10 @@ pub spec fn Book.held(self, author: Domain, seller: Seller, item: T, at: Moment)
   @rows.row((author, seller)) is some(history) and history.held(item, at)
 }
 
+pub spec fn Book.has_history(self, author: Domain) -> Bool {
+  any seller: Seller { @rows.row((author, seller)) is not none }
+}
+
 pub spec fn Book.is_dated_by(self, author: Domain, time: Moment) -> Bool {
   every seller: Seller {
     if @rows.row((author, seller)) is some(history) { history.is_dated_by(time) }
@@ -39,7 +43,11 @@ pub proof fn standing_holds<T: Key + Copy + Owned>(book: Book<T>, author: Domain
 }
 
 // Returns whether the author has ever said anything, even if none of it still stands.
-pub fn Book.has_author(self, author: Domain) -> Bool { @rows.count_under(author) > 0 }
+pub fn Book.has_author(self, author: Domain) -> Bool {
+  claim result == @has_history(author)
+
+  @rows.count_under(author) > 0
+}
 
 // Returns whether the author said something of the seller that held at that time, and passes the
 // test.
@@ -97,6 +105,13 @@ pub fn Book.republish(edit self, author: Domain, listed: Set<(Seller, T)>, now: 
     if domain != author and (old self).is_dated_by(domain, time) { @is_dated_by(domain, time) }
   }
 
+  // A seller's history begins when it's first listed, and is never dropped.
+  claim every domain: Domain, seller: Seller {
+    (@rows.row((domain, seller)) is not none)
+      == ((old @rows).row((domain, seller)) is not none
+        or (domain == author and any item: T { listed.has((seller, item)) }))
+  }
+
   claim if (old self).is_dated_by(author, now) { @is_dated_by(author, now) }
   claim if (old self).is_dated_by(author, now) {
     every seller: Seller, item: T, at: Moment {
@@ -133,6 +148,14 @@ pub fn Book.republish(edit self, author: Domain, listed: Set<(Seller, T)>, now: 
         }
     }
 
+    invariant every domain: Domain, other: Seller {
+      (@rows.row((domain, other)) is not none)
+        == ((old @rows).row((domain, other)) is not none
+          or (domain == author
+            and not _rest.has(other)
+            and any item: T { listed.has((other, item)) }))
+    }
+
     invariant if (old self).is_dated_by(author, now) { @is_dated_by(author, now) }
 
     @revise(author, seller, items, now)
@@ -167,6 +190,9 @@ fn by_seller<T: Key + Copy + Owned>(listed: Set<(Seller, T)>) -> Map<Seller, Set
 // A row that wouldn't change isn't saved again.
 fn Book.revise(edit self, author: Domain, seller: Seller, items: Set<T>, now: Moment) {
   claim @rows.differs_only_at(old @rows, (author, seller))
+  claim (@rows.row((author, seller)) is not none)
+    == ((old @rows).row((author, seller)) is not none or any item: T { items.has(item) })
+
   claim every item: T {
     @since(author, seller, item)
       == if items.has(item) { some((old self).since(author, seller, item) else now) } else { none }

@@ -167,6 +167,21 @@ pub proof fn no_limit_is_lifted(register: Register, offer: Offer, at: Moment, in
   claim if first_bad_link(register, offer, at) returns verdict { verdict is not none }
 }
 
+// Nor does a name sell without a list of its own, unless it begins with just one www.
+pub proof fn no_subdomain_borrows_a_list(register: Register, sent: Offer, at: Moment) {
+  require not register.has_had_list(sent.publisher)
+  require not Text(sent.publisher).starts_with("www.")
+    or Text(sent.publisher).starts_with("www.www.")
+
+  claim if first_bad_link(
+    register,
+    Offer { ..sent, publisher: register.site_for(sent.publisher) },
+    at,
+  ) returns verdict {
+    verdict is not none
+  }
+}
+
 // Once a list that leaves a seller out takes effect, no chain through that seller passes. Nothing
 // calls this or the next function, which are only here to be proved.
 pub fn withdrawn_seller_fails(

@@ -9,6 +9,7 @@ import ./chains { BadLink, Offer }
 import ./dates { Dates }
 import ./names { Domain }
 import ./register { Register }
+import ./terms { Listing }
 
 pub type SaleId = Text
   where is_sale_id(it),
@@ -172,6 +173,30 @@ pub fn Ledger.receive(
   sent: Sale,
   clock: Moment,
 ) -> Outcome {
+  spec name = sent.offer.publisher
+
+  // Only the publisher may differ from what was sent, and only from a www name to its bare name.
+  claim before Ledger.record(_, _, recorded_id, sale, _) {
+    recorded_id == id
+      and sale == Sale { ..sent, offer: Offer { ..sent.offer, publisher: sale.offer.publisher } }
+      and (sale.offer.publisher == name or names.is_www_name(name, sale.offer.publisher))
+  }
+
+  // It's the bare name's if the www name has never had a list, or it has gone there before.
+  claim before Ledger.record(_, _, _, sale, _) {
+    every bare: Domain {
+      if names.is_www_name(name, bare) {
+        (sale.offer.publisher == bare)
+          == (not (old register).has_had_list(name)
+            or ((old @sent_as_www).row((bare, id)) is not none
+              and (old @sales).row((bare, id))?.sale == sent.for_site(bare)))
+      }
+    }
+  }
+
+  claim if succeeds { last Ledger.record returned outcome and outcome == result }
+  claim if fails { Ledger.record failed _ }
+
   site = @earlier_site(id, sent) else register.site_for(sent.offer.publisher)
   outcome = @record(edit register, id, sent.for_site(site), clock)
   if site != sent.offer.publisher { @sent_as_www.put((site, Text(id)), ()) }
@@ -184,6 +209,31 @@ fn Ledger.earlier_site(self, id: Str, sent: Sale) -> Domain? {
   bare = try names.bare_name(sent.offer.publisher)
   is_resent = @sent_as_www.has((bare, id)) and @sale(bare, id)?.sale == sent.for_site(bare)
   if is_resent { bare } else { none }
+}
+
+// Whatever list is submitted in between, a sale that's sent again gets its first verdict and adds
+// nothing. Nothing calls this, which is only here to be proved.
+pub fn retry_adds_nothing(
+  edit ledger: Ledger,
+  edit register: Register,
+  id: SaleId,
+  sent: Sale,
+  author: Domain,
+  listing: Listing,
+  clocks: [Moment; 3],
+) -> ProofOnly<Bool> {
+  claim succeeds and result
+
+  first = ledger.receive(edit register, id, sent, clocks[0]) catch _ { return proof_only(true) }
+  register.publish_list(author, listing, clocks[1]) catch _ {}
+  spec before = ledger
+  again = ledger.receive(edit register, id, sent, clocks[2])
+  proof_only(
+    again.is_repeat
+      and again.first_bad_link == first.first_bad_link
+      and identical(ledger.sales, before.sales)
+      and identical(ledger.traffic, before.traffic)
+  )
 }
 
 // Judges a sale and saves it, unless the publisher already has that sale under that id.

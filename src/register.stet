@@ -80,11 +80,26 @@ pub fn Register.listing(self, publisher: Domain) -> Listing {
   Listing { grants: Set.of(grants), affiliations: @affiliations.standing(publisher) }
 }
 
-// The site that a check or a sale is for, if it gives this name as its publisher. Every list has a
-// grant, which stays in the history for good, so that shows whether a name has ever had one.
+// Every list has a grant, which stays in the history for good.
+pub spec fn Register.has_had_list(self, publisher: Domain) -> Bool {
+  @authorizations.has_history(publisher)
+}
+
+// The site that a check or a sale is for, if it gives this name as its publisher.
 pub fn Register.site_for(self, name: Domain) -> Domain {
+  claim result == name or (names.is_www_name(name, result) and not @has_had_list(name))
+  claim every bare: Domain {
+    if names.is_www_name(name, bare) and not @has_had_list(name) { result == bare }
+  }
+
   bare = names.bare_name(name) else return name
   if @authorizations.has_author(name) { name } else { bare }
+}
+
+pub proof fn both_names_are_one_site(register: Register, www: Domain, bare: Domain) {
+  require names.is_www_name(www, bare), not register.has_had_list(www)
+
+  claim register.site_for(www) == bare and register.site_for(bare) == bare
 }
 
 // Keeps the domain's later revisions from being dated at or before this time.
@@ -177,6 +192,13 @@ pub fn Register.publish_list(edit self, publisher: Domain, listing: Listing, clo
       @affiliations.held(domain, affiliation, at)
         == (old @affiliations).held(domain, affiliation, at)
     }
+  }
+
+  // A DELETE neither counts as a list, nor undoes one.
+  claim every domain: Domain {
+    @has_had_list(domain)
+      == ((old self).has_had_list(domain)
+        or (succeeds and domain == publisher and any grant: Grant { listing.grants.has(grant) }))
   }
 
   claim chains.settled_verdicts_stand(old self, self)
