@@ -1,6 +1,7 @@
 // Sends the built server the largest list, declarations and batch of sales that it takes, kills it,
 // and checks its reports afterward. Then it previews and withdraws a list that has the largest
-// history, and sells through the most affiliates that a publisher can have.
+// history, and sells through the most affiliates that a publisher can have. It also sends the
+// largest batch under a www name, before and after that name's first list.
 import exec
 import json
 import settings
@@ -180,17 +181,31 @@ fn sell_through_affiliates(api: web.Client) {
   check("affected by one sales house", preview.at("affected").at("sales").int(), batch_size)
 }
 
+fn sell_as_www(api: web.Client, lines: [Text], sold_at: Str) {
+  sales = List.filled_by(batch_size, n => {
+    sale(n, sold_at).replace("news.example", "www.news.example").replace(`"id":"`, `"id":"w`)
+  })
+
+  batch = "\{\"sales\":[{sales.join(",")}]}"
+  _ = send(api, "POST", "/sales", batch)
+  _ = send(api, "PUT", "/publishers/www.news.example/list", lines.join("\n"))
+  again = send(api, "POST", "/sales", batch).json()
+  repeats =
+    again.at("results").items().filter(it => it.at("is_repeat").bool() and it.at("passed").bool())
+  check("repeats that passed under a www name", repeats.size, batch_size)
+}
+
 fn main() {
   url = settings.url("URL") else panic("URL isn't set")
   var api = web.Client { site: web.site(url) }, server = start()
   login = json.object().put("name", "admin").put("password", password).finish()
   admin = send(api, "POST", "/login", login).json()
   api.auth = web.bearer_from_secret(admin.at("token").text(), url)
-  for domain in ["news.example", "ssp.example", "full.example", "blog.example", "adx.example"] {
+  for name in ["news", "www.news", "ssp", "full", "blog", "adx"] {
     _ = send(
       api,
       "PUT",
-      "/domains/{domain}/manager",
+      "/domains/{name}.example/manager",
       json.object().put("member", admin.at("id").text()).finish(),
     )
   }
@@ -231,6 +246,7 @@ fn main() {
   sold_at = declared.at("effective_at").text()
   dismiss_during_preview(api, url, :manager, lines.join("\n"), batch_size, sold_at)
   dismiss_during_preview(api, url, :staff, lines.join("\n"), batch_size + 1, sold_at)
+  sell_as_www(api, lines, sold_at)
 
   fill_history(api, "/publishers/full.example/list")
   check_full_previews(api, "/publishers/full.example/previews/list")
