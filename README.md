@@ -87,6 +87,15 @@ An affiliate needs no manager. Being named gives it no access, and moves none of
 
 **A list that was submitted before these lines were read has no affiliations** until it's submitted again.
 
+## A site's www name
+
+In `POST /checks` and `POST /sales`, a `publisher` such as `www.news.example` stands for its bare name, `news.example`, whatever its case or trailing dot. The check or the sale is treated as if it had been sent under the bare name. So it's judged by that site's list and affiliations, and that site's manager may make the check. The sale is looked up there, shows the bare name as its `publisher`, and counts in that site's dates, previews and stakes.
+
+- **A `www.` name that has ever had a list of its own is a separate publisher,** even after a DELETE. A manager or declarations alone don't make it one.
+- A sale that went to the bare name before that first list stays there. If it's sent again, it's still a repeat.
+- What follows `www.` has to be a domain that doesn't itself begin with `www.`. So `www.example` and `www.www.news.example` stay as they are, and so does every other subdomain.
+- Domains in paths, chains, lists and declarations are taken as written. So an account that's declared for `www.news.example` isn't `news.example`'s.
+
 ## Dates
 
 A domain's own dates are those of its submissions, of either kind, and the times of the recorded sales, passed or failed, that name it as the publisher or as a system anywhere in the chain.
@@ -163,6 +172,11 @@ The proofs are of the functions that the routes call, and stop before a reply is
 - A chain passes exactly when it meets the conditions above, and otherwise the link that's named is the first bad one.
 - Whatever the affiliations, a chain fails if one of its sellers has no line, or only lines whose regions, formats or resale rule the sale out.
 
+**www names**
+- A name stands for another site exactly if it's that site's name after a single `www.`, and has never had a list. Both names then lead to the same site. Any name that doesn't begin with just one `www.`, and has never had a list, fails every chain.
+- A name has had a list from its first one with a grant, and no later list or DELETE undoes that.
+- A sale is recorded as it was sent, except that it goes to the bare name exactly if its `www.` name has never had a list, or that very sale has gone there before. Whatever list is submitted between a sale and its retry, the retry gets the first verdict and adds no volume.
+
 **Sales and reports**
 - A new sale is recorded with its verdict unless it's in its publisher's future. One that's sent again gets its first verdict, and adds no volume.
 - A preview's `open` counts exactly the publisher's recorded sales that passed on its days and whose chains still pass. Of those, `affected` counts the ones that go through a withdrawn seller, can't start without the withdrawn affiliates, or have a link that the proposed list and its affiliations don't allow. A stake counts the ones with a link that only its authorization allows, or that can't start without its affiliation. Both the sales and the impressions are exact.
@@ -173,10 +187,11 @@ The proofs are of the functions that the routes call, and stop before a reply is
 
 **For every change, by any route:** nothing is dated later than its domain's next submission can be, each saved verdict is still the one that the dated records give (whether the chain passed, and its first bad link), and the daily volumes add up to the sales that passed, by publisher, day and offer. The proofs of what holds after a submission, and of reports, rely on these. They start from an empty store, and nothing rechecks data that an earlier release saved. That two offers don't share a hash is checked as each sale is counted.
 
-**Checked on every change,** which is refused otherwise: no date moves back, history only grows at its end, only a domain's manager publishes for it, only staff appoint managers and record sales, a recorded sale never changes, and each publisher's volume for a day and an offer grows by just its own sales that passed.
+**Checked on every change,** which is refused otherwise: no date moves back, history only grows at its end, only a domain's manager publishes for it, only staff appoint managers and record sales, a recorded sale never changes, nor is it forgotten that it came under a `www.` name, and each publisher's volume for a day and an offer grows by just its own sales that passed.
 
 **Only tested:**
 - that each route passes on the right caller, inputs and time, and replies with the result, including `effective_at`. A plain model in src/model.tests is compared with the server's verdicts and previews, and one in src/date_model.tests with its dates under a wrong clock
+- that `POST /checks` uses the site that a name stands for, and so gives a `www.` name the same reply as its bare name
 - that the routes which don't read sales check their caller, and that a recorded sale can be looked up by its id
 - that what a manager is shown about their own domain doesn't depend on another publisher's sales. NOTES.md has the one exception
 - when a history is full, and that a list's preview and its submission get the same refusal, including the 422
@@ -185,4 +200,4 @@ The proofs are of the functions that the routes call, and stop before a reply is
 - a report's default days, which authorizations and affiliations the stakes list and in what order, and a preview's fields other than `open` and `affected`
 - races, crashes and disk faults
 
-test/largest.stet runs the largest inputs through the built server, dismisses a manager and a member of staff in the middle of a preview, previews and withdraws a list that has the largest history, and sells through an account with 1,000 holders for a publisher with 1,000 sales houses.
+test/largest.stet runs the largest inputs through the built server, dismisses a manager and a member of staff in the middle of a preview, sends the largest batch under a `www.` name, previews and withdraws a list that has the largest history, and sells through an account with 1,000 holders for a publisher with 1,000 sales houses.
