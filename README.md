@@ -175,7 +175,7 @@ The proofs are of the functions that the routes call, and stop before a reply is
 **www names**
 - A name stands for another site exactly if it's that site's name after a single `www.`, and has never had a list. Both names then lead to the same site. Any name that doesn't begin with just one `www.`, and has never had a list, fails every chain.
 - A name has had a list from its first one with a grant, and no later list or DELETE undoes that.
-- A sale is recorded as it was sent, except that it goes to the bare name exactly if its `www.` name has never had a list, or that very sale has gone there before. Whatever list is submitted between a sale and its retry, the retry gets the first verdict and adds no volume.
+- A sale is recorded as it was sent, except that it goes to the bare name exactly if its `www.` name has never had a list, or that very sale has gone there under that name before. If a list is submitted between a sale and its retry, the retry still gets the first verdict and adds no volume.
 
 **Sales and reports**
 - A new sale is recorded with its verdict unless it's in its publisher's future. One that's sent again gets its first verdict, and adds no volume.
