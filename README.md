@@ -157,7 +157,7 @@ A list's preview is refused wherever submitting it then would be, with the same 
 
 ## What's proved
 
-The proofs are of the functions that the routes call, and stop before a reply is written as JSON. They take the library's store and sign-in on trust.
+The proofs are of the functions that the routes call, and stop before a reply is written as JSON. They take the library's store and sign-in on trust. They also start from an empty store, and nothing rechecks data that an earlier release saved.
 
 **Lists**
 - Lines end at LF, CR LF or CR. Every unreadable line is reported by its number, and no other is.
@@ -166,31 +166,40 @@ The proofs are of the functions that the routes call, and stop before a reply is
 - A list's grants and affiliations are exactly those of its readable lines, however they're ordered or repeated.
 
 **Dates and chains**
-- When a list or declarations are published, each authorization, affiliation or declaration that was already standing keeps its start date, and what's new starts then. From that date until the next submission, exactly what they say holds, so a chain fails if it goes through a seller that they leave out.
-- Publishing changes nothing at an earlier time, at or before the time of a recorded sale that names the domain, or for another domain. So whatever the clock does, it changes no recorded sale's verdict.
-- A submission is dated by the clock and its domain's own dates, as above, and has to wait exactly if that's over a minute ahead. It moves no other domain's dates, and a sale moves only those of the domains that it names. While the clock doesn't go back, no number of a domain's own submissions can delay its next one.
+- In a submission, whatever is repeated from the last one keeps its start date, and what's new starts at the submission's date. From then until the next one, exactly what it says holds, so a chain fails if it goes through a seller that it leaves out.
+- A submission changes only its own domain's authorizations, affiliations or declarations, and only from its date on. Whatever the clock does, it changes no recorded sale's verdict. But a `www.` name's first list does change the answer to a check or a new sale under that name, even for an earlier time.
+- A submission is dated as "Dates" says, and gets `clock_behind` exactly if that date is over a minute ahead. It moves no other domain's dates, and a sale moves only those of the domains that it names. While the clock doesn't go back, a domain's own submissions never make the date of its next one later. All of this is about dates: changes are saved one at a time, so a very large one can keep the others waiting for a second or two.
 - A chain passes exactly when it meets the conditions above, and otherwise the link that's named is the first bad one.
 - Whatever the affiliations, a chain fails if one of its sellers has no line, or only lines whose regions, formats or resale rule the sale out.
 
 **www names**
-- A name stands for another site exactly if it's that site's name after a single `www.`, and has never had a list. Both names then lead to the same site. Any name that doesn't begin with just one `www.`, and has never had a list, fails every chain.
-- A name has had a list from its first one with a grant, and no later list or DELETE undoes that.
-- A sale is recorded as it was sent, except that it goes to the bare name exactly if its `www.` name has never had a list, or that very sale has gone there under that name before. If a list is submitted between a sale and its retry, the retry still gets the first verdict and adds no volume.
+- A name with a single `www.` in front stands for its bare name until it has had a list. No other name stands for another site, so any other subdomain with no list fails every chain.
+- A name has had a list once it submits one with a grant. No later list or DELETE undoes that.
+- Until a `www.` name has had a list, its sales are recorded for the bare name, and are otherwise unchanged.
+- If a list is submitted between a sale and its retry, the retry still gets the first verdict and adds no volume. After a `www.` name's first list, its other sales are its own, but that's only tested.
 
 **Sales and reports**
-- A new sale is recorded with its verdict unless it's in its publisher's future. One that's sent again gets its first verdict, and adds no volume.
-- A preview's `open` counts exactly the publisher's recorded sales that passed on its days and whose chains still pass. Of those, `affected` counts the ones that go through a withdrawn seller, can't start without the withdrawn affiliates, or have a link that the proposed list and its affiliations don't allow. A stake counts the ones with a link that only its authorization allows, or that can't start without its affiliation. Both the sales and the impressions are exact.
-- Those figures rest on one fact that's only tested: that the store's walk from one day to another takes just that publisher's rows for those days.
-- Apart from access, a malformed entry and the limits on size, a withdrawal's preview is refused only for bad days, a clock that's behind, or a seller or an affiliate who isn't listed. Once a list has been read and has a grant, its preview is refused exactly if the days are bad or the function that submits it would refuse it, for the clock or a quota on history.
+- A sale with a new id is recorded with its verdict, unless it's in its publisher's future. One that's sent again gets its first verdict, and adds no volume. The exception is a sale that an earlier release recorded under a `www.` name with no list, which is judged afresh for the bare name.
+- A preview's `open` is exactly the publisher's recorded sales that passed on its days, and whose chains still pass. Its `affected` is those of them that would fail after the change. A stake is those that would fail without that one authorization or affiliation. This goes for both sales and impressions. Fetching the right publisher's days from the store is only tested.
+- Those figures go by the site that a sale was recorded for. So the preview of a `www.` name's first list shows none of the sales that it would cut off, and they stay in the bare name's `open` and stakes.
+- A withdrawal's preview is refused only for bad days, a clock that's behind, or a seller or an affiliate who isn't listed. A readable list's preview is refused only for bad days, or if a trial of submitting it fails. That the trial fails just when a real submission would is only tested. Either preview can also be refused for access, a malformed request, or the limits on size and time.
 - Whoever is neither staff nor the publisher's manager is refused its sales, previews and stakes, in the same way whatever has been sold. The compiler rejects a route that reads sales without that check, except for `POST /sales`, which is for staff.
-- What's read about a domain is only sent to someone who is still staff, or its manager, once the read has finished. A read that ends in a refusal, such as a 404, is followed by the same check.
+- Once a read of a domain's data has finished, the caller is checked again, and is only sent the data if that check passes. A read that ends in a refusal, such as a 404, is followed by the same check. That it sees a manager's dismissal during the read is only tested.
 
-**For every change, by any route:** nothing is dated later than its domain's next submission can be, each saved verdict is still the one that the dated records give (whether the chain passed, and its first bad link), and the daily volumes add up to the sales that passed, by publisher, day and offer. The proofs of what holds after a submission, and of reports, rely on these. They start from an empty store, and nothing rechecks data that an earlier release saved. That two offers don't share a hash is checked as each sale is counted.
+**After every change, by any route**
+- Nothing that a domain has said is dated after that domain's latest date.
+- Each saved verdict is still the one that the history gives: whether the chain passed, and its first bad link.
+- The daily volumes add up to the sales that passed, by publisher, day and offer. That two offers don't share a hash is checked as each sale is counted.
 
-**Checked on every change,** which is refused otherwise: no date moves back, history only grows at its end, only a domain's manager publishes for it, only staff appoint managers and record sales, a recorded sale never changes, nor is it forgotten that it came under a `www.` name, and each publisher's volume for a day and an offer grows by just its own sales that passed.
+**Checked on every change,** which is refused otherwise:
+- No date moves back, and history only grows at its end.
+- Only a domain's manager publishes for it, and only staff appoint managers and record sales.
+- A recorded sale never changes, and nor does the note that it came under a `www.` name.
+- Volume grows by just the sales that passed.
 
 **Only tested:**
 - that each route passes on the right caller, inputs and time, and replies with the result, including `effective_at`. A plain model in src/model.tests is compared with the server's verdicts and previews, and one in src/date_model.tests with its dates under a wrong clock
+- that if one sale is refused, none of its batch is recorded
 - that `POST /checks` uses the site that a name stands for, and so gives a `www.` name the same reply as its bare name
 - that the routes which don't read sales check their caller, and that a recorded sale can be looked up by its id
 - that what a manager is shown about their own domain doesn't depend on another publisher's sales. NOTES.md has the one exception
