@@ -1,10 +1,9 @@
 // What the running server does when its clock has been wrong.
-import time
 import server/scenarios { day, kill, move_clock, Reply, start, TestClient, wait }
 import ./date_model { DateModel, Party }
 import ./main
 import ./scenes {
-  declare, manage_everything, offer_json, preview, record, sale_json, server_settings, submit_list,
+  declare, effective_at, manage_everything, offer_json, preview, record, sale_json, server_settings, submit_list,
 }
 
 // Runs a scene as the admin, who manages every domain. news.example and blog.example sell through
@@ -23,10 +22,6 @@ fn with_market(scene: fn(TestClient)) {
 }
 
 fn clock() -> Moment { Clock.now().round_down(1ms) }
-
-fn effective_at(reply: Reply) -> Moment {
-  time.parse(reply.text_at("effective_at")) else panic("that isn't a time")
-}
 
 fn is_dated_by_clock(submit: fn() -> Reply) -> Bool {
   sent = clock()

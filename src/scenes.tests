@@ -1,5 +1,6 @@
 // The steps that the tests of the running server share.
 import json
+import time
 import server/scenarios { Reply, TestClient, anonymous, as_user, wait }
 
 pub const server_settings: List<Text> = ["ADMIN_NAME=admin", "ADMIN_PASSWORD=admin password"]
@@ -47,6 +48,10 @@ pub fn declare(client: TestClient, system: Str, seller_type: Str, holder: Str) -
   client.put("/systems/{system}.example/declarations", "\{\"sellers\":[{entry}]}")
 }
 
+pub fn effective_at(reply: Reply) -> Moment {
+  time.parse(reply.text_at("effective_at")) else panic("that isn't a time")
+}
+
 pub const full_list = "ssp.example, 1, DIRECT\nadx.example, 1, RESELLER"
 
 // Sets up news.example to sell through ssp.example and then adx.example, and returns its manager.
@@ -69,6 +74,12 @@ pub fn offer_json(publisher: Str, systems: Str, more_fields: Str = "") -> Text {
 fn seller_json(seller: Str) -> Text {
   (name, account) = seller.cut('/')
   json.object().put("system", "{name}.example").put("account", account else "1").finish()
+}
+
+// Returns "passes", or the bad link's number and reason.
+pub fn verdict(reply: Reply, prefix: Str = "") -> Text {
+  if reply.json_at("{prefix}passed") == "true" { return "passes" }
+  "{reply.int_at("{prefix}first_bad_link.link")} {reply.text_at("{prefix}first_bad_link.reason")}"
 }
 
 pub fn sale_json(publisher: Str, id: Str, systems: Str, impressions: Int, at: Moment) -> Text {

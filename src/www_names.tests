@@ -5,6 +5,7 @@ import server/scenarios { day, kill, move_clock, Reply, start, TestClient, wait 
 import ./main
 import ./scenes {
   declare, log_in, manager, offer_json, record, sale_json, server_settings, sign_up, submit_list,
+  verdict,
 }
 
 const two_lines = "ssp.example, 1, DIRECT\nssp.example, 2, DIRECT"
@@ -37,12 +38,6 @@ fn with_market(scene: fn(Market)) {
     wait(1s)
     scene(Market { staff, news, ssp })
   })
-}
-
-// Returns "passes", or the bad link's number and reason.
-fn verdict(reply: Reply, prefix: Str = "") -> Text {
-  if reply.json_at("{prefix}passed") == "true" { return "passes" }
-  "{reply.int_at("{prefix}first_bad_link.link")} {reply.text_at("{prefix}first_bad_link.reason")}"
 }
 
 fn Market.judge(self, name: Str, chain: Str) -> Text {

@@ -1,11 +1,13 @@
 // Sends the built server the largest list, declarations and batch of sales that it takes, kills it,
 // and checks its reports afterward. Then it previews and withdraws a list that has the largest
 // history, and sells through the most affiliates that a publisher can have. It also sends the
-// largest batch under a www name, before and after that name's first list.
+// largest batch under a www name, before and after that name's first list, and keeps checking a
+// chain while the largest submissions are saved.
 import exec
 import json
 import settings
 import tasks
+import time
 import web
 import /src/names { Region }
 
@@ -195,13 +197,59 @@ fn sell_as_www(api: web.Client, lines: [Text], sold_at: Str) {
   check("repeats that passed under a www name", repeats.size, batch_size)
 }
 
+// Returns "passes", or why account 1 at busy.example may not sell that site's own space.
+fn verdict_at(api: web.Client, at: Moment) -> Text {
+  offer = `"publisher":"busy.example","region":"US","format":"video"`
+  chain = `"chain":[{"system":"busy.example","account":"1"}]`
+  reply = send(api, "POST", "/checks", "\{{offer},{chain},\"sold_at\":\"{at}\"}").json()
+  if reply.at("passed").bool() { "passes" } else { reply.at("first_bad_link").at("reason").text() }
+}
+
+// Keeps checking that account at the clock's time, until a submission has changed its verdict.
+fn check_during(api: web.Client, method: Str, path: Url, body: Str, before: Str, after: Str) {
+  (receipt, seen) = tasks.all(
+    () => send(api, method, path, body).json(),
+    () => {
+      var verdicts = List<(Moment, Text)>()
+      give_up_at = Clock.now() + 30s
+      while verdicts.last()?.1 != after {
+        at = Clock.now().round_down(1ms)
+        if at > give_up_at { panic("a submission never changed the verdict") }
+        verdicts.push((at, verdict_at(api, at)))
+      }
+
+      verdicts
+    },
+  )
+
+  date = time.parse(receipt.at("effective_at").text()) else panic("that isn't a time")
+  wrong =
+    seen.count(((at, found)) => at != date and found != if at < date { before } else { after })
+  check("wrong verdicts during a submission", wrong, 0)
+}
+
+fn check_while_saving(api: web.Client) {
+  list_path: Url = "/publishers/busy.example/list"
+  declarations_path: Url = "/systems/busy.example/declarations"
+  resellers = List.filled_by(entries - 1, n => "adx.example, {n}, RESELLER")
+  list = "busy.example, 1, DIRECT\n" + resellers.join("\n")
+  _ = send(api, "PUT", list_path, list)
+  _ = send(api, "PUT", declarations_path, "\{\"sellers\":[{held_by("1", "busy.example")}]}")
+
+  check_during(api, "DELETE", list_path, "", "passes", "not_listed")
+  check_during(api, "PUT", list_path, list, "not_listed", "passes")
+  others = List.filled_by(entries, n => held_by("{n + 2}", "busy.example"))
+  sellers = "\{\"sellers\":[{others.join(",")}]}"
+  check_during(api, "PUT", declarations_path, sellers, "passes", "undeclared")
+}
+
 fn main() {
   url = settings.url("URL") else panic("URL isn't set")
   var api = web.Client { site: web.site(url) }, server = start()
   login = json.object().put("name", "admin").put("password", password).finish()
   admin = send(api, "POST", "/login", login).json()
   api.auth = web.bearer_from_secret(admin.at("token").text(), url)
-  for name in ["news", "www.news", "ssp", "full", "blog", "adx"] {
+  for name in ["news", "www.news", "ssp", "full", "blog", "adx", "busy"] {
     _ = send(
       api,
       "PUT",
@@ -259,6 +307,7 @@ fn main() {
   check("standing after a restart", left.at("authorizations").items().count(), 0)
 
   sell_through_affiliates(api)
+  check_while_saving(api)
 
   if exec.stop(server, :term, 10s) is not :exited(0) { panic("the server didn't stop cleanly") }
 }
