@@ -3,7 +3,8 @@ import server/scenarios { day, kill, move_clock, Reply, start, TestClient, wait 
 import ./date_model { DateModel, Party }
 import ./main
 import ./scenes {
-  declare, effective_at, manage_everything, offer_json, preview, record, sale_json, server_settings, submit_list,
+  declare, effective_at, manage_everything, offer_json, preview, record, sale_json, server_settings,
+  submit_list,
 }
 
 // Runs a scene as the admin, who manages every domain. news.example and blog.example sell through

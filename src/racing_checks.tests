@@ -3,7 +3,8 @@ import tasks
 import server/scenarios { Reply, set_disk_fault, TestClient, wait }
 import ./main
 import ./scenes {
-  declare, effective_at, manage_everything, offer_json, server_settings, submit_list, verdict,
+  declare, effective_at, full_list, manage_everything, offer_json, server_settings, submit_list,
+  verdict,
 }
 
 const list_path = "/publishers/news.example/list"
@@ -16,7 +17,7 @@ fn with_market(scene: fn(TestClient)) {
     expect declare(admin, "ssp", "PUBLISHER", "news").status() == 200
     expect submit_list(admin, "news", ssp_line).status() == 200
     wait(1s)
-    scene(admin)
+    scene(admin.with_timeout(10m))
   })
 }
 
@@ -45,5 +46,64 @@ test "a check takes account of a submission that's still being saved" with scena
       == "1 wrong_holder"
     expect verdict_while_saving(admin, () => admin.delete("/systems/ssp.example/declarations"))
       == "1 undeclared"
+  })
+}
+
+type Submission =
+  | list
+  | short_list
+  | no_list
+  | ssp_declares
+  | ssp_withdraws
+  | adx_declares
+  | adx_withdraws
+
+fn submit(admin: TestClient, submission: Submission) -> Reply {
+  match submission {
+    :list => submit_list(admin, "news", full_list)
+    :short_list => submit_list(admin, "news", ssp_line)
+    :no_list => admin.delete(list_path)
+    :ssp_declares => declare(admin, "ssp", "PUBLISHER", "news")
+    :ssp_withdraws => admin.delete("/systems/ssp.example/declarations")
+    :adx_declares => declare(admin, "adx", "INTERMEDIARY", "ssp")
+    :adx_withdraws => admin.delete("/systems/adx.example/declarations")
+  }
+}
+
+// A request's time limit is 30 s.
+table Saving | takes: Duration {
+  brief      | 150ms
+  slow       | 2s
+  timed_out  | 40s
+}
+
+// Each submission is sent without waiting for the last, and is followed by checks under both names.
+test "by a steady clock, a check's verdict never changes" (
+  submissions: [Submission; 4],
+  saving: Saving,
+) with scenarios {
+  with_market(admin => {
+    expect submit(admin, :list).status() == 200 and submit(admin, :adx_declares).status() == 200
+    set_disk_fault(:slow(saving.takes), optional: true)
+    (_, checks) = tasks.all(
+      () => tasks.map_index(4, n => {
+        wait(100ms * n)
+        submit(admin, submissions[n])
+      }),
+      () => tasks.map_index(24, n => {
+        // None is in the very millisecond of a submission, when its verdict may change.
+        wait(55ms + if n < 8 { 100ms * (n / 2) } else { saving.takes * (n / 2 - 3) / 5 })
+        (name, at) = (["news", "www.news"][n % 2], Clock.now())
+        (name, at, judge(admin, name, "ssp adx", at))
+      }),
+    )
+
+    set_disk_fault(:ok)
+    wait(5m)
+    for (name, at, reply) in checks {
+      // A check has no verdict if its own time runs out while it waits.
+      if saving is :timed_out and reply.status() == 504 { continue }
+      expect verdict(reply) == verdict(judge(admin, name, "ssp adx", at))
+    }
   })
 }
