@@ -16,6 +16,7 @@
 10. Being named as an affiliate gives a domain no access, and moves none of its dates.
 11. A `www.` name that has never had a list gets exactly the answer to a check that its bare name gets.
 12. No other subdomain ever sells by its parent's list.
+13. With a steady clock, a check for a time up to the clock's never gets a different verdict later, unless that time is the very millisecond of a submission's `effective_at`.
 
 ## Other rules
 - Declarations help decide a chain: a link fails unless its system declared that the account belongs to the party before it. For the first link, the publisher's owner or a sales house for the sale's region will do too.
@@ -36,6 +37,7 @@
 - A declaration with no domain, such as a confidential one, is reported as unreadable and confirms nothing.
 - A publisher's discrepancies show what's declared for any account that it lists, since sellers.json files are public.
 - An authorization holds from its `since` up to, but not at, its `until`. Nothing can be backdated, so a sale from before the publisher's first list fails.
+- Only a check waits for a submission that's being saved. Until its reply, histories, discrepancies and reports show the data without it.
 - Times are kept in whole milliseconds, and a sale in the future gets 400.
 - Releases before domains had their own dates kept one for all. The latest date in data that they saved counts as every domain's own.
 - While the clock is behind, a system's manager can work out the time of the latest sale that names that system, from an `effective_at` or a refusal. They learn nothing else of it, not even whose it is.

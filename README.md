@@ -102,6 +102,7 @@ A domain's own dates are those of its submissions, of either kind, and the times
 
 - A submission, including a DELETE, is dated by the machine's clock, but never before its domain's last submission, and at least 1 ms after each of those sales. No other date counts.
 - "Now", for a check, a report, discrepancies and the refusal of a future sale, is the later of the clock and the publisher's own latest date.
+- A submission is dated before it's saved. So a check first waits for any that's being saved for its publisher, under either name, or for a system in its chain. If that takes 30 s, it gets 504.
 
 **A domain with a date ahead of the clock has to wait,** as after a fast clock is put right, since nobody may move a date back. While its submission would be dated over a minute ahead, its submissions and previews get 503 `clock_behind`, so it can't withdraw a seller. The message says when to try again. Other domains aren't held up.
 
@@ -207,6 +208,7 @@ The proofs are of the functions that the routes call, and stop before a reply is
 - what an entry of a sellers.json file means, and that limits mean the same in any order
 - the reason given for an unreadable line or a bad link, discrepancies, the pages of history, and the history and order of affiliations in a reply
 - a report's default days, which authorizations and affiliations the stakes list and in what order, and a preview's fields other than `open` and `affected`
+- that a check takes account of a submission that's being saved
 - races, crashes and disk faults
 
-test/largest.stet runs the largest inputs through the built server, dismisses a manager and a member of staff in the middle of a preview, sends the largest batch under a `www.` name, previews and withdraws a list that has the largest history, and sells through an account with 1,000 holders for a publisher with 1,000 sales houses.
+test/largest.stet runs the largest inputs through the built server, dismisses a manager and a member of staff in the middle of a preview, sends the largest batch under a `www.` name, previews and withdraws a list that has the largest history, sells through an account with 1,000 holders for a publisher with 1,000 sales houses, and keeps checking a chain while the largest submissions are saved.

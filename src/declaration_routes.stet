@@ -5,6 +5,7 @@ import server/http { Request, Response, SignedIn }
 import server/verbs { Verbs }
 import ./access
 import ./dates
+import ./in_flight
 import ./names { AccountId, Domain }
 import ./publishing { HistoryQuery }
 import ./sellers_json { Reading }
@@ -39,11 +40,13 @@ fn submit(caller: SignedIn<Text>, request: Request, domain: Domain, body: http.B
 }
 
 fn withdraw_all(caller: SignedIn<Text>, request: Request, domain: Domain) -> Response {
+  // The change checks this too. Here it keeps a stranger from holding up the domain's checks.
+  access.permit_publishing(database.state(), caller.id, domain)
   save(caller, request, domain, Reading {})
 }
 
 fn save(caller: SignedIn<Text>, request: Request, domain: Domain, reading: Reading) -> Response {
-  database.write(request, caller, (state, tx) => {
+  in_flight.track(domain, () => database.write(request, caller, (state, tx) => {
     access.permit_publishing(state, tx.user_id, domain)
     before = state.register.declarations.standing(domain)
     state.register.publish_declarations(domain, reading.declarations, dates.read_clock())
@@ -51,7 +54,7 @@ fn save(caller: SignedIn<Text>, request: Request, domain: Domain, reading: Readi
     after = state.register.declarations.standing(domain)
     effective_at = state.register.dates(domain).revised
     http.json_of(200, publishing.receipt(before, after, effective_at, reading.unreadable))
-  })
+  }))
 }
 
 data DatedHolder { domain: Domain, seller_type: SellerType, since: Moment, until: Moment? }

@@ -8,6 +8,7 @@ import ./access
 import ./ads_txt { Reading, UnreadableLine }
 import ./dates
 import ./discrepancies { Discrepancy }
+import ./in_flight
 import ./names { AccountId, Domain, Format, Region, Seller }
 import ./publishing { Changes, HistoryQuery, Receipt }
 import ./state { database }
@@ -47,13 +48,15 @@ fn submit(caller: SignedIn<Text>, request: Request, domain: Domain, body: http.B
 }
 
 fn withdraw_all(caller: SignedIn<Text>, request: Request, domain: Domain) -> Response {
+  // The change checks this too. Here it keeps a stranger from holding up the domain's checks.
+  access.permit_publishing(database.state(), caller.id, domain)
   save(caller, request, domain, Reading {})
 }
 
 data ListReceipt is Json { receipt: format.Flat<Receipt<UnreadableLine>>, affiliations: Changes }
 
 fn save(caller: SignedIn<Text>, request: Request, domain: Domain, reading: Reading) -> Response {
-  database.write(request, caller, (state, tx) => {
+  in_flight.track(domain, () => database.write(request, caller, (state, tx) => {
     access.permit_publishing(state, tx.user_id, domain)
     before = state.register.authorizations.standing(domain)
     affiliated = state.register.affiliations.standing(domain)
@@ -64,7 +67,7 @@ fn save(caller: SignedIn<Text>, request: Request, domain: Domain, reading: Readi
       receipt: format.Flat(publishing.receipt(before, after, effective_at, reading.unreadable)),
       affiliations: publishing.changes(affiliated, state.register.affiliations.standing(domain)),
     })
-  })
+  }))
 }
 
 data Authorization { terms: format.Flat<Terms>, since: Moment, until: Moment? }

@@ -13,6 +13,7 @@ import server/saved_state_disk
 import ./accounts
 import ./declaration_routes
 import ./impact_routes
+import ./in_flight { InFlight }
 import ./ledger
 import ./list_routes
 import ./manager_routes
@@ -52,7 +53,8 @@ fn main() {
   // Check the settings first, since opening the data may upgrade it, and that can't be undone.
   http_config.validate(host)
   store_options = saved_state.Options { max_change_bytes: publishing.max_change_bytes }
-  with saved_state.Store = saved_state_disk.open(database, store_options) {
+  with saved_state.Store = saved_state_disk.open(database, store_options),
+      InFlight = in_flight.Submissions() {
     members.add_admin_from_env("ADMIN_NAME", "ADMIN_PASSWORD", database, admin_role)
     cores.each(config.core_count(port), _ => {
       http.serve(

@@ -3,8 +3,8 @@ import tasks
 import server/scenarios { Reply, set_disk_fault, TestClient, wait }
 import ./main
 import ./scenes {
-  declare, effective_at, full_list, manage_everything, offer_json, server_settings, submit_list,
-  verdict,
+  declare, effective_at, full_list, manage_everything, offer_json, server_settings, sign_up,
+  submit_list, verdict,
 }
 
 const list_path = "/publishers/news.example/list"
@@ -46,6 +46,26 @@ test "a check takes account of a submission that's still being saved" with scena
       == "1 wrong_holder"
     expect verdict_while_saving(admin, () => admin.delete("/systems/ssp.example/declarations"))
       == "1 undeclared"
+  })
+}
+
+test "a check waits neither for another domain's submission, nor for a stranger's" with scenarios {
+  with_market(admin => {
+    stranger = sign_up("ann").client
+    set_disk_fault(:slow(2s))
+    _ = tasks.all(
+      () => submit_list(admin, "blog", ssp_line),
+      () => {
+        wait(500ms)
+        paths = [list_path, "/systems/ssp.example/declarations"]
+        expect tasks.map(paths, path => stranger.delete(path).status()) == [403, 403]
+      },
+      () => {
+        wait(1s)
+        sent = Clock.now()
+        expect verdict(judge(admin, "news", "ssp", sent)) == "passes" and Clock.now() < sent + 100ms
+      },
+    )
   })
 }
 

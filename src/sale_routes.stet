@@ -7,6 +7,7 @@ import server/verbs { Verbs }
 import ./access
 import ./chains { BadLink, Offer }
 import ./dates
+import ./in_flight
 import ./ledger { Impressions, Refusal, Sale, SaleId }
 import ./names { Domain }
 import ./state { database }
@@ -34,9 +35,18 @@ fn Verdict.of(take first_bad_link: BadLink?) -> Verdict {
   Verdict { passed: first_bad_link is none, first_bad_link }
 }
 
+// The domains whose submissions can change the verdict on an offer, as it was sent.
+fn deciding_domains(sent: Offer) -> List<Domain> {
+  var domains = sent.chain.map(seller => seller.system)
+  domains.push(sent.publisher)
+  if names.bare_name(sent.publisher) is some(bare) { domains.push(bare) }
+  domains
+}
+
 // Judges a chain without recording it, at the present unless it has a time.
 fn check_chain(caller: SignedIn<Text>, request: Request, question: Question) -> Verdict {
   (sent, clock) = (question.offer.value, Clock.now())
+  in_flight.wait_for(deciding_domains(sent))
   site = database.state().register.site_for(sent.publisher)
   access.read_domain(request, caller, site, viewer => {
     present = viewer.present(clock)
