@@ -1,8 +1,9 @@
 // Requests that say more than their routes take, on the running server.
-import server/scenarios { anonymous, Reply, TestClient, wait }
+import server/scenarios { anonymous, count_writes_containing, Reply, TestClient, wait }
 import ./main
 import ./scenes {
-  declare, manage_everything, offer_json, sale_json, server_settings, submit_list, verdict,
+  declare, manage_everything, offer_json, record, sale_json, server_settings, sign_up, submit_list,
+  verdict,
 }
 
 const site = "/publishers/news.example"
@@ -68,5 +69,81 @@ test "a read is refused for a query name that it doesn't take" with scenarios {
     expect is_refused_for(checked, "sold_at")
     expect admin.get("{site}/stakes?first_day=2020-01-01").status() == 200
     expect anonymous().get("/healthz?probe=1").status() == 200
+  })
+}
+
+// A request that works, and the query names that README.md gives its route.
+data Route { method: Text, path: Text, body: Text = "", takes: Text = "" }
+
+fn every_route(member: Str) -> List<Route> {
+  (pages, days) = ("at from limit", "first_day last_day")
+  (manager, list) = ("/domains/news.example/manager", "adx.example, 7, RESELLER")
+  sellers = `{"sellers":[{"seller_id":2,"seller_type":"BOTH","domain":"blog.example"}]}`
+  withdrawal = `{"withdraw":[{"system":"ssp.example"}]}`
+  [
+    Route { method: "POST", path: "/join", body: `{"name":"bo","password":"bo password"}` },
+    Route { method: "POST", path: "/login", body: `{"name":"ann","password":"ann password"}` },
+    Route { method: "POST", path: "/logout" },
+    Route { method: "DELETE", path: "/me" },
+    Route { method: "PUT", path: "/members/{member}/staff", body: `{"is_staff":true}` },
+    Route { method: "GET", path: manager },
+    Route { method: "PUT", path: manager, body: "\{\"member\":\"{member}\"}" },
+    Route { method: "DELETE", path: manager },
+    Route { method: "PUT", path: "{site}/list", body: list },
+    Route { method: "DELETE", path: "{site}/list" },
+    Route { method: "GET", path: "{site}/authorizations", takes: pages },
+    Route { method: "GET", path: "{site}/affiliations", takes: "at" },
+    Route { method: "GET", path: "{site}/discrepancies", takes: pages },
+    Route { method: "GET", path: declarations, takes: pages },
+    Route { method: "PUT", path: declarations, body: sellers },
+    Route { method: "DELETE", path: declarations },
+    Route { method: "POST", path: "/checks", body: offer_json("news", "ssp") },
+    Route { method: "POST", path: "/sales", body: batch() },
+    Route { method: "GET", path: "{site}/sales/s0" },
+    Route { method: "POST", path: "{site}/previews/withdrawal", body: withdrawal, takes: days },
+    Route { method: "POST", path: "{site}/previews/list", body: list, takes: days },
+    Route { method: "GET", path: "{site}/stakes", takes: days },
+  ]
+}
+
+const good_values: Map<Text, Text> = Map.of_pairs([
+  ("at", "2027-03-01T09:00:00Z"),
+  ("from", ""),
+  ("limit", "5"),
+  ("first_day", "2027-03-01"),
+  ("last_day", "2027-03-01"),
+])
+
+type Name = Text where it.size <= 40
+
+table Ending | text: Str {
+  bare       | ""
+  empty      | "="
+  with_value | "=1"
+}
+
+test "each route takes its own query names, and any other changes nothing" (
+  drawn: Name,
+  ending: Ending,
+) with scenarios {
+  with_market(admin => {
+    expect record(admin, [sale_json("news", "s0", "ssp", 5, Clock.now())]).status() == 200
+    routes = every_route(sign_up("ann").id)
+    writes = count_writes_containing("")
+    for route in routes {
+      own = route.takes.words().map(name => "{name}={good_values.get(name) else ""}").join("&")
+      if not own.is_empty() {
+        expect admin.call(route.method, "{route.path}?{own}", route.body).status() == 200
+      }
+
+      for name in good_values.keys() + [Text(drawn)] {
+        query = "{name.percent_encode()}{ending.text}"
+        if query.is_empty() or route.takes.words().has(name) { continue }
+        reply = admin.call(route.method, "{route.path}?{own}&{query}", route.body)
+        expect is_refused_for(reply, name)
+      }
+    }
+
+    expect count_writes_containing("") == writes > 0
   })
 }
