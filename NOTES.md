@@ -17,6 +17,7 @@
 11. A `www.` name that has never had a list gets exactly the answer to a check that its bare name gets.
 12. No other subdomain ever sells by its parent's list.
 13. With a steady clock, a check for a time up to the clock's never gets a different verdict later, unless that time is the very millisecond of a submission's `effective_at`.
+14. A request with a query name that its route doesn't take changes nothing.
 
 ## Other rules
 - Declarations help decide a chain: a link fails unless its system declared that the account belongs to the party before it. For the first link, the publisher's owner or a sales house for the sale's region will do too.
@@ -46,6 +47,7 @@
 - A sale's id has 1 to 128 bytes. It gets 400 if no path could name it, because it has a control character, has just `.` or `..` as a part when it's split at `/`, `\` and `;`, or is a lone U+FFFD.
 - A preview of a withdrawal that names a seller who isn't listed, or an affiliate with no standing affiliation, gets 400 `not_listed`, so that a typo doesn't look harmless. A null in an entry counts as left out.
 - A domain's list, declarations and sales stay when its manager is dismissed or leaves.
+- An unknown query name is refused even if it has no value, and the first one is named. That comes after a 401 and a staff route's 403, but before the 403 for someone else's domain.
 - Sizes: a submission or a batch may have 4 MiB, a submission 20,000 lines or entries, a batch 500 sales, a chain 20 sellers, and a sale 1 to 1,000,000,000 impressions.
 - A domain may have 100,000 authorizations over its lifetime, 1,000 of them for one seller, and as many declarations. It may have 1,000 affiliations besides. Past that, a submission that adds any gets 409, but one that only withdraws still works.
 - A report gets 507 if its days have more distinct offers than fit in 1 GiB, which is roughly a million. That goes even for a preview of a list that could be submitted. Ask for fewer days.

@@ -126,6 +126,8 @@ The first bad link is the earliest at which the chain so far fails, counting fro
 
 Send the token from `/join` or `/login` as a bearer token. An error is `{"error": code, "message": text}`.
 
+On every route but `/healthz`, a query name that the route doesn't take gets 400 `unknown_name`, with that name in `field`. A DELETE of a list or of declarations withdraws everything, so it gets 400 if it has a body.
+
 | Route | Who | What it does |
 |-|-|-|
 | `POST /join`, `POST /login` | Anyone | Takes `name` and `password`, and returns `id` and `token` |
@@ -209,6 +211,7 @@ The proofs are of the functions that the routes call, and stop before a reply is
 - the reason given for an unreadable line or a bad link, discrepancies, the pages of history, and the history and order of affiliations in a reply
 - a report's default days, which authorizations and affiliations the stakes list and in what order, and a preview's fields other than `open` and `affected`
 - that a check takes account of a submission that's being saved
+- that an unknown query name, or a body on a DELETE of a list or of declarations, is refused and changes nothing
 - races, crashes and disk faults
 
 test/largest.stet runs the largest inputs through the built server, dismisses a manager and a member of staff in the middle of a preview, sends the largest batch under a `www.` name, previews and withdraws a list that has the largest history, sells through an account with 1,000 holders for a publisher with 1,000 sales houses, and keeps checking a chain while the largest submissions are saved.

@@ -39,9 +39,15 @@ fn submit(caller: SignedIn<Text>, request: Request, domain: Domain, body: http.B
   save(caller, request, domain, reading)
 }
 
-fn withdraw_all(caller: SignedIn<Text>, request: Request, domain: Domain) -> Response {
+fn withdraw_all(
+  caller: SignedIn<Text>,
+  request: Request,
+  domain: Domain,
+  body: http.Body,
+) -> Response {
   // The change checks this too. Here it keeps a stranger from holding up the domain's checks.
   access.permit_publishing(database.state(), caller.id, domain)
+  publishing.check_no_body(body)
   save(caller, request, domain, Reading {})
 }
 

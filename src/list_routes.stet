@@ -47,9 +47,15 @@ fn submit(caller: SignedIn<Text>, request: Request, domain: Domain, body: http.B
   with_upload(request, body, reading => save(caller, request, domain, reading))
 }
 
-fn withdraw_all(caller: SignedIn<Text>, request: Request, domain: Domain) -> Response {
+fn withdraw_all(
+  caller: SignedIn<Text>,
+  request: Request,
+  domain: Domain,
+  body: http.Body,
+) -> Response {
   // The change checks this too. Here it keeps a stranger from holding up the domain's checks.
   access.permit_publishing(database.state(), caller.id, domain)
+  publishing.check_no_body(body)
   save(caller, request, domain, Reading {})
 }
 
@@ -103,7 +109,7 @@ data DatedAffiliation { affiliation: format.Flat<Affiliation>, since: Moment, un
 DatedAffiliation is Json { writes_null = true }
 
 data AffiliationHistory is Json { affiliations: List<DatedAffiliation> }
-data TimeQuery is http.Query { at: Moment? }
+pub data TimeQuery is http.Query { at: Moment? }
 
 fn affiliations(
   caller: SignedIn<Text>,

@@ -19,6 +19,7 @@ import ./list_routes
 import ./manager_routes
 import ./privacy
 import ./publishing
+import ./queries
 import ./sale_routes
 import ./state { database, staff_role }
 
@@ -65,6 +66,7 @@ fn main() {
         http.coded_errors,
         add_routes,
         store: database.upkeep(),
+        order: queries.KnownNamesOnly {},
       )
     })
   }

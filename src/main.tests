@@ -663,6 +663,18 @@ test "a rival publisher and the seller can't tell that a sale was recorded" with
       }
     }
 
+    for client in [blog, ssp] {
+      for name in ["news", "blog", "ssp"] {
+        _ = client.delete("/publishers/{name}.example/list")
+        _ = client.delete("/systems/{name}.example/declarations")
+      }
+    }
+
+    // So that the routes which are called from here on have something to show.
+    _ = declare(ssp, "ssp", "PUBLISHER", "news")
+    _ = declare(blog, "blog", "PUBLISHER", "blog")
+    _ = submit_list(blog, "blog", "blog.example, 1, DIRECT\n{full_list}")
+
     worlds.also_get(["news", "blog"].flat_map(name => [
       "/publishers/{name}.example/stakes",
       "/publishers/{name}.example/sales/secret",
@@ -676,6 +688,8 @@ fn set_up_customer(name: Str) -> Customer {
   staff = log_in("admin")
   (owner, spare) = (manager(staff, name), log_in(name))
   sellers = "{name}.example, 1, DIRECT\nssp.example, {name}-2, RESELLER"
+  _ = owner.delete("/publishers/{name}.example/list")
+  _ = owner.delete("/systems/{name}.example/declarations")
   _ = submit_list(owner, name, "{sellers}\nOWNERDOMAIN={name}-group.example")
   _ = declare(owner, name, "PUBLISHER", name)
   _ = owner.post("/checks", offer_json(name, name))

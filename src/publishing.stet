@@ -49,6 +49,11 @@ pub fn nothing_readable<Flawed: Json + Copy>(unreadable: [Flawed]) -> http.Respo
   http.json(422, json.encode(body))
 }
 
+// Whoever sends a body probably means to withdraw only what it names.
+pub fn check_no_body(body: http.Body) {
+  error.check(body.bytes.is_empty(), "a DELETE withdraws everything, so it takes no body")
+}
+
 pub fn check_entry_count(count: Int) {
   if count > max_entries {
     fail error.new(413, "it has more than {max_entries} lines or entries", code: "too_many_entries")

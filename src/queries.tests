@@ -72,6 +72,14 @@ test "a read is refused for a query name that it doesn't take" with scenarios {
   })
 }
 
+test "the path and the caller are refused before the query is" with scenarios {
+  with_market(admin => {
+    expect admin.get("/nowhere?x=1").status() == 404 and admin.get("/sales?x=1").status() == 405
+    expect anonymous().post("/sales?x=1", batch()).status() == 401
+    expect sign_up("ann").client.post("/sales?x=1", batch()).status() == 403
+  })
+}
+
 // A request that works, and the query names that README.md gives its route.
 data Route { method: Text, path: Text, body: Text = "", takes: Text = "" }
 
