@@ -60,6 +60,45 @@ test "a withdrawal at the instant of a recorded sale, or by a slow clock, comes 
   expect chains.first_bad_link(register, offer("ssp/1"), second(50) + 1ms) is not none
 }
 
+// The release before www names called `record` with each sale as it was sent.
+test "a sale that an earlier release recorded under a www name is a repeat of that one" {
+  var register = market(), ledger = Ledger()
+  (www, clock) = (Domain("www.news.example"), second(9))
+  batch: List<(SaleId, Sale)> = [
+    ("s1", sale(5, 5_000).for_site(www)),
+    ("s2", sale(5, 40).for_site(www)),
+    ("s1", sale(5, 300)),
+  ]
+  var verdicts = List<BadLink?>()
+  for (id, sent) in batch {
+    verdicts.push(ledger.record(edit register, id, sent, clock).first_bad_link)
+  }
+
+  expect verdicts.map(verdict => verdict?.reason) == [some(:not_listed), some(:not_listed), none]
+  for index, (id, sent) in batch {
+    expect ledger.receive(edit register, id, sent, clock)
+      == Outcome { first_bad_link: verdicts[index], is_repeat: true }
+  }
+
+  expect impressions_on(ledger, 0, 0) == [300] and ledger.sale(news, "s2") is none
+
+  // Under the bare name it's a sale of its own.
+  expect ledger.receive(edit register, "s2", sale(5, 40), clock)
+    == Outcome { first_bad_link: none, is_repeat: false }
+  expect ledger.receive(edit register, "s2", batch[1].1, clock)
+    == Outcome { first_bad_link: verdicts[1], is_repeat: true }
+  expect impressions_on(ledger, 0, 0) == [340]
+}
+
+test "a sale that two releases each gave a verdict keeps the first" {
+  var register = market(), ledger = Ledger()
+  sent = sale(5, 40).for_site(Domain("www.news.example"))
+  first = ledger.record(edit register, "a", sent, second(9))
+  expect ledger.record(edit register, "a", sale(5, 40), second(9)) != first
+  ledger.sent_as_www.put((news, "a"), ())
+  expect ledger.receive(edit register, "a", sent, second(9)) == Outcome { ..first, is_repeat: true }
+}
+
 fn keeps_rules(before: State, after: State, role: Int) -> Bool {
   var tx = saved_state.fake_tx("ops", second(5), role)
   saved_state.run_rules(before, after, edit tx)
