@@ -175,6 +175,14 @@ pub fn Ledger.receive(
 ) -> Outcome {
   spec name = sent.offer.publisher
 
+  // Whatever the ledger holds, and so whichever release wrote it, a sale that's recorded under the
+  // name that it's sent with is a repeat.
+  claim if (old @sales).row((name, id)) is some(first) and first.sale == sent {
+    succeeds
+      and result == Outcome { first_bad_link: first.first_bad_link, is_repeat: true }
+      and identical(self, old self)
+  }
+
   // Only the publisher may differ from what was sent, and only from a www name to its bare name.
   claim before Ledger.record(_, _, recorded_id, sale, _) {
     recorded_id == id
