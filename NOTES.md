@@ -18,6 +18,7 @@
 12. No other subdomain ever sells by its parent's list.
 13. With a steady clock, a check for a time up to the clock's never gets a different verdict later, unless that time is the very millisecond of a submission's `effective_at`.
 14. A request with a query name that its route doesn't take changes nothing.
+15. A sale that's sent again as it was is a repeat, keeps its first verdict and adds no volume.
 
 ## Other rules
 - Declarations help decide a chain: a link fails unless its system declared that the account belongs to the party before it. For the first link, the publisher's owner or a sales house for the sale's region will do too.
@@ -32,7 +33,7 @@
 - A subdomain is a separate publisher, except that in a check or a sale, a `www.` name that has never had a list stands for its bare name. `SUBDOMAIN=` grants nothing, but a system may declare one account for several domains.
 - Until a `www.` name has a list, its own manager gets 403 for a check of it, unless they may check the bare name. A list that was refused or only previewed isn't one, and nor is a DELETE.
 - Once a `www.` name has had a list, it's separate whatever the `sold_at`, so a check or a new sale from before that list fails. The sales that went to the bare name stay there.
-- A sale that an earlier release recorded under a `www.` name stays there, with its verdict. If that name has never had a list, the sale failed, and sending it again records it for the bare name.
+- A sale that an earlier release recorded under a `www.` name stays there, with its verdict. If a later release recorded it again for the bare name, both stay, and under the `www.` name it's a repeat of the first.
 - A `publisher` has to be a domain as it's sent, so its `www.` counts toward the 253 bytes.
 - One domain may be both the owner and a sales house, and a publisher may name itself as either. Each is an affiliation of its own, as is each country of a sales house.
 - A declaration with no domain, such as a confidential one, is reported as unreadable and confirms nothing.

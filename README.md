@@ -93,6 +93,7 @@ In `POST /checks` and `POST /sales`, a `publisher` such as `www.news.example` st
 
 - **A `www.` name that has ever had a list of its own is a separate publisher,** even after a DELETE. A manager or declarations alone don't make it one.
 - A sale that went to the bare name before that first list stays there. If it's sent again, it's still a repeat.
+- A sale that an earlier release recorded under the `www.` name itself stays there too, and is a repeat with that verdict. Sent under the bare name, it's a sale of its own.
 - What follows `www.` has to be a domain that doesn't itself begin with `www.`. So `www.example` and `www.www.news.example` stay as they are, and so does every other subdomain.
 - Domains in paths, chains, lists and declarations are taken as written. So an account that's declared for `www.news.example` isn't `news.example`'s.
 
@@ -182,7 +183,7 @@ The proofs are of the functions that the routes call, and stop before a reply is
 - If a list is submitted between a sale and its retry, the retry still gets the first verdict and adds no volume. After a `www.` name's first list, its other sales are its own, but that's only tested.
 
 **Sales and reports**
-- A sale with a new id is recorded with its verdict, unless it's in its publisher's future. One that's sent again gets its first verdict, and adds no volume. The exception is a sale that an earlier release recorded under a `www.` name with no list, which is judged afresh for the bare name.
+- A sale with a new id is recorded with its verdict, unless it's in its publisher's future. One that's sent again gets its first verdict, and adds no volume. That goes for any sale that's recorded under the name that it's sent with, whichever release recorded it.
 - A preview's `open` is exactly the publisher's recorded sales that passed on its days, and whose chains still pass. Its `affected` is those of them that would fail after the change. A stake is those that would fail without that one authorization or affiliation. This goes for both sales and impressions. Fetching the right publisher's days from the store is only tested.
 - Those figures go by the site that a sale was recorded for. So the preview of a `www.` name's first list shows none of the sales that it would cut off, and they stay in the bare name's `open` and stakes.
 - A withdrawal's preview is refused only for bad days, a clock that's behind, or a seller or an affiliate who isn't listed. A readable list's preview is refused only for bad days, or if a trial of submitting it fails. That the trial fails just when a real submission would is only tested. Either preview can also be refused for access, a malformed request, or the limits on size and time.

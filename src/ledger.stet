@@ -190,14 +190,16 @@ pub fn Ledger.receive(
       and (sale.offer.publisher == name or names.is_www_name(name, sale.offer.publisher))
   }
 
-  // It's the bare name's if the www name has never had a list, or it has gone there before.
+  // Unless the www name has it already, it's the bare name's if the www name has never had a
+  // list, or it has gone there before.
   claim before Ledger.record(_, _, _, sale, _) {
     every bare: Domain {
       if names.is_www_name(name, bare) {
         (sale.offer.publisher == bare)
-          == (not (old register).has_had_list(name)
-            or ((old @sent_as_www).row((bare, id)) is not none
-              and (old @sales).row((bare, id))?.sale == sent.for_site(bare)))
+          == ((old @sales).row((name, id))?.sale != sent
+            and (not (old register).has_had_list(name)
+              or ((old @sent_as_www).row((bare, id)) is not none
+                and (old @sales).row((bare, id))?.sale == sent.for_site(bare))))
       }
     }
   }
@@ -211,10 +213,15 @@ pub fn Ledger.receive(
   outcome
 }
 
-// Returns the bare name if this very sale has gone to it before. The www name may have had its
-// first list since, but a retry mustn't be judged or counted again.
+// Returns the site for which this very sale was recorded, if it has been sent under a www name
+// before. That name may stand for another site by now, but a retry mustn't be judged or counted
+// again.
 fn Ledger.earlier_site(self, id: Str, sent: Sale) -> Domain? {
-  bare = try names.bare_name(sent.offer.publisher)
+  name = sent.offer.publisher
+  bare = try names.bare_name(name)
+
+  // This goes first, since earlier releases may have recorded it for both, and in this order.
+  if @sale(name, id)?.sale == sent { return name }
   is_resent = @sent_as_www.has((bare, id)) and @sale(bare, id)?.sale == sent.for_site(bare)
   if is_resent { bare } else { none }
 }
