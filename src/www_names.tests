@@ -4,8 +4,8 @@ import tasks
 import server/scenarios { day, kill, move_clock, Reply, start, TestClient, wait }
 import ./main
 import ./scenes {
-  declare, log_in, manager, offer_json, record, sale_json, server_settings, sign_up, submit_list,
-  verdict,
+  declare, effective_at, log_in, manager, offer_json, record, sale_json, server_settings, sign_up,
+  submit_list, verdict,
 }
 
 const two_lines = "ssp.example, 1, DIRECT\nssp.example, 2, DIRECT"
@@ -83,6 +83,36 @@ test "a www name is separate from its first list on, even after a DELETE" with s
     expect www.delete("{www_site}/list").status() == 200
     expect market.judge("www.news", each("ssp/1", "ssp/2")) == "1 not_listed"
     expect market.judge("news", "ssp/1") == "passes"
+  })
+}
+
+test "a www name's first list doesn't reach into the past" with scenarios {
+  with_market(market => {
+    _ = submit_list(market.news, "news", "ssp.example, 1, DIRECT")
+    www = manager(market.staff, "www.news")
+    wait(5ms)
+    date = effective_at(submit_list(www, "www.news", own_list))
+    (before, at) = (",\"sold_at\":\"{date - 1ms}\"", ",\"sold_at\":\"{date}\"")
+    for (when, allowed, refused, verdicts) in [
+      (before, market.news, www, ["passes", "1 not_listed"]),
+      (at, www, market.news, ["1 not_listed", "passes"]),
+      (Text(""), www, market.news, ["1 not_listed", "passes"]),
+    ] {
+      for index, chain in ["ssp/1", "ssp/2"] {
+        offer = offer_json("www.news", chain, when)
+        expect verdict(allowed.post("/checks", offer)) == verdicts[index]
+        expect refused.post("/checks", offer).status() == 403
+      }
+    }
+
+    expect www.delete("{www_site}/list").status() == 200
+    if each(false, true) {
+      kill()
+      start([])
+    }
+
+    expect verdict(market.news.post("/checks", offer_json("www.news", "ssp/1", before))) == "passes"
+    expect verdict(www.post("/checks", offer_json("www.news", "ssp/2", at))) == "passes"
   })
 }
 
@@ -255,6 +285,28 @@ test "a sale that's sent again after its www name's first list is still a repeat
     expect market.sell([sale]) == ["passes again"]
     expect market.top_stake("news") == ("1", 5_000) and market.top_stake("www.news").1 == 0
     expect www.get("{www_site}/sales/s1").status() == 404
+  })
+}
+
+test "a sale from before a www name's first list is its bare name's, though it's sent late"
+    with scenarios {
+  with_market(market => {
+    (www, earlier) = (manager(market.staff, "www.news"), Clock.now())
+    sale = sale_json("www.news", "s1", "ssp/1", 5_000, earlier)
+    expect market.sell([sale]) == ["passes"]
+    wait(5ms)
+    date = effective_at(submit_list(www, "www.news", own_list))
+
+    expect market.sell([sale]) == ["passes again"]
+    refusal = record(market.staff, [sale_json("www.news", "s1", "ssp/1", 6_000, earlier)])
+    expect refusal.status() == 409 and refusal.text_at("error") == "id_in_use"
+
+    expect market.sell([sale_json("www.news", "s2", "ssp/1", 300, earlier)]) == ["passes"]
+    expect market.news.get("{site}/sales/s2").text_at("publisher") == "news.example"
+    expect market.top_stake("news") == ("1", 5_300)
+
+    expect market.sell([sale_json("www.news", "s1", "ssp/2", 700, date)]) == ["passes"]
+    expect www.get("{www_site}/sales/s1").int_at("impressions") == 700
   })
 }
 
