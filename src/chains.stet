@@ -217,6 +217,32 @@ pub fn disowned_seller_fails(
   at < register.dates(disowned.system).revised or first_bad_link(register, offer, at) is not none
 }
 
+// No list changes a check for a time before its date, under whatever name the check is sent. This
+// too is only here to be proved.
+pub fn earlier_checks_stand(
+  edit register: Register,
+  author: Domain,
+  listing: Listing,
+  clock: Moment,
+  sent: Offer,
+  at: Moment,
+) -> Bool {
+  claim result
+
+  spec earlier = register
+  offer = Offer { ..sent, publisher: register.site_for(sent.publisher) }
+  verdict = first_bad_link(register, offer, at)
+  register.publish_list(author, listing, clock) catch _ { return true }
+  if at >= register.dates(author).revised { return true }
+
+  prove every size: Int {
+    is_sound(register, offer, at, size) == is_sound(earlier, offer, at, size)
+  }
+
+  register.site_for(sent.publisher) == offer.publisher
+    and first_bad_link(register, offer, at)?.link == verdict?.link
+}
+
 // Returns none if the chain passes.
 pub fn first_bad_link(register: Register, offer: Offer, at: Moment) -> BadLink? {
   claim is_verdict(register, offer, at, result)

@@ -446,7 +446,11 @@ test "a preview counts the last 30 days, unless it's given others" with scenario
   })
 }
 
-type Lateness = prompt | days_late
+table Lateness | delay: Duration {
+  prompt       | 0s
+  hours_late   | 12h
+  days_late    | 36h
+}
 
 type Action =
   | list_all_but(Site, List<Line>)
@@ -484,11 +488,7 @@ fn act(edit expected: Model, admin: TestClient, action: Action) {
       expect declare(admin, "adx", "INTERMEDIARY", if does { "ssp" } else { "net" }).status() == 200
       expected.adx_declares.push((Clock.now(), does))
     }
-    :sell(lateness) => sell_every_deal(
-      edit expected,
-      admin,
-      Clock.now() - if lateness is :prompt { 0s } else { 36h },
-    )
+    :sell(lateness) => sell_every_deal(edit expected, admin, Clock.now() - lateness.delay)
     :next_day => wait(day)
     :crash => {
       kill()
@@ -504,7 +504,7 @@ fn sell_every_deal(edit expected: Model, admin: TestClient, at: Moment) {
   first = expected.sales.size
   for n in first..first + 12 {
     sent_as = Site.all[n % 3]
-    deal = Deal { site: expected.site_for(sent_as), is_in_us: n % 6 < 3, is_resold: n % 12 < 6 }
+    deal = Deal { site: expected.site_for(sent_as, at), is_in_us: n % 6 < 3, is_resold: n % 12 < 6 }
     bad_link = expected.bad_link(deal, expected.list_at(deal.site, at), at)
     expected.sales.push(Sold { sent_as, deal, at, impressions: 1 + n * n, bad_link })
   }
@@ -591,7 +591,7 @@ test "verdicts and previews agree with a plain model" (
     ]
     for action in opening + actions { act(edit expected, admin, action) }
     send_sales(expected, admin, 0)
-    for site in Site.all.filter(site => expected.site_for(site) == site) {
+    for site in Site.all.filter(site => expected.site_for(site, Clock.now()) == site) {
       for days_back in [0, 1, 29] {
         compare_previews(expected, admin, site, time.date(Clock.now() - day * days_back), proposed)
       }

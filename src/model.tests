@@ -45,9 +45,10 @@ pub fn Model.list_at(self, site: Site, at: Moment) -> List<Line> {
   @lists.last_where(entry => entry.0 <= at and entry.1 == site)?.2 else []
 }
 
-// A www name stands for its bare name, unless it has ever had a list.
-pub fn Model.site_for(self, sent_as: Site) -> Site {
-  if sent_as is :www_news and @lists.all(entry => entry.1 != sent_as) { :news } else { sent_as }
+// A www name stands for its bare name until its first list takes effect.
+pub fn Model.site_for(self, sent_as: Site, at: Moment) -> Site {
+  is_separate = @lists.any(entry => entry.0 <= at and entry.1 == sent_as)
+  if sent_as is :www_news and not is_separate { :news } else { sent_as }
 }
 
 // The deal's first bad link at that time, if its publisher's list were these lines.
