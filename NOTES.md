@@ -1,7 +1,7 @@
 # Notes
 
 ## Open questions about the spec
-- A sale is sent for `www.news.example` and recorded as `news.example`'s. The `www.` name then submits its first list, and the same sale is sent again. Whose is it? As a separate publisher's it would get a second verdict and could be counted twice, against rules 4 and 5. So for now it's a repeat of the bare name's sale. Any other sale, even under that id, is the `www.` name's.
+- An earlier release recorded s1 under `www.news.example`. A *different* s1 is now sent under that name, from before its first list. Is the id in use? For now such a sale is the bare name's in every way, so only the bare name's ids count, and it gets 409 only if that site has another s1. The same goes if the `www.` name's s1 was sold after its first list.
 
 ## What must always hold
 1. A chain passes only if every handoff was authorized at the time of sale, and a chain that fails names its first bad link.
@@ -14,7 +14,7 @@
 8. A manager's preview of a list, over good days, is refused exactly when submitting it would be, and changes nothing.
 9. An affiliation never lets through a seller whom the list leaves out, or a sale beyond its line's regions, formats or resale.
 10. Being named as an affiliate gives a domain no access, and moves none of its dates.
-11. A `www.` name that has never had a list gets exactly the answer to a check that its bare name gets.
+11. For a time before its first list, a `www.` name gets exactly the answer to a check that its bare name gets.
 12. No other subdomain ever sells by its parent's list.
 13. With a steady clock, a check for a time up to the clock's never gets a different verdict later, unless that time is the very millisecond of a submission's `effective_at`.
 14. A request with a query name that its route doesn't take changes nothing.
@@ -30,9 +30,9 @@
 - A line with an unknown, repeated or empty limit is unreadable as a whole.
 - A list is read once, when it's submitted. A line that an earlier release couldn't read, or ignored as it did `OWNERDOMAIN=` and `MANAGERDOMAIN=`, counts for nothing until it's submitted again.
 - Lines for the same seller are alternatives. A narrow one doesn't restrict a wide one.
-- A subdomain is a separate publisher, except that in a check or a sale, a `www.` name that has never had a list stands for its bare name. `SUBDOMAIN=` grants nothing, but a system may declare one account for several domains.
-- Until a `www.` name has a list, its own manager gets 403 for a check of it, unless they may check the bare name. A list that was refused or only previewed isn't one, and nor is a DELETE.
-- Once a `www.` name has had a list, it's separate whatever the `sold_at`, so a check or a new sale from before that list fails. The sales that went to the bare name stay there.
+- A subdomain is a separate publisher, except that in a check or a sale, a `www.` name stands for its bare name until its first list. `SUBDOMAIN=` grants nothing, but a system may declare one account for several domains.
+- For a time before a `www.` name's first list, its own manager gets 403 for a check of it, unless they may check the bare name. A list that was refused or only previewed isn't one, and nor is a DELETE.
+- A `www.` name's first list may be dated at or before a sale that went to the bare name, since that sale moved only the bare name's dates. The sale stays there, and is still a repeat, though a check for its time goes by the `www.` name's list.
 - A sale that an earlier release recorded under a `www.` name stays there, with its verdict. If a later release recorded it again for the bare name, both stay, and under the `www.` name it's a repeat of the first.
 - A `publisher` has to be a domain as it's sent, so its `www.` counts toward the 253 bytes.
 - One domain may be both the owner and a sales house, and a publisher may name itself as either. Each is an affiliation of its own, as is each country of a sales house.

@@ -91,8 +91,9 @@ An affiliate needs no manager. Being named gives it no access, and moves none of
 
 In `POST /checks` and `POST /sales`, a `publisher` such as `www.news.example` stands for its bare name, `news.example`, whatever its case or trailing dot. The check or the sale is treated as if it had been sent under the bare name. So it's judged by that site's list and affiliations, and that site's manager may make the check. The sale is looked up there, shows the bare name as its `publisher`, and counts in that site's dates, previews and stakes.
 
-- **A `www.` name that has ever had a list of its own is a separate publisher,** even after a DELETE. A manager or declarations alone don't make it one.
-- A sale that went to the bare name before that first list stays there. If it's sent again, it's still a repeat.
+- **A `www.` name is a separate publisher from its first list's `effective_at` on,** even after a DELETE. A manager or declarations alone don't make it one.
+- A check or a new sale with an earlier `sold_at` is the bare name's in every way, including who may check it. A check with no `sold_at` is the `www.` name's once it has had a list.
+- A sale that went to the bare name stays there. If it's sent again, it's always a repeat.
 - A sale that an earlier release recorded under the `www.` name itself stays there too, and is a repeat with that verdict. Sent under the bare name, it's a sale of its own.
 - What follows `www.` has to be a domain that doesn't itself begin with `www.`. So `www.example` and `www.www.news.example` stay as they are, and so does every other subdomain.
 - Domains in paths, chains, lists and declarations are taken as written. So an account that's declared for `www.news.example` isn't `news.example`'s.
@@ -171,16 +172,17 @@ The proofs are of the functions that the routes call, and stop before a reply is
 
 **Dates and chains**
 - In a submission, whatever is repeated from the last one keeps its start date, and what's new starts at the submission's date. From then until the next one, exactly what it says holds, so a chain fails if it goes through a seller that it leaves out.
-- A submission changes only its own domain's authorizations, affiliations or declarations, and only from its date on. Whatever the clock does, it changes no recorded sale's verdict. But a `www.` name's first list does change the answer to a check or a new sale under that name, even for an earlier time.
+- A submission changes only its own domain's authorizations, affiliations or declarations, and only from its date on. Whatever the clock does, it changes no recorded sale's verdict.
 - A submission is dated as "Dates" says, and gets `clock_behind` exactly if that date is over a minute ahead. It moves no other domain's dates, and a sale moves only those of the domains that it names. While the clock doesn't go back, a domain's own submissions never make the date of its next one later. All of this is about dates: changes are saved one at a time, so a very large one can keep the others waiting for a second or two.
 - A chain passes exactly when it meets the conditions above, and otherwise the link that's named is the first bad one.
 - Whatever the affiliations, a chain fails if one of its sellers has no line, or only lines whose regions, formats or resale rule the sale out.
 
 **www names**
-- A name with a single `www.` in front stands for its bare name until it has had a list. No other name stands for another site, so any other subdomain with no list fails every chain.
-- A name has had a list once it submits one with a grant. No later list or DELETE undoes that.
-- Until a `www.` name has had a list, its sales are recorded for the bare name, and are otherwise unchanged.
-- If a list is submitted between a sale and its retry, the retry still gets the first verdict and adds no volume. After a `www.` name's first list, its other sales are its own, but that's only tested.
+- A name with a single `www.` in front stands for its bare name at any time before its first list. No other name stands for another site, so any other subdomain with no list fails every chain.
+- A name has had a list from the date of the first one with a grant. No later list or DELETE moves or undoes that.
+- No list changes which site a name stood for before the list's date, whether a chain passed then, or which link was its first bad one.
+- A new sale under a `www.` name is recorded for the bare name exactly if it was made before that first list, and is otherwise unchanged.
+- If a list is submitted between a sale and its retry, the retry still gets the first verdict and adds no volume.
 
 **Sales and reports**
 - A sale with a new id is recorded with its verdict, unless it's in its publisher's future. One that's sent again gets its first verdict, and adds no volume. That goes for any sale that's recorded under the name that it's sent with, whichever release recorded it.
@@ -204,7 +206,7 @@ The proofs are of the functions that the routes call, and stop before a reply is
 **Only tested:**
 - that each route passes on the right caller, inputs and time, and replies with the result, including `effective_at`. A plain model in src/model.tests is compared with the server's verdicts and previews, and one in src/date_model.tests with its dates under a wrong clock
 - that if one sale is refused, none of its batch is recorded
-- that `POST /checks` uses the site that a name stands for, and so gives a `www.` name the same reply as its bare name
+- that `POST /checks` uses the site that a name stands for at the check's time, and so gives a `www.` name the same reply as its bare name until its first list
 - that the routes which don't read sales check their caller, and that a recorded sale can be looked up by its id
 - that what a manager is shown about their own domain doesn't depend on another publisher's sales. NOTES.md has the one exception
 - when a history is full, and that a list's preview and its submission get the same refusal, including the 422

@@ -4,8 +4,22 @@ import server/store
 import ./history { History, is_revision }
 import ./names { Domain, Seller }
 
+// Each sale under a www name asks when that name's first list was, which mustn't take a walk over
+// the list. Nobody asks it of other authors, so their rows are left out.
+pub data BookIndexes<T> { www_first_dates: store.Index<(Domain, Moment)> }
+
+pub BookIndexes<T: Key + Copy + Owned> is store.Indexes<(Domain, Seller), History<T>> {
+  fn add_keys(edit self, key: (Domain, Seller), history: History<T>) {
+    if Text(key.0).starts_with("www.") and history.first_date() is some(date) {
+      @www_first_dates.add((key.0, date))
+    }
+  }
+}
+
 pub type Book<T: Key + Copy + Owned> {
-  pub readonly rows: store.Table<(Domain, Seller), History<T>> = store.Table(),  // by author
+  // By author.
+  pub readonly rows: store.Table<(Domain, Seller), History<T>, store.InMemory, BookIndexes<T>> =
+    store.Table(),
 }
 
 pub Book<T: store.Row> is store.Tables
@@ -21,8 +35,13 @@ pub spec fn Book.held(self, author: Domain, seller: Seller, item: T, at: Moment)
   @rows.row((author, seller)) is some(history) and history.held(item, at)
 }
 
-pub spec fn Book.has_history(self, author: Domain) -> Bool {
-  any seller: Seller { @rows.row((author, seller)) is not none }
+// The author said something of the seller at or before this time.
+pub spec fn Book.has_named(self, author: Domain, seller: Seller, at: Moment) -> Bool {
+  @rows.row((author, seller)) is some(history) and history.has_begun(at)
+}
+
+pub spec fn Book.has_begun(self, author: Domain, at: Moment) -> Bool {
+  any seller: Seller { @has_named(author, seller, at) }
 }
 
 pub spec fn Book.is_dated_by(self, author: Domain, time: Moment) -> Bool {
@@ -42,11 +61,29 @@ pub proof fn standing_holds<T: Key + Copy + Owned>(book: Book<T>, author: Domain
   }
 }
 
-// Returns whether the author has ever said anything, even if none of it still stands.
-pub fn Book.has_author(self, author: Domain) -> Bool {
-  claim result == @has_history(author)
+// Returns whether the www name had said anything by that time, even if none of it still stands.
+pub fn Book.www_name_has_begun(self, author: Domain, at: Moment) -> Bool {
+  proved require Text(author).starts_with("www.")
+  claim result == @has_begun(author, at)
 
-  @rows.count_under(author) > 0
+  key = @oldest_row(author) else return false
+  @rows.read(key, history => history.first_date() is some(date) and date <= at) else false
+}
+
+// Returns the key of a row that's as old as any that the www name has.
+fn Book.oldest_row(self, author: Domain) -> (Domain, Seller)? {
+  proved require Text(author).starts_with("www.")
+  claim if result is some(key) { key.0 == author }
+  claim every seller: Seller {
+    if @rows.row((author, seller)) is some(history) and history.first_date() is some(date) {
+      result is some(key)
+        and @rows.row(key) is some(oldest)
+        and oldest.first_date() is some(first)
+        and first <= date
+    }
+  }
+
+  @rows.all_by(it => it.www_first_dates).under(author).limit(1).keys().first()
 }
 
 // Returns whether the author said something of the seller that held at that time, and passes the
@@ -106,10 +143,12 @@ pub fn Book.republish(edit self, author: Domain, listed: Set<(Seller, T)>, now: 
   }
 
   // A seller's history begins when it's first listed, and is never dropped.
-  claim every domain: Domain, seller: Seller {
-    (@rows.row((domain, seller)) is not none)
-      == ((old @rows).row((domain, seller)) is not none
-        or (domain == author and any item: T { listed.has((seller, item)) }))
+  claim every domain: Domain, seller: Seller, at: Moment {
+    if at < now or domain != author or (old self).is_dated_by(author, now) {
+      @has_named(domain, seller, at)
+        == ((old self).has_named(domain, seller, at)
+          or (domain == author and at >= now and any item: T { listed.has((seller, item)) }))
+    }
   }
 
   claim if (old self).is_dated_by(author, now) { @is_dated_by(author, now) }
@@ -148,12 +187,15 @@ pub fn Book.republish(edit self, author: Domain, listed: Set<(Seller, T)>, now: 
         }
     }
 
-    invariant every domain: Domain, other: Seller {
-      (@rows.row((domain, other)) is not none)
-        == ((old @rows).row((domain, other)) is not none
-          or (domain == author
-            and not _rest.has(other)
-            and any item: T { listed.has((other, item)) }))
+    invariant every domain: Domain, other: Seller, at: Moment {
+      if at < now or domain != author or (old self).is_dated_by(author, now) {
+        @has_named(domain, other, at)
+          == ((old self).has_named(domain, other, at)
+            or (domain == author
+              and at >= now
+              and not _rest.has(other)
+              and any item: T { listed.has((other, item)) }))
+      }
     }
 
     invariant if (old self).is_dated_by(author, now) { @is_dated_by(author, now) }
@@ -190,8 +232,13 @@ fn by_seller<T: Key + Copy + Owned>(listed: Set<(Seller, T)>) -> Map<Seller, Set
 // A row that wouldn't change isn't saved again.
 fn Book.revise(edit self, author: Domain, seller: Seller, items: Set<T>, now: Moment) {
   claim @rows.differs_only_at(old @rows, (author, seller))
-  claim (@rows.row((author, seller)) is not none)
-    == ((old @rows).row((author, seller)) is not none or any item: T { items.has(item) })
+  claim every at: Moment {
+    if at < now or (old self).is_dated_by(author, now) {
+      @has_named(author, seller, at)
+        == ((old self).has_named(author, seller, at)
+          or (at >= now and any item: T { items.has(item) }))
+    }
+  }
 
   claim every item: T {
     @since(author, seller, item)

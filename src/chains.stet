@@ -169,13 +169,13 @@ pub proof fn no_limit_is_lifted(register: Register, offer: Offer, at: Moment, in
 
 // Nor does a name sell without a list of its own, unless it begins with just one www.
 pub proof fn no_subdomain_borrows_a_list(register: Register, sent: Offer, at: Moment) {
-  require not register.has_had_list(sent.publisher)
+  require not register.has_had_list(sent.publisher, at)
   require not Text(sent.publisher).starts_with("www.")
     or Text(sent.publisher).starts_with("www.www.")
 
   claim if first_bad_link(
     register,
-    Offer { ..sent, publisher: register.site_for(sent.publisher) },
+    Offer { ..sent, publisher: register.site_for(sent.publisher, at) },
     at,
   ) returns verdict {
     verdict is not none
@@ -230,7 +230,7 @@ pub fn earlier_checks_stand(
   claim result
 
   spec earlier = register
-  offer = Offer { ..sent, publisher: register.site_for(sent.publisher) }
+  offer = Offer { ..sent, publisher: register.site_for(sent.publisher, at) }
   verdict = first_bad_link(register, offer, at)
   register.publish_list(author, listing, clock) catch _ { return true }
   if at >= register.dates(author).revised { return true }
@@ -239,7 +239,7 @@ pub fn earlier_checks_stand(
     is_sound(register, offer, at, size) == is_sound(earlier, offer, at, size)
   }
 
-  register.site_for(sent.publisher) == offer.publisher
+  register.site_for(sent.publisher, at) == offer.publisher
     and first_bad_link(register, offer, at)?.link == verdict?.link
 }
 

@@ -25,6 +25,17 @@ pub spec fn History.is_dated_by(self, time: Moment) -> Bool {
   (every _, since in @standing { since <= time }) and every past in @ended { past.until <= time }
 }
 
+// Something was said at or before this time, even if it ended in the same instant.
+pub spec fn History.has_begun(self, at: Moment) -> Bool {
+  (any _, since in @standing { since <= at }) or any past in @ended { past.since <= at }
+}
+
+pub fn History.first_date(self) -> Moment? {
+  claim every at: Moment { @has_begun(at) == (result is some(first) and first <= at) }
+
+  (@standing.values() + @ended.map(past => past.since)).min()
+}
+
 // Returns whether some item that held at that time passes the test.
 pub fn History.any_held(self, at: Moment, passes: fn(T) -> Bool) -> Bool {
   @standing.any((item, since) => since <= at and passes(item))
@@ -112,6 +123,14 @@ pub fn History.revise(edit self, listed: Set<T>, now: Moment) {
   }
 
   claim if (old self).is_dated_by(now) { @is_dated_by(now) }
+
+  // A history begins with its first item, and nothing undoes that.
+  claim every at: Moment {
+    if at < now or (old self).is_dated_by(now) {
+      @has_begun(at)
+        == ((old self).has_begun(at) or (at >= now and any item: T { listed.has(item) }))
+    }
+  }
 
   var dropped = List<Ended<T>>(), standing = Map<T, Moment>()
   for item, since in @standing {

@@ -165,7 +165,7 @@ pub type Refusal = future_sale | id_in_use
 
 pub data Outcome { first_bad_link: BadLink?, is_repeat: Bool }
 
-// Records a sale for the site that its publisher's name stands for.
+// Records a sale for the site that its publisher's name stood for at the time of sale.
 pub fn Ledger.receive(
   edit self,
   edit register: Register,
@@ -190,14 +190,14 @@ pub fn Ledger.receive(
       and (sale.offer.publisher == name or names.is_www_name(name, sale.offer.publisher))
   }
 
-  // Unless the www name has it already, it's the bare name's if the www name has never had a
-  // list, or it has gone there before.
+  // Unless the www name has it already, it's the bare name's if it was made before the www
+  // name's first list, or has gone there before.
   claim before Ledger.record(_, _, _, sale, _) {
     every bare: Domain {
       if names.is_www_name(name, bare) {
         (sale.offer.publisher == bare)
           == ((old @sales).row((name, id))?.sale != sent
-            and (not (old register).has_had_list(name)
+            and (not (old register).has_had_list(name, sent.sold_at)
               or ((old @sent_as_www).row((bare, id)) is not none
                 and (old @sales).row((bare, id))?.sale == sent.for_site(bare))))
       }
@@ -207,15 +207,15 @@ pub fn Ledger.receive(
   claim if succeeds { last Ledger.record returned outcome and outcome == result }
   claim if fails { Ledger.record failed _ }
 
-  site = @earlier_site(id, sent) else register.site_for(sent.offer.publisher)
+  site = @earlier_site(id, sent) else register.site_for(sent.offer.publisher, sent.sold_at)
   outcome = @record(edit register, id, sent.for_site(site), clock)
   if site != sent.offer.publisher { @sent_as_www.put((site, Text(id)), ()) }
   outcome
 }
 
 // Returns the site for which this very sale was recorded, if it has been sent under a www name
-// before. That name may stand for another site by now, but a retry mustn't be judged or counted
-// again.
+// before. That name's first list may since have been dated at or before the sale, but a retry
+// mustn't be judged or counted again.
 fn Ledger.earlier_site(self, id: Str, sent: Sale) -> Domain? {
   name = sent.offer.publisher
   bare = try names.bare_name(name)

@@ -73,6 +73,7 @@ type Submission =
   | list
   | short_list
   | no_list
+  | www_list
   | ssp_declares
   | ssp_withdraws
   | adx_declares
@@ -83,6 +84,7 @@ fn submit(admin: TestClient, submission: Submission) -> Reply {
     :list => submit_list(admin, "news", full_list)
     :short_list => submit_list(admin, "news", ssp_line)
     :no_list => admin.delete(list_path)
+    :www_list => submit_list(admin, "www.news", ssp_line)
     :ssp_declares => declare(admin, "ssp", "PUBLISHER", "news")
     :ssp_withdraws => admin.delete("/systems/ssp.example/declarations")
     :adx_declares => declare(admin, "adx", "INTERMEDIARY", "ssp")

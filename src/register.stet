@@ -81,25 +81,25 @@ pub fn Register.listing(self, publisher: Domain) -> Listing {
 }
 
 // Every list has a grant, which stays in the history for good.
-pub spec fn Register.has_had_list(self, publisher: Domain) -> Bool {
-  @authorizations.has_history(publisher)
+pub spec fn Register.has_had_list(self, publisher: Domain, at: Moment) -> Bool {
+  @authorizations.has_begun(publisher, at)
 }
 
-// The site that a check or a sale is for, if it gives this name as its publisher.
-pub fn Register.site_for(self, name: Domain) -> Domain {
-  claim result == name or (names.is_www_name(name, result) and not @has_had_list(name))
+// The site that a check or a sale at that time is for, if it gives this name as its publisher.
+pub fn Register.site_for(self, name: Domain, at: Moment) -> Domain {
+  claim result == name or (names.is_www_name(name, result) and not @has_had_list(name, at))
   claim every bare: Domain {
-    if names.is_www_name(name, bare) and not @has_had_list(name) { result == bare }
+    if names.is_www_name(name, bare) and not @has_had_list(name, at) { result == bare }
   }
 
   bare = names.bare_name(name) else return name
-  if @authorizations.has_author(name) { name } else { bare }
+  if @authorizations.www_name_has_begun(name, at) { name } else { bare }
 }
 
-pub proof fn both_names_are_one_site(register: Register, www: Domain, bare: Domain) {
-  require names.is_www_name(www, bare), not register.has_had_list(www)
+pub proof fn both_names_are_one_site(register: Register, www: Domain, bare: Domain, at: Moment) {
+  require names.is_www_name(www, bare), not register.has_had_list(www, at)
 
-  claim register.site_for(www) == bare and register.site_for(bare) == bare
+  claim register.site_for(www, at) == bare and register.site_for(bare, at) == bare
 }
 
 // Keeps the domain's later revisions from being dated at or before this time.
@@ -194,11 +194,17 @@ pub fn Register.publish_list(edit self, publisher: Domain, listing: Listing, clo
     }
   }
 
-  // A DELETE neither counts as a list, nor undoes one.
-  claim every domain: Domain {
-    @has_had_list(domain)
-      == ((old self).has_had_list(domain)
-        or (succeeds and domain == publisher and any grant: Grant { listing.grants.has(grant) }))
+  // A name has had a list from the date of its first. A DELETE neither counts as one, nor undoes
+  // one.
+  claim every domain: Domain, at: Moment {
+    if at < date or (old self).is_valid() {
+      @has_had_list(domain, at)
+        == ((old self).has_had_list(domain, at)
+          or (succeeds
+            and domain == publisher
+            and at >= date
+            and any grant: Grant { listing.grants.has(grant) }))
+    }
   }
 
   claim chains.settled_verdicts_stand(old self, self)

@@ -43,11 +43,17 @@ fn deciding_domains(sent: Offer) -> List<Domain> {
   domains
 }
 
+// With no time, this goes by the name's own present, which is never before its first list.
+fn site_checked(name: Domain, sold_at: Moment?, clock: Moment) -> Domain {
+  state = database.state()
+  state.register.site_for(name, sold_at else state.register.dates(name).present(clock))
+}
+
 // Judges a chain without recording it, at the present unless it has a time.
 fn check_chain(caller: SignedIn<Text>, request: Request, question: Question) -> Verdict {
   (sent, clock) = (question.offer.value, Clock.now())
   in_flight.wait_for(deciding_domains(sent))
-  site = database.state().register.site_for(sent.publisher)
+  site = site_checked(sent.publisher, question.sold_at, clock)
   access.read_domain(request, caller, site, viewer => {
     present = viewer.present(clock)
     sold_at = whole_ms(question.sold_at else present)

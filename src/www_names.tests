@@ -276,7 +276,7 @@ test "a sale that's sent again after its www name's first list is still a repeat
       == ["passes"]
     expect market.sell([sale]) == ["passes again"]
 
-    // As a new sale it would fail, or by the slow clock it would pass and be counted twice.
+    // By the slow clock the list is dated before it, so as a new sale it would be counted twice.
     move_clock(each(10s, -10s))
     expect submit_list(www, "www.news", two_lines).status() == 200
     kill()
@@ -310,20 +310,32 @@ test "a sale from before a www name's first list is its bare name's, though it's
   })
 }
 
+test "with no time, a www name is separate even if its first list is ahead of the clock"
+    with scenarios {
+  with_market(market => {
+    www = manager(market.staff, "www.news")
+    move_clock(day)
+    _ = submit_list(www, "www.news", own_list)
+    move_clock(-day)
+    expect market.judge("www.news", "ssp/2") == "passes"
+    expect market.sell([sale_json("www.news", "s1", "ssp/1", 5, Clock.now())]) == ["passes"]
+  })
+}
+
 test "a separate www name may use any id that its bare name has" with scenarios {
   with_market(market => {
     earlier = Clock.now()
-    sales = [
-      sale_json("www.news", "s1", "ssp/1", 5_000, earlier),
-      sale_json("news", "s2", "ssp/1", 300, earlier),
-    ]
-    expect market.sell(sales) == ["passes", "passes"]
+    first = sale_json("www.news", "s1", "ssp/1", 5_000, earlier)
+    expect market.sell([first]) == ["passes"]
     _ = submit_list(manager(market.staff, "www.news"), "www.news", own_list)
+    later = Clock.now()
+    sales = [first, sale_json("news", "s2", "ssp/1", 300, later)]
+    expect market.sell(sales[1..]) == ["passes"]
 
     // The first is a different sale, and the second has never been sent under this name.
     own_sales = [
-      sale_json("www.news", "s1", "ssp/2", 700, Clock.now()),
-      sale_json("www.news", "s2", "ssp/1", 300, earlier),
+      sale_json("www.news", "s1", "ssp/2", 700, later),
+      sale_json("www.news", "s2", "ssp/1", 300, later),
     ]
     expect market.sell(own_sales) == ["passes", "1 not_listed"]
     expect market.sell(sales[..] + own_sales)

@@ -195,6 +195,12 @@ fn sell_as_www(api: web.Client, lines: [Text], sold_at: Str) {
   repeats =
     again.at("results").items().filter(it => it.at("is_repeat").bool() and it.at("passed").bool())
   check("repeats that passed under a www name", repeats.size, batch_size)
+
+  late = send(api, "POST", "/sales", batch.replace(`"id":"w`, `"id":"late`)).json()
+  passes = late.at("results")
+    .items()
+    .filter(it => it.at("passed").bool() and not it.at("is_repeat").bool())
+  check("late sales that passed under a www name", passes.size, batch_size)
 }
 
 // Returns "passes", or why account 1 at busy.example may not sell that site's own space.
