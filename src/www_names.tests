@@ -359,3 +359,27 @@ test "a sale that races with its www name's first list is recorded once" with sc
     expect found.sorted() == [200, 404]
   })
 }
+
+fn Market.preview_list(self, domain: Str) -> Reply {
+  @staff.post("/publishers/{domain}/previews/list", own_list, :text)
+}
+
+test "the preview of a www name's first list says which site it would leave" with scenarios {
+  with_market(market => {
+    www = manager(market.staff, "www.news")
+    if each(false, true) {
+      expect market.sell([sale_json("www.news", "s1", "ssp/1", 5_000, Clock.now())]) == ["passes"]
+    }
+
+    preview = market.preview_list("www.news.example")
+    expect preview.text_at("separates_from") == "news.example"
+    expect preview.json_at(each("open", "affected")) == `{"sales":0,"impressions":0}`
+
+    expect submit_list(www, "www.news", own_list).status() == 200
+    expect market.preview_list("www.news.example").json_at("separates_from") == "null"
+    expect www.delete("{www_site}/list").status() == 200
+    for name in ["www.news", "news", "m.news", "www", "www.www.news"] {
+      expect market.preview_list("{name}.example").json_at("separates_from") == "null"
+    }
+  })
+}
