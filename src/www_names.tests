@@ -4,8 +4,8 @@ import tasks
 import server/scenarios { day, kill, move_clock, Reply, start, TestClient, wait }
 import ./main
 import ./scenes {
-  declare, effective_at, log_in, manager, offer_json, record, sale_json, server_settings, sign_up,
-  submit_list, verdict,
+  declare, effective_at, log_in, manage_everything, manager, offer_json, record, sale_json,
+  server_settings, sign_up, submit_list, verdict,
 }
 
 const two_lines = "ssp.example, 1, DIRECT\nssp.example, 2, DIRECT"
@@ -380,6 +380,42 @@ test "the preview of a www name's first list says which site it would leave" wit
     expect www.delete("{www_site}/list").status() == 200
     for name in ["www.news", "news", "m.news", "www", "www.www.news"] {
       expect market.preview_list("{name}.example").json_at("separates_from") == "null"
+    }
+  })
+}
+
+table Name | label: Str {
+  bare     | "news"
+  www      | "www.news"
+  www_www  | "www.www.news"
+  mobile   | "m.news"
+}
+
+type Step = list | refused_list | no_list | declarations | sale | clock_back
+type Steps = [(Name, Step); 6]
+
+// news.example's manager may check a name just while it stands for that site.
+test "a preview warns exactly if its list then takes a name away from its site" (steps: Steps)
+    with scenarios {
+  with_market(market => {
+    admin = manage_everything(["www.news", "www.www.news", "m.news"])
+    for (name, step) in steps[..] + [(Name.www, Step.list)] {
+      (client, domain) = (if name is :bare { market.news } else { admin }, "{name.label}.example")
+      match step {
+        :list => {
+          offer = offer_json(name.label, "ssp")
+          warning = market.preview_list(domain).json_at("separates_from")
+          before = market.news.post("/checks", offer).status()
+          expect submit_list(client, name.label, own_list).status() == 200
+          is_taken = (before, market.news.post("/checks", offer).status()) == (200, 403)
+          expect warning == if is_taken { `"news.example"` } else { "null" }
+        }
+        :refused_list => expect submit_list(client, name.label, "<html>").status() == 422
+        :no_list => expect client.delete("/publishers/{domain}/list").status() == 200
+        :declarations => expect declare(client, name.label, "BOTH", "news").status() == 200
+        :sale => _ = market.sell([sale_json(name.label, "{Clock.now()}", "ssp", 5, Clock.now())])
+        :clock_back => move_clock(-5s)
+      }
     }
   })
 }
