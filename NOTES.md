@@ -47,6 +47,7 @@
 - A sale's id is unique within its publisher, and a different sale under the same id gets 409. If one sale is refused, none of its batch is recorded. A sale whose chain fails is recorded, but isn't volume.
 - A sale's id has 1 to 128 bytes. It gets 400 if no path could name it, because it has a control character, has just `.` or `..` as a part when it's split at `/`, `\` and `;`, or is a lone U+FFFD.
 - A preview of a withdrawal that names a seller who isn't listed, or an affiliate with no standing affiliation, gets 400 `not_listed`, so that a typo doesn't look harmless. A null in an entry counts as left out.
+- A withdrawal's preview has no `separates_from`, since a withdrawal never makes a name separate.
 - A domain's list, declarations and sales stay when its manager is dismissed or leaves.
 - An unknown query name is refused even if it has no value, and the first one is named. That comes after a 401 and a staff route's 403, but before the 403 for someone else's domain.
 - Sizes: a submission or a batch may have 4 MiB, a submission 20,000 lines or entries, a batch 500 sales, a chain 20 sellers, and a sale 1 to 1,000,000,000 impressions.

@@ -156,6 +156,8 @@ On every route but `/healthz`, a query name that the route doesn't take gets 400
 
 A preview's `would_start` and `would_end` are authorizations, and its `affiliations` has its own two. Its losses include the sales that would fail for a lost affiliation.
 
+A list's preview also has `separates_from`. It's the bare name if submitting the list would make a `www.` name separate for the first time, and otherwise null. **The figures then leave out the sales that went to the bare name,** which are private to it, so the list may cut off more than they show.
+
 An entry of `withdraw` is either a `system` with an optional `account`, which ends no affiliation, or just an `affiliate`, as in `{"affiliate":"house.example"}`, which ends all of the publisher's affiliations with that domain. One that mixes the two, or matches nothing that stands, gets 400.
 
 A list's preview is refused wherever submitting it then would be, with the same status and body: 422 `nothing_readable`, even for an empty list, 409 `history_full`, 413 or 503 `clock_behind`. But staff may preview without being the manager.
@@ -188,6 +190,7 @@ The proofs are of the functions that the routes call, and stop before a reply is
 - A sale with a new id is recorded with its verdict, unless it's in its publisher's future. One that's sent again gets its first verdict, and adds no volume. That goes for any sale that's recorded under the name that it's sent with, whichever release recorded it.
 - A preview's `open` is exactly the publisher's recorded sales that passed on its days, and whose chains still pass. Its `affected` is those of them that would fail after the change. A stake is those that would fail without that one authorization or affiliation. This goes for both sales and impressions. Fetching the right publisher's days from the store is only tested.
 - Those figures go by the site that a sale was recorded for. So the preview of a `www.` name's first list shows none of the sales that it would cut off, and they stay in the bare name's `open` and stakes.
+- A list's preview has the bare name in `separates_from` exactly if it's for a `www.` name that hasn't had a list by its own "now".
 - A withdrawal's preview is refused only for bad days, a clock that's behind, or a seller or an affiliate who isn't listed. A readable list's preview is refused only for bad days, or if a trial of submitting it fails. That the trial fails just when a real submission would is only tested. Either preview can also be refused for access, a malformed request, or the limits on size and time.
 - Whoever is neither staff nor the publisher's manager is refused its sales, previews and stakes, in the same way whatever has been sold. The compiler rejects a route that reads sales without that check, except for `POST /sales`, which is for staff.
 - Once a read of a domain's data has finished, the caller is checked again, and is only sent the data if that check passes. A read that ends in a refusal, such as a 404, is followed by the same check. That it sees a manager's dismissal during the read is only tested.
@@ -212,7 +215,7 @@ The proofs are of the functions that the routes call, and stop before a reply is
 - when a history is full, and that a list's preview and its submission get the same refusal, including the 422
 - what an entry of a sellers.json file means, and that limits mean the same in any order
 - the reason given for an unreadable line or a bad link, discrepancies, the pages of history, and the history and order of affiliations in a reply
-- a report's default days, which authorizations and affiliations the stakes list and in what order, and a preview's fields other than `open` and `affected`
+- a report's default days, which authorizations and affiliations the stakes list and in what order, and a preview's fields other than `open`, `affected` and `separates_from`
 - that a check takes account of a submission that's being saved
 - that an unknown query name, or a body on a DELETE of a list or of declarations, is refused and changes nothing
 - races, crashes and disk faults

@@ -410,7 +410,7 @@ test "a preview reports the volume at stake, and withdraws nothing" with scenari
     expect reply.text_at("would_end.0.seller.system") == "adx.example"
 
     as_list = news.post("/publishers/news.example/previews/list", "ssp.example, 1, DIRECT", :text)
-    expect as_list.body == reply.body
+    expect as_list.body == reply.body.trim_suffix("}") + `,"separates_from":null}`
     one_account = `{"withdraw":[{"system":"adx.example","account":"1"}]}`
     path = "/publishers/news.example/previews/withdrawal"
     expect news.post(path, one_account).body == reply.body

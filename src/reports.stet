@@ -60,6 +60,7 @@ pub data Preview is Json {
   sellers: List<SellerLoss>,
   offer_count: Int,
   largest_offers: List<CutOff>,
+  separates_from: Domain?? = none,  // Only a list's preview has this, and there it may be null.
 }
 
 spec fn Preview.period(self, viewer: Viewer) -> Period {
@@ -116,8 +117,18 @@ pub fn preview_list(viewer: Viewer, proposed: Reading, query: DaysQuery, clock: 
     }
   }
 
+  claim if succeeds {
+    result.separates_from is some(site) and every bare: Domain {
+      (site == bare)
+        == (names.is_www_name(viewer.domain, bare)
+          and not viewer.state.register.has_had_list(viewer.domain, viewer.present(clock)))
+    }
+  }
+
   publishing.try_list(viewer.state.register, viewer.domain, proposed.listing, clock)
-  preview(viewer, proposed, query, clock)
+  site = viewer.state.register.site_for(viewer.domain, viewer.present(clock))
+  separates_from: Domain? = if site == viewer.domain { none } else { site }
+  Preview { ..preview(viewer, proposed, query, clock), separates_from: some(separates_from) }
 }
 
 fn preview(viewer: Viewer, proposed: Reading, query: DaysQuery, clock: Moment) -> Preview {
