@@ -1,7 +1,7 @@
 // Refuses a query name that a request's route doesn't take. The library would ignore it, and carry
 // out a request that the caller didn't mean.
-import error
 import format
+import json { Json }
 import url
 import server/http { InQuery }
 import ./list_routes { TimeQuery }
@@ -35,15 +35,20 @@ pub KnownNamesOnly is http.Order<Text> {
     arrived.require_path()
     route = arrived.require_route()
     arrived.require_caller()
-    check_names(arrived.request().target(), names_taken(route, arrived.pattern(route)))
+    taken = names_taken(route, arrived.pattern(route))
+    query = arrived.request().target().cut('?').1 else ""
+    if url.parse_query(query).first_where(param => not taken.has(param.name)) is some(unknown) {
+      return refusal(unknown.name)
+    }
+
     arrived.run(steps, route)
   }
 }
 
-fn check_names(target: Str, taken: [Str]) {
-  query = target.cut('?').1 else return
-  if url.parse_query(query).first_where(param => not taken.has(param.name)) is some(unknown) {
-    refusal = error.bad_request("isn't a known query name", code: "unknown_name")
-    fail error.with_field(refusal, unknown.name)
-  }
+data Refusal is Json { error: Text, message: Text, field: Text }
+
+// The library's own errors leave `field` out if it's empty, as the name in `?=1` is.
+fn refusal(name: Str) -> http.Response {
+  message = "{name}: isn't a known query name"
+  http.json(400, json.encode(Refusal { error: "unknown_name", message, field: name }))
 }

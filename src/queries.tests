@@ -67,6 +67,7 @@ test "a read is refused for a query name that it doesn't take" with scenarios {
     expect is_refused_for(admin.get("{site}/stakes?firstday=2020-01-01"), "firstday")
     checked = admin.post("/checks?sold_at=2020-01-01T00:00:00Z", offer_json("news", "ssp"))
     expect is_refused_for(checked, "sold_at")
+    expect is_refused_for(admin.get("{site}/stakes?=2020-01-01"), "")
     expect admin.get("{site}/stakes?first_day=2020-01-01").status() == 200
     expect anonymous().get("/healthz?probe=1").status() == 200
   })
