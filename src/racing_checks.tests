@@ -1,6 +1,7 @@
 // Checks that are made while a submission is being saved, on the running server.
+import json
 import tasks
-import server/scenarios { Reply, set_disk_fault, TestClient, wait }
+import server/scenarios { kill, Reply, set_disk_fault, start, TestClient, wait }
 import ./main
 import ./scenes {
   declare, effective_at, full_list, manage_everything, offer_json, server_settings, sign_up,
@@ -126,6 +127,33 @@ test "by a steady clock, a check's verdict never changes" (
       // A check has no verdict if its own time runs out while it waits.
       if saving is :timed_out and reply.status() == 504 { continue }
       expect verdict(reply) == verdict(judge(admin, name, "ssp adx", at))
+    }
+  })
+}
+
+test "whatever fails while a submission is saved, a check's verdict stands" with scenarios {
+  set_time_limit(120s)
+  with_market(admin => {
+    (_, checks) = simulate(
+      except: [:clock_jump],
+      () => tasks.all(
+        () => admin.delete(list_path),
+        () => tasks.map([3ms, 6ms, 1s], delay => {
+          wait(delay)
+          at = Clock.now()
+          (at, judge(admin, "news", "ssp", at))
+        }),
+      ),
+    )
+
+    kill()
+    start([])
+    ended = admin.get("/publishers/news.example/authorizations")
+      .json_at("sellers.0.authorizations.0.until")
+    for (at, reply) in checks {
+      if reply.end is :status(200) and ended != json.encode(at.round_down(1ms)) {
+        expect verdict(reply) == verdict(judge(admin, "news", "ssp", at))
+      }
     }
   })
 }
