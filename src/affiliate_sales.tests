@@ -1,10 +1,11 @@
 // A site that sells through its owner and a sales house, on the running server.
-import json
 import tasks
-import time
 import server/scenarios { kill, move_clock, Reply, start, TestClient, wait }
 import ./main
-import ./scenes { log_in, manager, offer_json, record, sale_json, server_settings, submit_list }
+import ./scenes {
+  declare, declare_all, effective_at, judge, log_in, manager, offer_json, record, sale_json,
+  server_settings, submit_list,
+}
 
 const six_lines: List<Text> = [
   "OWNERDOMAIN=group.example",
@@ -24,31 +25,18 @@ fn with_fields(object: Str, fields: Str) -> Text { "{object.trim_suffix("}")},{f
 // `receipt` is the reply to the six lines.
 data Market { staff: TestClient, news: TestClient, ssp: TestClient, receipt: Reply }
 
-// Each entry is an account at SYSTEM.example, its type, and the NAME of its holder, NAME.example.
-fn declare(client: TestClient, system: Str, entries: [(Int, Str, Str)]) {
-  sellers = entries.map(((account, seller_type, name)) => {
-    json.object()
-      .put("seller_id", account)
-      .put("seller_type", seller_type)
-      .put("domain", "{name}.example")
-      .finish()
-  })
-
-  body = "\{\"sellers\":[{sellers.join(",")}]}"
-  expect client.put("/systems/{system}.example/declarations", body).status() == 200
-}
-
 fn with_market(scene: fn(Market)) {
   scenarios.run(main.main, settings: server_settings, () => {
     staff = log_in("admin")
     (news, ssp) = (manager(staff, "news"), manager(staff, "ssp"))
-    declare(ssp, "ssp", [
+    declared = declare_all(ssp, "ssp", [
       (1, "PUBLISHER", "group"),
       (2, "INTERMEDIARY", "house"),
       (3, "PUBLISHER", "house"),
       (4, "PUBLISHER", "group"),
     ])
-    declare(manager(staff, "adx"), "adx", [(7, "INTERMEDIARY", "ssp")])
+    expect declared.status() == 200
+    expect declare_all(manager(staff, "adx"), "adx", [(7, "INTERMEDIARY", "ssp")]).status() == 200
     receipt = submit_list(news, "news", six_lines.join("\n"))
     wait(1s)
     scene(Market { staff, news, ssp, receipt })
@@ -66,21 +54,14 @@ fn Market.preview(self, lines: [Text]) -> Reply {
   @news.post("{site}/previews/list", lines.join("\n"), :text)
 }
 
-fn in_france(offer: Str) -> Text { offer.replace(`"US"`, `"FR"`) }
-
-fn video(chain: Str) -> Text { in_france(offer_json("news", chain)) }
-
-// Returns "passes", or the bad link's number and reason.
-fn Market.judge(self, offer: Str) -> Text {
-  reply = @staff.post("/checks", offer)
-  if reply.json_at("passed") == "true" { return "passes" }
-  "{reply.int_at("first_bad_link.link")} {reply.text_at("first_bad_link.reason")}"
+fn in_france(chain: Str, at: Moment? = none, format: Str = "video") -> Text {
+  offer_json("news", chain, at, "FR", format)
 }
 
 // Records a sale, whose id is its number of impressions.
 fn Market.sell(self, chain: Str, impressions: Int) {
-  sale = sale_json("news", "{impressions}", chain, impressions, Clock.now())
-  expect record(@staff, [in_france(sale)]).json_at("results.0.passed") == "true"
+  sale = sale_json("news", "{impressions}", chain, impressions, Clock.now(), "FR")
+  expect record(@staff, [sale]).json_at("results.0.passed") == "true"
 }
 
 // How many affiliations started, ended and were unchanged.
@@ -159,28 +140,31 @@ test "a publisher may have 1,000 affiliations over its lifetime" with scenarios 
 
 test "a chain may start at the owner or a sales house, within its line's limits" with scenarios {
   with_market(market => {
-    for chain in ["ssp/1", "ssp/1 adx/7", "ssp/2"] { expect market.judge(video(chain)) == "passes" }
-    expect market.judge(video("ssp/4")) == "1 not_listed"
-    expect market.judge(offer_json("news", "ssp/2")) == "1 wrong_relationship"
-    expect market.judge(video("ssp/2").replace("video", "banner")) == "1 format_not_allowed"
-    expect market.judge(video("ssp/2 adx/7")) == "2 resale_not_allowed"
-    expect market.judge(video("ssp/3")) == "1 wrong_seller_type"
-    expect market.judge(offer_json("news", "ssp/3")) == "1 wrong_holder"
+    for chain in ["ssp/1", "ssp/1 adx/7", "ssp/2"] {
+      expect judge(market.staff, in_france(chain)) == "passes"
+    }
+
+    expect judge(market.staff, in_france("ssp/4")) == "1 not_listed"
+    expect judge(market.staff, offer_json("news", "ssp/2")) == "1 wrong_relationship"
+    expect judge(market.staff, in_france("ssp/2", format: "banner")) == "1 format_not_allowed"
+    expect judge(market.staff, in_france("ssp/2 adx/7")) == "2 resale_not_allowed"
+    expect judge(market.staff, in_france("ssp/3")) == "1 wrong_seller_type"
+    expect judge(market.staff, offer_json("news", "ssp/3")) == "1 wrong_holder"
   })
 }
 
 test "a rival owner ends the affiliation, and leaves a recorded verdict as it was" with scenarios {
   with_market(market => {
-    back_then = in_france(offer_json("news", "ssp/1", ",\"sold_at\":\"{Clock.now()}\""))
+    back_then = in_france("ssp/1", Clock.now())
     market.sell("ssp/1", 10)
     reply = market.submit(six_lines + ["OWNERDOMAIN=rival.example"])
     expect reply.json_at("unreadable")
       == `[{"line":1,"reason":"conflicting_owner"},{"line":7,"reason":"conflicting_owner"}]`
     expect changes(reply) == [0, 1, 1]
     for _ in 0..2 {
-      expect market.judge(video("ssp/1")) == "1 wrong_holder"
+      expect judge(market.staff, in_france("ssp/1")) == "1 wrong_holder"
       expect market.news.get("{site}/sales/10").json_at("passed") == "true"
-      expect market.judge(back_then) == "passes"
+      expect judge(market.staff, back_then) == "passes"
       kill()
       start([])
     }
@@ -218,7 +202,7 @@ test "a sale that races with a change of owner gets the verdict that the history
       ),
     )
 
-    later = market.staff.post("/checks", offer_json("news", "ssp/1", ",\"sold_at\":\"{now}\""))
+    later = market.staff.post("/checks", offer_json("news", "ssp/1", now))
     expect sold.json_at("results.0.first_bad_link") == later.json_at("first_bad_link")
   })
 }
@@ -232,10 +216,10 @@ test "an affiliate gets no access, and its own list counts for nothing" with sce
     }
 
     _ = submit_list(group, "group", "OWNERDOMAIN=top.example\nssp.example, 1, DIRECT")
-    declare(market.ssp, "ssp", [(1, "PUBLISHER", "top")])
+    expect declare(market.ssp, "ssp", "PUBLISHER", "top").status() == 200
     wait(1s)
-    expect market.judge(in_france(offer_json("group", "ssp/1"))) == "passes"
-    expect market.judge(video("ssp/1")) == "1 wrong_holder"
+    expect judge(market.staff, offer_json("group", "ssp/1", country: "FR")) == "passes"
+    expect judge(market.staff, in_france("ssp/1")) == "1 wrong_holder"
   })
 }
 
@@ -243,9 +227,8 @@ test "neither a list nor a sale moves an affiliate's dates" with scenarios {
   with_market(market => {
     affiliates = ["group", "house"].map(name => (name, manager(market.staff, name)))
     move_clock(10m)
-    sold_at =
-      time.parse(market.submit(six_lines).text_at("effective_at")) else panic("that isn't a time")
-    sales = ["ssp/1", "ssp/2"].map(chain => in_france(sale_json("news", chain, chain, 1, sold_at)))
+    sold_at = effective_at(market.submit(six_lines))
+    sales = ["ssp/1", "ssp/2"].map(chain => sale_json("news", chain, chain, 1, sold_at, "FR"))
     expect record(market.staff, sales).status() == 200
 
     move_clock(-10m)

@@ -3,8 +3,8 @@ import server/scenarios { day, kill, move_clock, Reply, start, TestClient, wait 
 import ./date_model { DateModel, Party }
 import ./main
 import ./scenes {
-  declare, effective_at, manage_everything, offer_json, preview, record, sale_json, server_settings,
-  submit_list,
+  declare, declare_all, effective_at, Entry, manage_everything, offer_json, preview, record,
+  sale_json, server_settings, submit_list,
 }
 
 // Runs a scene as the admin, who manages every domain. news.example and blog.example sell through
@@ -12,9 +12,8 @@ import ./scenes {
 fn with_market(scene: fn(TestClient)) {
   scenarios.run(main.main, settings: server_settings, () => {
     admin = manage_everything(["news", "blog", "ssp", "adx"])
-    entry = `{"seller_id":1,"seller_type":"PUBLISHER","domain":"news.example"}`
-    sellers = "\{\"sellers\":[{entry},{entry.replace("1", "2").replace("news", "blog")}]}"
-    expect admin.put("/systems/ssp.example/declarations", sellers).status() == 200
+    accounts: List<Entry> = [(1, "PUBLISHER", "news"), (2, "PUBLISHER", "blog")]
+    expect declare_all(admin, "ssp", accounts).status() == 200
     expect submit_list(admin, "news", "ssp.example, 1, DIRECT").status() == 200
     expect submit_list(admin, "blog", "ssp.example, 2, DIRECT").status() == 200
     move_clock(1h)
@@ -87,7 +86,7 @@ test "a sale keeps its verdict though its system withdraws by a slow clock" with
     expect effective_at(admin.delete("/systems/ssp.example/declarations")) == sold_at + 1ms
     expect is_dated_by_clock(() => submit_list(admin, "blog", any_list)) and clock() < sold_at
     expect admin.get("/publishers/news.example/sales/a").json_at("passed") == "true"
-    for when in [",\"sold_at\":\"{sold_at}\"", ""] {
+    for when in [some(sold_at), none] {
       expect admin.post("/checks", offer_json("news", "ssp", when)).json_at("passed") == "true"
     }
 
@@ -188,7 +187,7 @@ fn sell(edit model: DateModel, admin: TestClient, deal: Deal) -> Judgment? {
   chain = deal.systems.map(system => system.name).join(" ")
   sent = clock()
   sold_at = model.now(deal.timed_by, sent)
-  question = offer_json(name, chain, ",\"sold_at\":\"{sold_at}\"")
+  question = offer_json(name, chain, sold_at)
   checked = admin.post("/checks", question)
   reply = record(admin, [sale_json(name, "{model.sales.size}", chain, 1, sold_at)])
   if sold_at > model.now(deal.publisher, sent) {

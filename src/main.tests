@@ -8,8 +8,9 @@ import server/scenarios { anonymous, day, kill, move_clock, start, TestClient, w
 import server/two_worlds
 import ./model { Account, Deal, Line, Model, Site, Sold, volume_json }
 import ./scenes {
-  appoint, declare, full_list, log_in, manage_everything, manager, offer_json, open_market, preview,
-  record, sale_json, server_settings, sign_up, submit_list,
+  appoint, declare, declare_all, effective_at, full_list, log_in, manage_everything, manager,
+  offer_fields, offer_json, open_market, preview, record, sale_json, server_settings, sign_up,
+  submit_list,
 }
 
 fn with_server(scene: fn()) { scenarios.run(main, settings: server_settings, scene) }
@@ -232,8 +233,7 @@ test "a check names the first bad link, now or at an earlier time" with scenario
     _ = submit_list(news, "news", "ssp.example, 1, DIRECT")
     expect news.post("/checks", offer_json("news", "ssp adx")).json_at("first_bad_link")
       == `{"link":2,"seller":{"system":"adx.example","account":"1"},"reason":"not_listed"}`
-    expect staff.post("/checks", offer_json("news", "ssp adx", ",\"sold_at\":\"{earlier}\"")).body
-      == passed
+    expect staff.post("/checks", offer_json("news", "ssp adx", earlier)).body == passed
   })
 }
 
@@ -247,10 +247,9 @@ test "a withdrawal takes effect at its reply's effective_at, and not before" wit
       (log_in("adx").delete("/systems/adx.example/declarations"), "undeclared")
     }
 
-    effective_at = time.parse(reply.text_at("effective_at")) else panic("that isn't a time")
-    verdicts = [effective_at - 1us, effective_at].map(at => {
-      staff.post("/checks", offer_json("news", "ssp adx", ",\"sold_at\":\"{at}\""))
-    })
+    date = effective_at(reply)
+    verdicts =
+      [date - 1us, date].map(at => staff.post("/checks", offer_json("news", "ssp adx", at)))
 
     expect verdicts[0].json_at("passed") == "true"
     expect verdicts[1].text_at("first_bad_link.reason") == reason
@@ -281,7 +280,7 @@ test "a burst of one domain's submissions doesn't delay another's withdrawal" wi
 test "a check is refused for the future, an empty chain or a stranger" with scenarios {
   with_server(() => {
     staff = log_in("admin")
-    future = offer_json("news", "ssp", `,"sold_at":"9999-01-01T00:00:00Z"`)
+    future = offer_json("news", "ssp", time.parse("9999-01-01T00:00:00Z"))
     expect staff.post("/checks", future).text_at("error") == "future_sale"
     expect staff.post("/checks", offer_json("news", "")).status() == 400
     expect staff.post("/checks", offer_json("news", "ssp ".repeat(21))).status() == 400
@@ -324,7 +323,7 @@ test "if one sale is refused, none of its batch is recorded" with scenarios {
 
 test "a sale is refused if no path could name its id" with scenarios {
   with_server(() => {
-    id = each("..", "a/./b", "a;.", `order-7\n`, "\u{fffd}")
+    id = each("..", "a/./b", "a;.", "order-7\n", "\u{fffd}")
     expect record(log_in("admin"), [sale_json("news", id, "ssp", 1, Clock.now())]).status() == 400
   })
 }
@@ -350,8 +349,7 @@ test "a sale is recorded exactly if it can then be read back" (ids: SomeIds, any
   with_server(() => {
     (staff, now) = (log_in("admin"), Clock.now())
     for id in ids.map(pieces => pieces.map(piece => piece.text).join("")) + ["{any_char}"] {
-      sale = sale_json("news", "?", "ssp", 1, now).replace(`"?"`, json.quote(id))
-      recorded = record(staff, [sale])
+      recorded = record(staff, [sale_json("news", id, "ssp", 1, now)])
       found = staff.get("/publishers/news.example/sales/{id.percent_encode()}")
 
       // The library takes a lone U+FFFD in a path for damaged text, and responds with 404.
@@ -367,7 +365,11 @@ test "a sale from the distant past fails, and can be read back" with scenarios {
     staff = log_in("admin")
     _ = open_market(staff)
     sold_at = each("0000-01-01T00:00:00Z", "1969-12-31T23:59:59.9999+01:00")
-    sale = offer_json("news", "ssp", ",\"id\":\"a\",\"impressions\":1,\"sold_at\":\"{sold_at}\"")
+    sale = offer_fields("news", "ssp")
+      .put("id", "a")
+      .put("impressions", 1)
+      .put("sold_at", sold_at)
+      .finish()
     expect record(staff, [sale]).text_at("results.0.first_bad_link.reason") == "not_listed"
     expect staff.get("/publishers/news.example/sales/a").json_at("passed") == "false"
   })
@@ -383,7 +385,7 @@ test "a sale that races with a withdrawal gets the verdict that the history show
       record(staff, [sale_json("news", "a", "ssp adx", 10, now)])
     }))
 
-    later = staff.post("/checks", offer_json("news", "ssp adx", ",\"sold_at\":\"{now}\""))
+    later = staff.post("/checks", offer_json("news", "ssp adx", now))
     expect replies[1..].all(reply => reply.json_at("results.0.passed") == later.json_at("passed"))
     expect replies[1..].count(reply => reply.json_at("results.0.is_repeat") == "false") == 1
   })
@@ -472,16 +474,8 @@ fn act(edit expected: Model, admin: TestClient, action: Action) {
     }
     :ssp_declares(account) => {
       holders = if account is :publishers_own { "news blog www.news" } else { "group" }
-      entries = holders.words().map(name => {
-        json.object()
-          .put("seller_id", 1)
-          .put("seller_type", account.seller_type)
-          .put("domain", "{name}.example")
-          .finish()
-      })
-
-      body = "\{\"sellers\":[{entries.join(",")}]}"
-      expect admin.put("/systems/ssp.example/declarations", body).status() == 200
+      entries = holders.words().map(name => (1, Text(account.seller_type), Text(name)))
+      expect declare_all(admin, "ssp", entries).status() == 200
       expected.ssp_declares.push((Clock.now(), account))
     }
     :adx_declares(does) => {
@@ -518,9 +512,9 @@ fn send_sales(expected: Model, admin: TestClient, first: Int) {
   for n in first..expected.sales.size {
     Sold { sent_as, deal, at, impressions, .. } = expected.sales[n]
     id = if sent_as is :www_news { "w{n / 3}" } else { "{n / 3}" }
-    sale =
-      sale_json(sent_as.label, id, if deal.is_resold { "ssp adx" } else { "ssp" }, impressions, at)
-    batch.push(if deal.is_in_us { sale } else { sale.replace("US", "CA") })
+    chain = if deal.is_resold { "ssp adx" } else { "ssp" }
+    country = if deal.is_in_us { "US" } else { "CA" }
+    batch.push(sale_json(sent_as.label, id, chain, impressions, at, country))
   }
 
   reply = record(admin, batch)

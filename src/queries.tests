@@ -2,8 +2,8 @@
 import server/scenarios { anonymous, count_writes_containing, Reply, TestClient, wait }
 import ./main
 import ./scenes {
-  declare, manage_everything, offer_json, record, sale_json, server_settings, sign_up, submit_list,
-  verdict,
+  declare, judge, manage_everything, offer_json, record, sale_json, sellers_body, server_settings,
+  sign_up, submit_list,
 }
 
 const site = "/publishers/news.example"
@@ -31,7 +31,7 @@ fn is_refused_for(reply: Reply, name: Str) -> Bool {
 }
 
 fn expect_market_as_it_was(admin: TestClient) {
-  expect verdict(admin.post("/checks", offer_json("news", "ssp"))) == "passes"
+  expect judge(admin, offer_json("news", "ssp")) == "passes"
   history = admin.get("{site}/authorizations")
   expect history.int_at("sellers.size") == 1
     and history.int_at("sellers.0.authorizations.size") == 1
@@ -87,7 +87,7 @@ data Route { method: Text, path: Text, body: Text = "", takes: Text = "" }
 fn every_route(member: Str) -> List<Route> {
   (pages, days) = ("at from limit", "first_day last_day")
   (manager, list) = ("/domains/news.example/manager", "adx.example, 7, RESELLER")
-  sellers = `{"sellers":[{"seller_id":2,"seller_type":"BOTH","domain":"blog.example"}]}`
+  sellers = sellers_body([(2, "BOTH", "blog")])
   withdrawal = `{"withdraw":[{"system":"ssp.example"}]}`
   [
     Route { method: "POST", path: "/join", body: `{"name":"bo","password":"bo password"}` },

@@ -22,8 +22,8 @@ fn with_market(scene: fn(TestClient)) {
   })
 }
 
-fn judge(admin: TestClient, name: Str, chain: Str, at: Moment) -> Reply {
-  admin.post("/checks", offer_json(name, chain, ",\"sold_at\":\"{at}\""))
+fn check_at(admin: TestClient, name: Str, chain: Str, at: Moment) -> Reply {
+  admin.post("/checks", offer_json(name, chain, at))
 }
 
 // Returns the verdict on ssp.example at a time when the submission is dated, but not yet saved.
@@ -31,7 +31,7 @@ fn verdict_while_saving(admin: TestClient, submit: fn() -> Reply) -> Text {
   at = Clock.now() + 1s
   (receipt, checked) = tasks.all(submit, () => {
     wait(1s)
-    judge(admin, "news", "ssp", at)
+    check_at(admin, "news", "ssp", at)
   })
 
   expect effective_at(receipt) < at
@@ -64,7 +64,8 @@ test "a check waits neither for another domain's submission, nor for a stranger'
       () => {
         wait(1s)
         sent = Clock.now()
-        expect verdict(judge(admin, "news", "ssp", sent)) == "passes" and Clock.now() < sent + 100ms
+        expect verdict(check_at(admin, "news", "ssp", sent)) == "passes"
+          and Clock.now() < sent + 100ms
       },
     )
   })
@@ -117,7 +118,7 @@ test "by a steady clock, a check's verdict never changes" (
         // None is in the very millisecond of a submission, when its verdict may change.
         wait(55ms + if n < 8 { 100ms * (n / 2) } else { saving.takes * (n / 2 - 3) / 5 })
         (name, at) = (["news", "www.news"][n % 2], Clock.now())
-        (name, at, judge(admin, name, "ssp adx", at))
+        (name, at, check_at(admin, name, "ssp adx", at))
       }),
     )
 
@@ -126,7 +127,7 @@ test "by a steady clock, a check's verdict never changes" (
     for (name, at, reply) in checks {
       // A check has no verdict if its own time runs out while it waits.
       if saving is :timed_out and reply.status() == 504 { continue }
-      expect verdict(reply) == verdict(judge(admin, name, "ssp adx", at))
+      expect verdict(reply) == verdict(check_at(admin, name, "ssp adx", at))
     }
   })
 }
@@ -141,7 +142,7 @@ test "whatever fails while a submission is saved, a check's verdict stands" with
         () => tasks.map([3ms, 6ms, 1s], delay => {
           wait(delay)
           at = Clock.now()
-          (at, judge(admin, "news", "ssp", at))
+          (at, check_at(admin, "news", "ssp", at))
         }),
       ),
     )
@@ -152,7 +153,7 @@ test "whatever fails while a submission is saved, a check's verdict stands" with
       .json_at("sellers.0.authorizations.0.until")
     for (at, reply) in checks {
       if reply.end is :status(200) and ended != json.encode(at.round_down(1ms)) {
-        expect verdict(reply) == verdict(judge(admin, "news", "ssp", at))
+        expect verdict(reply) == verdict(check_at(admin, "news", "ssp", at))
       }
     }
   })

@@ -1,5 +1,5 @@
 // The steps that the tests of the running server share.
-import json
+import json { Json }
 import time
 import server/scenarios { Reply, TestClient, anonymous, as_user, wait }
 
@@ -42,10 +42,29 @@ pub fn submit_list(client: TestClient, name: Str, list: Str) -> Reply {
   client.put("/publishers/{name}.example/list", list, :text)
 }
 
-// Has SYSTEM.example declare that its account 1 belongs to HOLDER.example.
+// An account, its seller type, and the NAME of its holder, NAME.example.
+pub type Entry = (Int, Text, Text)
+
+pub fn sellers_body(entries: [Entry]) -> Text {
+  sellers = entries.map(((account, seller_type, holder)) => {
+    json.object()
+      .put("seller_id", account)
+      .put("seller_type", seller_type)
+      .put("domain", "{holder}.example")
+      .finish()
+  })
+
+  "\{\"sellers\":[{sellers.join(",")}]}"
+}
+
+// Submits the declarations of SYSTEM.example.
+pub fn declare_all(client: TestClient, system: Str, entries: [Entry]) -> Reply {
+  client.put("/systems/{system}.example/declarations", sellers_body(entries))
+}
+
+// Has SYSTEM.example declare just that its account 1 belongs to HOLDER.example.
 pub fn declare(client: TestClient, system: Str, seller_type: Str, holder: Str) -> Reply {
-  entry = "\{\"seller_id\":1,\"seller_type\":\"{seller_type}\",\"domain\":\"{holder}.example\"}"
-  client.put("/systems/{system}.example/declarations", "\{\"sellers\":[{entry}]}")
+  declare_all(client, system, [(1, seller_type, holder)])
 }
 
 pub fn effective_at(reply: Reply) -> Moment {
@@ -64,16 +83,38 @@ pub fn open_market(staff: TestClient) -> TestClient {
   news
 }
 
-// The JSON of a video ad in the US, sold through each of the systems, as in "ssp adx/7". The
-// account is 1 unless it follows a slash.
-pub fn offer_json(publisher: Str, systems: Str, more_fields: Str = "") -> Text {
-  chain = systems.words().map(seller_json).join(",")
-  "\{\"publisher\":\"{publisher}.example\",\"region\":\"US\",\"format\":\"video\",\"chain\":[{chain}]{more_fields}}"
+// An ad on PUBLISHER.example, sold along a chain such as "ssp adx/7". An account is 1 unless it
+// follows a slash.
+pub fn offer_fields(
+  publisher: Str,
+  chain: Str,
+  country: Str = "US",
+  format: Str = "video",
+) -> json.Writer {
+  json.object()
+    .put("publisher", "{publisher}.example")
+    .put("region", country)
+    .put("format", format)
+    .put("chain", chain.words().map(seller))
 }
 
-fn seller_json(seller: Str) -> Text {
-  (name, account) = seller.cut('/')
-  json.object().put("system", "{name}.example").put("account", account else "1").finish()
+// The body of a check.
+pub fn offer_json(
+  publisher: Str,
+  chain: Str,
+  at: Moment? = none,
+  country: Str = "US",
+  format: Str = "video",
+) -> Text {
+  fields = offer_fields(publisher, chain, country, format)
+  if at is some(sold_at) { fields.put("sold_at", sold_at).finish() } else { fields.finish() }
+}
+
+data Seller is Json { system: Text, account: Text }
+
+fn seller(text: Str) -> Seller {
+  (name, account) = text.cut('/')
+  Seller { system: "{name}.example", account: account else "1" }
 }
 
 // Returns "passes", or the bad link's number and reason.
@@ -82,12 +123,22 @@ pub fn verdict(reply: Reply, prefix: Str = "") -> Text {
   "{reply.int_at("{prefix}first_bad_link.link")} {reply.text_at("{prefix}first_bad_link.reason")}"
 }
 
-pub fn sale_json(publisher: Str, id: Str, systems: Str, impressions: Int, at: Moment) -> Text {
-  offer_json(
-    publisher,
-    systems,
-    ",\"id\":\"{id}\",\"impressions\":{impressions},\"sold_at\":\"{at}\"",
-  )
+// Checks an offer, and returns its `verdict`.
+pub fn judge(client: TestClient, offer: Str) -> Text { verdict(client.post("/checks", offer)) }
+
+pub fn sale_json(
+  publisher: Str,
+  id: Str,
+  chain: Str,
+  impressions: Int,
+  at: Moment,
+  country: Str = "US",
+) -> Text {
+  offer_fields(publisher, chain, country)
+    .put("id", id)
+    .put("impressions", impressions)
+    .put("sold_at", at)
+    .finish()
 }
 
 pub fn record(staff: TestClient, sales: [Text]) -> Reply {

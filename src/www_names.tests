@@ -1,11 +1,10 @@
 // Checks and sales that give a site by its www name, on the running server.
-import json
 import tasks
 import server/scenarios { day, kill, move_clock, Reply, start, TestClient, wait }
 import ./main
 import ./scenes {
-  declare, effective_at, log_in, manage_everything, manager, offer_json, record, sale_json,
-  server_settings, sign_up, submit_list, verdict,
+  declare, declare_all, effective_at, judge, log_in, manage_everything, manager, offer_json, record,
+  sale_json, server_settings, sign_up, submit_list, verdict,
 }
 
 const two_lines = "ssp.example, 1, DIRECT\nssp.example, 2, DIRECT"
@@ -15,74 +14,57 @@ const www_site = "/publishers/www.news.example"
 
 data Market { staff: TestClient, news: TestClient, ssp: TestClient }
 
-// Each entry is an account at ssp.example, and the NAME of its holder, NAME.example.
-fn declare_holders(ssp: TestClient, entries: [(Int, Str)]) {
-  sellers = entries.map(((account, name)) => {
-    json.object()
-      .put("seller_id", account)
-      .put("seller_type", "PUBLISHER")
-      .put("domain", "{name}.example")
-      .finish()
-  })
-
-  body = "\{\"sellers\":[{sellers.join(",")}]}"
-  expect ssp.put("/systems/ssp.example/declarations", body).status() == 200
-}
-
 fn with_market(scene: fn(Market)) {
   scenarios.run(main.main, settings: server_settings, () => {
     staff = log_in("admin")
     (news, ssp) = (manager(staff, "news"), manager(staff, "ssp"))
-    declare_holders(ssp, [(1, "news"), (2, "www.news")])
+    declared = declare_all(ssp, "ssp", [(1, "PUBLISHER", "news"), (2, "PUBLISHER", "www.news")])
+    expect declared.status() == 200
     expect submit_list(news, "news", two_lines).status() == 200
     wait(1s)
     scene(Market { staff, news, ssp })
   })
 }
 
-fn Market.judge(self, name: Str, chain: Str) -> Text {
-  verdict(@staff.post("/checks", offer_json(name, chain)))
-}
-
 test "a www name is checked by its bare name's list and declarations" with scenarios {
   with_market(market => {
-    expect market.judge("www.news", "ssp/1") == "passes"
+    expect judge(market.staff, offer_json("www.news", "ssp/1")) == "passes"
     respelled = offer_json("www.news", "ssp/1").replace("www.news.example", "WWW.News.Example.")
-    expect verdict(market.staff.post("/checks", respelled)) == "passes"
-    expect market.judge("www.news", "ssp/2") == "1 wrong_holder"
-    expect market.judge("www.news", "ssp/3") == "1 not_listed"
+    expect judge(market.staff, respelled) == "passes"
+    expect judge(market.staff, offer_json("www.news", "ssp/2")) == "1 wrong_holder"
+    expect judge(market.staff, offer_json("www.news", "ssp/3")) == "1 not_listed"
   })
 }
 
 test "any other subdomain is taken as written, and so is a seller's www name" with scenarios {
   with_market(market => {
     for name in ["m.news", "www2.news", "wwwnews", "www.www.news", "www"] {
-      expect market.judge(name, "ssp/1") == "1 not_listed"
+      expect judge(market.staff, offer_json(name, "ssp/1")) == "1 not_listed"
     }
 
-    expect market.judge("news", "www.ssp/1") == "1 not_listed"
+    expect judge(market.staff, offer_json("news", "www.ssp/1")) == "1 not_listed"
   })
 }
 
 test "a www name's own list doesn't cover a second www" with scenarios {
   with_market(market => {
     expect submit_list(manager(market.staff, "www.news"), "www.news", own_list).status() == 200
-    expect market.judge("www.www.news", "ssp/2") == "1 not_listed"
+    expect judge(market.staff, offer_json("www.www.news", "ssp/2")) == "1 not_listed"
   })
 }
 
 test "a www name is separate from its first list on, even after a DELETE" with scenarios {
   with_market(market => {
     www = manager(market.staff, "www.news")
-    expect market.judge("www.news", "ssp/1") == "passes"
+    expect judge(market.staff, offer_json("www.news", "ssp/1")) == "passes"
 
     expect submit_list(www, "www.news", own_list).status() == 200
-    expect market.judge("www.news", "ssp/2") == "passes"
-    expect market.judge("www.news", "ssp/1") == "1 not_listed"
+    expect judge(market.staff, offer_json("www.news", "ssp/2")) == "passes"
+    expect judge(market.staff, offer_json("www.news", "ssp/1")) == "1 not_listed"
 
     expect www.delete("{www_site}/list").status() == 200
-    expect market.judge("www.news", each("ssp/1", "ssp/2")) == "1 not_listed"
-    expect market.judge("news", "ssp/1") == "passes"
+    expect judge(market.staff, offer_json("www.news", each("ssp/1", "ssp/2"))) == "1 not_listed"
+    expect judge(market.staff, offer_json("news", "ssp/1")) == "passes"
   })
 }
 
@@ -92,15 +74,16 @@ test "a www name's first list doesn't reach into the past" with scenarios {
     www = manager(market.staff, "www.news")
     wait(5ms)
     date = effective_at(submit_list(www, "www.news", own_list))
-    (before, at) = (",\"sold_at\":\"{date - 1ms}\"", ",\"sold_at\":\"{date}\"")
+    before = date - 1ms
+    no_time: Moment? = none
     for (when, allowed, refused, verdicts) in [
-      (before, market.news, www, ["passes", "1 not_listed"]),
-      (at, www, market.news, ["1 not_listed", "passes"]),
-      (Text(""), www, market.news, ["1 not_listed", "passes"]),
+      (some(before), market.news, www, ["passes", "1 not_listed"]),
+      (some(date), www, market.news, ["1 not_listed", "passes"]),
+      (no_time, www, market.news, ["1 not_listed", "passes"]),
     ] {
       for index, chain in ["ssp/1", "ssp/2"] {
         offer = offer_json("www.news", chain, when)
-        expect verdict(allowed.post("/checks", offer)) == verdicts[index]
+        expect judge(allowed, offer) == verdicts[index]
         expect refused.post("/checks", offer).status() == 403
       }
     }
@@ -111,8 +94,8 @@ test "a www name's first list doesn't reach into the past" with scenarios {
       start([])
     }
 
-    expect verdict(market.news.post("/checks", offer_json("www.news", "ssp/1", before))) == "passes"
-    expect verdict(www.post("/checks", offer_json("www.news", "ssp/2", at))) == "passes"
+    expect judge(market.news, offer_json("www.news", "ssp/1", before)) == "passes"
+    expect judge(www, offer_json("www.news", "ssp/2", date)) == "passes"
   })
 }
 
@@ -129,7 +112,7 @@ test "nothing short of a list makes a www name separate" with scenarios {
     // This name's rows are next to where the www name's would be.
     neighbor = "www.news.example.a"
     expect submit_list(manager(market.staff, neighbor), neighbor, own_list).status() == 200
-    expect market.judge("www.news", "ssp/1") == "passes"
+    expect judge(market.staff, offer_json("www.news", "ssp/1")) == "passes"
   })
 }
 
@@ -137,7 +120,7 @@ test "a www name is checked by the manager of the site that it stands for" with 
   with_market(market => {
     (www, offer) = (manager(market.staff, "www.news"), offer_json("www.news", "ssp/1"))
     clients = [market.news, www, sign_up("ann").client]
-    expect verdict(market.news.post("/checks", offer)) == "passes"
+    expect judge(market.news, offer) == "passes"
     expect clients.map(client => client.post("/checks", offer).status()) == [200, 403, 403]
     expect market.news.get("{www_site}/authorizations").status() == 403
 
@@ -153,7 +136,7 @@ test "a www name gets the same reply as its bare name, whoever asks and for when
       for chain in ["ssp/1", "ssp/2", "ssp/1 adx/1"] {
         for at in [Clock.now() - 1h, Clock.now(), Clock.now() + 1h] {
           replies = ["www.news", "news"].map(name => {
-            reply = client.post("/checks", offer_json(name, chain, ",\"sold_at\":\"{at}\""))
+            reply = client.post("/checks", offer_json(name, chain, at))
             (reply.status(), reply.body)
           })
 
@@ -167,8 +150,9 @@ test "a www name gets the same reply as its bare name, whoever asks and for when
 test "a www name sells through its bare name's owner" with scenarios {
   with_market(market => {
     _ = submit_list(market.news, "news", "{two_lines}\nOWNERDOMAIN=group.example")
-    declare_holders(market.ssp, [(1, "news"), (2, "group")])
-    expect market.judge("www.news", "ssp/2") == "passes"
+    declared = declare_all(market.ssp, "ssp", [(1, "PUBLISHER", "news"), (2, "PUBLISHER", "group")])
+    expect declared.status() == 200
+    expect judge(market.staff, offer_json("www.news", "ssp/2")) == "passes"
   })
 }
 
@@ -268,7 +252,9 @@ test "a www name's sale moves its bare name's dates, and not its own" with scena
 test "a sale that's sent again after its www name's first list is still a repeat" with scenarios {
   with_market(market => {
     www = manager(market.staff, "www.news")
-    declare_holders(market.ssp, [(1, "news"), (1, "www.news")])
+    declared =
+      declare_all(market.ssp, "ssp", [(1, "PUBLISHER", "news"), (1, "PUBLISHER", "www.news")])
+    expect declared.status() == 200
     wait(1m)
     sold_at = Clock.now()
     sale = sale_json("www.news", "s1", "ssp/1", 5_000, sold_at)
@@ -317,7 +303,7 @@ test "with no time, a www name is separate even if its first list is ahead of th
     move_clock(day)
     _ = submit_list(www, "www.news", own_list)
     move_clock(-day)
-    expect market.judge("www.news", "ssp/2") == "passes"
+    expect judge(market.staff, offer_json("www.news", "ssp/2")) == "passes"
     expect market.sell([sale_json("www.news", "s1", "ssp/1", 5, Clock.now())]) == ["passes"]
   })
 }
