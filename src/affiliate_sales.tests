@@ -1,10 +1,9 @@
 // A site that sells through its owner and a sales house, on the running server.
 import tasks
 import server/scenarios { kill, move_clock, Reply, start, TestClient, wait }
-import ./main
 import ./scenes {
-  declare, declare_all, effective_at, judge, log_in, manager, offer_json, record, sale_json,
-  server_settings, submit_list,
+  declare, effective_at, judge, manager, Market, offer_json, Opening, record, resale, sale_json,
+  submit_list, with_market,
 }
 
 const six_lines: List<Text> = [
@@ -16,32 +15,22 @@ const six_lines: List<Text> = [
   "adx.example, 7, RESELLER",
 ]
 
+const affiliated = Opening {
+  ssp_accounts: [
+    (1, "PUBLISHER", "group"),
+    (2, "INTERMEDIARY", "house"),
+    (3, "PUBLISHER", "house"),
+    (4, "PUBLISHER", "group"),
+  ],
+  adx_accounts: [(7, "INTERMEDIARY", "ssp")],
+  news_list: six_lines.join("\n"),
+}
+
 const site = "/publishers/news.example"
 const owner_json = `{"role":"owner","domain":"group.example","region":null}`
 const house_json = `{"role":"sales_house","domain":"house.example","region":"FR"}`
 
 fn with_fields(object: Str, fields: Str) -> Text { "{object.trim_suffix("}")},{fields}}" }
-
-// `receipt` is the reply to the six lines.
-data Market { staff: TestClient, news: TestClient, ssp: TestClient, receipt: Reply }
-
-fn with_market(scene: fn(Market)) {
-  scenarios.run(main.main, settings: server_settings, () => {
-    staff = log_in("admin")
-    (news, ssp) = (manager(staff, "news"), manager(staff, "ssp"))
-    declared = declare_all(ssp, "ssp", [
-      (1, "PUBLISHER", "group"),
-      (2, "INTERMEDIARY", "house"),
-      (3, "PUBLISHER", "house"),
-      (4, "PUBLISHER", "group"),
-    ])
-    expect declared.status() == 200
-    expect declare_all(manager(staff, "adx"), "adx", [(7, "INTERMEDIARY", "ssp")]).status() == 200
-    receipt = submit_list(news, "news", six_lines.join("\n"))
-    wait(1s)
-    scene(Market { staff, news, ssp, receipt })
-  })
-}
 
 fn Market.submit(self, lines: [Text]) -> Reply {
   wait(1s)
@@ -70,7 +59,7 @@ fn changes(receipt: Reply) -> List<Int> {
 }
 
 test "a list's reply counts its affiliations apart, and the history dates them" with scenarios {
-  with_market(market => {
+  with_market(affiliated, market => {
     receipt = market.receipt
     expect receipt.int_at("started") == 4 and changes(receipt) == [2, 0, 0]
     expect receipt.json_at("unreadable") == "[]"
@@ -85,7 +74,7 @@ test "a list's reply counts its affiliations apart, and the history dates them" 
 }
 
 test "a reordered, repeated or respelled affiliation keeps its start date" with scenarios {
-  with_market(market => {
+  with_market(affiliated, market => {
     before = market.history().body
     reply = market.submit(six_lines.reversed() + [" ownerdomain = Group.Example # ours"])
     expect reply.json_at("unreadable") == "[]" and changes(reply) == [0, 0, 2]
@@ -94,7 +83,7 @@ test "a reordered, repeated or respelled affiliation keeps its start date" with 
 }
 
 test "a bad affiliation is reported, and a list of only affiliations is refused" with scenarios {
-  with_market(market => {
+  with_market(affiliated, market => {
     before = market.history().body
     for line in [
       "OWNERDOMAIN=",
@@ -118,7 +107,7 @@ test "a bad affiliation is reported, and a list of only affiliations is refused"
 }
 
 test "a publisher may have 1,000 affiliations over its lifetime" with scenarios {
-  with_market(market => {
+  with_market(affiliated, market => {
     houses = List.filled_by(999, n => "MANAGERDOMAIN=house{n}.example")
     (before, refusal) = (market.history().body, market.submit(six_lines + houses))
     expect refusal.status() == 409 and refusal.text_at("error") == "history_full"
@@ -139,7 +128,7 @@ test "a publisher may have 1,000 affiliations over its lifetime" with scenarios 
 }
 
 test "a chain may start at the owner or a sales house, within its line's limits" with scenarios {
-  with_market(market => {
+  with_market(affiliated, market => {
     for chain in ["ssp/1", "ssp/1 adx/7", "ssp/2"] {
       expect judge(market.staff, in_france(chain)) == "passes"
     }
@@ -154,7 +143,7 @@ test "a chain may start at the owner or a sales house, within its line's limits"
 }
 
 test "a rival owner ends the affiliation, and leaves a recorded verdict as it was" with scenarios {
-  with_market(market => {
+  with_market(affiliated, market => {
     back_then = in_france("ssp/1", Clock.now())
     market.sell("ssp/1", 10)
     reply = market.submit(six_lines + ["OWNERDOMAIN=rival.example"])
@@ -188,7 +177,7 @@ test "a rival owner ends the affiliation, and leaves a recorded verdict as it wa
 
 test "a sale that races with a change of owner gets the verdict that the history shows"
     with scenarios {
-  with_market(market => {
+  with_market(affiliated, market => {
     (owned, unowned) = (six_lines[..], six_lines[1..])
     (before, after) = if each(true, false) { (owned, unowned) } else { (unowned, owned) }
     _ = market.submit(before)
@@ -208,7 +197,7 @@ test "a sale that races with a change of owner gets the verdict that the history
 }
 
 test "an affiliate gets no access, and its own list counts for nothing" with scenarios {
-  with_market(market => {
+  with_market(affiliated, market => {
     market.sell("ssp/1", 10)
     group = manager(market.staff, "group")
     for page in ["affiliations", "stakes", "sales/10"] {
@@ -224,7 +213,7 @@ test "an affiliate gets no access, and its own list counts for nothing" with sce
 }
 
 test "neither a list nor a sale moves an affiliate's dates" with scenarios {
-  with_market(market => {
+  with_market(affiliated, market => {
     affiliates = ["group", "house"].map(name => (name, manager(market.staff, name)))
     move_clock(10m)
     sold_at = effective_at(market.submit(six_lines))
@@ -240,7 +229,7 @@ test "neither a list nor a sale moves an affiliate's dates" with scenarios {
 }
 
 test "discrepancies go by the affiliations of their time" with scenarios {
-  with_market(market => {
+  with_market(affiliated, market => {
     (found, earlier) = (market.news.get("{site}/discrepancies"), Clock.now())
     expect found.int_at("sellers.size") == 1 and found.text_at("sellers.0.seller.account") == "3"
     expect found.text_at("sellers.0.discrepancies.0.reason") == "wrong_seller_type"
@@ -252,7 +241,7 @@ test "discrepancies go by the affiliations of their time" with scenarios {
 }
 
 fn with_sales(scene: fn(Market)) {
-  with_market(market => {
+  with_market(affiliated, market => {
     market.sell("ssp/1", 5_000)
     market.sell("ssp/2", 300)
     scene(market)
@@ -307,7 +296,7 @@ test "withdrawing an affiliate ends all of its affiliations, and a seller none" 
 }
 
 test "an entry has to name either a listed seller or a standing affiliate" with scenarios {
-  with_market(market => {
+  with_market(affiliated, market => {
     for entry in [
       `{"affiliate":"other.example"}`,
       `{"affiliate":"ssp.example"}`,

@@ -1,24 +1,14 @@
 // What the running server does when its clock has been wrong.
 import server/scenarios { day, kill, move_clock, Reply, start, TestClient, wait }
 import ./date_model { DateModel, Party }
-import ./main
 import ./scenes {
-  declare, declare_all, effective_at, Entry, manage_everything, offer_json, preview, record,
-  sale_json, server_settings, submit_list,
+  as_admin, declare, effective_at, offer_json, Opening, preview, record, sale_json, submit_list,
 }
 
-// Runs a scene as the admin, who manages every domain. news.example and blog.example sell through
-// accounts 1 and 2 at ssp.example.
-fn with_market(scene: fn(TestClient)) {
-  scenarios.run(main.main, settings: server_settings, () => {
-    admin = manage_everything(["news", "blog", "ssp", "adx"])
-    accounts: List<Entry> = [(1, "PUBLISHER", "news"), (2, "PUBLISHER", "blog")]
-    expect declare_all(admin, "ssp", accounts).status() == 200
-    expect submit_list(admin, "news", "ssp.example, 1, DIRECT").status() == 200
-    expect submit_list(admin, "blog", "ssp.example, 2, DIRECT").status() == 200
-    move_clock(1h)
-    scene(admin)
-  })
+const two_sites = Opening {
+  ssp_accounts: [(1, "PUBLISHER", "news"), (2, "PUBLISHER", "blog")],
+  blog_list: "ssp.example, 2, DIRECT",
+  age: 1h,
 }
 
 fn clock() -> Moment { Clock.now().round_down(1ms) }
@@ -36,7 +26,7 @@ fn has_to_wait(reply: Reply) -> Bool {
 const any_list = "net.example, 1, DIRECT"
 
 test "a list from when the clock was fast holds up only its own domain" with scenarios {
-  with_market(admin => {
+  as_admin(two_sites, admin => {
     move_clock(day * 3)
     expect submit_list(admin, "blog", "ssp.example, 2, DIRECT").status() == 200
     move_clock(day * -3)
@@ -60,7 +50,7 @@ test "a list from when the clock was fast holds up only its own domain" with sce
 }
 
 test "a sale from when the clock was fast holds up only the domains that it names" with scenarios {
-  with_market(admin => {
+  as_admin(two_sites, admin => {
     move_clock(day * 3)
     sold = record(admin, [sale_json("news", "a", "ssp adx/7", 1, clock())])
     expect sold.int_at("results.0.first_bad_link.link") == 2
@@ -77,7 +67,7 @@ test "a sale from when the clock was fast holds up only the domains that it name
 }
 
 test "a sale keeps its verdict though its system withdraws by a slow clock" with scenarios {
-  with_market(admin => {
+  as_admin(two_sites, admin => {
     sold_at = clock()
     sold = record(admin, [sale_json("news", "a", "ssp", 1, sold_at)])
     expect sold.json_at("results.0.passed") == "true"
@@ -99,7 +89,7 @@ test "a sale keeps its verdict though its system withdraws by a slow clock" with
 }
 
 test "a domain that has to wait is told when to try again" with scenarios {
-  with_market(admin => {
+  as_admin(two_sites, admin => {
     path = "/publishers/blog.example/list"
     move_clock(day * 3)
     ahead = effective_at(submit_list(admin, "blog", any_list))
@@ -118,7 +108,7 @@ test "a domain that has to wait is told when to try again" with scenarios {
 }
 
 test "a report's default days end with its own publisher's now" with scenarios {
-  with_market(admin => {
+  as_admin(two_sites, admin => {
     move_clock(day * 3)
     expect record(admin, [sale_json("news", "a", "ssp", 1, clock())]).status() == 200
     move_clock(day * -3)
@@ -132,7 +122,7 @@ test "a report's default days end with its own publisher's now" with scenarios {
 }
 
 test "a system's date ahead doesn't move its publishers' now" with scenarios {
-  with_market(admin => {
+  as_admin(two_sites, admin => {
     expect record(admin, [sale_json("news", "a", "ssp", 1, clock())]).status() == 200
     move_clock(day * 3)
     expect admin.delete("/systems/ssp.example/declarations").status() == 200
@@ -203,7 +193,7 @@ fn sell(edit model: DateModel, admin: TestClient, deal: Deal) -> Judgment? {
 test "whatever the clock does, a domain goes by its own dates, and verdicts stand" (steps: Steps)
     with scenarios {
   set_time_limit(120s)
-  with_market(admin => {
+  as_admin(two_sites, admin => {
     var model = DateModel {}, judgments = List<Judgment>()
     for party in Party.all { submit(edit model, admin, party, :list) }
     for (setting, action) in steps {

@@ -9,11 +9,9 @@ import server/two_worlds
 import ./model { Account, Deal, Line, Model, Site, Sold, volume_json }
 import ./scenes {
   appoint, declare, declare_all, effective_at, full_list, log_in, manage_everything, manager,
-  offer_fields, offer_json, open_market, preview, record, sale_json, server_settings, sign_up,
-  submit_list,
+  Market, offer_fields, offer_json, open_market, preview, record, resale, sale_json, sign_up,
+  submit_list, with_market, with_server,
 }
-
-fn with_server(scene: fn()) { scenarios.run(main, settings: server_settings, scene) }
 
 test "only staff appoint a manager, who has to be a member" with scenarios {
   with_server(() => {
@@ -56,9 +54,8 @@ test "only a new ADMIN_NAME brings back an admin whose account was deleted" with
 }
 
 test "a manager who is dismissed or replaced is shut out, and the list stays" with scenarios {
-  with_server(() => {
-    staff = log_in("admin")
-    (news, path) = (open_market(staff), "/domains/news.example/manager")
+  with_market(resale, (Market { staff, news, .. }) => {
+    path = "/domains/news.example/manager"
     expect news.get(path).status() == 403 and news.delete(path).status() == 403
     if each(true, false) {
       expect staff.delete(path).status() == 204 and staff.get(path).status() == 404
@@ -208,8 +205,7 @@ test "a system's declarations are dated, and only its manager changes them" with
 }
 
 test "a list is compared with the sellers' declarations" with scenarios {
-  with_server(() => {
-    news = open_market(log_in("admin"))
+  with_market(resale, (Market { news, .. }) => {
     (path, earlier) = ("/publishers/news.example/discrepancies", Clock.now())
     wait(1s)
     _ = submit_list(news, "news", "ssp.example, 1, DIRECT\nadx.example, 1, DIRECT")
@@ -222,9 +218,7 @@ test "a list is compared with the sellers' declarations" with scenarios {
 }
 
 test "a check names the first bad link, now or at an earlier time" with scenarios {
-  with_server(() => {
-    staff = log_in("admin")
-    news = open_market(staff)
+  with_market(resale, (Market { staff, news, .. }) => {
     earlier = Clock.now()
     passed = `{"passed":true,"first_bad_link":null}`
     expect staff.post("/checks", offer_json("news", "ssp adx")).body == passed
@@ -238,9 +232,7 @@ test "a check names the first bad link, now or at an earlier time" with scenario
 }
 
 test "a withdrawal takes effect at its reply's effective_at, and not before" with scenarios {
-  with_server(() => {
-    staff = log_in("admin")
-    news = open_market(staff)
+  with_market(resale, (Market { staff, news, .. }) => {
     (reply, reason) = if each(true, false) {
       (submit_list(news, "news", "ssp.example, 1, DIRECT"), "not_listed")
     } else {
@@ -257,9 +249,8 @@ test "a withdrawal takes effect at its reply's effective_at, and not before" wit
 }
 
 test "a burst of one domain's submissions doesn't delay another's withdrawal" with scenarios {
-  with_server(() => {
-    staff = log_in("admin")
-    (news, blog) = (open_market(staff), manager(staff, "blog"))
+  with_market(resale, (Market { staff, news, .. }) => {
+    blog = manager(staff, "blog")
     burst = tasks.map_index(50, i => {
       blog.delete(
         if i % 2 == 0 {
@@ -289,9 +280,7 @@ test "a check is refused for the future, an empty chain or a stranger" with scen
 }
 
 test "a batch is judged sale by sale, and its verdicts outlast a withdrawal" with scenarios {
-  with_server(() => {
-    staff = log_in("admin")
-    news = open_market(staff)
+  with_market(resale, (Market { staff, news, .. }) => {
     now = Clock.now()
     sales = [sale_json("news", "a/1", "ssp adx", 10, now), sale_json("news", "b", "adx", 5, now)]
     expect record(news, sales).status() == 403
@@ -361,9 +350,7 @@ test "a sale is recorded exactly if it can then be read back" (ids: SomeIds, any
 }
 
 test "a sale from the distant past fails, and can be read back" with scenarios {
-  with_server(() => {
-    staff = log_in("admin")
-    _ = open_market(staff)
+  with_market(resale, (Market { staff, .. }) => {
     sold_at = each("0000-01-01T00:00:00Z", "1969-12-31T23:59:59.9999+01:00")
     sale = offer_fields("news", "ssp")
       .put("id", "a")
@@ -376,9 +363,7 @@ test "a sale from the distant past fails, and can be read back" with scenarios {
 }
 
 test "a sale that races with a withdrawal gets the verdict that the history shows" with scenarios {
-  with_server(() => {
-    staff = log_in("admin")
-    news = open_market(staff)
+  with_market(resale, (Market { staff, news, .. }) => {
     now = Clock.now()
     replies = simulate(only: [], () => tasks.map_index(3, i => {
       if i == 0 { return news.delete("/publishers/news.example/list") }
@@ -392,9 +377,7 @@ test "a sale that races with a withdrawal gets the verdict that the history show
 }
 
 test "a preview reports the volume at stake, and withdraws nothing" with scenarios {
-  with_server(() => {
-    staff = log_in("admin")
-    news = open_market(staff)
+  with_market(resale, (Market { staff, news, .. }) => {
     now = Clock.now()
     _ = record(staff, [
       sale_json("news", "a", "ssp", 1, now),
@@ -430,9 +413,7 @@ test "a preview reports the volume at stake, and withdraws nothing" with scenari
 }
 
 test "a preview counts the last 30 days, unless it's given others" with scenarios {
-  with_server(() => {
-    staff = log_in("admin")
-    news = open_market(staff)
+  with_market(resale, (Market { staff, news, .. }) => {
     _ = record(staff, [sale_json("news", "a", "ssp", 7, Clock.now())])
     for (query, impressions) in [
       ("", 7),
@@ -596,9 +577,7 @@ test "verdicts and previews agree with a plain model" (
 // This runs many times, with a crash, a power loss or a failing disk at each write in turn.
 test "whatever fails, an acknowledged sale is kept and a retry isn't counted twice" with scenarios {
   set_time_limit(120s)
-  with_server(() => {
-    staff = log_in("admin")
-    news = open_market(staff)
+  with_market(resale, (Market { staff, news, .. }) => {
     now = Clock.now()
     sales = List.filled_by(2, i => sale_json("news", "{i}", "ssp adx", 10.pow(i), now))
     replies = simulate(() => tasks.map_index(2, i => record(staff, [sales[i]])))
@@ -617,8 +596,7 @@ test "whatever fails, an acknowledged sale is kept and a retry isn't counted twi
 
 test "whatever fails, a list is saved whole or not at all" with scenarios {
   set_time_limit(120s)
-  with_server(() => {
-    news = open_market(log_in("admin"))
+  with_market(resale, (Market { news, .. }) => {
     list = "ssp.example, 1, DIRECT\nnet.example, 1, RESELLER\nOWNERDOMAIN=group.example"
     kept = news.get(news_history).json_at("sellers.1")
     reply = simulate(() => submit_list(news, "news", list))
@@ -634,8 +612,8 @@ test "whatever fails, a list is saved whole or not at all" with scenarios {
 test "a rival publisher and the seller can't tell that a sale was recorded" with scenarios {
   set_time_limit(5m)
   two_worlds.run(with_server, worlds => {
-    staff = log_in("admin")
-    (news, blog, ssp) = (open_market(staff), manager(staff, "blog"), log_in("ssp"))
+    Market { staff, news, ssp, .. } = open_market(resale)
+    blog = manager(staff, "blog")
     _ = declare(blog, "blog", "PUBLISHER", "blog")
     _ = submit_list(blog, "blog", "blog.example, 1, DIRECT\n{full_list}")
     wait(1s)

@@ -1,16 +1,6 @@
 // A list's preview is refused just as submitting it would be.
 import server/scenarios { move_clock, Reply, TestClient }
-import ./main
-import ./scenes { log_in, manager, server_settings, submit_list }
-
-// Runs a scene as the manager of news.example, which lists one seller.
-fn with_publisher(scene: fn(TestClient)) {
-  scenarios.run(main.main, settings: server_settings, () => {
-    news = manager(log_in("admin"), "news")
-    expect submit_list(news, "news", "ssp.example, 1, DIRECT").status() == 200
-    scene(news)
-  })
-}
+import ./scenes { Market, Opening, submit_list, with_market }
 
 fn preview_list(client: TestClient, list: Str) -> Reply {
   client.post("/publishers/news.example/previews/list", list, :text)
@@ -23,7 +13,7 @@ fn history(news: TestClient) -> Text {
 }
 
 test "a preview of a list with nothing readable is refused" with scenarios {
-  with_publisher(news => {
+  with_market(Opening {}, (Market { news, .. }) => {
     before = history(news)
     for (list, unreadable) in [
       ("<html>", `[{"line":1,"reason":"missing_field"}]`),
@@ -51,9 +41,9 @@ fn regional_line(n: Int) -> Text {
 }
 
 test "a preview of a list that would overfill the history is refused" with scenarios {
-  with_publisher(news => {
+  with_market(Opening {}, (Market { staff, news, .. }) => {
     lines = List.filled_by(1_000, n => regional_line(n + 1))
-    for client in [news, log_in("admin")] {
+    for client in [news, staff] {
       reply = preview_list(client, lines.join("\n"))
       expect reply.status() == 409 and reply.text_at("error") == "history_full"
       expect reply.body == submit_list(news, "news", lines.join("\n")).body
@@ -102,7 +92,7 @@ test "a preview is refused exactly as its list then is, and changes nothing" (
   steps: [(Jump, Parts); 6],
 ) with scenarios {
   set_time_limit(120s)
-  with_publisher(news => {
+  with_market(Opening {}, (Market { news, .. }) => {
     for (jump, parts) in steps {
       move_clock(jump.size)
       (list, before) = (parts.map(part => part.text()).join("\n"), history(news))

@@ -1,24 +1,9 @@
 // Requests that say more than their routes take, on the running server.
 import server/scenarios { anonymous, count_writes_containing, Reply, TestClient, wait }
-import ./main
-import ./scenes {
-  declare, judge, manage_everything, offer_json, record, sale_json, sellers_body, server_settings,
-  sign_up, submit_list,
-}
+import ./scenes { as_admin, judge, offer_json, Opening, record, sale_json, sellers_body, sign_up }
 
 const site = "/publishers/news.example"
 const declarations = "/systems/ssp.example/declarations"
-
-// Runs a scene as the admin, who manages every domain. news.example sells through ssp.example.
-fn with_market(scene: fn(TestClient)) {
-  scenarios.run(main.main, settings: server_settings, () => {
-    admin = manage_everything(["news", "ssp"])
-    expect declare(admin, "ssp", "PUBLISHER", "news").status() == 200
-    expect submit_list(admin, "news", "ssp.example, 1, DIRECT").status() == 200
-    wait(1s)
-    scene(admin)
-  })
-}
 
 fn batch() -> Text {
   "\{\"sales\":[{sale_json("news", "s1", "ssp", 5, Clock.now())}]}"
@@ -41,7 +26,7 @@ fn expect_market_as_it_was(admin: TestClient) {
 }
 
 test "a write with a query is refused, and changes nothing" with scenarios {
-  with_market(admin => {
+  as_admin(Opening {}, admin => {
     expect is_refused_for(admin.delete("{site}/list?system=adx.example"), "system")
     expect is_refused_for(admin.delete("{declarations}?account=2"), "account")
     trial = admin.put("{site}/list?dry_run=1", "adx.example, 7, RESELLER", :text)
@@ -52,7 +37,7 @@ test "a write with a query is refused, and changes nothing" with scenarios {
 }
 
 test "a DELETE with a body withdraws nothing" with scenarios {
-  with_market(admin => {
+  as_admin(Opening {}, admin => {
     for body in [`{"withdraw":[{"system":"adx.example"}]}`, `{}`, "adx.example, 7, RESELLER", " "] {
       expect admin.call("DELETE", "{site}/list", body).status() == 400
       expect admin.call("DELETE", declarations, body).status() == 400
@@ -63,7 +48,7 @@ test "a DELETE with a body withdraws nothing" with scenarios {
 }
 
 test "a read is refused for a query name that it doesn't take" with scenarios {
-  with_market(admin => {
+  as_admin(Opening {}, admin => {
     expect is_refused_for(admin.get("{site}/stakes?firstday=2020-01-01"), "firstday")
     checked = admin.post("/checks?sold_at=2020-01-01T00:00:00Z", offer_json("news", "ssp"))
     expect is_refused_for(checked, "sold_at")
@@ -74,7 +59,7 @@ test "a read is refused for a query name that it doesn't take" with scenarios {
 }
 
 test "the path and the caller are refused before the query is" with scenarios {
-  with_market(admin => {
+  as_admin(Opening {}, admin => {
     expect admin.get("/nowhere?x=1").status() == 404 and admin.get("/sales?x=1").status() == 405
     expect anonymous().post("/sales?x=1", batch()).status() == 401
     expect sign_up("ann").client.post("/sales?x=1", batch()).status() == 403
@@ -135,7 +120,7 @@ test "each route takes its own query names, and any other changes nothing" (
   drawn: Name,
   ending: Ending,
 ) with scenarios {
-  with_market(admin => {
+  as_admin(Opening {}, admin => {
     expect record(admin, [sale_json("news", "s0", "ssp", 5, Clock.now())]).status() == 200
     routes = every_route(sign_up("ann").id)
     writes = count_writes_containing("")

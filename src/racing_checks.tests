@@ -2,24 +2,16 @@
 import json
 import tasks
 import server/scenarios { kill, Reply, set_disk_fault, start, TestClient, wait }
-import ./main
 import ./scenes {
-  declare, effective_at, full_list, manage_everything, offer_json, server_settings, sign_up,
-  submit_list, verdict,
+  as_admin, declare, effective_at, full_list, offer_json, Opening, sign_up, ssp_line, submit_list,
+  verdict,
 }
 
 const list_path = "/publishers/news.example/list"
-const ssp_line = "ssp.example, 1, DIRECT"
 
-// Runs a scene as the admin, who manages every domain. news.example sells through ssp.example.
-fn with_market(scene: fn(TestClient)) {
-  scenarios.run(main.main, settings: server_settings, () => {
-    admin = manage_everything(["news", "www.news", "blog", "ssp", "adx"])
-    expect declare(admin, "ssp", "PUBLISHER", "news").status() == 200
-    expect submit_list(admin, "news", ssp_line).status() == 200
-    wait(1s)
-    scene(admin.with_timeout(10m))
-  })
+// The admin's client here outwaits the slowest disk.
+fn as_patient_admin(scene: fn(TestClient)) {
+  as_admin(Opening {}, admin => scene(admin.with_timeout(10m)))
 }
 
 fn check_at(admin: TestClient, name: Str, chain: Str, at: Moment) -> Reply {
@@ -39,7 +31,7 @@ fn verdict_while_saving(admin: TestClient, submit: fn() -> Reply) -> Text {
 }
 
 test "a check takes account of a submission that's still being saved" with scenarios {
-  with_market(admin => {
+  as_patient_admin(admin => {
     set_disk_fault(:slow(2s))
     expect verdict_while_saving(admin, () => admin.delete(list_path)) == "1 not_listed"
     expect verdict_while_saving(admin, () => submit_list(admin, "news", ssp_line)) == "passes"
@@ -51,7 +43,7 @@ test "a check takes account of a submission that's still being saved" with scena
 }
 
 test "a check waits neither for another domain's submission, nor for a stranger's" with scenarios {
-  with_market(admin => {
+  as_patient_admin(admin => {
     stranger = sign_up("ann").client
     set_disk_fault(:slow(2s))
     _ = tasks.all(
@@ -106,7 +98,7 @@ test "by a steady clock, a check's verdict never changes" (
   submissions: [Submission; 4],
   saving: Saving,
 ) with scenarios {
-  with_market(admin => {
+  as_patient_admin(admin => {
     expect submit(admin, :list).status() == 200 and submit(admin, :adx_declares).status() == 200
     set_disk_fault(:slow(saving.takes), optional: true)
     (_, checks) = tasks.all(
@@ -134,7 +126,7 @@ test "by a steady clock, a check's verdict never changes" (
 
 test "whatever fails while a submission is saved, a check's verdict stands" with scenarios {
   set_time_limit(120s)
-  with_market(admin => {
+  as_patient_admin(admin => {
     (_, checks) = simulate(
       except: [:clock_jump],
       () => tasks.all(

@@ -2,8 +2,11 @@
 import json { Json }
 import time
 import server/scenarios { Reply, TestClient, anonymous, as_user, wait }
+import ./main
 
-pub const server_settings: List<Text> = ["ADMIN_NAME=admin", "ADMIN_PASSWORD=admin password"]
+pub fn with_server(scene: fn()) {
+  scenarios.run(main.main, settings: ["ADMIN_NAME=admin", "ADMIN_PASSWORD=admin password"], scene)
+}
 
 pub data Person { id: Text, client: TestClient }
 
@@ -71,16 +74,62 @@ pub fn effective_at(reply: Reply) -> Moment {
   time.parse(reply.text_at("effective_at")) else panic("that isn't a time")
 }
 
+pub const ssp_line = "ssp.example, 1, DIRECT"
 pub const full_list = "ssp.example, 1, DIRECT\nadx.example, 1, RESELLER"
 
-// Sets up news.example to sell through ssp.example and then adx.example, and returns its manager.
-pub fn open_market(staff: TestClient) -> TestClient {
-  _ = declare(manager(staff, "ssp"), "ssp", "PUBLISHER", "news")
-  _ = declare(manager(staff, "adx"), "adx", "INTERMEDIARY", "ssp")
-  news = manager(staff, "news")
-  _ = submit_list(news, "news", full_list)
-  wait(1h)
-  news
+// What has been submitted when a scene begins, and how long ago. By default, news.example sells
+// through account 1 at ssp.example.
+pub data Opening {
+  ssp_accounts: List<Entry> = [(1, "PUBLISHER", "news")],
+  adx_accounts: List<Entry> = [],
+  news_list: Text = ssp_line,
+  blog_list: Text? = none,
+  age: Duration = 1s,
+}
+
+// Here ssp.example may also pass the space on to adx.example.
+pub const resale = Opening {
+  adx_accounts: [(1, "INTERMEDIARY", "ssp")],
+  news_list: full_list,
+  age: 1h,
+}
+
+// `news` and `ssp` are those domains' managers, and `receipt` is the reply to news.example's list.
+pub data Market { staff: TestClient, news: TestClient, ssp: TestClient, receipt: Reply }
+
+fn Opening.submit(self, staff: TestClient, manager_of: fn(Str) -> TestClient) -> Market {
+  (news, ssp) = (manager_of("news"), manager_of("ssp"))
+  expect declare_all(ssp, "ssp", @ssp_accounts).status() == 200
+  if not @adx_accounts.is_empty() {
+    expect declare_all(manager_of("adx"), "adx", @adx_accounts).status() == 200
+  }
+
+  receipt = submit_list(news, "news", @news_list)
+  expect receipt.status() == 200
+  if @blog_list is some(list) {
+    expect submit_list(manager_of("blog"), "blog", list).status() == 200
+  }
+
+  wait(@age)
+  Market { staff, news, ssp, receipt }
+}
+
+// Each domain in the opening gets a manager of its own, and the admin manages none.
+pub fn open_market(opening: Opening) -> Market {
+  staff = log_in("admin")
+  opening.submit(staff, name => manager(staff, name))
+}
+
+pub fn with_market(opening: Opening, scene: fn(Market)) {
+  with_server(() => scene(open_market(opening)))
+}
+
+// Runs a scene as the admin, who manages every domain.
+pub fn as_admin(opening: Opening, scene: fn(TestClient)) {
+  with_server(() => {
+    admin = manage_everything(["news", "www.news", "blog", "ssp", "adx"])
+    scene(opening.submit(admin, _ => admin).staff)
+  })
 }
 
 // An ad on PUBLISHER.example, sold along a chain such as "ssp adx/7". An account is 1 unless it

@@ -1,10 +1,9 @@
 // Checks and sales that give a site by its www name, on the running server.
 import tasks
 import server/scenarios { day, kill, move_clock, Reply, start, TestClient, wait }
-import ./main
 import ./scenes {
-  declare, declare_all, effective_at, judge, log_in, manage_everything, manager, offer_json, record,
-  sale_json, server_settings, sign_up, submit_list, verdict,
+  declare, declare_all, effective_at, judge, manage_everything, manager, Market, offer_json,
+  Opening, record, resale, sale_json, sign_up, submit_list, verdict, with_market,
 }
 
 const two_lines = "ssp.example, 1, DIRECT\nssp.example, 2, DIRECT"
@@ -12,22 +11,13 @@ const own_list = "ssp.example, 2, DIRECT"
 const site = "/publishers/news.example"
 const www_site = "/publishers/www.news.example"
 
-data Market { staff: TestClient, news: TestClient, ssp: TestClient }
-
-fn with_market(scene: fn(Market)) {
-  scenarios.run(main.main, settings: server_settings, () => {
-    staff = log_in("admin")
-    (news, ssp) = (manager(staff, "news"), manager(staff, "ssp"))
-    declared = declare_all(ssp, "ssp", [(1, "PUBLISHER", "news"), (2, "PUBLISHER", "www.news")])
-    expect declared.status() == 200
-    expect submit_list(news, "news", two_lines).status() == 200
-    wait(1s)
-    scene(Market { staff, news, ssp })
-  })
+const both_names = Opening {
+  ssp_accounts: [(1, "PUBLISHER", "news"), (2, "PUBLISHER", "www.news")],
+  news_list: two_lines,
 }
 
 test "a www name is checked by its bare name's list and declarations" with scenarios {
-  with_market(market => {
+  with_market(both_names, market => {
     expect judge(market.staff, offer_json("www.news", "ssp/1")) == "passes"
     respelled = offer_json("www.news", "ssp/1").replace("www.news.example", "WWW.News.Example.")
     expect judge(market.staff, respelled) == "passes"
@@ -37,7 +27,7 @@ test "a www name is checked by its bare name's list and declarations" with scena
 }
 
 test "any other subdomain is taken as written, and so is a seller's www name" with scenarios {
-  with_market(market => {
+  with_market(both_names, market => {
     for name in ["m.news", "www2.news", "wwwnews", "www.www.news", "www"] {
       expect judge(market.staff, offer_json(name, "ssp/1")) == "1 not_listed"
     }
@@ -47,14 +37,14 @@ test "any other subdomain is taken as written, and so is a seller's www name" wi
 }
 
 test "a www name's own list doesn't cover a second www" with scenarios {
-  with_market(market => {
+  with_market(both_names, market => {
     expect submit_list(manager(market.staff, "www.news"), "www.news", own_list).status() == 200
     expect judge(market.staff, offer_json("www.www.news", "ssp/2")) == "1 not_listed"
   })
 }
 
 test "a www name is separate from its first list on, even after a DELETE" with scenarios {
-  with_market(market => {
+  with_market(both_names, market => {
     www = manager(market.staff, "www.news")
     expect judge(market.staff, offer_json("www.news", "ssp/1")) == "passes"
 
@@ -69,7 +59,7 @@ test "a www name is separate from its first list on, even after a DELETE" with s
 }
 
 test "a www name's first list doesn't reach into the past" with scenarios {
-  with_market(market => {
+  with_market(both_names, market => {
     _ = submit_list(market.news, "news", "ssp.example, 1, DIRECT")
     www = manager(market.staff, "www.news")
     wait(5ms)
@@ -100,7 +90,7 @@ test "a www name's first list doesn't reach into the past" with scenarios {
 }
 
 test "nothing short of a list makes a www name separate" with scenarios {
-  with_market(market => {
+  with_market(both_names, market => {
     www = manager(market.staff, "www.news")
     expect declare(www, "www.news", "PUBLISHER", "news").status() == 200
     expect www.delete("{www_site}/list").status() == 200
@@ -117,7 +107,7 @@ test "nothing short of a list makes a www name separate" with scenarios {
 }
 
 test "a www name is checked by the manager of the site that it stands for" with scenarios {
-  with_market(market => {
+  with_market(both_names, market => {
     (www, offer) = (manager(market.staff, "www.news"), offer_json("www.news", "ssp/1"))
     clients = [market.news, www, sign_up("ann").client]
     expect judge(market.news, offer) == "passes"
@@ -131,7 +121,7 @@ test "a www name is checked by the manager of the site that it stands for" with 
 
 test "a www name gets the same reply as its bare name, whoever asks and for whenever"
     with scenarios {
-  with_market(market => {
+  with_market(both_names, market => {
     for client in [market.staff, market.news, market.ssp, manager(market.staff, "www.news")] {
       for chain in ["ssp/1", "ssp/2", "ssp/1 adx/1"] {
         for at in [Clock.now() - 1h, Clock.now(), Clock.now() + 1h] {
@@ -148,7 +138,7 @@ test "a www name gets the same reply as its bare name, whoever asks and for when
 }
 
 test "a www name sells through its bare name's owner" with scenarios {
-  with_market(market => {
+  with_market(both_names, market => {
     _ = submit_list(market.news, "news", "{two_lines}\nOWNERDOMAIN=group.example")
     declared = declare_all(market.ssp, "ssp", [(1, "PUBLISHER", "news"), (2, "PUBLISHER", "group")])
     expect declared.status() == 200
@@ -175,7 +165,7 @@ fn Market.top_stake(self, name: Str) -> (Text, Int) {
 }
 
 test "a www name's sale is its bare name's, in lookups, previews and stakes" with scenarios {
-  with_market(market => {
+  with_market(both_names, market => {
     now = Clock.now()
     sales = [
       sale_json("www.news", "s1", "ssp/1", 5_000, now),
@@ -200,7 +190,7 @@ test "a www name's sale is its bare name's, in lookups, previews and stakes" wit
 }
 
 test "a site's two names share its ids" with scenarios {
-  with_market(market => {
+  with_market(both_names, market => {
     now = Clock.now()
     sales = ["www.news", "news"].map(name => sale_json(name, "s1", "ssp/1", 5_000, now))
     expect market.sell(sales) == ["passes", "passes again"]
@@ -212,7 +202,7 @@ test "a site's two names share its ids" with scenarios {
 }
 
 test "no other subdomain's sale is its parent's" with scenarios {
-  with_market(market => {
+  with_market(both_names, market => {
     for name in ["m.news", "www2.news", "wwwnews", "www.www.news", "www"] {
       expect market.sell([sale_json(name, "s1", "ssp/1", 5, Clock.now())]) == ["1 not_listed"]
       expect market.staff.get("/publishers/{name}.example/sales/s1").status() == 200
@@ -223,7 +213,7 @@ test "no other subdomain's sale is its parent's" with scenarios {
 }
 
 test "a www name that has had a list keeps its own sales" with scenarios {
-  with_market(market => {
+  with_market(both_names, market => {
     www = manager(market.staff, "www.news")
     _ = submit_list(www, "www.news", own_list)
     expect market.sell([sale_json("www.news", "s1", "ssp/2", 700, Clock.now())]) == ["passes"]
@@ -239,7 +229,7 @@ test "a www name that has had a list keeps its own sales" with scenarios {
 }
 
 test "a www name's sale moves its bare name's dates, and not its own" with scenarios {
-  with_market(market => {
+  with_market(both_names, market => {
     www = manager(market.staff, "www.news")
     move_clock(day)
     expect market.sell([sale_json("www.news", "s1", "ssp/1", 5, Clock.now())]) == ["passes"]
@@ -250,7 +240,7 @@ test "a www name's sale moves its bare name's dates, and not its own" with scena
 }
 
 test "a sale that's sent again after its www name's first list is still a repeat" with scenarios {
-  with_market(market => {
+  with_market(both_names, market => {
     www = manager(market.staff, "www.news")
     declared =
       declare_all(market.ssp, "ssp", [(1, "PUBLISHER", "news"), (1, "PUBLISHER", "www.news")])
@@ -276,7 +266,7 @@ test "a sale that's sent again after its www name's first list is still a repeat
 
 test "a sale from before a www name's first list is its bare name's, though it's sent late"
     with scenarios {
-  with_market(market => {
+  with_market(both_names, market => {
     (www, earlier) = (manager(market.staff, "www.news"), Clock.now())
     sale = sale_json("www.news", "s1", "ssp/1", 5_000, earlier)
     expect market.sell([sale]) == ["passes"]
@@ -298,7 +288,7 @@ test "a sale from before a www name's first list is its bare name's, though it's
 
 test "with no time, a www name is separate even if its first list is ahead of the clock"
     with scenarios {
-  with_market(market => {
+  with_market(both_names, market => {
     www = manager(market.staff, "www.news")
     move_clock(day)
     _ = submit_list(www, "www.news", own_list)
@@ -309,7 +299,7 @@ test "with no time, a www name is separate even if its first list is ahead of th
 }
 
 test "a separate www name may use any id that its bare name has" with scenarios {
-  with_market(market => {
+  with_market(both_names, market => {
     earlier = Clock.now()
     first = sale_json("www.news", "s1", "ssp/1", 5_000, earlier)
     expect market.sell([first]) == ["passes"]
@@ -331,7 +321,7 @@ test "a separate www name may use any id that its bare name has" with scenarios 
 }
 
 test "a sale that races with its www name's first list is recorded once" with scenarios {
-  with_market(market => {
+  with_market(both_names, market => {
     www = manager(market.staff, "www.news")
     sale = sale_json("www.news", "s1", "ssp/1", 5_000, Clock.now())
     replies = simulate(only: [], () => tasks.map_index(3, i => {
@@ -351,7 +341,7 @@ fn Market.preview_list(self, domain: Str) -> Reply {
 }
 
 test "the preview of a www name's first list says which site it would leave" with scenarios {
-  with_market(market => {
+  with_market(both_names, market => {
     www = manager(market.staff, "www.news")
     if each(false, true) {
       expect market.sell([sale_json("www.news", "s1", "ssp/1", 5_000, Clock.now())]) == ["passes"]
@@ -383,7 +373,7 @@ type Steps = [(Name, Step); 6]
 // news.example's manager may check a name just while it stands for that site.
 test "a preview warns exactly if its list then takes a name away from its site" (steps: Steps)
     with scenarios {
-  with_market(market => {
+  with_market(both_names, market => {
     admin = manage_everything(["www.news", "www.www.news", "m.news"])
     for (name, step) in steps[..] + [(Name.www, Step.list)] {
       (client, domain) = (if name is :bare { market.news } else { admin }, "{name.label}.example")
