@@ -1,6 +1,5 @@
-import server/saved_state
 import ./state { staff_role, State }
-import ./samples { declare, offer, publish, second }
+import ./samples { broken_rule, declare, keeps_rules, offer, publish, second }
 
 const news = Domain("news.example")
 const day = 86_400
@@ -99,12 +98,6 @@ test "a sale that two releases each gave a verdict keeps the first" {
   expect ledger.receive(edit register, "a", sent, second(9)) == Outcome { ..first, is_repeat: true }
 }
 
-fn keeps_rules(before: State, after: State, role: Int) -> Bool {
-  var tx = saved_state.fake_tx("ops", second(5), role)
-  saved_state.run_rules(before, after, edit tx)
-  tx.broken_rule is none
-}
-
 // These three are here and not in state.tests, since only this module can reach the tables.
 test "only staff note that a recorded sale came under a www name, and the note stays" {
   var before = State { register: market() }
@@ -112,22 +105,23 @@ test "only staff note that a recorded sale came under a www name, and the note s
   var noted = copy before, stray = copy before
   noted.ledger.sent_as_www.put((news, "a"), ())
   stray.ledger.sent_as_www.put((news, "b"), ())
-  expect keeps_rules(before, noted, staff_role) and not keeps_rules(before, noted, 0)
-  expect not keeps_rules(noted, before, staff_role) and not keeps_rules(before, stray, staff_role)
+  expect keeps_rules(before, noted, "ops", staff_role) and not keeps_rules(before, noted, "ops", 0)
+  expect not keeps_rules(noted, before, "ops", staff_role)
+    and not keeps_rules(before, stray, "ops", staff_role)
 }
 
 test "the store refuses volume that no sale accounts for" {
-  var after = State {}, tx = saved_state.fake_tx("ops", second(5), staff_role)
+  var after = State {}
   after.ledger.add_traffic(sale(5, 1))
-  saved_state.run_rules(State {}, after, edit tx)
-  expect tx.broken_rule?.text() == "volume grows by just the sales that passed"
+  expect broken_rule(State {}, after, "ops", staff_role)
+    == "volume grows by just the sales that passed"
 }
 
 type Slip = no_slip | publisher | day | offer | offer_in_row | count | impressions | empty_row
 
 test "the store refuses volume under the wrong publisher, day or offer" {
   before = State { register: market() }
-  var after = copy before, tx = saved_state.fake_tx("ops", second(5), staff_role)
+  var after = copy before
   _ = after.ledger.record(edit after.register, "a", sale(5, 10), second(5))
 
   saved = after.ledger.traffic.all().to_list()[0]
@@ -149,8 +143,7 @@ test "the store refuses volume under the wrong publisher, day or offer" {
   }
 
   after.ledger.traffic.put(key, row)
-  saved_state.run_rules(before, after, edit tx)
-  expect tx.broken_rule?.text()
+  expect broken_rule(before, after, "ops", staff_role)
     == if slip is :no_slip { none } else { some("volume grows by just the sales that passed") }
 }
 

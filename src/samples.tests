@@ -1,8 +1,10 @@
-// Short ways for tests to write times, sellers and lists.
+// Short ways for tests to write times, sellers and lists, and to try the rules of the store.
+import server/saved_state
 import ./ads_txt
 import ./chains { Offer }
 import ./names { AccountId, Domain, Region, Seller }
 import ./register { Register }
+import ./state { State }
 import ./terms { Affiliation, Declaration, Holder, SellerType }
 
 pub fn second(n: Int) -> Moment { Moment.epoch() + 1s * n }
@@ -47,4 +49,15 @@ pub fn declare(edit register: Register, system: Str, entries: [(Str, SellerType,
   register.publish_declarations(Domain("{system}.example"), Set.of(declared), second(at)) catch e {
     panic("{e}")
   }
+}
+
+// Returns the rule in `State.rules` that this member would break by making the change.
+pub fn broken_rule(before: State, after: State, member: Str, role: Int) -> Text? {
+  var tx = saved_state.fake_tx(member, Moment.epoch(), role)
+  saved_state.run_rules(before, after, edit tx)
+  (tx.broken_rule?.text()).map(line => copy Str(line))
+}
+
+pub fn keeps_rules(before: State, after: State, member: Str, role: Int) -> Bool {
+  broken_rule(before, after, member, role) is none
 }

@@ -1,7 +1,7 @@
 // These tests break each rule in `State.rules` on purpose. The routes never do, so nothing else
 // would notice if a rule were weakened or removed.
 import ./ledger
-import ./samples
+import ./samples { keeps_rules }
 
 const site = Domain("news.example")
 
@@ -13,12 +13,6 @@ fn is_allowed(member: Str, role: Int, make_edit: fn(edit State)) -> Bool {
   var after = copy before
   make_edit(edit after)
   keeps_rules(before, after, member, role)
-}
-
-fn keeps_rules(before: State, after: State, member: Str, role: Int) -> Bool {
-  var tx = saved_state.fake_tx(member, Moment.epoch(), role)
-  saved_state.run_rules(before, after, edit tx)
-  tx.broken_rule is none
 }
 
 test "only staff appoint or dismiss another manager" {
