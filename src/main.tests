@@ -8,213 +8,9 @@ import server/scenarios { anonymous, day, kill, move_clock, start, TestClient, w
 import server/two_worlds
 import ./model { Account, Deal, Line, Model, Site, Sold, volume_json }
 import ./scenes {
-  appoint, declare, declare_all, effective_at, full_list, log_in, manage_everything, manager,
-  Market, offer_fields, offer_json, open_market, preview, record, resale, sale_json, sign_up,
+  declare, declare_all, effective_at, full_list, log_in, manage_everything, manager, Market,
+  news_history, offer_fields, offer_json, open_market, preview, record, resale, sale_json,
   submit_list, with_market, with_server,
-}
-
-test "only staff appoint a manager, who has to be a member" with scenarios {
-  with_server(() => {
-    (staff, ann) = (log_in("admin"), sign_up("ann"))
-    expect appoint(anonymous(), "news.example", ann.id) == 401
-    expect appoint(ann.client, "news.example", ann.id) == 403
-    expect appoint(staff, "news.example", "nobody") == 400
-    expect appoint(staff, "news", ann.id) == 404
-    expect appoint(staff, "news.example", ann.id) == 204
-  })
-}
-
-test "the admin takes on staff, and lets them go" with scenarios {
-  with_server(() => {
-    (admin, ops) = (log_in("admin"), sign_up("ops"))
-    path = "/members/{ops.id}/staff"
-    expect ops.client.put(path, `{"is_staff":true}`).status() == 403
-    expect admin.put(path, `{"is_staff":true}`).status() == 204
-    expect appoint(ops.client, "news.example", ops.id) == 204
-    expect admin.put(path, `{"is_staff":false}`).status() == 204
-    expect appoint(ops.client, "blog.example", ops.id) == 403
-  })
-}
-
-test "only a new ADMIN_NAME brings back an admin whose account was deleted" with scenarios {
-  with_server(() => {
-    (admin, ops) = (log_in("admin"), sign_up("ops"))
-    path = "/members/{ops.id}/staff"
-    expect admin.put(path, `{"is_staff":true}`).status() == 204
-    expect admin.delete("/me").status() == 204
-
-    kill()
-    start([])
-    expect anonymous().post("/login", "name=admin&password=admin+password", :form).status() == 401
-
-    kill()
-    start(["ADMIN_NAME=chief", "ADMIN_PASSWORD=chief password"])
-    expect log_in("chief").put(path, `{"is_staff":false}`).status() == 204
-  })
-}
-
-test "a manager who is dismissed or replaced is shut out, and the list stays" with scenarios {
-  with_market(resale, (Market { staff, news, .. }) => {
-    path = "/domains/news.example/manager"
-    expect news.get(path).status() == 403 and news.delete(path).status() == 403
-    if each(true, false) {
-      expect staff.delete(path).status() == 204 and staff.get(path).status() == 404
-    } else {
-      successor = sign_up("bo").id
-      expect appoint(staff, "news.example", successor) == 204
-      expect staff.get(path).text_at("member") == successor
-    }
-
-    expect submit_list(news, "news", full_list).status() == 403
-    for page in ["authorizations", "discrepancies", "stakes", "sales/a"] {
-      expect news.get("/publishers/news.example/{page}").status() == 403
-    }
-
-    expect staff.post("/checks", offer_json("news", "ssp adx")).json_at("passed") == "true"
-  })
-}
-
-test "an old session needs the password to delete the account" with scenarios {
-  with_server(() => {
-    ann = sign_up("ann").client
-    wait(day)
-    expect ann.delete("/me").status() == 403
-    expect ann.call("DELETE", "/me", `{"password":"ann password"}`).status() == 204
-  })
-}
-
-const news_history = "/publishers/news.example/authorizations"
-
-test "a list is dated, and a shuffled copy changes nothing, even after a crash" with scenarios {
-  with_server(() => {
-    news = manager(log_in("admin"), "news")
-    first = submit_list(
-      news,
-      "news",
-      "ssp.example, 1, DIRECT; regions=us\noops\nadx.example, 2, RESELLER",
-    )
-    expect first.int_at("started") == 2
-    expect first.json_at("unreadable") == `[{"line":2,"reason":"missing_field"}]`
-    before = news.get(news_history)
-    expect before.text_at("sellers.1.authorizations.0.since") == first.text_at("effective_at")
-    expect before.json_at("sellers.1.authorizations.0.regions") == `["US"]`
-
-    kill()
-    wait(day)
-    start([])
-    shuffled = "adx.example,2,reseller\nssp.example,1,direct;regions=US\nadx.example,2,reseller"
-    again = submit_list(news, "news", shuffled)
-    expect ["started", "ended", "unchanged"].map(name => again.int_at(name)) == [0, 0, 2]
-    expect news.get(news_history).body == before.body
-  })
-}
-
-test "adding a certificate id to a line leaves its authorization as it was" with scenarios {
-  with_server(() => {
-    news = manager(log_in("admin"), "news")
-    _ = submit_list(news, "news", "ssp.example, 1, DIRECT")
-    before = news.get(news_history).body
-    for id in ["f496211", "abc123", "deadbeef", "f08c47fec0942faO"] {
-      wait(1s)
-      reply = submit_list(news, "news", "ssp.example, 1, DIRECT, {id}")
-      expect reply.json_at("unreadable") == "[]"
-      expect ["started", "ended", "unchanged"].map(name => reply.int_at(name)) == [0, 0, 1]
-      expect news.get(news_history).body == before
-    }
-  })
-}
-
-test "a withdrawn authorization stays in the history" with scenarios {
-  with_server(() => {
-    news = manager(log_in("admin"), "news")
-    began = submit_list(news, "news", "a.example, 1, DIRECT\nb.example, 1, DIRECT")
-      .text_at("effective_at")
-    wait(1h)
-    ended = news.delete("/publishers/news.example/list").text_at("effective_at")
-    expect news.get("{news_history}?at={ended}").int_at("sellers.size") == 0
-
-    page = news.get("{news_history}?at={began}&limit=1")
-    expect page.text_at("sellers.0.authorizations.0.until") == ended
-    rest = news.get("{news_history}?at={began}&from={page.text_at("next")}")
-    expect rest.text_at("sellers.0.seller.system") == "b.example"
-  })
-}
-
-test "a list that's useless or too large is refused, and withdraws nothing" with scenarios {
-  with_server(() => {
-    news = manager(log_in("admin"), "news")
-    _ = submit_list(news, "news", "ssp.example, 1, DIRECT")
-    before = news.get(news_history).body
-
-    page = submit_list(news, "news", "<html>\n<h1>Not found</h1>")
-    expect page.status() == 422 and page.int_at("unreadable.1.line") == 2
-    expect submit_list(news, "news", "").status() == 422
-    expect submit_list(news, "news", "\n".repeat(20_000) + "a.example, 1, DIRECT").status() == 413
-    variants = List.filled_by(1_001, n => "a.example, 1, DIRECT; resale={n}").join("\n")
-    expect submit_list(news, "news", variants).text_at("error") == "history_full"
-    expect news.get(news_history).body == before
-  })
-}
-
-test "a full history refuses a new line, but not a withdrawal" with scenarios {
-  with_server(() => {
-    news = manager(log_in("admin"), "news")
-    variants = List.filled_by(1_001, n => "a.example, 1, DIRECT; resale={n}")
-    expect submit_list(news, "news", variants[..1_000].join("\n")).int_at("started") == 1_000
-    expect submit_list(news, "news", variants[0]).int_at("ended") == 999
-    expect submit_list(news, "news", variants[1_000]).status() == 409
-  })
-}
-
-test "only its manager publishes for a domain, and staff may look" with scenarios {
-  with_server(() => {
-    staff = log_in("admin")
-    (news, blog) = (manager(staff, "news"), manager(staff, "blog"))
-    for client in [staff, blog] {
-      expect submit_list(client, "news", "ssp.example, 1, DIRECT").status() == 403
-      expect client.delete("/publishers/news.example/list").status() == 403
-    }
-
-    expect [staff, news, blog].map(client => client.get(news_history).status()) == [200, 200, 403]
-  })
-}
-
-test "a system's declarations are dated, and only its manager changes them" with scenarios {
-  with_server(() => {
-    staff = log_in("admin")
-    (ssp, news) = (manager(staff, "ssp"), manager(staff, "news"))
-    path = "/systems/ssp.example/declarations"
-    first = declare(ssp, "ssp", "PUBLISHER", "news").text_at("effective_at")
-    expect declare(ssp, "ssp", "PUBLISHER", "news").int_at("unchanged") == 1
-    second = declare(ssp, "ssp", "BOTH", "blog").text_at("effective_at")
-
-    expect declare(ssp, "ssp", "AGENT", "news").status() == 422
-    for body in ["<html>", `{"sellers":7}`, `{"sellers":[{"domain":"a.b","domain":"c.d"}]}`] {
-      expect ssp.put(path, body).status() == 400
-    }
-
-    expect declare(news, "ssp", "PUBLISHER", "news").status() == 403
-    expect news.delete(path).status() == 403 and news.get(path).status() == 403
-
-    history = staff.get(path)
-    expect history.text_at("accounts.0.declarations.0.since") == first
-    expect history.text_at("accounts.0.declarations.0.until") == second
-    expect history.text_at("accounts.0.declarations.1.domain") == "blog.example"
-    expect ssp.delete(path).int_at("ended") == 1
-  })
-}
-
-test "a list is compared with the sellers' declarations" with scenarios {
-  with_market(resale, (Market { news, .. }) => {
-    (path, earlier) = ("/publishers/news.example/discrepancies", Clock.now())
-    wait(1s)
-    _ = submit_list(news, "news", "ssp.example, 1, DIRECT\nadx.example, 1, DIRECT")
-    reply = news.get(path)
-    expect reply.int_at("sellers.size") == 1
-    expect reply.text_at("sellers.0.discrepancies.0.reason") == "wrong_holder"
-    expect reply.text_at("sellers.0.discrepancies.0.declared.0.domain") == "ssp.example"
-    expect news.get("{path}?at={earlier}").int_at("sellers.size") == 0
-  })
 }
 
 test "a check names the first bad link, now or at an earlier time" with scenarios {
@@ -591,21 +387,6 @@ test "whatever fails, an acknowledged sale is kept and a retry isn't counted twi
     }
 
     expect preview(news, "news", "adx").json_at("affected") == `{"sales":2,"impressions":11}`
-  })
-}
-
-test "whatever fails, a list is saved whole or not at all" with scenarios {
-  set_time_limit(120s)
-  with_market(resale, (Market { news, .. }) => {
-    list = "ssp.example, 1, DIRECT\nnet.example, 1, RESELLER\nOWNERDOMAIN=group.example"
-    kept = news.get(news_history).json_at("sellers.1")
-    reply = simulate(() => submit_list(news, "news", list))
-
-    retry = submit_list(news, "news", list)
-    changes = (retry.int_at("started"), retry.int_at("ended"))
-    expect changes == (0, 0) or (changes == (1, 1) and reply.end is not :status(200))
-    expect retry.int_at("affiliations.started") == changes.0
-    expect news.get(news_history).json_at("sellers.2") == kept
   })
 }
 

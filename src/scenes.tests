@@ -40,6 +40,8 @@ pub fn manage_everything(names: [Str]) -> TestClient {
   admin.client
 }
 
+pub const news_history = "/publishers/news.example/authorizations"
+
 // Submits the list of NAME.example.
 pub fn submit_list(client: TestClient, name: Str, list: Str) -> Reply {
   client.put("/publishers/{name}.example/list", list, :text)
