@@ -1,7 +1,9 @@
 // A publisher's list and its history, on the running server.
+import tasks
 import server/scenarios { day, kill, start, wait }
 import ./scenes {
-  log_in, manager, Market, news_history, resale, submit_list, with_market, with_server,
+  log_in, manager, Market, news_history, record, resale, sale_json, submit_list, with_market,
+  with_server,
 }
 
 test "a list is dated, and a shuffled copy changes nothing, even after a crash" with scenarios {
@@ -95,6 +97,26 @@ test "only its manager publishes for a domain, and staff may look" with scenario
     }
 
     expect [staff, news, blog].map(client => client.get(news_history).status()) == [200, 200, 403]
+  })
+}
+
+test "a burst of one domain's submissions doesn't delay another's withdrawal" with scenarios {
+  with_market(resale, (Market { staff, news, .. }) => {
+    blog = manager(staff, "blog")
+    burst = tasks.map_index(50, i => {
+      blog.delete(
+        if i % 2 == 0 {
+          "/publishers/blog.example/list"
+        } else {
+          "/systems/blog.example/declarations"
+        }
+      )
+    })
+
+    expect burst.all(reply => reply.status() == 200)
+    expect news.delete("/publishers/news.example/list").status() == 200
+    reply = record(staff, [sale_json("news", "a", "ssp", 1, Clock.now())])
+    expect reply.json_at("results.0.passed") == "false"
   })
 }
 

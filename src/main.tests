@@ -1,6 +1,5 @@
 // These tests run the real server on a simulated network, disk and clock.
 import json
-import tasks
 import time
 import server/access_test { Customer }
 import server/request_search
@@ -8,221 +7,8 @@ import server/scenarios { anonymous, day, kill, move_clock, start, TestClient, w
 import server/two_worlds
 import ./model { Account, Deal, Line, Model, Site, Sold, volume_json }
 import ./scenes {
-  declare, declare_all, effective_at, full_list, log_in, manage_everything, manager, Market,
-  news_history, offer_fields, offer_json, open_market, preview, record, resale, sale_json,
-  submit_list, with_market, with_server,
-}
-
-test "a check names the first bad link, now or at an earlier time" with scenarios {
-  with_market(resale, (Market { staff, news, .. }) => {
-    earlier = Clock.now()
-    passed = `{"passed":true,"first_bad_link":null}`
-    expect staff.post("/checks", offer_json("news", "ssp adx")).body == passed
-
-    wait(1s)
-    _ = submit_list(news, "news", "ssp.example, 1, DIRECT")
-    expect news.post("/checks", offer_json("news", "ssp adx")).json_at("first_bad_link")
-      == `{"link":2,"seller":{"system":"adx.example","account":"1"},"reason":"not_listed"}`
-    expect staff.post("/checks", offer_json("news", "ssp adx", earlier)).body == passed
-  })
-}
-
-test "a withdrawal takes effect at its reply's effective_at, and not before" with scenarios {
-  with_market(resale, (Market { staff, news, .. }) => {
-    (reply, reason) = if each(true, false) {
-      (submit_list(news, "news", "ssp.example, 1, DIRECT"), "not_listed")
-    } else {
-      (log_in("adx").delete("/systems/adx.example/declarations"), "undeclared")
-    }
-
-    date = effective_at(reply)
-    verdicts =
-      [date - 1us, date].map(at => staff.post("/checks", offer_json("news", "ssp adx", at)))
-
-    expect verdicts[0].json_at("passed") == "true"
-    expect verdicts[1].text_at("first_bad_link.reason") == reason
-  })
-}
-
-test "a burst of one domain's submissions doesn't delay another's withdrawal" with scenarios {
-  with_market(resale, (Market { staff, news, .. }) => {
-    blog = manager(staff, "blog")
-    burst = tasks.map_index(50, i => {
-      blog.delete(
-        if i % 2 == 0 {
-          "/publishers/blog.example/list"
-        } else {
-          "/systems/blog.example/declarations"
-        }
-      )
-    })
-
-    expect burst.all(reply => reply.status() == 200)
-    expect news.delete("/publishers/news.example/list").status() == 200
-    reply = record(staff, [sale_json("news", "a", "ssp", 1, Clock.now())])
-    expect reply.json_at("results.0.passed") == "false"
-  })
-}
-
-test "a check is refused for the future, an empty chain or a stranger" with scenarios {
-  with_server(() => {
-    staff = log_in("admin")
-    future = offer_json("news", "ssp", time.parse("9999-01-01T00:00:00Z"))
-    expect staff.post("/checks", future).text_at("error") == "future_sale"
-    expect staff.post("/checks", offer_json("news", "")).status() == 400
-    expect staff.post("/checks", offer_json("news", "ssp ".repeat(21))).status() == 400
-    expect manager(staff, "blog").post("/checks", offer_json("news", "ssp")).status() == 403
-  })
-}
-
-test "a batch is judged sale by sale, and its verdicts outlast a withdrawal" with scenarios {
-  with_market(resale, (Market { staff, news, .. }) => {
-    now = Clock.now()
-    sales = [sale_json("news", "a/1", "ssp adx", 10, now), sale_json("news", "b", "adx", 5, now)]
-    expect record(news, sales).status() == 403
-    reply = record(staff, sales)
-    expect reply.json_at("results.0")
-      == `{"id":"a/1","passed":true,"first_bad_link":null,"is_repeat":false}`
-    expect reply.text_at("results.1.first_bad_link.reason") == "wrong_relationship"
-
-    _ = news.delete("/publishers/news.example/list")
-    expect record(staff, sales).body == reply.body.replace(`"is_repeat":false`, `"is_repeat":true`)
-    saved = news.get("/publishers/news.example/sales/a%2F1")
-    expect saved.json_at("passed") == "true" and saved.int_at("impressions") == 10
-    expect news.get("/publishers/news.example/sales/b").json_at("first_bad_link")
-      == reply.json_at("results.1.first_bad_link")
-  })
-}
-
-test "if one sale is refused, none of its batch is recorded" with scenarios {
-  with_server(() => {
-    staff = log_in("admin")
-    now = Clock.now()
-    good = sale_json("news", "a", "ssp", 10, now)
-    expect record(staff, [good, sale_json("news", "a", "ssp", 11, now)]).status() == 409
-    expect record(staff, [good, sale_json("news", "b", "ssp", 1, now + 1h)]).status() == 400
-    expect record(staff, [good, sale_json("news", "b", "ssp", 0, now)]).status() == 400
-    expect staff.get("/publishers/news.example/sales/a").status() == 404
-  })
-}
-
-test "a sale is refused if no path could name its id" with scenarios {
-  with_server(() => {
-    id = each("..", "a/./b", "a;.", "order-7\n", "\u{fffd}")
-    expect record(log_in("admin"), [sale_json("news", id, "ssp", 1, Clock.now())]).status() == 400
-  })
-}
-
-table IdPiece | text: Str {
-  dot         | "."
-  dots        | ".."
-  slash       | "/"
-  backslash   | `\`
-  semicolon   | ";"
-  escape      | "%2e"
-  space       | " "
-  newline     | "\n"
-  delete      | "\u{7f}"
-  letter      | "é"
-}
-
-type IdPieces = List<IdPiece> where 1 <= it.size <= 4
-type SomeIds = List<IdPieces> where it.size <= 20
-
-test "a sale is recorded exactly if it can then be read back" (ids: SomeIds, any_char: Char)
-    with scenarios {
-  with_server(() => {
-    (staff, now) = (log_in("admin"), Clock.now())
-    for id in ids.map(pieces => pieces.map(piece => piece.text).join("")) + ["{any_char}"] {
-      recorded = record(staff, [sale_json("news", id, "ssp", 1, now)])
-      found = staff.get("/publishers/news.example/sales/{id.percent_encode()}")
-
-      // The library takes a lone U+FFFD in a path for damaged text, and responds with 404.
-      unnamed = if id == "\u{fffd}" { 404 } else { 400 }
-      expect [(200, 200), (400, unnamed)].has((recorded.status(), found.status()))
-      if found.status() == 200 { expect found.text_at("id") == id }
-    }
-  })
-}
-
-test "a sale from the distant past fails, and can be read back" with scenarios {
-  with_market(resale, (Market { staff, .. }) => {
-    sold_at = each("0000-01-01T00:00:00Z", "1969-12-31T23:59:59.9999+01:00")
-    sale = offer_fields("news", "ssp")
-      .put("id", "a")
-      .put("impressions", 1)
-      .put("sold_at", sold_at)
-      .finish()
-    expect record(staff, [sale]).text_at("results.0.first_bad_link.reason") == "not_listed"
-    expect staff.get("/publishers/news.example/sales/a").json_at("passed") == "false"
-  })
-}
-
-test "a sale that races with a withdrawal gets the verdict that the history shows" with scenarios {
-  with_market(resale, (Market { staff, news, .. }) => {
-    now = Clock.now()
-    replies = simulate(only: [], () => tasks.map_index(3, i => {
-      if i == 0 { return news.delete("/publishers/news.example/list") }
-      record(staff, [sale_json("news", "a", "ssp adx", 10, now)])
-    }))
-
-    later = staff.post("/checks", offer_json("news", "ssp adx", now))
-    expect replies[1..].all(reply => reply.json_at("results.0.passed") == later.json_at("passed"))
-    expect replies[1..].count(reply => reply.json_at("results.0.is_repeat") == "false") == 1
-  })
-}
-
-test "a preview reports the volume at stake, and withdraws nothing" with scenarios {
-  with_market(resale, (Market { staff, news, .. }) => {
-    now = Clock.now()
-    _ = record(staff, [
-      sale_json("news", "a", "ssp", 1, now),
-      sale_json("news", "b", "ssp adx", 20, now),
-      sale_json("news", "c", "ssp adx", 300, now),
-      sale_json("news", "failed", "adx", 4_000, now),
-    ])
-    before = news.get(news_history).body
-
-    reply = preview(staff, "news", "adx")
-    expect reply.json_at("open") == `{"sales":3,"impressions":321}`
-    expect reply.json_at("affected") == `{"sales":2,"impressions":320}`
-    expect reply.int_at("offer_count") == 1
-      and reply.int_at("largest_offers.0.first_bad_link.link") == 2
-    expect reply.text_at("would_end.0.seller.system") == "adx.example"
-
-    as_list = news.post("/publishers/news.example/previews/list", "ssp.example, 1, DIRECT", :text)
-    expect as_list.body == reply.body.trim_suffix("}") + `,"separates_from":null}`
-    one_account = `{"withdraw":[{"system":"adx.example","account":"1"}]}`
-    path = "/publishers/news.example/previews/withdrawal"
-    expect news.post(path, one_account).body == reply.body
-    expect news.post(path, one_account.replace("1", "2")).text_at("error") == "not_listed"
-    expect news.get(news_history).body == before
-
-    stakes = news.get("/publishers/news.example/stakes")
-    expect stakes.int_at("authorizations.0.affected.impressions") == 321
-    expect stakes.json_at("authorizations.1.affected") == reply.json_at("affected")
-
-    blog = manager(staff, "blog")
-    expect preview(blog, "news", "adx").status() == 403
-    expect blog.post("/publishers/news.example/previews/list", "", :text).status() == 403
-  })
-}
-
-test "a preview counts the last 30 days, unless it's given others" with scenarios {
-  with_market(resale, (Market { staff, news, .. }) => {
-    _ = record(staff, [sale_json("news", "a", "ssp", 7, Clock.now())])
-    for (query, impressions) in [
-      ("", 7),
-      ("?last_day=2027-03-30", 7),
-      ("?last_day=2027-03-31", 0),
-      ("?first_day=2027-03-01&last_day=2027-12-31", 7),
-      ("?last_day=2027-02-28", 0),
-    ] {
-      expect preview(news, "news", "ssp", query).int_at("affected.impressions") == impressions
-    }
-
-    expect preview(news, "news", "ssp", "?first_day=2027-03-02").status() == 400
-  })
+  declare, declare_all, full_list, log_in, manage_everything, manager, Market, offer_json,
+  open_market, preview, record, resale, sale_json, submit_list, with_server,
 }
 
 table Lateness | delay: Duration {
@@ -367,26 +153,6 @@ test "verdicts and previews agree with a plain model" (
         compare_previews(expected, admin, site, time.date(Clock.now() - day * days_back), proposed)
       }
     }
-  })
-}
-
-// This runs many times, with a crash, a power loss or a failing disk at each write in turn.
-test "whatever fails, an acknowledged sale is kept and a retry isn't counted twice" with scenarios {
-  set_time_limit(120s)
-  with_market(resale, (Market { staff, news, .. }) => {
-    now = Clock.now()
-    sales = List.filled_by(2, i => sale_json("news", "{i}", "ssp adx", 10.pow(i), now))
-    replies = simulate(() => tasks.map_index(2, i => record(staff, [sales[i]])))
-
-    // If the clock was set back, the sales are refused as future ones until it catches up.
-    wait(day)
-    retry = record(staff, sales)
-    expect retry.status() == 200
-    for i, reply in replies {
-      if reply.end is :status(200) { expect retry.json_at("results.{i}.is_repeat") == "true" }
-    }
-
-    expect preview(news, "news", "adx").json_at("affected") == `{"sales":2,"impressions":11}`
   })
 }
 

@@ -1,6 +1,62 @@
-// A list's preview is refused just as submitting it would be.
+// What previews report, and when they're refused, on the running server.
 import server/scenarios { move_clock, Reply, TestClient }
-import ./scenes { Market, Opening, submit_list, with_market }
+import ./scenes {
+  manager, Market, news_history, Opening, preview, record, resale, sale_json, submit_list,
+  with_market,
+}
+
+test "a preview reports the volume at stake, and withdraws nothing" with scenarios {
+  with_market(resale, (Market { staff, news, .. }) => {
+    now = Clock.now()
+    _ = record(staff, [
+      sale_json("news", "a", "ssp", 1, now),
+      sale_json("news", "b", "ssp adx", 20, now),
+      sale_json("news", "c", "ssp adx", 300, now),
+      sale_json("news", "failed", "adx", 4_000, now),
+    ])
+    before = news.get(news_history).body
+
+    reply = preview(staff, "news", "adx")
+    expect reply.json_at("open") == `{"sales":3,"impressions":321}`
+    expect reply.json_at("affected") == `{"sales":2,"impressions":320}`
+    expect reply.int_at("offer_count") == 1
+      and reply.int_at("largest_offers.0.first_bad_link.link") == 2
+    expect reply.text_at("would_end.0.seller.system") == "adx.example"
+
+    as_list = news.post("/publishers/news.example/previews/list", "ssp.example, 1, DIRECT", :text)
+    expect as_list.body == reply.body.trim_suffix("}") + `,"separates_from":null}`
+    one_account = `{"withdraw":[{"system":"adx.example","account":"1"}]}`
+    path = "/publishers/news.example/previews/withdrawal"
+    expect news.post(path, one_account).body == reply.body
+    expect news.post(path, one_account.replace("1", "2")).text_at("error") == "not_listed"
+    expect news.get(news_history).body == before
+
+    stakes = news.get("/publishers/news.example/stakes")
+    expect stakes.int_at("authorizations.0.affected.impressions") == 321
+    expect stakes.json_at("authorizations.1.affected") == reply.json_at("affected")
+
+    blog = manager(staff, "blog")
+    expect preview(blog, "news", "adx").status() == 403
+    expect blog.post("/publishers/news.example/previews/list", "", :text).status() == 403
+  })
+}
+
+test "a preview counts the last 30 days, unless it's given others" with scenarios {
+  with_market(resale, (Market { staff, news, .. }) => {
+    _ = record(staff, [sale_json("news", "a", "ssp", 7, Clock.now())])
+    for (query, impressions) in [
+      ("", 7),
+      ("?last_day=2027-03-30", 7),
+      ("?last_day=2027-03-31", 0),
+      ("?first_day=2027-03-01&last_day=2027-12-31", 7),
+      ("?last_day=2027-02-28", 0),
+    ] {
+      expect preview(news, "news", "ssp", query).int_at("affected.impressions") == impressions
+    }
+
+    expect preview(news, "news", "ssp", "?first_day=2027-03-02").status() == 400
+  })
+}
 
 fn preview_list(client: TestClient, list: Str) -> Reply {
   client.post("/publishers/news.example/previews/list", list, :text)
