@@ -1,5 +1,5 @@
-// A plain model of a small exchange, written from README.md, which main.tests compares with the
-// server. It mustn't call the server's code. All the publishers sell through account 1 at
+// A plain model of a small exchange, written from README.md, which model_comparison.tests compares
+// with the server. It mustn't call the server's code. All the publishers sell through account 1 at
 // ssp.example, which may resell through account 1 at adx.example. Their lists may name
 // group.example as their owner and as a sales house.
 import time { Date }
