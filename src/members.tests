@@ -1,8 +1,8 @@
 // Accounts, staff and managers, on the running server.
 import server/scenarios { anonymous, day, kill, start, wait }
 import ./scenes {
-  appoint, full_list, log_in, Market, offer_json, resale, sign_up, submit_list, with_market,
-  with_server,
+  appoint, full_list, judge, log_in, Market, offer_json, Opening, record, resale, sale_json,
+  sign_up, ssp_line, submit_list, with_market, with_server,
 }
 
 test "only staff appoint a manager, who has to be a member" with scenarios {
@@ -63,6 +63,27 @@ test "a manager who is dismissed or replaced is shut out, and the list stays" wi
     }
 
     expect staff.post("/checks", offer_json("news", "ssp adx")).json_at("passed") == "true"
+  })
+}
+
+test "staff who are let go keep their domains, whose data outlasts their account" with scenarios {
+  with_market(Opening {}, market => {
+    (admin, ops) = (market.staff, sign_up("ops"))
+    sale = sale_json("news", "s1", "ssp", 5, Clock.now())
+    expect record(admin, [sale]).status() == 200
+    expect admin.put("/members/{ops.id}/staff", `{"is_staff":true}`).status() == 204
+    expect appoint(ops.client, "news.example", ops.id) == 204
+    expect admin.put("/members/{ops.id}/staff", `{"is_staff":false}`).status() == 204
+
+    expect record(ops.client, [sale]).status() == 403
+    again = submit_list(ops.client, "news", ssp_line)
+    expect again.status() == 200 and again.int_at("unchanged") == 1
+
+    expect ops.client.delete("/me").status() == 204
+    wait(1s)
+    expect admin.get("/domains/news.example/manager").status() == 404
+    expect judge(admin, offer_json("news", "ssp")) == "passes"
+    expect admin.get("/publishers/news.example/sales/s1").status() == 200
   })
 }
 

@@ -41,6 +41,28 @@ test "a preview reports the volume at stake, and withdraws nothing" with scenari
   })
 }
 
+test "a preview has every seller's loss, but only the 100 largest offers" with scenarios {
+  accounts = List.filled_by(101, index => index + 1)
+  opening = Opening {
+    ssp_accounts: accounts.map(n => (n, Text("PUBLISHER"), Text("news"))),
+    news_list: accounts.map(n => "ssp.example, {n}, DIRECT").join("\n"),
+  }
+
+  with_market(opening, (Market { staff, news, .. }) => {
+    sales = accounts.map(n => sale_json("news", "s{n}", "ssp/{n}", n, Clock.now()))
+    expect record(staff, sales).status() == 200
+
+    reply = preview(news, "news", "ssp")
+    expect reply.json_at("affected") == `{"sales":101,"impressions":5151}`
+    expect reply.int_at("offer_count") == 101 and reply.int_at("sellers.size") == 101
+    shown = List.filled_by(reply.int_at("largest_offers.size"), index => {
+      reply.int_at("largest_offers.{index}.volume.impressions")
+    })
+
+    expect shown == accounts[1..].reversed()
+  })
+}
+
 test "a preview counts the last 30 days, unless it's given others" with scenarios {
   with_market(resale, (Market { staff, news, .. }) => {
     _ = record(staff, [sale_json("news", "a", "ssp", 7, Clock.now())])

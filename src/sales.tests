@@ -2,8 +2,8 @@
 import tasks
 import server/scenarios { day, wait }
 import ./scenes {
-  log_in, Market, offer_fields, offer_json, preview, record, resale, sale_json, with_market,
-  with_server,
+  log_in, Market, offer_fields, offer_json, Opening, preview, record, resale, sale_json, verdict,
+  with_market, with_server,
 }
 
 test "a batch is judged sale by sale, and its verdicts outlast a withdrawal" with scenarios {
@@ -34,6 +34,26 @@ test "if one sale is refused, none of its batch is recorded" with scenarios {
     expect record(staff, [good, sale_json("news", "b", "ssp", 1, now + 1h)]).status() == 400
     expect record(staff, [good, sale_json("news", "b", "ssp", 0, now)]).status() == 400
     expect staff.get("/publishers/news.example/sales/a").status() == 404
+  })
+}
+
+test "a batch is refused whole for its size, or for one sale's" with scenarios {
+  with_market(Opening {}, (Market { staff, .. }) => {
+    now = Clock.now()
+    good = sale_json("news", "s1", "ssp", 1, now)
+    batches: List<List<Text>> = [
+      [],
+      List.filled_by(501, n => sale_json("news", "s{n}", "ssp", 1, now)),
+      [good, sale_json("news", "s2", "ssp", 1_000_000_001, now)],
+      [good, sale_json("news", "a".repeat(129), "ssp", 1, now)],
+    ]
+    for batch in batches {
+      expect record(staff, batch).status() == 400
+      expect staff.get("/publishers/news.example/sales/s1").status() == 404
+    }
+
+    largest = sale_json("news", "a".repeat(128), "ssp", 1_000_000_000, now)
+    expect verdict(record(staff, [largest]), "results.0.") == "passes"
   })
 }
 

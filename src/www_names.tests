@@ -320,6 +320,22 @@ test "a separate www name may use any id that its bare name has" with scenarios 
   })
 }
 
+test "a sale from before a www name's first list may have an id that the www name has"
+    with scenarios {
+  with_market(Opening {}, market => {
+    date = effective_at(submit_list(manager(market.staff, "www.news"), "www.news", own_list))
+    own_sale = sale_json("www.news", "s1", "ssp/1", 700, date)
+    expect market.sell([own_sale]) == ["1 not_listed"]
+    expect market.sell([sale_json("www.news", "s1", "ssp/1", 5_000, date - 1ms)]) == ["passes"]
+    expect market.staff.get("{site}/sales/s1").int_at("impressions") == 5_000
+    expect market.staff.get("{www_site}/sales/s1").int_at("impressions") == 700
+
+    refusal = record(market.staff, [sale_json("www.news", "s1", "ssp/1", 6_000, date - 1ms)])
+    expect refusal.status() == 409 and refusal.text_at("error") == "id_in_use"
+    expect market.sell([own_sale]) == ["1 not_listed again"]
+  })
+}
+
 test "a sale that races with its www name's first list is recorded once" with scenarios {
   with_market(both_names, market => {
     www = manager(market.staff, "www.news")
