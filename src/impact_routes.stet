@@ -3,21 +3,14 @@ import json { Json }
 import server/http { Request, Response, SignedIn }
 import server/verbs { Verbs }
 import ./access
-import ./list_routes
 import ./names { Domain }
-import ./publishing
 import ./reports { DaysQuery, Preview, Stakes, Target }
 import ./state { database }
+import ./uploads { NothingReadable }
 
 pub fn add_routes(edit router: http.Router<Text>) {
   // A report holds each distinct offer of its days in memory, at about 1 KB apiece.
-  options = http.Options {
-    max_body: publishing.upload.max_body,
-    cpu: 2s,
-    memory: 1 << 30,
-    slow: :finish,
-  }
-
+  options = http.Options { max_body: uploads.max_body, cpu: 2s, memory: 1 << 30, slow: :finish }
   router.with(options, group => {
     group.read("POST /publishers/:domain/previews/list", preview_list)
     group.read("POST /publishers/:domain/previews/withdrawal", preview_withdrawal)
@@ -34,14 +27,16 @@ fn preview_list(
 ) -> Response {
   // The read checks this too. Here it keeps a stranger's list from being parsed.
   access.permit_viewing(database.state(), caller, domain)
-  list_routes.with_upload(request, body, proposed => {
-    clock = Clock.now()
-    preview = access.read_domain(request, caller, domain, viewer => {
-      reports.preview_list(viewer, proposed, query, clock)
-    })
+  proposed = uploads.read_list(request, body) catch NothingReadable(refusal) {
+    return refusal.response()
+  }
 
-    http.json_of(200, preview)
+  clock = Clock.now()
+  preview = access.read_domain(request, caller, domain, viewer => {
+    reports.preview_list(viewer, proposed, query, clock)
   })
+
+  http.json_of(200, preview)
 }
 
 data Withdrawal is Json { withdraw: List<Target> }

@@ -11,17 +11,17 @@ import server/members
 import server/saved_state
 import server/saved_state_disk
 import ./accounts
-import ./declaration_routes
+import ./history_routes
 import ./impact_routes
 import ./in_flight { InFlight }
 import ./ledger
-import ./list_routes
 import ./manager_routes
 import ./privacy
 import ./publishing
 import ./queries
 import ./sale_routes
 import ./state { database, staff_role }
+import ./submission_routes
 
 // Recording a sale shows whether its id is in use, so only this route, which is for staff, does it.
 claim never uses ledger.Ledger.record except [sale_routes.record_sales]
@@ -32,8 +32,8 @@ const admin_role = staff_role + 1
 fn add_routes(edit router: http.Router<Text>) {
   accounts.add_routes(edit router)
   manager_routes.add_routes(edit router)
-  list_routes.add_routes(edit router)
-  declaration_routes.add_routes(edit router)
+  submission_routes.add_routes(edit router)
+  history_routes.add_routes(edit router)
   sale_routes.add_routes(edit router)
   impact_routes.add_routes(edit router)
   router.health("/healthz", () => true)

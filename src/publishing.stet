@@ -1,12 +1,10 @@
-// What the routes for lists and for declarations share.
+// Applies a list or declarations to the register, within the limits on what a domain may store.
 import error
-import format { Flat }
-import json { Json }
 import server/http
 import ./books { Book }
-import ./names { Domain, Seller }
+import ./names { Domain }
 import ./register { Register }
-import ./terms { Listing }
+import ./terms { Declaration, Listing }
 
 // These keep one domain's change from holding up everyone else's.
 pub const max_entries = 20_000        // in one list, or one set of declarations
@@ -14,54 +12,12 @@ const max_history_per_seller = 1_000  // standing or ended
 const max_history_per_domain = 100_000
 const max_affiliations = 1_000  // of one publisher, standing or ended
 
-// A submission saves the whole history of each seller that it changes. These leave room for the
-// largest one, which takes a few seconds, since a withdrawal must never be refused for its size.
+// A submission saves the whole history of each seller that it changes. This leaves room for the
+// largest one, since a withdrawal must never be refused for its size.
 pub const max_change_bytes = 192 << 20
-pub const upload = http.Options { max_body: 4 << 20, cpu: 20s, memory: 1 << 30 }
-
-pub data Changes is Json { started: Int, ended: Int, unchanged: Int }
-
-pub fn changes<T: Key + Copy + Owned>(before: Set<T>, after: Set<T>) -> Changes {
-  unchanged = after.count(entry => before.has(entry))
-  Changes { started: after.size - unchanged, ended: before.size - unchanged, unchanged }
-}
-
-// What a submission did. Each of `unreadable` says where the flaw is, and what.
-pub data Receipt<Flawed> { effective_at: Moment, changes: Flat<Changes>, unreadable: List<Flawed> }
-pub Receipt<Flawed: Json> is Json
-
-pub fn receipt<T: Key + Copy + Owned, Flawed>(
-  before: Set<(Seller, T)>,
-  after: Set<(Seller, T)>,
-  effective_at: Moment,
-  take unreadable: List<Flawed>,
-) -> Receipt<Flawed> {
-  Receipt { effective_at, changes: Flat(changes(before, after)), unreadable }
-}
-
-data NothingReadable<Flawed> { error: Text, message: Text, unreadable: List<Flawed> }
-NothingReadable<Flawed: Json> is Json
-
-// An error page or an empty upload is far likelier than a wish to withdraw everything.
-pub fn nothing_readable<Flawed: Json + Copy>(unreadable: [Flawed]) -> http.Response {
-  message = "nothing in it could be used, so nothing changed; to withdraw everything, use DELETE"
-  body = NothingReadable { error: "nothing_readable", message, unreadable: copy unreadable }
-  http.json(422, json.encode(body))
-}
-
-// Whoever sends a body probably means to withdraw only what it names.
-pub fn check_no_body(body: http.Body) {
-  error.check(body.bytes.is_empty(), "a DELETE withdraws everything, so it takes no body")
-}
-
-pub fn check_entry_count(count: Int) {
-  if count > max_entries {
-    fail error.new(413, "it has more than {max_entries} lines or entries", code: "too_many_entries")
-  }
-}
 
 // Ending an entry adds nothing to a history, so this never refuses a plain withdrawal.
-pub fn check_quota<T: Key + Copy + Owned>(book: Book<T>, author: Domain) {
+fn check_quota<T: Key + Copy + Owned>(book: Book<T>, author: Domain) {
   var total = 0
   for row in book.rows.all().under(author) {
     size = row.value().size()
@@ -95,6 +51,16 @@ pub fn try_list(register: Register, publisher: Domain, listing: Listing, clock: 
 
   // allow(lost-edit): a preview changes nothing
   submit_list(edit trial, publisher, listing, clock)
+}
+
+pub fn submit_declarations(
+  edit register: Register,
+  system: Domain,
+  declared: Set<Declaration>,
+  clock: Moment,
+) {
+  register.publish_declarations(system, declared, clock)
+  check_quota(register.declarations, system)
 }
 
 type PageSize = Int where 1 <= it <= 200

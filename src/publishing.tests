@@ -1,4 +1,5 @@
-import ./names { AccountId, Format, Region }
+import json
+import ./names { AccountId, Format, Region, Seller }
 import ./terms { Affiliation, Holder, Terms }
 
 // One submission may touch every row that a domain has, and each is then saved whole. This measures

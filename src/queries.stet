@@ -4,7 +4,7 @@ import format
 import json { Json }
 import url
 import server/http { InQuery }
-import ./list_routes { TimeQuery }
+import ./history_routes { TimeQuery }
 import ./publishing { HistoryQuery }
 import ./reports { DaysQuery }
 
