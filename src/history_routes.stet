@@ -7,14 +7,20 @@ import server/verbs { Verbs }
 import ./access
 import ./discrepancies { Discrepancy }
 import ./names { AccountId, Domain, Seller }
-import ./publishing { HistoryQuery }
+import ./queries { HistoryQuery, TimeQuery }
 import ./terms { Affiliation, SellerType, Terms }
 
+// queries.stet lists the query names that each of these takes.
+pub const authorizations_route = "GET /publishers/:domain/authorizations"
+pub const affiliations_route = "GET /publishers/:domain/affiliations"
+pub const discrepancies_route = "GET /publishers/:domain/discrepancies"
+pub const declarations_route = "GET /systems/:domain/declarations"
+
 pub fn add_routes(edit router: http.Router<Text>) {
-  router.read("GET /publishers/:domain/authorizations", authorizations)
-  router.read("GET /publishers/:domain/affiliations", affiliations)
-  router.read("GET /publishers/:domain/discrepancies", compare)
-  router.read("GET /systems/:domain/declarations", declarations)
+  router.read(authorizations_route, authorizations)
+  router.read(affiliations_route, affiliations)
+  router.read(discrepancies_route, compare)
+  router.read(declarations_route, declarations)
 }
 
 data Authorization { terms: format.Flat<Terms>, since: Moment, until: Moment? }
@@ -50,7 +56,6 @@ data DatedAffiliation { affiliation: format.Flat<Affiliation>, since: Moment, un
 DatedAffiliation is Json { writes_null = true }
 
 data AffiliationHistory is Json { affiliations: List<DatedAffiliation> }
-pub data TimeQuery is http.Query { at: Moment? }
 
 fn affiliations(
   caller: SignedIn<Text>,

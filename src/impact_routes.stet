@@ -4,17 +4,23 @@ import server/http { Request, Response, SignedIn }
 import server/verbs { Verbs }
 import ./access
 import ./names { Domain }
-import ./reports { DaysQuery, Preview, Stakes, Target }
+import ./queries { DaysQuery }
+import ./reports { Preview, Stakes, Target }
 import ./state { database }
 import ./uploads { NothingReadable }
+
+// queries.stet lists the query names that each of these takes.
+pub const list_preview_route = "POST /publishers/:domain/previews/list"
+pub const withdrawal_preview_route = "POST /publishers/:domain/previews/withdrawal"
+pub const stakes_route = "GET /publishers/:domain/stakes"
 
 pub fn add_routes(edit router: http.Router<Text>) {
   // A report holds each distinct offer of its days in memory, at about 1 KB apiece.
   options = http.Options { max_body: uploads.max_body, cpu: 2s, memory: 1 << 30, slow: :finish }
   router.with(options, group => {
-    group.read("POST /publishers/:domain/previews/list", preview_list)
-    group.read("POST /publishers/:domain/previews/withdrawal", preview_withdrawal)
-    group.read("GET /publishers/:domain/stakes", stakes)
+    group.read(list_preview_route, preview_list)
+    group.read(withdrawal_preview_route, preview_withdrawal)
+    group.read(stakes_route, stakes)
   })
 }
 

@@ -5,7 +5,8 @@ import ./access
 import ./ads_txt { Reading }
 import ./ledger { Judged, Ledger }
 import ./names { Domain }
-import ./reports { DaysQuery, Preview, Stakes, Target }
+import ./queries { DaysQuery }
+import ./reports { Preview, Stakes, Target }
 import ./state { staff_role, State }
 
 // Every request that reads the ledger. Add a case for each new one.

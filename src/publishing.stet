@@ -1,6 +1,5 @@
 // Applies a list or declarations to the register, within the limits on what a domain may store.
 import error
-import server/http
 import ./books { Book }
 import ./names { Domain }
 import ./register { Register }
@@ -62,8 +61,3 @@ pub fn submit_declarations(
   register.publish_declarations(system, declared, clock)
   check_quota(register.declarations, system)
 }
-
-type PageSize = Int where 1 <= it <= 200
-
-// A page has `limit` sellers. With `at`, it has only what held at that time.
-pub data HistoryQuery is http.Query { at: Moment?, from: Text = "", limit: PageSize = 100 }

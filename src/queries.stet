@@ -1,30 +1,56 @@
-// Refuses a query name that a request's route doesn't take. The library would ignore it, and carry
-// out a request that the caller didn't mean.
+// The queries that routes take. Any other name is refused, since the library would ignore it, and
+// carry out a request that the caller didn't mean.
+import error
 import format
 import json { Json }
+import time { Date }
 import url
 import server/http { InQuery }
-import ./history_routes { TimeQuery }
-import ./publishing { HistoryQuery }
-import ./reports { DaysQuery }
+import ./history_routes
+import ./impact_routes
+
+pub data TimeQuery is http.Query { at: Moment? }
+
+type PageSize = Int where 1 <= it <= 200
+
+// A page has `limit` sellers. With `at`, it has only what held at that time.
+pub data HistoryQuery is http.Query { at: Moment?, from: Text = "", limit: PageSize = 100 }
+
+// The days, in UTC, whose sales are counted. By default they're the 30 that end with today.
+pub data DaysQuery is http.Query { first_day: Date?, last_day: Date? }
+
+pub fn DaysQuery.days(self, now: Moment) -> (Date, Date) {
+  claim if @first_day is some(first) and @last_day is some(last) {
+    succeeds == (first <= last) and if succeeds { result == (first, last) }
+  }
+
+  last = @last_day else time.date(now)
+  first = error.check_field("last_day", @first_day else last.plus_days(-29), "is too early")
+  error.check(first <= last, "first_day is after last_day")
+  (first, last)
+}
 
 const history_names = format.names_of<HistoryQuery, InQuery>()
 const time_names = format.names_of<TimeQuery, InQuery>()
 const days_names = format.names_of<DaysQuery, InQuery>()
 
-// No route that writes takes a query, and nor does one that isn't here.
-fn names_taken(route: http.Match, pattern: Str) -> [Str] {
-  if route.writes { return [] }
-  match pattern {
-    "/publishers/:domain/authorizations" => history_names
-    "/publishers/:domain/discrepancies" => history_names
-    "/systems/:domain/declarations" => history_names
-    "/publishers/:domain/affiliations" => time_names
-    "/publishers/:domain/previews/list" => days_names
-    "/publishers/:domain/previews/withdrawal" => days_names
-    "/publishers/:domain/stakes" => days_names
-    else => []
-  }
+fn path_of(route: Str) -> Text {
+  route.cut(' ').1 else panic("a route has a method and a path")
+}
+
+const names_by_path = Map.of_pairs([
+  (path_of(history_routes.authorizations_route), history_names),
+  (path_of(history_routes.discrepancies_route), history_names),
+  (path_of(history_routes.declarations_route), history_names),
+  (path_of(history_routes.affiliations_route), time_names),
+  (path_of(impact_routes.list_preview_route), days_names),
+  (path_of(impact_routes.withdrawal_preview_route), days_names),
+  (path_of(impact_routes.stakes_route), days_names),
+])
+
+// No route that writes takes a query, and nor does one that isn't listed above.
+fn takes(route: http.Match, path: Str, name: Str) -> Bool {
+  not route.writes and names_by_path.get(path) is some(names) and names.has(name)
 }
 
 // Every request but a health check goes through this.
@@ -35,10 +61,9 @@ pub KnownNamesOnly is http.Order<Text> {
     arrived.require_path()
     route = arrived.require_route()
     arrived.require_caller()
-    taken = names_taken(route, arrived.pattern(route))
     query = arrived.request().target().cut('?').1 else ""
-    if url.parse_query(query).first_where(param => not taken.has(param.name)) is some(unknown) {
-      return refusal(unknown.name)
+    for param in url.parse_query(query) {
+      if not takes(route, arrived.pattern(route), param.name) { return refusal(param.name) }
     }
 
     arrived.run(steps, route)

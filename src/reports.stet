@@ -5,30 +5,16 @@ import error
 import format { Flat }
 import json { Json }
 import time { Date }
-import server/http
 import ./access { Viewer }
 import ./ads_txt { Reading, UnreadableLine }
 import ./chains { Offer }
 import ./impact { CutOff, SellerLoss }
 import ./ledger { Measure, Period, Volume }
 import ./names { AccountId, Domain, Seller }
+import ./publishing
+import ./queries { DaysQuery }
 import ./register { Register }
 import ./terms { Affiliation, Grant, Listing }
-import ./publishing
-
-// The days, in UTC, whose sales are counted. By default they're the 30 that end with today.
-pub data DaysQuery is http.Query { first_day: Date?, last_day: Date? }
-
-fn DaysQuery.days(self, now: Moment) -> (Date, Date) {
-  claim if @first_day is some(first) and @last_day is some(last) {
-    succeeds == (first <= last) and if succeeds { result == (first, last) }
-  }
-
-  last = @last_day else time.date(now)
-  first = error.check_field("last_day", @first_day else last.plus_days(-29), "is too early")
-  error.check(first <= last, "first_day is after last_day")
-  (first, last)
-}
 
 const max_offers_shown = 100
 
