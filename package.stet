@@ -9,7 +9,7 @@ limits src/main.stet
   // So that the proofs in `State.rules` cover every change.
   nobody may use saved_state.Tx.skip_proof
   // Sales are only read through an access.Viewer. The first line covers any new way to read them.
-  only src/access may use src/ledger.stet except src/ledger.Volume.add, src/ledger.Ledger.new, src/ledger.Ledger.receive, src/ledger.Ledger.only_adds, src/ledger.Ledger.volume_follows
+  only src/access may use src/ledger.stet except src/ledger.Volume.add, src/ledger.Ledger.new, src/ledger.Ledger.resolve_and_record, src/ledger.Ledger.only_adds, src/ledger.Ledger.volume_follows
   // Routes get a Viewer from access.read_domain, which checks the caller again after the read.
   only src/access may use saved_state.Database.read
   only src/privacy may use src/access.viewer_for

@@ -165,8 +165,8 @@ pub type Refusal = future_sale | id_in_use
 
 pub data Outcome { first_bad_link: BadLink?, is_repeat: Bool }
 
-// Records a sale for the site that its publisher's name stood for at the time of sale.
-pub fn Ledger.receive(
+// Works out which site the name of the sale's publisher stands for, and records the sale for it.
+pub fn Ledger.resolve_and_record(
   edit self,
   edit register: Register,
   id: SaleId,
@@ -184,7 +184,7 @@ pub fn Ledger.receive(
   }
 
   // Only the publisher may differ from what was sent, and only from a www name to its bare name.
-  claim before Ledger.record(_, _, recorded_id, sale, _) {
+  claim before Ledger.record_resolved(_, _, recorded_id, sale, _) {
     recorded_id == id
       and sale == Sale { ..sent, offer: Offer { ..sent.offer, publisher: sale.offer.publisher } }
       and (sale.offer.publisher == name or names.is_www_name(name, sale.offer.publisher))
@@ -192,7 +192,7 @@ pub fn Ledger.receive(
 
   // Unless the www name has it already, it's the bare name's if it was made before the www
   // name's first list, or has gone there before.
-  claim before Ledger.record(_, _, _, sale, _) {
+  claim before Ledger.record_resolved(_, _, _, sale, _) {
     every bare: Domain {
       if names.is_www_name(name, bare) {
         (sale.offer.publisher == bare)
@@ -204,11 +204,14 @@ pub fn Ledger.receive(
     }
   }
 
-  claim if succeeds { last Ledger.record returned outcome and outcome == result }
-  claim if fails { Ledger.record failed _ }
+  claim if succeeds {
+    last Ledger.record_resolved returned outcome and outcome == result
+  }
+
+  claim if fails { Ledger.record_resolved failed _ }
 
   site = @earlier_site(id, sent) else register.site_for(sent.offer.publisher, sent.sold_at)
-  outcome = @record(edit register, id, sent.for_site(site), clock)
+  outcome = @record_resolved(edit register, id, sent.for_site(site), clock)
   if site != sent.offer.publisher { @sent_as_www.put((site, Text(id)), ()) }
   outcome
 }
@@ -239,10 +242,13 @@ pub fn retry_adds_nothing(
 ) -> ProofOnly<Bool> {
   claim succeeds and result
 
-  first = ledger.receive(edit register, id, sent, clocks[0]) catch _ { return proof_only(true) }
+  first = ledger.resolve_and_record(edit register, id, sent, clocks[0]) catch _ {
+    return proof_only(true)
+  }
+
   register.publish_list(author, listing, clocks[1]) catch _ {}
   spec before = ledger
-  again = ledger.receive(edit register, id, sent, clocks[2])
+  again = ledger.resolve_and_record(edit register, id, sent, clocks[2])
   proof_only(
     again.is_repeat
       and again.first_bad_link == first.first_bad_link
@@ -251,8 +257,9 @@ pub fn retry_adds_nothing(
   )
 }
 
-// Judges a sale and saves it, unless the publisher already has that sale under that id.
-pub fn Ledger.record(
+// Judges a sale and saves it for its publisher as written, unless that site already has the sale
+// under that id.
+pub fn Ledger.record_resolved(
   edit self,
   edit register: Register,
   id: SaleId,

@@ -32,7 +32,7 @@ test "volume counts each sale that passed once, on its day" {
   ]
   for _ in 0..2 {
     for index, one in sales {
-      _ = ledger.record(edit register, "{index}", one, second(3 * day))
+      _ = ledger.record_resolved(edit register, "{index}", one, second(3 * day))
     }
   }
 
@@ -46,20 +46,20 @@ test "volume counts each sale that passed once, on its day" {
 
 test "a sale is refused if its id is another's, or it hasn't happened" {
   var register = market(), ledger = Ledger()
-  _ = ledger.record(edit register, "a", sale(5, 1), second(5))
-  expect ledger.record(edit register, "a", sale(5, 2), second(5)) fails :id_in_use
-  expect ledger.record(edit register, "b", sale(6, 1), second(5)) fails :future_sale
+  _ = ledger.record_resolved(edit register, "a", sale(5, 1), second(5))
+  expect ledger.record_resolved(edit register, "a", sale(5, 2), second(5)) fails :id_in_use
+  expect ledger.record_resolved(edit register, "b", sale(6, 1), second(5)) fails :future_sale
 }
 
 test "a withdrawal at the instant of a recorded sale, or by a slow clock, comes after it" {
   var register = market(), ledger = Ledger()
-  expect ledger.record(edit register, "a", sale(50, 1), second(50)).first_bad_link is none
+  expect ledger.record_resolved(edit register, "a", sale(50, 1), second(50)).first_bad_link is none
   publish(edit register, "news.example", "", each(50, 40))
   expect chains.first_bad_link(register, offer("ssp/1"), second(50)) is none
   expect chains.first_bad_link(register, offer("ssp/1"), second(50) + 1ms) is not none
 }
 
-// The release before www names called `record` with each sale as it was sent.
+// The release before www names called `record_resolved` with each sale as it was sent.
 test "a sale that an earlier release recorded under a www name is a repeat of that one" {
   var register = market(), ledger = Ledger()
   (www, clock) = (Domain("www.news.example"), second(9))
@@ -70,21 +70,21 @@ test "a sale that an earlier release recorded under a www name is a repeat of th
   ]
   var verdicts = List<BadLink?>()
   for (id, sent) in batch {
-    verdicts.push(ledger.record(edit register, id, sent, clock).first_bad_link)
+    verdicts.push(ledger.record_resolved(edit register, id, sent, clock).first_bad_link)
   }
 
   expect verdicts.map(verdict => verdict?.reason) == [some(:not_listed), some(:not_listed), none]
   for index, (id, sent) in batch {
-    expect ledger.receive(edit register, id, sent, clock)
+    expect ledger.resolve_and_record(edit register, id, sent, clock)
       == Outcome { first_bad_link: verdicts[index], is_repeat: true }
   }
 
   expect impressions_on(ledger, 0, 0) == [300] and ledger.sale(news, "s2") is none
 
   // Under the bare name it's a sale of its own.
-  expect ledger.receive(edit register, "s2", sale(5, 40), clock)
+  expect ledger.resolve_and_record(edit register, "s2", sale(5, 40), clock)
     == Outcome { first_bad_link: none, is_repeat: false }
-  expect ledger.receive(edit register, "s2", batch[1].1, clock)
+  expect ledger.resolve_and_record(edit register, "s2", batch[1].1, clock)
     == Outcome { first_bad_link: verdicts[1], is_repeat: true }
   expect impressions_on(ledger, 0, 0) == [340]
 }
@@ -92,16 +92,17 @@ test "a sale that an earlier release recorded under a www name is a repeat of th
 test "a sale that two releases each gave a verdict keeps the first" {
   var register = market(), ledger = Ledger()
   sent = sale(5, 40).for_site(Domain("www.news.example"))
-  first = ledger.record(edit register, "a", sent, second(9))
-  expect ledger.record(edit register, "a", sale(5, 40), second(9)) != first
+  first = ledger.record_resolved(edit register, "a", sent, second(9))
+  expect ledger.record_resolved(edit register, "a", sale(5, 40), second(9)) != first
   ledger.sent_as_www.put((news, "a"), ())
-  expect ledger.receive(edit register, "a", sent, second(9)) == Outcome { ..first, is_repeat: true }
+  expect ledger.resolve_and_record(edit register, "a", sent, second(9))
+    == Outcome { ..first, is_repeat: true }
 }
 
 // These three are here and not in state.tests, since only this module can reach the tables.
 test "only staff note that a recorded sale came under a www name, and the note stays" {
   var before = State { register: market() }
-  _ = before.ledger.record(edit before.register, "a", sale(5, 10), second(5))
+  _ = before.ledger.record_resolved(edit before.register, "a", sale(5, 10), second(5))
   var noted = copy before, stray = copy before
   noted.ledger.sent_as_www.put((news, "a"), ())
   stray.ledger.sent_as_www.put((news, "b"), ())
@@ -122,7 +123,7 @@ type Slip = no_slip | publisher | day | offer | offer_in_row | count | impressio
 test "the store refuses volume under the wrong publisher, day or offer" {
   before = State { register: market() }
   var after = copy before
-  _ = after.ledger.record(edit after.register, "a", sale(5, 10), second(5))
+  _ = after.ledger.record_resolved(edit after.register, "a", sale(5, 10), second(5))
 
   saved = after.ledger.traffic.all().to_list()[0]
   var key = copy saved.0, row = copy saved.1

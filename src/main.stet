@@ -24,7 +24,7 @@ import ./state { database, staff_role }
 import ./submission_routes
 
 // Recording a sale shows whether its id is in use, so only this route, which is for staff, does it.
-claim never uses ledger.Ledger.record except [sale_routes.record_sales]
+claim never uses ledger.Ledger.record_resolved except [sale_routes.record_sales]
 
 // The first account, which comes from the settings, outranks the rest of the staff.
 const admin_role = staff_role + 1

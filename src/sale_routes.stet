@@ -86,7 +86,12 @@ fn record_sales(caller: Staff<Text>, request: Request, batch: Batch) -> Response
         impressions: sent.impressions,
       }
 
-      outcome = state.ledger.receive(edit state.register, sent.id, sale, clock) catch refusal {
+      outcome = state.ledger.resolve_and_record(
+        edit state.register,
+        sent.id,
+        sale,
+        clock,
+      ) catch refusal {
         fail refusal_error(refusal, index)
       }
 

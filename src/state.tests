@@ -116,7 +116,7 @@ test "only staff record a sale, which is then final" {
   sale = ledger.Sale { offer: samples.offer("ssp/1"), sold_at: samples.second(20), impressions: 5 }
   var before = State {}
   var after = copy before
-  _ = after.ledger.record(edit after.register, "a", sale, samples.second(20))
+  _ = after.ledger.record_resolved(edit after.register, "a", sale, samples.second(20))
   expect keeps_rules(before, after, "ops", staff_role)
   expect not keeps_rules(before, after, "ann", 0)
 
