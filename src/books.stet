@@ -4,27 +4,17 @@ import server/store
 import ./history { History, is_revision }
 import ./names { Domain, Seller }
 
-// Each sale under a www name asks when that name's first list was, which mustn't take a walk over
-// the list. Nobody asks it of other authors, so their rows are left out.
-pub data BookIndexes<T> { www_first_dates: store.Index<(Domain, Moment)> }
+// A book's user may index its rows.
+pub trait RowIndexes<T: Key + Copy + Owned> = store.Indexes<(Domain, Seller), History<T>>
 
-pub BookIndexes<T: Key + Copy + Owned> is store.Indexes<(Domain, Seller), History<T>> {
-  fn add_keys(edit self, key: (Domain, Seller), history: History<T>) {
-    if Text(key.0).starts_with("www.") and history.first_date() is some(date) {
-      @www_first_dates.add((key.0, date))
-    }
-  }
-}
-
-pub type Book<T: Key + Copy + Owned> {
+pub type Book<T: Key + Copy + Owned, By: RowIndexes<T> = store.NoIndexes> {
   // By author.
-  pub readonly rows: store.Table<(Domain, Seller), History<T>, store.InMemory, BookIndexes<T>> =
-    store.Table(),
+  pub readonly rows: store.Table<(Domain, Seller), History<T>, store.InMemory, By> = store.Table(),
 }
 
-pub Book<T: store.Row> is store.Tables
+pub Book<T: store.Row, By> is store.Tables
 
-pub fn Book.new() -> Book<T> { Book {} }
+pub fn Book.new() -> Book<T, By> { Book {} }
 
 // The start date of an item that still stands.
 pub spec fn Book.since(self, author: Domain, seller: Seller, item: T) -> Moment? {
@@ -51,7 +41,11 @@ pub spec fn Book.is_dated_by(self, author: Domain, time: Moment) -> Bool {
 }
 
 // From an author's last date on, an item holds exactly if it's standing.
-pub proof fn standing_holds<T: Key + Copy + Owned>(book: Book<T>, author: Domain, time: Moment) {
+pub proof fn standing_holds<T: Key + Copy + Owned, By: RowIndexes<T>>(
+  book: Book<T, By>,
+  author: Domain,
+  time: Moment,
+) {
   require book.is_dated_by(author, time)
 
   claim every seller: Seller, item: T, at: Moment {
@@ -59,31 +53,6 @@ pub proof fn standing_holds<T: Key + Copy + Owned>(book: Book<T>, author: Domain
       book.held(author, seller, item, at) == (book.since(author, seller, item) is not none)
     }
   }
-}
-
-// Returns whether the www name had said anything by that time, even if none of it still stands.
-pub fn Book.www_name_has_begun(self, author: Domain, at: Moment) -> Bool {
-  proved require Text(author).starts_with("www.")
-  claim result == @has_begun(author, at)
-
-  key = @oldest_row(author) else return false
-  @rows.read(key, history => history.first_date() is some(date) and date <= at) else false
-}
-
-// Returns the key of a row that's as old as any that the www name has.
-fn Book.oldest_row(self, author: Domain) -> (Domain, Seller)? {
-  proved require Text(author).starts_with("www.")
-  claim if result is some(key) { key.0 == author }
-  claim every seller: Seller {
-    if @rows.row((author, seller)) is some(history) and history.first_date() is some(date) {
-      result is some(key)
-        and @rows.row(key) is some(oldest)
-        and oldest.first_date() is some(first)
-        and first <= date
-    }
-  }
-
-  @rows.all_by(it => it.www_first_dates).under(author).limit(1).keys().first()
 }
 
 // Returns whether the author said something of the seller that held at that time, and passes the
@@ -291,7 +260,7 @@ pub fn Book.standing(self, author: Domain) -> Set<(Seller, T)> {
 
 // Returns whether each row that differs from the earlier book's was revised at its author's date.
 // An author who has none may revise nothing.
-pub fn Book.follows(self, earlier: Book<T>, date_of: pure fn(Domain) -> Moment?) -> Bool {
+pub fn Book.follows(self, earlier: Book<T, By>, date_of: pure fn(Domain) -> Moment?) -> Bool {
   @rows.all_changes(earlier.rows, ((author, _), before, after) => {
     date_of(author) is some(now) and is_revision(before, after, now)
   })

@@ -2,6 +2,7 @@
 import json { Json }
 import ./names { Domain, Format, Region, Seller }
 import ./register { Register }
+import ./sites
 import ./terms { Affiliation, Declaration, Holder, Listing, Relationship, Role, Terms }
 
 pub type Chain = List<Seller> where 1 <= it.size <= 20, "must have 1 to 20 sellers"
@@ -175,7 +176,7 @@ pub proof fn no_subdomain_borrows_a_list(register: Register, sent: Offer, at: Mo
 
   claim if first_bad_link(
     register,
-    Offer { ..sent, publisher: register.site_for(sent.publisher, at) },
+    Offer { ..sent, publisher: sites.site_at(register, sent.publisher, at) },
     at,
   ) returns verdict {
     verdict is not none
@@ -230,7 +231,7 @@ pub fn earlier_checks_stand(
   claim result
 
   spec earlier = register
-  offer = Offer { ..sent, publisher: register.site_for(sent.publisher, at) }
+  offer = Offer { ..sent, publisher: sites.site_at(register, sent.publisher, at) }
   verdict = first_bad_link(register, offer, at)
   register.publish_list(author, listing, clock) catch _ { return true }
   if at >= register.dates(author).revised { return true }
@@ -239,7 +240,7 @@ pub fn earlier_checks_stand(
     is_sound(register, offer, at, size) == is_sound(earlier, offer, at, size)
   }
 
-  register.site_for(sent.publisher, at) == offer.publisher
+  sites.site_at(register, sent.publisher, at) == offer.publisher
     and first_bad_link(register, offer, at)?.link == verdict?.link
 }
 

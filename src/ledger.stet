@@ -9,6 +9,7 @@ import ./chains { BadLink, Offer }
 import ./dates { Dates }
 import ./names { Domain }
 import ./register { Register }
+import ./sites
 import ./terms { Listing }
 
 pub type SaleId = Text
@@ -187,14 +188,14 @@ pub fn Ledger.resolve_and_record(
   claim before Ledger.record_resolved(_, _, recorded_id, sale, _) {
     recorded_id == id
       and sale == Sale { ..sent, offer: Offer { ..sent.offer, publisher: sale.offer.publisher } }
-      and (sale.offer.publisher == name or names.is_www_name(name, sale.offer.publisher))
+      and (sale.offer.publisher == name or sites.is_www_name(name, sale.offer.publisher))
   }
 
   // Unless the www name has it already, it's the bare name's if it was made before the www
   // name's first list, or has gone there before.
   claim before Ledger.record_resolved(_, _, _, sale, _) {
     every bare: Domain {
-      if names.is_www_name(name, bare) {
+      if sites.is_www_name(name, bare) {
         (sale.offer.publisher == bare)
           == ((old @sales).row((name, id))?.sale != sent
             and (not (old register).has_had_list(name, sent.sold_at)
@@ -210,23 +211,21 @@ pub fn Ledger.resolve_and_record(
 
   claim if fails { Ledger.record_resolved failed _ }
 
-  site = @earlier_site(id, sent) else register.site_for(sent.offer.publisher, sent.sold_at)
+  site = sites.site_for_sale(
+    register,
+    sent.offer.publisher,
+    sent.sold_at,
+    went_to: candidate => @has_received(candidate, id, sent),
+  )
   outcome = @record_resolved(edit register, id, sent.for_site(site), clock)
   if site != sent.offer.publisher { @sent_as_www.put((site, Text(id)), ()) }
   outcome
 }
 
-// Returns the site for which this very sale was recorded, if it has been sent under a www name
-// before. That name's first list may since have been dated at or before the sale, but a retry
-// mustn't be judged or counted again.
-fn Ledger.earlier_site(self, id: Str, sent: Sale) -> Domain? {
-  name = sent.offer.publisher
-  bare = try names.bare_name(name)
-
-  // This goes first, since earlier releases may have recorded it for both, and in this order.
-  if @sale(name, id)?.sale == sent { return name }
-  is_resent = @sent_as_www.has((bare, id)) and @sale(bare, id)?.sale == sent.for_site(bare)
-  if is_resent { bare } else { none }
+// Returns whether this very sale has been sent under this name before, and recorded for the site.
+fn Ledger.has_received(self, site: Domain, id: Str, sent: Sale) -> Bool {
+  if site == sent.offer.publisher { return @sale(site, id)?.sale == sent }
+  @sent_as_www.has((site, id)) and @sale(site, id)?.sale == sent.for_site(site)
 }
 
 // Whatever list is submitted in between, a sale that's sent again gets its first verdict and adds

@@ -34,18 +34,6 @@ pub Domain is FromText {
   }
 }
 
-pub spec fn is_www_name(name: Domain, bare: Domain) -> Bool {
-  Text(name) == "www." + Text(bare) and not Text(bare).starts_with("www.")
-}
-
-// Returns news.example for www.news.example, and none for www.example or www.www.news.example.
-pub fn bare_name(name: Domain) -> Domain? {
-  claim every bare: Domain { (result == bare) == is_www_name(name, bare) }
-
-  rest = try Text(name).strip_prefix("www.")
-  if rest.starts_with("www.") { none } else { Domain.of(rest) }
-}
-
 // A seller's id within one advertising system. Case matters, since the system chose it.
 pub type AccountId = distinct Text where is_account_id(it)
 

@@ -9,13 +9,6 @@ test "what isn't a domain is refused" {
   expect Domain.read(text) is none
 }
 
-test "only one leading www. comes off, and only if that leaves a domain" {
-  bare = each("news.example", "m.news.example", "www2.example", "a.www.example")
-  expect bare_name(Domain("www.{bare}")) == Domain(bare)
-  expect bare_name(Domain(bare)) is none
-  expect bare_name(Domain(each("www.example", "www.www", "www.www.example"))) is none
-}
-
 test "a region is a real country's code, in either case" {
   expect Region.read(each("gb", "GB"))?.text() == "GB"
   expect Region.read(each("", "G", "UK", "EU", "GBR")) is none

@@ -1,6 +1,6 @@
 // Applies a list or declarations to the register, within the limits on what a domain may store.
 import error
-import ./books { Book }
+import ./books { Book, RowIndexes }
 import ./names { Domain }
 import ./register { Register }
 import ./terms { Declaration, Listing }
@@ -16,7 +16,7 @@ const max_affiliations = 1_000  // of one publisher, standing or ended
 pub const max_change_bytes = 192 << 20
 
 // Ending an entry adds nothing to a history, so this never refuses a plain withdrawal.
-fn check_quota<T: Key + Copy + Owned>(book: Book<T>, author: Domain) {
+fn check_quota<T: Key + Copy + Owned, By: RowIndexes<T>>(book: Book<T, By>, author: Domain) {
   var total = 0
   for row in book.rows.all().under(author) {
     size = row.value().size()

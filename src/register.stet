@@ -6,32 +6,33 @@ import ./books { Book }
 import ./chains
 import ./dates { Dates }
 import ./names { Domain, Seller }
+import ./sites { WwwIndexes }
 import ./terms { Affiliation, Declaration, Grant, Holder, Listing, Terms }
 
 pub type Register {
-  pub readonly authorizations: Book<Terms> = Book(),
+  pub readonly authorizations: Book<Terms, WwwIndexes> = Book(),
   pub readonly affiliations: Affiliations = Affiliations(),
   pub readonly declarations: Book<Holder> = Book(),
   pub readonly own_dates: store.Table<Domain, Dates> = store.Table(),
 
   // Earlier releases kept one pair of dates for all domains. It's where each domain's own start
   // from.
-  first_settled: Moment = Moment.epoch(),
-  first_revised: Moment = Moment.epoch(),
+  legacy_settled: Moment = Moment.epoch(),
+  legacy_revised: Moment = Moment.epoch(),
 }
 
 pub Register is store.Tables {
-  first_settled as "settled"
-  first_revised as "revised"
+  legacy_settled as "settled"
+  legacy_revised as "revised"
 }
 
 pub fn Register.new() -> Register { Register {} }
 
-fn Register.first_dates(self) -> Dates {
-  Dates { settled: @first_settled, revised: @first_revised }
+fn Register.legacy_dates(self) -> Dates {
+  Dates { settled: @legacy_settled, revised: @legacy_revised }
 }
 
-pub fn Register.dates(self, domain: Domain) -> Dates { @own_dates.get(domain) else @first_dates() }
+pub fn Register.dates(self, domain: Domain) -> Dates { @own_dates.get(domain) else @legacy_dates() }
 
 // Nothing that a domain has said is dated after its own latest date. `State.rules` proves that
 // every change keeps this true.
@@ -46,7 +47,7 @@ pub spec fn Register.is_valid(self) -> Bool {
 // Returns whether no date has gone back since the earlier register, and each history has only grown
 // at its end.
 pub fn Register.follows(self, earlier: Register) -> Bool {
-  @first_dates() == earlier.first_dates()
+  @legacy_dates() == earlier.legacy_dates()
     and @own_dates.all_changes(earlier.own_dates, (domain, _, _) => {
       @dates(domain).follows(earlier.dates(domain))
     })
@@ -83,23 +84,6 @@ pub fn Register.listing(self, publisher: Domain) -> Listing {
 // Every list has a grant, which stays in the history for good.
 pub spec fn Register.has_had_list(self, publisher: Domain, at: Moment) -> Bool {
   @authorizations.has_begun(publisher, at)
-}
-
-// The site that a check or a sale at that time is for, if it gives this name as its publisher.
-pub fn Register.site_for(self, name: Domain, at: Moment) -> Domain {
-  claim result == name or (names.is_www_name(name, result) and not @has_had_list(name, at))
-  claim every bare: Domain {
-    if names.is_www_name(name, bare) and not @has_had_list(name, at) { result == bare }
-  }
-
-  bare = names.bare_name(name) else return name
-  if @authorizations.www_name_has_begun(name, at) { name } else { bare }
-}
-
-pub proof fn both_names_are_one_site(register: Register, www: Domain, bare: Domain, at: Moment) {
-  require names.is_www_name(www, bare), not register.has_had_list(www, at)
-
-  claim register.site_for(www, at) == bare and register.site_for(bare, at) == bare
 }
 
 // Keeps the domain's later revisions from being dated at or before this time.

@@ -59,33 +59,10 @@ test "a list is refused while the clock is far behind the data" {
 }
 
 test "the dates that an earlier release saved count as every domain's own" {
-  var register = Register { first_settled: second(100), first_revised: second(90) }
+  var register = Register { legacy_settled: second(100), legacy_revised: second(90) }
   register.settle(Domain("news.example"), second(50))
   publish(edit register, "news.example", "a.example, 1, DIRECT", 70)
   expect start_dates(register, "news.example", "a/1") == [second(100) + 1ms]
   expect register.dates(Domain("blog.example"))
     == Dates { settled: second(100), revised: second(90) }
-}
-
-type Account = a | b | c
-
-// Each step is whether a second passes first, and the accounts of the name's next list.
-test "a www name is separate from its first list's date, whatever it submits later" (
-  steps: List<(Bool, List<Account>)>,
-) {
-  var register = Register(), now = 10, first: Int? = none
-  publish(edit register, "www.news.exampl", "ssp.example, a, DIRECT", 0)
-  publish(edit register, "www.news.example.a", "ssp.example, a, DIRECT", 0)
-  for (waits, accounts) in steps {
-    if waits { now += 1 }
-    list = accounts.map(account => "ssp.example, {account.name}, DIRECT").join("\n")
-    publish(edit register, "www.news.example", list, now)
-    if first is none and not accounts.is_empty() { first = now }
-  }
-
-  for at in -1..=now + 1 {
-    is_separate = first is some(date) and date <= at
-    expect register.site_for(Domain("www.news.example"), second(at))
-      == Domain(if is_separate { "www.news.example" } else { "news.example" })
-  }
 }

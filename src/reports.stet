@@ -14,6 +14,7 @@ import ./names { AccountId, Domain, Seller }
 import ./publishing
 import ./queries { DaysQuery }
 import ./register { Register }
+import ./sites
 import ./terms { Affiliation, Grant, Listing }
 
 const max_offers_shown = 100
@@ -106,13 +107,13 @@ pub fn preview_list(viewer: Viewer, proposed: Reading, query: DaysQuery, clock: 
   claim if succeeds {
     result.separates_from is some(site) and every bare: Domain {
       (site == bare)
-        == (names.is_www_name(viewer.domain, bare)
+        == (sites.is_www_name(viewer.domain, bare)
           and not viewer.state.register.has_had_list(viewer.domain, viewer.present(clock)))
     }
   }
 
   publishing.try_list(viewer.state.register, viewer.domain, proposed.listing, clock)
-  site = viewer.state.register.site_for(viewer.domain, viewer.present(clock))
+  site = sites.site_at(viewer.state.register, viewer.domain, viewer.present(clock))
   separates_from: Domain? = if site == viewer.domain { none } else { site }
   Preview { ..preview(viewer, proposed, query, clock), separates_from: some(separates_from) }
 }

@@ -10,6 +10,7 @@ import ./dates
 import ./in_flight
 import ./ledger { Impressions, Refusal, Sale, SaleId }
 import ./names { Domain }
+import ./sites
 import ./state { database }
 
 pub fn add_routes(edit router: http.Router<Text>) {
@@ -35,25 +36,11 @@ fn Verdict.of(take first_bad_link: BadLink?) -> Verdict {
   Verdict { passed: first_bad_link is none, first_bad_link }
 }
 
-// The domains whose submissions can change the verdict on an offer, as it was sent.
-fn deciding_domains(sent: Offer) -> List<Domain> {
-  var domains = sent.chain.map(seller => seller.system)
-  domains.push(sent.publisher)
-  if names.bare_name(sent.publisher) is some(bare) { domains.push(bare) }
-  domains
-}
-
-// With no time, this goes by the name's own present, which is never before its first list.
-fn site_checked(name: Domain, sold_at: Moment?, clock: Moment) -> Domain {
-  state = database.state()
-  state.register.site_for(name, sold_at else state.register.dates(name).present(clock))
-}
-
 // Judges a chain without recording it, at the present unless it has a time.
 fn check_chain(caller: SignedIn<Text>, request: Request, question: Question) -> Verdict {
   (sent, clock) = (question.offer.value, Clock.now())
-  in_flight.wait_for(deciding_domains(sent))
-  site = site_checked(sent.publisher, question.sold_at, clock)
+  in_flight.wait_for(sent.chain.map(seller => seller.system) + sites.possible_sites(sent.publisher))
+  site = sites.site_for_check(database.state().register, sent.publisher, question.sold_at, clock)
   access.read_domain(request, caller, site, viewer => {
     present = viewer.present(clock)
     sold_at = whole_ms(question.sold_at else present)
