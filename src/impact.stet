@@ -199,7 +199,7 @@ pub spec fn depends_on(register: Register, offer: Offer, at: Moment, grant: Gran
 
 // Returns the volume that each grant would cut off if it alone were withdrawn at that time. Those
 // that would cut off nothing are left out.
-pub fn stakes(register: Register, at: Moment, traffic: [Traffic]) -> Map<Grant, Volume> {
+pub fn grant_stakes(register: Register, at: Moment, traffic: [Traffic]) -> Map<Grant, Volume> {
   claim if every row in traffic { register.authorizations.is_dated_by(row.offer.publisher, at) } {
     every grant: Grant, measure: Measure {
       (result.get(grant)?.amount(measure) else 0)

@@ -66,8 +66,8 @@ test "what's already cut off isn't counted again" {
 
 test "a grant that another line backs up has nothing at stake" {
   register = market(full + "\nadx.example,1,RESELLER;regions=US")
-  found =
-    stakes(register, second(20), past_sales()).filter((grant, _) => grant.seller == seller("adx/1"))
+  found = grant_stakes(register, second(20), past_sales())
+    .filter((grant, _) => grant.seller == seller("adx/1"))
   expect found.values() == [Volume { sales: 1, impressions: 10_000 }]
 }
 
@@ -91,7 +91,7 @@ fn every_list_of(lines: [Text]) -> List<Text> {
 
 fn compare_stakes_with_previews(register: Register) {
   (listing, now, sales) = (register.listing(news), second(20), past_sales())
-  by_grant = stakes(register, now, sales)
+  by_grant = grant_stakes(register, now, sales)
   for grant in listing.grants {
     rest = Listing { ..listing, grants: listing.grants.filter(other => other != grant) }
     expect (by_grant.get(grant) else Volume {})
@@ -138,7 +138,7 @@ test "asking about an offer doesn't copy the authorizations that have ended" {
   (at_stake, bad_link) = tasks.isolated(
     limits: tasks.Limits { memory: 32 << 10 },
     () => (
-      stakes(register, second(20), past_sales()).values(),
+      grant_stakes(register, second(20), past_sales()).values(),
       chains.first_bad_link(register, offer("ssp/1", "CA"), second(20)),
     ),
   )

@@ -4,10 +4,12 @@ import server/http { Request, Response, SignedIn }
 import server/verbs { Verbs }
 import ./access
 import ./names { Domain }
+import ./previews { Preview }
 import ./queries { DaysQuery }
-import ./reports { Preview, Stakes, Target }
+import ./stakes { Stakes }
 import ./state { database }
 import ./uploads { NothingReadable }
+import ./withdrawals { Target }
 
 // queries.stet lists the query names that each of these takes.
 pub const list_preview_route = "POST /publishers/:domain/previews/list"
@@ -20,7 +22,7 @@ pub fn add_routes(edit router: http.Router<Text>) {
   router.with(options, group => {
     group.read(list_preview_route, preview_list)
     group.read(withdrawal_preview_route, preview_withdrawal)
-    group.read(stakes_route, stakes)
+    group.read(stakes_route, show_stakes)
   })
 }
 
@@ -39,7 +41,7 @@ fn preview_list(
 
   clock = Clock.now()
   preview = access.read_domain(request, caller, domain, viewer => {
-    reports.preview_list(viewer, proposed, query, clock)
+    previews.of_list(viewer, proposed, query, clock)
   })
 
   http.json_of(200, preview)
@@ -56,11 +58,16 @@ fn preview_withdrawal(
 ) -> Preview {
   clock = Clock.now()
   access.read_domain(request, caller, domain, viewer => {
-    reports.preview_withdrawal(viewer, withdrawal.withdraw, query, clock)
+    previews.of_withdrawal(viewer, withdrawal.withdraw, query, clock)
   })
 }
 
-fn stakes(caller: SignedIn<Text>, request: Request, domain: Domain, query: DaysQuery) -> Stakes {
+fn show_stakes(
+  caller: SignedIn<Text>,
+  request: Request,
+  domain: Domain,
+  query: DaysQuery,
+) -> Stakes {
   clock = Clock.now()
-  access.read_domain(request, caller, domain, viewer => reports.stakes(viewer, query, clock))
+  access.read_domain(request, caller, domain, viewer => stakes.report(viewer, query, clock))
 }

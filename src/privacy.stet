@@ -5,9 +5,11 @@ import ./access
 import ./ads_txt { Reading }
 import ./ledger { Judged, Ledger }
 import ./names { Domain }
+import ./previews { Preview }
 import ./queries { DaysQuery }
-import ./reports { Preview, Stakes, Target }
+import ./stakes { Stakes }
 import ./state { staff_role, State }
+import ./withdrawals { Target }
 
 // Every request that reads the ledger. Add a case for each new one.
 pub type Question =
@@ -29,10 +31,9 @@ fn answer(
     viewer = access.viewer_for(state, caller, domain)
     match question {
       :sale(id) => :sale(viewer.sale(id))
-      :list(proposed, days) => :preview(reports.preview_list(viewer, proposed, days, clock))
-      :withdrawal(targets, days) =>
-        :preview(reports.preview_withdrawal(viewer, targets, days, clock))
-      :stakes(days) => :stakes(reports.stakes(viewer, days, clock))
+      :list(proposed, days) => :preview(previews.of_list(viewer, proposed, days, clock))
+      :withdrawal(targets, days) => :preview(previews.of_withdrawal(viewer, targets, days, clock))
+      :stakes(days) => :stakes(stakes.report(viewer, days, clock))
     }
   } catch refusal {
     :refused(refusal)

@@ -54,6 +54,10 @@ pub fn Affiliation.sort_key(self) -> (Int, Domain, Text) {
   (Int(@role), @domain, @region?.text() else "")
 }
 
+pub fn in_order(affiliations: Set<Affiliation>) -> List<Affiliation> {
+  affiliations.keys().sorted_by(affiliation => affiliation.sort_key())
+}
+
 // All that a publisher's list says.
 pub data Listing { grants: Set<Grant> = Set(), affiliations: Set<Affiliation> = Set() }
 

@@ -1,7 +1,7 @@
 // Lemmas about what a withdrawal does to a chain.
-part of reports
+part of withdrawals
 
-proof fn withdrawal_cuts_its_chains(
+pub proof fn withdrawal_cuts_its_chains(
   register: Register,
   targets: [Target],
   rest: Listing,
