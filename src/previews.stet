@@ -1,4 +1,5 @@
 // The previews of what a proposed list or withdrawal would cut off.
+import format { Flat }
 import json { Json }
 import time { Date }
 import ./access { Viewer }
@@ -10,7 +11,7 @@ import ./names { Domain }
 import ./publishing
 import ./queries { DaysQuery }
 import ./sites
-import ./terms { Affiliation, Grant, in_order }
+import ./terms { Affiliation, Grant, in_order, Listing }
 import ./withdrawals { is_cut_by, Target }
 
 const max_offers_shown = 100
@@ -39,8 +40,10 @@ pub data Preview is Json {
   sellers: List<SellerLoss>,
   offer_count: Int,
   largest_offers: List<CutOff>,
-  separates_from: Domain?? = none,  // Only a list's preview has this, and there it may be null.
 }
+
+pub data ListPreview { preview: Flat<Preview>, separates_from: Domain? }
+pub ListPreview is Json { writes_null = true }
 
 spec fn Preview.period(self, viewer: Viewer) -> Period {
   Period { publisher: viewer.domain, first: @first_day, last: @last_day }
@@ -69,114 +72,47 @@ spec fn Preview.is_exact(
   }
 }
 
-pub fn of_list(viewer: Viewer, proposed: Reading, query: DaysQuery, clock: Moment) -> Preview {
+pub fn of_list(viewer: Viewer, proposed: Reading, query: DaysQuery, clock: Moment) -> ListPreview {
   claim succeeds
     == ((query.days(viewer.present(clock)) succeeds)
       and (publishing.try_list(
         viewer.state.register, viewer.domain, proposed.listing, clock,
       ) succeeds))
   claim if succeeds {
-    (result.first_day, result.last_day) == query.days(viewer.present(clock))
+    (result.preview.value.first_day, result.preview.value.last_day)
+      == query.days(viewer.present(clock))
   }
 
   claim if succeeds {
-    result.is_exact(viewer, clock, (offer, now) => {
+    result.preview.value.is_exact(viewer, clock, (offer, now) => {
       not impact.is_granted(viewer.state.register, proposed.listing, offer, now)
     })
   }
 
   claim if succeeds {
     every grant: Grant {
-      result.would_end.has(grant)
+      result.preview.value.would_end.has(grant)
           == (viewer.state.register.lists(viewer.domain, grant)
             and not proposed.listing.grants.has(grant))
-        and result.would_start.has(grant)
+        and result.preview.value.would_start.has(grant)
           == (proposed.listing.grants.has(grant)
             and not viewer.state.register.lists(viewer.domain, grant))
     }
   }
 
   claim if succeeds {
-    result.separates_from is some(site) and every bare: Domain {
-      (site == bare)
+    every bare: Domain {
+      (result.separates_from == bare)
         == (sites.is_www_name(viewer.domain, bare)
           and not viewer.state.register.has_had_list(viewer.domain, viewer.present(clock)))
     }
   }
 
-  publishing.try_list(viewer.state.register, viewer.domain, proposed.listing, clock)
-  site = sites.site_at(viewer.state.register, viewer.domain, viewer.present(clock))
-  separates_from: Domain? = if site == viewer.domain { none } else { site }
-  Preview { ..of_listing(viewer, proposed, query, clock), separates_from: some(separates_from) }
-}
-
-fn of_listing(viewer: Viewer, proposed: Reading, query: DaysQuery, clock: Moment) -> Preview {
-  claim succeeds
-    == ((query.days(viewer.present(clock)) succeeds)
-      and viewer.state.register.dates(viewer.domain).next_date(clock) <= clock + 1m)
-  claim if succeeds {
-    (result.first_day, result.last_day) == query.days(viewer.present(clock))
-  }
-
-  claim if succeeds {
-    result.is_exact(viewer, clock, (offer, now) => {
-      not impact.is_granted(viewer.state.register, proposed.listing, offer, now)
-    })
-  }
-
   register = viewer.state.register
-  (first_day, last_day) = query.days(viewer.present(clock))
-  current = register.listing(viewer.domain)
-  traffic = viewer.volumes(first_day, last_day)
-  found = impact.of_list(register, viewer.domain, proposed.listing, clock, traffic)
-
-  spec period = Period { publisher: viewer.domain, first: first_day, last: last_day }
-  spec now = max(clock, register.dates(viewer.domain).latest())
-  spec sales = viewer.state.ledger
-  prove every measure: Measure {
-    if register.is_valid() and sales.has_summary(traffic, period) {
-      found.open.amount(measure)
-          == sales.sold(period, measure, offer => impact.passes(register, offer, now))
-        and found.affected.amount(measure) == sales.sold(
-          period,
-          measure,
-          offer => impact.passes(register, offer, now)
-            and not impact.is_granted(register, proposed.listing, offer, now),
-        )
-    }
-  } by {
-    ledger.summary_adds_up(
-      sales,
-      traffic,
-      period,
-      measure,
-      offer => impact.passes(register, offer, now),
-    )
-    ledger.summary_adds_up(
-      sales,
-      traffic,
-      period,
-      measure,
-      offer => impact.passes(register, offer, now)
-        and offer.publisher == period.publisher
-        and not impact.is_granted(register, proposed.listing, offer, now),
-    )
-  }
-
-  Preview {
-    first_day,
-    last_day,
-    would_end: current.grants.difference(proposed.listing.grants).keys(),
-    would_start: proposed.listing.grants.difference(current.grants).keys(),
-    affiliations: AffiliationChanges.between(current.affiliations, proposed.listing.affiliations),
-    unreadable: proposed.unreadable,
-    open: found.open,
-    affected: found.affected,
-    sellers: found.losses(),
-    offer_count: found.cut_off.size,
-    largest_offers: found.cut_off
-      .sorted_by(row => -row.volume.impressions)
-      .first_items(max_offers_shown),
+  publishing.try_list(register, viewer.domain, proposed.listing, clock)
+  ListPreview {
+    preview: Flat(of_listing(viewer, proposed.listing, proposed.unreadable, query, clock)),
+    separates_from: sites.separates_from(register, viewer.domain, viewer.present(clock)),
   }
 }
 
@@ -223,5 +159,82 @@ pub fn of_withdrawal(
     withdrawals.withdrawal_cuts_its_chains(register, targets, listing, offer, now)
   }
 
-  of_listing(viewer, Reading { listing }, query, clock)
+  of_listing(viewer, listing, unreadable: [], query, clock)
+}
+
+// Either kind of preview compares the standing list with the one that would replace it.
+fn of_listing(
+  viewer: Viewer,
+  proposed: Listing,
+  unreadable: [UnreadableLine],
+  query: DaysQuery,
+  clock: Moment,
+) -> Preview {
+  claim succeeds
+    == ((query.days(viewer.present(clock)) succeeds)
+      and viewer.state.register.dates(viewer.domain).next_date(clock) <= clock + 1m)
+  claim if succeeds {
+    (result.first_day, result.last_day) == query.days(viewer.present(clock))
+  }
+
+  claim if succeeds {
+    result.is_exact(viewer, clock, (offer, now) => {
+      not impact.is_granted(viewer.state.register, proposed, offer, now)
+    })
+  }
+
+  register = viewer.state.register
+  (first_day, last_day) = query.days(viewer.present(clock))
+  current = register.listing(viewer.domain)
+  traffic = viewer.volumes(first_day, last_day)
+  found = impact.of_list(register, viewer.domain, proposed, clock, traffic)
+
+  spec period = Period { publisher: viewer.domain, first: first_day, last: last_day }
+  spec now = max(clock, register.dates(viewer.domain).latest())
+  spec sales = viewer.state.ledger
+  prove every measure: Measure {
+    if register.is_valid() and sales.has_summary(traffic, period) {
+      found.open.amount(measure)
+          == sales.sold(period, measure, offer => impact.passes(register, offer, now))
+        and found.affected.amount(measure) == sales.sold(
+          period,
+          measure,
+          offer => impact.passes(register, offer, now)
+            and not impact.is_granted(register, proposed, offer, now),
+        )
+    }
+  } by {
+    ledger.summary_adds_up(
+      sales,
+      traffic,
+      period,
+      measure,
+      offer => impact.passes(register, offer, now),
+    )
+    ledger.summary_adds_up(
+      sales,
+      traffic,
+      period,
+      measure,
+      offer => impact.passes(register, offer, now)
+        and offer.publisher == period.publisher
+        and not impact.is_granted(register, proposed, offer, now),
+    )
+  }
+
+  Preview {
+    first_day,
+    last_day,
+    would_end: current.grants.difference(proposed.grants).keys(),
+    would_start: proposed.grants.difference(current.grants).keys(),
+    affiliations: AffiliationChanges.between(current.affiliations, proposed.affiliations),
+    unreadable: copy unreadable,
+    open: found.open,
+    affected: found.affected,
+    sellers: found.losses(),
+    offer_count: found.cut_off.size,
+    largest_offers: found.cut_off
+      .sorted_by(row => -row.volume.impressions)
+      .first_items(max_offers_shown),
+  }
 }

@@ -5,7 +5,7 @@ import ./access
 import ./ads_txt { Reading }
 import ./ledger { Judged, Ledger }
 import ./names { Domain }
-import ./previews { Preview }
+import ./previews { ListPreview, Preview }
 import ./queries { DaysQuery }
 import ./stakes { Stakes }
 import ./state { staff_role, State }
@@ -18,7 +18,12 @@ pub type Question =
   | withdrawal(List<Target>, DaysQuery)
   | stakes(DaysQuery)
 
-type Answer = sale(Judged?) | preview(Preview) | stakes(Stakes) | refused(error.Error)
+type Answer =
+  | sale(Judged?)
+  | list(ListPreview)
+  | withdrawal(Preview)
+  | stakes(Stakes)
+  | refused(error.Error)
 
 fn answer(
   state: State,
@@ -31,8 +36,9 @@ fn answer(
     viewer = access.viewer_for(state, caller, domain)
     match question {
       :sale(id) => :sale(viewer.sale(id))
-      :list(proposed, days) => :preview(previews.of_list(viewer, proposed, days, clock))
-      :withdrawal(targets, days) => :preview(previews.of_withdrawal(viewer, targets, days, clock))
+      :list(proposed, days) => :list(previews.of_list(viewer, proposed, days, clock))
+      :withdrawal(targets, days) =>
+        :withdrawal(previews.of_withdrawal(viewer, targets, days, clock))
       :stakes(days) => :stakes(stakes.report(viewer, days, clock))
     }
   } catch refusal {

@@ -63,6 +63,12 @@ pub fn site_for_sale(
   site_at(register, name, sold_at)
 }
 
+// The site that a list at that time would take the name away from, if there is one.
+pub fn separates_from(register: Register, name: Domain, at: Moment) -> Domain? {
+  site = site_at(register, name, at)
+  if site == name { none } else { site }
+}
+
 // Each sale under a www name asks when that name's first list was, which mustn't take a walk over
 // the list. Nobody asks it of other publishers, so their authorizations are left out.
 pub data WwwIndexes { first_listed: store.Index<(Domain, Moment)> }
