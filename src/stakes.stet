@@ -1,11 +1,15 @@
 // The report of what ending each authorization or affiliation alone would cut off.
+part proofs/stakes
+
 import format { Flat }
 import json { Json }
 import time { Date }
 import ./access { Viewer }
+import ./chains { Offer }
 import ./impact
-import ./ledger { Measure, Period, Volume }
+import ./ledger { Measure, Period, Traffic, Volume }
 import ./queries { DaysQuery }
+import ./state { State }
 import ./terms { Affiliation, Grant, in_order }
 
 pub data Stake is Json { grant: Flat<Grant>, affected: Volume }
@@ -59,55 +63,27 @@ pub fn report(viewer: Viewer, query: DaysQuery, clock: Moment) -> Stakes {
   register = viewer.state.register
   (first_day, last_day) = query.days(viewer.present(clock))
   traffic = viewer.volumes(first_day, last_day)
-  volumes = impact.grant_stakes(register, viewer.present(clock), traffic)
-  affiliated = impact.affiliation_stakes(register, viewer.present(clock), traffic)
+  by_grant = impact.grant_stakes(register, viewer.present(clock), traffic)
+  by_affiliation = impact.affiliation_stakes(register, viewer.present(clock), traffic)
 
   spec period = Period { publisher: viewer.domain, first: first_day, last: last_day }
-  prove every grant: Grant, measure: Measure {
-    if viewer.state.is_valid() and period.is_walked_exactly() {
-      (volumes.get(grant)?.amount(measure) else 0) == viewer.state.ledger.sold(
-        period,
-        measure,
-        offer => impact.depends_on(register, offer, now, grant),
-      )
-    }
-  } by {
-    ledger.summary_adds_up(
-      viewer.state.ledger,
-      traffic,
-      period,
-      measure,
-      offer => impact.depends_on(register, offer, now, grant),
-    )
-  }
+  proof stakes_add_up(viewer.state, traffic, period, by_grant, (offer, grant) => {
+    impact.depends_on(register, offer, now, grant)
+  })
 
-  prove every affiliation: Affiliation, measure: Measure {
-    if viewer.state.is_valid() and period.is_walked_exactly() {
-      (affiliated.get(affiliation)?.amount(measure) else 0) == viewer.state.ledger.sold(
-        period,
-        measure,
-        offer => impact.relies_on(register, offer, now, affiliation),
-      )
-    }
-  } by {
-    ledger.summary_adds_up(
-      viewer.state.ledger,
-      traffic,
-      period,
-      measure,
-      offer => impact.relies_on(register, offer, now, affiliation),
-    )
-  }
+  proof stakes_add_up(viewer.state, traffic, period, by_affiliation, (offer, affiliation) => {
+    impact.relies_on(register, offer, now, affiliation)
+  })
 
   listing = register.listing(viewer.domain)
   authorizations = listing.grants.map(grant => Stake {
     grant: Flat(grant),
-    affected: volumes.get(grant) else Volume {},
+    affected: by_grant.get(grant) else Volume {},
   })
 
   affiliations = in_order(listing.affiliations).map(affiliation => AffiliationStake {
     affiliation: Flat(affiliation),
-    affected: affiliated.get(affiliation) else Volume {},
+    affected: by_affiliation.get(affiliation) else Volume {},
   })
 
   Stakes {
