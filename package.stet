@@ -12,5 +12,5 @@ limits src/main.stet
   only src/access may use src/ledger.stet except src/ledger.Volume.add, src/ledger.Ledger.new, src/ledger.Ledger.resolve_and_record, src/ledger.Ledger.only_adds, src/ledger.Ledger.volume_follows
   // Routes get a Viewer from access.read_domain, which checks the caller again after the read.
   only src/access may use saved_state.Database.read
-  only src/privacy may use src/access.viewer_for
+  only src/proofs/privacy may use src/access.viewer_for
   only src/state may use src/ledger.Ledger.only_adds, src/ledger.Ledger.volume_follows

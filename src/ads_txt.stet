@@ -5,7 +5,7 @@
 // Each line is read by itself, and owners that conflict are all dropped, so that the order of lines
 // can't matter. A line is unreadable if any part of it is, because skipping a misspelled limit
 // would grant more than the publisher meant.
-part list_grammar
+part list_grammar, proofs/ads_txt
 
 import json { Json }
 import unicode
@@ -121,15 +121,6 @@ pub fn read_list(lines: [Text]) -> Reading {
   }
 
   reading
-}
-
-pub proof fn order_and_repeats_are_ignored(first: [Text], second: [Text]) {
-  require every line in first { second.has(line) }
-  require every line in second { first.has(line) }
-
-  claim if read_list(first) returns one and read_list(second) returns other {
-    one.listing == other.listing
-  }
 }
 
 type Line = grant(Grant) | affiliation(Affiliation) | unreadable(Flaw) | remark

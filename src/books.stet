@@ -1,5 +1,7 @@
 // A book holds what each domain has published over time, with a history for each seller that it has
 // named. Authorizations and declarations each have one, so they're dated by the same code.
+part proofs/books
+
 import server/store
 import ./history { History, is_revision }
 import ./names { Domain, Seller }
@@ -37,21 +39,6 @@ pub spec fn Book.has_begun(self, author: Domain, at: Moment) -> Bool {
 pub spec fn Book.is_dated_by(self, author: Domain, time: Moment) -> Bool {
   every seller: Seller {
     if @rows.row((author, seller)) is some(history) { history.is_dated_by(time) }
-  }
-}
-
-// From an author's last date on, an item holds exactly if it's standing.
-pub proof fn standing_holds<T: Key + Copy + Owned, By: RowIndexes<T>>(
-  book: Book<T, By>,
-  author: Domain,
-  time: Moment,
-) {
-  require book.is_dated_by(author, time)
-
-  claim every seller: Seller, item: T, at: Moment {
-    if at >= time {
-      book.held(author, seller, item, at) == (book.since(author, seller, item) is not none)
-    }
   }
 }
 

@@ -1,8 +1,9 @@
 // Judges a chain of sellers against what was authorized and declared at the time of sale.
+part proofs/chains
+
 import json { Json }
 import ./names { Domain, Format, Region, Seller }
 import ./register { Register }
-import ./sites
 import ./terms { Affiliation, Declaration, Holder, Listing, Relationship, Role, Terms }
 
 pub type Chain = List<Seller> where 1 <= it.size <= 20, "must have 1 to 20 sellers"
@@ -141,107 +142,6 @@ pub spec fn settled_verdicts_stand(earlier: Register, later: Register) -> Bool {
       is_sound(later, offer, at, size) == is_sound(earlier, offer, at, size)
     }
   }
-}
-
-// The harm that the rule is there to prevent: a sale passing through a seller whom the publisher
-// wasn't authorizing at all at the time.
-pub proof fn no_stranger_sells(register: Register, offer: Offer, at: Moment, stranger: Seller) {
-  require offer.chain.has(stranger)
-  require every terms: Terms {
-    not register.authorizations.held(offer.publisher, stranger, terms, at)
-  }
-
-  claim if first_bad_link(register, offer, at) returns verdict { verdict is not none }
-}
-
-// Nor does any affiliation let a sale through a seller if each of its lines has a limit against it.
-pub proof fn no_limit_is_lifted(register: Register, offer: Offer, at: Moment, index: Int) {
-  require 0 <= index < offer.chain.size
-  require every terms: Terms {
-    if register.authorizations.held(offer.publisher, offer.chain[index], terms, at) {
-      (terms.regions is some(regions) and not regions.has(offer.region))
-        or (terms.formats is some(formats) and not formats.has(offer.format))
-        or (terms.resale is some(most) and index + most < offer.chain.size - 1)
-    }
-  }
-
-  claim if first_bad_link(register, offer, at) returns verdict { verdict is not none }
-}
-
-// Nor does a name sell without a list of its own, unless it begins with just one www.
-pub proof fn no_subdomain_borrows_a_list(register: Register, sent: Offer, at: Moment) {
-  require not register.has_had_list(sent.publisher, at)
-  require not Text(sent.publisher).starts_with("www.")
-    or Text(sent.publisher).starts_with("www.www.")
-
-  claim if first_bad_link(
-    register,
-    Offer { ..sent, publisher: sites.site_at(register, sent.publisher, at) },
-    at,
-  ) returns verdict {
-    verdict is not none
-  }
-}
-
-// Once a list that leaves a seller out takes effect, no chain through that seller passes. Nothing
-// calls this or the next function, which are only here to be proved.
-pub fn withdrawn_seller_fails(
-  edit register: Register,
-  listing: Listing,
-  clock: Moment,
-  offer: Offer,
-  withdrawn: Seller,
-  at: Moment,
-) -> Bool {
-  proved require register.is_valid() and offer.chain.has(withdrawn)
-  proved require every grant in listing.grants { grant.seller != withdrawn }
-  claim result
-
-  register.publish_list(offer.publisher, listing, clock) catch _ { return true }
-  at < register.dates(offer.publisher).revised or first_bad_link(register, offer, at) is not none
-}
-
-// The same goes for an account that its system stops declaring.
-pub fn disowned_seller_fails(
-  edit register: Register,
-  declared: Set<Declaration>,
-  clock: Moment,
-  offer: Offer,
-  disowned: Seller,
-  at: Moment,
-) -> Bool {
-  proved require register.is_valid() and offer.chain.has(disowned)
-  proved require every declaration in declared { declaration.account != disowned.account }
-  claim result
-
-  register.publish_declarations(disowned.system, declared, clock) catch _ { return true }
-  at < register.dates(disowned.system).revised or first_bad_link(register, offer, at) is not none
-}
-
-// No list changes a check for a time before its date, under whatever name the check is sent. This
-// too is only here to be proved.
-pub fn earlier_checks_stand(
-  edit register: Register,
-  author: Domain,
-  listing: Listing,
-  clock: Moment,
-  sent: Offer,
-  at: Moment,
-) -> Bool {
-  claim result
-
-  spec earlier = register
-  offer = Offer { ..sent, publisher: sites.site_at(register, sent.publisher, at) }
-  verdict = first_bad_link(register, offer, at)
-  register.publish_list(author, listing, clock) catch _ { return true }
-  if at >= register.dates(author).revised { return true }
-
-  prove every size: Int {
-    is_sound(register, offer, at, size) == is_sound(earlier, offer, at, size)
-  }
-
-  sites.site_at(register, sent.publisher, at) == offer.publisher
-    and first_bad_link(register, offer, at)?.link == verdict?.link
 }
 
 // Returns none if the chain passes.

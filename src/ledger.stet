@@ -228,34 +228,6 @@ fn Ledger.has_received(self, site: Domain, id: Str, sent: Sale) -> Bool {
   @sent_as_www.has((site, id)) and @sale(site, id)?.sale == sent.for_site(site)
 }
 
-// Whatever list is submitted in between, a sale that's sent again gets its first verdict and adds
-// nothing. Nothing calls this, which is only here to be proved.
-pub fn retry_adds_nothing(
-  edit ledger: Ledger,
-  edit register: Register,
-  id: SaleId,
-  sent: Sale,
-  author: Domain,
-  listing: Listing,
-  clocks: [Moment; 3],
-) -> ProofOnly<Bool> {
-  claim succeeds and result
-
-  first = ledger.resolve_and_record(edit register, id, sent, clocks[0]) catch _ {
-    return proof_only(true)
-  }
-
-  register.publish_list(author, listing, clocks[1]) catch _ {}
-  spec before = ledger
-  again = ledger.resolve_and_record(edit register, id, sent, clocks[2])
-  proof_only(
-    again.is_repeat
-      and again.first_bad_link == first.first_bad_link
-      and identical(ledger.sales, before.sales)
-      and identical(ledger.traffic, before.traffic)
-  )
-}
-
 // Judges a sale and saves it for its publisher as written, unless that site already has the sale
 // under that id.
 pub fn Ledger.record_resolved(

@@ -16,7 +16,7 @@ import ./impact_routes
 import ./in_flight { InFlight }
 import ./ledger
 import ./manager_routes
-import ./privacy
+import ./proofs/privacy  // only so that it's proved
 import ./publishing
 import ./queries
 import ./sale_routes

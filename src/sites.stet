@@ -1,12 +1,15 @@
 // Which site a check or a sale is for, given the name that it has as its publisher. A name such as
 // www.news.example stands for its bare name, news.example, until the date of its own first list.
 // Every other name stands for itself.
+part proofs/sites
+
 import server/marks
 import server/store
+import ./chains { first_bad_link, is_sound, Offer }
 import ./history { History }
 import ./names { Domain, Seller }
 import ./register { Register }
-import ./terms { Terms }
+import ./terms { Listing, Terms }
 
 pub spec fn is_www_name(name: Domain, bare: Domain) -> Bool {
   Text(name) == "www." + Text(bare) and not Text(bare).starts_with("www.")
@@ -29,12 +32,6 @@ pub fn site_at(register: Register, name: Domain, at: Moment) -> Domain {
 
   bare = bare_name(name) else return name
   if is_separate(register, name, at) { name } else { bare }
-}
-
-pub proof fn both_names_are_one_site(register: Register, www: Domain, bare: Domain, at: Moment) {
-  require is_www_name(www, bare), not register.has_had_list(www, at)
-
-  claim site_at(register, www, at) == bare and site_at(register, bare, at) == bare
 }
 
 // Every site that the name may stand for, at one time or another.

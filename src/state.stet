@@ -1,4 +1,6 @@
 // The stored data, and the rules that every change to it has to pass.
+part proofs/state
+
 import server/saved_state { Tx }
 import server/store
 import ./chains
@@ -47,8 +49,6 @@ pub spec fn State.is_valid(self) -> Bool {
     and @ledger.is_tallied()
     and @ledger.is_filed_by_publisher()
 }
-
-pub proof fn new_state_is_valid() { claim State {}.is_valid() }
 
 pub State is saved_state.Stored {
   keeps_members = true

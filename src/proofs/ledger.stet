@@ -1,5 +1,33 @@
-// Lemmas about adding up volume.
+// That a retry adds nothing, and lemmas about adding up volume.
 part of ledger
+
+// Whatever list is submitted in between, a sale that's sent again gets its first verdict and adds
+// nothing.
+pub fn retry_adds_nothing(
+  edit ledger: Ledger,
+  edit register: Register,
+  id: SaleId,
+  sent: Sale,
+  author: Domain,
+  listing: Listing,
+  clocks: [Moment; 3],
+) -> ProofOnly<Bool> {
+  claim succeeds and result
+
+  first = ledger.resolve_and_record(edit register, id, sent, clocks[0]) catch _ {
+    return proof_only(true)
+  }
+
+  register.publish_list(author, listing, clocks[1]) catch _ {}
+  spec before = ledger
+  again = ledger.resolve_and_record(edit register, id, sent, clocks[2])
+  proof_only(
+    again.is_repeat
+      and again.first_bad_link == first.first_bad_link
+      and identical(ledger.sales, before.sales)
+      and identical(ledger.traffic, before.traffic)
+  )
+}
 
 spec fn kept_total(volumes: Map<Offer, Volume>, measure: Measure, offer: Offer) -> Int {
   volumes.entry_list()

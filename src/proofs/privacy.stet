@@ -1,15 +1,15 @@
 // Proves that asking about a publisher's sales tells an outsider nothing. Nothing calls this code.
 import error
 import server/http
-import ./access
-import ./ads_txt { Reading }
-import ./ledger { Judged, Ledger }
-import ./names { Domain }
-import ./previews { ListPreview, Preview }
-import ./queries { DaysQuery }
-import ./stakes { Stakes }
-import ./state { staff_role, State }
-import ./withdrawals { Target }
+import ../access
+import ../ads_txt { Reading }
+import ../ledger { Judged, Ledger }
+import ../names { Domain }
+import ../previews { ListPreview, Preview }
+import ../queries { DaysQuery }
+import ../stakes { Stakes }
+import ../state { staff_role, State }
+import ../withdrawals { Target }
 
 // Every request that reads the ledger. Add a case for each new one.
 pub type Question =
