@@ -27,13 +27,16 @@ pub fn Dates.next_date(self, clock: Moment) -> Moment {
   max(@present(clock), @settled + 1ms)
 }
 
-// Dating a revision far ahead would leave a withdrawn seller authorized until then, without a word.
+// How far ahead of the clock a revision may be dated. Dating one far ahead would leave a withdrawn
+// seller authorized until then, without a word.
+const max_lead = 1m
+
 pub fn Dates.check_clock(self, clock: Moment) {
   next = @next_date(clock)
-  if next > clock + 1m {
+  if next > clock + max_lead {
     fail error.with_public_reason(
       error.unavailable(
-        "the clock is behind this domain's dates; try again at {next - 1m}",
+        "the clock is behind this domain's dates; try again at {next - max_lead}",
         code: "clock_behind",
       )
     )

@@ -8,6 +8,7 @@ import ./ledger { Measure, total, Traffic, Volume }
 import ./names { Domain, Seller }
 import ./register { Register }
 import ./terms { Affiliation, Grant, Listing, Terms }
+import ./time_rules { is_clock_behind, now_for }
 
 pub data CutOff is Json { offer: Offer, volume: Volume, first_bad_link: BadLink }
 
@@ -75,9 +76,9 @@ pub fn of_list(
   clock: Moment,
   traffic: [Traffic],
 ) -> Impact {
-  spec now = max(clock, register.dates(publisher).latest())
+  spec now = now_for(register, publisher, clock)
 
-  claim succeeds == (register.dates(publisher).next_date(clock) <= clock + 1m)
+  claim fails == is_clock_behind(register, publisher, clock)
   claim if succeeds and register.is_valid() {
     every measure: Measure {
       result.open.amount(measure) == total(traffic, measure, offer => passes(register, offer, now))

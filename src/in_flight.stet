@@ -43,6 +43,8 @@ pub fn track<R, E>(author: Domain, save: fn() -> R fails E) -> R fails E {
 
 // Waits for the submissions that these domains have begun. Any that they begin later are dated no
 // earlier than this call, and aren't waited for, so that a stream of them can't starve a check.
+// The wait needs no limit of its own, since the server ends it at `request_time_limit` in
+// main.stet.
 pub fn wait_for(authors: [Domain]) {
   begun = InFlight.numbers_by(authors)
   if not ended.wait_until(forever, () => not InFlight.has_any(begun)) {

@@ -11,6 +11,7 @@ import ./names { Domain }
 import ./register { Register }
 import ./sites
 import ./terms { Listing }
+import ./time_rules { now_for }
 
 pub type SaleId = Text
   where is_sale_id(it),
@@ -250,7 +251,7 @@ pub fn Ledger.record_resolved(
 
   // A new one is saved with its verdict, and its time is settled so that the verdict stays true.
   claim if earlier is none {
-    succeeds == (sale.sold_at <= max(clock, (old register).dates(sale.offer.publisher).latest()))
+    succeeds == (sale.sold_at <= now_for(old register, sale.offer.publisher, clock))
   }
 
   claim if succeeds and earlier is none {

@@ -29,6 +29,10 @@ claim never uses ledger.Ledger.record_resolved except [sale_routes.record_sales]
 // The first account, which comes from the settings, outranks the rest of the staff.
 const admin_role = staff_role + 1
 
+// The server ends a request's waits after this long. So it's also how long a check waits for a
+// submission that's being saved, before it gets 504.
+const request_time_limit = 30s
+
 fn add_routes(edit router: http.Router<Text>) {
   accounts.add_routes(edit router)
   manager_routes.add_routes(edit router)
@@ -49,7 +53,12 @@ fn main() {
   host = settings.host("HOST") else "127.0.0.1"
   port = settings.port("PORT") else 8080
 
-  http_config = http.Config { max_body: 65_536, staff_role, logged_params: ["domain", "id"] }
+  http_config = http.Config {
+    max_body: 65_536,
+    time_limit: request_time_limit,
+    staff_role,
+    logged_params: ["domain", "id"],
+  }
 
   // Check the settings first, since opening the data may upgrade it, and that can't be undone.
   http_config.validate(host)

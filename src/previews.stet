@@ -12,6 +12,7 @@ import ./publishing
 import ./queries { DaysQuery }
 import ./sites
 import ./terms { Affiliation, Grant, in_order, Listing }
+import ./time_rules { is_clock_behind, now_for }
 import ./withdrawals { is_cut_by, Target }
 
 const max_offers_shown = 100
@@ -58,7 +59,7 @@ spec fn Preview.is_exact(
   is_cut_off: fn(Offer, Moment) -> Bool,
 ) -> Bool {
   (state, period) = (viewer.state, @period(viewer))
-  now = max(clock, state.register.dates(viewer.domain).latest())
+  now = now_for(state.register, viewer.domain, clock)
   if state.is_valid() and period.is_walked_exactly() {
     every measure: Measure {
       @open.amount(measure)
@@ -135,7 +136,7 @@ pub fn of_withdrawal(
 
   claim succeeds
     == ((query.days(viewer.present(clock)) succeeds)
-      and viewer.state.register.dates(viewer.domain).next_date(clock) <= clock + 1m
+      and not is_clock_behind(viewer.state.register, viewer.domain, clock)
       and every target in targets {
         (any grant: Grant {
           viewer.state.register.lists(viewer.domain, grant) and target.names(grant.seller)
@@ -148,7 +149,7 @@ pub fn of_withdrawal(
 
   register = viewer.state.register
   listing = withdrawals.remaining(register.listing(viewer.domain), targets)
-  spec now = max(clock, register.dates(viewer.domain).latest())
+  spec now = now_for(register, viewer.domain, clock)
   prove every offer: Offer {
     if register.is_valid()
         and offer.publisher == viewer.domain
@@ -172,7 +173,7 @@ fn of_listing(
 ) -> Preview {
   claim succeeds
     == ((query.days(viewer.present(clock)) succeeds)
-      and viewer.state.register.dates(viewer.domain).next_date(clock) <= clock + 1m)
+      and not is_clock_behind(viewer.state.register, viewer.domain, clock))
   claim if succeeds {
     (result.first_day, result.last_day) == query.days(viewer.present(clock))
   }
@@ -190,7 +191,7 @@ fn of_listing(
   found = impact.of_list(register, viewer.domain, proposed, clock, traffic)
 
   spec period = Period { publisher: viewer.domain, first: first_day, last: last_day }
-  spec now = max(clock, register.dates(viewer.domain).latest())
+  spec now = now_for(register, viewer.domain, clock)
   spec sales = viewer.state.ledger
   prove every measure: Measure {
     if register.is_valid() and sales.has_summary(traffic, period) {

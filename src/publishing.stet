@@ -4,6 +4,7 @@ import ./books { Book, RowIndexes }
 import ./names { Domain }
 import ./register { Register }
 import ./terms { Declaration, Listing }
+import ./time_rules { is_clock_behind }
 
 // These keep one domain's change from holding up everyone else's.
 pub const max_entries = 20_000        // in one list, or one set of declarations
@@ -33,7 +34,7 @@ fn check_quota<T: Key + Copy + Owned, By: RowIndexes<T>>(book: Book<T, By>, auth
 // A preview calls this too, on a copy. So any new reason to refuse a list belongs here.
 pub fn submit_list(edit register: Register, publisher: Domain, listing: Listing, clock: Moment) {
   claim succeeds
-    == ((old register).dates(publisher).next_date(clock) <= clock + 1m
+    == (not is_clock_behind(old register, publisher, clock)
       and (check_quota(register.authorizations, publisher) succeeds)
       and register.affiliations.history_size(publisher) <= 1_000)
 

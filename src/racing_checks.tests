@@ -63,6 +63,21 @@ test "a check waits neither for another domain's submission, nor for a stranger'
   })
 }
 
+test "a check gets 504 once it has waited 30 s" with scenarios {
+  as_patient_admin(admin => {
+    set_disk_fault(:slow(40s))
+    _ = tasks.all(
+      () => admin.delete(list_path),
+      () => {
+        wait(1s)
+        sent = Clock.now()
+        expect check_at(admin, "news", "ssp", sent).status() == 504
+        expect 30s <= Clock.now() - sent < 31s
+      },
+    )
+  })
+}
+
 type Submission =
   | list
   | short_list

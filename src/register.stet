@@ -8,6 +8,7 @@ import ./dates { Dates }
 import ./names { Domain, Seller }
 import ./sites { WwwIndexes }
 import ./terms { Affiliation, Declaration, Grant, Holder, Listing, Terms }
+import ./time_rules { is_clock_behind }
 
 pub type Register {
   pub readonly authorizations: Book<Terms, WwwIndexes> = Book(),
@@ -158,7 +159,7 @@ pub fn Register.publish_list(edit self, publisher: Domain, listing: Listing, clo
 
   // A list takes effect as it arrives, and changes nothing that's settled or is another
   // publisher's.
-  claim succeeds == (date <= clock + 1m)
+  claim fails == is_clock_behind(old self, publisher, clock)
   claim if succeeds {
     @dates(publisher).revised == date and date > @dates(publisher).settled
   }
@@ -288,7 +289,7 @@ pub fn Register.publish_declarations(
     }
   }
 
-  claim succeeds == (date <= clock + 1m)
+  claim fails == is_clock_behind(old self, system, clock)
   claim if succeeds {
     @dates(system).revised == date and date > @dates(system).settled
   }

@@ -11,6 +11,7 @@ import ./ledger { Measure, Period, Traffic, Volume }
 import ./queries { DaysQuery }
 import ./state { State }
 import ./terms { Affiliation, Grant, in_order }
+import ./time_rules { now_for }
 
 pub data Stake is Json { grant: Flat<Grant>, affected: Volume }
 pub data AffiliationStake is Json { affiliation: Flat<Affiliation>, affected: Volume }
@@ -51,7 +52,7 @@ spec fn Stakes.are_exact(self, viewer: Viewer, now: Moment) -> Bool {
 // Lists each standing authorization and affiliation with what ending it would cut off, largest
 // first.
 pub fn report(viewer: Viewer, query: DaysQuery, clock: Moment) -> Stakes {
-  spec now = max(clock, viewer.state.register.dates(viewer.domain).latest())
+  spec now = now_for(viewer.state.register, viewer.domain, clock)
 
   claim succeeds == (query.days(viewer.present(clock)) succeeds)
   claim if succeeds {
