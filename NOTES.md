@@ -12,7 +12,7 @@
 9. For a time before its first list, a `www.` name gets exactly the answer to a check that its bare name gets. No other subdomain ever sells by its parent's list.
 10. A request with a query name that its route doesn't take changes nothing.
 
-Rule 7 is about dates, not about waiting, and rules 7 and 8 need memory to spare.
+Rule 7 is about dates, not about waiting, and rules 7 and 8 need memory to spare. README.md has more under "Known limits".
 
 ## Other rules
 
@@ -23,14 +23,12 @@ Rule 7 is about dates, not about waiting, and rules 7 and 8 need memory to spare
 - Lines for the same seller are alternatives. A narrow one doesn't restrict a wide one.
 - One domain may be both the owner and a sales house, and a publisher may name itself as either. Each is an affiliation of its own, as is each country of a sales house.
 - A system may declare one account for several domains. A declaration with no domain, such as a confidential one, is reported as unreadable and confirms nothing.
-- A list is read once, when it's submitted. A line that an earlier release couldn't read, or ignored as it did `OWNERDOMAIN=` and `MANAGERDOMAIN=`, counts for nothing until it's submitted again.
 
 **Time**
 - Times are kept in whole milliseconds, and a sale in the future gets 400.
 - An authorization holds from its `since` up to, but not at, its `until`. Nothing can be backdated, so a sale from before the publisher's first list fails.
 - Submissions may share a date, and then a domain's last one holds. What only an earlier one said shows in the history with `since` equal to `until`.
 - Only a check waits for a submission that's being saved. Until its reply, histories, discrepancies and reports show the data without it.
-- Releases before domains had their own dates kept one for all. The latest date in data that they saved counts as every domain's own.
 
 **Sales**
 - A sale's id is unique within its publisher, and a different sale under the same id gets 409 `id_in_use`. If one sale is refused, none of its batch is recorded. A sale whose chain fails is recorded, but isn't volume.
@@ -40,11 +38,9 @@ Rule 7 is about dates, not about waiting, and rules 7 and 8 need memory to spare
 - A new sale's id has to be free only at the site that the sale goes to. So a sale from before a `www.` name's first list may have an id that the `www.` name itself has, and gets 409 only if the bare name has a different sale under it.
 - A list that was refused or only previewed isn't a first list, and nor is a DELETE.
 - A first list may be dated at or before a sale that went to the bare name, since that sale moved only the bare name's dates. A check for the sale's time then goes by the `www.` name's list, though the sale stays where it is.
-- A sale that an earlier release recorded under a `www.` name stays there, with its verdict. If a later release recorded it again for the bare name, both stay, and under the `www.` name it's a repeat of the first.
 - A `publisher` has to be a domain as it's sent, so its `www.` counts toward the 253 bytes.
 
 **Access**
-- Staff appoint each domain's manager. The service fetches nothing, so they check who speaks for a domain themselves.
 - A domain's list, declarations and sales stay when its manager is dismissed or leaves.
 - A publisher's discrepancies show what's declared for any account that it lists, since sellers.json files are public.
 - While the clock is behind, a system's manager can work out the time of the latest sale that names that system, from an `effective_at` or a refusal. They learn nothing else of it, not even whose it is.
@@ -54,4 +50,3 @@ Rule 7 is about dates, not about waiting, and rules 7 and 8 need memory to spare
 - An entry of `withdraw` that matches nothing is refused as `not_listed`, so that a typo doesn't look harmless. A null in an entry counts as left out.
 - A submission or a batch may have 4 MiB, a submission 20,000 lines or entries, a batch 1 to 500 sales, a chain 1 to 20 sellers, and a sale 1 to 1,000,000,000 impressions.
 - A domain may have 100,000 authorizations over its lifetime, 1,000 of them for one seller, and as many declarations. Past that, a submission that adds any gets 409 `history_full`, but one that only withdraws still works, as it does at the limit on affiliations.
-- A report gets 507 if its days have more distinct offers than fit in 1 GiB, which is roughly a million. That goes even for a preview of a list that could be submitted. Ask for fewer days.

@@ -1,17 +1,28 @@
 # Authorized Ad Resellers
 
-An HTTP service for an ad exchange. It turns publishers' lists into dated authorizations and affiliations, compares them with sellers' own declarations, judges sales chains, and shows what a withdrawal would cut off.
+This is an HTTP service for the operations staff of an ad exchange. It tells them whether everyone who passed a website's advertising space along was allowed to sell it, and how many sales would be cut off if the website withdrew a seller.
 
-## Running it
+## How it works
+
+- A **publisher** is a website, such as news.example. A **seller** is an account at an advertising **system**, such as account 1 at ssp.example.
+- A publisher submits a **list** of its sellers. Each seller's line becomes an **authorization**, which is that seller's permission to sell, with the dates when it started and ended.
+- A list may also name the site's owner and its sales houses, whose accounts may then sell its space. Each such line becomes an **affiliation**, which is dated in the same way.
+- A system submits **declarations**, which say whom each of its accounts sells for. That party is the account's **holder**. A **discrepancy** is a listed seller whose declarations don't bear the list out.
+- A **chain** is the sellers through whom some space passed, in order, and each of them is a **link**. It passes if each was authorized and declared at the time of sale. A **check** only judges a chain, and a **sale** is also recorded with its verdict.
+- A **preview** shows which recorded sales a proposed change would cut off, and the **stakes** show that for each authorization and affiliation.
+
+Anyone can join as a **member**. A domain's **manager** is the one member who may submit its list and declarations. **Staff** appoint the managers, record sales, and may see every domain's data. The service fetches nothing, so staff have to check who speaks for a domain themselves. The **admin** is the first member of staff.
+
+## A first run
+
+Build the server and start it:
 
     stet build
     ADMIN_NAME=admin ADMIN_PASSWORD='a long password' tmp/main
 
-It listens on 127.0.0.1:8080 and keeps its data in data/. `HOST`, `PORT` and `DATA` change those, and `HOSTS` lists the names that it answers to.
+Then run the steps below in a second shell, with curl 7.82 or later. Each `#` line shows the reply to the command above it, with `…` for the times and the parts that are left out.
 
-If the admin's account is deleted, restart the server with a new `ADMIN_NAME`, and an `ADMIN_PASSWORD`. The name can't be a member's, or one that `ADMIN_NAME` has had before, since each is used only once. The data stays, but any domain that the old admin managed needs a new manager.
-
-In this tour the admin manages both domains. Usually each partner joins with an account of their own.
+Log in, and make the admin the manager of both domains. Usually each partner joins with an account of their own.
 
 ```sh
 login=$(curl -s 127.0.0.1:8080/login --json '{"name":"admin","password":"a long password"}')
@@ -21,24 +32,47 @@ api() { to=$1; shift; curl -s -w '\n' -H "Authorization: Bearer $(field token)" 
 for domain in news.example ssp.example; do
   api /domains/$domain/manager -X PUT --json "{\"member\":\"$(field id)\"}"
 done
+```
 
-# Line 3 is reported, and grants nothing.
+Submit the publisher's list and the system's declarations. The list's third line has a typo, so it's reported and grants nothing.
+
+```sh
 api /publishers/news.example/list -X PUT --data-binary 'SSP.example, 1, direct; regions=US,CA; resale=1
 adx.example, 7, RESELLER; formats=video
 net.example, 9, RESELLER; regoins=US'
+# {"effective_at":"…","started":2,"ended":0,"unchanged":0,"unreadable":[{"line":3,"reason":"unknown_limit"}],…}
+
 api /systems/ssp.example/declarations -X PUT \
   --json '{"sellers":[{"seller_id":"1","seller_type":"PUBLISHER","domain":"news.example"}]}'
+# {"effective_at":"…","started":1,"ended":0,"unchanged":0,"unreadable":[]}
+```
 
-# adx.example has declared nothing, so it's a discrepancy, and the first bad link.
-api /publishers/news.example/discrepancies
+Check two chains. ssp.example may sell the space, but adx.example has declared nothing, so it's the first bad link and a discrepancy.
+
+```sh
 offer='"publisher":"news.example","region":"US","format":"video"'
 ssp='{"system":"ssp.example","account":"1"}'
-api /checks --json "{$offer,\"chain\":[$ssp,{\"system\":\"adx.example\",\"account\":\"7\"}]}"
+adx='{"system":"adx.example","account":"7"}'
 
-# Withdrawing ssp.example would cut off these 5,000 impressions.
+api /checks --json "{$offer,\"chain\":[$ssp]}"
+# {"passed":true,"first_bad_link":null}
+
+api /checks --json "{$offer,\"chain\":[$ssp,$adx]}"
+# {"passed":false,"first_bad_link":{"link":2,"seller":{"system":"adx.example","account":"7"},"reason":"undeclared"}}
+
+api /publishers/news.example/discrepancies
+# {"sellers":[{"seller":{"system":"adx.example","account":"7"},"discrepancies":[{"relationship":"reseller","reason":"undeclared","declared":[]}]}],"next":null}
+```
+
+Record a sale, and see that withdrawing ssp.example would cut off its 5,000 impressions.
+
+```sh
 sleep 1; now=$(date -u +%Y-%m-%dT%H:%M:%SZ)
 api /sales --json "{\"sales\":[{\"id\":\"s1\",$offer,\"chain\":[$ssp],\"sold_at\":\"$now\",\"impressions\":5000}]}"
+# {"results":[{"id":"s1","passed":true,"first_bad_link":null,"is_repeat":false}]}
+
 api /publishers/news.example/previews/withdrawal --json '{"withdraw":[{"system":"ssp.example"}]}'
+# {…,"open":{"sales":1,"impressions":5000},"affected":{"sales":1,"impressions":5000},…}
 ```
 
 ## Lists and declarations
@@ -62,7 +96,7 @@ A certificate id is no part of an authorization, so adding or changing one keeps
 
 Any other id may be a misplaced limit, so its line is reported as `bad_certificate`, and grants nothing.
 
-Spacing, `#` comments, line endings and the variables `CONTACT=`, `SUBDOMAIN=` and `INVENTORYPARTNERDOMAIN=` don't matter, and nor does case, except in an account. Declarations are a sellers.json file, of which `seller_id`, `seller_type` and `domain` are read. Each submission replaces the domain's last one, from the `effective_at` in its reply.
+Lines end at LF, CR LF or CR. Spacing, `#` comments and the variables `CONTACT=`, `SUBDOMAIN=` and `INVENTORYPARTNERDOMAIN=` don't matter, and nor does case, except in an account. Declarations are a sellers.json file, of which `seller_id`, `seller_type` and `domain` are read. Each submission replaces the domain's last one, from the `effective_at` in its reply.
 
 ## Owners and sales houses
 
@@ -79,13 +113,11 @@ A list may name the companies whose accounts sell the site's space:
 - Sales house lines are alternatives. A narrow one doesn't restrict a wide one.
 - A list still needs a readable seller, or it gets 422.
 
-Each readable line makes an *affiliation*, which has a `role` (`owner` or `sales_house`), a `domain` and a `region` (null if none). It starts, keeps its start date and ends as an authorization does. Replies list owners first, and then go by domain, region (null first) and `since`.
+An affiliation has a `role` (`owner` or `sales_house`), a `domain` and a `region` (null if none). It starts, keeps its start date and ends as an authorization does. Replies list owners first, and then go by domain, region (null first) and `since`.
 
 The reply to a list's PUT or DELETE counts authorizations in `started`, `ended` and `unchanged`, and has the same three counts under `affiliations`. A publisher may have 1,000 affiliations over its lifetime, and a list that would add more gets 409 `history_full`.
 
 An affiliate needs no manager. Being named gives it no access, and moves none of its dates.
-
-**A list that was submitted before these lines were read has no affiliations** until it's submitted again.
 
 ## A site's www name
 
@@ -94,7 +126,6 @@ In `POST /checks` and `POST /sales`, a `publisher` such as `www.news.example` st
 - **A `www.` name is a separate publisher from its first list's `effective_at` on,** even after a DELETE. A manager or declarations alone don't make it one.
 - A check or a new sale with an earlier `sold_at` is the bare name's in every way, including who may check it. A check with no `sold_at` is the `www.` name's once it has had a list.
 - A sale that went to the bare name stays there. If it's sent again, it's always a repeat.
-- A sale that an earlier release recorded under the `www.` name itself stays there too, and is a repeat with that verdict. Sent under the bare name, it's a sale of its own.
 - What follows `www.` has to be a domain that doesn't itself begin with `www.`. So `www.example` and `www.www.news.example` stay as they are, and so does every other subdomain.
 - Domains in paths, chains, lists and declarations are taken as written. So an account that's declared for `www.news.example` isn't `news.example`'s.
 
@@ -156,68 +187,72 @@ On every route but `/healthz`, a query name that the route doesn't take gets 400
 
 A preview's `would_start` and `would_end` are authorizations, and its `affiliations` has its own two. Its losses include the sales that would fail for a lost affiliation.
 
-A list's preview also has `separates_from`. It's the bare name if submitting the list would make a `www.` name separate for the first time, and otherwise null. **The figures then leave out the sales that went to the bare name,** which are private to it, so the list may cut off more than they show.
+A list's preview also has `separates_from`. It's the bare name if submitting the list would make a `www.` name separate for the first time, and otherwise null. **The figures then leave out the sales that went to the bare name,** which are private to it, so the list may cut off more than they show. Those sales stay in the bare name's `open` and stakes. A withdrawal's preview has no `separates_from`.
 
 An entry of `withdraw` is either a `system` with an optional `account`, which ends no affiliation, or just an `affiliate`, as in `{"affiliate":"house.example"}`, which ends all of the publisher's affiliations with that domain. One that mixes the two, or matches nothing that stands, gets 400.
 
 A list's preview is refused wherever submitting it then would be, with the same status and body: 422 `nothing_readable`, even for an empty list, 409 `history_full`, 413 or 503 `clock_behind`. But staff may preview without being the manager.
 
-## What's proved
+## Running the server
 
-The proofs are of the functions that the routes call, and stop before a reply is written as JSON. They take the library's store and sign-in on trust. They also start from an empty store, and nothing rechecks data that an earlier release saved.
+The server listens on 127.0.0.1:8080 and keeps its data in data/. `HOST`, `PORT` and `DATA` change those, and `HOSTS` lists the names that it answers to.
 
-**Lists**
-- Lines end at LF, CR LF or CR. Every unreadable line is reported by its number, and no other is.
-- A line that isn't blank, a comment or a variable is a grant exactly if all of its fields and limits are readable, as src/list_grammar.stet defines that. The grant has each limit that the line states, with just the values that it names, and no other limit. Which texts count as a domain, an account or a country is only tested.
-- A line names an owner or a sales house exactly if it has one of the three forms above, and then with just its domain and country. If lines name different owners, none counts and each is reported, so no list has two.
-- A list's grants and affiliations are exactly those of its readable lines, however they're ordered or repeated.
+If the admin's account is deleted, restart the server with a new `ADMIN_NAME`, and an `ADMIN_PASSWORD`. The name can't be a member's, or one that `ADMIN_NAME` has had before, since each is used only once. The data stays, but any domain that the old admin managed needs a new manager.
 
-**Dates and chains**
-- In a submission, whatever is repeated from the last one keeps its start date, and what's new starts at the submission's date. From then until the next one, exactly what it says holds, so a chain fails if it goes through a seller that it leaves out.
-- A submission changes only its own domain's authorizations, affiliations or declarations, and only from its date on. Whatever the clock does, it changes no recorded sale's verdict.
-- A submission is dated as "Dates" says, and gets `clock_behind` exactly if that date is over a minute ahead. It moves no other domain's dates, and a sale moves only those of the domains that it names. While the clock doesn't go back, a domain's own submissions never make the date of its next one later. All of this is about dates: changes are saved one at a time, so a very large one can keep the others waiting for a second or two.
-- A chain passes exactly when it meets the conditions above, and otherwise the link that's named is the first bad one.
-- Whatever the affiliations, a chain fails if one of its sellers has no line, or only lines whose regions, formats or resale rule the sale out.
+### Known limits
 
-**www names**
-- A name with a single `www.` in front stands for its bare name at any time before its first list. No other name stands for another site, so any other subdomain with no list fails every chain.
-- A name has had a list from the date of the first one with a grant. No later list or DELETE moves or undoes that.
-- No list changes which site a name stood for before the list's date, whether a chain passed then, or which link was its first bad one.
-- A new sale under a `www.` name is recorded for the bare name exactly if it was made before that first list, and is otherwise unchanged.
-- If a list is submitted between a sale and its retry, the retry still gets the first verdict and adds no volume.
+- **For a `RESELLER` line, discrepancies accept any holder** whose type is `INTERMEDIARY` or `BOTH`, since a list doesn't say who supplies a reseller. So a reseller can have no discrepancy, and still fail every chain with `wrong_holder`.
+- **A report has to fit in 1 GiB,** which is roughly a million distinct offers, or it gets 507. That goes even for the preview of a list that could be submitted. Ask for fewer days.
+- **Stakes can run out of time well below a million offers,** if sellers have hundreds of lines each. With 250 lines for each seller and chains of four, 600,000 offers got 504 after 30 s.
+- **One domain's submission can wait for another's.** Neither moves the other's dates, but changes are saved one at a time, so a very large one can hold the rest up for a second or two. Each is dated when its turn comes.
+- **Every domain's history stays in memory for good.** Once memory is full, any domain's submission can get 507, even though its preview got 200.
+- **Staff who are let go keep the domains that they manage,** until they're also dismissed or replaced as the manager of each. No route lists a member's domains.
+- **One admin can't remove another.** Only an admin's own `DELETE /me` ends that account.
+- **A data file that's cut short loses its last changes,** as after a bad copy. The server takes it for a write that a crash interrupted, and starts with only a line in the log. A seller who was withdrawn may then pass again.
 
-**Sales and reports**
-- A sale with a new id is recorded with its verdict, unless it's in its publisher's future. One that's sent again gets its first verdict, and adds no volume. That goes for any sale that's recorded under the name that it's sent with, whichever release recorded it.
-- A preview's `open` is exactly the publisher's recorded sales that passed on its days, and whose chains still pass. Its `affected` is those of them that would fail after the change. A stake is those that would fail without that one authorization or affiliation. This goes for both sales and impressions. Fetching the right publisher's days from the store is only tested.
-- Those figures go by the site that a sale was recorded for. So the preview of a `www.` name's first list shows none of the sales that it would cut off, and they stay in the bare name's `open` and stakes.
-- A list's preview has the bare name in `separates_from` exactly if it's for a `www.` name that hasn't had a list by its own "now".
-- A withdrawal's preview is refused only for bad days, a clock that's behind, or a seller or an affiliate who isn't listed. A readable list's preview is refused only for bad days, or if a trial of submitting it fails. That the trial fails just when a real submission would is only tested. Either preview can also be refused for access, a malformed request, or the limits on size and time.
-- Whoever is neither staff nor the publisher's manager is refused its sales, previews and stakes, in the same way whatever has been sold. The compiler rejects a route that reads sales without that check, except for `POST /sales`, which is for staff.
-- Once a read of a domain's data has finished, the caller is checked again, and is only sent the data if that check passes. A read that ends in a refusal, such as a 404, is followed by the same check. That it sees a manager's dismissal during the read is only tested.
+### Data from earlier releases
 
-**After every change, by any route**
-- Nothing that a domain has said is dated after that domain's latest date.
-- Each saved verdict is still the one that the history gives: whether the chain passed, and its first bad link.
-- The daily volumes add up to the sales that passed, by publisher, day and offer. That two offers don't share a hash is checked as each sale is counted.
+Data that an earlier release saved still opens. It isn't checked again, and the proofs below start from an empty store.
 
-**Checked on every change,** which is refused otherwise:
+- A list is read once, when it's submitted. A line that an earlier release couldn't read, or ignored as it did `OWNERDOMAIN=` and `MANAGERDOMAIN=`, counts for nothing until the list is submitted again.
+- Early releases kept one date for all domains. The latest date in their data counts as every domain's own.
+- A sale that an earlier release recorded under a `www.` name stays there, and is a repeat with that verdict, even if a later release recorded it again for the bare name. Sent under the bare name, it's a sale of its own.
+
+## What's proved and what's only tested
+
+`stet prove --thorough` checks the proofs, and `stet test --thorough --scripts` runs the tests. The proofs are about the functions that the routes call, and stop before a reply is written as JSON. They take the library's store and sign-in on trust.
+
+### Proved
+
+- **Lists.** A list's authorizations and affiliations are exactly those of its readable lines, with just the limits that they state, however the lines are ordered or repeated. Every unreadable line is reported by its number, and no other is. No list has two owners. src/list_grammar.stet defines what's readable.
+- **Submissions.** Whatever a submission repeats keeps its start date, and from its date until the next one, exactly what it says holds. It changes nothing earlier, and nothing that another domain has said.
+- **Dates.** A submission is dated, or gets `clock_behind`, as "Dates" says. It moves no other domain's dates, and a sale moves only those of the domains that it names.
+- **Chains.** A chain passes exactly when it meets the conditions above, and otherwise the link that's named is the first bad one. No affiliation makes up for a missing line, or lifts a line's limits.
+- **`www.` names.** A `www.` name stands for its bare name exactly until its first list, and no other name stands for another site. A new sale is recorded for the site that its name stood for at the time of sale. No list changes whether a chain passed before the list's date, or which link was its first bad one.
+- **Sales.** A sale with a new id is recorded with its verdict, unless it's in the future, and that stays the verdict that the history gives, whatever the clock does. A sale that's sent again gets its first verdict and adds no volume, even if a list came in between.
+- **Reports.** A preview's `open` and `affected`, and each stake, are exactly the sales and impressions that "Routes" describes. A list's preview has the right `separates_from`.
+- **Privacy.** Whoever is neither staff nor the publisher's manager is refused its sales, previews and stakes, in the same way whatever has been sold. The caller is checked again once the data has been read.
+
+### Checked on every change
+
+The store refuses a change that breaks one of these rules:
+
 - No date moves back, and history only grows at its end.
 - Only a domain's manager publishes for it, and only staff appoint managers and record sales.
 - A recorded sale never changes, and nor does the note that it came under a `www.` name.
-- Volume grows by just the sales that passed.
+- Volume grows by just the sales that passed. That two offers don't share a hash is checked as each sale is counted.
 
-**Only tested:**
-- that each route passes on the right caller, inputs and time, and replies with the result, including `effective_at`. A plain model in src/model.tests is compared with the server's verdicts and previews, and one in src/date_model.tests with its dates under a wrong clock
-- that if one sale is refused, none of its batch is recorded
-- that `POST /checks` uses the site that a name stands for at the check's time, and so gives a `www.` name the same reply as its bare name until its first list
-- that the routes which don't read sales check their caller, and that a recorded sale can be looked up by its id
-- that what a manager is shown about their own domain doesn't depend on another publisher's sales. NOTES.md has the one exception
-- when a history is full, and that a list's preview and its submission get the same refusal, including the 422
-- what an entry of a sellers.json file means, and that limits mean the same in any order
-- the reason given for an unreadable line or a bad link, discrepancies, the pages of history, and the history and order of affiliations in a reply
-- a report's default days, which authorizations and affiliations the stakes list and in what order, and a preview's fields other than `open`, `affected` and `separates_from`
-- that a check takes account of a submission that's being saved
-- that an unknown query name, or a body on a DELETE of a list or of declarations, is refused and changes nothing
-- races, crashes and disk faults
+### Only tested
 
-test/largest.stet runs the largest inputs through the built server, dismisses a manager and a member of staff in the middle of a preview, sends the largest batch under a `www.` name, previews and withdraws a list that has the largest history, sells through an account with 1,000 holders for a publisher with 1,000 sales houses, and keeps checking a chain while the largest submissions are saved.
+The tests cover these, and no proof does:
+
+- Each route passes on the right caller, inputs and time, and replies with the result. The server is compared with a plain model of its verdicts and previews in src/model.tests, and one of its dates in src/date_model.tests.
+- Domains, accounts, countries and the entries of a sellers.json file are read correctly.
+- An unreadable line or a bad link gets the right reason. Discrepancies are right, and so are the histories' pages and order.
+- A report fetches the right publisher's days from the store. Its default days and its other fields are right, and so are which stakes it lists and their order.
+- A list's preview gets the same refusal as its submission, and a full history refuses what it should.
+- A batch is recorded whole or not at all, and its sales can be looked up.
+- `POST /checks` uses the site that a name stands for, and waits for a submission that's being saved.
+- The routes that don't read sales check their caller, and a manager who is dismissed during a read is shut out. What a manager sees doesn't depend on another publisher's sales, with the one exception in NOTES.md.
+- An unknown query name, or a body on a DELETE that withdraws everything, is refused and changes nothing.
+- The rules hold through races, crashes and disk faults, and test/largest.stet runs the largest inputs through the built server.
